@@ -1,0 +1,114 @@
+// What is known about one cycle of the supply, and the limits that it's judged by. Voltages are in
+// tenths of a volt and frequencies in hundredths of a hertz, so that comparisons are exact.
+
+pub const cycle_ms = 20
+pub const nominal_decivolts = 2300
+
+// A wire is lost below 10% of nominal, and low below 90%.
+pub const lost_below = 230
+pub const low_below = 2070
+pub const high_above = 2530
+
+// Below 20% of nominal, noise and coasting motors move the zero crossings too much to time them.
+pub const too_weak_below = 460
+
+pub const slowest_steady = 4875
+pub const fastest_steady = 5125
+
+pub type Decivolts = Int where 0 <= it <= 40_000
+pub type Centihertz = Int where 2500 <= it <= 7500
+
+pub table Wire | label: Str {
+  l1           | "L1"
+  l2           | "L2"
+  l3           | "L3"
+}
+
+// One wire's RMS voltage and frequency over one cycle.
+pub type Reading { pub readonly strength: Decivolts, pub readonly frequency: Centihertz? }
+  // No Reading can exist that quotes a frequency under 46 V.
+  claim @frequency is none or @strength >= 460
+
+pub fn Reading.new(strength: Decivolts, timed: Centihertz?) -> Reading {
+  claim result.strength == strength
+  claim if strength >= 460 { result.frequency == timed }
+
+  Reading { strength, frequency: if strength < too_weak_below { none } else { timed } }
+}
+
+pub fn Reading.is_too_weak(self) -> Bool { @strength < too_weak_below }
+
+pub data Cycle {
+  l1: Reading,
+  l2: Reading,
+  l3: Reading,
+  is_start_on: Bool = false,
+  is_on_generator: Bool = false,
+}
+
+pub fn Cycle.on(self, wire: Wire) -> Reading {
+  match wire {
+    :l1 => @l1
+    :l2 => @l2
+    :l3 => @l3
+  }
+}
+
+pub fn Cycle.weakest(self) -> Decivolts { min(@l1.strength, min(@l2.strength, @l3.strength)) }
+
+pub fn Cycle.strongest(self) -> Decivolts { max(@l1.strength, max(@l2.strength, @l3.strength)) }
+
+// The frequency of the strongest wire that has one.
+pub fn Cycle.frequency(self) -> Centihertz? {
+  claim if @l1.strength < 460 and @l2.strength < 460 and @l3.strength < 460 { result is none }
+  claim (result is none) == every wire: Wire { @on(wire).frequency is none }
+  claim any wire: Wire { result == @on(wire).frequency }
+
+  clearer(clearer(@l1, @l2), @l3).frequency
+}
+
+fn clearer(first: Reading, second: Reading) -> Reading {
+  if second.frequency is none { return first }
+  if first.frequency is none or second.strength > first.strength { second } else { first }
+}
+
+pub fn Cycle.is_low(self) -> Bool { @weakest() < low_below }
+
+pub fn Cycle.is_dead(self) -> Bool { @strongest() < lost_below }
+
+pub fn Cycle.is_steady(self) -> Bool {
+  frequency = @frequency() else return false
+  not @is_low() and @strongest() <= high_above and slowest_steady <= frequency <= fastest_steady
+}
+
+// Which wires are lost.
+pub type Loss = nothing | one(Wire) | two(Wire, Wire) | all_three
+
+pub fn Loss.includes(self, wire: Wire) -> Bool {
+  match self {
+    :nothing => false
+    :one(lost) => wire == lost
+    :two(first, second) => wire == first or wire == second
+    :all_three => true
+  }
+}
+
+pub fn Cycle.loss(self) -> Loss {
+  // It names exactly the wires that are under 23 V.
+  claim every wire: Wire { result.includes(wire) == (@on(wire).strength < 230) }
+  claim (result == :all_three) == (@l1.strength < 230 and @l2.strength < 230 and @l3.strength < 230)
+  claim if result is :two(first, second) { first != second }
+
+  loss_of(@l1.strength < lost_below, @l2.strength < lost_below, @l3.strength < lost_below)
+}
+
+table loss_of(is_l1_lost: Bool, is_l2_lost: Bool, is_l3_lost: Bool) -> Loss {
+  false | false | false => :nothing
+  true  | false | false => :one(:l1)
+  false | true  | false => :one(:l2)
+  false | false | true  => :one(:l3)
+  true  | true  | false => :two(:l1, :l2)
+  true  | false | true  => :two(:l1, :l3)
+  false | true  | true  => :two(:l2, :l3)
+  true  | true  | true  => :all_three
+}
