@@ -1,0 +1,47 @@
+// Stretches of cycles, and the one way that the page cuts a stretch into labeled parts. Both an
+// event's stages and its lost wires are cut here, so neither can have a gap or an overlap.
+import ./supply { cycle_ms }
+
+// The cycles from `from` up to, but not including, `to`.
+pub data Span { from: Size, to: Size } where from <= to
+
+pub fn Span.size(self) -> Size { @to - @from }
+
+pub fn Span.ms(self) -> Int { @size() * cycle_ms }
+
+pub data Run<T> { label: T, span: Span }
+
+// Whether the runs follow each other from one end of `whole` to the other, and add up to it.
+pub spec fn is_tiling<T>(runs: [Run<T>], whole: Span) -> Bool {
+  runs.sum(run => run.span.to - run.span.from) == whole.to - whole.from
+    and (every run in runs { whole.from <= run.span.from < run.span.to <= whole.to })
+    and (every i in 1..runs.size { runs[i - 1].span.to == runs[i].span.from })
+    and if runs.is_empty() {
+      whole.from == whole.to
+    } else {
+      runs[0].span.from == whole.from and runs[runs.size - 1].span.to == whole.to
+    }
+}
+
+// Joins equal neighbors. `labels` has one label for each cycle of `whole`.
+pub fn runs_of<T: Equal + Copy + Owned>(labels: [T], whole: Span) -> List<Run<T>> {
+  require labels.size == whole.size()
+  claim is_tiling(result, whole)
+  claim every run in result {
+    every at in run.span.from..run.span.to { labels[at - whole.from] == run.label }
+  }
+
+  claim every i in 1..result.size { result[i - 1].label != result[i].label }
+
+  var runs = List<Run<T>>()
+  var from = whole.from
+  while from < whole.to {
+    label = labels[from - whole.from]
+    var to = from + 1
+    while to < whole.to and labels[to - whole.from] == label { to += 1 }
+    runs.push(Run { label, span: Span { from, to } })
+    from = to
+  }
+
+  runs
+}
