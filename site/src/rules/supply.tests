@@ -1,6 +1,4 @@
-fn cycle(l1: Decivolts, l2: Decivolts, l3: Decivolts, frequency: Centihertz = 5000) -> Cycle {
-  Cycle { l1: Reading(l1, frequency), l2: Reading(l2, frequency), l3: Reading(l3, frequency) }
-}
+import ./sketches { cycle }
 
 test "a frequency is dropped just under 46 V" {
   expect Reading(460, 5000).frequency == 5000

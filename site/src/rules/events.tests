@@ -1,0 +1,73 @@
+import ./sketches { sketch }
+
+// Each event's stages and their lengths in cycles.
+fn outline(letters: Str) -> List<Text> {
+  find_events(sketch(letters))
+    .map(event => event.stages.map(run => "{run.label.name} {run.span.size()}").join(", "))
+}
+
+fn endings(letters: Str) -> List<Ending> {
+  cycles = sketch(letters)
+  find_events(cycles).map(event => event.ending(cycles))
+}
+
+test "a changeover has all five stages" {
+  letters = "==ss...S....X.....s~~~~~|"
+  expect outline(letters) == ["sag 2, blackout 3, cranking 4, transfer 5, recovery 6"]
+  expect endings(letters) == [:to_generator]
+}
+
+test "a healthy supply has no events, even while the generator is tried" {
+  expect outline("").is_empty() and outline("|S|S|").is_empty()
+}
+
+test "a dip needs no generator" {
+  expect outline("=sss|") == ["sag 3"] and endings("=sss|") == [:same_source]
+  expect outline("=s...ss|") == ["sag 1, blackout 3, recovery 2"]
+}
+
+test "cranking ends if the mains comes back first" {
+  expect outline("=..S...~|") == ["blackout 2, cranking 3, recovery 1"]
+  expect endings("=..S...~|") == [:same_source]
+}
+
+test "a flicker of the mains doesn't end the wait for the generator" {
+  expect outline("=..==.S..=.X.|") == ["blackout 2, sag 2, blackout 1, cranking 4, transfer 1"]
+}
+
+test "one lost wire is no blackout, and is reported apart from the switch's break" {
+  letters = "=222S2222X2..~|"
+  expect outline(letters) == ["sag 3, cranking 4, transfer 3, recovery 1"]
+  expect find_events(sketch(letters))[0].losses.map(run => (run.label, run.span.size()))
+    == [(:one(:l2), 8), (:all_three, 2), (:nothing, 1)]
+}
+
+test "wires that go one after another are each reported, however briefly" {
+  expect find_events(sketch("=2d...2|"))[0].losses.map(run => run.label)
+    == [:one(:l2), :two(:l1, :l3), :all_three, :one(:l2)]
+}
+
+test "going back to the mains is an event from the moment that the switch moves" {
+  expect outline("SX==X==...|") == ["transfer 5"] and endings("SX==X==...|") == [:to_mains]
+  expect outline("=X==s|") == ["transfer 3"]
+  expect outline("=X|=") == ["transfer 1"]
+}
+
+test "a generator that trips under its load makes a second blackout" {
+  letters = "=.S.X.~~...~|"
+  expect outline(letters)
+    == ["blackout 1, cranking 1, transfer 1, recovery 2, blackout 3, recovery 1"]
+  expect find_events(sketch(letters))[0].cycles_in(:blackout) == 4
+}
+
+test "dips are one event unless a whole steady second parts them" {
+  expect outline("=s|s|") == ["sag 1", "sag 1"]
+  expect outline("=s{"=".repeat(49)}s|") == ["sag 51"]
+}
+
+test "an event that runs off either end of the capture isn't whole" {
+  expect outline("=..S....") == ["blackout 2, cranking 4"] and endings("=..S....") == [:unsettled]
+  expect endings("=.S.X.===") == [:unsettled]
+  cycles = sketch("..|s|..")
+  expect find_events(cycles).map(event => event.is_whole(cycles)) == [false, true, false]
+}

@@ -1,0 +1,97 @@
+// Measures each wire's strength and frequency, once for every 20 ms of a capture.
+import ./capture { Capture }
+import ./supply {
+  Centihertz, Cycle, Decivolts, Reading, Wire, cycle_ms, lost_below, too_weak_below,
+}
+
+// A wave has to swing this far to each side of zero to count, so that noise makes no crossings.
+const least_swing = 200
+
+// One wave, between two positions among the samples.
+data Wave { from: F64, to: F64, frequency: Centihertz }
+
+pub fn measure(capture: Capture) -> List<Cycle> {
+  (l1, l2, l3) = (readings(capture, :l1), readings(capture, :l2), readings(capture, :l3))
+  List.filled_by(capture.cycle_count(), i => {
+    middle = ((F64(i) + 0.5) * samples_per_cycle(capture)).to_int_clamped()
+    Cycle {
+      l1: l1[i],
+      l2: l2[i],
+      l3: l3[i],
+      is_start_on: capture.start.is_on(middle),
+      is_on_generator: capture.switch.is_on(middle),
+    }
+  })
+}
+
+fn samples_per_cycle(capture: Capture) -> F64 { capture.position_at(F64(cycle_ms)) }
+
+fn readings(capture: Capture, wire: Wire) -> List<Reading> {
+  samples = capture.samples(wire)
+  step = samples_per_cycle(capture)
+  crossings = rising_crossings(samples)
+  middles = List.filled_by(capture.cycle_count(), i => (F64(i) + 0.5) * step)
+  waves = middles.map(middle => wave_around(crossings, middle, capture.rate))
+  rough = middles.map(middle => rms(samples, middle, step))
+
+  // A laboring generator's waves last more than 20 ms, and a window that cut one short would make
+  // its strength ripple. So wherever there's a wave to follow, the window is as long as that.
+  strengths = List.filled_by(middles.size, i => match waves[i] {
+    some(wave) if stays_above(lost_below, wave, rough, step) =>
+      rms(samples, middles[i], wave.to - wave.from)
+    else => rough[i]
+  })
+
+  List.filled_by(middles.size, i => match waves[i] {
+    some(wave) if stays_above(too_weak_below, wave, strengths, step) =>
+      Reading(strengths[i], wave.frequency)
+    else => Reading(strengths[i], none)
+  })
+}
+
+// Where each wave rises through zero.
+fn rising_crossings(samples: [i16]) -> List<F64> {
+  var crossings = List<F64>()
+  var has_been_below = false
+  var latest = 0.0
+  for i in 1..samples.size {
+    (before, now) = (samples[i - 1], samples[i])
+    if before < -least_swing { has_been_below = true }
+    if before < 0 <= now { latest = F64(i) - F64(now) / (F64(now) - F64(before)) }
+    if has_been_below and now > least_swing {
+      crossings.push(latest)
+      has_been_below = false
+    }
+  }
+
+  crossings
+}
+
+fn wave_around(crossings: [F64], position: F64, rate: F64) -> Wave? {
+  next = crossings.partition_point(crossing => crossing <= position)
+  if next == 0 { return none }
+  (from, to) = (crossings[next - 1], try crossings.get(next))
+  frequency = try Centihertz.of((100.0 * rate / (to - from)).round().to_int_clamped())
+  Wave { from, to, frequency }
+}
+
+// The cycle on each side has to be strong too, since a supply that's switched on or off partway
+// through a wave makes a crossing that has nothing to do with its frequency.
+fn stays_above(least: Int, wave: Wave, strengths: [Decivolts], step: F64) -> Bool {
+  first = (wave.from / step - 1.0).floor().to_int_clamped(0, strengths.size)
+  end = (wave.to / step + 1.0).ceil().to_int_clamped(first, strengths.size)
+  strengths[first..end].all(strength => strength >= least)
+}
+
+// A sample that's only partly inside the window counts in part.
+fn rms(samples: [i16], middle: F64, length: F64) -> Decivolts {
+  from = max(middle - length / 2.0, 0.0)
+  to = min(middle + length / 2.0, F64(samples.size))
+  var sum = 0.0
+  for i in from.floor().to_int_clamped(0, samples.size)..to.ceil().to_int_clamped(0, samples.size) {
+    share = min(to, F64(i + 1)) - max(from, F64(i))
+    sum += share * F64(samples[i]) * F64(samples[i])
+  }
+
+  (sum / (to - from)).sqrt().round().to_int_clamped(0, 40_000)
+}

@@ -1,0 +1,98 @@
+// Says which stage each cycle of an event belongs to.
+import ./runs { Span }
+import ./supply { Cycle }
+
+pub table Stage | label: Str | meaning: Str {
+  sag           | "Sag"      | "The supply is failing, but at least one wire still has voltage."
+  blackout      | "Blackout" | "All three wires are lost, and no start or transfer is under way."
+  cranking      | "Cranking" | "From the start signal until the switch is told to move."
+  transfer      | "Transfer" | "From the switch signal until voltage is back."
+  recovery      | "Recovery" | "Voltage is back, but its strength or frequency isn't steady yet."
+}
+
+pub fn switch_moves(cycles: [Cycle], at: Size) -> Bool {
+  require at < cycles.size
+
+  at > 0 and cycles[at].is_on_generator != cycles[at - 1].is_on_generator
+}
+
+fn start_is_called(cycles: [Cycle], at: Size) -> Bool {
+  require at < cycles.size
+
+  at > 0
+    and cycles[at].is_start_on
+    and not cycles[at - 1].is_start_on
+    and not cycles[at].is_on_generator
+}
+
+// What the controller did last.
+type Action = nothing | called_start | moved_switch(break_ends: Int)
+
+// Returns one stage for each cycle of the event.
+pub fn stages_of(cycles: [Cycle], event: Span) -> List<Stage> {
+  require event.to <= cycles.size
+  claim result.size == event.size()
+
+  // Losing one wire or two is never called a blackout, and losing all three is never called a sag
+  // or a recovery.
+  claim every i, stage in result { fits(stage, cycles[event.from + i]) }
+
+  mains_back = mains_back_at(cycles, event)
+  var action = Action.nothing
+  var stages = List<Stage>()
+  for at in event.from..event.to {
+    if switch_moves(cycles, at) {
+      action = :moved_switch(at + break_length(cycles[at..event.to]))
+    } else if action == :nothing and start_is_called(cycles, at) {
+      action = :called_start
+    }
+
+    stages.push(match action {
+      :moved_switch(break_ends) if at < break_ends => :transfer
+      :called_start if at < mains_back => :cranking
+      _ if cycles[at].is_dead() => :blackout
+      :nothing if at < mains_back => :sag
+      else => :recovery
+    })
+  }
+
+  stages
+}
+
+pub spec fn fits(stage: Stage, cycle: Cycle) -> Bool {
+  are_all_lost = cycle.l1.strength < 230 and cycle.l2.strength < 230 and cycle.l3.strength < 230
+  match stage {
+    :blackout => are_all_lost
+    :sag | :recovery => not are_all_lost
+    :cranking | :transfer => true
+  }
+}
+
+// Where the supply returns by itself. If the switch moves, it's the switch that brings it back.
+fn mains_back_at(cycles: [Cycle], event: Span) -> Int {
+  require event.to <= cycles.size
+
+  for at in event.from..event.to {
+    if switch_moves(cycles, at) { return event.to }
+  }
+
+  during = cycles[event.from..event.to]
+  last_bad = during.find_last_where(cycle => cycle.loss() != :nothing)
+    else during.find_last_where(cycle => cycle.is_low())
+    else return event.from
+  event.from + last_bad + 1
+}
+
+// How many cycles pass before the switch's break is over. A fast switch may only dent the voltage,
+// and one that makes before it breaks takes just the cycle in which it moved.
+fn break_length(cycles: [Cycle]) -> Int {
+  end_of_first_run(cycles, cycle => cycle.is_dead())
+    else end_of_first_run(cycles, cycle => cycle.is_low())
+    else 1
+}
+
+fn end_of_first_run(cycles: [Cycle], is_in_run: fn(Cycle) -> Bool) -> Int? {
+  from = try cycles.find_where(is_in_run)
+  length = cycles[from..].find_where(cycle => not is_in_run(cycle)) else return cycles.size
+  from + length
+}
