@@ -1,0 +1,132 @@
+// Compares an event's dips with what a piece of equipment can ride through.
+import json { Json }
+import ./runs { Span }
+import ./supply { Cycle, Decivolts, Wire, cycle_ms, nominal_decivolts }
+
+// An event begins under 90%, so no dip that a limit in this range cares about is outside one.
+pub type Percent = Int where 10 <= it <= 90, "Enter a whole number from 10 to 90."
+pub type RideThrough = Int where 0 <= it <= 3_600_000, "Enter a whole number from 0 to 3,600,000."
+
+pub table Feed | label: Str {
+  l1           | "L1"
+  l2           | "L2"
+  l3           | "L3"
+  three_phase  | "All three"
+}
+
+// It drops out if its supply stays below `limit` for longer than `ride_through_ms`.
+pub data Tolerance { feed: Feed, limit: Percent, ride_through_ms: RideThrough }
+pub Tolerance is Json
+
+// A three-phase load needs every wire, so it goes by the weakest.
+pub fn Feed.strength(self, cycle: Cycle) -> Decivolts {
+  match self {
+    :l1 => cycle.l1.strength
+    :l2 => cycle.l2.strength
+    :l3 => cycle.l3.strength
+    :three_phase => cycle.weakest()
+  }
+}
+
+pub fn decivolts_at(limit: Percent) -> Int { limit * nominal_decivolts / 100 }
+
+spec fn stays_below(cycles: [Cycle], from: Int, to: Int, feed: Feed, limit: Percent) -> Bool {
+  every at in from..to { feed.strength(cycles[at]) < limit * 23 }
+}
+
+// The longest unbroken stretch of the event in which the feed is below the limit. It may be empty.
+pub fn longest_dip(cycles: [Cycle], event: Span, feed: Feed, limit: Percent) -> Span {
+  require event.to <= cycles.size
+  claim event.from <= result.from and result.to <= event.to
+  claim stays_below(cycles, result.from, result.to, feed, limit)
+  claim every from in event.from..event.to {
+    every to in from..=event.to {
+      if stays_below(cycles, from, to, feed, limit) { to - from <= result.size() }
+    }
+  }
+
+  var longest = Span { from: event.from, to: event.from }
+  var began = event.from
+  for at in event.from..event.to {
+    invariant event.from <= began <= at and at - began <= longest.size()
+    invariant began == event.from or feed.strength(cycles[began - 1]) >= limit * 23
+    invariant every from in event.from..at {
+      every to in from..=at {
+        if stays_below(cycles, from, to, feed, limit) { to - from <= longest.size() }
+      }
+    }
+
+    if feed.strength(cycles[at]) >= decivolts_at(limit) {
+      began = at + 1
+    } else if at + 1 - began > longest.size() {
+      longest = Span { from: began, to: at + 1 }
+    }
+  }
+
+  longest
+}
+
+pub table Verdict | label: Str {
+  dropped         | "Probably dropped out"
+  close           | "Too close to call"
+  unknown         | "Capture too short to tell"
+  held            | "Rode through"
+}
+
+pub data Outcome { verdict: Verdict, dip: Span }
+
+pub fn Tolerance.judge(self, cycles: [Cycle], event: Span) -> Outcome {
+  require event.to <= cycles.size
+  claim result.dip == longest_dip(cycles, event, @feed, @limit)
+  claim (result.verdict == :dropped) == (result.dip.size() * 20 > @ride_through_ms + 20)
+
+  // Nothing is said to have ridden through a dip that lasted as long as it can bear.
+  claim every from in event.from..event.to {
+    every to in from + 1..=event.to {
+      if result.verdict == :held and stays_below(cycles, from, to, @feed, @limit) {
+        (to - from) * 20 < @ride_through_ms
+      }
+    }
+  }
+
+  dip = longest_dip(cycles, event, @feed, @limit)
+
+  // A dip is only known to the nearest cycle, so one that near the limit could have gone either
+  // way.
+  margin = dip.ms() - @ride_through_ms
+  verdict: Verdict = if margin > cycle_ms {
+    :dropped
+  } else if @dips_off_the_capture(cycles, event) {
+    :unknown
+  } else if dip.size() > 0 and margin >= -cycle_ms {
+    :close
+  } else {
+    :held
+  }
+
+  Outcome { verdict, dip }
+}
+
+// Nobody can say how long a dip lasted if the recorder started or stopped during it.
+fn Tolerance.dips_off_the_capture(self, cycles: [Cycle], event: Span) -> Bool {
+  if event.size() == 0 { return false }
+  (event.from == 0 and @is_starved(cycles[0]))
+    or (event.to == cycles.size and @is_starved(cycles[event.to - 1]))
+}
+
+fn Tolerance.is_starved(self, cycle: Cycle) -> Bool { @feed.strength(cycle) < decivolts_at(@limit) }
+
+// When the equipment's ride-through ran out, in milliseconds from the start of the capture. That
+// may be in an earlier dip than the longest.
+pub fn Tolerance.drops_at_ms(self, cycles: [Cycle], event: Span) -> Int? {
+  var began = event.from
+  for at in event.from..event.to {
+    if not @is_starved(cycles[at]) {
+      began = at + 1
+    } else if (at - began) * cycle_ms > @ride_through_ms {
+      return began * cycle_ms + @ride_through_ms
+    }
+  }
+
+  none
+}
