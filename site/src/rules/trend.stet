@@ -1,0 +1,68 @@
+// Says which stage of a changeover is getting slower.
+import ./events { Event }
+import ./stages { Stage }
+import ./supply { Cycle }
+
+pub const fewest_to_compare = 4
+
+// Each end of a stage is only known to the nearest cycle, so a change of two cycles is noise.
+const noise_ms = 40
+
+// Only like is compared with like: a cut of all three wires, captured whole, that ended on the
+// generator. When one wire is lost there's no blackout, and the wait is all in the sag.
+pub fn is_comparable(event: Event, cycles: [Cycle]) -> Bool {
+  transfer = event.stages.first_where(run => run.label == :transfer) else return false
+  event.is_whole(cycles)
+    and event.ending(cycles) == :to_generator
+    and event.losses.any(run => run.label == :all_three and run.span.from < transfer.span.from)
+}
+
+pub table Direction | label: Str {
+  slower            | "Slower"
+  level             | "No clear change"
+  faster            | "Faster"
+}
+
+// A stage's usual length in the earlier half of the changeovers, and in the later half.
+pub data Drift { earlier_ms: Int, later_ms: Int }
+
+pub fn Drift.change_ms(self) -> Int { @later_ms - @earlier_ms }
+
+pub fn Drift.direction(self) -> Direction {
+  change = @change_ms()
+  if change.abs() <= noise_ms or change.abs() * 10 <= @earlier_ms { return :level }
+  if change > 0 { :slower } else { :faster }
+}
+
+// The lengths are oldest first. With an odd number, the middle one belongs to neither half.
+pub fn drift_of(lengths_ms: [Size]) -> Drift? {
+  claim (result is none) == (lengths_ms.size < 4)
+
+  if lengths_ms.size < fewest_to_compare { return none }
+  half = lengths_ms.size / 2
+  Drift {
+    earlier_ms: median(lengths_ms[..half]),
+    later_ms: median(lengths_ms[lengths_ms.size - half..]),
+  }
+}
+
+// A median isn't moved by one bad morning, as a mean would be.
+fn median(values: [Size]) -> Int {
+  require values.size > 0
+
+  sorted = values.sorted()
+  (sorted[(sorted.size - 1) / 2] + sorted[sorted.size / 2]) / 2
+}
+
+pub data StageDrift { stage: Stage, drift: Drift }
+
+// The stages that are getting slower, beginning with the one that has lost the most time.
+pub fn slowing(drifts: [StageDrift]) -> List<StageDrift> {
+  claim is_permutation(result, drifts.filter(it => it.drift.direction() == :slower))
+  claim every it in result { it.drift.later_ms > it.drift.earlier_ms + 40 }
+  claim every i in 1..result.size {
+    result[i - 1].drift.change_ms() >= result[i].drift.change_ms()
+  }
+
+  drifts.filter(it => it.drift.direction() == :slower).sorted_by(it => -it.drift.change_ms())
+}
