@@ -106,3 +106,26 @@ pub fn Event.ending(self, cycles: [Cycle]) -> Ending {
   if not @stages.any(run => run.label == :transfer) { return :same_source }
   if after.is_on_generator { :to_generator } else { :to_mains }
 }
+
+pub data LossTotal { loss: Loss, ms: Int }
+
+// The time without each set of wires, in the order that they were first lost.
+pub fn Event.loss_totals(self) -> List<LossTotal> {
+  claim every run in @losses {
+    run.label == :nothing or any total in result { total.loss == run.label }
+  }
+
+  claim every total in result { total.ms == @ms_without(total.loss) }
+
+  var totals = List<LossTotal>()
+  for run in @losses {
+    if run.label == :nothing or totals.any(total => total.loss == run.label) { continue }
+    totals.push(LossTotal { loss: run.label, ms: @ms_without(run.label) })
+  }
+
+  totals
+}
+
+pub fn Event.ms_without(self, loss: Loss) -> Int {
+  @losses.sum(run => if run.label == loss { run.span.ms() } else { 0 })
+}

@@ -71,3 +71,8 @@ test "an event that runs off either end of the capture isn't whole" {
   cycles = sketch("..|s|..")
   expect find_events(cycles).map(event => event.is_whole(cycles)) == [false, true, false]
 }
+
+test "each set of lost wires has a total of its own" {
+  expect find_events(sketch("=22...=2d|"))[0].loss_totals().map(total => (total.loss, total.ms))
+    == [(:one(:l2), 60), (:all_three, 60), (:two(:l1, :l3), 20)]
+}

@@ -30,7 +30,7 @@ fn cut(wait: Int, cranking: Int, transfer: Int, strain: F64) -> List<Passage> {
   failure: List<Passage> = [
     Passage { ms: 800, supply: healthy },
     Passage { ms: 360, supply: :mains(0.74, 0.58, 0.8) },
-    Passage { ms: wait, supply: :coasting(0.7) },
+    Passage { ms: wait, supply: :coasting(0.74) },
     Passage { ms: cranking, supply: :dead, is_start_on: true },
   ]
 

@@ -4,8 +4,8 @@ fn outline(study: Study) -> Text {
     .join(", ")
 }
 
-// Coasting from 70% takes 110 ms × ln 7, or 11 cycles, to pass 10%. That much of each script's wait
-// is sag. A strain of 1 or more takes the frequency out of its band a second time.
+// Coasting from 74% takes 110 ms × ln 7.4, or 11 cycles, to pass 10%. That much of each script's
+// wait is sag. A strain of 1 or more takes the frequency out of its band a second time.
 test "the stages that are measured from the waves are those of the scripts" {
   expect studies().map(study => outline(study.value)) == [
     "sag 580, blackout 1260, cranking 3620, transfer 320, recovery 1680",

@@ -1,0 +1,72 @@
+// Everything about the event that's open.
+import ../entries { Entry }
+import ../rules/events { Event }
+import ../rules/stages { Stage }
+import ../rules/supply { cycle_ms }
+import ../wording
+
+pub view EventPage(entry: Entry) {
+  live recording = entry.study.recording
+
+  <header class="event-heading">
+    <hgroup>
+      <h2>{entry.headline()}</h2>
+      <p>"{wording.stamp(@recording.recorded)} · {@recording.name}"</p>
+    </hgroup>
+  </header>
+  <Cautions entry={entry}/>
+  if entry.event is some(event) { <Figures entry={entry} event={event}/> }
+}
+
+view Cautions(entry: Entry) {
+  live cycles = entry.study.cycles
+
+  if not @cycles.any(cycle => cycle.is_steady()) {
+    <p class="alert warning">
+      "This capture is never near 230 V and 50 Hz. Check that it holds instantaneous volts, from each wire to neutral."
+    </p>
+  }
+
+  event = entry.event else return
+
+  if event.span.from == 0 {
+    <p class="alert warning">"The capture begins during this event, so its start is missing."</p>
+  }
+  if event.span.to == @cycles.size {
+    <p class="alert warning">
+      "The capture ends before a whole second of steady supply, so this event may have gone on."
+    </p>
+  }
+}
+
+view Figures(entry: Entry, event: Event) {
+  live longest = Stage.all.max_by(stage => event.cycles_in(stage)) else Stage.sag
+  live partial = event.loss_totals().filter(total => total.loss != :all_three)
+
+  <dl class="figures">
+    <Figure label="Length" note="{event.span.size().with_noun("cycle", "cycles")}">
+      if not event.is_whole(entry.study.cycles) { "≥ " }
+      {wording.duration(event.span.ms())}
+    </Figure>
+    <Figure label="Longest stage" note={@longest.label}>
+      {wording.duration(event.cycles_in(@longest) * cycle_ms)}
+    </Figure>
+    <Figure label="All three wires lost" note="Each under 23 V">
+      {duration_or_never(event.ms_without(:all_three))}
+    </Figure>
+    <Figure
+      label="One or two wires lost"
+      note={@partial.map(total => wording.wires(total.loss)).join(", ")}
+    >
+      {duration_or_never(@partial.sum(total => total.ms))}
+    </Figure>
+  </dl>
+}
+
+view Figure(label: Str, note: Str, children: view()) {
+  <div><dt>{label}</dt><dd class="value">children()</dd><dd class="note">{note}</dd></div>
+}
+
+fn duration_or_never(ms: Int) -> Text {
+  if ms == 0 { "Never" } else { wording.duration(ms) }
+}

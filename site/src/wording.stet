@@ -1,0 +1,57 @@
+// How the page puts its figures and findings into words.
+import time
+import ./files/recording { Stamp }
+import ./rules/events { Event }
+import ./rules/supply { Cycle, Loss }
+
+pub fn duration(ms: Int) -> Text {
+  if ms.abs() < 1000 { "{ms} ms" } else { "{(F64(ms) / 1000.0).to_fixed(2)} s" }
+}
+
+// A time from the start of a capture.
+pub fn moment(ms: Int) -> Text { "{(F64(ms) / 1000.0).to_fixed(2)} s" }
+
+pub fn volts(decivolts: Int) -> Text { "{(decivolts + 5) / 10} V" }
+
+pub fn hertz(centihertz: Int) -> Text { "{(F64(centihertz) / 100.0).to_fixed(2)} Hz" }
+
+pub fn day(date: time.Date) -> Text {
+  "{date.day} {time.month_names[date.month - 1].first_bytes(3)} {date.year}"
+}
+
+pub fn stamp(recorded: Stamp?) -> Text {
+  known = recorded else return "No date"
+  "{day(known.date)}, {known.clock_text()}"
+}
+
+pub fn wires(loss: Loss) -> Text {
+  match loss {
+    :nothing => "No wire"
+    :one(wire) => "{wire.label} alone"
+    :two(first, second) => "{first.label} and {second.label}"
+    :all_three => "All three"
+  }
+}
+
+pub fn headline(event: Event, cycles: [Cycle]) -> Text {
+  match (cause(event), event.ending(cycles)) {
+    (some(cause), :to_generator) => "{cause}, generator took over"
+    (some(cause), :to_mains) => "{cause}, mains took over"
+    (some(cause), :same_source) => "{cause}, no changeover"
+    (some(cause), :unsettled) => "{cause}, unfinished"
+    (none, :to_generator) => "Switched to the generator"
+    (none, :to_mains) => "Switched back to the mains"
+    (none, _) => "Switched, unfinished"
+  }
+}
+
+// What went wrong before the switch moved, if anything did. The switch's own break isn't a cause.
+fn cause(event: Event) -> Text? {
+  switched_at =
+    event.stages.first_where(run => run.label == :transfer)?.span.from else event.span.to
+  if switched_at == event.span.from { return none }
+  losses = event.losses.filter(run => run.label != :nothing and run.span.from < switched_at)
+  if losses.any(run => run.label == :all_three) { return "Power cut" }
+  longest = losses.max_by(run => run.span.size()) else return "Sag"
+  "{wires(longest.label)} lost"
+}

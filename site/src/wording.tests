@@ -1,0 +1,19 @@
+import ./rules/events { find_events }
+import ./rules/sketches { sketch }
+
+test "a headline gives the cause and the outcome" {
+  for (letters, expected) in [
+    ("=s..S..X.~|", "Power cut, generator took over"),
+    ("=22S22X..|", "L2 alone lost, generator took over"),
+    ("=2ddd|", "L1 and L3 lost, no changeover"),
+    ("=ssSssX..|", "Sag, generator took over"),
+    ("=..S..", "Power cut, unfinished"),
+    ("SX=..X.|", "Power cut, mains took over"),
+    ("SX=X..|", "Switched back to the mains"),
+    ("=S=X..|", "Switched to the generator"),
+    ("=X..", "Switched, unfinished"),
+  ] {
+    cycles = sketch(letters)
+    expect headline(find_events(cycles)[0], cycles) == expected
+  }
+}
