@@ -2,6 +2,7 @@
 
 .event-card {
   display: grid;
+  grid-template-columns: minmax(0, 1fr);
   align-content: start;
   gap: 0.25rem;
   width: 100%;

@@ -4,6 +4,7 @@ import ../rules/events { Event }
 import ../rules/stages { Stage }
 import ../rules/supply { cycle_ms }
 import ../wording
+import ./scope { Scope }
 
 pub view EventPage(entry: Entry) {
   live recording = entry.study.recording
@@ -16,6 +17,7 @@ pub view EventPage(entry: Entry) {
   </header>
   <Cautions entry={entry}/>
   if entry.event is some(event) { <Figures entry={entry} event={event}/> }
+  <Scope study={entry.study.value}/>
 }
 
 view Cautions(entry: Entry) {
