@@ -8,6 +8,11 @@ pub fn duration(ms: Int) -> Text {
   if ms.abs() < 1000 { "{ms} ms" } else { "{(F64(ms) / 1000.0).to_fixed(2)} s" }
 }
 
+// Cursors can be placed to a tenth of a millisecond.
+pub fn fine_duration(ms: F64) -> Text {
+  if ms < 999.95 { "{ms.to_fixed(1)} ms" } else { "{(ms / 1000.0).to_fixed(3)} s" }
+}
+
 // A time from the start of a capture.
 pub fn moment(ms: Int) -> Text { "{(F64(ms) / 1000.0).to_fixed(2)} s" }
 

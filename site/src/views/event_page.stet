@@ -3,10 +3,12 @@ import ../entries { Entry }
 import ../rules/events { Event }
 import ../rules/stages { Stage }
 import ../rules/supply { cycle_ms }
+import ../scope/focus { Focus }
 import ../wording
 import ./scope { Scope }
 
 pub view EventPage(entry: Entry) {
+  var focus = Focus(entry.study.recording.capture.ms(), entry.event?.span)
   live recording = entry.study.recording
 
   <header class="event-heading">
@@ -17,7 +19,7 @@ pub view EventPage(entry: Entry) {
   </header>
   <Cautions entry={entry}/>
   if entry.event is some(event) { <Figures entry={entry} event={event}/> }
-  <Scope study={entry.study.value}/>
+  <Scope study={entry.study.value} focus={edit @focus}/>
 }
 
 view Cautions(entry: Entry) {

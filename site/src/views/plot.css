@@ -7,8 +7,8 @@ text { font-size: 11px; fill: #9aa7bd; dominant-baseline: central }
 .axis text { text-anchor: middle }
 
 .wash { fill: var(--mark); opacity: 0.08 }
-.ribbon { fill: var(--mark) }
-.stage text { font-size: 12px; font-weight: 650; fill: #0d131f; text-anchor: middle }
+.ribbon { fill: var(--mark); cursor: pointer }
+.stage text { font-size: 12px; font-weight: 650; fill: #0d131f; text-anchor: middle; pointer-events: none }
 .stage-blackout text { fill: white }
 
 .waves path { fill: var(--mark); fill-opacity: 0.55; stroke: var(--mark); stroke-linejoin: round }

@@ -10,6 +10,7 @@
 }
 
 .toolbar { display: flex; flex-wrap: wrap; align-items: center; gap: 0.4rem; font-size: 0.85rem }
-.screen { display: grid; grid-template-columns: 58px minmax(0, 1fr) }
-
-#plot { width: 100%; user-select: none }
+.toolbar label { margin-inline: 0.5rem; font-size: inherit }
+.apart { margin: 0 0 0 auto; color: var(--muted-foreground) }
+.apart strong { font-size: 1.15rem; color: var(--foreground) }
+.hint { margin: 0; font-size: 0.78rem; color: var(--muted-foreground) }

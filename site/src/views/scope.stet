@@ -1,35 +1,48 @@
 // The scope, with its controls.
-import page
-import ../scope/lanes { Lanes }
-import ../scope/traces { Screen }
-import ../scope/viewport { Viewport }
+import icons { Icon }
+import ../scope/focus { Focus }
 import ../study { Study }
-import ./plot { Gutter, Traces }
+import ../wording
+import ./screen { ScopeScreen }
 
-pub view Scope(study: Study) {
-  var viewport = Viewport(study.recording.capture.ms())
-  var width = 800.0
+pub view Scope(study: Study, edit focus: Focus) {
   var is_overlaid = false
-  live ranges = Lanes(study)
-  live screen = Screen { viewport: @viewport, width: @width }
-
-  task follow_width {
-    await page.watch_rect("#plot", rect => if rect is some(box) and box.width > 0.0 {
-      @width = box.width
-    })
-  }
 
   <section id="scope" class="scope dark" aria-label="Scope">
     <div class="toolbar">
+      <ZoomButtons focus={edit @focus}/>
       <label>
         <input type="checkbox" role="switch" checked={edit @is_overlaid}/>"Overlay wires"
       </label>
+      <p class="apart">
+        "A to B " <strong>{wording.fine_duration(@focus.to() - @focus.from())}</strong>
+      </p>
     </div>
-    <div class="screen">
-      <Gutter ranges={@ranges} is_overlaid={@is_overlaid}/>
-      <svg id="plot" height={lanes.height} role="img" aria-label="Voltages">
-        <Traces study={study} screen={@screen} ranges={@ranges} is_overlaid={@is_overlaid}/>
-      </svg>
-    </div>
+    <ScopeScreen study={study} focus={edit @focus} is_overlaid={@is_overlaid}/>
+    <p class="hint">
+      "Click a stage to measure it, or drag the cursors. Drag to pan. Pinch, or hold Ctrl and scroll, to zoom."
+    </p>
   </section>
+}
+
+view ZoomButtons(edit focus: Focus) {
+  <button
+    class="small icon"
+    aria-label="Zoom in"
+    disabled={not @focus.viewport.can_zoom_in()}
+    on.click={@focus.viewport.zoom(2.0, 0.5)}
+  >
+    <Icon name={icons.zoom_in}/>
+  </button>
+  <button
+    class="small icon"
+    aria-label="Zoom out"
+    disabled={not @focus.viewport.can_zoom_out()}
+    on.click={@focus.viewport.zoom(0.5, 0.5)}
+  >
+    <Icon name={icons.zoom_out}/>
+  </button>
+  <button class="small" on.click={@focus.viewport.zoom(0.0, 0.5)}>"Whole capture"</button>
+  <button class="small" on.click={@focus.zoom_to_cursors()}>"Fit cursors"</button>
+  <button class="small" on.click={@focus.zoom_to_waves()}>"Single waves"</button>
 }

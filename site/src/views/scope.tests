@@ -1,0 +1,93 @@
+import test_tabs { BrowserTab, css, open_tab }
+
+with test_tabs
+
+// The newest sample is 13.26 s long. Its event runs from 0.8 s, and it cranks from 2.64 to 9.54 s.
+fn open_whole_capture() -> BrowserTab {
+  tab = open_tab("/")
+  tab.resize(1366, 900)
+  tab.click("Whole capture")
+  tab
+}
+
+fn x_of(tab: BrowserTab, seconds: F64) -> F64 {
+  tab.bounding_box(css("#plot")).width * seconds / 13.26
+}
+
+fn drag_across(tab: BrowserTab, from: F64, to: F64, y: F64 = 200.0) {
+  tab.point_at(css("#plot"), from, y)
+  tab.pointer_down()
+  if to != from { tab.point_at(css("#plot"), to, y) }
+  tab.pointer_up()
+}
+
+fn cursors(tab: BrowserTab) -> List<Text> {
+  ["Cursor A", "Cursor B"].map(name => tab.attribute(name, "aria-valuenow") else "")
+}
+
+fn apart(tab: BrowserTab) -> Text { tab.texts(css(".apart strong"))[0] }
+
+test "the cursors begin round the event, and a click on a stage measures it" {
+  tab = open_whole_capture()
+  expect apart(tab) == "10.840 s"
+  drag_across(tab, x_of(tab, 5.0), x_of(tab, 5.0), y: 12.0)
+  expect cursors(tab) == ["2640", "9540"] and apart(tab) == "6.900 s"
+}
+
+test "each stage is drawn where the axis says that it is" {
+  tab = open_whole_capture()
+  left = tab.bounding_box(css("#plot")).x
+  cranking = tab.bounding_box(css(".stage-cranking .ribbon"))
+  expect cranking.x.is_near(left + x_of(tab, 2.64), 0.6)
+  expect cranking.width.is_near(x_of(tab, 6.9), 0.6)
+  tick = tab.bounding_box(css(".axis text", text: "4 s"))
+  expect (tick.x + tick.width / 2.0).is_near(left + x_of(tab, 4.0), 1.0)
+}
+
+test "a cursor can be dragged past the other, and nudged by the keys" {
+  tab = open_whole_capture()
+  drag_across(tab, x_of(tab, 0.8), x_of(tab, 12.5))
+  expect cursors(tab) == ["12500", "11640"] and apart(tab) == "860.0 ms"
+  tab.press_in("Cursor B", "right")
+  tab.press_in("Cursor A", "shift+left")
+  expect cursors(tab) == ["12300", "11660"]
+}
+
+test "close up, two clicks bring both cursors to measure one wave" {
+  tab = open_whole_capture()
+  tab.click("Single waves")
+  expect tab.count(css(".waves.as-lines")) == 1 and tab.is_visible("0.80 s")
+
+  // The view is 100 ms wide, so this drags it from 0.75 s back to 0.67 s, and leaves A behind.
+  width = tab.bounding_box(css("#plot")).width
+  drag_across(tab, width * 0.1, width * 0.9)
+  drag_across(tab, width * 0.3, width * 0.3)
+  drag_across(tab, width * 0.5, width * 0.5)
+  expect cursors(tab) == ["700", "720"] and apart(tab) == "20.0 ms"
+}
+
+test "zooming stops at one wave, and at the whole capture" {
+  tab = open_whole_capture()
+  expect tab.is_disabled("Zoom out")
+  for _ in 0..10 { tab.press_in(css("#plot"), "+") }
+  expect tab.is_disabled("Zoom in") and tab.is_visible("6.630 s")
+  tab.point_at(css("#overview"), x_of(tab, 0.0) + 0.5, 10.0)
+  tab.pointer_down()
+  tab.pointer_up()
+  expect tab.is_visible("0.010 s")
+}
+
+test "a drag that the browser takes over lets go of its cursor" {
+  tab = open_whole_capture()
+  tab.finger_down(css("#plot"), x_of(tab, 0.8), 200.0)
+  tab.finger_move(css("#plot"), x_of(tab, 3.0), 200.0)
+  tab.cancel_touch()
+  tab.point_at(css("#plot"), x_of(tab, 6.0), 200.0)
+  expect cursors(tab) == ["3000", "11640"]
+}
+
+test "opening another event starts afresh" {
+  tab = open_whole_capture()
+  tab.click(css(".event-card strong", text: "Sag, no changeover"))
+  expect cursors(tab) == ["600", "720"] and tab.count(css(".waves.as-lines")) == 1
+}
