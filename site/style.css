@@ -73,6 +73,38 @@ body { font-variant-numeric: tabular-nums }
   }
 }
 
+.pair {
+  display: grid;
+  grid-template-columns: repeat(auto-fit, minmax(min(24rem, 100%), 1fr));
+  gap: 1rem;
+}
+
+.panel {
+  --background: var(--card);
+  display: grid;
+  grid-template-columns: minmax(0, 1fr);
+  align-content: start;
+  gap: 0.6rem;
+  padding: 1rem;
+  border: 1px solid var(--border);
+  border-radius: 12px;
+  background: var(--card);
+
+  h2 { font-size: 1.05rem }
+}
+
+.footnote { margin: 0; font-size: 0.8rem; color: var(--muted-foreground) }
+
+.marked::before {
+  content: "";
+  display: inline-block;
+  width: 0.65em;
+  height: 0.65em;
+  margin-inline-end: 0.5em;
+  border-radius: 2px;
+  background: var(--mark);
+}
+
 @media (width < 60rem) {
   .workbench {
     grid-template-columns: minmax(0, 1fr);

@@ -18,6 +18,11 @@ pub fn moment(ms: Int) -> Text { "{(F64(ms) / 1000.0).to_fixed(2)} s" }
 
 pub fn volts(decivolts: Int) -> Text { "{(decivolts + 5) / 10} V" }
 
+pub fn signed_volts(decivolts: F64) -> Text {
+  whole = (decivolts / 10.0).round().to_int_clamped()
+  if whole < 0 { "−{-whole} V" } else if whole > 0 { "+{whole} V" } else { "0 V" }
+}
+
 pub fn hertz(centihertz: Int) -> Text { "{(F64(centihertz) / 100.0).to_fixed(2)} Hz" }
 
 pub fn day(date: time.Date) -> Text {

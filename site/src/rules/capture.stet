@@ -43,6 +43,17 @@ pub fn Capture.ms_at(self, sample: Int) -> F64 { F64(sample) * 1000.0 / @rate }
 // A time as a position among the samples, which may be between two of them.
 pub fn Capture.position_at(self, ms: F64) -> F64 { ms * @rate / 1000.0 }
 
+// The voltage at an instant, on the straight line between the samples on each side of it.
+pub fn Capture.decivolts_at(self, wire: Wire, ms: F64) -> F64 {
+  require @size() > 0
+
+  samples = @samples(wire)
+  position = @position_at(ms)
+  before = position.to_int_clamped(0, samples.size - 1)
+  (first, second) = (F64(samples[before]), F64(samples[min(before + 1, samples.size - 1)]))
+  first + (second - first) * (position - F64(before))
+}
+
 // Only whole cycles count. The slack forgives a rate that was worked out from rounded times.
 pub fn Capture.cycle_count(self) -> Size {
   (@ms() / F64(cycle_ms) + 0.01).floor().to_int_clamped(0, @size())

@@ -67,10 +67,10 @@ fn groups(capture: Capture, viewport: Viewport, per_group: F64) -> List<(Size, S
 // A level step for each cycle in view. The line is broken wherever a cycle has no value.
 pub fn step_path(cycles: [Cycle], screen: Screen, lane: Lane, value_of: fn(Cycle) -> Int?) -> Text {
   shown = screen.viewport.cycles(cycles.size)
-  heights = cycles[shown.from..shown.to].map(cycle => value_of(cycle).map(value => lane.y(value)))
   var path = "", is_joined = false
-  for run in runs_of(heights, shown) {
-    if run.label is some(y) {
+  for run in runs_of(cycles[shown.from..shown.to].map(value_of), shown) {
+    if run.label is some(value) {
+      y = lane.y(value)
       path.add(if is_joined { "V{y}" } else { "M{screen.x(ms_of(run.span.from))},{y}" })
       path.add("H{screen.x(ms_of(run.span.to))}")
     }

@@ -1,15 +1,22 @@
 // Everything about the event that's open.
 import ../entries { Entry }
 import ../rules/events { Event }
+import ../rules/runs { Span }
 import ../rules/stages { Stage }
 import ../rules/supply { cycle_ms }
 import ../scope/focus { Focus }
 import ../wording
 import ./scope { Scope }
+import ./timeline { Timeline }
 
 pub view EventPage(entry: Entry) {
   var focus = Focus(entry.study.recording.capture.ms(), entry.event?.span)
   live recording = entry.study.recording
+
+  fn inspect(span: Span) {
+    @focus.inspect(span)
+    Window.scroll_into_view("scope")
+  }
 
   <header class="event-heading">
     <hgroup>
@@ -20,6 +27,7 @@ pub view EventPage(entry: Entry) {
   <Cautions entry={entry}/>
   if entry.event is some(event) { <Figures entry={entry} event={event}/> }
   <Scope study={entry.study.value} focus={edit @focus}/>
+  if entry.event is some(event) { <Timeline event={event} on.inspect={inspect(value)}/> }
 }
 
 view Cautions(entry: Entry) {

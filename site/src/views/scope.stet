@@ -3,6 +3,7 @@ import icons { Icon }
 import ../scope/focus { Focus }
 import ../study { Study }
 import ../wording
+import ./readout { Readout }
 import ./screen { ScopeScreen }
 
 pub view Scope(study: Study, edit focus: Focus) {
@@ -22,6 +23,7 @@ pub view Scope(study: Study, edit focus: Focus) {
     <p class="hint">
       "Click a stage to measure it, or drag the cursors. Drag to pan. Pinch, or hold Ctrl and scroll, to zoom."
     </p>
+    <Readout study={study} focus={@focus}/>
   </section>
 }
 

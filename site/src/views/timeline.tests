@@ -1,0 +1,43 @@
+import test_tabs { BrowserTab, css, open_tab }
+
+with test_tabs
+
+fn rows(tab: BrowserTab, id: Str, width: Size) -> List<Text> {
+  tab.texts(css("#{id} tbody td")).chunks(width).map(cells => cells.join(" | "))
+}
+
+test "the stages and the lost wires are listed with their times" {
+  tab = open_tab("/")
+  tab.click(css(".event-card strong", text: "L2 alone lost, generator took over"))
+  expect rows(tab, "stages", 4) == [
+    "Sag | 0.80 s | 2.80 s | 2.00 s",
+    "Cranking | 2.80 s | 7.30 s | 4.50 s",
+    "Transfer | 7.30 s | 7.62 s | 320 ms",
+    "Recovery | 7.62 s | 8.58 s | 960 ms",
+  ]
+  expect tab.is_visible("Together they last 7.78 s.")
+  expect rows(tab, "losses", 4)
+    == ["L2 alone | 0.80 s | 7.30 s | 6.50 s", "All three | 7.30 s | 7.62 s | 320 ms"]
+}
+
+test "a sag loses no wires" {
+  tab = open_tab("/")
+  tab.click(css(".event-card strong", text: "Sag, no changeover"))
+  expect tab.is_visible("No wire fell below 23 V.")
+}
+
+test "a row puts the cursors round it, and a lost wire has no frequency there" {
+  tab = open_tab("/")
+  tab.click(css(".event-card strong", text: "L2 alone lost, generator took over"))
+  tab.click(css("#stages button", text: "Cranking"))
+  expect tab.texts(css(".apart strong")) == ["4.500 s"]
+  frequencies = tab.texts(css("#readout tbody td:last-child"))
+  expect frequencies[1] == "Too weak to measure"
+
+  // The stage's last cycle is too near the switch's break to be timed.
+  expect frequencies[0].ends_with(" Hz, in 224 of 225 cycles")
+
+  // L2 is left with 9.1 V, give or take 0.4 V of noise, and the other two sag by a few volts.
+  expect tab.texts(css("#readout tbody td:nth-child(4)")) == ["226 V", "9 V", "225 V"]
+  expect tab.texts(css("#readout tbody td:nth-child(5)")) == ["227 V", "10 V", "226 V"]
+}
