@@ -91,6 +91,7 @@ body { font-variant-numeric: tabular-nums }
   background: var(--card);
 
   h2 { font-size: 1.05rem }
+  > header { display: flex; flex-wrap: wrap; align-items: center; justify-content: space-between; gap: 0.5rem }
 }
 
 .footnote { margin: 0; font-size: 0.8rem; color: var(--muted-foreground) }

@@ -1,4 +1,5 @@
 import icons { Icon }
+import widgets/toasts
 import ./library
 import ./views/event_list { EventList }
 import ./views/event_page { EventPage }
@@ -18,5 +19,6 @@ view Page() {
         if library.current is some(entry) { <EventPage key={entry.id} entry={entry}/> }
       </main>
     </div>
+    <toasts.ToastList/>
   </div>
 }

@@ -1,4 +1,5 @@
 import ../entries { Entry }
+import ../equipment
 import ../library
 import ../rules/events { Event, LossTotal }
 import ../wording
@@ -34,9 +35,24 @@ view EventCard(entry: Entry, longest: Int) {
             "{wording.wires(total.loss)} lost for {wording.duration(total.ms)}"
           </span>
         }
+        <Toll entry={entry}/>
       </span>
     }
   </button>
+}
+
+view Toll(entry: Entry) {
+  live findings = equipment.findings(entry, equipment.items)
+  live dropped = equipment.count_dropped(@findings)
+  live uncertain = equipment.count_uncertain(@findings)
+
+  if @dropped > 0 {
+    <span class="toll danger">"{@dropped} dropped out"</span>
+  } else if @uncertain > 0 {
+    <span class="toll warning">"{@uncertain} uncertain"</span>
+  } else if not @findings.is_empty() {
+    <span class="toll success">"Nothing dropped out"</span>
+  }
 }
 
 // Wires seldom fade at the very same instant. A cycle or two without one of them is listed like any

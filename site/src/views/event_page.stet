@@ -1,17 +1,20 @@
 // Everything about the event that's open.
 import ../entries { Entry }
+import ../equipment { Finding }
 import ../rules/events { Event }
 import ../rules/runs { Span }
 import ../rules/stages { Stage }
 import ../rules/supply { cycle_ms }
 import ../scope/focus { Focus }
 import ../wording
+import ./dropouts { Dropouts }
 import ./scope { Scope }
 import ./timeline { Timeline }
 
 pub view EventPage(entry: Entry) {
   var focus = Focus(entry.study.recording.capture.ms(), entry.event?.span)
   live recording = entry.study.recording
+  live findings = equipment.findings(entry, equipment.items)
 
   fn inspect(span: Span) {
     @focus.inspect(span)
@@ -25,9 +28,14 @@ pub view EventPage(entry: Entry) {
     </hgroup>
   </header>
   <Cautions entry={entry}/>
-  if entry.event is some(event) { <Figures entry={entry} event={event}/> }
+  if entry.event is some(event) {
+    <Figures entry={entry} event={event} findings={@findings}/>
+  }
   <Scope study={entry.study.value} focus={edit @focus}/>
-  if entry.event is some(event) { <Timeline event={event} on.inspect={inspect(value)}/> }
+  if entry.event is some(event) {
+    <Timeline event={event} on.inspect={inspect(value)}/>
+    <Dropouts findings={@findings} on.inspect={inspect(value)}/>
+  }
 }
 
 view Cautions(entry: Entry) {
@@ -51,7 +59,8 @@ view Cautions(entry: Entry) {
   }
 }
 
-view Figures(entry: Entry, event: Event) {
+view Figures(entry: Entry, event: Event, findings: [Finding]) {
+  live uncertain = equipment.count_uncertain(findings)
   live longest = Stage.all.max_by(stage => event.cycles_in(stage)) else Stage.sag
   live partial = event.loss_totals().filter(total => total.loss != :all_three)
 
@@ -72,6 +81,14 @@ view Figures(entry: Entry, event: Event) {
     >
       {duration_or_never(@partial.sum(total => total.ms))}
     </Figure>
+    if not findings.is_empty() {
+      <Figure
+        label="Probably dropped out"
+        note={if @uncertain > 0 { "{@uncertain} more uncertain" } else { "" }}
+      >
+        "{equipment.count_dropped(findings)} of {findings.size}"
+      </Figure>
+    }
   </dl>
 }
 

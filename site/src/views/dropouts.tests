@@ -1,0 +1,95 @@
+import test_tabs { BrowserTab, css, open_tab }
+
+with test_tabs
+
+const dropped = "Probably dropped out"
+const held = "Rode through"
+
+fn verdicts(tab: BrowserTab) -> List<Text> { tab.texts(css("#dropouts .badge")) }
+
+fn open_event(headline: Str) -> BrowserTab {
+  tab = open_tab("/")
+  tab.resize(1366, 900)
+  tab.click(css(".event-card strong", text: headline))
+  tab
+}
+
+test "the list says which events pass unnoticed" {
+  tab = open_tab("/")
+  expect tab.texts(css(".event-card .toll")) == [
+    "6 dropped out", "1 dropped out", "6 dropped out", "5 dropped out", "5 dropped out",
+    "5 dropped out", "5 dropped out", "5 dropped out", "Nothing dropped out", "5 dropped out",
+  ]
+}
+
+test "each item is judged on its own wire, and its dip can be shown" {
+  tab = open_event("L2 alone lost, generator took over")
+  expect verdicts(tab) == [dropped, dropped, dropped, dropped, dropped, held, held]
+  expect tab.texts(css("#dropouts .link"))[..3] == ["320 ms", "6.82 s", "320 ms"]
+  expect tab.texts(css(".figures .value"))[4] == "5 of 7"
+  tab.click("Show the dip for Computers, middle floors")
+  expect tab.texts(css(".apart strong")) == ["6.820 s"]
+}
+
+// In this sag, L2 is at 75% for 120 ms.
+test "a tolerance that's entered is judged, and is still there after a reload" {
+  tab = open_event("Sag, no changeover")
+  tab.click("Add equipment")
+  tab.type("Name", " Pump ")
+  tab.type("Fed from", "L2")
+  tab.type(css("#limit"), "80")
+  tab.type(css("#ride-through"), "60")
+  tab.click("Save")
+  expect verdicts(tab)[7] == dropped
+
+  tab.click("Edit Pump")
+  tab.type(css("#ride-through"), "110")
+  tab.click("Save")
+  expect verdicts(tab)[7..] == ["Too close to call"]
+  expect tab.texts(css("[aria-current=true] .toll")) == ["1 uncertain"]
+  tab.reload()
+  expect tab.is_visible("110 ms under 80%")
+}
+
+test "a form that's half filled, out of range or canceled changes nothing" {
+  tab = open_event("Sag, no changeover")
+  tab.click("Edit Lift drives")
+  for mistake in ["", "95", "seventy"] {
+    tab.type(css("#limit"), mistake)
+    tab.click("Save")
+    expect tab.is_visible("Enter a whole number from 10 to 90.")
+  }
+
+  tab.type(css("#limit"), "50")
+  tab.type("Name", "  ")
+  expect tab.is_disabled("Save")
+  tab.click("Cancel")
+  expect tab.is_visible("300 ms under 80%") and tab.stored(:local, "equipment") is none
+}
+
+test "Undo puts a removed item back in its place" {
+  tab = open_event("Sag, no changeover")
+  names = tab.texts(css(".named"))
+  tab.click("Remove Chiller contactors")
+  expect tab.count(css(".named")) == 6
+  tab.click("Undo")
+  expect tab.texts(css(".named")) == names
+}
+
+test "with no equipment, the page doesn't say that nothing dropped out" {
+  tab = open_tab("/")
+  tab.store(:local, "equipment", "[]")
+  expect tab.is_visible("Add some equipment to see what would ride this out.")
+  expect tab.count(css(".toll")) == 0
+}
+
+test "two tabs add equipment without losing each other's" {
+  tabs = [open_tab("/"), open_tab("/")]
+  for i, tab in tabs {
+    tab.click("Add equipment")
+    tab.type("Name", "Pump {i}")
+  }
+
+  for tab in tabs { tab.click("Save") }
+  expect tabs[0].is_visible("Edit Pump 0") and tabs[0].is_visible("Edit Pump 1")
+}
