@@ -5,8 +5,10 @@ import extra/data_table
 import widgets/toasts
 import ../equipment { Finding, Item }
 import ../rules/runs { Span }
+import ../rules/supply { Cycle }
 import ../rules/tolerance { Verdict }
 import ../wording
+import ./dip_chart { DipChart }
 import ./equipment_form { EquipmentForm }
 
 type Form = adding | editing(Item)
@@ -15,7 +17,7 @@ type Form = adding | editing(Item)
 data Line { number: Int, name: Text, ride_through_ms: Int, dip_ms: Int, verdict: Verdict }
 Line is fields.Fields
 
-pub view Dropouts(findings: List<Finding>, on.inspect: Span) {
+pub view Dropouts(cycles: [Cycle], event: Span, findings: List<Finding>, on.inspect: Span) {
   var form: Form? = none
 
   <section id="dropouts" class="panel">
@@ -25,11 +27,14 @@ pub view Dropouts(findings: List<Finding>, on.inspect: Span) {
         <Icon name={icons.plus}/>"Add equipment"
       </button>
     </header>
-    <Findings
-      findings={findings}
-      on.inspect={on.inspect(value)}
-      on.change={@form = :editing(value)}
-    />
+    <div class="beside">
+      <Findings
+        findings={findings}
+        on.inspect={on.inspect(value)}
+        on.change={@form = :editing(value)}
+      />
+      <DipChart cycles={cycles} event={event} findings={findings}/>
+    </div>
     <p class="footnote">
       "A dip is timed to the nearest cycle, so one within 20 ms of a limit is too close to call. "
       if equipment.has_examples {
@@ -59,7 +64,6 @@ view Findings(findings: List<Finding>, on.inspect: Span, on.change: Item) {
     table={@table}
     label="Equipment"
     empty="Add some equipment to see what would ride this out."
-    class="in-pane"
     style.max-height="60rem"
   >
     view cell(line, field) {
