@@ -3,6 +3,7 @@ import widgets/toasts
 import ./library
 import ./views/event_list { EventList }
 import ./views/event_page { EventPage }
+import ./views/trends { TrendNotice, Trends }
 
 view Page() {
   <div class="app">
@@ -14,9 +15,15 @@ view Page() {
       </hgroup>
     </header>
     <div class="workbench">
-      <aside><EventList/></aside>
-      <main>
-        if library.current is some(entry) { <EventPage key={entry.id} entry={entry}/> }
+      <aside>
+        <TrendNotice history={library.changeovers}/>
+        <EventList/>
+      </aside>
+      <main id="event">
+        if library.current is some(entry) {
+          <EventPage key={entry.id} entry={entry}/>
+          <Trends history={library.changeovers}/>
+        }
       </main>
     </div>
     <toasts.ToastList/>
