@@ -80,7 +80,7 @@ body { font-variant-numeric: tabular-nums }
 }
 
 .panel {
-  --background: var(--card);
+  --surface: var(--card);
   display: grid;
   grid-template-columns: minmax(0, 1fr);
   align-content: start;
@@ -93,6 +93,9 @@ body { font-variant-numeric: tabular-nums }
   h2 { font-size: 1.05rem }
   > header { display: flex; flex-wrap: wrap; align-items: center; justify-content: space-between; gap: 0.5rem }
 }
+
+/* A table takes the color of the panel that it's in. */
+main tr:not(:hover), main thead tr { --row-background: var(--surface) }
 
 .footnote { margin: 0; font-size: 0.8rem; color: var(--muted-foreground) }
 

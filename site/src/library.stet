@@ -9,6 +9,7 @@ var chosen_id: Text? = none
 pub live entries = entries_of(@samples)
 
 pub live changeovers = history_of(@entries)
+
 pub live current: Entry? = match @entries.first_where(entry => entry.id == @chosen_id) {
   some(chosen) => chosen
   none => @entries.first()

@@ -3,6 +3,7 @@ import time
 import ./files/recording { Stamp }
 import ./rules/events { Event }
 import ./rules/supply { Cycle, Loss }
+import ./rules/tolerance { Tolerance }
 
 pub fn duration(ms: Int) -> Text {
   if ms.abs() < 1000 { "{ms} ms" } else { "{(F64(ms) / 1000.0).to_fixed(2)} s" }
@@ -32,6 +33,17 @@ pub fn day(date: time.Date) -> Text {
 pub fn stamp(recorded: Stamp?) -> Text {
   known = recorded else return "No date"
   "{day(known.date)}, {known.clock_text()}"
+}
+
+// A limit that someone entered is never rounded.
+pub fn tolerance(limits: Tolerance) -> Text {
+  time = match limits.ride_through_ms {
+    ms if ms > 0 and ms % 60_000 == 0 => "{ms / 60_000} min"
+    ms if ms > 0 and ms % 1000 == 0 => "{ms / 1000} s"
+    ms => "{ms} ms"
+  }
+
+  "{limits.feed.label} · bears {time} under {limits.limit}%"
 }
 
 pub fn wires(loss: Loss) -> Text {

@@ -17,3 +17,13 @@ test "a headline gives the cause and the outcome" {
     expect headline(find_events(cycles)[0], cycles) == expected
   }
 }
+
+test "a tolerance is given exactly, in its largest whole unit" {
+  texts = [0, 1234, 7000, 600_000].map(ms => tolerance(Tolerance {
+    feed: :l2,
+    limit: 70,
+    ride_through_ms: ms,
+  }))
+
+  expect texts == ["0 ms", "1234 ms", "7 s", "10 min"].map(time => "L2 · bears {time} under 70%")
+}

@@ -14,7 +14,7 @@ import ./equipment_form { EquipmentForm }
 type Form = adding | editing(Item)
 
 // What the table sorts by.
-data Line { number: Int, name: Text, ride_through_ms: Int, dip_ms: Int, verdict: Verdict }
+data Line { number: Int, name: Text, dip_ms: Int, verdict: Verdict }
 Line is fields.Fields
 
 pub view Dropouts(cycles: [Cycle], event: Span, findings: List<Finding>, on.inspect: Span) {
@@ -52,44 +52,43 @@ pub view Dropouts(cycles: [Cycle], event: Span, findings: List<Finding>, on.insp
 view Findings(findings: List<Finding>, on.inspect: Span, on.change: Item) {
   live columns = [
     data_table.column("name", "Equipment", cell_class: "card-top"),
-    data_table.column("ride_through_ms", "Bears"),
     data_table.column("dip_ms", "Longest dip"),
     data_table.column("verdict", "Verdict"),
     data_table.actions_column("Edit or remove", width: 80),
   ]
-  live table =
-    data_table.table(findings.map(line_for), line => "{line.number}", @columns, is_paged: false)
+  live table = data_table.table(findings.map(line_for), line => "{line.number}", @columns)
 
-  <data_table.Table
-    table={@table}
-    label="Equipment"
-    empty="Add some equipment to see what would ride this out."
-    style.max-height="60rem"
-  >
-    view cell(line, field) {
-      Finding { number, item, outcome } = findings.get(line.number - 1) else return
-      match field {
-        "name" => <span class="named">
-          <span class="number-tag">{number}</span>
-          <span>{item.name} <small>{item.tolerance.feed.label}</small></span>
-        </span>
-        "ride_through_ms" => "{wording.duration(line.ride_through_ms)} under {item.tolerance.limit}%"
-        "dip_ms" => if line.dip_ms == 0 {
-          "None"
-        } else {
-          <button
-            class="link"
-            aria-label="Show the dip for {item.name}"
-            on.click={on.inspect(outcome.dip)}
-          >
-            {wording.duration(line.dip_ms)}
-          </button>
+  <div>
+    <data_table.Table
+      table={@table}
+      label="Equipment"
+      empty="Add some equipment to see what would ride this out."
+    >
+      view cell(line, field) {
+        Finding { number, item, outcome } = findings.get(line.number - 1) else return
+        match field {
+          "name" => <span class="named">
+            <span class="number-tag">{number}</span>
+            <span>{item.name} <small>{wording.tolerance(item.tolerance)}</small></span>
+          </span>
+          "dip_ms" => if line.dip_ms == 0 {
+            "None"
+          } else {
+            <button
+              class="link"
+              aria-label="Show the dip for {item.name}"
+              on.click={on.inspect(outcome.dip)}
+            >
+              {wording.duration(line.dip_ms)}
+            </button>
+          }
+          "verdict" => <span class="badge {tone(line.verdict)}">{line.verdict.label}</span>
+          else => <Buttons item={item} position={number - 1} on.change={on.change(item)}/>
         }
-        "verdict" => <span class="badge {tone(line.verdict)}">{line.verdict.label}</span>
-        else => <Buttons item={item} position={number - 1} on.change={on.change(item)}/>
       }
-    }
-  </data_table.Table>
+    </data_table.Table>
+    if @table.page_count > 1 { <data_table.Footer table={@table}/> }
+  </div>
 }
 
 view Buttons(item: Item, position: Size, on.change) {
@@ -116,7 +115,6 @@ fn line_for(finding: Finding) -> Line {
   Line {
     number: finding.number,
     name: finding.item.name,
-    ride_through_ms: finding.item.tolerance.ride_through_ms,
     dip_ms: finding.outcome.dip.ms(),
     verdict: finding.outcome.verdict,
   }

@@ -48,7 +48,7 @@ test "a tolerance that's entered is judged, and is still there after a reload" {
   expect verdicts(tab)[7..] == ["Too close to call"]
   expect tab.texts(css("[aria-current=true] .toll")) == ["1 uncertain"]
   tab.reload()
-  expect tab.is_visible("110 ms under 80%")
+  expect tab.is_visible("L2 · bears 110 ms under 80%")
 }
 
 test "a form that's half filled, out of range or canceled changes nothing" {
@@ -64,7 +64,8 @@ test "a form that's half filled, out of range or canceled changes nothing" {
   tab.type("Name", "  ")
   expect tab.is_disabled("Save")
   tab.click("Cancel")
-  expect tab.is_visible("300 ms under 80%") and tab.stored(:local, "equipment") is none
+  expect tab.is_visible("All three · bears 300 ms under 80%")
+    and tab.stored(:local, "equipment") is none
 }
 
 test "Undo puts a removed item back in its place" {

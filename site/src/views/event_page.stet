@@ -34,7 +34,12 @@ pub view EventPage(entry: Entry) {
   <Scope study={entry.study.value} focus={edit @focus}/>
   if entry.event is some(event) {
     <Timeline event={event} on.inspect={inspect(value)}/>
-    <Dropouts cycles={entry.study.cycles} event={event.span} findings={@findings} on.inspect={inspect(value)}/>
+    <Dropouts
+      cycles={entry.study.cycles}
+      event={event.span}
+      findings={@findings}
+      on.inspect={inspect(value)}
+    />
   }
 }
 

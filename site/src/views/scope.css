@@ -1,5 +1,5 @@
 .scope {
-  --background: var(--night);
+  --surface: var(--night);
   display: grid;
   grid-template-columns: minmax(0, 1fr);
   gap: 0.6rem;
