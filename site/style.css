@@ -29,6 +29,22 @@
 
 body { font-variant-numeric: tabular-nums }
 
+.app.dropping::after {
+  content: "Drop captures to load them";
+  position: fixed;
+  inset: 0;
+  z-index: 10;
+  display: grid;
+  place-items: center;
+  background: #0d131fd9;
+  font-size: 1.5rem;
+  color: white;
+  pointer-events: none;
+}
+
+.shelves { display: flex; width: 100% }
+.shelves button { flex: 1 }
+
 .masthead {
   display: flex;
   flex-wrap: wrap;

@@ -1,13 +1,27 @@
 // The captures that the page has, and the event that's open.
+import storage
 import ./entries { Entry, entries_of }
+import ./files/recording { Recording, Stamp }
 import ./history { history_of }
 import ./samples/tower
+import ./study { Study }
 
-var samples = tower.studies()
+// The samples are never mixed with someone's own captures, whose trends they would spoil.
+pub table Shelf | label: Str {
+  samples       | "Sample tower"
+  own           | "My captures"
+}
+
+pub var shelf = Shelf.from_name(Storage.get(:local, "shelf") else "") else Shelf.samples
+var own = List<Frozen<Study>>()
 var chosen_id: Text? = none
 
-pub live entries = entries_of(@samples)
+live samples = tower.studies()
+live saved = storage.records<Recording>("captures", on.outside_change: study_saved())
 
+pub live is_loading = @shelf == :own and @saved.is_loading
+pub live unreadable_count = @saved.unreadable.size
+pub live entries = if @shelf == :own { entries_of(@own) } else { entries_of(@samples) }
 pub live changeovers = history_of(@entries)
 
 pub live current: Entry? = match @entries.first_where(entry => entry.id == @chosen_id) {
@@ -15,4 +29,61 @@ pub live current: Entry? = match @entries.first_where(entry => entry.id == @chos
   none => @entries.first()
 }
 
+task study_once_read {
+  run while not @saved.is_loading
+
+  study_saved()
+}
+
+// Measuring takes a while, so a study is kept for as long as its recording is unchanged. The
+// samples that are saved under an id never change.
+fn study_saved() {
+  @own = @saved.all.map((id, recording) => {
+    known = @own.first_where(
+      study => study.id == id
+        and study.recording.name == recording.name
+        and study.recording.recorded == recording.recorded
+    )
+    known else Frozen.of(Study(id, recording))
+  })
+}
+
 pub fn open(id: Str) { @chosen_id = id }
+
+pub fn show(next: Shelf) {
+  @shelf = next
+  _ = Storage.set(:local, "shelf", next.name)
+}
+
+// Saves a recording, and opens its first event.
+pub fn put(id: Str, take recording: Recording) {
+  @saved.set(id, recording)
+  study_saved()
+  show(:own)
+  open("{id}/0")
+}
+
+// The name of a capture that has the same samples. Counted twice, it would skew the trends.
+pub fn twin_of(recording: Recording) -> Text? {
+  for _, other in @saved.all {
+    if other.capture == recording.capture { return other.name }
+  }
+
+  none
+}
+
+pub fn describe(id: Str, name: Str, recorded: Stamp?) {
+  @saved.change(id, recording => {
+    recording.name = name
+    recording.recorded = recorded
+  })
+
+  // A new date may put another event first, and this one should stay open.
+  @chosen_id = @current?.id
+  study_saved()
+}
+
+pub fn remove(id: Str) {
+  @saved.remove(id)
+  study_saved()
+}

@@ -1,4 +1,5 @@
 // A capture, with what's known about where it came from.
+import json { Json }
 import time { Date, TimeOfDay }
 import ../rules/capture { Capture }
 
@@ -6,6 +7,9 @@ import ../rules/capture { Capture }
 pub data Stamp { date: Date, time: TimeOfDay }
 
 pub data Recording { name: Text, recorded: Stamp?, capture: Capture }
+  where capture.cycle_count() > 0
+
+pub Recording is Json
 
 pub fn Stamp.sort_key(self) -> Int { @date.at(@time).ms() }
 

@@ -22,7 +22,12 @@ pub fn studies() -> List<Frozen<Study>> {
 
 fn study(number: Int, recorded: Str, script: [Passage]) -> Frozen<Study> {
   capture = simulate_capture(script, number)
-  recording = Recording { name: "Sample {number}", recorded: find_stamp(recorded), capture }
+  recording = Recording {
+    name: "Simulated capture {number}",
+    recorded: find_stamp(recorded),
+    capture,
+  }
+
   Frozen.of(Study("sample-{number}", recording))
 }
 

@@ -7,6 +7,7 @@ import ../rules/stages { Stage }
 import ../rules/supply { cycle_ms }
 import ../scope/focus { Focus }
 import ../wording
+import ./capture_actions { CaptureActions }
 import ./dropouts { Dropouts }
 import ./scope { Scope }
 import ./timeline { Timeline }
@@ -26,6 +27,7 @@ pub view EventPage(entry: Entry) {
       <h2>{entry.headline()}</h2>
       <p>"{wording.stamp(@recording.recorded)} · {@recording.name}"</p>
     </hgroup>
+    <CaptureActions study={entry.study.value}/>
   </header>
   <Cautions entry={entry}/>
   if entry.event is some(event) {

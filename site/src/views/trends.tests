@@ -27,5 +27,5 @@ test "the changeovers are drawn to one scale, oldest first, and each opens its e
   bars = tab.bounding_boxes(css(".changeovers .stage-cranking"))
   expect (bars[0].width / bars[5].width).is_near(3.62 / 6.9, 0.005)
   tab.click(css(".changeovers span", text: "21 Oct 2026"))
-  expect tab.is_visible("21 Oct 2026, 11:05 · Sample 3")
+  expect tab.is_visible("21 Oct 2026, 11:05 · Simulated capture 3")
 }

@@ -1,0 +1,143 @@
+import math { tau }
+import test_tabs { BrowserTab, css, open_tab, role, wait }
+
+with test_tabs
+
+// A recorder's file, at 1,000 rows a second, with a letter for each tenth of a second. "=" is 230
+// V, "s" is 115 V, "w" is 40 V, "." is dead, "c" is cranking, "t" is the switch's break, "~" is a
+// generator at 47 Hz and "g" a steady one.
+fn recorder_file(letters: Str) -> Text {
+  var text = "time (ms),Va,Vb,Vc,gen start,ATS\n", angle = 0.0
+  for ms in 0..letters.size * 100 {
+    letter = letters[ms / 100]
+    volts = match letter {
+      's' => 115.0
+      'w' => 40.0
+      '.' | 'c' | 't' => 0.0
+      else => 230.0
+    }
+
+    wires =
+      [0.0, 1.0, 2.0].map(n => (volts * 2.0.sqrt() * (angle - n * tau / 3.0).sin()).to_fixed(1))
+    text.add(
+      "{ms},{wires.join(",")},{letter is 'c' | 't' | '~' | 'g'},{letter is 't' | '~' | 'g'}\n"
+    )
+    angle += tau * (if letter == '~' { 47.0 } else { 50.0 }) / 1000.0
+  }
+
+  text
+}
+
+fn changeover(cranking: Size) -> Text {
+  recorder_file("==s..{"c".repeat(cranking)}t~~{"g".repeat(12)}")
+}
+
+fn drop(tab: BrowserTab, files: [(Text, Text)]) {
+  for (name, text) in files { tab.add_file(name, "text/csv", text) }
+  tab.drop_files(css("main"), files.map(file => file.0[..]))
+  wait(1s)
+}
+
+fn lengths(tab: BrowserTab) -> List<Text> { tab.texts(css(".event-card .length")) }
+
+test "a dropped capture is measured, and is still there after a reload" {
+  tab = open_tab("/")
+  drop(tab, [("cut 2027-01-05 0930.csv", changeover(4))])
+  tab.reload()
+  wait(1s)
+  expect lengths(tab) == ["1.00 s"]
+  expect tab.is_visible("5 Jan 2027, 09:30 · cut 2027-01-05 0930")
+  expect tab.texts(css("#stages td strong")) == ["100 ms", "200 ms", "400 ms", "100 ms", "200 ms"]
+  expect tab.is_visible("It takes 4 changeovers to tell, and you have 1.")
+  tab.click("Sample tower")
+  expect lengths(tab).size == 10
+}
+
+test "the readout gives each wire's instant, strength and frequency" {
+  tab = open_tab("/")
+  drop(tab, [("dip.csv", recorder_file("==ss{"=".repeat(12)}"))])
+
+  // At 0.2 s and 0.4 s, L1 is at zero and the others are at 87% of their peaks.
+  expect tab.texts(css("#readout tbody td")).chunks(6).map(cells => cells.join(" | ")) == [
+    "L1 | 0 V | 0 V | 115 V | 115 V | 50.00 Hz",
+    "L2 | −141 V | −282 V | 115 V | 115 V | 50.00 Hz",
+    "L3 | +141 V | +282 V | 115 V | 115 V | 50.00 Hz",
+  ]
+}
+
+test "a clean wave of 40 V is given no frequency" {
+  tab = open_tab("/")
+  drop(tab, [("weak.csv", recorder_file("==wwww{"=".repeat(12)}"))])
+  tab.click(css("#stages button", text: "Sag"))
+  expect tab.texts(css("#readout tbody td:last-child"))
+    == List.filled(3, Text("Too weak to measure"))
+  expect tab.count(css(".frequency .weak")) == 1
+}
+
+test "a bad file and a repeated one are refused, and the rest are loaded" {
+  tab = open_tab("/")
+  drop(tab, [("a.csv", changeover(4)), ("notes.csv", "hello"), ("b.csv", changeover(4))])
+  expect lengths(tab) == ["1.00 s"]
+  expect tab.texts(css(".refusals li")) == [
+    `notes.csv wasn't loaded. It has no "time" column. It needs time, L1, L2, L3, start and switch.`,
+    `b.csv wasn't loaded. You already have this capture, as "a".`,
+  ]
+  tab.click("Dismiss")
+  expect tab.count(css(".refusals")) == 0
+}
+
+test "trends go by date and not by the order of loading, and wait for a date" {
+  tab = open_tab("/")
+  drop(tab, [
+    ("2027-01-04.csv", changeover(9)),
+    ("2027-01-01.csv", changeover(2)),
+    ("2027-01-03.csv", changeover(7)),
+    ("undated.csv", changeover(4)),
+  ])
+  expect tab.has_text(css("#trends"), "Left out for want of a date: 1.")
+  tab.click("Name and date")
+  tab.type("Name", "Saturday")
+  tab.type("Date", "2027-01-02")
+  tab.type("Time", "08:15")
+  tab.click("Save")
+  expect tab.is_visible("2 Jan 2027, 08:15 · Saturday")
+  expect tab.is_visible("Cranking takes 500 ms longer than it did.")
+}
+
+test "a capture with several events, none, or a cut-off one says so" {
+  tab = open_tab("/")
+  drop(tab, [("two.csv", recorder_file("=s{"=".repeat(11)}..cc"))])
+  expect lengths(tab) == ["400 ms", "100 ms"]
+  tab.click(css(".event-card strong", text: "Power cut, unfinished"))
+  expect tab.texts(css(".figures .value"))[0] == "≥ 400 ms"
+  expect tab.has_text(css("main .alert"), "may have gone on")
+  expect tab.texts(css("#dropouts .badge"))[6] == "Capture too short to tell"
+
+  drop(tab, [("quiet.csv", recorder_file("==="))])
+  expect tab.texts(css("main h2"))[0] == "Nothing happened" and tab.count(css("#plot")) == 1
+  drop(tab, [("half.csv", recorder_file("sss"))])
+  expect tab.has_text(css("main"), "never near 230 V")
+    and tab.has_text(css("main"), "start is missing")
+}
+
+test "a capture can be removed and brought back, and another tab follows" {
+  tab = open_tab("/")
+  drop(tab, [("a.csv", changeover(4))])
+  other = open_tab("/")
+  tab.click("Remove capture")
+  wait(1s)
+  expect tab.is_visible("Load your first capture") and other.is_visible("Load your first capture")
+  tab.click("Undo")
+  wait(1s)
+  expect lengths(tab) == ["1.00 s"] and lengths(other) == ["1.00 s"]
+}
+
+test "a sample that's downloaded loads as the same event" {
+  tab = open_tab("/")
+  tab.click(css(".event-card strong", text: "Power cut, no changeover"))
+  tab.click("Download CSV")
+  wait(1s)
+  file = tab.downloads()[0]
+  drop(tab, [(file.name, file.text())])
+  expect lengths(tab) == ["880 ms"] and tab.is_visible("24 Nov 2026, 08:56 · Simulated capture 7")
+}
