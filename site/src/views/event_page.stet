@@ -33,7 +33,7 @@ pub view EventPage(entry: Entry) {
   if entry.event is some(event) {
     <Figures entry={entry} event={event} findings={@findings}/>
   }
-  <Scope study={entry.study.value} focus={edit @focus}/>
+  <Scope entry={entry} focus={edit @focus}/>
   if entry.event is some(event) {
     <Timeline event={event} on.inspect={inspect(value)}/>
     <Dropouts

@@ -1,4 +1,4 @@
-import test_tabs { BrowserTab, css, open_tab }
+import test_tabs { BrowserTab, css, open_tab, wait }
 
 with test_tabs
 
@@ -90,4 +90,45 @@ test "opening another event starts afresh" {
   tab = open_whole_capture()
   tab.click(css(".event-card strong", text: "Sag, no changeover"))
   expect cursors(tab) == ["600", "720"] and tab.count(css(".waves.as-lines")) == 1
+}
+
+fn lights(tab: BrowserTab) -> List<Text> {
+  ["l1", "l2", "l3"].map(wire => tab.attribute(css(".wire-{wire} .lights"), "opacity") else "")
+}
+
+test "the tower shows the moment under the pointer, and then cursor A again" {
+  tab = open_whole_capture()
+  tab.point_at(css("#plot"), x_of(tab, 5.0), 200.0)
+  expect tab.texts(css(".now strong")) == ["Cranking"] and lights(tab) == ["0", "0", "0"]
+  expect tab.texts(css(".wires li > :last-child")) == ["too weak", "too weak", "too weak"]
+  expect tab.count(css(".generator.called:not(.feeding)")) == 1
+
+  // L2 sags under the middle floors' 65% at once. The others hold until the wires coast down.
+  expect tab.texts(css(".dropouts li")) == [
+    "Computers, middle floors",
+    "Lift drives",
+    "Chiller contactors",
+    "Computers, low floors",
+    "Computers, top floors",
+  ]
+
+  tab.hover("Fit cursors")
+  expect tab.texts(css(".wires b")) == ["171 V", "132 V", "186 V"]
+  expect lights(tab) == ["0.55", "0.33", "0.65"] and tab.count(css(".dropouts li")) == 0
+}
+
+test "a replay runs in real time, and stops at the end or when it's told to" {
+  tab = open_whole_capture()
+  tab.set_frame_rate(5)
+  tab.click("Replay")
+  wait(2200ms)
+  expect tab.texts(css(".now strong")) == ["Blackout"]
+  wait(8600ms)
+  expect tab.texts(css(".now strong")) == ["Recovery"] and tab.count(css(".generator.feeding")) == 1
+  wait(3s)
+  tab.click("Replay")
+  wait(600ms)
+  expect tab.texts(css(".now strong")) == ["On mains"]
+  tab.click("Stop")
+  expect tab.count(css(".playhead")) == 0
 }

@@ -1,4 +1,4 @@
-.screen { display: grid; grid-template-columns: 58px minmax(0, 1fr); row-gap: 0.4rem }
+.screen { display: grid; grid-template-columns: 58px minmax(0, 1fr); align-content: start; row-gap: 0.4rem }
 
 #plot { width: 100%; cursor: grab; touch-action: pan-y; user-select: none }
 
@@ -14,3 +14,5 @@
   &:hover line, &:focus-visible line { stroke-dasharray: none }
   &:focus-visible .flag { fill: #ffd24a }
 }
+
+.playhead { stroke: #ffe9a8; stroke-width: 1.5; pointer-events: none }

@@ -9,7 +9,7 @@ import ../study { Study }
 import ./overview { Overview }
 import ./plot { Gutter, Traces }
 
-pub view ScopeScreen(study: Study, edit focus: Focus, is_overlaid: Bool) {
+pub view ScopeScreen(study: Study, edit focus: Focus, is_overlaid: Bool, marked_ms: F64?, on.hover: F64?) {
   var width = 800.0
   var pointers = gestures.Pointers.new()
   var held: Cursor? = none
@@ -36,6 +36,7 @@ pub view ScopeScreen(study: Study, edit focus: Focus, is_overlaid: Bool) {
   }
 
   fn move(event: PointerEvent) {
+    on.hover(ms_under(event))
     motion = @pointers.move(event) else return
     if @held is some(cursor) {
       @focus.put(cursor, ms_under(event))
@@ -90,10 +91,14 @@ pub view ScopeScreen(study: Study, edit focus: Focus, is_overlaid: Bool) {
         @pointers.cancel(event)
         @held = none
       }
+      on.pointerleave={on.hover(none)}
       on.wheel={turn_wheel(event)}
       on.keydown={press_key(event)}
     >
       <Traces study={study} screen={@screen} ranges={@ranges} is_overlaid={is_overlaid}/>
+      if marked_ms is some(ms) {
+        <line class="playhead" x1={@screen.x(ms)} x2={@screen.x(ms)} y2={lanes.axis_top}/>
+      }
       for cursor in Cursor.all {
         <CursorLine cursor={cursor} focus={edit @focus} screen={@screen}/>
       }
