@@ -4,6 +4,7 @@ import widgets/toasts
 import ./library { Shelf }
 import ./views/event_list { EventList }
 import ./views/event_page { EventPage }
+import ./views/guide { GuideButton }
 import ./views/loading { LoadButton, NoCaptures, Refusals }
 import ./views/trends { TrendNotice, Trends }
 
@@ -39,6 +40,7 @@ view Masthead() {
       <h1>"Anatomy of a Changeover"</h1>
       <p>"Every stage of a power cut, from mains failure to a steady generator"</p>
     </hgroup>
+    <GuideButton/>
     <LoadButton/>
   </header>
 }

@@ -18,3 +18,11 @@ test "one lost wire is reported apart from the loss of all three" {
   expect tab.texts(css(".figures .note"))[..4]
     == ["389 cycles", "Cranking", "Each under 23 V", "L2 alone"]
 }
+
+test "the guide explains each stage, and closes" {
+  tab = open_tab("/")
+  tab.click("How it works")
+  expect tab.texts(css("dialog dt")) == ["Sag", "Blackout", "Cranking", "Transfer", "Recovery"]
+  tab.click("Close")
+  expect tab.count(css("dialog")) == 0
+}

@@ -3,7 +3,7 @@ import ./runs { Span }
 import ./supply { Cycle }
 
 pub table Stage | label: Str | meaning: Str {
-  sag           | "Sag"      | "The supply is failing, but at least one wire still has voltage."
+  sag           | "Sag"      | "The supply is in trouble, but at least one wire still has voltage."
   blackout      | "Blackout" | "All three wires are lost, and no start or transfer is under way."
   cranking      | "Cranking" | "From the start signal until the switch is told to move."
   transfer      | "Transfer" | "From the switch signal until voltage is back."

@@ -1,0 +1,42 @@
+// How the page measures, and what it needs in a file.
+import icons { Icon }
+import widgets/dialog
+import ../rules/stages { Stage }
+import ./loading { FileFormat }
+
+pub view GuideButton() {
+  var is_open = false
+
+  <button class="ghost" on.click={@is_open = true}><Icon name={icons.info}/>"How it works"</button>
+  if @is_open {
+    <dialog.Sheet side={:right} aria-label="How it works" on.close={@is_open = false}>
+      <div class="guide">
+        <header>
+          <h2>"How it works"</h2>
+          <button class="small" on.click={@is_open = false}>"Close"</button>
+        </header>
+        <Explanation/>
+        <h3>"Your own captures"</h3>
+        <p>"Load CSV files like this one. They stay in this browser, and are sent nowhere."</p>
+        <FileFormat/>
+      </div>
+    </dialog.Sheet>
+  }
+}
+
+view Explanation() {
+  <p>
+    "Each wire is measured every 20 ms, which is one cycle of a 230 V, 50 Hz supply. Strength is the RMS voltage. Frequency is timed from one rising zero crossing to the next, and never below 46 V."
+  </p>
+  <p>
+    "An event begins when any wire falls below 207 V, or when the switch moves. It ends where the supply begins a whole steady second, at 207 to 253 V and 48.75 to 51.25 Hz."
+  </p>
+  <h3>"The stages"</h3>
+  <dl>
+    for stage in Stage.all {
+      <dt class="marked stage-{stage.name}">{stage.label}</dt>
+      <dd>{stage.meaning}</dd>
+    }
+  </dl>
+  <p>"An event may skip a stage, or come back to one. Every cycle of it is in just one stage."</p>
+}
