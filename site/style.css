@@ -5,6 +5,9 @@
 :root {
   --radius: 8px;
   --night: #0d131f;
+  --background: light-dark(#f7f9fc, #121927);
+  --sidebar: light-dark(#eff2f7, #0f1522);
+  --card: light-dark(#ffffff, #182031);
 
   /* Nigeria's wires are red, yellow and blue, so the stages keep clear of those colors. */
   --l1: light-dark(#d6362f, #ff6b62);

@@ -26,3 +26,15 @@ test "the guide explains each stage, and closes" {
   tab.click("Close")
   expect tab.count(css("dialog")) == 0
 }
+
+test "the page fits a phone, and so do its tables" {
+  tab = open_tab("/")
+  tab.resize(390, 800)
+  expect not tab.overflows_horizontally(css("html"))
+  expect tab.bounding_boxes(css("td")).all(cell => cell.x + cell.width <= 390.0)
+}
+
+test "no clicking about can make the page panic" {
+  set_time_limit(2m)
+  open_tab("/").run_random_steps(80)
+}

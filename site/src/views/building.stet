@@ -2,7 +2,7 @@
 import ../rules/supply { Cycle, Wire, nominal_decivolts }
 
 pub view Building(cycle: Cycle) {
-  <svg viewBox="0 0 200 196" role="img" aria-label="The tower, lit by its three wires">
+  <svg viewBox="0 0 200 202" role="img" aria-label="The tower, lit by its three wires">
     <path
       class="skyline"
       d="M0,150V96h18v-14h16v30h12V70h14V150ZM140,150V88h12v-22h16v42h12v-16h20V150Z"
@@ -39,7 +39,7 @@ view Sources(cycle: Cycle) {
 
   <g class="source" class.feeding={@is_powered and not cycle.is_on_generator}>
     <path d="M22,184l6,-28l6,28M19,163h18M21,170h14M24,177h8M37,170H62v8H84"/>
-    <text x="28" y="194">"Mains"</text>
+    <text x="28" y="198">"Mains"</text>
   </g>
   <g
     class="source generator"
@@ -48,7 +48,7 @@ view Sources(cycle: Cycle) {
   >
     <circle cx="172" cy="170" r="12"/>
     <path d="M165,170q3.5,-8 7,0t7,0M160,170H138v8H116"/>
-    <text x="172" y="194">"Generator"</text>
+    <text x="172" y="198">"Generator"</text>
   </g>
   <g class="source" class.feeding={@is_powered}>
     <path class="blade" d="M100,150v12L{if cycle.is_on_generator { 116 } else { 84 }},178"/>

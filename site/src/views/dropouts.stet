@@ -92,16 +92,18 @@ view Findings(findings: List<Finding>, on.inspect: Span, on.change: Item) {
 }
 
 view Buttons(item: Item, position: Size, on.change) {
-  <button class="small icon ghost" aria-label="Edit {item.name}" on.click={on.change()}>
-    <Icon name={icons.pencil}/>
-  </button>
-  <button
-    class="small icon ghost"
-    aria-label="Remove {item.name}"
-    on.click={remove(item, position)}
-  >
-    <Icon name={icons.trash}/>
-  </button>
+  <span class="buttons">
+    <button class="small icon ghost" aria-label="Edit {item.name}" on.click={on.change()}>
+      <Icon name={icons.pencil}/>
+    </button>
+    <button
+      class="small icon ghost"
+      aria-label="Remove {item.name}"
+      on.click={remove(item, position)}
+    >
+      <Icon name={icons.trash}/>
+    </button>
+  </span>
 }
 
 action remove(item: Item, position: Size) {

@@ -21,7 +21,9 @@ pub view Instant(entry: Entry, ms: F64) {
         if stage_at(entry, @index) is some(stage) {
           <strong class="marked stage-{stage.name}">{stage.label}</strong>
         } else {
-          <strong>if @cycle.is_on_generator { "On generator" } else { "On mains" }</strong>
+          <strong>
+            if @cycle.is_on_generator { "On generator" } else { "On mains" }
+          </strong>
         }
         <span>{wording.moment(ms.round().to_int_clamped())}</span>
       </p>

@@ -1,6 +1,7 @@
 text { font-size: 11px; fill: #9aa7bd; dominant-baseline: central }
 
 .gutter text { text-anchor: end }
+.gutter .caption { text-anchor: middle }
 .gutter .wire { font-size: 13px; font-weight: 700; fill: var(--mark) }
 
 .axis line { stroke: #ffffff12 }
@@ -20,7 +21,6 @@ text { font-size: 11px; fill: #9aa7bd; dominant-baseline: central }
 .floor { stroke: #ffffff28 }
 pattern path { stroke: #ffffff20 }
 
-.caption, .warning-text { paint-order: stroke; stroke: #0d131fcc; stroke-width: 3px }
-.warning-text { font-size: 12px; text-anchor: middle }
+.warning-text { font-size: 12px; text-anchor: middle; paint-order: stroke; stroke: #0d131fcc; stroke-width: 3px }
 
 .signal { fill: var(--mark); fill-opacity: 0.3; stroke: var(--mark); stroke-width: 1.2 }

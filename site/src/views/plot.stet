@@ -9,7 +9,7 @@ import ../wording
 
 // The labels down the left side.
 pub view Gutter(ranges: Lanes, is_overlaid: Bool) {
-  <svg class="gutter" width="58" height={lanes.height} aria-hidden="true">
+  <svg class="gutter" width="60" height={lanes.height} aria-hidden="true">
     <Label y={13.0} text="Stage"/>
     if is_overlaid {
       for decivolts in [3250, 0, -3250] {
@@ -17,7 +17,7 @@ pub view Gutter(ranges: Lanes, is_overlaid: Bool) {
       }
     } else {
       for wire in Wire.all {
-        <text class="wire wire-{wire.name}" x="50" y={ranges.wave(wire, false).y(0)}>
+        <text class="wire wire-{wire.name}" x="54" y={ranges.wave(wire, false).y(0)}>
           {wire.label}
         </text>
       }
@@ -28,13 +28,22 @@ pub view Gutter(ranges: Lanes, is_overlaid: Bool) {
     for centihertz in [5000, ranges.frequency.low] {
       <Label y={ranges.frequency.y(centihertz)} text="{centihertz / 100} Hz"/>
     }
+    <Caption lane={ranges.waves} text="Waves"/>
+    <Caption lane={ranges.strength} text="Strength"/>
+    <Caption lane={ranges.frequency} text="Frequency"/>
     <Label y={lanes.start.top + 7.0} text="Start"/>
     <Label y={lanes.switch.top + 7.0} text="Switch"/>
   </svg>
 }
 
 view Label(y: F64, text: Str) {
-  <text x="50" y={y}>{text}</text>
+  <text x="54" y={y}>{text}</text>
+}
+
+view Caption(lane: Lane, text: Str) {
+  <text class="caption" transform="translate(6 {lane.top + lane.height / 2.0}) rotate(-90)">
+    {text}
+  </text>
 }
 
 pub view Traces(study: Study, screen: Screen, ranges: Lanes, is_overlaid: Bool) {
@@ -90,7 +99,6 @@ view Strength(cycles: [Cycle], screen: Screen, lane: Lane) {
         d={step_path(cycles, screen, lane, cycle => cycle.on(wire).strength)}
       />
     }
-    <text class="caption" x="6" y={lane.top + lane.height - 18.0}>"Strength"</text>
   </g>
 }
 
@@ -118,7 +126,6 @@ view Frequency(cycles: [Cycle], screen: Screen, lane: Lane) {
       }
     }
     <path class="steps" d={step_path(cycles, screen, lane, cycle => cycle.frequency())}/>
-    <text class="caption" x="6" y={lane.top + lane.height - 8.0}>"Frequency"</text>
   </g>
 }
 

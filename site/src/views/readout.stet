@@ -22,7 +22,7 @@ pub view Readout(study: Study, focus: Focus) {
   live lines = Wire.all.map(wire => line_for(study, focus, wire))
   live table = data_table.table(@lines, line => line.wire.name, @columns)
 
-  <data_table.Table id="readout" table={@table} label="Between the cursors" cards={false}>
+  <data_table.Table id="readout" table={@table} label="Between the cursors">
     view cell(line, field) {
       if field == "wire" {
         <strong class="marked wire-{line.wire.name}">{line.wire.label}</strong>

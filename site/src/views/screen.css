@@ -1,4 +1,4 @@
-.screen { display: grid; grid-template-columns: 58px minmax(0, 1fr); align-content: start; row-gap: 0.4rem }
+.screen { display: grid; grid-template-columns: 60px minmax(0, 1fr); align-content: start; row-gap: 0.4rem }
 
 #plot { width: 100%; cursor: grab; touch-action: pan-y; user-select: none }
 

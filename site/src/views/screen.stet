@@ -9,7 +9,13 @@ import ../study { Study }
 import ./overview { Overview }
 import ./plot { Gutter, Traces }
 
-pub view ScopeScreen(study: Study, edit focus: Focus, is_overlaid: Bool, marked_ms: F64?, on.hover: F64?) {
+pub view ScopeScreen(
+  study: Study,
+  edit focus: Focus,
+  is_overlaid: Bool,
+  marked_ms: F64?,
+  on.hover: F64?,
+) {
   var width = 800.0
   var pointers = gestures.Pointers.new()
   var held: Cursor? = none

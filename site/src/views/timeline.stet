@@ -45,15 +45,9 @@ view Lines(lines: List<Line>, heading: Str, empty: Str, on.inspect: Span) {
     data_table.column("span.to", "To", sortable: false, numeric: true),
     data_table.column("length", "Length", numeric: true, has_data: false),
   ]
-  live table = data_table.table(lines, line => "{line.span.from}", @columns, is_paged: false)
+  live table = data_table.table(lines, line => "{line.span.from}", @columns)
 
-  <data_table.Table
-    table={@table}
-    label={heading}
-    empty={empty}
-    cards={false}
-    style.max-height="22rem"
-  >
+  <data_table.Table table={@table} label={heading} empty={empty} cards={false}>
     view cell(line, field) {
       match field {
         "name" => <button class="plain row-link" on.click={on.inspect(line.span)}>
@@ -69,4 +63,5 @@ view Lines(lines: List<Line>, heading: Str, empty: Str, on.inspect: Span) {
       }
     }
   </data_table.Table>
+  if @table.page_count > 1 { <data_table.Footer table={@table}/> }
 }
