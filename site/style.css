@@ -8,6 +8,7 @@
   --background: light-dark(#f7f9fc, #121927);
   --sidebar: light-dark(#eff2f7, #0f1522);
   --card: light-dark(#ffffff, #182031);
+  --popover: light-dark(#ffffff, #1b2437);
 
   /* Nigeria's wires are red, yellow and blue, so the stages keep clear of those colors. */
   --l1: light-dark(#d6362f, #ff6b62);

@@ -69,7 +69,7 @@ pub fn longest_dip(cycles: [Cycle], event: Span, feed: Feed, limit: Percent) -> 
 pub table Verdict | label: Str {
   dropped         | "Probably dropped out"
   close           | "Too close to call"
-  unknown         | "Capture too short to tell"
+  unknown         | "Capture too short"
   held            | "Rode through"
 }
 

@@ -1,4 +1,4 @@
-figure { display: grid; align-content: start; gap: 0.25rem; max-width: 32rem; margin: 0 }
+figure { display: grid; align-content: start; gap: 0.25rem; width: 100%; max-width: 32rem; margin: 0 auto }
 svg { width: 100% }
 
 line { stroke: var(--border) }

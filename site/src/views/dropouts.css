@@ -5,6 +5,6 @@
 
 .beside { display: grid; grid-template-columns: minmax(0, 1fr); gap: 1rem 1.5rem }
 
-@media (width >= 78rem) {
-  .beside { grid-template-columns: minmax(36rem, 4fr) minmax(0, 3fr) }
+@media (width >= 84rem) {
+  .beside { grid-template-columns: minmax(40rem, 4fr) minmax(0, 3fr) }
 }

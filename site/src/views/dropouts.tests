@@ -94,3 +94,13 @@ test "two tabs add equipment without losing each other's" {
   for tab in tabs { tab.click("Save") }
   expect tabs[0].is_visible("Edit Pump 0") and tabs[0].is_visible("Edit Pump 1")
 }
+
+test "no row's buttons are cut off, on a small laptop or a large one" {
+  tab = open_tab("/")
+  for width in [1280, 1366, 1920] {
+    tab.resize(width, 900)
+    remove = tab.bounding_box("Remove Lift drives")
+    table = tab.bounding_box(css("#dropouts .beside > :first-child"))
+    expect remove.x + remove.width <= table.x + table.width
+  }
+}

@@ -4,3 +4,4 @@
 
 .welcome { gap: 1rem; width: 100%; max-width: 40rem; margin: 2rem auto; padding: 1.5rem }
 .welcome h2 { font-size: 1.4rem }
+.welcome > * { margin-block: 0 }

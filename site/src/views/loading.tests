@@ -111,7 +111,7 @@ test "a capture with several events, none, or a cut-off one says so" {
   tab.click(css(".event-card strong", text: "Power cut, unfinished"))
   expect tab.texts(css(".figures .value"))[0] == "≥ 400 ms"
   expect tab.has_text(css("main .alert"), "may have gone on")
-  expect tab.texts(css("#dropouts .badge"))[6] == "Capture too short to tell"
+  expect tab.texts(css("#dropouts .badge"))[6] == "Capture too short"
 
   drop(tab, [("quiet.csv", recorder_file("==="))])
   expect tab.texts(css("main h2"))[0] == "Nothing happened" and tab.count(css("#plot")) == 1
