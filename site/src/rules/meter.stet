@@ -71,8 +71,20 @@ fn wave_around(crossings: [F64], position: F64, rate: F64) -> Wave? {
   next = crossings.partition_point(crossing => crossing <= position)
   if next == 0 { return none }
   (from, to) = (crossings[next - 1], try crossings.get(next))
+  if not is_regular(crossings, next - 1) { return none }
   frequency = try Centihertz.of((100.0 * rate / (to - from)).round().to_int_clamped())
   Wave { from, to, frequency }
+}
+
+// A change of source makes the phase jump, which leaves a wave or two of any length. So a wave is
+// only believed if it's one of three in a row whose lengths are within 4%.
+fn is_regular(crossings: [F64], wave: Size) -> Bool {
+  for first in max(wave - 2, 0)..min(wave + 1, crossings.size - 3) {
+    [a, b, c] = [0, 1, 2].map(i => crossings[first + i + 1] - crossings[first + i]) else continue
+    if max(a, max(b, c)) <= 1.04 * min(a, min(b, c)) { return true }
+  }
+
+  false
 }
 
 // The cycle on each side has to be strong too, since a supply that's switched on or off partway

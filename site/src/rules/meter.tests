@@ -74,3 +74,14 @@ test "any samples at all can be measured" (samples: List<i16>) {
   cycles = measure(Capture { rate: 500.0, l1: samples, l2: samples, l3: samples })
   expect cycles.size == samples.size / 10
 }
+
+test "a jump in phase, as when a fast switch changes source, isn't taken for a frequency" {
+  steady = waves(0.5, 50.0, _ => 230.0)
+  for skipped in 3..38 {
+    jumped =
+      steady.l1[..407].map(sample => sample) + steady.l1[407 + skipped..].map(sample => sample)
+    cycles = measure(Capture { rate: 2000.0, l1: jumped, l2: jumped, l3: jumped })
+    expect cycles.all(cycle => (cycle.frequency() else 5000) == 5000)
+    expect cycles.count(cycle => cycle.frequency() is none) <= 5
+  }
+}

@@ -8,12 +8,14 @@ pub const fewest_to_compare = 4
 // Each end of a stage is only known to the nearest cycle, so a change of two cycles is noise.
 const noise_ms = 40
 
-// Only like is compared with like: a cut of all three wires, captured whole, that ended on the
-// generator. When one wire is lost there's no blackout, and the wait is all in the sag.
+// Only like is compared with like: a cut of all three wires, captured whole, in which the generator
+// was started and took over. When one wire is lost there's no blackout, and the wait is all in the
+// sag.
 pub fn is_comparable(event: Event, cycles: [Cycle]) -> Bool {
   transfer = event.stages.first_where(run => run.label == :transfer) else return false
   event.is_whole(cycles)
     and event.ending(cycles) == :to_generator
+    and event.cycles_in(:cranking) > 0
     and event.losses.any(run => run.label == :all_three and run.span.from < transfer.span.from)
 }
 
