@@ -53,8 +53,7 @@ pub fn Focus.zoom_to_waves(edit self) {
 }
 
 pub fn Focus.follow(edit self, motion: Motion, width: F64) {
-  @viewport.pan(-motion.dx / width)
-  @viewport.zoom(motion.scale, motion.x / width)
+  @viewport.carry((motion.x - motion.dx) / width, motion.x / width, motion.scale)
 }
 
 // A cursor moves by whole cycles, as the stages do, until the waves are big enough to aim at.

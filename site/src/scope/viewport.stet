@@ -27,12 +27,14 @@ fn Viewport.place(edit self, anchor_ms: F64, share: F64, length: F64) {
   @from = (anchor_ms - share * @length).clamp(0.0, @whole - @length)
 }
 
-// A scale of 0 zooms all the way out.
-pub fn Viewport.zoom(edit self, scale: F64, share: F64) {
-  @place(@ms_at(share), share, if scale > 0.0 { @length / scale } else { @whole })
+// Carries what's at one share of the way across to another, and magnifies it. It's done in one
+// step, or the capture's ends would stop the move before the zoom had made room for it. A scale of
+// 0 zooms all the way out.
+pub fn Viewport.carry(edit self, from: F64, to: F64, scale: F64) {
+  @place(@ms_at(from), to, if scale > 0.0 { @length / scale } else { @whole })
 }
 
-pub fn Viewport.pan(edit self, share: F64) { @place(@ms_at(share), 0.0, @length) }
+pub fn Viewport.zoom(edit self, scale: F64, share: F64) { @carry(share, share, scale) }
 
 pub fn Viewport.center(edit self, ms: F64, length: F64) { @place(ms, 0.5, length) }
 

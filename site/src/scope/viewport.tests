@@ -13,7 +13,7 @@ test "no gestures can leave the capture, or zoom in past one wave" (gestures: Li
   for gesture in gestures {
     match gesture {
       :zoom(scale, share) => viewport.zoom(F64(scale) / 10.0, F64(share) / 100.0)
-      :pan(share) => viewport.pan(F64(share) / 10.0)
+      :pan(share) => viewport.carry(F64(share) / 10.0, 0.0, 1.0)
       :frame(from, length) => viewport.frame(F64(from), F64(from) + F64(length))
     }
 
