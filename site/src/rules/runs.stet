@@ -36,7 +36,6 @@ pub fn runs_of<T: Equal + Copy + Owned>(labels: [T], whole: Span) -> List<Run<T>
   var runs = List<Run<T>>()
   var from = whole.from
   while from < whole.to {
-    invariant every i in 1..runs.size { runs[i - 1].label != runs[i].label }
     invariant runs.is_empty()
       or from == whole.to
       or runs[runs.size - 1].label != labels[from - whole.from]

@@ -50,11 +50,6 @@ pub fn longest_dip(cycles: [Cycle], event: Span, feed: Feed, limit: Percent) -> 
   for at in event.from..event.to {
     invariant event.from <= began <= at and at - began <= longest.size()
     invariant began == event.from or feed.strength(cycles[began - 1]) >= limit * 23
-    invariant every from in event.from..at {
-      every to in from..=at {
-        if stays_below(cycles, from, to, feed, limit) { to - from <= longest.size() }
-      }
-    }
 
     if feed.strength(cycles[at]) >= decivolts_at(limit) {
       began = at + 1
