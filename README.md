@@ -76,8 +76,9 @@ limit, that nothing is said to have ridden through a dip as long as its toleranc
 is only listed as slower if its later figure is over 40 ms more than its earlier one.
 
 The rest is only tested: reading files, turning samples into strengths and frequencies, where each
-stage and event begins and ends, the medians, and all that the page draws and says. The tests use
-simulated waves. No capture from a real recorder has been tried.
+stage and event begins and ends, which wire feeds a piece of equipment, the medians, and all that
+the page draws and says. The tests use simulated waves. No capture from a real recorder has been
+tried.
 
 The page pauses while it reads a file. One with 1.4 million rows took about four seconds.
 
@@ -95,7 +96,7 @@ The page pauses while it reads a file. One with 1.4 million rows took about four
 The tables, dialogs, toasts, uploads, icons, gestures and look are Stet's own parts. These were left:
 
 - **extra/zoomable** scales a finished picture both ways. The scope zooms only in time, by a factor
-  of thousands, and draws again from the samples, so it uses extra/gestures directly. Zoomable's
+  of hundreds, and draws again from the samples, so it uses extra/gestures directly. Zoomable's
   buttons sit in a corner of the picture, where they would cover the time axis.
 - **widgets/shortcuts** is for commands across a page. The keys here belong to the plot or the
   cursor that has the focus.

@@ -54,7 +54,12 @@ pub fn Cycle.on(self, wire: Wire) -> Reading {
   }
 }
 
-pub fn Cycle.weakest(self) -> Decivolts { min(@l1.strength, min(@l2.strength, @l3.strength)) }
+pub fn Cycle.weakest(self) -> Decivolts {
+  claim result <= @l1.strength and result <= @l2.strength and result <= @l3.strength
+  claim any wire: Wire { result == @on(wire).strength }
+
+  min(@l1.strength, min(@l2.strength, @l3.strength))
+}
 
 pub fn Cycle.strongest(self) -> Decivolts { max(@l1.strength, max(@l2.strength, @l3.strength)) }
 
