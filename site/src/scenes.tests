@@ -1,0 +1,59 @@
+// Lets a test describe what a supply did, and makes the waves that a recorder would have captured.
+import math { tau }
+import test_tabs { BrowserTab, css, open_tab, wait }
+import ./files/capture_csv
+import ./files/recording { Recording, find_stamp }
+import ./rules/capture { Capture, Rate, Signal }
+import ./rules/supply { Wire }
+
+// Times are in milliseconds. At 0 V, it's a break.
+pub data Dip { from: F64, to: F64, wires: List<Wire> = Wire.all, volts: F64 = 0.0 }
+
+pub data Scene {
+  ms: F64,
+  dips: List<Dip> = [],  // The first that applies is the one that counts.
+  hertz: List<(F64, F64)> = [],  // From each of these times on, a frequency other than 50 Hz.
+  start_ms: F64? = none,
+  switch_ms: F64? = none,
+  rate: Rate = 2000.0,
+}
+
+// L1 rises through zero at time 0.
+pub fn Scene.recording(self) -> Recording {
+  var wires: List<List<i16>> = [[], [], []]
+  var start = Signal {}, switch = Signal {}
+  var turns = 0.0
+  for i in 0..(@ms * @rate / 1000.0).round().to_int_clamped(0, 1_000_000) {
+    ms = F64(i) * 1000.0 / @rate
+    start.note(i, @start_ms is some(from) and ms >= from)
+    switch.note(i, @switch_ms is some(from) and ms >= from)
+    for n, wire in Wire.all {
+      dip = @dips.first_where(dip => dip.from <= ms < dip.to and dip.wires.has(wire))
+      volts = (dip?.volts else 230.0) * 2.0.sqrt() * (tau * (turns - F64(n) / 3.0)).sin()
+      wires[n].push(i16((volts * 10.0).round().to_int_clamped(-30_000, 30_000)))
+    }
+
+    turns += (@hertz.last_where(change => change.0 <= ms)?.1 else 50.0) / @rate
+  }
+
+  Recording {
+    name: "scene",
+    recorded: find_stamp("2027-01-05"),
+    capture: Capture { rate: @rate, l1: wires[0], l2: wires[1], l3: wires[2], start, switch },
+  }
+}
+
+// Opens the page, and drops the scene's file on it.
+pub fn Scene.open(self) -> BrowserTab {
+  tab = open_tab("/")
+  tab.resize(1366, 900)
+  tab.add_file("scene.csv", "text/csv", capture_csv.write(@recording()))
+  tab.drop_files(css("main"), ["scene.csv"])
+  wait(1s)
+  tab
+}
+
+// The rows of the table of "stages" or of "losses".
+pub fn rows(tab: BrowserTab, id: Str) -> List<Text> {
+  tab.texts(css("#{id} tbody td")).chunks(4).map(cells => cells.join(" | "))
+}
