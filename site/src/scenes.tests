@@ -11,7 +11,7 @@ pub data Dip { from: F64, to: F64, wires: List<Wire> = Wire.all, volts: F64 = 0.
 
 pub data Scene {
   ms: F64,
-  dips: List<Dip> = [],  // The first that applies is the one that counts.
+  dips: List<Dip> = [],          // The first that applies is the one that counts.
   hertz: List<(F64, F64)> = [],  // From each of these times on, a frequency other than 50 Hz.
   start_ms: F64? = none,
   switch_ms: F64? = none,

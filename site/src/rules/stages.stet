@@ -37,6 +37,16 @@ pub fn stages_of(cycles: [Cycle], event: Span) -> List<Stage> {
   // or a recovery.
   claim every i, stage in result { fits(stage, cycles[event.from + i]) }
 
+  // If the start signal is on as the event begins, the wait for the generator is all cranking.
+  claim every moved in event.from..event.to {
+    if cycles[event.from].is_start_on
+        and (every at in event.from..moved { not switch_moves(cycles, at) })
+        and switch_moves(cycles, moved)
+        and cycles[moved].is_on_generator {
+      every i in 0..moved - event.from { result[i] == :cranking }
+    }
+  }
+
   mains_back = mains_back_at(cycles, event)
   var action = Action.nothing
   var stages = List<Stage>()
