@@ -51,6 +51,9 @@ date can also be in the file's name, or be entered later.
   **Transfer** runs from there to the end of the switch's break. Any other cycle is **blackout** if
   all three wires are lost, **recovery** once the supply is back, and otherwise **sag**. An event
   may skip a stage, or come back to one.
+- If the start signal is **already on** when an event begins, and the switch's first move is to the
+  generator, all the time up to that move is cranking. The page says so, and leaves that changeover
+  out of the trend. In any other event, a start signal that's already on is ignored.
 - Equipment **probably dropped out** if its longest unbroken dip outlasted its tolerance by more
   than a cycle. Within a cycle either way, it's too close to call. Frequency plays no part in that.
 - A stage is **getting slower** if its median in the later half of the changeovers is over 10% and

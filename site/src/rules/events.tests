@@ -31,6 +31,13 @@ test "cranking ends if the mains comes back first" {
   expect endings("=..S...~|") == [:same_source]
 }
 
+test "a start that came first is cranking only if the switch's first move is to the generator" {
+  expect outline("S=s..=.X.~|") == ["cranking 5, transfer 1, recovery 1"]
+  expect outline("S...X.|") == ["cranking 3, transfer 1"]
+  expect outline("S=s..|") == ["sag 1, blackout 2"]
+  expect outline("SX=..X.=X.|") == ["blackout 2, transfer 1, recovery 1, transfer 1"]
+}
+
 test "a flicker of the mains doesn't end the wait for the generator" {
   expect outline("=..==.S..=.X.|") == ["blackout 2, sag 2, blackout 1, cranking 4, transfer 1"]
 }

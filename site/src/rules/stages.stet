@@ -25,6 +25,33 @@ fn start_is_called(cycles: [Cycle], at: Size) -> Bool {
     and not cycles[at].is_on_generator
 }
 
+fn first_move(cycles: [Cycle], event: Span) -> Size? {
+  require event.to <= cycles.size
+  claim every at in event.from..(result else event.to) { not switch_moves(cycles, at) }
+  claim if result is some(at) { event.from <= at < event.to and switch_moves(cycles, at) }
+
+  for at in event.from..event.to {
+    if switch_moves(cycles, at) { return at }
+  }
+
+  none
+}
+
+// Whether the start signal is on as the event begins, and the switch then moves to the generator.
+fn begins_cranking(cycles: [Cycle], event: Span) -> Bool {
+  require event.to <= cycles.size
+
+  moved = first_move(cycles, event) else return false
+  cycles[event.from].is_start_on and cycles[moved].is_on_generator
+}
+
+// Whether the event is a changeover to a generator that had been told to start before it began.
+pub fn is_started_early(cycles: [Cycle], event: Span) -> Bool {
+  require event.to <= cycles.size
+
+  begins_cranking(cycles, event) and (event.from == 0 or cycles[event.from - 1].is_start_on)
+}
+
 // What the controller did last.
 type Action = nothing | called_start | moved_switch(break_ends: Int)
 
@@ -48,9 +75,14 @@ pub fn stages_of(cycles: [Cycle], event: Span) -> List<Stage> {
   }
 
   mains_back = mains_back_at(cycles, event)
-  var action = Action.nothing
+  var action: Action = if begins_cranking(cycles, event) { :called_start } else { :nothing }
   var stages = List<Stage>()
   for at in event.from..event.to {
+    invariant if begins_cranking(cycles, event) and first_move(cycles, event) is some(moved) {
+      (at > moved or action == :called_start)
+        and every i in 0..min(at, moved) - event.from { stages[i] == :cranking }
+    }
+
     if switch_moves(cycles, at) {
       action = :moved_switch(at + break_length(cycles[at..event.to]))
     } else if action == :nothing and start_is_called(cycles, at) {
@@ -82,10 +114,7 @@ pub spec fn fits(stage: Stage, cycle: Cycle) -> Bool {
 fn mains_back_at(cycles: [Cycle], event: Span) -> Int {
   require event.to <= cycles.size
 
-  for at in event.from..event.to {
-    if switch_moves(cycles, at) { return event.to }
-  }
-
+  if first_move(cycles, event) is not none { return event.to }
   during = cycles[event.from..event.to]
   last_bad = during.find_last_where(cycle => cycle.loss() != :nothing)
     else during.find_last_where(cycle => cycle.is_low())

@@ -3,7 +3,7 @@ import ../entries { Entry }
 import ../equipment { Finding }
 import ../rules/events { Event }
 import ../rules/runs { Span }
-import ../rules/stages { Stage }
+import ../rules/stages { Stage, is_started_early }
 import ../rules/supply { cycle_ms }
 import ../scope/focus { Focus }
 import ../wording
@@ -58,6 +58,11 @@ view Cautions(entry: Entry) {
 
   if event.span.from == 0 {
     <p class="alert warning">"The capture begins during this event, so its start is missing."</p>
+  }
+  if is_started_early(@cycles, event.span) {
+    <p class="alert warning">
+      "The generator was told to start before the {if event.span.from == 0 { "capture" } else { "event" }}, so part of its cranking is missing. This changeover is left out of the trend."
+    </p>
   }
   if event.span.to == @cycles.size {
     <p class="alert warning">
