@@ -132,3 +132,11 @@ test "a replay runs in real time, and stops at the end or when it's told to" {
   tab.click("Stop")
   expect tab.count(css(".playhead")) == 0
 }
+
+test "a label on the time axis makes way for a cursor's tag, and comes back" {
+  tab = open_whole_capture()
+  drag_across(tab, x_of(tab, 0.8), x_of(tab, 4.0))
+  expect tab.count(css(".axis text", text: "4 s")) == 0 and tab.is_visible("6 s")
+  drag_across(tab, x_of(tab, 4.0), x_of(tab, 5.0))
+  expect tab.count(css(".axis text", text: "4 s")) == 1
+}
