@@ -140,3 +140,36 @@ test "a label on the time axis makes way for a cursor's tag, and comes back" {
   drag_across(tab, x_of(tab, 4.0), x_of(tab, 5.0))
   expect tab.count(css(".axis text", text: "4 s")) == 1
 }
+
+fn expect_whole_labels(tab: BrowserTab) {
+  plot = tab.bounding_box(css("#plot"))
+  flags = tab.bounding_boxes(css(".flag"))
+  labels = tab.bounding_boxes(css(".axis text"))
+  expect labels.size >= tab.count(css(".axis line")) - 4
+  for label in labels {
+    expect plot.x <= label.x and label.x + label.width <= plot.x + plot.width
+    expect flags.all(flag => flag.x + flag.width <= label.x or label.x + label.width <= flag.x)
+  }
+}
+
+test "no label is partly covered or cut off, wherever the cursors and the view are" {
+  set_time_limit(2m)
+  tab = open_whole_capture()
+  for zoom in ["Whole capture", "Single waves"] {
+    tab.click(zoom)
+    for x in 300..420 by 8 {
+      drag_across(tab, F64(x), F64(x))
+      expect_whole_labels(tab)
+    }
+  }
+
+  // The longest labels are those at the capture's end, at the closest zoom.
+  for _ in 0..3 { tab.press_in(css("#plot"), "+") }
+  tab.point_at(css("#overview"), x_of(tab, 13.0), 10.0)
+  tab.pointer_down()
+  tab.pointer_up()
+  for _ in 0..15 {
+    drag_across(tab, 100.0, 111.0)
+    expect_whole_labels(tab)
+  }
+}
