@@ -5,6 +5,7 @@ import ./traces { Lane }
 
 pub const height = 452.0
 pub const axis_top = 432.0
+pub const flag_width = 18.0
 pub const ribbon = Lane { top: 0.0, height: 26.0 }
 pub const start = Lane { top: 394.0, height: 12.0 }
 pub const switch = Lane { top: 414.0, height: 12.0 }

@@ -47,7 +47,6 @@ view Caption(lane: Lane, text: Str) {
 }
 
 pub view Traces(study: Study, screen: Screen, ranges: Lanes, is_overlaid: Bool) {
-  <TimeAxis screen={screen}/>
   for event in study.events key event.span.from { <Stages event={event} screen={screen}/> }
   <g class="waves" class.as-lines={screen.shows_waves()} class.overlaid={is_overlaid}>
     for wire in Wire.all {
@@ -60,12 +59,15 @@ pub view Traces(study: Study, screen: Screen, ranges: Lanes, is_overlaid: Bool) 
   <Signals capture={study.recording.capture} screen={screen}/>
 }
 
-view TimeAxis(screen: Screen) {
+// A label is left out if an edge would cut it, or a cursor's flag would cover any of it.
+pub view TimeAxis(screen: Screen, cursors_ms: [F64]) {
   <g class="axis">
     for tick in screen.viewport.ticks(screen.width / 80.0) {
       x = screen.x(F64(tick.ms))
       <line x1={x} x2={x} y1={lanes.ribbon.height} y2={lanes.axis_top + 4.0}/>
-      if 22.0 < x < screen.width - 22.0 {
+      half = text_width(tick.label) / 2.0
+      is_covered = cursors_ms.any(ms => (screen.x(ms) - x).abs() < half + lanes.flag_width / 2.0)
+      if half <= x <= screen.width - half and not is_covered {
         <text x={x} y={lanes.axis_top + 12.0}>{tick.label}</text>
       }
     }
@@ -88,7 +90,10 @@ view Stages(event: Event, screen: Screen) {
   }
 }
 
-fn fits(label: Str, width: F64) -> Bool { F64(label.size) * 6.8 + 6.0 <= width }
+// The most room that a label needs, with a margin.
+fn text_width(label: Str) -> F64 { F64(label.size) * 6.8 + 6.0 }
+
+fn fits(label: Str, width: F64) -> Bool { text_width(label) <= width }
 
 view Strength(cycles: [Cycle], screen: Screen, lane: Lane) {
   <g class="strength">

@@ -56,7 +56,7 @@ test "a cursor can be dragged past the other, and nudged by the keys" {
 test "close up, two clicks bring both cursors to measure one wave" {
   tab = open_whole_capture()
   tab.click("Single waves")
-  expect tab.count(css(".waves.as-lines")) == 1 and tab.is_visible("0.80 s")
+  expect tab.count(css(".waves.as-lines")) == 1 and tab.is_visible("0.82 s")
 
   // The view is 100 ms wide, so this drags it from 0.75 s back to 0.67 s, and leaves A behind.
   width = tab.bounding_box(css("#plot")).width

@@ -7,7 +7,7 @@ import ../scope/traces { Screen }
 import ../scope/viewport { ms_of }
 import ../study { Study }
 import ./overview { Overview }
-import ./plot { Gutter, Traces }
+import ./plot { Gutter, TimeAxis, Traces }
 
 pub view ScopeScreen(
   study: Study,
@@ -101,6 +101,7 @@ pub view ScopeScreen(
       on.wheel={turn_wheel(event)}
       on.keydown={press_key(event)}
     >
+      <TimeAxis screen={@screen} cursors_ms={[@focus.at(:a), @focus.at(:b)]}/>
       <Traces study={study} screen={@screen} ranges={@ranges} is_overlaid={is_overlaid}/>
       if marked_ms is some(ms) {
         <line class="playhead" x1={@screen.x(ms)} x2={@screen.x(ms)} y2={lanes.axis_top}/>
@@ -144,7 +145,7 @@ view CursorLine(cursor: Cursor, edit focus: Focus, screen: Screen) {
   >
     <rect class="reach" x="-7" y={lanes.ribbon.height} width="14" height={lanes.axis_top}/>
     <line y1={lanes.ribbon.height} y2={lanes.axis_top + 4.0}/>
-    <rect class="flag" x="-9" y={lanes.axis_top + 2.0} width="18" height="18" rx="4"/>
+    <rect class="flag" x={-lanes.flag_width / 2.0} y={lanes.axis_top + 2.0} width={lanes.flag_width} height="18" rx="4"/>
     <text y={lanes.axis_top + 11.5}>{cursor.label}</text>
   </g>
 }
