@@ -1,10 +1,12 @@
 // Lets a test describe what a supply did, and makes the waves that a recorder would have captured.
 import math { tau }
 import test_tabs { BrowserTab, css, open_tab, wait }
+import ./entries { Entry, entries_of }
 import ./files/capture_csv
 import ./files/recording { Recording, find_stamp }
 import ./rules/capture { Capture, Rate, Signal }
 import ./rules/supply { Wire }
+import ./study { Study }
 
 // Times are in milliseconds. At 0 V, it's a break.
 pub data Dip { from: F64, to: F64, wires: List<Wire> = Wire.all, volts: F64 = 0.0 }
@@ -41,6 +43,13 @@ pub fn Scene.recording(self) -> Recording {
     recorded: find_stamp("2027-01-05"),
     capture: Capture { rate: @rate, l1: wires[0], l2: wires[1], l3: wires[2], start, switch },
   }
+}
+
+// The entry for the scene's only event.
+pub fn Scene.entry(self) -> Entry {
+  entries = entries_of([Frozen.of(Study("scene", @recording()))])
+  expect entries.size == 1 and entries[0].event is not none
+  entries[0]
 }
 
 // Opens the page, and drops the scene's file on it.
