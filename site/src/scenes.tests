@@ -1,5 +1,6 @@
 // Lets a test describe what a supply did, and makes the waves that a recorder would have captured.
 import math { tau }
+import random
 import test_tabs { BrowserTab, css, open_tab, wait }
 import ./entries { Entry, entries_of }
 import ./files/capture_csv
@@ -18,20 +19,40 @@ pub data Scene {
   start_ms: F64? = none,
   switch_ms: F64? = none,
   rate: Rate = 2000.0,
+  degrees: F64 = 0.0,  // How far L1 is through its wave at time 0.
+  volts: F64 = 230.0,
+  noise_volts: F64 = 0.0,
 }
 
-// L1 rises through zero at time 0.
+// Draws all that shouldn't matter to what's found: the recorder, the phase and the supply's health.
+pub fn draw_scene(edit dice: random.Rng, ms: F64, dips: [Dip]) -> Scene {
+  Scene {
+    ms,
+    dips,
+    hertz: [(0.0, [50.0, 50.0, between(edit dice, 46.0, 52.0)][dice.below(3)])],
+    rate: [500.0, 512.0, 1000.0, 1920.0, 2000.0][dice.below(5)],
+    degrees: between(edit dice, 0.0, 360.0),
+    volts: between(edit dice, 220.0, 250.0),
+    noise_volts: [0.0, 2.0][dice.below(2)],
+  }
+}
+
+pub fn between(edit dice: random.Rng, low: F64, high: F64) -> F64 {
+  low + dice.float() * (high - low)
+}
+
 pub fn Scene.recording(self) -> Recording {
   var wires: List<List<i16>> = [[], [], []]
   var start = Signal {}, switch = Signal {}
-  var turns = 0.0
+  var turns = @degrees / 360.0, noise = random.new(1)
   for i in 0..(@ms * @rate / 1000.0).round().to_int_clamped(0, 1_000_000) {
     ms = F64(i) * 1000.0 / @rate
     start.note(i, @start_ms is some(from) and ms >= from)
     switch.note(i, @switch_ms is some(from) and ms >= from)
     for n, wire in Wire.all {
       dip = @dips.first_where(dip => dip.from <= ms < dip.to and dip.wires.has(wire))
-      volts = (dip?.volts else 230.0) * 2.0.sqrt() * (tau * (turns - F64(n) / 3.0)).sin()
+      wave = (dip?.volts else @volts) * 2.0.sqrt() * (tau * (turns - F64(n) / 3.0)).sin()
+      volts = wave + between(edit noise, -@noise_volts, @noise_volts)
       wires[n].push(i16((volts * 10.0).round().to_int_clamped(-30_000, 30_000)))
     }
 

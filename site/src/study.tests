@@ -1,6 +1,7 @@
 // From waves to the losses that are listed.
-import ./rules/supply { Loss }
-import ./scenes { Dip, Scene }
+import random
+import ./rules/supply { Loss, Wire }
+import ./scenes { Dip, Scene, between, draw_scene }
 
 // These are the only losses, in this order, and each is as long as given to within a cycle.
 fn expect_losses(scene: Scene, expected: [(Loss, F64)]) {
@@ -34,4 +35,59 @@ test "a short break on one wire is that wire's loss, and no blackout" {
 test "a wire that goes two cycles before the others is listed alone" {
   dips = [Dip { from: 500.0, to: 840.0, wires: [:l2] }, Dip { from: 540.0, to: 840.0 }]
   expect_losses(Scene { ms: 2300.0, dips }, [(:one(:l2), 40.0), (:all_three, 300.0)])
+}
+
+const every_loss: List<Loss> = [
+  :all_three, :one(:l1), :one(:l2), :one(:l3), :two(:l1, :l2), :two(:l1, :l3), :two(:l2, :l3),
+]
+
+fn break_of(loss: Loss, from: F64, ms: F64) -> Dip {
+  Dip { from, to: from + ms, wires: Wire.all.filter(wire => loss.includes(wire)) }
+}
+
+// A recorder may miss one sample's worth of a break, so these are that much over a cycle.
+fn over_a_cycle(edit dice: random.Rng, rate: F64) -> F64 {
+  20.0 + 1000.0 / rate + between(edit dice, 0.0, [2.0, 20.0, 60.0][dice.below(3)])
+}
+
+test "breaks of over a cycle are listed as they happened, even one right after another" (
+  seed: u32,
+) {
+  var dice = random.new(seed)
+  var scene = draw_scene(edit dice, 0.0, [])
+  var expected = List<(Loss, F64)>()
+
+  // They may touch either end of the capture, which needn't be a whole number of cycles long.
+  var at = [0.0, between(edit dice, 0.0, 20.0), between(edit dice, 80.0, 100.0)][dice.below(3)]
+  for loss in dice.sample(every_loss, 1 + dice.below(3)) {
+    ms = over_a_cycle(edit dice, scene.rate)
+    scene.dips.push(break_of(loss, at, ms))
+    expected.push((loss, ms))
+    at += ms
+  }
+
+  scene.ms = at + [0.0, between(edit dice, 0.0, 20.0), 100.0][dice.below(3)]
+  expect_losses(scene, expected)
+}
+
+test "wires that go and come back together are never listed apart, however briefly" (seed: u32) {
+  var dice = random.new(seed)
+  loss = every_loss[[0, dice.below(7)][dice.below(2)]]
+  var dips = List<Dip>(), at = between(edit dice, 60.0, 80.0)
+
+  // A contact may bounce, and the supply may have been weak already.
+  for _ in 0..=dice.below(2) {
+    ms = between(edit dice, 1.0, 30.0)
+    dips.push(break_of(loss, at, ms))
+    at += ms + between(edit dice, 1.0, 30.0)
+  }
+
+  dips.push(Dip {
+    from: 20.0,
+    to: at,
+    volts: [200.0, between(edit dice, 50.0, 200.0)][dice.below(2)],
+  })
+
+  event = draw_scene(edit dice, at + 60.0, dips).entry().event
+  expect event?.losses.all(run => run.label == :nothing or run.label == loss) == true
 }
