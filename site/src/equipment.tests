@@ -1,6 +1,8 @@
 // From waves to what's said of the equipment.
+import random
+import ./rules/supply { Wire }
 import ./rules/tolerance { Verdict }
-import ./scenes { Dip, Scene }
+import ./scenes { Dip, Scene, between, draw_scene }
 
 test "a break of 24 ms is too close to call for the contactors, wherever in a cycle it begins" {
   for step in 0..=40 {
@@ -13,4 +15,46 @@ test "a break of 24 ms is too close to call for the contactors, wherever in a cy
 test "a shallow dip of one cycle is seen, though it's split between two" {
   entry = Scene { ms: 2000.0, dips: [Dip { from: 510.0, to: 530.0, volts: 200.0 }] }.entry()
   expect findings(entry, [example("Relay", :l1, 90, 20)])[0].outcome.verdict == :close
+}
+
+// A break of half a cycle or more, or a dip of a cycle or more that's 2 V or more under the limit.
+fn draw_dip(edit dice: random.Rng, from: F64, limit: Percent) -> Dip {
+  highest = F64(limit) * 2.3 - 2.0
+  volts = [0.0, highest, between(edit dice, 0.0, highest)][dice.below(3)]
+  shortest = if volts == 0.0 { 10.0 } else { 20.0 }
+  ms = shortest + between(edit dice, 0.0, [0.0, 20.0, 80.0][dice.below(3)])
+  Dip { from, to: from + ms, volts, wires: if dice.chance(0.5) { [:l2] } else { Wire.all } }
+}
+
+fn verdict(entry: Entry, feed: Feed, limit: Percent, bears_ms: F64) -> Verdict {
+  item = example("Relay", feed, limit, bears_ms.to_int_clamped(0, 1000))
+  findings(entry, [item])[0].outcome.verdict
+}
+
+test "nothing rides through a dip as long as it bears, anywhere in a capture" (seed: u32) {
+  var dice = random.new(seed)
+  limit: Percent = 10 + dice.below(81)
+  dip = draw_dip(edit dice, between(edit dice, 0.0, [0.0, 120.0][dice.below(2)]), limit)
+  ms = dip.to + between(edit dice, 0.0, [0.0, 120.0][dice.below(2)])
+  entry = draw_scene(edit dice, max(ms, 100.0), [dip]).entry()
+  for feed in [Feed.l2, Feed.three_phase] {
+    for share in [0.0, 0.5, 1.0] {
+      expect verdict(entry, feed, limit, (dip.to - dip.from) * share) != :held
+    }
+  }
+}
+
+// A dip is timed to within 10 ms, so that much is allowed on each side of the cycle's margin.
+test "the verdict follows from how long the dip really lasted" (seed: u32) {
+  var dice = random.new(seed)
+  limit: Percent = 10 + dice.below(76)
+  dip = draw_dip(edit dice, between(edit dice, 80.0, 100.0), limit)
+  entry = draw_scene(edit dice, dip.to + 100.0, [dip]).entry()
+  ms = dip.to - dip.from
+  for feed in [Feed.l2, Feed.three_phase] {
+    if ms >= 31.0 { expect verdict(entry, feed, limit, ms - 31.0) == :dropped }
+    expect verdict(entry, feed, limit, ms - 9.0) == :close
+    expect verdict(entry, feed, limit, ms + 10.0) == :close
+    expect verdict(entry, feed, limit, ms + 32.0) == :held
+  }
 }
