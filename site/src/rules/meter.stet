@@ -5,7 +5,7 @@ import ./supply {
 }
 
 // A wave has to swing this far to each side of zero to count, so that noise makes no crossings.
-const least_swing = 200
+pub const least_swing = 200
 
 // One wave, between two positions among the samples.
 data Wave { from: F64, to: F64, frequency: Centihertz }
@@ -96,7 +96,7 @@ fn stays_above(least: Int, wave: Wave, strengths: [Decivolts], step: F64) -> Boo
 }
 
 // A sample that's only partly inside the window counts in part.
-fn rms(samples: [i16], middle: F64, length: F64) -> Decivolts {
+pub fn rms(samples: [i16], middle: F64, length: F64) -> Decivolts {
   from = max(middle - length / 2.0, 0.0)
   to = min(middle + length / 2.0, F64(samples.size))
   var sum = 0.0

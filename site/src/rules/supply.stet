@@ -2,6 +2,8 @@
 // tenths of a volt and frequencies in hundredths of a hertz, so that comparisons are exact.
 
 pub const cycle_ms = 20
+pub const quarter_ms = 5
+pub const quarters_per_cycle = 4
 pub const nominal_decivolts = 2300
 
 // A wire is lost below 10% of nominal, and low below 90%.
@@ -84,6 +86,17 @@ pub fn Cycle.is_dead(self) -> Bool { @strongest() < lost_below }
 pub fn Cycle.is_steady(self) -> Bool {
   frequency = @frequency() else return false
   not @is_low() and @strongest() <= high_above and slowest_steady <= frequency <= fastest_steady
+}
+
+// The supply in the middle of a quarter of a cycle. A cycle's RMS blurs a break, and by a different
+// amount on each wire, so everything that's timed is timed in these.
+pub data Quarter {
+  l1: Decivolts,
+  l2: Decivolts,
+  l3: Decivolts,
+  is_frequency_steady: Bool = false,
+  is_start_on: Bool = false,
+  is_on_generator: Bool = false,
 }
 
 // Which wires are lost.

@@ -145,7 +145,14 @@ view CursorLine(cursor: Cursor, edit focus: Focus, screen: Screen) {
   >
     <rect class="reach" x="-7" y={lanes.ribbon.height} width="14" height={lanes.axis_top}/>
     <line y1={lanes.ribbon.height} y2={lanes.axis_top + 4.0}/>
-    <rect class="flag" x={-lanes.flag_width / 2.0} y={lanes.axis_top + 2.0} width={lanes.flag_width} height="18" rx="4"/>
+    <rect
+      class="flag"
+      x={-lanes.flag_width / 2.0}
+      y={lanes.axis_top + 2.0}
+      width={lanes.flag_width}
+      height="18"
+      rx="4"
+    />
     <text y={lanes.axis_top + 11.5}>{cursor.label}</text>
   </g>
 }

@@ -1,0 +1,63 @@
+import ../scenes { Dip, Scene }
+import ./capture { Signal }
+
+fn measured(capture: Capture) -> List<Quarter> { quarters_of(capture, meter.measure(capture)) }
+
+fn volts(scene: Scene) -> List<(Int, Int, Int)> {
+  measured(scene.recording().capture)
+    .map(it => ((it.l1 + 5) / 10, (it.l2 + 5) / 10, (it.l3 + 5) / 10))
+}
+
+test "each quarter is within 5% of the real strength, wherever a dip's edges fall" {
+  for (length, depth) in [(10, 0), (15, 0), (24, 0), (20, 115), (27, 200)] {
+    for from in 100..120 {
+      dip = Dip { from: F64(from), to: F64(from + length), volts: F64(depth) }
+      for i, found in volts(Scene { ms: 240.0, dips: [dip] }) {
+        ms = F64(i) * 5.0 + 2.5
+
+        // Right beside a zero crossing, a sample looks much the same at either level.
+        if depth > 0 and (ms.is_near(dip.from, 0.5) or ms.is_near(dip.to, 0.5)) { continue }
+        real = if dip.from <= ms < dip.to { depth } else { 230 }
+        expect [found.0, found.1, found.2].all(it => (it - real).abs() * 20 <= real)
+      }
+    }
+  }
+}
+
+test "a slow wave's strength doesn't ripple, even at the capture's ends" {
+  capture = Scene { ms: 200.0, hertz: [(0.0, 45.0)] }.recording().capture
+  cycles = meter.measure(capture)
+  for i, quarter in measured(capture) { expect quarter.l2 == min(2300, cycles[i / 4].l2.strength) }
+}
+
+test "a recorder's offset doesn't lift any quarter above its cycle" {
+  var capture = Scene { ms: 200.0, volts: 180.0 }.recording().capture
+  for edit sample in capture.l1 { sample += 40 }
+  expect measured(capture).all(quarter => 1760 <= quarter.l1 <= 1801)
+}
+
+test "a break that falls between two quarters' middles still weakens its cycle" {
+  found = volts(Scene { ms: 200.0, dips: [Dip { from: 103.5, to: 106.5, wires: [:l1] }] })
+  expect found.any(it => it.0 < 207)
+}
+
+test "a signal is read in the middle of each quarter, to the capture's very end" {
+  var capture = Scene { ms: 30.0 }.recording().capture
+  capture.start = Signal { flips: [15, 46] }
+  capture.switch = Signal { flips: [16] }
+  quarters = measured(capture)
+  expect quarters.map(it => it.is_start_on) == [false, true, true, true, true, false]
+  expect quarters.map(it => it.is_on_generator) == [false, false, true, true, true, true]
+}
+
+test "a steady frequency is within 2.5% of 50 Hz" {
+  for (hertz, is_steady) in [(48.74, false), (48.75, true), (51.25, true), (51.26, false)] {
+    quarters = measured(Scene { ms: 200.0, hertz: [(0.0, hertz)] }.recording().capture)
+    expect quarters[20].is_frequency_steady == is_steady
+  }
+}
+
+test "any samples at all can be followed" (samples: List<i16>) {
+  quarters = measured(Capture { rate: 600.0, l1: samples, l2: samples, l3: samples })
+  expect quarters.size == samples.size / 3
+}
