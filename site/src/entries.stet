@@ -7,7 +7,7 @@ import ./wording
 pub data Entry { key id: Text, study: Frozen<Study>, event: Event? }
 
 pub fn Entry.headline(self) -> Text {
-  wording.headline(@event else return "Nothing happened", @study.cycles)
+  wording.headline(@event else return "Nothing happened", @study.quarters)
 }
 
 // Newest first, after any captures that have yet to be given a date.

@@ -49,7 +49,7 @@ pub fn findings(entry: Entry, all: [Item]) -> List<Finding> {
   List.filled_by(all.size, i => Finding {
     number: i + 1,
     item: all[i],
-    outcome: all[i].tolerance.judge(entry.study.cycles, event.span),
+    outcome: all[i].tolerance.judge(entry.study.quarters, event.span),
   })
 }
 

@@ -17,9 +17,31 @@ test "a shallow dip of one cycle is seen, though it's split between two" {
   expect findings(entry, [example("Relay", :l1, 90, 20)])[0].outcome.verdict == :close
 }
 
-// A break of half a cycle or more, or a dip of a cycle or more that's 2 V or more under the limit.
+test "in a clean capture, a dip of one cycle need only be half a volt under the limit" {
+  for limit in [10, 50, 90] {
+    for step in 0..40 {
+      from = 100.0 + F64(step) / 2.0
+      dips = [Dip { from, to: from + 20.0, volts: F64(limit) * 2.3 - 0.5 }]
+      expect verdict(Scene { ms: 240.0, dips }.entry(), :l1, Percent(limit), 20.0) == :close
+    }
+  }
+}
+
+test "a break of half a cycle is seen beside a wire that's nearly flat" {
+  for step in 0..10 {
+    from = 100.0 + F64(step) / 2.0
+    dips = [
+      Dip { from, to: from + 10.0, wires: [:l1] },
+      Dip { from: 40.0, to: 200.0, wires: [:l2], volts: 12.0 },
+    ]
+    expect verdict(Scene { ms: 240.0, dips }.entry(), :l1, 10, 10.0) == :close
+  }
+}
+
+// A break of half a cycle or more, or a dip of a cycle or more that's 4 V or more under the limit,
+// since a recorder's noise and a low rate can each put a reading out by 2 V.
 fn draw_dip(edit dice: random.Rng, from: F64, limit: Percent) -> Dip {
-  highest = F64(limit) * 2.3 - 2.0
+  highest = F64(limit) * 2.3 - 4.0
   volts = [0.0, highest, between(edit dice, 0.0, highest)][dice.below(3)]
   shortest = if volts == 0.0 { 10.0 } else { 20.0 }
   ms = shortest + between(edit dice, 0.0, [0.0, 20.0, 80.0][dice.below(3)])
@@ -44,17 +66,22 @@ test "nothing rides through a dip as long as it bears, anywhere in a capture" (s
   }
 }
 
-// A dip is timed to within 10 ms, so that much is allowed on each side of the cycle's margin.
+// A dip is timed to within 10 ms, or 16 ms if it's barely one wave long, so that much is allowed on
+// each side of the cycle's margin.
 test "the verdict follows from how long the dip really lasted" (seed: u32) {
   var dice = random.new(seed)
   limit: Percent = 10 + dice.below(76)
   dip = draw_dip(edit dice, between(edit dice, 80.0, 100.0), limit)
   entry = draw_scene(edit dice, dip.to + 100.0, [dip]).entry()
   ms = dip.to - dip.from
+  slack = if dip.volts > 0.0 and ms < 22.0 { 16.0 } else { 10.0 }
   for feed in [Feed.l2, Feed.three_phase] {
-    if ms >= 31.0 { expect verdict(entry, feed, limit, ms - 31.0) == :dropped }
-    expect verdict(entry, feed, limit, ms - 9.0) == :close
-    expect verdict(entry, feed, limit, ms + 10.0) == :close
-    expect verdict(entry, feed, limit, ms + 32.0) == :held
+    if ms >= 21.0 + slack {
+      expect verdict(entry, feed, limit, ms - 21.0 - slack) == :dropped
+    }
+
+    expect verdict(entry, feed, limit, ms - 19.0 + slack) == :close
+    expect verdict(entry, feed, limit, ms + 20.0 - slack) == :close
+    expect verdict(entry, feed, limit, ms + 22.0 + slack) == :held
   }
 }

@@ -2,17 +2,20 @@
 import ./files/recording { Recording }
 import ./rules/events { Event, find_events }
 import ./rules/meter
-import ./rules/supply { Cycle }
+import ./rules/quarters { quarters_of }
+import ./rules/supply { Cycle, Quarter }
 
 pub type Study {
   pub readonly id: Text,
   pub readonly recording: Recording,
   pub readonly cycles: List<Cycle>,
+  pub readonly quarters: List<Quarter>,
   pub readonly events: List<Event>,
 }
-  claim @events == find_events(@cycles)
+  claim @events == find_events(@quarters)
 
 pub fn Study.new(id: Str, take recording: Recording) -> Study {
   cycles = meter.measure(recording.capture)
-  Study { id, recording, events: find_events(cycles), cycles }
+  quarters = quarters_of(recording.capture, cycles)
+  Study { id, recording, events: find_events(quarters), cycles, quarters }
 }

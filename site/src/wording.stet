@@ -2,11 +2,16 @@
 import time
 import ./files/recording { Stamp }
 import ./rules/events { Event }
-import ./rules/supply { Cycle, Loss }
+import ./rules/supply { Loss, Quarter, cycle_ms }
 import ./rules/tolerance { Tolerance }
 
 pub fn duration(ms: Int) -> Text {
-  if ms.abs() < 1000 { "{ms} ms" } else { "{(F64(ms) / 1000.0).to_fixed(2)} s" }
+  if ms.abs() < 1000 { "{ms} ms" } else { seconds(ms) }
+}
+
+// Nothing is rounded away, so that the stages that are shown add up to the length that's shown.
+pub fn seconds(ms: Int) -> Text {
+  "{(F64(ms) / 1000.0).to_fixed(if ms % 10 == 0 { 2 } else { 3 })} s"
 }
 
 // Cursors can be placed to a tenth of a millisecond.
@@ -14,8 +19,10 @@ pub fn fine_duration(ms: F64) -> Text {
   if ms < 999.95 { "{ms.to_fixed(1)} ms" } else { "{(ms / 1000.0).to_fixed(3)} s" }
 }
 
-// A time from the start of a capture.
-pub fn moment(ms: Int) -> Text { "{(F64(ms) / 1000.0).to_fixed(2)} s" }
+pub fn cycles(ms: Int) -> Text {
+  if ms % cycle_ms == 0 { return (ms / cycle_ms).with_noun("cycle", "cycles") }
+  "{F64(ms) / F64(cycle_ms)} cycles"
+}
 
 pub fn volts(decivolts: Int) -> Text { "{(decivolts + 5) / 10} V" }
 
@@ -55,8 +62,8 @@ pub fn wires(loss: Loss) -> Text {
   }
 }
 
-pub fn headline(event: Event, cycles: [Cycle]) -> Text {
-  match (cause(event), event.ending(cycles)) {
+pub fn headline(event: Event, quarters: [Quarter]) -> Text {
+  match (cause(event), event.ending(quarters)) {
     (some(cause), :to_generator) => "{cause}, generator took over"
     (some(cause), :to_mains) => "{cause}, mains took over"
     (some(cause), :same_source) => "{cause}, no changeover"
@@ -69,8 +76,7 @@ pub fn headline(event: Event, cycles: [Cycle]) -> Text {
 
 // What went wrong before the switch moved, if anything did. The switch's own break isn't a cause.
 fn cause(event: Event) -> Text? {
-  switched_at =
-    event.stages.first_where(run => run.label == :transfer)?.span.from else event.span.to
+  switched_at = event.before_switch().to
   if switched_at == event.span.from { return none }
   losses = event.losses.filter(run => run.label != :nothing and run.span.from < switched_at)
   if losses.any(run => run.label == :all_three) { return "Power cut" }

@@ -13,8 +13,8 @@ test "a headline gives the cause and the outcome" {
     ("=S=X..|", "Switched to the generator"),
     ("=X..", "Switched, unfinished"),
   ] {
-    cycles = sketch(letters)
-    expect headline(find_events(cycles)[0], cycles) == expected
+    quarters = sketch(letters)
+    expect headline(find_events(quarters)[0], quarters) == expected
   }
 }
 

@@ -1,10 +1,11 @@
-// Finds the events in a capture's cycles, and divides each by its stages and by its lost wires.
+// Finds the events in a capture's quarters, and divides each by its stages and by its lost wires.
+import ./losses { listed }
 import ./runs { Run, Span, is_tiling, runs_of }
-import ./stages { Stage, fits, stages_of, switch_moves }
-import ./supply { Cycle, Loss }
+import ./stages { Stage, stages_of, switch_moves }
+import ./supply { Loss, Quarter, quarters_per_cycle }
 
 // An event is over once the supply has been steady for a second.
-pub const settling_cycles = 50
+pub const settling_quarters = 200
 
 pub type Event {
   pub readonly span: Span,
@@ -15,61 +16,81 @@ pub type Event {
   claim is_tiling(@stages, @span)
   claim is_tiling(@losses, @span)
 
-pub fn Event.new(cycles: [Cycle], span: Span) -> Event {
-  require span.to <= cycles.size
+pub fn Event.new(quarters: [Quarter], span: Span) -> Event {
+  require span.to <= quarters.size
   claim result.span == span
-  claim is_faithful(result, cycles)
+  claim is_faithful(result, quarters)
 
+  losses = listed(quarters[span.from..span.to].map(quarter => quarter.loss()))
   Event {
     span,
-    stages: runs_of(stages_of(cycles, span), span),
-    losses: runs_of(cycles[span.from..span.to].map(cycle => cycle.loss()), span),
+    stages: runs_of(stages_of(quarters, span, losses), span),
+    losses: runs_of(losses, span),
   }
 }
 
-// Each cycle of a reported loss has lost just those wires, so a lost wire is never folded into the
-// loss of all three, however short it is. And each cycle of a stage fits that stage's name.
-spec fn is_faithful(event: Event, cycles: [Cycle]) -> Bool {
-  event.span.to <= cycles.size
+// Each quarter of a reported loss has lost just those wires, so a lost wire is never folded into
+// the loss of all three, and a loss that lasts is always reported. Each quarter of a blackout has
+// lost all three, and a lasting loss of all three is never a sag or a recovery.
+spec fn is_faithful(event: Event, quarters: [Quarter]) -> Bool {
+  event.span.to <= quarters.size
     and (every run in event.losses {
-      every at in run.span.from..run.span.to { cycles[at].loss() == run.label }
+      every at in run.span.from..run.span.to {
+        quarters[at].loss() == run.label
+          or run.label == :nothing and not is_lasting(quarters, event.span, at)
+      }
     })
     and (every run in event.stages {
-      every at in run.span.from..run.span.to { fits(run.label, cycles[at]) }
+      every at in run.span.from..run.span.to {
+        are_all_lost = quarters[at].loss() == :all_three
+        match run.label {
+          :blackout => are_all_lost
+          :sag | :recovery => not (are_all_lost and is_lasting(quarters, event.span, at))
+          :cranking | :transfer => true
+        }
+      }
     })
 }
 
+// Whether the same wires are lost for 15 ms of the event, including the quarter at `at`.
+spec fn is_lasting(quarters: [Quarter], event: Span, at: Int) -> Bool {
+  any last in max(at, event.from + 2)..min(at + 3, event.to) {
+    quarters[last - 2].loss() == quarters[last].loss()
+      and quarters[last - 1].loss() == quarters[last].loss()
+  }
+}
+
 // A stage can come round twice, as when the mains flickers. This is the time in all of its turns.
-pub fn Event.cycles_in(self, stage: Stage) -> Int {
+pub fn Event.quarters_in(self, stage: Stage) -> Int {
   @stages.sum(run => if run.label == stage { run.span.size() } else { 0 })
 }
 
 pub proof fn stage_totals_add_up(event: Event) {
-  claim event.cycles_in(:sag)
-      + event.cycles_in(:blackout)
-      + event.cycles_in(:cranking)
-      + event.cycles_in(:transfer)
-      + event.cycles_in(:recovery)
+  claim event.quarters_in(:sag)
+      + event.quarters_in(:blackout)
+      + event.quarters_in(:cranking)
+      + event.quarters_in(:transfer)
+      + event.quarters_in(:recovery)
     == event.span.size()
 }
 
-pub fn find_events(cycles: [Cycle]) -> List<Event> {
-  claim every event in result { is_faithful(event, cycles) }
+pub fn find_events(quarters: [Quarter]) -> List<Event> {
+  claim every event in result { is_faithful(event, quarters) }
   claim every i in 1..result.size { result[i - 1].span.to <= result[i].span.from }
 
-  // No dip goes unreported: every cycle in which a wire is under 207 V is in some event.
-  claim every at, cycle in cycles {
-    if cycle.weakest() < 2070 {
+  // No dip goes unreported: every quarter in which a wire is under 207 V is in some event.
+  claim every at, quarter in quarters {
+    if quarter.weakest() < 2070 {
       any event in result { event.span.from <= at < event.span.to }
     }
   }
 
   var events = List<Event>()
   var at = 0
-  while at < cycles.size {
-    if cycles[at].is_low() or switch_moves(cycles, at) {
-      to = settles_at(cycles, at)
-      events.push(Event(cycles, Span { from: at, to }))
+  while at < quarters.size {
+    if quarters[at].is_low() or switch_moves(quarters, at) {
+      to = settles_at(quarters, at)
+      events.push(Event(quarters, Span { from: at, to }))
       at = to
     } else {
       at += 1
@@ -80,31 +101,42 @@ pub fn find_events(cycles: [Cycle]) -> List<Event> {
 }
 
 // Where the first steady second after `from` begins, or the capture's end if there isn't one.
-fn settles_at(cycles: [Cycle], from: Size) -> Size {
-  require from < cycles.size
-  claim from < result <= cycles.size
+fn settles_at(quarters: [Quarter], from: Size) -> Size {
+  require from < quarters.size
+  claim from < result <= quarters.size
 
   var steady_from = from + 1
-  for at in from + 1..cycles.size {
-    if not cycles[at].is_steady() or switch_moves(cycles, at) {
-      steady_from = at + 1
-    } else if at + 1 - steady_from == settling_cycles {
+  for at in from..quarters.size {
+    if switch_moves(quarters, at) {
+      steady_from = at + quarters_per_cycle
+    } else if not quarters[at].is_steady() {
+      steady_from = max(steady_from, at + 1)
+    } else if at + 1 - steady_from == settling_quarters {
       return steady_from
     }
   }
 
-  cycles.size
+  quarters.size
 }
 
 // Whether the capture shows the event from the healthy supply before it to the steady one after.
-pub fn Event.is_whole(self, cycles: [Cycle]) -> Bool { 0 < @span.from and @span.to < cycles.size }
+pub fn Event.is_whole(self, quarters: [Quarter]) -> Bool {
+  0 < @span.from and @span.to < quarters.size
+}
 
 pub type Ending = to_generator | to_mains | same_source | unsettled
 
-pub fn Event.ending(self, cycles: [Cycle]) -> Ending {
-  after = cycles.get(@span.to) else return :unsettled
+pub fn Event.ending(self, quarters: [Quarter]) -> Ending {
+  after = quarters.get(@span.to) else return :unsettled
   if not @stages.any(run => run.label == :transfer) { return :same_source }
   if after.is_on_generator { :to_generator } else { :to_mains }
+}
+
+// The part of the event that came before the switch moved. A break that begins up to half a cycle
+// before the signal is still the switch's own, so that much is left out.
+pub fn Event.before_switch(self) -> Span {
+  transfer = @stages.first_where(run => run.label == :transfer) else return @span
+  Span { from: @span.from, to: max(transfer.span.from - quarters_per_cycle / 2, @span.from) }
 }
 
 pub data LossTotal { loss: Loss, ms: Int }

@@ -2,13 +2,14 @@ import ./sketches { sketch }
 
 // Each event's stages and their lengths in cycles.
 fn outline(letters: Str) -> List<Text> {
-  find_events(sketch(letters))
-    .map(event => event.stages.map(run => "{run.label.name} {run.span.size()}").join(", "))
+  find_events(sketch(letters)).map(
+    event => event.stages.map(run => "{run.label.name} {F64(run.span.size()) / 4.0}").join(", ")
+  )
 }
 
 fn endings(letters: Str) -> List<Ending> {
-  cycles = sketch(letters)
-  find_events(cycles).map(event => event.ending(cycles))
+  quarters = sketch(letters)
+  find_events(quarters).map(event => event.ending(quarters))
 }
 
 test "a changeover has all five stages" {
@@ -45,11 +46,11 @@ test "a flicker of the mains doesn't end the wait for the generator" {
 test "one lost wire is no blackout, and is reported apart from the switch's break" {
   letters = "=222S2222X2..~|"
   expect outline(letters) == ["sag 3, cranking 4, transfer 3, recovery 1"]
-  expect find_events(sketch(letters))[0].losses.map(run => (run.label, run.span.size()))
-    == [(:one(:l2), 8), (:all_three, 2), (:nothing, 1)]
+  expect find_events(sketch(letters))[0].losses.map(run => (run.label, run.span.ms()))
+    == [(:one(:l2), 160), (:all_three, 40), (:nothing, 20)]
 }
 
-test "wires that go one after another are each reported, however briefly" {
+test "wires that go one after another are each reported, even for one cycle" {
   expect find_events(sketch("=2d...2|"))[0].losses.map(run => run.label)
     == [:one(:l2), :two(:l1, :l3), :all_three, :one(:l2)]
 }
@@ -64,7 +65,7 @@ test "a generator that trips under its load makes a second blackout" {
   letters = "=.S.X.~~...~|"
   expect outline(letters)
     == ["blackout 1, cranking 1, transfer 1, recovery 2, blackout 3, recovery 1"]
-  expect find_events(sketch(letters))[0].cycles_in(:blackout) == 4
+  expect find_events(sketch(letters))[0].quarters_in(:blackout) == 16
 }
 
 test "dips are one event unless a whole steady second parts them" {
@@ -75,8 +76,8 @@ test "dips are one event unless a whole steady second parts them" {
 test "an event that runs off either end of the capture isn't whole" {
   expect outline("=..S....") == ["blackout 2, cranking 4"] and endings("=..S....") == [:unsettled]
   expect endings("=.S.X.===") == [:unsettled]
-  cycles = sketch("..|s|..")
-  expect find_events(cycles).map(event => event.is_whole(cycles)) == [false, true, false]
+  quarters = sketch("..|s|..")
+  expect find_events(quarters).map(event => event.is_whole(quarters)) == [false, true, false]
 }
 
 test "each set of lost wires has a total of its own" {

@@ -26,10 +26,26 @@ pub fn listed(measured: [Loss]) -> List<Loss> {
     measured[at] == :nothing or lasts(measured, at, if measured[at] == :all_three { 2 } else { 3 })
   })
 
-  // Brief losses that fill a whole cycle between them are real, as when poles open one by one.
+  // Brief losses that fill a whole cycle between them are real, as when poles open one by one, so
+  // the widest of them is listed.
   List.filled_by(measured.size, at => {
-    if are_sure[at] or lasts(are_sure, at, quarters_per_cycle) { measured[at] } else { :nothing }
+    is_real = are_sure[at] or lasts(are_sure, at, quarters_per_cycle) and is_widest(measured, at)
+    if is_real { measured[at] } else { :nothing }
   })
+}
+
+fn is_widest(measured: [Loss], at: Size) -> Bool {
+  require at < measured.size
+
+  nearby = measured[max(at - 2, 0)..min(at + 3, measured.size)]
+  nearby.all(other => wire_count(other) <= wire_count(measured[at]))
+}
+
+table wire_count(loss: Loss) -> Int {
+  :nothing   => 0
+  :one(_)    => 1
+  :two(_, _) => 2
+  :all_three => 3
 }
 
 // Whether no wire is lost there, or all three are and it's for more than that one quarter.

@@ -25,6 +25,7 @@ test "wires that are lost in turn aren't taken for all three where they meet" {
   expect listed(losses("1111.dddd")) == losses("1111=dddd")
 }
 
-test "brief losses are listed if they fill a cycle between them" {
-  expect listed(losses("=11d.d=")) == losses("=11d.d=")
+test "if brief losses fill a cycle between them, the widest is listed" {
+  expect listed(losses("=11d.d=")) == losses("====.==")
+  expect listed(losses("=1dd1=")) == losses("==dd==")
 }

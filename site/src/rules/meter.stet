@@ -5,23 +5,14 @@ import ./supply {
 }
 
 // A wave has to swing this far to each side of zero to count, so that noise makes no crossings.
-pub const least_swing = 200
+const least_swing = 200
 
 // One wave, between two positions among the samples.
-data Wave { from: F64, to: F64, frequency: Centihertz }
+pub data Wave { from: F64, to: F64, frequency: Centihertz }
 
 pub fn measure(capture: Capture) -> List<Cycle> {
   (l1, l2, l3) = (readings(capture, :l1), readings(capture, :l2), readings(capture, :l3))
-  List.filled_by(capture.cycle_count(), i => {
-    middle = ((F64(i) + 0.5) * samples_per_cycle(capture)).to_int_clamped()
-    Cycle {
-      l1: l1[i],
-      l2: l2[i],
-      l3: l3[i],
-      is_start_on: capture.start.is_on(middle),
-      is_on_generator: capture.switch.is_on(middle),
-    }
-  })
+  List.filled_by(capture.cycle_count(), i => Cycle { l1: l1[i], l2: l2[i], l3: l3[i] })
 }
 
 fn samples_per_cycle(capture: Capture) -> F64 { capture.position_at(F64(cycle_ms)) }
@@ -47,6 +38,12 @@ fn readings(capture: Capture, wire: Wire) -> List<Reading> {
       Reading(strengths[i], wave.frequency)
     else => Reading(strengths[i], none)
   })
+}
+
+// All the waves that can be timed, in order, including those too weak for a frequency to be quoted.
+pub fn waves_in(samples: [i16], rate: F64) -> List<Wave> {
+  crossings = rising_crossings(samples)
+  crossings.filter_map(crossing => wave_around(crossings, crossing, rate))
 }
 
 // Where each wave rises through zero.

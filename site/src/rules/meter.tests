@@ -1,6 +1,6 @@
 import math { tau }
 import random
-import ./capture { Rate, Signal }
+import ./capture { Rate }
 
 // A balanced supply, whose RMS volts at each moment are given by `volts_at`.
 fn waves(seconds: F64, hertz: F64, volts_at: fn(F64) -> F64, rate: Rate = 2000.0) -> Capture {
@@ -59,15 +59,6 @@ test "noise round zero doesn't add waves" {
   var noise = random.new(1)
   for edit sample in capture.l1 { sample += i16(noise.between(-100, 100)) }
   for cycle in measure(capture)[2..18] { expect 4930 <= (cycle.l1.frequency else 0) <= 5070 }
-}
-
-test "a signal is read in the middle of each cycle" {
-  var capture = waves(0.1, 50.0, _ => 230.0)
-  capture.start = Signal { flips: [59, 141] }
-  capture.switch = Signal { flips: [61] }
-  cycles = measure(capture)
-  expect cycles.map(cycle => cycle.is_start_on) == [false, true, true, true, false]
-  expect cycles.map(cycle => cycle.is_on_generator) == [false, false, true, true, true]
 }
 
 test "any samples at all can be measured" (samples: List<i16>) {

@@ -1,87 +1,88 @@
 // Follows each wire's strength through every 5 ms of a capture, keeping its sudden changes sharp.
 import ./capture { Capture }
-import ./meter { least_swing, rms }
+import ./meter { Wave, rms, waves_in }
 import ./supply {
-  Cycle, Decivolts, Quarter, Wire, cycle_ms, fastest_steady, quarter_ms, quarters_per_cycle,
+  Cycle, Decivolts, Quarter, Wire, fastest_steady, lost_below, quarter_ms, quarters_per_cycle,
   slowest_steady,
 }
+
+// Two half waves that are within 10 V of each other may differ only by ripple.
+const most_ripple = 100
 
 // The quarters run on past the last whole cycle, since a break may be there.
 pub fn quarters_of(capture: Capture, cycles: [Cycle]) -> List<Quarter> {
   count = (capture.ms() / F64(quarter_ms) + 0.04).floor().to_int_clamped(0, capture.size())
   middles = List.filled_by(count, i => capture.position_at((F64(i) + 0.5) * F64(quarter_ms)))
-  half_waves = half_waves_of(cycles, count, capture.rate)
-  wires = Wire.all.map(wire => strengths_of(capture, cycles, wire, middles, half_waves))
-  List.filled_by(count, i => Quarter {
-    l1: wires[0][i],
-    l2: wires[1][i],
-    l3: wires[2][i],
-    is_frequency_steady: cycles.get(i / quarters_per_cycle)?.frequency() is some(frequency)
-      and slowest_steady <= frequency <= fastest_steady,
-    is_start_on: capture.start.is_on(middles[i].to_int_clamped()),
-    is_on_generator: capture.switch.is_on(middles[i].to_int_clamped()),
+  l1 = strengths_of(capture, :l1, middles)
+  l2 = strengths_of(capture, :l2, middles)
+  l3 = strengths_of(capture, :l3, middles)
+  sharp = List.filled_by(count, i => {
+    sample = middles[i].to_int_clamped(0, capture.size() - 1)
+    frequency = cycles.get(i / quarters_per_cycle)?.frequency()
+    with_breaks(capture, sample, Quarter {
+      l1: l1[i],
+      l2: l2[i],
+      l3: l3[i],
+      is_frequency_steady: frequency is some(timed) and slowest_steady <= timed <= fastest_steady,
+      is_start_on: capture.start.is_on(sample),
+      is_on_generator: capture.switch.is_on(sample),
+    })
   })
-}
-
-// How many samples there are to half a wave in each quarter, by the nearest cycle that was timed.
-fn half_waves_of(cycles: [Cycle], count: Size, rate: F64) -> List<F64> {
-  var timed = List<(Int, Int)>()
-  for at, cycle in cycles {
-    if cycle.frequency() is some(frequency) { timed.push((at, frequency)) }
-  }
 
   List.filled_by(count, i => {
-    cycle = i / quarters_per_cycle
-    next = timed.partition_point(((at, _)) => at < cycle)
-    around = timed[max(next - 1, 0)..min(next + 1, timed.size)]
-    frequency = around.min_by(((at, _)) => (at - cycle).abs())?.1 else 5000
-    rate * 100.0 / F64(frequency) / 2.0
+    cycle = cycles.get(i / quarters_per_cycle) else return sharp[i]
+    Quarter {
+      ..sharp[i],
+      l1: with_weak_cycle(sharp, i, cycle, :l1),
+      l2: with_weak_cycle(sharp, i, cycle, :l2),
+      l3: with_weak_cycle(sharp, i, cycle, :l3),
+    }
   })
 }
 
-fn strengths_of(
-  capture: Capture,
-  cycles: [Cycle],
-  wire: Wire,
-  middles: [F64],
-  half_waves: [F64],
-) -> List<Decivolts> {
+// A wire is at 0 V if it's flat for most of the half cycle round the sample. That finds a break
+// that's too short for an RMS. If one wire falls just short, more is asked of the others, so that
+// wires which were cut together don't fall on different sides of the line.
+fn with_breaks(capture: Capture, sample: Size, quarter: Quarter) -> Quarter {
+  shares = Wire.all.map(wire => flat_share(capture, wire, sample))
+  enough = if shares.any(share => 0.35 < share <= 0.5) { 0.7 } else { 0.5 }
+  Quarter {
+    ..quarter,
+    l1: if shares[0] > enough { 0 } else { quarter.l1 },
+    l2: if shares[1] > enough { 0 } else { quarter.l2 },
+    l3: if shares[2] > enough { 0 } else { quarter.l3 },
+  }
+}
+
+fn flat_share(capture: Capture, wire: Wire, sample: Size) -> F64 {
+  reach = capture.position_at(F64(quarter_ms)).to_int_clamped(0, capture.size())
+  around = capture.samples(wire)[max(sample - reach, 0)..min(sample + reach + 1, capture.size())]
+  F64(around.count(is_flat)) / F64(around.size)
+}
+
+// Within 10 V of zero, where even a wave of 23 V only spends a fifth of its time.
+fn is_flat(sample: i16) -> Bool { -100 <= sample <= 100 }
+
+fn strengths_of(capture: Capture, wire: Wire, middles: [F64]) -> List<Decivolts> {
   samples = capture.samples(wire)
+  waves = waves_in(samples, capture.rate)
 
   // Half a wave is the shortest window whose RMS doesn't depend on where in the wave it begins. So
   // at the capture's ends it's moved inward, and not cut short.
-  windows = List.filled_by(middles.size, i => {
-    reach = half_waves[i] / 2.0
-    rms(samples, max(min(middles[i], F64(samples.size) - reach), reach), half_waves[i])
+  windows = middles.map(middle => {
+    reach = nearest(waves, middle).map(wave => (wave.to - wave.from) / 4.0)
+      else capture.position_at(F64(quarter_ms))
+    rms(samples, max(min(middle, F64(samples.size) - reach), reach), 2.0 * reach)
   })
 
-  half_cycle = capture.position_at(F64(cycle_ms) / 2.0).to_int_clamped(1, 1_000_000)
-  sharp: List<Decivolts> = List.filled_by(middles.size, i => {
-    if is_in_break(samples, middles[i].to_int_clamped(0, samples.size - 1), half_cycle) {
-      0
-    } else {
-      sharpened(windows, i)
-    }
-  })
-
-  List.filled_by(sharp.size, i => match cycles.get(i / quarters_per_cycle) {
-    some(cycle) => limited(sharp, i, cycle.on(wire).strength)
-    none => sharp[i]
-  })
+  List.filled_by(windows.size, i => without_ripple(sharpened(windows, i), windows, i))
 }
 
-// Whether the sample is one of `least` in a row that stay near zero, as no live wave's do for half
-// a cycle. This finds a break that's too short to fill any of the windows.
-fn is_in_break(samples: [i16], at: Size, least: Size) -> Bool {
-  var from = at, to = at
-  while to - from < least and to < samples.size and Int(samples[to]).abs() <= least_swing {
-    to += 1
-  }
-
-  if to == at { return false }
-  while to - from < least and from > 0 and Int(samples[from - 1]).abs() <= least_swing { from -= 1 }
-
-  to - from == least
+fn nearest(waves: [Wave], position: F64) -> Wave? {
+  next = waves.partition_point(wave => wave.to <= position)
+  waves[max(next - 1, 0)..min(next + 1, waves.size)].min_by(
+    wave => (wave.from + wave.to - 2.0 * position).abs()
+  )
 }
 
 // Near a sudden change, a quarter's own window takes in some of the other side. The window before
@@ -89,24 +90,33 @@ fn is_in_break(samples: [i16], at: Size, least: Size) -> Bool {
 // That's the one that agrees with a neighbor, while the other is partway up a slope.
 fn sharpened(windows: [Decivolts], at: Size) -> Decivolts {
   if at < 2 or at + 2 >= windows.size { return windows[at] }
-  (before, own, after) = (windows[at - 1], windows[at], windows[at + 1])
-  slope_before = min((before - own).abs(), (before - windows[at - 2]).abs())
-  slope_after = min((after - own).abs(), (after - windows[at + 2]).abs())
-  if slope_before * 3 < slope_after {
-    before
-  } else if slope_after * 3 < slope_before {
-    after
-  } else {
-    own
-  }
+  before = side(windows[at], windows[at - 1], windows[at - 2])
+  after = side(windows[at], windows[at + 1], windows[at + 2])
+  if before.slope * 3 < after.slope { return before.strength }
+  if after.slope * 3 < before.slope { after.strength } else { windows[at] }
 }
 
-// A quarter is only put above its cycle's RMS where a step accounts for that, to a weaker quarter
-// in or beside the cycle. Otherwise a ripple of a few percent could be taken for the end of a dip,
-// and a break that fell between two quarters' middles would be missed.
-fn limited(sharp: [Decivolts], at: Size, cycle_rms: Decivolts) -> Decivolts {
+data Side { slope: Int, strength: Decivolts }
+
+fn side(own: Decivolts, next: Decivolts, beyond: Decivolts) -> Side {
+  (inner, outer) = ((next - own).abs(), (next - beyond).abs())
+  Side { slope: min(inner, outer), strength: if inner <= outer { min(own, next) } else { next } }
+}
+
+// A recorder's offset makes every other half wave stronger, which mustn't end a dip. So where the
+// two halves of a wave are nearly equal, a quarter is no stronger than their mean.
+fn without_ripple(strength: Decivolts, windows: [Decivolts], at: Size) -> Decivolts {
+  if windows.size < 5 { return strength }
+  middle = at.clamp(2, windows.size - 3)
+  (before, after) = (windows[middle - 1], windows[middle + 1])
+  if (before - after).abs() > most_ripple { strength } else { min(strength, (before + after) / 2) }
+}
+
+// A break of a few milliseconds can weaken a cycle and miss the middle of every quarter. Then the
+// cycle's strength stands for its quarters, as a dip and never as a loss.
+fn with_weak_cycle(quarters: [Quarter], at: Size, cycle: Cycle, wire: Wire) -> Decivolts {
+  ceiling = max(cycle.on(wire).strength, lost_below)
   first = at - at % quarters_per_cycle
-  nearby = sharp[max(first - 1, 0)..min(first + quarters_per_cycle + 1, sharp.size)]
-  has_step = nearby.any(other => other <= cycle_rms and other * 20 < sharp[at] * 19)
-  if has_step { sharp[at] } else { min(sharp[at], cycle_rms) }
+  nearby = quarters[max(first - 1, 0)..min(first + quarters_per_cycle + 1, quarters.size)]
+  if nearby.any(quarter => quarter.on(wire) <= ceiling) { quarters[at].on(wire) } else { ceiling }
 }

@@ -1,13 +1,18 @@
-// Stretches of cycles, and the one way that the page cuts a stretch into labeled parts. Both an
+// Stretches of time, and the one way that the page cuts a stretch into labeled parts. Both an
 // event's stages and its lost wires are cut here, so neither can have a gap or an overlap.
-import ./supply { cycle_ms }
+import ./supply { quarter_ms }
 
-// The cycles from `from` up to, but not including, `to`.
+// The quarters from `from` up to, but not including, `to`. Where the scope draws or sums up
+// readings, it counts whole cycles instead.
 pub data Span { from: Size, to: Size } where from <= to
 
 pub fn Span.size(self) -> Size { @to - @from }
 
-pub fn Span.ms(self) -> Int { @size() * cycle_ms }
+pub fn Span.ms(self) -> Int { @size() * quarter_ms }
+
+pub fn Span.from_ms(self) -> Int { @from * quarter_ms }
+
+pub fn Span.to_ms(self) -> Int { @to * quarter_ms }
 
 pub data Run<T> { label: T, span: Span }
 
@@ -23,7 +28,7 @@ pub spec fn is_tiling<T>(runs: [Run<T>], whole: Span) -> Bool {
     }
 }
 
-// Joins equal neighbors. `labels` has one label for each cycle of `whole`.
+// Joins equal neighbors. `labels` has one label for each position in `whole`.
 pub fn runs_of<T: Equal + Copy + Owned>(labels: [T], whole: Span) -> List<Run<T>> {
   require labels.size == whole.size()
   claim is_tiling(result, whole)

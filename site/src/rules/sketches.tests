@@ -1,21 +1,34 @@
 // Lets a test draw a supply as text, with a letter for each cycle.
-import ./supply { Centihertz, Cycle, Decivolts, Reading }
+import ./supply { Centihertz, Cycle, Decivolts, Quarter, Reading }
 
 // "=" is healthy, "s" sags to 60%, "." is dead, "~" runs at 47 Hz, "2" has lost L2, and "d" has
 // lost L1 and L3. "S" turns the start signal on or off, and "X" moves the switch. They take no
 // time. "|" is a whole healthy second.
-pub fn sketch(letters: Str) -> List<Cycle> {
-  var cycles = List<Cycle>()
+pub fn sketch(letters: Str) -> List<Quarter> {
+  var quarters = List<Quarter>()
   var is_start_on = false, is_on_generator = false
   for letter in letters.replace("|", "=".repeat(50)).bytes {
     match letter {
       'S' => is_start_on = not is_start_on
       'X' => is_on_generator = not is_on_generator
-      else => cycles.push(Cycle { ..cycle_for(letter), is_start_on, is_on_generator })
+      else => quarters.grow_by(4, Quarter { ..quarter_for(letter), is_start_on, is_on_generator })
     }
   }
 
-  cycles
+  quarters
+}
+
+// The readings of a sketch that has no signals.
+pub fn sketch_cycles(letters: Str) -> List<Cycle> { letters.bytes.map(cycle_for) }
+
+fn quarter_for(letter: u8) -> Quarter {
+  Cycle { l1, l2, l3 } = cycle_for(letter)
+  Quarter {
+    l1: l1.strength,
+    l2: l2.strength,
+    l3: l3.strength,
+    is_frequency_steady: letter != '~' and letter != '.',
+  }
 }
 
 fn cycle_for(letter: u8) -> Cycle {
@@ -30,6 +43,6 @@ fn cycle_for(letter: u8) -> Cycle {
   }
 }
 
-pub fn cycle(l1: Decivolts, l2: Decivolts, l3: Decivolts, frequency: Centihertz = 5000) -> Cycle {
+fn cycle(l1: Decivolts, l2: Decivolts, l3: Decivolts, frequency: Centihertz = 5000) -> Cycle {
   Cycle { l1: Reading(l1, frequency), l2: Reading(l2, frequency), l3: Reading(l3, frequency) }
 }

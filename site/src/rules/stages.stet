@@ -1,6 +1,6 @@
-// Says which stage each cycle of an event belongs to.
+// Says which stage each quarter of an event belongs to.
 import ./runs { Span }
-import ./supply { Cycle }
+import ./supply { Loss, Quarter, quarters_per_cycle }
 
 pub table Stage | label: Str | meaning: Str {
   sag           | "Sag"      | "The supply is in trouble, but at least one wire still has voltage."
@@ -10,89 +10,89 @@ pub table Stage | label: Str | meaning: Str {
   recovery      | "Recovery" | "Voltage is back, but its strength or frequency isn't steady yet."
 }
 
-pub fn switch_moves(cycles: [Cycle], at: Size) -> Bool {
-  require at < cycles.size
+pub fn switch_moves(quarters: [Quarter], at: Size) -> Bool {
+  require at < quarters.size
 
-  at > 0 and cycles[at].is_on_generator != cycles[at - 1].is_on_generator
+  at > 0 and quarters[at].is_on_generator != quarters[at - 1].is_on_generator
 }
 
-fn start_is_called(cycles: [Cycle], at: Size) -> Bool {
-  require at < cycles.size
+fn start_is_called(quarters: [Quarter], at: Size) -> Bool {
+  require at < quarters.size
 
   at > 0
-    and cycles[at].is_start_on
-    and not cycles[at - 1].is_start_on
-    and not cycles[at].is_on_generator
+    and quarters[at].is_start_on
+    and not quarters[at - 1].is_start_on
+    and not quarters[at].is_on_generator
 }
 
-fn first_move(cycles: [Cycle], event: Span) -> Size? {
-  require event.to <= cycles.size
-  claim every at in event.from..(result else event.to) { not switch_moves(cycles, at) }
-  claim if result is some(at) { event.from <= at < event.to and switch_moves(cycles, at) }
+fn first_move(quarters: [Quarter], event: Span) -> Size? {
+  require event.to <= quarters.size
+  claim every at in event.from..(result else event.to) { not switch_moves(quarters, at) }
+  claim if result is some(at) { event.from <= at < event.to and switch_moves(quarters, at) }
 
   for at in event.from..event.to {
-    if switch_moves(cycles, at) { return at }
+    if switch_moves(quarters, at) { return at }
   }
 
   none
 }
 
 // Whether the start signal is on as the event begins, and the switch then moves to the generator.
-fn begins_cranking(cycles: [Cycle], event: Span) -> Bool {
-  require event.to <= cycles.size
+fn begins_cranking(quarters: [Quarter], event: Span) -> Bool {
+  require event.to <= quarters.size
 
-  moved = first_move(cycles, event) else return false
-  cycles[event.from].is_start_on and cycles[moved].is_on_generator
+  moved = first_move(quarters, event) else return false
+  quarters[event.from].is_start_on and quarters[moved].is_on_generator
 }
 
 // Whether the event is a changeover to a generator that had been told to start before it began.
-pub fn is_started_early(cycles: [Cycle], event: Span) -> Bool {
-  require event.to <= cycles.size
+pub fn is_started_early(quarters: [Quarter], event: Span) -> Bool {
+  require event.to <= quarters.size
 
-  begins_cranking(cycles, event) and (event.from == 0 or cycles[event.from - 1].is_start_on)
+  begins_cranking(quarters, event) and (event.from == 0 or quarters[event.from - 1].is_start_on)
 }
 
 // What the controller did last.
 type Action = nothing | called_start | moved_switch(break_ends: Int)
 
-// Returns one stage for each cycle of the event.
-pub fn stages_of(cycles: [Cycle], event: Span) -> List<Stage> {
-  require event.to <= cycles.size
+// Takes the loss that's listed for each quarter of the event, and returns a stage for each.
+pub fn stages_of(quarters: [Quarter], event: Span, losses: [Loss]) -> List<Stage> {
+  require event.to <= quarters.size and losses.size == event.size()
   claim result.size == event.size()
 
   // Losing one wire or two is never called a blackout, and losing all three is never called a sag
   // or a recovery.
-  claim every i, stage in result { fits(stage, cycles[event.from + i]) }
+  claim every i, stage in result { fits(stage, losses[i]) }
 
   // If the start signal is on as the event begins, the wait for the generator is all cranking.
   claim every moved in event.from..event.to {
-    if cycles[event.from].is_start_on
-        and (every at in event.from..moved { not switch_moves(cycles, at) })
-        and switch_moves(cycles, moved)
-        and cycles[moved].is_on_generator {
+    if quarters[event.from].is_start_on
+        and (every at in event.from..moved { not switch_moves(quarters, at) })
+        and switch_moves(quarters, moved)
+        and quarters[moved].is_on_generator {
       every i in 0..moved - event.from { result[i] == :cranking }
     }
   }
 
-  mains_back = mains_back_at(cycles, event)
-  var action: Action = if begins_cranking(cycles, event) { :called_start } else { :nothing }
+  mains_back = mains_back_at(quarters, event, losses)
+  var action: Action = if begins_cranking(quarters, event) { :called_start } else { :nothing }
   var stages = List<Stage>()
   for at in event.from..event.to {
-    invariant if begins_cranking(cycles, event) and first_move(cycles, event) is some(moved) {
+    invariant if begins_cranking(quarters, event) and first_move(quarters, event) is some(moved) {
       (at > moved or action == :called_start)
         and every i in 0..min(at, moved) - event.from { stages[i] == :cranking }
     }
 
-    if switch_moves(cycles, at) {
-      action = :moved_switch(at + break_length(cycles[at..event.to]))
-    } else if action == :nothing and start_is_called(cycles, at) {
+    if switch_moves(quarters, at) {
+      action = :moved_switch(at + break_length(quarters[at..event.to], losses[at - event.from..]))
+    } else if action == :nothing and start_is_called(quarters, at) {
       action = :called_start
     }
 
     stages.push(match action {
       :moved_switch(break_ends) if at < break_ends => :transfer
       :called_start if at < mains_back => :cranking
-      _ if cycles[at].is_dead() => :blackout
+      _ if losses[at - event.from] == :all_three => :blackout
       :nothing if at < mains_back => :sag
       else => :recovery
     })
@@ -101,37 +101,35 @@ pub fn stages_of(cycles: [Cycle], event: Span) -> List<Stage> {
   stages
 }
 
-pub spec fn fits(stage: Stage, cycle: Cycle) -> Bool {
-  are_all_lost = cycle.l1.strength < 230 and cycle.l2.strength < 230 and cycle.l3.strength < 230
+pub spec fn fits(stage: Stage, loss: Loss) -> Bool {
   match stage {
-    :blackout => are_all_lost
-    :sag | :recovery => not are_all_lost
+    :blackout => loss == :all_three
+    :sag | :recovery => loss != :all_three
     :cranking | :transfer => true
   }
 }
 
 // Where the supply returns by itself. If the switch moves, it's the switch that brings it back.
-fn mains_back_at(cycles: [Cycle], event: Span) -> Int {
-  require event.to <= cycles.size
+fn mains_back_at(quarters: [Quarter], event: Span, losses: [Loss]) -> Int {
+  require event.to <= quarters.size
 
-  if first_move(cycles, event) is not none { return event.to }
-  during = cycles[event.from..event.to]
-  last_bad = during.find_last_where(cycle => cycle.loss() != :nothing)
-    else during.find_last_where(cycle => cycle.is_low())
+  if first_move(quarters, event) is not none { return event.to }
+  last_bad = losses.find_last_where(loss => loss != :nothing)
+    else quarters[event.from..event.to].find_last_where(quarter => quarter.is_low())
     else return event.from
   event.from + last_bad + 1
 }
 
-// How many cycles pass before the switch's break is over. A fast switch may only dent the voltage,
-// and one that makes before it breaks takes just the cycle in which it moved.
-fn break_length(cycles: [Cycle]) -> Int {
-  end_of_first_run(cycles, cycle => cycle.is_dead())
-    else end_of_first_run(cycles, cycle => cycle.is_low())
-    else 1
+// How many quarters pass before the switch's break is over. A fast switch may only dent the
+// voltage, and one that makes before it breaks takes one cycle.
+fn break_length(quarters: [Quarter], losses: [Loss]) -> Int {
+  end_of_first_run(losses, loss => loss == :all_three)
+    else end_of_first_run(quarters, quarter => quarter.is_low())
+    else quarters_per_cycle
 }
 
-fn end_of_first_run(cycles: [Cycle], is_in_run: fn(Cycle) -> Bool) -> Int? {
-  from = try cycles.find_where(is_in_run)
-  length = cycles[from..].find_where(cycle => not is_in_run(cycle)) else return cycles.size
+fn end_of_first_run<T>(items: [T], is_in_run: fn(T) -> Bool) -> Int? {
+  from = try items.find_where(is_in_run)
+  length = items[from..].find_where(item => not is_in_run(item)) else return items.size
   from + length
 }

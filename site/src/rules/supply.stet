@@ -1,4 +1,4 @@
-// What is known about one cycle of the supply, and the limits that it's judged by. Voltages are in
+// What is known about the supply at one time, and the limits that it's judged by. Voltages are in
 // tenths of a volt and frequencies in hundredths of a hertz, so that comparisons are exact.
 
 pub const cycle_ms = 20
@@ -40,13 +40,7 @@ pub fn Reading.new(strength: Decivolts, timed: Centihertz?) -> Reading {
 
 pub fn Reading.is_too_weak(self) -> Bool { @strength < too_weak_below }
 
-pub data Cycle {
-  l1: Reading,
-  l2: Reading,
-  l3: Reading,
-  is_start_on: Bool = false,
-  is_on_generator: Bool = false,
-}
+pub data Cycle { l1: Reading, l2: Reading, l3: Reading }
 
 pub fn Cycle.on(self, wire: Wire) -> Reading {
   match wire {
@@ -56,12 +50,7 @@ pub fn Cycle.on(self, wire: Wire) -> Reading {
   }
 }
 
-pub fn Cycle.weakest(self) -> Decivolts {
-  claim result <= @l1.strength and result <= @l2.strength and result <= @l3.strength
-  claim any wire: Wire { result == @on(wire).strength }
-
-  min(@l1.strength, min(@l2.strength, @l3.strength))
-}
+pub fn Cycle.weakest(self) -> Decivolts { min(@l1.strength, min(@l2.strength, @l3.strength)) }
 
 pub fn Cycle.strongest(self) -> Decivolts { max(@l1.strength, max(@l2.strength, @l3.strength)) }
 
@@ -79,15 +68,6 @@ fn clearer(first: Reading, second: Reading) -> Reading {
   if first.frequency is none or second.strength > first.strength { second } else { first }
 }
 
-pub fn Cycle.is_low(self) -> Bool { @weakest() < low_below }
-
-pub fn Cycle.is_dead(self) -> Bool { @strongest() < lost_below }
-
-pub fn Cycle.is_steady(self) -> Bool {
-  frequency = @frequency() else return false
-  not @is_low() and @strongest() <= high_above and slowest_steady <= frequency <= fastest_steady
-}
-
 // The supply in the middle of a quarter of a cycle. A cycle's RMS blurs a break, and by a different
 // amount on each wire, so everything that's timed is timed in these.
 pub data Quarter {
@@ -97,6 +77,27 @@ pub data Quarter {
   is_frequency_steady: Bool = false,
   is_start_on: Bool = false,
   is_on_generator: Bool = false,
+}
+
+pub fn Quarter.on(self, wire: Wire) -> Decivolts {
+  match wire {
+    :l1 => @l1
+    :l2 => @l2
+    :l3 => @l3
+  }
+}
+
+pub fn Quarter.weakest(self) -> Decivolts {
+  claim result <= @l1 and result <= @l2 and result <= @l3
+  claim any wire: Wire { result == @on(wire) }
+
+  min(@l1, min(@l2, @l3))
+}
+
+pub fn Quarter.is_low(self) -> Bool { @weakest() < low_below }
+
+pub fn Quarter.is_steady(self) -> Bool {
+  @is_frequency_steady and not @is_low() and max(@l1, max(@l2, @l3)) <= high_above
 }
 
 // Which wires are lost.
@@ -111,13 +112,13 @@ pub fn Loss.includes(self, wire: Wire) -> Bool {
   }
 }
 
-pub fn Cycle.loss(self) -> Loss {
+pub fn Quarter.loss(self) -> Loss {
   // It names exactly the wires that are under 23 V.
-  claim every wire: Wire { result.includes(wire) == (@on(wire).strength < 230) }
-  claim (result == :all_three) == (@l1.strength < 230 and @l2.strength < 230 and @l3.strength < 230)
+  claim every wire: Wire { result.includes(wire) == (@on(wire) < 230) }
+  claim (result == :all_three) == (@l1 < 230 and @l2 < 230 and @l3 < 230)
   claim if result is :two(first, second) { first != second }
 
-  loss_of(@l1.strength < lost_below, @l2.strength < lost_below, @l3.strength < lost_below)
+  loss_of(@l1 < lost_below, @l2 < lost_below, @l3 < lost_below)
 }
 
 table loss_of(is_l1_lost: Bool, is_l2_lost: Bool, is_l3_lost: Bool) -> Loss {

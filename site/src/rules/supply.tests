@@ -1,4 +1,6 @@
-import ./sketches { cycle }
+fn quarter(l1: Decivolts, l2: Decivolts, l3: Decivolts) -> Quarter {
+  Quarter { l1, l2, l3, is_frequency_steady: true }
+}
 
 test "a frequency is dropped just under 46 V" {
   expect Reading(460, 5000).frequency == 5000
@@ -11,17 +13,15 @@ test "a cycle's frequency is that of its strongest wire that has one" {
 }
 
 test "one, two and three lost wires are told apart" {
-  expect cycle(2300, 230, 2300).loss() == :nothing
-  expect cycle(2300, 229, 2300).loss() == :one(:l2)
-  expect cycle(0, 2300, 0).loss() == :two(:l1, :l3)
-  expect cycle(229, 0, 100).loss() == :all_three
+  expect quarter(2300, 230, 2300).loss() == :nothing
+  expect quarter(2300, 229, 2300).loss() == :one(:l2)
+  expect quarter(0, 2300, 0).loss() == :two(:l1, :l3)
+  expect quarter(229, 0, 100).loss() == :all_three
 }
 
-test "steady means within 10% of 230 V and 2.5% of 50 Hz" {
-  expect cycle(2070, 2300, 2530, frequency: 4875).is_steady()
-  expect cycle(2300, 2300, 2300, frequency: 5125).is_steady()
-  expect not cycle(2069, 2300, 2300).is_steady()
-  expect not cycle(2300, 2300, 2531).is_steady()
-  expect not cycle(2300, 2300, 2300, frequency: 4874).is_steady()
-  expect not cycle(2300, 2300, 2300, frequency: 5126).is_steady()
+test "steady means within 10% of 230 V, at a steady frequency" {
+  expect quarter(2070, 2300, 2530).is_steady()
+  expect not quarter(2069, 2300, 2300).is_steady()
+  expect not quarter(2300, 2300, 2531).is_steady()
+  expect not Quarter { l1: 2300, l2: 2300, l3: 2300, is_frequency_steady: false }.is_steady()
 }

@@ -1,7 +1,7 @@
 // Compares an event's dips with what a piece of equipment can ride through.
 import json { Json }
 import ./runs { Span }
-import ./supply { Cycle, Decivolts, Wire, cycle_ms, nominal_decivolts }
+import ./supply { Decivolts, Quarter, Wire, cycle_ms, nominal_decivolts, quarter_ms }
 
 // An event begins under 90%, so no dip that a limit in this range cares about is outside one.
 pub type Percent = Int where 10 <= it <= 90, "Enter a whole number from 10 to 90."
@@ -19,29 +19,29 @@ pub data Tolerance { feed: Feed, limit: Percent, ride_through_ms: RideThrough }
 pub Tolerance is Json
 
 // A three-phase load needs every wire, so it goes by the weakest.
-pub fn Feed.strength(self, cycle: Cycle) -> Decivolts {
+pub fn Feed.strength(self, quarter: Quarter) -> Decivolts {
   match self {
-    :l1 => cycle.l1.strength
-    :l2 => cycle.l2.strength
-    :l3 => cycle.l3.strength
-    :three_phase => cycle.weakest()
+    :l1 => quarter.l1
+    :l2 => quarter.l2
+    :l3 => quarter.l3
+    :three_phase => quarter.weakest()
   }
 }
 
 pub fn decivolts_at(limit: Percent) -> Int { limit * nominal_decivolts / 100 }
 
-spec fn stays_below(cycles: [Cycle], from: Int, to: Int, feed: Feed, limit: Percent) -> Bool {
-  every at in from..to { feed.strength(cycles[at]) < limit * 23 }
+spec fn stays_below(quarters: [Quarter], from: Int, to: Int, feed: Feed, limit: Percent) -> Bool {
+  every at in from..to { feed.strength(quarters[at]) < limit * 23 }
 }
 
 // The longest unbroken stretch of the event in which the feed is below the limit. It may be empty.
-pub fn longest_dip(cycles: [Cycle], event: Span, feed: Feed, limit: Percent) -> Span {
-  require event.to <= cycles.size
+pub fn longest_dip(quarters: [Quarter], event: Span, feed: Feed, limit: Percent) -> Span {
+  require event.to <= quarters.size
   claim event.from <= result.from and result.to <= event.to
-  claim stays_below(cycles, result.from, result.to, feed, limit)
+  claim stays_below(quarters, result.from, result.to, feed, limit)
   claim every from in event.from..event.to {
     every to in from..=event.to {
-      if stays_below(cycles, from, to, feed, limit) { to - from <= result.size() }
+      if stays_below(quarters, from, to, feed, limit) { to - from <= result.size() }
     }
   }
 
@@ -49,9 +49,9 @@ pub fn longest_dip(cycles: [Cycle], event: Span, feed: Feed, limit: Percent) -> 
   var began = event.from
   for at in event.from..event.to {
     invariant event.from <= began <= at and at - began <= longest.size()
-    invariant began == event.from or feed.strength(cycles[began - 1]) >= limit * 23
+    invariant began == event.from or feed.strength(quarters[began - 1]) >= limit * 23
 
-    if feed.strength(cycles[at]) >= decivolts_at(limit) {
+    if feed.strength(quarters[at]) >= decivolts_at(limit) {
       began = at + 1
     } else if at + 1 - began > longest.size() {
       longest = Span { from: began, to: at + 1 }
@@ -70,28 +70,27 @@ pub table Verdict | label: Str {
 
 pub data Outcome { verdict: Verdict, dip: Span }
 
-pub fn Tolerance.judge(self, cycles: [Cycle], event: Span) -> Outcome {
-  require event.to <= cycles.size
-  claim result.dip == longest_dip(cycles, event, @feed, @limit)
-  claim (result.verdict == :dropped) == (result.dip.size() * 20 > @ride_through_ms + 20)
+pub fn Tolerance.judge(self, quarters: [Quarter], event: Span) -> Outcome {
+  require event.to <= quarters.size
+  claim result.dip == longest_dip(quarters, event, @feed, @limit)
+  claim (result.verdict == :dropped) == (result.dip.size() * 5 > @ride_through_ms + 20)
 
   // Nothing is said to have ridden through a dip that lasted as long as it can bear.
   claim every from in event.from..event.to {
     every to in from + 1..=event.to {
-      if result.verdict == :held and stays_below(cycles, from, to, @feed, @limit) {
-        (to - from) * 20 < @ride_through_ms
+      if result.verdict == :held and stays_below(quarters, from, to, @feed, @limit) {
+        (to - from) * 5 < @ride_through_ms
       }
     }
   }
 
-  dip = longest_dip(cycles, event, @feed, @limit)
+  dip = longest_dip(quarters, event, @feed, @limit)
 
-  // A dip is only known to the nearest cycle, so one that near the limit could have gone either
-  // way.
+  // A dip that ends within a cycle of the limit could have gone either way.
   margin = dip.ms() - @ride_through_ms
   verdict: Verdict = if margin > cycle_ms {
     :dropped
-  } else if @dips_off_the_capture(cycles, event) {
+  } else if @dips_off_the_capture(quarters, event) {
     :unknown
   } else if dip.size() > 0 and margin >= -cycle_ms {
     :close
@@ -103,23 +102,25 @@ pub fn Tolerance.judge(self, cycles: [Cycle], event: Span) -> Outcome {
 }
 
 // Nobody can say how long a dip lasted if the recorder started or stopped during it.
-fn Tolerance.dips_off_the_capture(self, cycles: [Cycle], event: Span) -> Bool {
+fn Tolerance.dips_off_the_capture(self, quarters: [Quarter], event: Span) -> Bool {
   if event.size() == 0 { return false }
-  (event.from == 0 and @is_starved(cycles[0]))
-    or (event.to == cycles.size and @is_starved(cycles[event.to - 1]))
+  (event.from == 0 and @is_starved(quarters[0]))
+    or (event.to == quarters.size and @is_starved(quarters[event.to - 1]))
 }
 
-fn Tolerance.is_starved(self, cycle: Cycle) -> Bool { @feed.strength(cycle) < decivolts_at(@limit) }
+fn Tolerance.is_starved(self, quarter: Quarter) -> Bool {
+  @feed.strength(quarter) < decivolts_at(@limit)
+}
 
 // When the equipment's ride-through ran out, in milliseconds from the start of the capture. That
 // may be in an earlier dip than the longest.
-pub fn Tolerance.drops_at_ms(self, cycles: [Cycle], event: Span) -> Int? {
+pub fn Tolerance.drops_at_ms(self, quarters: [Quarter], event: Span) -> Int? {
   var began = event.from
   for at in event.from..event.to {
-    if not @is_starved(cycles[at]) {
+    if not @is_starved(quarters[at]) {
       began = at + 1
-    } else if (at - began) * cycle_ms > @ride_through_ms {
-      return began * cycle_ms + @ride_through_ms
+    } else if (at + 1 - began) * quarter_ms > @ride_through_ms + cycle_ms {
+      return began * quarter_ms + @ride_through_ms
     }
   }
 

@@ -1,8 +1,8 @@
 import ./sketches { sketch }
 
 fn outcome(letters: Str, feed: Feed, limit: Percent, ride_through_ms: RideThrough) -> Outcome {
-  cycles = sketch(letters)
-  Tolerance { feed, limit, ride_through_ms }.judge(cycles, Span { from: 0, to: cycles.size })
+  quarters = sketch(letters)
+  Tolerance { feed, limit, ride_through_ms }.judge(quarters, Span { from: 0, to: quarters.size })
 }
 
 test "a dip within a cycle of the ride-through is too close to call" {
@@ -22,7 +22,7 @@ test "one lost wire stops its own loads and the three-phase ones" {
 
 test "separate dips aren't added together" {
   expect outcome("=..=...=..=", :l3, 70, 100)
-    == Outcome { verdict: :held, dip: Span { from: 4, to: 7 } }
+    == Outcome { verdict: :held, dip: Span { from: 16, to: 28 } }
 }
 
 test "a dip that runs off the capture can't be called safe" {
@@ -33,17 +33,17 @@ test "a dip that runs off the capture can't be called safe" {
 }
 
 test "equipment drops in the first dip that's long enough" {
-  cycles = sketch("=.=....=......=")
+  quarters = sketch("=.=....=......=")
   tolerance = Tolerance { feed: :l1, limit: 70, ride_through_ms: 30 }
-  expect tolerance.drops_at_ms(cycles, Span { from: 1, to: 14 }) == 90
+  expect tolerance.drops_at_ms(quarters, Span { from: 4, to: 56 }) == 90
 }
 
 type ShortRide = Int where 0 <= it <= 100
 
 test "just what probably dropped has a time of dropping" (dead: List<Bool>, ms: ShortRide) {
-  cycles = sketch(dead.map(is_dead => if is_dead { "." } else { "=" }).join(""))
+  quarters = sketch(dead.map(is_dead => if is_dead { "." } else { "=" }).join(""))
   tolerance = Tolerance { feed: :l2, limit: 50, ride_through_ms: ms }
-  event = Span { from: 0, to: cycles.size }
-  expect (tolerance.judge(cycles, event).verdict == :dropped)
-    == (tolerance.drops_at_ms(cycles, event) is not none)
+  event = Span { from: 0, to: quarters.size }
+  expect (tolerance.judge(quarters, event).verdict == :dropped)
+    == (tolerance.drops_at_ms(quarters, event) is not none)
 }

@@ -1,23 +1,23 @@
 // Says which stage of a changeover is getting slower.
 import ./events { Event }
 import ./stages { Stage, is_started_early }
-import ./supply { Cycle }
+import ./supply { Quarter }
 
 pub const fewest_to_compare = 4
 
-// Each end of a stage is only known to the nearest cycle, so a change of two cycles is noise.
+// An end of a stage may be out by a cycle, so a change of two cycles is noise.
 const noise_ms = 40
 
 // Only like is compared with like: a cut of all three wires, captured whole, in which the generator
 // was started and took over. When one wire is lost there's no blackout, and the wait is all in the
 // sag. After an early start, part of the cranking is missing.
-pub fn is_comparable(event: Event, cycles: [Cycle]) -> Bool {
-  transfer = event.stages.first_where(run => run.label == :transfer) else return false
-  event.is_whole(cycles)
-    and event.ending(cycles) == :to_generator
-    and event.cycles_in(:cranking) > 0
-    and not is_started_early(cycles, event.span)
-    and event.losses.any(run => run.label == :all_three and run.span.from < transfer.span.from)
+pub fn is_comparable(event: Event, quarters: [Quarter]) -> Bool {
+  switched_at = event.before_switch().to
+  event.is_whole(quarters)
+    and event.ending(quarters) == :to_generator
+    and event.quarters_in(:cranking) > 0
+    and not is_started_early(quarters, event.span)
+    and event.losses.any(run => run.label == :all_three and run.span.from < switched_at)
 }
 
 pub table Direction | label: Str {

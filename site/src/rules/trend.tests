@@ -37,7 +37,7 @@ test "only whole cuts of all three wires that end on the generator are compared"
     ("..S..X.~|", false),
     ("SX=..X.|", false),
   ] {
-    cycles = sketch(letters)
-    expect is_comparable(find_events(cycles)[0], cycles) == is_compared
+    quarters = sketch(letters)
+    expect is_comparable(find_events(quarters)[0], quarters) == is_compared
   }
 }

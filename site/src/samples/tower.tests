@@ -14,7 +14,7 @@ test "the stages that are measured from the waves are those of the scripts" {
     "sag 580, blackout 1240, cranking 4240, transfer 340, recovery 1740",
     "sag 2000, cranking 4500, transfer 320, recovery 960",
     "sag 580, blackout 1280, cranking 4960, transfer 320, recovery 960",
-    "sag 260, blackout 460, recovery 160",
+    "sag 255, blackout 465, recovery 160",
     "sag 580, blackout 1300, cranking 5840, transfer 340, recovery 1700",
     "transfer 100, recovery 20",
     "sag 580, blackout 1260, cranking 6900, transfer 320, recovery 1780",

@@ -2,7 +2,7 @@
 import extra/gestures { Motion }
 import ../rules/runs { Span }
 import ../rules/supply { cycle_ms }
-import ./viewport { Viewport, ms_of }
+import ./viewport { Viewport }
 
 pub table Cursor | label: Str {
   a              | "A"
@@ -37,7 +37,7 @@ pub fn Focus.cycles(self, count: Size) -> Span {
   Span { from: middle, to: middle + 1 }
 }
 
-pub fn Focus.measure(edit self, span: Span) { (@a, @b) = (ms_of(span.from), ms_of(span.to)) }
+pub fn Focus.measure(edit self, span: Span) { (@a, @b) = (F64(span.from_ms()), F64(span.to_ms())) }
 
 pub fn Focus.zoom_to_cursors(edit self) { @viewport.frame(@from(), @to()) }
 
@@ -56,7 +56,7 @@ pub fn Focus.follow(edit self, motion: Motion, width: F64) {
   @viewport.carry((motion.x - motion.dx) / width, motion.x / width, motion.scale)
 }
 
-// A cursor moves by whole cycles, as the stages do, until the waves are big enough to aim at.
+// A cursor moves by whole cycles until the waves are big enough to aim at.
 fn Focus.grain_ms(self) -> F64 {
   if @viewport.length > 1000.0 { F64(cycle_ms) } else { 0.1 }
 }

@@ -1,7 +1,7 @@
 // Turns samples and readings into SVG paths.
 import ../rules/capture { Capture, Signal }
 import ../rules/runs { Run, Span, runs_of }
-import ../rules/supply { Cycle, Wire, cycle_ms, too_weak_below }
+import ../rules/supply { Cycle, Wire, cycle_ms, quarters_per_cycle, too_weak_below }
 import ./viewport { Viewport, ms_of }
 
 // A viewport, drawn `width` pixels wide.
@@ -9,10 +9,10 @@ pub data Screen { viewport: Viewport, width: F64 }
 
 pub fn Screen.x(self, ms: F64) -> F64 { (@viewport.share_at(ms) * @width).round_to(1) }
 
-// The left edge and the width of what's in view of some cycles.
+// The left edge and the width of what's in view of some quarters.
 pub fn Screen.extent(self, span: Span) -> (F64, F64) {
-  left = @x(ms_of(span.from)).clamp(0.0, @width)
-  (left, (@x(ms_of(span.to)).clamp(0.0, @width) - left).round_to(1))
+  left = @x(F64(span.from_ms())).clamp(0.0, @width)
+  (left, (@x(F64(span.to_ms())).clamp(0.0, @width) - left).round_to(1))
 }
 
 // A band across the screen, whose bottom edge stands for `low` and whose top edge for `high`.
@@ -81,11 +81,14 @@ pub fn step_path(cycles: [Cycle], screen: Screen, lane: Lane, value_of: fn(Cycle
   path
 }
 
-// The stretches in which no wire is strong enough to have a frequency.
+// The quarters of the cycles in which no wire is strong enough to have a frequency.
 pub fn weak_spans(cycles: [Cycle]) -> List<Span> {
   are_weak = cycles.map(cycle => cycle.strongest() < too_weak_below)
   runs = runs_of(are_weak, Span { from: 0, to: cycles.size })
-  runs.filter(run => run.label).map(run => run.span)
+  runs.filter(run => run.label).map(run => Span {
+    from: run.span.from * quarters_per_cycle,
+    to: run.span.to * quarters_per_cycle,
+  })
 }
 
 pub fn signal_path(capture: Capture, signal: Signal, screen: Screen, lane: Lane) -> Text {

@@ -1,19 +1,19 @@
-import ../rules/sketches { sketch }
+import ../rules/sketches { sketch_cycles }
 
 const volts_lane = Lane { top: 0.0, height: 230.0, low: 0, high: 2300 }
 
 test "strength is drawn a step to a cycle, for the wire that's asked for" {
   screen = Screen { viewport: Viewport(100.0), width: 50.0 }
-  expect step_path(sketch("==s2="), screen, volts_lane, cycle => cycle.l2.strength)
+  expect step_path(sketch_cycles("==s2="), screen, volts_lane, cycle => cycle.l2.strength)
     == "M0,0H20V92H30V230H40V0H50"
 }
 
 test "the frequency's line is broken where the voltage is too weak" {
   screen = Screen { viewport: Viewport(100.0), width: 50.0 }
   lane = Lane { top: 0.0, height: 10.0, low: 4000, high: 5000 }
-  expect step_path(sketch("=..~="), screen, lane, cycle => cycle.frequency())
+  expect step_path(sketch_cycles("=..~="), screen, lane, cycle => cycle.frequency())
     == "M0,0H10M30,3H40V0H50"
-  expect weak_spans(sketch("=..2.")) == [Span { from: 1, to: 3 }, Span { from: 4, to: 5 }]
+  expect weak_spans(sketch_cycles("=..2.")) == [Span { from: 4, to: 12 }, Span { from: 16, to: 20 }]
 }
 
 fn spiked_capture() -> Capture {

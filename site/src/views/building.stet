@@ -1,7 +1,7 @@
-// The tower during one cycle. Each wire lights a third of its floors.
-import ../rules/supply { Cycle, Wire, nominal_decivolts }
+// The tower during one quarter of a cycle. Each wire lights a third of its floors.
+import ../rules/supply { Quarter, Wire, nominal_decivolts }
 
-pub view Building(cycle: Cycle) {
+pub view Building(quarter: Quarter) {
   <svg viewBox="0 0 200 202" role="img" aria-label="The tower, lit by its three wires">
     <path
       class="skyline"
@@ -9,10 +9,10 @@ pub view Building(cycle: Cycle) {
     />
     <path class="tower" d="M66,150V16h22v-6h11V0h2v10h11v6h22V150Z"/>
     for wire in Wire.all {
-      <Floors wire={wire} decivolts={cycle.on(wire).strength}/>
+      <Floors wire={wire} decivolts={quarter.on(wire)}/>
     }
     <path class="ground" d="M0,150H200"/>
-    <Sources cycle={cycle}/>
+    <Sources quarter={quarter}/>
   </svg>
 }
 
@@ -34,23 +34,23 @@ fn panes(top: Int) -> Text {
 }
 
 // The mains, the generator and the switch between them.
-view Sources(cycle: Cycle) {
-  live is_powered = not cycle.is_dead()
+view Sources(quarter: Quarter) {
+  live is_powered = quarter.loss() != :all_three
 
-  <g class="source" class.feeding={@is_powered and not cycle.is_on_generator}>
+  <g class="source" class.feeding={@is_powered and not quarter.is_on_generator}>
     <path d="M22,184l6,-28l6,28M19,163h18M21,170h14M24,177h8M37,170H62v8H84"/>
     <text x="28" y="198">"Mains"</text>
   </g>
   <g
     class="source generator"
-    class.called={cycle.is_start_on}
-    class.feeding={@is_powered and cycle.is_on_generator}
+    class.called={quarter.is_start_on}
+    class.feeding={@is_powered and quarter.is_on_generator}
   >
     <circle cx="172" cy="170" r="12"/>
     <path d="M165,170q3.5,-8 7,0t7,0M160,170H138v8H116"/>
     <text x="172" y="198">"Generator"</text>
   </g>
   <g class="source" class.feeding={@is_powered}>
-    <path class="blade" d="M100,150v12L{if cycle.is_on_generator { 116 } else { 84 }},178"/>
+    <path class="blade" d="M100,150v12L{if quarter.is_on_generator { 116 } else { 84 }},178"/>
   </g>
 }

@@ -1,7 +1,7 @@
 // An event's dips as depth against duration, with each piece of equipment's limit as a dot.
 import ../equipment { Finding }
 import ../rules/runs { Span }
-import ../rules/supply { Cycle }
+import ../rules/supply { Quarter }
 import ../rules/tolerance { Feed, Tolerance, longest_dip }
 
 const left = 40.0
@@ -20,11 +20,11 @@ fn x_of(ms: Int) -> F64 {
 fn y_of(percent: Int) -> F64 { bottom - F64(percent - 10) * (bottom - top) / 80.0 }
 
 // For each limit that equipment can have, how long the feed stayed below it.
-fn profile(cycles: [Cycle], event: Span, feed: Feed) -> Text {
+fn profile(quarters: [Quarter], event: Span, feed: Feed) -> Text {
   var path = "M{left},{bottom}"
   var last_x = left
   for limit in 10..=90 {
-    x = x_of(longest_dip(cycles, event, feed, limit).ms())
+    x = x_of(longest_dip(quarters, event, feed, limit).ms())
     if x != last_x { path.add("V{y_of(limit)}H{x}") }
     last_x = x
   }
@@ -32,7 +32,7 @@ fn profile(cycles: [Cycle], event: Span, feed: Feed) -> Text {
   "{path}V{top}"
 }
 
-pub view DipChart(cycles: [Cycle], event: Span, findings: [Finding]) {
+pub view DipChart(quarters: [Quarter], event: Span, findings: [Finding]) {
   <figure>
     <svg
       id="dips"
@@ -41,9 +41,9 @@ pub view DipChart(cycles: [Cycle], event: Span, findings: [Finding]) {
       aria-label="How long the supply stayed below each level"
     >
       <Grid/>
-      <path class="area" d="{profile(cycles, event, :three_phase)}H{left}Z"/>
+      <path class="area" d="{profile(quarters, event, :three_phase)}H{left}Z"/>
       for feed in [Feed.l1, Feed.l2, Feed.l3] {
-        <path class="edge wire-{feed.name}" d={profile(cycles, event, feed)}/>
+        <path class="edge wire-{feed.name}" d={profile(quarters, event, feed)}/>
       }
       for i, finding in findings key finding.item.id {
         tolerance = finding.item.tolerance

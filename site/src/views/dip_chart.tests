@@ -3,8 +3,8 @@ import ../rules/sketches { sketch }
 
 // 100 ms is at x = 112.8 and 1 s at 185.6. 60% is at y = 104, and each 1% is 3 higher.
 test "the line steps out to the time that was spent below each level" {
-  cycles = sketch("={"s".repeat(45)}.....=")
-  expect profile(cycles, Span { from: 1, to: 51 }, :l1) == "M40,254V254H112.8V101H185.6V14"
+  quarters = sketch("={"s".repeat(45)}.....=")
+  expect profile(quarters, Span { from: 4, to: 204 }, :l1) == "M40,254V254H112.8V101H185.6V14"
 }
 
 test "each wire has its own line, and each dot is at its item's limits" with test_tabs {

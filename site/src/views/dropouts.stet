@@ -5,7 +5,7 @@ import extra/data_table
 import widgets/toasts
 import ../equipment { Finding, Item }
 import ../rules/runs { Span }
-import ../rules/supply { Cycle }
+import ../rules/supply { Quarter }
 import ../rules/tolerance { Verdict }
 import ../wording
 import ./dip_chart { DipChart }
@@ -17,7 +17,7 @@ type Form = adding | editing(Item)
 data Line { number: Int, name: Text, dip_ms: Int, verdict: Verdict }
 Line is fields.Fields
 
-pub view Dropouts(cycles: [Cycle], event: Span, findings: List<Finding>, on.inspect: Span) {
+pub view Dropouts(quarters: [Quarter], event: Span, findings: List<Finding>, on.inspect: Span) {
   var form: Form? = none
 
   <section id="dropouts" class="panel">
@@ -33,10 +33,10 @@ pub view Dropouts(cycles: [Cycle], event: Span, findings: List<Finding>, on.insp
         on.inspect={on.inspect(value)}
         on.change={@form = :editing(value)}
       />
-      <DipChart cycles={cycles} event={event} findings={findings}/>
+      <DipChart quarters={quarters} event={event} findings={findings}/>
     </div>
     <p class="footnote">
-      "A dip is timed to the nearest cycle, so one within 20 ms of a limit is too close to call. "
+      "A dip within 20 ms of a limit is too close to call. A break of under 10 ms, or a dip of under 20 ms, may be missed. "
       if equipment.has_examples {
         "The tolerances that came with this page are only examples, so enter your own."
       }

@@ -59,7 +59,7 @@ view Toll(entry: Entry) {
 // other loss, but it isn't made to look like a blown fuse.
 fn suggests_a_fault(total: LossTotal) -> Bool { total.loss != :all_three and total.ms > 40 }
 
-// All the bars are drawn to one scale, on which `longest` cycles fill the width.
+// All the bars are drawn to one scale, on which `longest` quarters fill the width.
 pub view StageBar(event: Event, longest: Int) {
   <span class="stage-bar" aria-hidden="true">
     for run in event.stages key run.span.from {

@@ -4,7 +4,7 @@ import ../equipment { Finding }
 import ../rules/events { Event }
 import ../rules/runs { Span }
 import ../rules/stages { Stage, is_started_early }
-import ../rules/supply { cycle_ms }
+import ../rules/supply { quarter_ms }
 import ../scope/focus { Focus }
 import ../wording
 import ./capture_actions { CaptureActions }
@@ -35,9 +35,9 @@ pub view EventPage(entry: Entry) {
   }
   <Scope entry={entry} focus={edit @focus}/>
   if entry.event is some(event) {
-    <Timeline event={event} on.inspect={inspect(value)}/>
+    <Timeline quarters={entry.study.quarters} event={event} on.inspect={inspect(value)}/>
     <Dropouts
-      cycles={entry.study.cycles}
+      quarters={entry.study.quarters}
       event={event.span}
       findings={@findings}
       on.inspect={inspect(value)}
@@ -46,9 +46,9 @@ pub view EventPage(entry: Entry) {
 }
 
 view Cautions(entry: Entry) {
-  live cycles = entry.study.cycles
+  live quarters = entry.study.quarters
 
-  if not @cycles.any(cycle => cycle.is_steady()) {
+  if not @quarters.any(quarter => quarter.is_steady()) {
     <p class="alert warning">
       "This capture is never near 230 V and 50 Hz. Check that it holds instantaneous volts, from each wire to neutral."
     </p>
@@ -59,12 +59,12 @@ view Cautions(entry: Entry) {
   if event.span.from == 0 {
     <p class="alert warning">"The capture begins during this event, so its start is missing."</p>
   }
-  if is_started_early(@cycles, event.span) {
+  if is_started_early(@quarters, event.span) {
     <p class="alert warning">
       "The generator was told to start before the {if event.span.from == 0 { "capture" } else { "event" }}, so part of its cranking is missing. This changeover is left out of the trend."
     </p>
   }
-  if event.span.to == @cycles.size {
+  if event.span.to == @quarters.size {
     <p class="alert warning">
       "The capture ends before a whole second of steady supply, so this event may have gone on."
     </p>
@@ -73,16 +73,16 @@ view Cautions(entry: Entry) {
 
 view Figures(entry: Entry, event: Event, findings: [Finding]) {
   live uncertain = equipment.count_uncertain(findings)
-  live longest = Stage.all.max_by(stage => event.cycles_in(stage)) else Stage.sag
+  live longest = Stage.all.max_by(stage => event.quarters_in(stage)) else Stage.sag
   live partial = event.loss_totals().filter(total => total.loss != :all_three)
 
   <dl class="figures">
-    <Figure label="Length" note="{event.span.size().with_noun("cycle", "cycles")}">
-      if not event.is_whole(entry.study.cycles) { "≥ " }
+    <Figure label="Length" note={wording.cycles(event.span.ms())}>
+      if not event.is_whole(entry.study.quarters) { "≥ " }
       {wording.duration(event.span.ms())}
     </Figure>
     <Figure label="Longest stage" note={@longest.label}>
-      {wording.duration(event.cycles_in(@longest) * cycle_ms)}
+      {wording.duration(event.quarters_in(@longest) * quarter_ms)}
     </Figure>
     <Figure label="All three wires lost" note="Each under 23 V">
       {duration_or_never(event.ms_without(:all_three))}

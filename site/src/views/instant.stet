@@ -2,30 +2,32 @@
 import ../entries { Entry }
 import ../equipment { Item }
 import ../rules/stages { Stage }
-import ../rules/supply { Cycle, Wire, cycle_ms }
+import ../rules/supply { Cycle, Wire, cycle_ms, quarter_ms }
 import ../wording
 import ./building { Building }
 
 data Dropout { name: Text, at_ms: Int }
 
 pub view Instant(entry: Entry, ms: F64) {
-  live index = (ms / F64(cycle_ms)).to_int_clamped(0, entry.study.cycles.size - 1)
-  live cycle = entry.study.cycles[@index]
+  live index = (ms / F64(quarter_ms)).to_int_clamped(0, entry.study.quarters.size - 1)
+  live quarter = entry.study.quarters[@index]
+  live cycle =
+    entry.study.cycles[(ms / F64(cycle_ms)).to_int_clamped(0, entry.study.cycles.size - 1)]
   live dropouts = dropouts_in(entry, equipment.items)
   live so_far = @dropouts.filter(dropout => F64(dropout.at_ms) <= ms)
 
   <div class="instant">
-    <div class="drawing"><Building cycle={@cycle}/></div>
+    <div class="drawing"><Building quarter={@quarter}/></div>
     <div class="readings">
       <p class="now">
         if stage_at(entry, @index) is some(stage) {
           <strong class="marked stage-{stage.name}">{stage.label}</strong>
         } else {
           <strong>
-            if @cycle.is_on_generator { "On generator" } else { "On mains" }
+            if @quarter.is_on_generator { "On generator" } else { "On mains" }
           </strong>
         }
-        <span>{wording.moment(ms.round().to_int_clamped())}</span>
+        <span>{wording.seconds((ms / 10.0).round().to_int_clamped() * 10)}</span>
       </p>
       <Wires cycle={@cycle}/>
       if not @dropouts.is_empty() {
@@ -66,7 +68,7 @@ fn dropouts_in(entry: Entry, items: [Item]) -> List<Dropout> {
   event = entry.event else return []
   found = items.filter_map(item => Dropout {
     name: item.name,
-    at_ms: try item.tolerance.drops_at_ms(entry.study.cycles, event.span),
+    at_ms: try item.tolerance.drops_at_ms(entry.study.quarters, event.span),
   })
 
   found.sorted_by(dropout => dropout.at_ms)

@@ -4,7 +4,6 @@ import extra/gestures
 import ../scope/focus { Cursor, Focus }
 import ../scope/lanes { Lanes }
 import ../scope/traces { Screen }
-import ../scope/viewport { ms_of }
 import ../study { Study }
 import ./overview { Overview }
 import ./plot { Gutter, TimeAxis, Traces }
@@ -63,7 +62,7 @@ pub view ScopeScreen(
 
   fn measure_stage(ms: F64) {
     for run in study.events.flat_map(event => event.stages) {
-      if ms_of(run.span.from) <= ms < ms_of(run.span.to) { @focus.measure(run.span) }
+      if F64(run.span.from_ms()) <= ms < F64(run.span.to_ms()) { @focus.measure(run.span) }
     }
   }
 

@@ -4,18 +4,19 @@ import extra/data_table
 import ../rules/events { Event }
 import ../rules/runs { Span }
 import ../rules/stages { Stage }
-import ../rules/supply { cycle_ms }
+import ../rules/supply { Quarter }
 import ../wording
 
 data Line { name: Text, stage: Stage?, span: Span }
 Line is fields.Fields
 
-pub view Timeline(event: Event, on.inspect: Span) {
+pub view Timeline(quarters: [Quarter], event: Event, on.inspect: Span) {
   live stage_lines =
     event.stages.map(run => Line { name: run.label.label, stage: run.label, span: run.span })
   live loss_lines = event.losses
     .filter(run => run.label != :nothing)
     .map(run => Line { name: wording.wires(run.label), stage: none, span: run.span })
+  live has_fallen = quarters[event.span.from..event.span.to].any(it => it.loss() != :nothing)
 
   <div class="pair">
     <section id="stages" class="panel">
@@ -28,11 +29,17 @@ pub view Timeline(event: Event, on.inspect: Span) {
       <Lines
         lines={@loss_lines}
         heading="Wires"
-        empty="No wire fell below 23 V."
+        empty={
+          if @has_fallen {
+            "No wire was lost for long enough to list."
+          } else {
+            "No wire fell below 23 V."
+          }
+        }
         on.inspect={on.inspect(value)}
       />
       <p class="footnote">
-        "A wire is lost under 23 V. Wires seldom fade at the same instant, so one may be listed alone for a cycle or two beside a full cut."
+        "A wire is lost under 23 V. A loss that's shorter than a cycle may not be listed. Wires that fade at different rates may be listed one by one."
       </p>
     </section>
   </div>
@@ -57,8 +64,8 @@ view Lines(lines: List<Line>, heading: Str, empty: Str, on.inspect: Span) {
             {line.name}
           }
         </button>
-        "span.from" => "{wording.moment(line.span.from * cycle_ms)}"
-        "span.to" => "{wording.moment(line.span.to * cycle_ms)}"
+        "span.from" => "{wording.seconds(line.span.from_ms())}"
+        "span.to" => "{wording.seconds(line.span.to_ms())}"
         else => <strong>{wording.duration(line.span.ms())}</strong>
       }
     }
