@@ -1,5 +1,6 @@
 // From waves to the losses that are listed.
 import random
+import ./history { history_of }
 import ./rules/supply { Loss, Wire }
 import ./scenes { Dip, Scene, between, draw_scene }
 
@@ -90,4 +91,31 @@ test "wires that go and come back together are never listed apart, however brief
 
   event = draw_scene(edit dice, at + 60.0, dips).entry().event
   expect event?.losses.all(run => run.label == :nothing or run.label == loss) == true
+}
+
+test "a switch's own break doesn't make a power cut of one lost wire, wherever it falls" {
+  for step in 0..40 {
+    from = 500.0 + F64(step) / 2.0
+
+    // The signal may be recorded a little after the contacts part.
+    for lag in [0.0, 10.0] {
+      dips = [Dip { from: 200.0, to: from, wires: [:l2] }, Dip { from, to: from + 60.0 }]
+      entry = Scene { ms: 1800.0, dips, start_ms: 300.0, switch_ms: from + lag }.entry()
+      expect entry.headline() == "L2 alone lost, generator took over"
+      expect history_of([entry]).changeovers.is_empty()
+    }
+  }
+}
+
+test "wires that fade together are lost together" {
+  for step in 0..20 {
+    var dips = List<Dip>()
+    for ms in 0..400 {
+      from = 100.0 + F64(ms)
+      dips.push(Dip { from, to: from + 1.0, volts: 230.0 * (-F64(ms) / 110.0).exp() })
+    }
+
+    scene = Scene { ms: 500.0, dips, hertz: [(200.0, 45.0)], degrees: F64(step) * 9.0 }
+    expect_losses(scene, [(:all_three, 147.0)])
+  }
 }

@@ -27,3 +27,8 @@ test "a tolerance is given exactly, in its largest whole unit" {
 
   expect texts == ["0 ms", "1234 ms", "7 s", "10 min"].map(time => "L2 · bears {time} under 70%")
 }
+
+test "a length is never rounded" {
+  expect [995, 1000, 1005, 1260].map(duration) == ["995 ms", "1.00 s", "1.005 s", "1.26 s"]
+  expect [5, 20, 30, 40].map(cycles) == ["0.25 cycles", "1 cycle", "1.5 cycles", "2 cycles"]
+}

@@ -55,3 +55,50 @@ test "a sag during a test run of the generator has no cranking" {
   expect rows(tab, "stages") == ["Sag | 0.60 s | 0.70 s | 100 ms"]
   expect not tab.has_text(css("main"), early_start)
 }
+
+test "a short break on all three wires is a power cut, and no lone wire" {
+  tab = Scene { ms: 2000.0, dips: [Dip { from: 501.0, to: 531.0 }] }.open()
+  expect tab.texts(css(".event-card strong")) == ["Power cut, no changeover"]
+  expect tab.texts(css(".event-card .loss")) == ["All three lost for 30 ms"]
+  expect tab.texts(css(".figures .value"))[2..4] == ["30 ms", "Never"]
+  expect rows(tab, "losses") == ["All three | 0.50 s | 0.53 s | 30 ms"]
+  expect rows(tab, "stages")[0] == "Blackout | 0.50 s | 0.53 s | 30 ms"
+}
+
+test "a short break on one wire never loses all three" {
+  tab = Scene { ms: 2000.0, dips: [Dip { from: 505.0, to: 535.0, wires: [:l2] }] }.open()
+  expect tab.texts(css(".figures .value"))[..4] == ["30 ms", "30 ms", "Never", "30 ms"]
+  expect tab.texts(css(".figures .note"))[..4]
+    == ["1.5 cycles", "Sag", "Each under 23 V", "L2 alone"]
+  expect rows(tab, "losses") == ["L2 alone | 0.505 s | 0.535 s | 30 ms"]
+}
+
+test "a loss that's too brief to list isn't denied" {
+  tab = Scene { ms: 2000.0, dips: [Dip { from: 500.0, to: 510.0, wires: [:l2] }] }.open()
+  expect tab.is_visible("No wire was lost for long enough to list.")
+}
+
+// The chiller contactors are the fourth item, and bear 20 ms.
+test "the list, the table, the chart and the replay agree about a short break" {
+  for (ms, toll, verdict, dip, x, dropped) in [
+    (24.0, "1 uncertain", "Too close to call", "20 ms", "61.9", 0),
+    (47.0, "1 dropped out", "Probably dropped out", "45 ms", "87.6", 1),
+  ] {
+    tab = Scene { ms: 2000.0, dips: [Dip { from: 508.0, to: 508.0 + ms }] }.open()
+    expect tab.texts(css("[aria-current=true] .toll")) == [toll]
+    expect tab.texts(css("[aria-current=true] .loss")) == ["All three lost for {dip}"]
+    expect tab.texts(css("#dropouts .badge:not(.success)")) == [verdict]
+    expect tab.texts(css("#dropouts .link")) == List.filled(7, Text(dip))
+    expect tab.texts(css("#dips .dot:not(.held) text")) == ["4"]
+    expect tab.attribute(css("#dips .wire-l1"), "d") == "M40,254V254H{x}V14"
+
+    // The tower follows cursor A, which goes to the start of the dip, and then of the recovery.
+    tab.click("Show the dip for Chiller contactors")
+    expect tab.texts(css(".now strong")) == ["Blackout"]
+    expect tab.count(css(`.lights[opacity="0"]`)) == 3
+    tab.click(css("#stages button", text: "Recovery"))
+    expect tab.texts(css(".dropouts li")).size == dropped
+    tab.click("Remove capture")
+    tab.close()
+  }
+}
