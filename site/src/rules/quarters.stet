@@ -11,7 +11,10 @@ const most_ripple = 100
 
 // The quarters run on past the last whole cycle, since a break may be there.
 pub fn quarters_of(capture: Capture, cycles: [Cycle]) -> List<Quarter> {
-  count = (capture.ms() / F64(quarter_ms) + 0.04).floor().to_int_clamped(0, capture.size())
+  claim keeps_low_cycles(result, cycles)
+
+  in_cycles = cycles.size * quarters_per_cycle
+  count = (capture.ms() / F64(quarter_ms)).to_int_clamped(in_cycles, in_cycles + 3)
   middles = List.filled_by(count, i => capture.position_at((F64(i) + 0.5) * F64(quarter_ms)))
   l1 = strengths_of(capture, :l1, middles)
   l2 = strengths_of(capture, :l2, middles)
@@ -29,15 +32,22 @@ pub fn quarters_of(capture: Capture, cycles: [Cycle]) -> List<Quarter> {
     })
   })
 
-  List.filled_by(count, i => {
-    cycle = cycles.get(i / quarters_per_cycle) else return sharp[i]
-    Quarter {
-      ..sharp[i],
-      l1: with_weak_cycle(sharp, i, cycle, :l1),
-      l2: with_weak_cycle(sharp, i, cycle, :l2),
-      l3: with_weak_cycle(sharp, i, cycle, :l3),
+  with_weak_cycles(sharp, cycles)
+}
+
+// A cycle that reads under 207 V on some wire has a quarter that does, in it or right beside it.
+spec fn keeps_low_cycles(quarters: [Quarter], cycles: [Cycle]) -> Bool {
+  every at, cycle in cycles {
+    every wire: Wire {
+      cycle.on(wire).strength >= 2070 or is_low_near(quarters, at, wire)
     }
-  })
+  }
+}
+
+spec fn is_low_near(quarters: [Quarter], cycle: Int, wire: Wire) -> Bool {
+  any at in max(cycle * 4 - 1, 0)..min(cycle * 4 + 5, quarters.size) {
+    quarters[at].on(wire) < 2070
+  }
 }
 
 // A wire is at 0 V if it's flat for most of the half cycle round the sample. That finds a break
@@ -114,9 +124,43 @@ fn without_ripple(strength: Decivolts, windows: [Decivolts], at: Size) -> Decivo
 
 // A break of a few milliseconds can weaken a cycle and miss the middle of every quarter. Then the
 // cycle's strength stands for its quarters, as a dip and never as a loss.
-fn with_weak_cycle(quarters: [Quarter], at: Size, cycle: Cycle, wire: Wire) -> Decivolts {
+fn with_weak_cycles(quarters: [Quarter], cycles: [Cycle]) -> List<Quarter> {
+  require quarters.size >= cycles.size * quarters_per_cycle
+  claim keeps_low_cycles(result, cycles)
+
+  lowered = List.filled_by(quarters.size, at => Quarter {
+    ..quarters[at],
+    l1: capped(quarters, cycles, at, :l1),
+    l2: capped(quarters, cycles, at, :l2),
+    l3: capped(quarters, cycles, at, :l3),
+  })
+
+  prove every at in 0..quarters.size {
+    every wire: Wire { lowered[at].on(wire) == capped(quarters, cycles, at, wire) }
+  }
+
+  prove every at, cycle in cycles {
+    every wire: Wire {
+      cycle.on(wire).strength >= 2070
+        or lowered[at * 4].on(wire) < 2070
+        or is_low_near(quarters, at, wire)
+    }
+  }
+
+  lowered
+}
+
+fn capped(quarters: [Quarter], cycles: [Cycle], at: Size, wire: Wire) -> Decivolts {
+  require at < quarters.size
+  claim result <= quarters[at].on(wire)
+  claim if cycles.get(at / 4) is some(cycle) and cycle.on(wire).strength < 2070 {
+    result < 2070 or is_low_near(quarters, at / 4, wire)
+  }
+
+  own = quarters[at].on(wire)
+  cycle = cycles.get(at / quarters_per_cycle) else return own
   ceiling = max(cycle.on(wire).strength, lost_below)
-  first = at - at % quarters_per_cycle
+  first = at / quarters_per_cycle * quarters_per_cycle
   nearby = quarters[max(first - 1, 0)..min(first + quarters_per_cycle + 1, quarters.size)]
-  if nearby.any(quarter => quarter.on(wire) <= ceiling) { quarters[at].on(wire) } else { ceiling }
+  if nearby.any(quarter => quarter.on(wire) <= ceiling) { own } else { min(own, ceiling) }
 }
