@@ -95,6 +95,7 @@ test "the list, the table, the chart and the replay agree about a short break" {
     // The tower follows cursor A, which goes to the start of the dip, and then of the recovery.
     tab.click("Show the dip for Chiller contactors")
     expect tab.texts(css(".now strong")) == ["Blackout"]
+    expect tab.texts(css(".wires b")) == ["0 V", "0 V", "0 V"]
     expect tab.count(css(`.lights[opacity="0"]`)) == 3
     tab.click(css("#stages button", text: "Recovery"))
     expect tab.texts(css(".dropouts li")).size == dropped

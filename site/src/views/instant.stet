@@ -2,7 +2,7 @@
 import ../entries { Entry }
 import ../equipment { Item }
 import ../rules/stages { Stage }
-import ../rules/supply { Cycle, Wire, cycle_ms, quarter_ms }
+import ../rules/supply { Cycle, Quarter, Reading, Wire, cycle_ms, lost_below, quarter_ms }
 import ../wording
 import ./building { Building }
 
@@ -29,7 +29,7 @@ pub view Instant(entry: Entry, ms: F64) {
         }
         <span>{wording.seconds((ms / 10.0).round().to_int_clamped() * 10)}</span>
       </p>
-      <Wires cycle={@cycle}/>
+      <Wires cycle={@cycle} quarter={@quarter}/>
       if not @dropouts.is_empty() {
         <p class="now"><span>"Dropped so far"</span><span>{@so_far.size}</span></p>
         <ul class="dropouts">
@@ -40,10 +40,16 @@ pub view Instant(entry: Entry, ms: F64) {
   </div>
 }
 
-view Wires(cycle: Cycle) {
+// A cycle that's partly in a break has a reading that's true of neither part.
+fn reading_on(wire: Wire, cycle: Cycle, quarter: Quarter) -> Reading {
+  agrees = (cycle.on(wire).strength < lost_below) == (quarter.on(wire) < lost_below)
+  if agrees { cycle.on(wire) } else { Reading(quarter.on(wire), none) }
+}
+
+view Wires(cycle: Cycle, quarter: Quarter) {
   <ul class="wires">
     for wire in Wire.all {
-      reading = cycle.on(wire)
+      reading = reading_on(wire, cycle, quarter)
       <li>
         <span class="marked wire-{wire.name}">{wire.label}</span>
         <b>{wording.volts(reading.strength)}</b>
