@@ -39,8 +39,9 @@ date can also be in the file's name, or be entered later.
 
 ## What the brief left open
 
-- The supply is 230 V and 50 Hz, and is measured every 20 ms. Stages and dips are known to about a
-  cycle.
+- The supply is 230 V and 50 Hz. The strength and frequency that are drawn are measured every 20 ms.
+  Stages, losses and dips are timed in **quarters** of a cycle, which are 5 ms. A recovery ends by
+  the frequency, so that's only known to about a cycle.
 - A wire is **low** under 207 V, **too weak** for a frequency under 46 V, and **lost** under 23 V. A
   broken wire that motors feed back to more than that shows as a sag, and not as lost.
 - A frequency is also left out next to a weak cycle, and where the phase jumps. Such a cycle isn't
@@ -48,53 +49,81 @@ date can also be in the file's name, or be entered later.
 - An **event** begins when a wire is low or the switch moves. It ends where a whole steady second
   begins, at 207 to 253 V and 48.75 to 51.25 Hz. One that runs off the capture is marked as such.
 - **Cranking** runs from the start signal to the switch signal, or until the mains returns.
-  **Transfer** runs from there to the end of the switch's break. Any other cycle is **blackout** if
+  **Transfer** runs from there to the end of the switch's break. Any other time is **blackout** if
   all three wires are lost, **recovery** once the supply is back, and otherwise **sag**. An event
   may skip a stage, or come back to one.
 - If the start signal is **already on** when an event begins, and the switch's first move is to the
   generator, all the time up to that move is cranking. The page says so, and leaves that changeover
   out of the trend. In any other event, a start signal that's already on is ignored.
+- A break that begins up to 10 ms before the switch signal is the switch's own, and not a power cut.
 - Equipment **probably dropped out** if its longest unbroken dip outlasted its tolerance by more
   than a cycle. Within a cycle either way, it's too close to call. Frequency plays no part in that.
 - A stage is **getting slower** if its median in the later half of the changeovers is over 10% and
   over 40 ms longer than in the earlier half. That takes four dated cuts of all three wires, each
   captured whole, in which the generator started and took over.
 
+## The shortest loss and the shortest dip
+
+These hold wherever it falls in the wave or the capture. A break means 0 V.
+
+| The page can be trusted to see | if it lasts |
+|-|-|
+| A loss, listed under exactly the wires that were dead | over 20 ms, which is one cycle |
+| A break, when judging equipment | 10 ms or more |
+| A dip under a piece of equipment's limit | 20 ms or more |
+
+- Anything shorter may be missed, or show only as a sag. Wires that go and come back at the same
+  instant are never listed apart, however short the break.
+- A break is timed to about 5 ms and a dip to about 10 ms, or 15 ms if it's barely one wave long.
+  The verdict goes by the length that's shown.
+- In a clean capture, a dip need only be half a volt under the limit. With noise, or at 500 rows a
+  second, allow 4 V.
+- Wires that fade over seconds may pass 23 V at different times, and are then listed one by one.
+
 ## The rules, and how they're kept
 
 These are proved in site/src/rules, for any readings.
 
-1. **Losing one wire is always reported separately from losing all three.** An event is divided
-   into stretches, each of which names exactly the wires that are under 23 V in every one of its
-   cycles, however short it is. A blackout stage has no cycle with a live wire, and a sag or a
-   recovery has none with all three lost. Every cycle with a wire under 207 V is in some event.
+1. **Losing one wire is always reported separately from losing all three.** Each loss that's listed
+   names exactly the wires that are under 23 V in every one of its quarters. Three quarters in a row
+   without the same wires are always listed. One or two quarters without one or two wires aren't,
+   by themselves or at the edge of a full cut. A blackout stage has no quarter with a live wire, and
+   a sag or a recovery has no part of three in a row with all three lost.
 2. **Frequency is never quoted where the voltage is too weak.** No reading can hold a frequency
    under 46 V. A cycle's frequency, and each end of a range between the cursors, is taken from a
    reading that's strong enough.
 3. **An event's stages follow each other without gaps or overlaps, and add up to its length.** So do
    the five stages' totals. Events don't overlap each other.
+4. **Nothing is said to have ridden through a dip that the quarters show, and that's as long as it
+   bears.** The dip that equipment is judged by is the longest in the event under its limit.
 
-It's also proved that the dip which equipment is judged by is the longest in the event under its
-limit, that nothing is said to have ridden through a dip as long as its tolerance, and that a stage
-is only listed as slower if its later figure is over 40 ms more than its earlier one.
+It's also proved that every quarter with a wire under 207 V is in some event, and that a cycle which
+reads that low has such a quarter in it or right beside it. The wait for a generator that was
+already called is all cranking. A stage is only listed as slower if its later figure is over 40 ms
+more than its earlier one.
 
-The rest is only tested: reading files, turning samples into strengths and frequencies, where each
-stage and event begins and ends, which wire feeds a piece of equipment, the medians, and all that
-the page draws and says. The tests use simulated waves. No capture from a real recorder has been
-tried.
+That the quarters show what the waves did, and so the table above, is only tested. The tests draw
+breaks and dips at any point of the wave and the capture, at 500 to 2,000 rows a second and 46 to
+52 Hz, with and without noise.
 
-The page pauses while it reads a file. One with 1.4 million rows took about four seconds.
+The rest is only tested too: reading files, turning samples into strengths and frequencies, where
+each stage and event begins and ends, which wire feeds a piece of equipment, the medians, and all
+that the page draws and says. The tests use simulated waves. No capture from a real recorder has
+been tried.
+
+The page pauses while it reads a file. One with 1.6 million rows took about five seconds.
 
 ## The code
 
 | In site/src | |
 |-|-|
-| rules/ | Measuring, events, stages, tolerances and trends, with their claims |
+| rules/ | Measuring, losses, events, stages, tolerances and trends, with their claims |
 | files/ | The CSV format |
 | samples/ | The simulated tower |
 | scope/ | The viewport, the cursors and the paths that are drawn |
 | views/ | The page's parts, with their styles and page tests |
 | library.stet, equipment.stet | What's kept in the browser |
+| scenes.tests | Makes a recorder's waves for the tests |
 
 The tables, dialogs, toasts, uploads, icons, gestures and look are Stet's own parts. These were left:
 
