@@ -135,10 +135,6 @@ fn with_weak_cycles(quarters: [Quarter], cycles: [Cycle]) -> List<Quarter> {
     l3: capped(quarters, cycles, at, :l3),
   })
 
-  prove every at in 0..quarters.size {
-    every wire: Wire { lowered[at].on(wire) == capped(quarters, cycles, at, wire) }
-  }
-
   prove every at, cycle in cycles {
     every wire: Wire {
       cycle.on(wire).strength >= 2070

@@ -101,7 +101,7 @@ pub fn stages_of(quarters: [Quarter], event: Span, losses: [Loss]) -> List<Stage
   stages
 }
 
-pub spec fn fits(stage: Stage, loss: Loss) -> Bool {
+spec fn fits(stage: Stage, loss: Loss) -> Bool {
   match stage {
     :blackout => loss == :all_three
     :sag | :recovery => loss != :all_three
