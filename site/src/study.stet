@@ -3,6 +3,7 @@ import ./files/recording { Recording }
 import ./rules/events { Event, find_events }
 import ./rules/meter
 import ./rules/quarters { quarters_of }
+import ./rules/quoting { quotable, quotes_nothing_weak }
 import ./rules/supply { Cycle, Quarter }
 
 pub type Study {
@@ -13,9 +14,12 @@ pub type Study {
   pub readonly events: List<Event>,
 }
   claim @events == find_events(@quarters)
+  // Every frequency on the page comes from these cycles.
+  claim quotes_nothing_weak(@cycles, @quarters)
 
 pub fn Study.new(id: Str, take recording: Recording) -> Study {
-  cycles = meter.measure(recording.capture)
-  quarters = quarters_of(recording.capture, cycles)
+  timed = meter.measure(recording.capture)
+  quarters = quarters_of(recording.capture, timed)
+  cycles = quotable(timed, quarters)
   Study { id, recording, events: find_events(quarters), cycles, quarters }
 }

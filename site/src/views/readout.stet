@@ -1,6 +1,7 @@
 // What each wire does at the cursors, and between them.
 import fields
 import extra/data_table
+import ../rules/quoting { is_weak_near }
 import ../rules/supply { Wire, too_weak_below }
 import ../rules/survey { Survey, survey }
 import ../scope/focus { Focus }
@@ -46,13 +47,13 @@ fn line_for(study: Study, focus: Focus, wire: Wire) -> Line {
     at_b: wording.signed_volts(study.recording.capture.decivolts_at(wire, focus.at(:b))),
     lowest: wording.volts(found.strength.lowest),
     highest: wording.volts(found.strength.highest),
-    frequency: frequency_text(found, span.size()),
+    frequency: frequency_text(found, span.size(), is_weak_near(study.quarters, span, wire)),
   }
 }
 
-fn frequency_text(found: Survey, cycle_count: Size) -> Text {
+fn frequency_text(found: Survey, cycle_count: Size, has_weak_quarter: Bool) -> Text {
   range = found.frequency else {
-    is_too_weak = found.strength.lowest < too_weak_below
+    is_too_weak = has_weak_quarter or found.strength.lowest < too_weak_below
     return if is_too_weak { "Too weak to measure" } else { "No clean wave to time" }
   }
 

@@ -1,4 +1,5 @@
 import test_tabs { BrowserTab, css, open_tab }
+import ../scenes { Dip, Scene }
 
 with test_tabs
 
@@ -40,4 +41,18 @@ test "a row puts the cursors round it, and a lost wire has no frequency there" {
   // L2 is left with 9.1 V, give or take 0.4 V of noise, and the other two sag by a few volts.
   expect tab.texts(css("#readout tbody td:nth-child(4)")) == ["226 V", "9 V", "225 V"]
   expect tab.texts(css("#readout tbody td:nth-child(5)")) == ["227 V", "10 V", "226 V"]
+}
+
+test "a loss of half a cycle has no frequency at the cursors, in the replay or on the scope" {
+  tab = Scene { ms: 2000.0, dips: [Dip { from: 506.0, to: 516.0 }] }.open()
+  tab.click(css("#losses button", text: "All three"))
+  expect tab.texts(css("#readout tbody td:last-child"))
+    == List.filled(3, Text("Too weak to measure"))
+  expect tab.texts(css(".wires li > :last-child")) == ["too weak", "too weak", "too weak"]
+
+  // The line leaves out the loss's cycle and its neighbors. The view is 172 ms wide, from 0.424 s.
+  [before, after] = [480.0, 540.0].map(
+    ms => (tab.bounding_box(css("#plot")).width * (ms - 424.0) / 172.0).round_to(1)
+  ) else panic("there are two")
+  expect tab.attribute(css(".frequency .steps"), "d")?.contains("H{before}M{after},") == true
 }
