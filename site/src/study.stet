@@ -3,8 +3,11 @@ import ./files/recording { Recording }
 import ./rules/events { Event, find_events }
 import ./rules/meter
 import ./rules/quarters { quarters_of }
-import ./rules/quoting { quotable, quotes_nothing_weak }
-import ./rules/supply { Cycle, Quarter }
+import ./rules/quoting { is_strong_round, is_weak_near, quotable, quotes_nothing_weak }
+import ./rules/supply {
+  Cycle, Quarter, Reading, Wire, lost_below, quarters_per_cycle, too_weak_below,
+}
+import ./rules/survey { Survey, cycles_between, survey }
 
 pub type Study {
   pub readonly id: Text,
@@ -14,6 +17,7 @@ pub type Study {
   pub readonly events: List<Event>,
 }
   claim @events == find_events(@quarters)
+  claim @cycles.size * 4 <= @quarters.size < @cycles.size * 4 + 4
   // Every frequency on the page comes from these cycles.
   claim quotes_nothing_weak(@cycles, @quarters)
 
@@ -22,4 +26,52 @@ pub fn Study.new(id: Str, take recording: Recording) -> Study {
   quarters = quarters_of(recording.capture, timed)
   cycles = quotable(timed, quarters)
   Study { id, recording, events: find_events(quarters), cycles, quarters }
+}
+
+// What the replay shows of a wire during one quarter.
+pub fn Study.reading_at(self, at: Size, wire: Wire) -> Reading {
+  require at < @quarters.size and @cycles.size > 0
+  claim if @quarters[at].on(wire) < 460 { result.frequency is none }
+  claim (result.strength < 230) == (@quarters[at].on(wire) < 230)
+
+  // A cycle that's partly in a break has a reading that's true of neither part.
+  reading = @cycles[min(at / quarters_per_cycle, @cycles.size - 1)].on(wire)
+  strength = @quarters[at].on(wire)
+  agrees = (reading.strength < lost_below) == (strength < lost_below)
+  if agrees { reading } else { Reading(strength, none) }
+}
+
+// `is_too_weak` is true if any part of it is.
+pub data Stretch { survey: Survey, cycle_count: Size, is_too_weak: Bool }
+
+// What the readout shows of a wire between the cursors.
+pub fn Study.between(self, from_ms: Size, to_ms: Size, wire: Wire) -> Stretch {
+  require from_ms <= to_ms and @cycles.size > 0
+  claim if is_weak_throughout(@quarters, from_ms, to_ms, wire) {
+    result.survey.frequency is none and result.is_too_weak
+  }
+
+  span = cycles_between(from_ms, to_ms, @cycles.size)
+
+  // Each of these cycles has a quarter between the cursors, in it or in the cycle after it.
+  prove every at in span.from..span.to {
+    if is_weak_throughout(@quarters, from_ms, to_ms, wire) {
+      @quarters[max(at * 4, from_ms / 5)].on(wire) < 460
+        and not is_strong_round(@quarters, at, wire)
+    }
+  }
+
+  found = survey(@cycles[span.from..span.to], wire)
+  Stretch {
+    survey: found,
+    cycle_count: span.size(),
+    is_too_weak: found.strength.lowest < too_weak_below or is_weak_near(@quarters, span, wire),
+  }
+}
+
+// If the cursors are together, this is about the quarter that they're in.
+spec fn is_weak_throughout(quarters: [Quarter], from_ms: Int, to_ms: Int, wire: Wire) -> Bool {
+  from_ms < quarters.size * 5 and every at, quarter in quarters {
+    if from_ms < at * 5 + 5 and (at * 5 < to_ms or at * 5 <= from_ms) { quarter.on(wire) < 460 }
+  }
 }

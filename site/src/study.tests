@@ -1,4 +1,4 @@
-// From waves to the losses that are listed.
+// From waves to the losses that are listed, and the frequencies that are shown.
 import random
 import ./history { history_of }
 import ./rules/supply { Loss, Wire }
@@ -117,5 +117,21 @@ test "wires that fade together are lost together" {
 
     scene = Scene { ms: 500.0, dips, hertz: [(200.0, 45.0)], degrees: F64(step) * 9.0 }
     expect_losses(scene, [(:all_three, 147.0)])
+  }
+}
+
+test "the replay has a frequency away from a short dip to 30 V, and none in it" {
+  dips = [Dip { from: 210.0, to: 230.0, wires: [:l2], volts: 30.0 }]
+  study = Scene { ms: 400.0, dips }.entry().study
+  expect [35, 42, 45, 52].map(at => study.reading_at(at, :l2).frequency) == [5000, none, none, 5000]
+  expect study.reading_at(43, :l1).frequency == 5000
+}
+
+test "a loss after the capture's last whole cycle has no frequency either" {
+  study = Scene { ms: 217.0, dips: [Dip { from: 205.0, to: 217.0 }] }.entry().study
+  for wire in Wire.all {
+    stretch = study.between(205, 215, wire)
+    expect stretch.survey.frequency is none and stretch.is_too_weak
+    expect study.reading_at(42, wire).strength == 0
   }
 }

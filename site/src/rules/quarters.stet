@@ -11,6 +11,7 @@ const most_ripple = 100
 
 // The quarters run on past the last whole cycle, since a break may be there.
 pub fn quarters_of(capture: Capture, cycles: [Cycle]) -> List<Quarter> {
+  claim cycles.size * 4 <= result.size < cycles.size * 4 + 4
   claim keeps_low_cycles(result, cycles)
 
   in_cycles = cycles.size * quarters_per_cycle
@@ -126,6 +127,7 @@ fn without_ripple(strength: Decivolts, windows: [Decivolts], at: Size) -> Decivo
 // cycle's strength stands for its quarters, as a dip and never as a loss.
 fn with_weak_cycles(quarters: [Quarter], cycles: [Cycle]) -> List<Quarter> {
   require quarters.size >= cycles.size * quarters_per_cycle
+  claim result.size == quarters.size
   claim keeps_low_cycles(result, cycles)
 
   lowered = List.filled_by(quarters.size, at => Quarter {

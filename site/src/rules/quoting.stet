@@ -44,6 +44,8 @@ fn quoted(reading: Reading, is_weak: Bool) -> Reading {
 // Whether the wire is too weak in these cycles, or in the one on each side. A cycle is timed by the
 // wave round its middle, which reaches into its neighbors, and a break there bends the figure.
 pub fn is_weak_near(quarters: [Quarter], cycles: Span, wire: Wire) -> Bool {
+  claim every at in cycles.from..cycles.to { result or is_strong_round(quarters, at, wire) }
+
   from = ((cycles.from - 1) * quarters_per_cycle).clamp(0, quarters.size)
   to = min((cycles.to + 1) * quarters_per_cycle, quarters.size)
   quarters[from..to].any(quarter => quarter.on(wire) < too_weak_below)

@@ -1,5 +1,6 @@
 // Sums up one wire over the cycles between the cursors.
-import ./supply { Cycle, Wire }
+import ./runs { Span }
+import ./supply { Cycle, Wire, cycle_ms }
 
 pub data Range { lowest: Int, highest: Int }
 
@@ -7,6 +8,18 @@ pub data Survey {
   strength: Range,
   frequency: Range?,
   timed_count: Size,  // How many of the cycles have a frequency.
+}
+
+// Of `count` cycles, those that are mostly between two times, or else the one that's halfway.
+pub fn cycles_between(from_ms: Size, to_ms: Size, count: Size) -> Span {
+  require from_ms <= to_ms and count > 0
+  claim result.from < result.to <= count
+
+  from = min((from_ms + cycle_ms / 2) / cycle_ms, count)
+  to = min((to_ms + cycle_ms / 2) / cycle_ms, count)
+  if from < to { return Span { from, to } }
+  middle = min((from_ms + to_ms) / 2 / cycle_ms, count - 1)
+  Span { from: middle, to: middle + 1 }
 }
 
 pub fn survey(cycles: [Cycle], wire: Wire) -> Survey {

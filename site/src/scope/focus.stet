@@ -26,17 +26,6 @@ pub fn Focus.from(self) -> F64 { min(@a, @b) }
 
 pub fn Focus.to(self) -> F64 { max(@a, @b) }
 
-// The cycles that are mostly between the cursors, or else the one that both are in.
-pub fn Focus.cycles(self, count: Size) -> Span {
-  require count > 0
-
-  from = (@from() / F64(cycle_ms)).round().to_int_clamped(0, count)
-  to = (@to() / F64(cycle_ms)).round().to_int_clamped(from, count)
-  if from < to { return Span { from, to } }
-  middle = ((@from() + @to()) / 2.0 / F64(cycle_ms)).to_int_clamped(0, count - 1)
-  Span { from: middle, to: middle + 1 }
-}
-
 pub fn Focus.measure(edit self, span: Span) { (@a, @b) = (F64(span.from_ms()), F64(span.to_ms())) }
 
 pub fn Focus.zoom_to_cursors(edit self) { @viewport.frame(@from(), @to()) }

@@ -2,7 +2,8 @@
 import ../entries { Entry }
 import ../equipment { Item }
 import ../rules/stages { Stage }
-import ../rules/supply { Cycle, Quarter, Reading, Wire, cycle_ms, lost_below, quarter_ms }
+import ../rules/supply { Wire, quarter_ms }
+import ../study { Study }
 import ../wording
 import ./building { Building }
 
@@ -11,8 +12,6 @@ data Dropout { name: Text, at_ms: Int }
 pub view Instant(entry: Entry, ms: F64) {
   live index = (ms / F64(quarter_ms)).to_int_clamped(0, entry.study.quarters.size - 1)
   live quarter = entry.study.quarters[@index]
-  live cycle =
-    entry.study.cycles[(ms / F64(cycle_ms)).to_int_clamped(0, entry.study.cycles.size - 1)]
   live dropouts = dropouts_in(entry, equipment.items)
   live so_far = @dropouts.filter(dropout => F64(dropout.at_ms) <= ms)
 
@@ -29,7 +28,7 @@ pub view Instant(entry: Entry, ms: F64) {
         }
         <span>{wording.seconds((ms / 10.0).round().to_int_clamped() * 10)}</span>
       </p>
-      <Wires cycle={@cycle} quarter={@quarter}/>
+      <Wires study={entry.study.value} index={@index}/>
       if not @dropouts.is_empty() {
         <p class="now"><span>"Dropped so far"</span><span>{@so_far.size}</span></p>
         <ul class="dropouts">
@@ -40,16 +39,10 @@ pub view Instant(entry: Entry, ms: F64) {
   </div>
 }
 
-// A cycle that's partly in a break has a reading that's true of neither part.
-fn reading_on(wire: Wire, cycle: Cycle, quarter: Quarter) -> Reading {
-  agrees = (cycle.on(wire).strength < lost_below) == (quarter.on(wire) < lost_below)
-  if agrees { cycle.on(wire) } else { Reading(quarter.on(wire), none) }
-}
-
-view Wires(cycle: Cycle, quarter: Quarter) {
+view Wires(study: Study, index: Size) {
   <ul class="wires">
     for wire in Wire.all {
-      reading = reading_on(wire, cycle, quarter)
+      reading = study.reading_at(index, wire)
       <li>
         <span class="marked wire-{wire.name}">{wire.label}</span>
         <b>{wording.volts(reading.strength)}</b>

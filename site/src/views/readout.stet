@@ -1,11 +1,9 @@
 // What each wire does at the cursors, and between them.
 import fields
 import extra/data_table
-import ../rules/quoting { is_weak_near }
-import ../rules/supply { Wire, too_weak_below }
-import ../rules/survey { Survey, survey }
+import ../rules/supply { Wire }
 import ../scope/focus { Focus }
-import ../study { Study }
+import ../study { Stretch, Study }
 import ../wording
 
 data Line { wire: Wire, at_a: Text, at_b: Text, lowest: Text, highest: Text, frequency: Text }
@@ -39,26 +37,25 @@ fn figure_column(field: Str, label: Str) -> data_table.Column {
 }
 
 fn line_for(study: Study, focus: Focus, wire: Wire) -> Line {
-  span = focus.cycles(study.cycles.size)
-  found = survey(study.cycles[span.from..span.to], wire)
+  stretch = study.between(focus.from().to_int_clamped(), focus.to().to_int_clamped(), wire)
   Line {
     wire,
     at_a: wording.signed_volts(study.recording.capture.decivolts_at(wire, focus.at(:a))),
     at_b: wording.signed_volts(study.recording.capture.decivolts_at(wire, focus.at(:b))),
-    lowest: wording.volts(found.strength.lowest),
-    highest: wording.volts(found.strength.highest),
-    frequency: frequency_text(found, span.size(), is_weak_near(study.quarters, span, wire)),
+    lowest: wording.volts(stretch.survey.strength.lowest),
+    highest: wording.volts(stretch.survey.strength.highest),
+    frequency: frequency_text(stretch),
   }
 }
 
-fn frequency_text(found: Survey, cycle_count: Size, has_weak_quarter: Bool) -> Text {
-  range = found.frequency else {
-    is_too_weak = has_weak_quarter or found.strength.lowest < too_weak_below
+fn frequency_text(stretch: Stretch) -> Text {
+  Stretch { survey, cycle_count, is_too_weak } = stretch
+  range = survey.frequency else {
     return if is_too_weak { "Too weak to measure" } else { "No clean wave to time" }
   }
 
   (lowest, highest) = (wording.hertz(range.lowest), wording.hertz(range.highest))
   figures = if lowest == highest { lowest } else { "{lowest} to {highest}" }
-  if found.timed_count == cycle_count { return figures }
-  "{figures}, in {found.timed_count} of {cycle_count} cycles"
+  if survey.timed_count == cycle_count { return figures }
+  "{figures}, in {survey.timed_count} of {cycle_count} cycles"
 }
