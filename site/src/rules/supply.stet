@@ -50,9 +50,19 @@ pub fn Cycle.on(self, wire: Wire) -> Reading {
   }
 }
 
-pub fn Cycle.weakest(self) -> Decivolts { min(@l1.strength, min(@l2.strength, @l3.strength)) }
+pub fn Cycle.weakest(self) -> Decivolts {
+  claim result <= @l1.strength and result <= @l2.strength and result <= @l3.strength
+  claim any wire: Wire { result == @on(wire).strength }
 
-pub fn Cycle.strongest(self) -> Decivolts { max(@l1.strength, max(@l2.strength, @l3.strength)) }
+  min(@l1.strength, min(@l2.strength, @l3.strength))
+}
+
+pub fn Cycle.strongest(self) -> Decivolts {
+  claim result >= @l1.strength and result >= @l2.strength and result >= @l3.strength
+  claim any wire: Wire { result == @on(wire).strength }
+
+  max(@l1.strength, max(@l2.strength, @l3.strength))
+}
 
 // The frequency of the strongest wire that has one.
 pub fn Cycle.frequency(self) -> Centihertz? {
@@ -87,6 +97,12 @@ pub fn Quarter.on(self, wire: Wire) -> Decivolts {
   }
 }
 
+// Code and claims both pick a wire with `on`, so they'd still agree if it mixed two up.
+pub proof fn wires_keep_their_names(cycle: Cycle, quarter: Quarter) {
+  claim cycle.on(:l1) == cycle.l1 and cycle.on(:l2) == cycle.l2 and cycle.on(:l3) == cycle.l3
+  claim (quarter.on(:l1), quarter.on(:l2), quarter.on(:l3)) == (quarter.l1, quarter.l2, quarter.l3)
+}
+
 pub fn Quarter.weakest(self) -> Decivolts {
   claim result <= @l1 and result <= @l2 and result <= @l3
   claim any wire: Wire { result == @on(wire) }
@@ -94,9 +110,15 @@ pub fn Quarter.weakest(self) -> Decivolts {
   min(@l1, min(@l2, @l3))
 }
 
-pub fn Quarter.is_low(self) -> Bool { @weakest() < low_below }
+pub fn Quarter.is_low(self) -> Bool {
+  claim result == any wire: Wire { @on(wire) < 2070 }
+
+  @weakest() < low_below
+}
 
 pub fn Quarter.is_steady(self) -> Bool {
+  claim result == (@is_frequency_steady and every wire: Wire { 2070 <= @on(wire) <= 2530 })
+
   @is_frequency_steady and not @is_low() and max(@l1, max(@l2, @l3)) <= high_above
 }
 
