@@ -78,11 +78,27 @@ pub fn find_events(quarters: [Quarter]) -> List<Event> {
   claim every event in result { is_faithful(event, quarters) }
   claim every i in 1..result.size { result[i - 1].span.to <= result[i].span.from }
 
+  claim every event in result { is_bounded(event.span, quarters) }
+
   // No dip goes unreported: every quarter in which a wire is under 207 V is in some event.
   claim every at, quarter in quarters {
     if quarter.weakest() < 2070 {
       any event in result { event.span.from <= at < event.span.to }
     }
+  }
+
+  // Nor does any move of the switch.
+  claim every at in 0..quarters.size {
+    if switch_moves(quarters, at) {
+      any event in result { event.span.from <= at < event.span.to }
+    }
+  }
+
+  // A healthy supply has no events, whatever the start signal does.
+  claim if every quarter in quarters {
+    quarter.weakest() >= 2070 and quarter.is_on_generator == quarters[0].is_on_generator
+  } {
+    result.is_empty()
   }
 
   var events = List<Event>()
@@ -100,13 +116,40 @@ pub fn find_events(quarters: [Quarter]) -> List<Event> {
   events
 }
 
+// An event begins with a low wire or a move of the switch. It ends where the first steady second
+// begins, or else with the capture.
+spec fn is_bounded(event: Span, quarters: [Quarter]) -> Bool {
+  event.from < event.to <= quarters.size
+    and (quarters[event.from].weakest() < 2070 or switch_moves(quarters, event.from))
+    and ends_when_settled(quarters, event.from, event.to)
+}
+
+spec fn ends_when_settled(quarters: [Quarter], from: Int, to: Int) -> Bool {
+  (to == quarters.size or is_settled(quarters, from, to))
+    and every at in from + 1..to { not is_settled(quarters, from, at) }
+}
+
+// Whether the second that begins at `at` is steady. The switch is still during it, and has been for
+// the cycle before it, as far as that's in the event that began at `from`.
+spec fn is_settled(quarters: [Quarter], from: Int, at: Int) -> Bool {
+  at + 200 <= quarters.size
+    and (every later in at..at + 200 { quarters[later].is_steady() })
+    and every near in max(at - 3, from)..at + 200 { not switch_moves(quarters, near) }
+}
+
 // Where the first steady second after `from` begins, or the capture's end if there isn't one.
 fn settles_at(quarters: [Quarter], from: Size) -> Size {
   require from < quarters.size
   claim from < result <= quarters.size
+  claim ends_when_settled(quarters, from, result)
 
   var steady_from = from + 1
   for at in from..quarters.size {
+    invariant at - steady_from < settling_quarters
+    invariant every since in steady_from..at { quarters[since].is_steady() }
+    invariant every near in max(steady_from - 3, from)..at { not switch_moves(quarters, near) }
+    invariant every earlier in from + 1..steady_from { not is_settled(quarters, from, earlier) }
+
     if switch_moves(quarters, at) {
       steady_from = at + quarters_per_cycle
     } else if not quarters[at].is_steady() {

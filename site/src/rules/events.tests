@@ -84,3 +84,16 @@ test "each set of lost wires has a total of its own" {
   expect find_events(sketch("=22...=2d|"))[0].loss_totals().map(total => (total.loss, total.ms))
     == [(:one(:l2), 60), (:all_three, 60), (:two(:l1, :l3), 20)]
 }
+
+test "the steady second has to be whole, and to begin a cycle after the switch's last move" {
+  expect outline("=s{"=".repeat(49)}") == ["sag 1, recovery 49"]
+  expect outline("=s{"=".repeat(49)}X=|") == ["sag 50, transfer 1"]
+  expect outline("=s|X=|") == ["sag 1", "transfer 1"]
+}
+
+test "a swell or a slow frequency begins no event, but keeps one from ending" {
+  var quarters = sketch("=~=s===|")
+  quarters[2].l1 = 2531
+  quarters[21].l3 = 2531
+  expect find_events(quarters).map(event => event.span) == [Span { from: 12, to: 22 }]
+}
