@@ -97,3 +97,18 @@ test "a swell or a slow frequency begins no event, but keeps one from ending" {
   quarters[21].l3 = 2531
   expect find_events(quarters).map(event => event.span) == [Span { from: 12, to: 22 }]
 }
+
+test "a start is cranking even if the switch has already moved in that event" {
+  // The mains fails again just after the switch has gone back to it.
+  expect outline("X=X.==..S....X.~|")
+    == ["transfer 1, recovery 2, blackout 2, cranking 4, transfer 1, recovery 1"]
+  expect outline("X=X.==..S....~|")
+    == ["transfer 1, recovery 2, blackout 2, cranking 4, recovery 1"]
+
+  // It goes back to a mains that's dead.
+  expect outline("X=X...S....X.~|") == ["transfer 3, cranking 4, transfer 1, recovery 1"]
+}
+
+test "a start signal that comes on while the generator has the load is no cranking" {
+  expect outline("X=..S..~|") == ["blackout 4, recovery 1"]
+}

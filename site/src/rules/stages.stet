@@ -37,6 +37,21 @@ fn first_move(quarters: [Quarter], event: Span) -> Size? {
   none
 }
 
+fn last_move(quarters: [Quarter], event: Span) -> Size? {
+  require event.to <= quarters.size
+  claim every at in event.from..event.to {
+    if switch_moves(quarters, at) { result is some(last) and at <= last }
+  }
+
+  claim if result is some(at) { event.from <= at < event.to and switch_moves(quarters, at) }
+
+  for at in reverse event.from..event.to {
+    if switch_moves(quarters, at) { return at }
+  }
+
+  none
+}
+
 // Whether the start signal is on as the event begins, and the switch then moves to the generator.
 fn begins_cranking(quarters: [Quarter], event: Span) -> Bool {
   require event.to <= quarters.size
@@ -85,7 +100,7 @@ pub fn stages_of(quarters: [Quarter], event: Span, losses: [Loss]) -> List<Stage
 
     if switch_moves(quarters, at) {
       action = :moved_switch(at + break_length(quarters[at..event.to], losses[at - event.from..]))
-    } else if action == :nothing and start_is_called(quarters, at) {
+    } else if start_is_called(quarters, at) {
       action = :called_start
     }
 
@@ -109,11 +124,17 @@ spec fn fits(stage: Stage, loss: Loss) -> Bool {
   }
 }
 
-// Where the supply returns by itself. If the switch moves, it's the switch that brings it back.
+// Where the supply has returned. It hasn't while the switch has yet to move.
 fn mains_back_at(quarters: [Quarter], event: Span, losses: [Loss]) -> Int {
   require event.to <= quarters.size
 
-  if first_move(quarters, event) is not none { return event.to }
+  max(last_move(quarters, event) else event.from, end_of_trouble(quarters, event, losses))
+}
+
+// Where the last loss ends, or if there's none, the last dip.
+fn end_of_trouble(quarters: [Quarter], event: Span, losses: [Loss]) -> Int {
+  require event.to <= quarters.size
+
   last_bad = losses.find_last_where(loss => loss != :nothing)
     else quarters[event.from..event.to].find_last_where(quarter => quarter.is_low())
     else return event.from

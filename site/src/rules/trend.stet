@@ -15,7 +15,7 @@ pub fn is_comparable(event: Event, quarters: [Quarter]) -> Bool {
   switched_at = event.before_switch().to
   event.is_whole(quarters)
     and event.ending(quarters) == :to_generator
-    and event.quarters_in(:cranking) > 0
+    and event.stages.first_where(run => run.label is :cranking | :transfer)?.label == :cranking
     and not is_started_early(quarters, event.span)
     and event.losses.any(run => run.label == :all_three and run.span.from < switched_at)
 }
