@@ -1,5 +1,8 @@
 // Says which stage each quarter of an event belongs to.
 import ./runs { Span }
+import ./stage_rules {
+  has_no_signal, is_back, is_break_over, is_call, is_move, is_open_call, is_stage,
+}
 import ./supply { Loss, Quarter, quarters_per_cycle }
 
 pub table Stage | label: Str | meaning: Str {
@@ -16,9 +19,11 @@ pub fn switch_moves(quarters: [Quarter], at: Size) -> Bool {
   at > 0 and quarters[at].is_on_generator != quarters[at - 1].is_on_generator
 }
 
-fn start_is_called(quarters: [Quarter], at: Size) -> Bool {
-  require at < quarters.size
+fn start_is_called(quarters: [Quarter], event: Span, at: Size) -> Bool {
+  require event.from <= at < event.to <= quarters.size
+  claim result == is_call(quarters, event, at)
 
+  if at == event.from and begins_cranking(quarters, event) { return true }
   at > 0
     and quarters[at].is_start_on
     and not quarters[at - 1].is_start_on
@@ -74,6 +79,7 @@ type Action = nothing | called_start | moved_switch(break_ends: Int)
 pub fn stages_of(quarters: [Quarter], event: Span, losses: [Loss]) -> List<Stage> {
   require event.to <= quarters.size and losses.size == event.size()
   claim result.size == event.size()
+  claim every i, stage in result { is_stage(stage, quarters, event, losses, event.from + i) }
 
   // Losing one wire or two is never called a blackout, and losing all three is never called a sag
   // or a recovery.
@@ -90,30 +96,56 @@ pub fn stages_of(quarters: [Quarter], event: Span, losses: [Loss]) -> List<Stage
   }
 
   mains_back = mains_back_at(quarters, event, losses)
-  var action: Action = if begins_cranking(quarters, event) { :called_start } else { :nothing }
+  var action = Action.nothing
   var stages = List<Stage>()
+  spec var acted_at = event.from - 1
   for at in event.from..event.to {
-    invariant if begins_cranking(quarters, event) and first_move(quarters, event) is some(moved) {
-      (at > moved or action == :called_start)
-        and every i in 0..min(at, moved) - event.from { stages[i] == :cranking }
-    }
+    invariant stages.size == at - event.from
+    invariant is_latest(action, acted_at, quarters, event, losses, at)
+    invariant every i, stage in stages { is_stage(stage, quarters, event, losses, event.from + i) }
 
     if switch_moves(quarters, at) {
-      action = :moved_switch(at + break_length(quarters[at..event.to], losses[at - event.from..]))
-    } else if start_is_called(quarters, at) {
+      action = :moved_switch(end_of_break(quarters, event, losses, at))
+      spec acted_at = at
+    } else if start_is_called(quarters, event, at) {
       action = :called_start
+      spec acted_at = at
     }
 
-    stages.push(match action {
+    stage: Stage = match action {
       :moved_switch(break_ends) if at < break_ends => :transfer
       :called_start if at < mains_back => :cranking
       _ if losses[at - event.from] == :all_three => :blackout
       :nothing if at < mains_back => :sag
       else => :recovery
-    })
+    }
+
+    prove is_latest(action, acted_at, quarters, event, losses, at + 1)
+    prove is_stage(stage, quarters, event, losses, at) by { cases action }
+    stages.push(stage)
   }
 
   stages
+}
+
+// Whether `action`, taken at `acted_at`, is the last thing that the controller did before `end`.
+spec fn is_latest(
+  action: Action,
+  acted_at: Int,
+  quarters: [Quarter],
+  event: Span,
+  losses: [Loss],
+  end: Int,
+) -> Bool {
+  acted_at < end and has_no_signal(quarters, event, acted_at + 1, end) and match action {
+    :nothing => acted_at == event.from - 1
+    :called_start => acted_at >= event.from and is_open_call(quarters, event, acted_at, acted_at)
+    :moved_switch(break_ends) => acted_at >= event.from
+      and is_move(quarters, acted_at)
+      and every at in acted_at..event.to {
+        (at >= break_ends) == is_break_over(quarters, event, losses, acted_at, at)
+      }
+  }
 }
 
 spec fn fits(stage: Stage, loss: Loss) -> Bool {
@@ -126,7 +158,8 @@ spec fn fits(stage: Stage, loss: Loss) -> Bool {
 
 // Where the supply has returned. It hasn't while the switch has yet to move.
 fn mains_back_at(quarters: [Quarter], event: Span, losses: [Loss]) -> Int {
-  require event.to <= quarters.size
+  require event.to <= quarters.size and losses.size == event.size()
+  claim every at in event.from..event.to { (at >= result) == is_back(quarters, event, losses, at) }
 
   max(last_move(quarters, event) else event.from, end_of_trouble(quarters, event, losses))
 }
@@ -141,12 +174,18 @@ fn end_of_trouble(quarters: [Quarter], event: Span, losses: [Loss]) -> Int {
   event.from + last_bad + 1
 }
 
-// How many quarters pass before the switch's break is over. A fast switch may only dent the
-// voltage, and one that makes before it breaks takes one cycle.
-fn break_length(quarters: [Quarter], losses: [Loss]) -> Int {
-  end_of_first_run(losses, loss => loss == :all_three)
-    else end_of_first_run(quarters, quarter => quarter.is_low())
+// Where the break after a move of the switch is over. A fast switch may only dent the voltage, and
+// one that makes before it breaks takes one cycle.
+fn end_of_break(quarters: [Quarter], event: Span, losses: [Loss], move: Size) -> Int {
+  require event.from <= move < event.to <= quarters.size and losses.size == event.size()
+  claim every at in move..event.to {
+    (at >= result) == is_break_over(quarters, event, losses, move, at)
+  }
+
+  length = end_of_first_run(losses[move - event.from..], loss => loss == :all_three)
+    else end_of_first_run(quarters[move..event.to], quarter => quarter.is_low())
     else quarters_per_cycle
+  move + length
 }
 
 fn end_of_first_run<T>(items: [T], is_in_run: fn(T) -> Bool) -> Int? {

@@ -1,0 +1,92 @@
+// What README.md says that each stage is, for one quarter at a time. None of this runs. It's what
+// stages.stet is proved against, so it mustn't call that file's functions.
+import ./runs { Span }
+import ./stages { Stage }
+import ./supply { Loss, Quarter }
+
+// Whether the quarter at `at` may be called `stage`, which is true of just one stage. `losses` has
+// the loss that's listed for each quarter of the event.
+pub spec fn is_stage(
+  stage: Stage,
+  quarters: [Quarter],
+  event: Span,
+  losses: [Loss],
+  at: Int,
+) -> Bool {
+  is_waiting = not is_back(quarters, event, losses, at)
+  is_transfer = any move in event.from..=at {
+    is_latest_move(quarters, event, move, at)
+      and not is_break_over(quarters, event, losses, move, at)
+  }
+
+  is_cranking = is_waiting
+    and any call in event.from..=at { is_open_call(quarters, event, call, at) }
+  is_sag = is_waiting and has_no_signal(quarters, event, event.from, at + 1)
+  if is_transfer { return stage == :transfer }
+  if is_cranking { return stage == :cranking }
+  if losses[at - event.from] == :all_three { return stage == :blackout }
+  stage == if is_sag { :sag } else { :recovery }
+}
+
+pub spec fn is_move(quarters: [Quarter], at: Int) -> Bool {
+  at > 0 and quarters[at].is_on_generator != quarters[at - 1].is_on_generator
+}
+
+// The start signal comes on while the switch is on the mains. One that's already on as the event
+// begins counts if the switch's first move is to the generator.
+pub spec fn is_call(quarters: [Quarter], event: Span, at: Int) -> Bool {
+  is_fresh = at > 0 and not quarters[at - 1].is_start_on and not quarters[at].is_on_generator
+  is_early = at == event.from and any move in event.from..event.to {
+    is_move(quarters, move)
+      and quarters[move].is_on_generator
+      and every before in event.from..move { not is_move(quarters, before) }
+  }
+
+  quarters[at].is_start_on and (is_fresh or is_early)
+}
+
+pub spec fn has_no_signal(quarters: [Quarter], event: Span, from: Int, to: Int) -> Bool {
+  every at in from..to {
+    not is_move(quarters, at) and not is_call(quarters, event, at)
+  }
+}
+
+pub spec fn is_latest_move(quarters: [Quarter], event: Span, move: Int, at: Int) -> Bool {
+  is_move(quarters, move) and has_no_signal(quarters, event, move + 1, at + 1)
+}
+
+// A call that the switch hasn't answered by `at`.
+pub spec fn is_open_call(quarters: [Quarter], event: Span, call: Int, at: Int) -> Bool {
+  is_call(quarters, event, call) and every since in call..=at { not is_move(quarters, since) }
+}
+
+// The switch's break is the first loss of all three wires after its move. If the event has none,
+// it's the first dip, and otherwise it takes a cycle.
+pub spec fn is_break_over(
+  quarters: [Quarter],
+  event: Span,
+  losses: [Loss],
+  move: Int,
+  at: Int,
+) -> Bool {
+  if any later in move..event.to { losses[later - event.from] == :all_three } {
+    any last in move..at {
+      losses[last - event.from] == :all_three and losses[last + 1 - event.from] != :all_three
+    }
+  } else if any later in move..event.to { quarters[later].is_low() } {
+    any last in move..at { quarters[last].is_low() and not quarters[last + 1].is_low() }
+  } else {
+    at >= move + 4
+  }
+}
+
+// The supply is back once the switch has made its last move, and the event's last loss is over. If
+// it has no loss, that's its last dip.
+pub spec fn is_back(quarters: [Quarter], event: Span, losses: [Loss], at: Int) -> Bool {
+  (every later in at + 1..event.to { not is_move(quarters, later) })
+    and if any loss in losses { loss != :nothing } {
+      every later in at..event.to { losses[later - event.from] == :nothing }
+    } else {
+      every later in at..event.to { not quarters[later].is_low() }
+    }
+}
