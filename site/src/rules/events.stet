@@ -1,6 +1,7 @@
 // Finds the events in a capture's quarters, and divides each by its stages and by its lost wires.
 import ./losses { listed }
 import ./runs { Run, Span, is_tiling, runs_of }
+import ./stage_rules { is_move, is_stage }
 import ./stages { Stage, stages_of, switch_moves }
 import ./supply { Loss, Quarter, quarters_per_cycle }
 
@@ -20,12 +21,49 @@ pub fn Event.new(quarters: [Quarter], span: Span) -> Event {
   require span.to <= quarters.size
   claim result.span == span
   claim is_faithful(result, quarters)
+  claim is_staged(result, quarters)
+  claim follows_signals(result, quarters)
 
-  losses = listed(quarters[span.from..span.to].map(quarter => quarter.loss()))
+  losses = losses_in(quarters, span)
   Event {
     span,
     stages: runs_of(stages_of(quarters, span, losses), span),
     losses: runs_of(losses, span),
+  }
+}
+
+fn losses_in(quarters: [Quarter], span: Span) -> List<Loss> {
+  require span.to <= quarters.size
+
+  listed(quarters[span.from..span.to].map(quarter => quarter.loss()))
+}
+
+// Each quarter is in the stage that stage_rules.stet gives it, going by the losses that are listed.
+spec fn is_staged(event: Event, quarters: [Quarter]) -> Bool {
+  losses = losses_in(quarters, event.span)
+  (every run in event.stages {
+    every at in run.span.from..run.span.to { is_stage(run.label, quarters, event.span, losses, at) }
+  })
+    and every run in event.losses {
+      every at in run.span.from..run.span.to { run.label == losses[at - event.span.from] }
+    }
+}
+
+// What a technician would see was wrong, whatever the stages' rules said: a transfer that doesn't
+// begin at the switch signal, a cranking that doesn't begin at the start signal, or a move of the
+// switch in any stage but a transfer.
+spec fn follows_signals(event: Event, quarters: [Quarter]) -> Bool {
+  every run in event.stages {
+    first = run.span.from
+    (if run.label == :cranking {
+      quarters[first].is_start_on
+        and (first == event.span.from or not quarters[first - 1].is_start_on)
+    })
+      and if run.label == :transfer {
+        is_move(quarters, first)
+      } else {
+        every at in first..run.span.to { not is_move(quarters, at) }
+      }
   }
 }
 
@@ -76,6 +114,10 @@ pub proof fn stage_totals_add_up(event: Event) {
 
 pub fn find_events(quarters: [Quarter]) -> List<Event> {
   claim every event in result { is_faithful(event, quarters) }
+  claim every event in result {
+    is_staged(event, quarters) and follows_signals(event, quarters)
+  }
+
   claim every i in 1..result.size { result[i - 1].span.to <= result[i].span.from }
 
   claim every event in result { is_bounded(event.span, quarters) }

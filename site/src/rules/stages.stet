@@ -85,6 +85,8 @@ pub fn stages_of(quarters: [Quarter], event: Span, losses: [Loss]) -> List<Stage
   // or a recovery.
   claim every i, stage in result { fits(stage, losses[i]) }
 
+  claim begin_at_signals(result, quarters, event)
+
   // If the start signal is on as the event begins, the wait for the generator is all cranking.
   claim every moved in event.from..event.to {
     if quarters[event.from].is_start_on
@@ -103,6 +105,12 @@ pub fn stages_of(quarters: [Quarter], event: Span, losses: [Loss]) -> List<Stage
     invariant stages.size == at - event.from
     invariant is_latest(action, acted_at, quarters, event, losses, at)
     invariant every i, stage in stages { is_stage(stage, quarters, event, losses, event.from + i) }
+    invariant begin_at_signals(stages, quarters, event)
+    invariant match action {
+      :moved_switch(break_ends) if at < break_ends => stages.last() == :transfer
+      :called_start if at < mains_back => stages.last() == :cranking
+      else => true
+    }
 
     if switch_moves(quarters, at) {
       action = :moved_switch(end_of_break(quarters, event, losses, at))
@@ -144,6 +152,20 @@ spec fn is_latest(
       and is_move(quarters, acted_at)
       and every at in acted_at..event.to {
         (at >= break_ends) == is_break_over(quarters, event, losses, acted_at, at)
+      }
+  }
+}
+
+// Every move of the switch is in a transfer, and a transfer begins nowhere else. Cranking begins
+// only where the start signal comes on, or is on as the event begins.
+spec fn begin_at_signals(stages: [Stage], quarters: [Quarter], event: Span) -> Bool {
+  every i, stage in stages {
+    at = event.from + i
+    begins = i == 0 or stages[i - 1] != stage
+    (if is_move(quarters, at) { stage == :transfer })
+      and (if begins and stage == :transfer { is_move(quarters, at) })
+      and if begins and stage == :cranking {
+        quarters[at].is_start_on and (i == 0 or not quarters[at - 1].is_start_on)
       }
   }
 }
