@@ -18,6 +18,7 @@ pub data Scene {
   hertz: List<(F64, F64)> = [],  // From each of these times on, a frequency other than 50 Hz.
   start_ms: F64? = none,
   switch_ms: F64? = none,
+  back_ms: F64 = 0.0,  // The switch is also on the generator until then.
   rate: Rate = 2000.0,
   degrees: F64 = 0.0,  // How far L1 is through its wave at time 0.
   volts: F64 = 230.0,
@@ -48,7 +49,7 @@ pub fn Scene.recording(self) -> Recording {
   for i in 0..(@ms * @rate / 1000.0).round().to_int_clamped(0, 1_000_000) {
     ms = F64(i) * 1000.0 / @rate
     start.note(i, @start_ms is some(from) and ms >= from)
-    switch.note(i, @switch_ms is some(from) and ms >= from)
+    switch.note(i, ms < @back_ms or @switch_ms is some(from) and ms >= from)
     for n, wire in Wire.all {
       dip = @dips.first_where(dip => dip.from <= ms < dip.to and dip.wires.has(wire))
       wave = (dip?.volts else @volts) * 2.0.sqrt() * (tau * (turns - F64(n) / 3.0)).sin()

@@ -1,0 +1,172 @@
+// Draws whole changeovers, and compares the stages that are found with the script of the waves.
+import random
+import ./rules/stages { Stage }
+import ./rules/supply { Wire }
+import ./scenes { Dip, Scene, between, draw_scene }
+import ./study { Study }
+
+// A stage as it really happened. Its end may be found `slack_ms` out.
+data Step { stage: Stage, to_ms: F64, slack_ms: F64 }
+
+type Script { scene: Scene, from_ms: F64, steps: List<Step> = [] }
+
+fn Script.new(edit dice: random.Rng) -> Script {
+  var scene = draw_scene(edit dice, 0.0, [])
+  scene.hertz = [(0.0, between(edit dice, 49.2, 50.8))]
+  Script { scene, from_ms: between(edit dice, 100.0, 120.0) }
+}
+
+fn Script.now(self) -> F64 { @steps.last()?.to_ms else @from_ms }
+
+// Adds a stage, through which `wires` are at `volts`.
+fn Script.add(
+  edit self,
+  stage: Stage,
+  ms: F64,
+  slack_ms: F64,
+  volts: F64 = 0.0,
+  wires: [Wire] = Wire.all,
+) {
+  (from, to) = (@now(), @now() + ms)
+  @scene.dips.push(Dip { from, to, wires, volts })
+  @steps.push(Step { stage, to_ms: to, slack_ms })
+}
+
+fn draw_ms(edit dice: random.Rng) -> F64 { between(edit dice, 40.0, [60.0, 400.0][dice.below(2)]) }
+
+// A signal is read in the middle of each quarter, from the sample at or before that.
+fn Script.signal_slack(self) -> F64 { 2.5 + 1000.0 / @scene.rate }
+
+const break_slack = 5.0
+const dip_slack = 10.0
+
+// A cycle's frequency is that of the wave round its middle, so it can be a wave and half a cycle
+// out.
+const frequency_slack = 32.0
+
+// The mains may sag first, and the controller may wait before it calls the generator.
+fn Script.fail_mains(edit self, edit dice: random.Rng) {
+  if dice.chance(0.5) {
+    @add(:sag, draw_ms(edit dice), break_slack, volts: between(edit dice, 50.0, 200.0))
+  }
+
+  @add(:blackout, draw_ms(edit dice), @signal_slack())
+}
+
+fn Script.crank(edit self, ms: F64, wires: [Wire] = Wire.all) {
+  @scene.start_ms = @now()
+  @add(:cranking, ms, @signal_slack(), wires: wires)
+}
+
+fn Script.transfer(edit self, edit dice: random.Rng) {
+  @scene.switch_ms = @now()
+  @add(:transfer, draw_ms(edit dice), break_slack)
+}
+
+// The new source has a phase of its own, and is low or slow at first.
+fn Script.recover(edit self, edit dice: random.Rng) {
+  steady_hertz = between(edit dice, 49.2, 50.8)
+  @scene.hertz.push((@now() - 20.0, between(edit dice, 25.0, 75.0)))
+  ms = between(edit dice, 100.0, 1200.0)
+  if dice.chance(0.5) {
+    @scene.hertz.push((@now(), steady_hertz))
+
+    // At ten samples to a wave, the step up moves a crossing enough to unsteady the frequency.
+    slack = if @scene.rate < 1000.0 { frequency_slack } else { dip_slack }
+    @add(:recovery, ms, slack, volts: between(edit dice, 150.0, 200.0))
+  } else {
+    @scene.hertz.push((@now(), between(edit dice, 44.0, 48.3)))
+    @add(:recovery, ms, frequency_slack, volts: @scene.volts)
+    @scene.hertz.push((@now(), steady_hertz))
+  }
+}
+
+fn Script.expect_found(edit self, headline: Str) {
+  @scene.ms = @now() + 1100.0
+  entry = @scene.entry()
+  event = entry.event else panic("an entry was checked for its event")
+  expect entry.headline() == headline
+  expect F64(event.span.from_ms()).is_near(@from_ms, dip_slack)
+
+  // A break that begins just after a quarter's middle may weaken that quarter, and not empty it.
+  first = event.stages[0]
+  has_edge =
+    @steps[0].stage is :blackout | :transfer and first.label == :sag and first.span.size() == 1
+  stages = event.stages[if has_edge { 1 } else { 0 }..]
+  expect stages.map(run => run.label) == @steps.map(step => step.stage)
+  for i, run in stages {
+    expect F64(run.span.to_ms()).is_near(@steps[i].to_ms, @steps[i].slack_ms)
+  }
+}
+
+test "a power cut's stages are those of its script" (seed: u32) {
+  var dice = random.new(seed)
+  var script = Script(edit dice)
+  script.fail_mains(edit dice)
+  script.crank(draw_ms(edit dice))
+  script.transfer(edit dice)
+  script.recover(edit dice)
+  script.expect_found("Power cut, generator took over")
+}
+
+test "so are a lost wire's, though the switch's contacts part a while after its signal" (
+  seed: u32,
+) {
+  var dice = random.new(seed)
+  var script = Script(edit dice)
+  wire = Wire.all[dice.below(3)]
+  script.add(:sag, draw_ms(edit dice), script.signal_slack(), wires: [wire])
+  script.crank(draw_ms(edit dice), wires: [wire])
+  script.transfer(edit dice)
+  signal_ms = script.scene.switch_ms else panic("the switch has moved")
+  parted_ms = signal_ms + between(edit dice, 0.0, script.now() - signal_ms - 25.0)
+  script.scene.dips.insert(0, Dip {
+    from: signal_ms,
+    to: parted_ms,
+    wires: Wire.all.filter(other => other != wire),
+    volts: script.scene.volts,
+  })
+
+  script.recover(edit dice)
+  script.expect_found("{wire.label} alone lost, generator took over")
+}
+
+test "so are those of a cut that ends while the generator is cranking" (seed: u32) {
+  var dice = random.new(seed)
+  var script = Script(edit dice)
+  script.fail_mains(edit dice)
+  script.scene.start_ms = script.now()
+  script.add(:cranking, draw_ms(edit dice), break_slack)
+  script.recover(edit dice)
+  script.expect_found("Power cut, no changeover")
+}
+
+test "so are those of a cut whose generator was called early" (seed: u32) {
+  var dice = random.new(seed)
+  var script = Script(edit dice)
+  script.crank(draw_ms(edit dice))
+  script.scene.start_ms = between(edit dice, 0.0, script.from_ms - 10.0)
+  script.transfer(edit dice)
+  script.recover(edit dice)
+  script.expect_found("Power cut, generator took over")
+}
+
+test "so are those of a return to a mains that fails again at once" (seed: u32) {
+  var dice = random.new(seed)
+  var script = Script(edit dice)
+  script.scene.back_ms = script.from_ms
+  script.add(:transfer, draw_ms(edit dice), break_slack)
+  script.add(:recovery, draw_ms(edit dice), break_slack, volts: script.scene.volts)
+  script.add(:blackout, draw_ms(edit dice), script.signal_slack())
+  script.crank(draw_ms(edit dice))
+  script.transfer(edit dice)
+  script.recover(edit dice)
+  script.expect_found("Switched to the generator")
+}
+
+test "a healthy supply has no events, even while the generator is tried" (seed: u32) {
+  var dice = random.new(seed)
+  var scene = draw_scene(edit dice, between(edit dice, 100.0, 600.0), [])
+  scene.start_ms = between(edit dice, 0.0, scene.ms)
+  expect Study("scene", scene.recording()).events.is_empty()
+}
