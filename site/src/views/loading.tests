@@ -141,3 +141,19 @@ test "a sample that's downloaded loads as the same event" {
   drop(tab, [(file.name, file.text())])
   expect lengths(tab) == ["880 ms"] and tab.is_visible("24 Nov 2026, 08:56 · Simulated capture 7")
 }
+
+const chooser = css("header input[type=file]")
+
+test "a file can be chosen as well as dropped, and chosen again once it's removed" {
+  tab = open_tab("/")
+  tab.add_file("a.csv", "text/csv", changeover(4))
+  expect tab.attribute(chooser, "accept") == ".csv,.txt"
+  for _ in 0..2 {
+    tab.type(chooser, "a.csv")
+    wait(1s)
+    expect lengths(tab) == ["1.00 s"] and tab.is_visible("No date · a")
+    tab.click("Remove capture")
+    wait(1s)
+    expect tab.is_visible("Load your first capture")
+  }
+}

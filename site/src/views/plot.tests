@@ -1,4 +1,4 @@
-import test_tabs { BrowserTab, css, open_tab }
+import test_tabs { BoundingBox, BrowserTab, css, open_tab }
 
 with test_tabs
 
@@ -59,4 +59,24 @@ test "a pinch zooms about the fingers, and moves no cursor" {
   expect transfer.width.is_near(2.0 * x_of(tab, 0.32), 0.5)
   expect (transfer.x - tab.bounding_box(css("#plot")).x).is_near(2.0 * x_of(tab, 7.3) - 300.0, 0.5)
   expect tab.texts(css(".apart strong")) == ["7.780 s"]
+}
+
+fn transfer_box(tab: BrowserTab) -> BoundingBox { tab.bounding_box(css(".stage-transfer .ribbon")) }
+
+// A page test's wheel can't have Ctrl held, so that's tried by test/real_browser.py.
+test "the wheel alone scrolls the page, and leaves the scope as it is" {
+  tab = open_blown_fuse()
+  tab.click("Zoom in")
+  before = transfer_box(tab)
+  tab.scroll_by(css("#plot"), 0.0, 100.0)
+  expect transfer_box(tab) == BoundingBox { ..before, y: before.y - 100.0 }
+}
+
+test "a sideways turn of the wheel pans" {
+  tab = open_blown_fuse()
+  tab.click("Zoom in")
+  before = transfer_box(tab)
+  tab.scroll_by(css("#plot"), 50.0, 0.0)
+  after = transfer_box(tab)
+  expect after.x.is_near(before.x - 50.0, 0.2) and after.width.is_near(before.width, 0.2)
 }
