@@ -1,0 +1,193 @@
+#!/usr/bin/env python3
+"""Tries on the built site what a page test can't: Ctrl with the wheel, and a file of 60 MB."""
+import contextlib
+import functools
+import http.server
+import json
+import math
+import os
+import shutil
+import signal
+import subprocess
+import sys
+import tempfile
+import threading
+import time
+from pathlib import Path
+
+MOST_BYTES = 60_000_000
+CTRL = 2  # Its bit among the DevTools protocol's modifiers.
+
+
+class Tab:
+    """A tab in Chromium, driven by the DevTools protocol over a pair of pipes."""
+
+    def __init__(self, commands, replies):
+        self.commands, self.replies = commands, replies
+        self.unread, self.events, self.last_id, self.session = b"", [], 0, {}
+        target = self.call("Target.createTarget", url="about:blank")
+        self.session = self.call("Target.attachToTarget", flatten=True, **target)
+        self.call("Page.enable")
+        self.call("Page.setInterceptFileChooserDialog", enabled=True)
+
+    def receive(self):
+        while b"\0" not in self.unread:
+            self.unread += self.replies.read(65536) or sys.exit("Chromium has stopped.")
+        message, self.unread = self.unread.split(b"\0", 1)
+        return json.loads(message)
+
+    def call(self, method, **params):
+        self.last_id += 1
+        message = {"id": self.last_id, "method": method, "params": params, **self.session}
+        self.commands.write(json.dumps(message).encode() + b"\0")
+        while (reply := self.receive()).get("id") != self.last_id:
+            self.events.append(reply)
+        assert "error" not in reply, reply
+        return reply["result"]
+
+    def wait_for(self, method):
+        while True:
+            event = self.events.pop(0) if self.events else self.receive()
+            if event.get("method") == method:
+                return event["params"]
+
+    def value(self, script):
+        reply = self.call("Runtime.evaluate", expression=script, returnByValue=True, awaitPromise=True)
+        assert "exceptionDetails" not in reply, reply
+        return reply["result"].get("value")
+
+    def visit(self, url):
+        self.events.clear()
+        self.call("Page.navigate", url=url)
+        self.wait_for("Page.loadEventFired")
+
+    def texts(self, selector):
+        return self.value(f"[...document.querySelectorAll({selector!r})].map(it => it.textContent)")
+
+    def box(self, selector):
+        return self.value(f"document.querySelector({selector!r}).getBoundingClientRect().toJSON()")
+
+    def turn_wheel_with_ctrl(self, x, y, down):
+        turn = {"deltaX": 0, "deltaY": down, "modifiers": CTRL}
+        self.call("Input.dispatchMouseEvent", type="mouseWheel", x=x, y=y, **turn)
+
+    def choose_file(self, path):
+        press = "document.querySelector('header button.primary').click()"
+        self.call("Runtime.evaluate", expression=press, userGesture=True)
+        field = self.wait_for("Page.fileChooserOpened")["backendNodeId"]
+        self.call("DOM.setFileInputFiles", files=[str(path)], backendNodeId=field)
+
+
+def eventually(look, is_right):
+    deadline = time.monotonic() + 90
+    while not is_right(found := look()):
+        assert time.monotonic() < deadline, f"It stayed at {found}."
+        time.sleep(0.1)
+    return found
+
+
+def expect_texts(tab, selector, expected):
+    eventually(lambda: tab.texts(selector), lambda found: found == expected)
+
+
+def ctrl_and_the_wheel_zoom_about_the_pointer(tab):
+    expect_texts(tab, ".apart strong", ["10.840 s"])
+    transfer = functools.partial(tab.box, ".stage-transfer .ribbon")
+
+    # The plot takes its width a frame after it's first drawn.
+    tab.value("new Promise(done => requestAnimationFrame(() => requestAnimationFrame(done)))")
+    before = transfer()
+    x, y = round(before["x"]) - 100, round(before["y"]) + 200
+
+    tab.turn_wheel_with_ctrl(x, y, -100)
+    zoomed = eventually(transfer, lambda box: box["width"] > 1.1 * before["width"])
+    scale = zoomed["width"] / before["width"]
+    assert abs(zoomed["x"] - x - (before["x"] - x) * scale) < 2, (before, zoomed)
+    assert zoomed["y"] == before["y"], "The page scrolled."
+    assert tab.texts(".apart strong") == ["10.840 s"], "A cursor moved."
+
+    # Otherwise the browser would zoom the whole page too.
+    tab.value("addEventListener('wheel', event => window.wasTaken = event.defaultPrevented)")
+    tab.turn_wheel_with_ctrl(x, y, 100)
+    eventually(transfer, lambda box: abs(box["width"] - before["width"]) < 0.3)
+    assert tab.value("window.wasTaken") is True
+
+
+def largest_capture():
+    """800 s at 2,000 rows a second, with a changeover near its end. A note makes up the size."""
+    wave = [
+        ",".join(f"{325.3 * math.sin(math.tau * (i / 40 - wire / 3)):.1f}" for wire in range(3))
+        for i in range(40)
+    ]
+    rows = ["time,L1,L2,L3,start,switch\n"]
+    for i in range(1_600_000):
+        seconds = i / 2000
+        volts = "0,0,0" if 790 <= seconds < 795.25 else wave[i % 40]
+        rows.append(f"{seconds:.4f},{volts},{seconds >= 791:d},{seconds >= 795:d}\n")
+    text = "".join(rows)
+    return "# Recorded 2027-01-05 09:30".ljust(MOST_BYTES - len(text) - 1) + "\n" + text
+
+
+def the_largest_file_loads_and_a_longer_one_is_refused(tab, folder):
+    full, over = folder / "full.csv", folder / "over.csv"
+    text = largest_capture()
+    full.write_text(text)
+    over.write_text(text + "\n")
+    assert full.stat().st_size == MOST_BYTES
+
+    tab.choose_file(over)
+    refusal = "over.csv wasn't loaded. It's over 60 MB. Export just the part round the cut."
+    expect_texts(tab, ".refusals li", [refusal])
+    assert len(tab.texts(".event-card")) == 10, "The samples are no longer showing."
+
+    tab.choose_file(full)
+    expect_texts(tab, "#stages td strong", ["1.00 s", "4.00 s", "250 ms", "10 ms"])
+    assert tab.texts(".event-card strong") == ["Power cut, generator took over"]
+    assert tab.texts(".refusals li") == []
+
+
+@contextlib.contextmanager
+def open_tab(chromium, folder):
+    flags = ["--headless", "--remote-debugging-pipe", "--window-size=1366,1000"]
+    flags += ["--disable-background-networking", f"--user-data-dir={folder / 'profile'}"]
+    if os.geteuid() == 0:
+        flags.append("--no-sandbox")  # It won't start as root without this.
+
+    # Chromium reads its commands from descriptor 3, and replies on 4.
+    command = ["sh", "-c", 'exec "$@" 3<&0 4>&1 </dev/null >/dev/null 2>&1', "sh", chromium, *flags]
+    with subprocess.Popen(command, stdin=subprocess.PIPE, stdout=subprocess.PIPE, bufsize=0) as browser:
+        try:
+            yield Tab(browser.stdin, browser.stdout)
+        finally:
+            browser.terminate()
+
+
+class QuietHandler(http.server.SimpleHTTPRequestHandler):
+    def log_message(self, *_):
+        pass
+
+
+def give_up(*_):
+    raise TimeoutError("It took over four minutes.")
+
+
+def main():
+    names = [os.environ.get("CHROME"), os.environ.get("CHROME_PATH"), "chromium", "google-chrome"]
+    chromium = next((name for name in names if name and shutil.which(name)), None)
+    if chromium is None:
+        Path(os.environ["SKIP_FILE"]).write_text("It needs Chromium.")
+        return
+
+    signal.signal(signal.SIGALRM, give_up)
+    signal.alarm(240)
+    handler = functools.partial(QuietHandler, directory=os.environ["SITE"])
+    server = http.server.ThreadingHTTPServer(("127.0.0.1", 0), handler)
+    threading.Thread(target=server.serve_forever, daemon=True).start()
+    with tempfile.TemporaryDirectory(ignore_cleanup_errors=True) as name:
+        with open_tab(chromium, Path(name)) as tab:
+            tab.visit(f"http://127.0.0.1:{server.server_port}/")
+            ctrl_and_the_wheel_zoom_about_the_pointer(tab)
+            the_largest_file_loads_and_a_longer_one_is_refused(tab, Path(name))
+
+
+main()
