@@ -234,6 +234,11 @@ pub fn Event.loss_totals(self) -> List<LossTotal> {
 
   claim every total in result { total.ms == @ms_without(total.loss) }
 
+  // The page adds these up, so no time may be in two of them, or be time when nothing was lost.
+  claim every i, total in result {
+    total.loss != :nothing and every earlier in 0..i { result[earlier].loss != total.loss }
+  }
+
   var totals = List<LossTotal>()
   for run in @losses {
     if run.label == :nothing or totals.any(total => total.loss == run.label) { continue }

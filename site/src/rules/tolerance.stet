@@ -20,12 +20,22 @@ pub Tolerance is Json
 
 // A three-phase load needs every wire, so it goes by the weakest.
 pub fn Feed.strength(self, quarter: Quarter) -> Decivolts {
+  claim every wire: Wire {
+    if @includes(wire) { result <= quarter.on(wire) }
+  }
+
+  claim any wire: Wire { @includes(wire) and result == quarter.on(wire) }
+
   match self {
     :l1 => quarter.l1
     :l2 => quarter.l2
     :l3 => quarter.l3
     :three_phase => quarter.weakest()
   }
+}
+
+spec fn Feed.includes(self, wire: Wire) -> Bool {
+  self == :three_phase or (self, wire) is (:l1, :l1) | (:l2, :l2) | (:l3, :l3)
 }
 
 pub fn decivolts_at(limit: Percent) -> Int { limit * nominal_decivolts / 100 }
@@ -83,6 +93,16 @@ pub fn Tolerance.judge(self, quarters: [Quarter], event: Span) -> Outcome {
       }
     }
   }
+
+  // Nor through one whose start or end wasn't captured. Otherwise, a cycle to spare is enough.
+  spec is_cut_off = any at in event.from..event.to {
+    (at == 0 or at == quarters.size - 1) and stays_below(quarters, at, at + 1, @feed, @limit)
+  }
+
+  claim (result.verdict == :held)
+    == (not is_cut_off
+      and (result.dip.size() == 0 or result.dip.size() * 5 + 20 < @ride_through_ms))
+  claim (result.verdict == :unknown) == (is_cut_off and result.verdict != :dropped)
 
   dip = longest_dip(quarters, event, @feed, @limit)
 

@@ -32,6 +32,9 @@ pub data Drift { earlier_ms: Int, later_ms: Int }
 pub fn Drift.change_ms(self) -> Int { @later_ms - @earlier_ms }
 
 pub fn Drift.direction(self) -> Direction {
+  claim (result == :slower) == (@later_ms > @earlier_ms + 40 and @later_ms * 10 > @earlier_ms * 11)
+  claim (result == :faster) == (@later_ms < @earlier_ms - 40 and @later_ms * 10 < @earlier_ms * 9)
+
   change = @change_ms()
   if change.abs() <= noise_ms or change.abs() * 10 <= @earlier_ms { return :level }
   if change > 0 { :slower } else { :faster }
@@ -40,6 +43,10 @@ pub fn Drift.direction(self) -> Direction {
 // The lengths are oldest first. With an odd number, the middle one belongs to neither half.
 pub fn drift_of(lengths_ms: [Size]) -> Drift? {
   claim (result is none) == (lengths_ms.size < 4)
+  claim if result is some(drift) {
+    is_median(drift.earlier_ms, lengths_ms[..lengths_ms.size / 2])
+      and is_median(drift.later_ms, lengths_ms[(lengths_ms.size + 1) / 2..])
+  }
 
   if lengths_ms.size < fewest_to_compare { return none }
   half = lengths_ms.size / 2
@@ -52,9 +59,16 @@ pub fn drift_of(lengths_ms: [Size]) -> Drift? {
 // A median isn't moved by one bad morning, as a mean would be.
 fn median(values: [Size]) -> Int {
   require values.size > 0
+  claim is_median(result, values)
 
   sorted = values.sorted()
   (sorted[(sorted.size - 1) / 2] + sorted[sorted.size / 2]) / 2
+}
+
+// No more than half of the values are under it, and no more than half are over it.
+spec fn is_median(middle: Int, values: [Size]) -> Bool {
+  values.count(value => value < middle) * 2 <= values.size
+    and values.count(value => value > middle) * 2 <= values.size
 }
 
 pub data StageDrift { stage: Stage, drift: Drift }
