@@ -190,7 +190,6 @@ fn settles_at(quarters: [Quarter], from: Size) -> Size {
     invariant at - steady_from < settling_quarters
     invariant every since in steady_from..at { quarters[since].is_steady() }
     invariant every near in max(steady_from - 3, from)..at { not switch_moves(quarters, near) }
-    invariant every earlier in from + 1..steady_from { not is_settled(quarters, from, earlier) }
 
     if switch_moves(quarters, at) {
       steady_from = at + quarters_per_cycle

@@ -103,8 +103,12 @@ pub fn stages_of(quarters: [Quarter], event: Span, losses: [Loss]) -> List<Stage
   spec var acted_at = event.from - 1
   for at in event.from..event.to {
     invariant stages.size == at - event.from
+
+    // The rules search back for the latest signal, and the loop remembers it.
     invariant is_latest(action, acted_at, quarters, event, losses, at)
     invariant every i, stage in stages { is_stage(stage, quarters, event, losses, event.from + i) }
+
+    // A transfer or a cranking that's still open has run unbroken since its signal.
     invariant begin_at_signals(stages, quarters, event)
     invariant match action {
       :moved_switch(break_ends) if at < break_ends => stages.last() == :transfer
@@ -129,7 +133,7 @@ pub fn stages_of(quarters: [Quarter], event: Span, losses: [Loss]) -> List<Stage
     }
 
     prove is_latest(action, acted_at, quarters, event, losses, at + 1)
-    prove is_stage(stage, quarters, event, losses, at) by { cases action }
+    prove is_stage(stage, quarters, event, losses, at)
     stages.push(stage)
   }
 
