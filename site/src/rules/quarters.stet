@@ -37,7 +37,7 @@ pub fn quarters_of(capture: Capture, cycles: [Cycle]) -> List<Quarter> {
 }
 
 // A cycle that reads under 207 V on some wire has a quarter that does, in it or right beside it.
-spec fn keeps_low_cycles(quarters: [Quarter], cycles: [Cycle]) -> Bool {
+pub spec fn keeps_low_cycles(quarters: [Quarter], cycles: [Cycle]) -> Bool {
   every at, cycle in cycles {
     every wire: Wire {
       cycle.on(wire).strength >= 2070 or is_low_near(quarters, at, wire)

@@ -138,7 +138,7 @@ pub fn Quarter.loss(self) -> Loss {
   // It names exactly the wires that are under 23 V.
   claim every wire: Wire { result.includes(wire) == (@on(wire) < 230) }
   claim (result == :all_three) == (@l1 < 230 and @l2 < 230 and @l3 < 230)
-  claim if result is :two(first, second) { first != second }
+  claim if result is :two(first, second) { Int(first) < Int(second) }
 
   loss_of(@l1 < lost_below, @l2 < lost_below, @l3 < lost_below)
 }
