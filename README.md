@@ -9,6 +9,7 @@ It's written in Stet, whose pages are experimental. It has only been tried in Ch
 
     stet run --watch    # serves it at http://127.0.0.1:8080
     stet test           # runs the tests, which need Chromium
+    stet test --scripts # also tries the built site, with Python 3
     stet prove          # proves the claims
     stet release        # writes the site to site/dist
 
@@ -41,17 +42,23 @@ date can also be in the file's name, or be entered later.
 
 - The supply is 230 V and 50 Hz. The strength and frequency that are drawn are measured every 20 ms.
   Stages, losses and dips are timed in **quarters** of a cycle, which are 5 ms. A recovery ends by
-  the frequency, so that's only known to about a cycle.
+  the frequency, so that's only known to about a cycle and a half.
 - A wire is **low** under 207 V, **too weak** for a frequency under 46 V, and **lost** under 23 V. A
   broken wire that motors feed back to more than that shows as a sag, and not as lost.
 - A frequency is also left out next to a weak cycle, and where the phase jumps. Such a cycle isn't
   steady, so even a clean return of the mains has a cycle or two of recovery.
+- Nor is a frequency quoted on a wire that's too weak for even one quarter of that cycle, or of the
+  cycle on either side. That only hides the figure, and doesn't lengthen the recovery.
 - An **event** begins when a wire is low or the switch moves. It ends where a whole steady second
   begins, at 207 to 253 V and 48.75 to 51.25 Hz. One that runs off the capture is marked as such.
 - **Cranking** runs from the start signal to the switch signal, or until the mains returns.
   **Transfer** runs from there to the end of the switch's break. Any other time is **blackout** if
   all three wires are lost, **recovery** once the supply is back, and otherwise **sag**. An event
   may skip a stage, or come back to one.
+- The latest signal counts, so a start that comes after the switch has gone back to the mains is
+  cranking again. One that comes while the switch is on the generator is ignored.
+- The **switch's break** is the first loss of all three wires after its signal, however late in the
+  event that comes. Failing that it's the first dip, and failing that, one cycle.
 - If the start signal is **already on** when an event begins, and the switch's first move is to the
   generator, all the time up to that move is cranking. The page says so, and leaves that changeover
   out of the trend. In any other event, a start signal that's already on is ignored.
@@ -75,41 +82,69 @@ These hold wherever it falls in the wave or the capture. A break means 0 V.
 - Anything shorter may be missed, or show only as a sag. Wires that go and come back at the same
   instant are never listed apart, however short the break.
 - A break is timed to about 5 ms and a dip to about 10 ms, or 15 ms if it's barely one wave long.
-  The verdict goes by the length that's shown.
+  The verdict goes by the length that's shown. About one clean cut in 100 begins with 5 ms of sag.
+- No frequency is quoted in a break of 10 ms or more, or a dip under 46 V of 20 ms or more. A
+  shorter one that's missed may bend the frequency beside it, by up to about 4%.
 - In a clean capture, a dip need only be half a volt under the limit. With noise, or at 500 rows a
   second, allow 4 V.
 - Wires that fade over seconds may pass 23 V at different times, and are then listed one by one.
 
 ## The rules, and how they're kept
 
-These are proved in site/src/rules, for any readings.
+### Proved
+
+These are proved in site/src/rules and site/src/study.stet, for any readings.
 
 1. **Losing one wire is always reported separately from losing all three.** Each loss that's listed
    names exactly the wires that are under 23 V in every one of its quarters. Three quarters in a row
    without the same wires are always listed. One or two quarters without one or two wires aren't,
    by themselves or at the edge of a full cut. A blackout stage has no quarter with a live wire, and
-   a sag or a recovery has no part of three in a row with all three lost.
-2. **Frequency is never quoted where the voltage is too weak.** No reading can hold a frequency
-   under 46 V. A cycle's frequency, and each end of a range between the cursors, is taken from a
-   reading that's strong enough.
+   a sag or a recovery has no part of three in a row with all three lost. Each set of lost wires has
+   one total.
+2. **Frequency is never quoted where the voltage is too weak.** No cycle has a frequency on a wire
+   that's under 46 V over that cycle, or in any quarter of it or of its neighbors. The replay is
+   given none in such a quarter, and the cursors none if all that's between them is that weak. Each
+   end of a range between the cursors comes from a cycle that has one. That a healthy wave's
+   frequency is shown at all is only tested.
 3. **An event's stages follow each other without gaps or overlaps, and add up to its length.** So do
    the five stages' totals. Events don't overlap each other.
-4. **Nothing is said to have ridden through a dip that the quarters show, and that's as long as it
-   bears.** The dip that equipment is judged by is the longest in the event under its limit.
+4. **Each quarter of an event is in the stage that's described above,** going by the signals and the
+   losses that are listed. rules/stage_rules.stet says it exactly. So a transfer begins only at a
+   move of the switch, and every move is in one. Cranking begins only where the start signal comes
+   on, or is on as the event begins, and it lasts until the switch moves or the supply is back.
+5. **An event begins at a low wire or a move of the switch, and ends at the first steady second.**
+   That second begins at least a cycle after the switch last moved. If there's none, the event runs
+   to the capture's end. Every low quarter and every move is in some event, and a supply that has
+   neither has no events. A cycle that reads under 207 V has a low quarter in it or right beside it.
+6. **Nothing is said to have ridden through a dip that the quarters show, and that's as long as it
+   bears,** or that runs off the capture. Equipment is judged by the longest dip in the event under
+   its limit, on its own wire or the weakest of the three, and the verdict follows from that length.
+7. **A stage is listed as slower just when its later median is over 10% and over 40 ms more than its
+   earlier one,** given its lengths in order.
 
-It's also proved that every quarter with a wire under 207 V is in some event, and that a cycle which
-reads that low has such a quarter in it or right beside it. The wait for a generator that was
-already called is all cranking. A stage is only listed as slower if its later figure is over 40 ms
-more than its earlier one.
+The overview strip's figure is proved to be the weakest wire's in each cycle.
 
-That the quarters show what the waves did, and so the table above, is only tested. The tests draw
-breaks and dips at any point of the wave and the capture, at 500 to 2,000 rows a second and 46 to
-52 Hz, with and without noise.
+### Only tested
 
-The rest is only tested too: reading files, turning samples into strengths and frequencies, where
-each stage and event begins and ends, which wire feeds a piece of equipment, the medians, and all
-that the page draws and says. The tests use simulated waves. No capture from a real recorder has
-been tried.
+The proofs begin at the quarters and cycles, and end before anything is drawn.
+
+- **That the quarters and cycles show what the waves and signals did,** and so the table above, and
+  whether a quarter's frequency is steady. The tests draw breaks and dips at any point of the wave
+  and the capture, at 500 to 2,000 rows a second and 46 to 52 Hz, with and without noise.
+- **That the stages are those that really happened.** The tests draw five kinds of whole changeover,
+  and compare them with the script that made the waves. A stage that ends at a signal or a break has
+  to be within 5 ms, and a recovery that ends by the frequency within 32 ms.
+- **Reading files,** which changeovers the trend compares and their order, and when in the replay a
+  piece of equipment drops out.
+- **All that the page draws and says,** and its controls. test/real_browser.py tries Ctrl with the
+  wheel, and files of 60 MB and a byte more, on the built site.
+
+The tests use simulated waves. No capture from a real recorder has been tried.
+
+### Checked as it runs
+
+A capture's rate, and each tolerance, are checked as they're read or entered. An index or a sum that
+isn't proved safe is checked too, so the proofs above don't rule out a panic.
 
 The page pauses while it reads a file. One with 1.6 million rows took about five seconds.
 
@@ -123,7 +158,9 @@ The page pauses while it reads a file. One with 1.6 million rows took about five
 | scope/ | The viewport, the cursors and the paths that are drawn |
 | views/ | The page's parts, with their styles and page tests |
 | library.stet, equipment.stet | What's kept in the browser |
+| study.stet | A capture with its measurements, which the views read |
 | scenes.tests | Makes a recorder's waves for the tests |
+| changeovers.tests | Draws whole changeovers from a script |
 
 The tables, dialogs, toasts, uploads, icons, gestures and look are Stet's own parts. These were left:
 
