@@ -10,7 +10,13 @@ import ./rules/supply { Wire }
 import ./study { Study }
 
 // Times are in milliseconds. At 0 V, it's a break.
-pub data Dip { from: F64, to: F64, wires: List<Wire> = Wire.all, volts: F64 = 0.0 }
+pub data Dip {
+  from: F64,
+  to: F64,
+  wires: List<Wire> = Wire.all,
+  volts: F64 = 0.0,
+  lean: F64 = 0.0,  // The share by which each wave's upper half is stronger, and its lower weaker.
+}
 
 pub data Scene {
   ms: F64,
@@ -53,7 +59,7 @@ pub fn Scene.recording(self) -> Recording {
     for n, wire in Wire.all {
       dip = @dips.first_where(dip => dip.from <= ms < dip.to and dip.wires.has(wire))
       wave = (dip?.volts else @volts) * 2.0.sqrt() * (tau * (turns - F64(n) / 3.0)).sin()
-      volts = wave + between(edit noise, -@noise_volts, @noise_volts)
+      volts = wave + (dip?.lean else 0.0) * wave.abs() + between(edit noise, -@noise_volts, @noise_volts)
       wires[n].push(i16((volts * 10.0).round().to_int_clamped(-30_000, 30_000)))
     }
 
