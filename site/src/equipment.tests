@@ -93,3 +93,18 @@ test "a long dip drops the computers, though its waves are lopsided" {
   outcome = findings(Scene { ms: 2400.0, dips }.entry(), examples)[0].outcome
   expect outcome.verdict == :dropped and F64(outcome.dip.ms()).is_near(2000.0, 20.0)
 }
+
+// A dip may lose the part of a cycle at each end, in which a stronger half wave looks like its end.
+test "a steady dip is one dip, whatever the shape of its waves" (seed: u32) {
+  var dice = random.new(seed)
+  limit: Percent = 40 + dice.below(46)
+  (lean, offset) = (between(edit dice, -0.2, 0.2), between(edit dice, -15.0, 15.0))
+
+  // The lean and the offset both add to the RMS, which has to stay 4 V under the limit.
+  volts = (F64(limit) * 2.3 - 4.0 - offset.abs() * 0.3) / (1.0 + lean * lean).sqrt()
+  (from, ms) = (between(edit dice, 100.0, 120.0), between(edit dice, 100.0, 600.0))
+  var scene = draw_scene(edit dice, from + ms + 100.0, [Dip { from, to: from + ms, volts, lean }])
+  scene.offset_volts = offset
+  found = findings(scene.entry(), [example("Relay", :l2, limit, 0)])
+  expect ms - 40.0 <= F64(found[0].outcome.dip.ms()) <= ms + 20.0
+}

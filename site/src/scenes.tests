@@ -29,6 +29,7 @@ pub data Scene {
   degrees: F64 = 0.0,  // How far L1 is through its wave at time 0.
   volts: F64 = 230.0,
   noise_volts: F64 = 0.0,
+  offset_volts: F64 = 0.0,
 }
 
 // Draws all that shouldn't matter to what's found: the recorder, the phase and the supply's health.
@@ -59,7 +60,8 @@ pub fn Scene.recording(self) -> Recording {
     for n, wire in Wire.all {
       dip = @dips.first_where(dip => dip.from <= ms < dip.to and dip.wires.has(wire))
       wave = (dip?.volts else @volts) * 2.0.sqrt() * (tau * (turns - F64(n) / 3.0)).sin()
-      volts = wave + (dip?.lean else 0.0) * wave.abs() + between(edit noise, -@noise_volts, @noise_volts)
+      bias = (dip?.lean else 0.0) * wave.abs() + @offset_volts
+      volts = wave + bias + between(edit noise, -@noise_volts, @noise_volts)
       wires[n].push(i16((volts * 10.0).round().to_int_clamped(-30_000, 30_000)))
     }
 

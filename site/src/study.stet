@@ -2,7 +2,7 @@
 import ./files/recording { Recording }
 import ./rules/events { Event, find_events }
 import ./rules/meter
-import ./rules/quarters { keeps_low_cycles, quarters_of }
+import ./rules/quarters { keeps_level_cycles, keeps_low_cycles, quarters_of }
 import ./rules/quoting { is_strong_round, is_weak_near, quotable, quotes_nothing_weak }
 import ./rules/supply {
   Cycle, Quarter, Reading, Wire, lost_below, quarters_per_cycle, too_weak_below,
@@ -19,6 +19,7 @@ pub type Study {
   claim @events == find_events(@quarters)
   claim @cycles.size * 4 <= @quarters.size < @cycles.size * 4 + 4
   claim keeps_low_cycles(@quarters, @cycles)
+  claim keeps_level_cycles(@quarters, @cycles)
   // Every frequency on the page comes from these cycles.
   claim quotes_nothing_weak(@cycles, @quarters)
 

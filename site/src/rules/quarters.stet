@@ -13,6 +13,7 @@ const most_ripple = 100
 pub fn quarters_of(capture: Capture, cycles: [Cycle]) -> List<Quarter> {
   claim cycles.size * 4 <= result.size < cycles.size * 4 + 4
   claim keeps_low_cycles(result, cycles)
+  claim keeps_level_cycles(result, cycles)
 
   in_cycles = cycles.size * quarters_per_cycle
   count = (capture.ms() / F64(quarter_ms)).to_int_clamped(in_cycles, in_cycles + 3)
@@ -48,6 +49,25 @@ pub spec fn keeps_low_cycles(quarters: [Quarter], cycles: [Cycle]) -> Bool {
 spec fn is_low_near(quarters: [Quarter], cycle: Int, wire: Wire) -> Bool {
   any at in max(cycle * 4 - 1, 0)..min(cycle * 4 + 5, quarters.size) {
     quarters[at].on(wire) < 2070
+  }
+}
+
+// Where three cycles in a row are within 10 V of each other, none of their quarters is stronger than
+// all three, unless they're under 23 V. So a dip that the strength line shows isn't cut in pieces.
+pub spec fn keeps_level_cycles(quarters: [Quarter], cycles: [Cycle]) -> Bool {
+  every at in 0..cycles.size * 4 {
+    every wire: Wire { is_under_level(quarters[at].on(wire), cycles, at / 4, wire) }
+  }
+}
+
+spec fn is_under_level(strength: Int, cycles: [Cycle], cycle: Int, wire: Wire) -> Bool {
+  every first in max(cycle - 2, 0)..min(cycle + 1, cycles.size - 2) {
+    a = cycles[first].on(wire).strength
+    b = cycles[first + 1].on(wire).strength
+    c = cycles[first + 2].on(wire).strength
+    if (a - b).abs() <= 100 and (b - c).abs() <= 100 and (a - c).abs() <= 100 {
+      strength <= 230 or strength <= a or strength <= b or strength <= c
+    }
   }
 }
 
