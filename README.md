@@ -87,6 +87,8 @@ These hold wherever it falls in the wave or the capture. A break means 0 V.
   shorter one that's missed may bend the frequency beside it, by up to about 4%.
 - In a clean capture, a dip need only be half a volt under the limit. With noise, or at 500 rows a
   second, allow 4 V.
+- A dip whose half waves differ by over 10 V, as in a transformer's inrush, is timed to about a cycle
+  at each end. It has to hold within 10 V for three whole cycles, or it may show as several dips.
 - Wires that fade over seconds may pass 23 V at different times, and are then listed one by one.
 
 ## The rules, and how they're kept
@@ -119,6 +121,8 @@ These are proved in site/src/rules and site/src/study.stet, for any readings.
 6. **Nothing is said to have ridden through a dip that the quarters show, and that's as long as it
    bears,** or that runs off the capture. Equipment is judged by the longest dip in the event under
    its limit, on its own wire or the weakest of the three, and the verdict follows from that length.
+   Three cycles in a row that are within 10 V of each other, and under a limit of 11% or more, are
+   one unbroken dip in the quarters too.
 7. **A stage is listed as slower just when its later median is over 10% and over 40 ms more than its
    earlier one,** given its lengths in order.
 

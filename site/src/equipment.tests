@@ -94,7 +94,7 @@ test "a long dip drops the computers, though its waves are lopsided" {
   expect outcome.verdict == :dropped and F64(outcome.dip.ms()).is_near(2000.0, 20.0)
 }
 
-// A dip may lose the part of a cycle at each end, in which a stronger half wave looks like its end.
+// Only whole waves tell such a dip from its halves, so each end may be a slow wave out.
 test "a steady dip is one dip, whatever the shape of its waves" (seed: u32) {
   var dice = random.new(seed)
   limit: Percent = 40 + dice.below(46)
@@ -106,5 +106,5 @@ test "a steady dip is one dip, whatever the shape of its waves" (seed: u32) {
   var scene = draw_scene(edit dice, from + ms + 100.0, [Dip { from, to: from + ms, volts, lean }])
   scene.offset_volts = offset
   found = findings(scene.entry(), [example("Relay", :l2, limit, 0)])
-  expect ms - 40.0 <= F64(found[0].outcome.dip.ms()) <= ms + 20.0
+  expect F64(found[0].outcome.dip.ms()).is_near(ms, 2000.0 / 46.0)
 }

@@ -52,8 +52,8 @@ spec fn is_low_near(quarters: [Quarter], cycle: Int, wire: Wire) -> Bool {
   }
 }
 
-// Where three cycles in a row are within 10 V of each other, none of their quarters is stronger than
-// all three, unless they're under 23 V. So a dip that the strength line shows isn't cut in pieces.
+// Where three cycles in a row are within 10 V of each other, each of their quarters is at most the
+// strongest of them, or 23 V. So a dip that the strength line shows isn't cut in pieces.
 pub spec fn keeps_level_cycles(quarters: [Quarter], cycles: [Cycle]) -> Bool {
   every at in 0..cycles.size * 4 {
     every wire: Wire { is_under_level(quarters[at].on(wire), cycles, at / 4, wire) }
@@ -149,6 +149,7 @@ fn with_weak_cycles(quarters: [Quarter], cycles: [Cycle]) -> List<Quarter> {
   require quarters.size >= cycles.size * quarters_per_cycle
   claim result.size == quarters.size
   claim keeps_low_cycles(result, cycles)
+  claim keeps_level_cycles(result, cycles)
 
   lowered = List.filled_by(quarters.size, at => Quarter {
     ..quarters[at],
@@ -175,10 +176,29 @@ fn capped(quarters: [Quarter], cycles: [Cycle], at: Size, wire: Wire) -> Decivol
     result < 2070 or is_low_near(quarters, at / 4, wire)
   }
 
-  own = quarters[at].on(wire)
+  claim is_under_level(result, cycles, at / 4, wire)
+
+  own = under_level(quarters[at].on(wire), cycles, at / quarters_per_cycle, wire)
   cycle = cycles.get(at / quarters_per_cycle) else return own
   ceiling = max(cycle.on(wire).strength, lost_below)
   first = at / quarters_per_cycle * quarters_per_cycle
   nearby = quarters[max(first - 1, 0)..min(first + quarters_per_cycle + 1, quarters.size)]
   if nearby.any(quarter => quarter.on(wire) <= ceiling) { own } else { min(own, ceiling) }
+}
+
+// A lopsided wave's halves may differ by far more than ripple. While the cycles hold level, a
+// quarter that's stronger than they are is only the larger half, and not the end of a dip.
+fn under_level(strength: Decivolts, cycles: [Cycle], cycle: Size, wire: Wire) -> Decivolts {
+  claim result <= strength and is_under_level(result, cycles, cycle, wire)
+
+  var least = strength
+  for first in max(cycle - 2, 0)..min(cycle + 1, cycles.size - 2) {
+    a = cycles[first].on(wire).strength
+    b = cycles[first + 1].on(wire).strength
+    c = cycles[first + 2].on(wire).strength
+    level = max(a, max(b, c))
+    if level - min(a, min(b, c)) <= most_ripple { least = min(least, max(level, lost_below)) }
+  }
+
+  least
 }
