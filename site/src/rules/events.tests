@@ -112,3 +112,8 @@ test "a start is cranking even if the switch has already moved in that event" {
 test "a start signal that comes on while the generator has the load is no cranking" {
   expect outline("X=..S..~|") == ["blackout 4, recovery 1"]
 }
+
+test "a wire that's still lost after the switch's break is no recovery" {
+  expect outline("=.S.X.2222~|") == ["blackout 1, cranking 1, transfer 1, sag 4, recovery 1"]
+  expect outline("X=X.2222") == ["transfer 1, sag 4"]
+}
