@@ -69,7 +69,7 @@ spec fn follows_signals(event: Event, quarters: [Quarter]) -> Bool {
 
 // Each quarter of a reported loss has lost just those wires, so a lost wire is never folded into
 // the loss of all three, and a loss that lasts is always reported. Each quarter of a blackout has
-// lost all three, and a lasting loss of all three is never a sag or a recovery.
+// lost all three, a lasting loss of all three is never a sag, and no lasting loss is a recovery.
 spec fn is_faithful(event: Event, quarters: [Quarter]) -> Bool {
   event.span.to <= quarters.size
     and (every run in event.losses {
@@ -83,7 +83,8 @@ spec fn is_faithful(event: Event, quarters: [Quarter]) -> Bool {
         are_all_lost = quarters[at].loss() == :all_three
         match run.label {
           :blackout => are_all_lost
-          :sag | :recovery => not (are_all_lost and is_lasting(quarters, event.span, at))
+          :sag => not (are_all_lost and is_lasting(quarters, event.span, at))
+          :recovery => quarters[at].loss() == :nothing or not is_lasting(quarters, event.span, at)
           :cranking | :transfer => true
         }
       }

@@ -81,8 +81,8 @@ pub fn stages_of(quarters: [Quarter], event: Span, losses: [Loss]) -> List<Stage
   claim result.size == event.size()
   claim every i, stage in result { is_stage(stage, quarters, event, losses, event.from + i) }
 
-  // Losing one wire or two is never called a blackout, and losing all three is never called a sag
-  // or a recovery.
+  // Losing one wire or two is never called a blackout, losing all three is never called a sag, and
+  // no wire is lost in a recovery.
   claim every i, stage in result { fits(stage, losses[i]) }
 
   claim begin_at_signals(result, quarters, event)
@@ -177,7 +177,8 @@ spec fn begin_at_signals(stages: [Stage], quarters: [Quarter], event: Span) -> B
 spec fn fits(stage: Stage, loss: Loss) -> Bool {
   match stage {
     :blackout => loss == :all_three
-    :sag | :recovery => loss != :all_three
+    :sag => loss != :all_three
+    :recovery => loss == :nothing
     :cranking | :transfer => true
   }
 }
