@@ -53,8 +53,9 @@ date can also be in the file's name, or be entered later.
   begins, at 207 to 253 V and 48.75 to 51.25 Hz. One that runs off the capture is marked as such.
 - **Cranking** runs from the start signal to the switch signal, or until the mains returns.
   **Transfer** runs from there to the end of the switch's break. Any other time is **blackout** if
-  all three wires are lost, **recovery** once the supply is back, and otherwise **sag**. An event
-  may skip a stage, or come back to one.
+  all three wires are lost, and **sag** if one or two are. With none lost, it's **recovery** once the
+  switch has moved or the supply is back, and otherwise sag. An event may skip a stage, or come back
+  to one.
 - The latest signal counts, so a start that comes after the switch has gone back to the mains is
   cranking again. One that comes while the switch is on the generator is ignored.
 - The **switch's break** is the first loss of all three wires after its signal, however late in the
@@ -100,9 +101,10 @@ These are proved in site/src/rules and site/src/study.stet, for any readings.
 1. **Losing one wire is always reported separately from losing all three.** Each loss that's listed
    names exactly the wires that are under 23 V in every one of its quarters. Three quarters in a row
    without the same wires are always listed. One or two quarters without one or two wires aren't,
-   by themselves or at the edge of a full cut. A blackout stage has no quarter with a live wire, and
-   a sag or a recovery has no part of three in a row with all three lost. Each set of lost wires has
-   one total.
+   by themselves or at the edge of a full cut. A blackout stage has no quarter with a live wire.
+   Three in a row without all three wires are never a sag, and without the same wires never a
+   recovery.
+   Each set of lost wires has one total.
 2. **Frequency is never quoted where the voltage is too weak.** No cycle has a frequency on a wire
    that's under 46 V over that cycle, or in any quarter of it or of its neighbors. The replay is
    given none in such a quarter, and the cursors none if all that's between them is that weak. Each

@@ -21,7 +21,8 @@ pub spec fn is_stage(
 
   is_cranking = is_waiting
     and any call in event.from..=at { is_open_call(quarters, event, call, at) }
-  is_sag = is_waiting and has_no_signal(quarters, event, event.from, at + 1)
+  is_sag = losses[at - event.from] != :nothing
+    or is_waiting and has_no_signal(quarters, event, event.from, at + 1)
   if is_transfer { return stage == :transfer }
   if is_cranking { return stage == :cranking }
   if losses[at - event.from] == :all_three { return stage == :blackout }

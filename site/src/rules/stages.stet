@@ -128,6 +128,7 @@ pub fn stages_of(quarters: [Quarter], event: Span, losses: [Loss]) -> List<Stage
       :moved_switch(break_ends) if at < break_ends => :transfer
       :called_start if at < mains_back => :cranking
       _ if losses[at - event.from] == :all_three => :blackout
+      _ if losses[at - event.from] != :nothing => :sag
       :nothing if at < mains_back => :sag
       else => :recovery
     }
