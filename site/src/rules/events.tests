@@ -117,3 +117,12 @@ test "a wire that's still lost after the switch's break is no recovery" {
   expect outline("=.S.X.2222~|") == ["blackout 1, cranking 1, transfer 1, sag 4, recovery 1"]
   expect outline("X=X.2222") == ["transfer 1, sag 4"]
 }
+
+test "a start in a long sag is cranking, though a brief loss came before it" {
+  expect outline("=ssSssss|") == ["sag 2, cranking 4"]
+  expect outline("=.sSssss|") == ["blackout 1, sag 1, cranking 4"]
+  expect outline("=2sSssss") == ["sag 2, cranking 4"]
+
+  // This one comes when the mains is already back.
+  expect outline("=.s=S~|") == ["blackout 1, recovery 3"]
+}
