@@ -1,7 +1,7 @@
 // Finds the events in a capture's quarters, and divides each by its stages and by its lost wires.
 import ./losses { listed }
 import ./runs { Run, Span, is_tiling, runs_of }
-import ./stage_rules { is_move, is_stage }
+import ./stage_rules { is_move, is_needed_start, is_stage }
 import ./stages { Stage, stages_of, switch_moves }
 import ./supply { Loss, Quarter, quarters_per_cycle }
 
@@ -50,8 +50,8 @@ spec fn is_staged(event: Event, quarters: [Quarter]) -> Bool {
 }
 
 // What a technician would see was wrong, whatever the stages' rules said: a transfer that doesn't
-// begin at the switch signal, a cranking that doesn't begin at the start signal, or a move of the
-// switch in any stage but a transfer.
+// begin at the switch signal, a cranking that doesn't begin at the start signal, a move of the
+// switch in any stage but a transfer, or a call for the generator that no stage shows.
 spec fn follows_signals(event: Event, quarters: [Quarter]) -> Bool {
   every run in event.stages {
     first = run.span.from
@@ -62,7 +62,10 @@ spec fn follows_signals(event: Event, quarters: [Quarter]) -> Bool {
       and if run.label == :transfer {
         is_move(quarters, first)
       } else {
-        every at in first..run.span.to { not is_move(quarters, at) }
+        every at in first..run.span.to {
+          not is_move(quarters, at)
+            and (run.label == :cranking or not is_needed_start(quarters, at))
+        }
       }
   }
 }

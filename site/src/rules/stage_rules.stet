@@ -46,6 +46,15 @@ pub spec fn is_call(quarters: [Quarter], event: Span, at: Int) -> Bool {
   quarters[at].is_start_on and (is_fresh or is_early)
 }
 
+// The start signal comes on while the building is on a mains that's low.
+pub spec fn is_needed_start(quarters: [Quarter], at: Int) -> Bool {
+  at > 0
+    and quarters[at].is_start_on
+    and not quarters[at - 1].is_start_on
+    and not quarters[at].is_on_generator
+    and quarters[at].weakest() < 2070
+}
+
 pub spec fn has_no_signal(quarters: [Quarter], event: Span, from: Int, to: Int) -> Bool {
   every at in from..to {
     not is_move(quarters, at) and not is_call(quarters, event, at)

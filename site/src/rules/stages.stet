@@ -1,7 +1,7 @@
 // Says which stage each quarter of an event belongs to.
 import ./runs { Span }
 import ./stage_rules {
-  has_no_signal, is_back, is_break_over, is_call, is_move, is_open_call, is_stage,
+  has_no_signal, is_back, is_break_over, is_call, is_move, is_needed_start, is_open_call, is_stage,
 }
 import ./supply { Loss, Quarter, quarters_per_cycle }
 
@@ -162,12 +162,14 @@ spec fn is_latest(
 }
 
 // Every move of the switch is in a transfer, and a transfer begins nowhere else. Cranking begins
-// only where the start signal comes on, or is on as the event begins.
+// only where the start signal comes on, or is on as the event begins, and a start that's needed is
+// never passed over.
 spec fn begin_at_signals(stages: [Stage], quarters: [Quarter], event: Span) -> Bool {
   every i, stage in stages {
     at = event.from + i
     begins = i == 0 or stages[i - 1] != stage
     (if is_move(quarters, at) { stage == :transfer })
+      and (if is_needed_start(quarters, at) and not is_move(quarters, at) { stage == :cranking })
       and (if begins and stage == :transfer { is_move(quarters, at) })
       and if begins and stage == :cranking {
         quarters[at].is_start_on and (i == 0 or not quarters[at - 1].is_start_on)
