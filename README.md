@@ -56,6 +56,8 @@ date can also be in the file's name, or be entered later.
   all three wires are lost, and **sag** if one or two are. With none lost, it's **recovery** once the
   switch has moved or the supply is back, and otherwise sag. An event may skip a stage, or come back
   to one.
+- The supply is **back** when the event's last loss ends, even if it's still low. If there's no loss,
+  or the generator is called in a dip after the last one, it's back when the last dip ends.
 - The latest signal counts, so a start that comes after the switch has gone back to the mains is
   cranking again. One that comes while the switch is on the generator is ignored.
 - The **switch's break** is the first loss of all three wires after its signal, however late in the
@@ -115,7 +117,8 @@ These are proved in site/src/rules and site/src/study.stet, for any readings.
 4. **Each quarter of an event is in the stage that's described above,** going by the signals and the
    losses that are listed. rules/stage_rules.stet says it exactly. So a transfer begins only at a
    move of the switch, and every move is in one. Cranking begins only where the start signal comes
-   on, or is on as the event begins, and it lasts until the switch moves or the supply is back.
+   on, or is on as the event begins, and it lasts until the switch moves or the supply is back. A
+   start that comes on while the mains is low is always cranking, unless the switch moves with it.
 5. **An event begins at a low wire or a move of the switch, and ends at the first steady second.**
    That second begins at least a cycle after the switch last moved. If there's none, the event runs
    to the capture's end. Every low quarter and every move is in some event, and a supply that has

@@ -91,10 +91,15 @@ pub spec fn is_break_over(
 }
 
 // The supply is back once the switch has made its last move, and the event's last loss is over. If
-// it has no loss, that's its last dip.
+// it has no loss, or the generator was needed after the last one, that's its last dip.
 pub spec fn is_back(quarters: [Quarter], event: Span, losses: [Loss], at: Int) -> Bool {
+  ends_with_a_loss = any i, loss in losses {
+    loss != :nothing
+      and every later in event.from + i + 1..event.to { not is_needed_start(quarters, later) }
+  }
+
   (every later in at + 1..event.to { not is_move(quarters, later) })
-    and if any loss in losses { loss != :nothing } {
+    and if ends_with_a_loss {
       every later in at..event.to { losses[later - event.from] == :nothing }
     } else {
       every later in at..event.to { not quarters[later].is_low() }

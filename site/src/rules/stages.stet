@@ -194,14 +194,30 @@ fn mains_back_at(quarters: [Quarter], event: Span, losses: [Loss]) -> Int {
   max(last_move(quarters, event) else event.from, end_of_trouble(quarters, event, losses))
 }
 
-// Where the last loss ends, or if there's none, the last dip.
+// Where the last loss ends. If there's none, or the generator is called in a dip after it, the
+// trouble is the dips, and it's where the last of those ends.
 fn end_of_trouble(quarters: [Quarter], event: Span, losses: [Loss]) -> Int {
-  require event.to <= quarters.size
+  require event.to <= quarters.size and losses.size == event.size()
 
-  last_bad = losses.find_last_where(loss => loss != :nothing)
-    else quarters[event.from..event.to].find_last_where(quarter => quarter.is_low())
+  if losses.find_last_where(loss => loss != :nothing) is some(last_lost) {
+    end = event.from + last_lost + 1
+    if not is_called_in_a_dip(quarters, event, end) { return end }
+  }
+
+  last_low = quarters[event.from..event.to].find_last_where(quarter => quarter.is_low())
     else return event.from
-  event.from + last_bad + 1
+  event.from + last_low + 1
+}
+
+fn is_called_in_a_dip(quarters: [Quarter], event: Span, from: Size) -> Bool {
+  require event.from < from and event.to <= quarters.size
+  claim result == any at in from..event.to { is_needed_start(quarters, at) }
+
+  for at in from..event.to {
+    if start_is_called(quarters, event, at) and quarters[at].is_low() { return true }
+  }
+
+  false
 }
 
 // Where the break after a move of the switch is over. A fast switch may only dent the voltage, and
