@@ -170,3 +170,10 @@ test "a healthy supply has no events, even while the generator is tried" (seed: 
   scene.start_ms = between(edit dice, 0.0, scene.ms)
   expect Study("scene", scene.recording()).events.is_empty()
 }
+
+test "a start that's marked in just one row is cranking" {
+  dips = [Dip { from: 100.0, to: 600.0 }]
+  entry = Scene { ms: 600.0, dips, start_ms: 200.0, pulse_ms: 0.5, switch_ms: 500.0 }.entry()
+  expect entry.event?.stages.map(run => (run.label, run.span.ms()))
+    == [(:blackout, 100), (:cranking, 300), (:transfer, 100)]
+}

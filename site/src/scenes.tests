@@ -23,6 +23,7 @@ pub data Scene {
   dips: List<Dip> = [],          // The first that applies is the one that counts.
   hertz: List<(F64, F64)> = [],  // From each of these times on, a frequency other than 50 Hz.
   start_ms: F64? = none,
+  pulse_ms: F64? = none,  // The start signal goes off again after this long.
   switch_ms: F64? = none,
   back_ms: F64 = 0.0,  // The switch is also on the generator until then.
   rate: Rate = 2000.0,
@@ -55,7 +56,7 @@ pub fn Scene.recording(self) -> Recording {
   var turns = @degrees / 360.0, noise = random.new(1)
   for i in 0..(@ms * @rate / 1000.0).round().to_int_clamped(0, 1_000_000) {
     ms = F64(i) * 1000.0 / @rate
-    start.note(i, @start_ms is some(from) and ms >= from)
+    start.note(i, @start_ms is some(from) and from <= ms < from + (@pulse_ms else @ms))
     switch.note(i, ms < @back_ms or @switch_ms is some(from) and ms >= from)
     for n, wire in Wire.all {
       dip = @dips.first_where(dip => dip.from <= ms < dip.to and dip.wires.has(wire))
