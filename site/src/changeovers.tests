@@ -141,6 +141,18 @@ test "so are those of a cut that ends while the generator is cranking" (seed: u3
   script.expect_found("Power cut, no changeover")
 }
 
+test "so are those of a cut whose start signal is a pulse, of any length" (seed: u32) {
+  var dice = random.new(seed)
+  var script = Script(edit dice)
+  script.fail_mains(edit dice)
+  script.crank(draw_ms(edit dice))
+  one_row = 1000.0 / script.scene.rate
+  script.scene.pulse_ms = one_row + between(edit dice, 0.0, [0.0, 5.0, 500.0][dice.below(3)])
+  script.transfer(edit dice)
+  script.recover(edit dice)
+  script.expect_found("Power cut, generator took over")
+}
+
 test "so are those of a cut whose generator was called early" (seed: u32) {
   var dice = random.new(seed)
   var script = Script(edit dice)
