@@ -34,8 +34,8 @@ A capture is a CSV file of up to 60 MB:
 
 Times are in seconds, or in milliseconds under `time (ms)`. They're evenly spaced, with at least 500
 rows to a second. Voltages are instantaneous, from each wire to neutral. `start` turns to 1 when the
-generator is told to start, and `switch` is 1 for as long as the switch is told to be on the
-generator. Columns can be in any order, and a few other names work, such as `Va` and `ATS`. The
+generator is told to start, if only for one row, and `switch` is 1 for as long as the switch is told
+to be on the generator. Columns can be in any order, and a few other names work, such as `Va` and `ATS`. The
 date can also be in the file's name, or be entered later.
 
 ## What the brief left open
@@ -140,7 +140,7 @@ The proofs begin at the quarters and cycles, and end before anything is drawn.
 - **That the quarters and cycles show what the waves and signals did,** and so the table above, and
   whether a quarter's frequency is steady. The tests draw breaks and dips at any point of the wave
   and the capture, at 500 to 2,000 rows a second and 46 to 52 Hz, with and without noise.
-- **That the stages are those that really happened.** The tests draw five kinds of whole changeover,
+- **That the stages are those that really happened.** The tests draw six kinds of whole changeover,
   and compare them with the script that made the waves. A stage that ends at a signal or a break has
   to be within 5 ms, and a recovery that ends by the frequency within 32 ms.
 - **Reading files,** which changeovers the trend compares and their order, and when in the replay a

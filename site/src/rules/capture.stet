@@ -7,9 +7,14 @@ pub type Rate = F64 where 500.0 <= it <= 1_000_000.0
 // A signal is off until its first flip. Each flip is the index of a sample.
 pub data Signal { flips: List<Size> = [] }
 
-pub fn Signal.is_on(self, sample: Int) -> Bool {
-  @flips.partition_point(flip => flip <= sample) % 2 == 1
+pub fn Signal.is_on(self, sample: Int) -> Bool { @flips_by(sample) % 2 == 1 }
+
+// Whether it's on at `sample`, or has come on and gone off again since `earlier`.
+pub fn Signal.is_on_or_pulsed(self, earlier: Int, sample: Int) -> Bool {
+  @is_on(sample) or @flips_by(sample) - @flips_by(earlier) >= 2
 }
+
+fn Signal.flips_by(self, sample: Int) -> Size { @flips.partition_point(flip => flip <= sample) }
 
 // Samples have to be noted in order.
 pub fn Signal.note(edit self, sample: Size, is_on: Bool) {

@@ -21,15 +21,16 @@ pub fn quarters_of(capture: Capture, cycles: [Cycle]) -> List<Quarter> {
   l1 = strengths_of(capture, :l1, middles)
   l2 = strengths_of(capture, :l2, middles)
   l3 = strengths_of(capture, :l3, middles)
+  samples = middles.map(middle => middle.to_int_clamped(0, capture.size() - 1))
   sharp = List.filled_by(count, i => {
-    sample = middles[i].to_int_clamped(0, capture.size() - 1)
+    sample = samples[i]
     frequency = cycles.get(i / quarters_per_cycle)?.frequency()
     with_breaks(capture, sample, Quarter {
       l1: l1[i],
       l2: l2[i],
       l3: l3[i],
       is_frequency_steady: frequency is some(timed) and slowest_steady <= timed <= fastest_steady,
-      is_start_on: capture.start.is_on(sample),
+      is_start_on: capture.start.is_on_or_pulsed(samples.get(i - 1) else -1, sample),
       is_on_generator: capture.switch.is_on(sample),
     })
   })
