@@ -56,3 +56,12 @@ test "a loss of half a cycle has no frequency at the cursors, in the replay or o
   ) else panic("there are two")
   expect tab.attribute(css(".frequency .steps"), "d")?.contains("H{before}M{after},") == true
 }
+
+test "the cursors read 0 V all through a blackout, though its ends are partway through cycles" {
+  for to in [535.0, 1015.0] {
+    tab = Scene { ms: 2200.0, dips: [Dip { from: 505.0, to }] }.open()
+    tab.click(css("#stages button", text: "Blackout"))
+    expect tab.texts(css("#readout tbody td:is(:nth-child(4), :nth-child(5))"))
+      == List.filled(6, Text("0 V"))
+  }
+}
