@@ -34,7 +34,7 @@ pub fn Study.new(id: Str, take recording: Recording) -> Study {
 pub fn Study.reading_at(self, at: Size, wire: Wire) -> Reading {
   require at < @quarters.size and @cycles.size > 0
   claim if @quarters[at].on(wire) < 460 { result.frequency is none }
-  claim (result.strength < 230) == (@quarters[at].on(wire) < 230)
+  claim is_true_of(result.strength, @quarters[at].on(wire))
 
   // A cycle that's partly in a break has a reading that's true of neither part.
   reading = @cycles[min(at / quarters_per_cycle, @cycles.size - 1)].on(wire)
@@ -51,6 +51,12 @@ pub fn Study.between(self, from_ms: Size, to_ms: Size, wire: Wire) -> Stretch {
   require from_ms <= to_ms and @cycles.size > 0
   claim if is_weak_throughout(@quarters, from_ms, to_ms, wire) {
     result.survey.frequency is none and result.is_too_weak
+  }
+
+  // Each end of the range of strength is true of some moment between the cursors.
+  claim if from_ms < @quarters.size * 5 {
+    is_seen_between(result.survey.strength.lowest, @quarters, from_ms, to_ms, wire)
+      and is_seen_between(result.survey.strength.highest, @quarters, from_ms, to_ms, wire)
   }
 
   span = cycles_between(from_ms, to_ms, @cycles.size)
@@ -71,9 +77,30 @@ pub fn Study.between(self, from_ms: Size, to_ms: Size, wire: Wire) -> Stretch {
   }
 }
 
-// If the cursors are together, this is about the quarter that they're in.
+// A strength that's shown is within 10 V of the quarter's, and agrees on whether the wire is lost.
+spec fn is_true_of(shown: Int, strength: Int) -> Bool {
+  (shown - strength).abs() <= 100 and (shown < 230) == (strength < 230)
+}
+
+spec fn is_seen_between(
+  shown: Int,
+  quarters: [Quarter],
+  from_ms: Int,
+  to_ms: Int,
+  wire: Wire,
+) -> Bool {
+  any at, quarter in quarters {
+    is_between(at, from_ms, to_ms) and is_true_of(shown, quarter.on(wire))
+  }
+}
+
 spec fn is_weak_throughout(quarters: [Quarter], from_ms: Int, to_ms: Int, wire: Wire) -> Bool {
   from_ms < quarters.size * 5 and every at, quarter in quarters {
-    if from_ms < at * 5 + 5 and (at * 5 < to_ms or at * 5 <= from_ms) { quarter.on(wire) < 460 }
+    if is_between(at, from_ms, to_ms) { quarter.on(wire) < 460 }
   }
+}
+
+// Whether any of a quarter is between the cursors. If they're together, it's the one they're in.
+spec fn is_between(at: Int, from_ms: Int, to_ms: Int) -> Bool {
+  from_ms < at * 5 + 5 and (at * 5 < to_ms or at * 5 <= from_ms)
 }
