@@ -131,7 +131,9 @@ These are proved in site/src/rules and site/src/study.stet, for any readings.
 7. **A stage is listed as slower just when its later median is over 10% and over 40 ms more than its
    earlier one,** given its lengths in order.
 
-The overview strip's figure is proved to be the weakest wire's in each cycle.
+The overview strip's figure is proved to be the weakest wire's in each cycle. The cursors' lowest
+and highest RMS are within 10 V of the weakest and strongest quarters between them, and the replay's
+strength is within 10 V of its own quarter. Each is under 23 V just when such a quarter is.
 
 ### Only tested
 

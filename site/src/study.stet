@@ -2,12 +2,10 @@
 import ./files/recording { Recording }
 import ./rules/events { Event, find_events }
 import ./rules/meter
-import ./rules/quarters { keeps_level_cycles, keeps_low_cycles, quarters_of }
+import ./rules/quarters { keeps_level_cycles, keeps_low_cycles, most_ripple, quarters_of }
 import ./rules/quoting { is_strong_round, is_weak_near, quotable, quotes_nothing_weak }
-import ./rules/supply {
-  Cycle, Quarter, Reading, Wire, lost_below, quarters_per_cycle, too_weak_below,
-}
-import ./rules/survey { Survey, cycles_between, survey }
+import ./rules/supply { Cycle, Quarter, Reading, Wire, lost_below, quarter_ms, quarters_per_cycle }
+import ./rules/survey { Range, Survey, cycles_between, range_of, survey }
 
 pub type Study {
   pub readonly id: Text,
@@ -36,15 +34,16 @@ pub fn Study.reading_at(self, at: Size, wire: Wire) -> Reading {
   claim if @quarters[at].on(wire) < 460 { result.frequency is none }
   claim is_true_of(result.strength, @quarters[at].on(wire))
 
-  // A cycle that's partly in a break has a reading that's true of neither part.
+  // A cycle that's partly in a break or a dip has a strength that's true of neither part.
   reading = @cycles[min(at / quarters_per_cycle, @cycles.size - 1)].on(wire)
   strength = @quarters[at].on(wire)
-  agrees = (reading.strength < lost_below) == (strength < lost_below)
-  if agrees { reading } else { Reading(strength, none) }
+  agrees = (reading.strength - strength).abs() <= most_ripple
+    and (reading.strength < lost_below) == (strength < lost_below)
+  if agrees { reading } else { Reading(strength, reading.frequency) }
 }
 
 // `is_too_weak` is true if any part of it is.
-pub data Stretch { survey: Survey, cycle_count: Size, is_too_weak: Bool }
+pub data Stretch { strength: Range, survey: Survey, cycle_count: Size, is_too_weak: Bool }
 
 // What the readout shows of a wire between the cursors.
 pub fn Study.between(self, from_ms: Size, to_ms: Size, wire: Wire) -> Stretch {
@@ -55,8 +54,15 @@ pub fn Study.between(self, from_ms: Size, to_ms: Size, wire: Wire) -> Stretch {
 
   // Each end of the range of strength is true of some moment between the cursors.
   claim if from_ms < @quarters.size * 5 {
-    is_seen_between(result.survey.strength.lowest, @quarters, from_ms, to_ms, wire)
-      and is_seen_between(result.survey.strength.highest, @quarters, from_ms, to_ms, wire)
+    is_seen_between(result.strength.lowest, @quarters, from_ms, to_ms, wire)
+      and is_seen_between(result.strength.highest, @quarters, from_ms, to_ms, wire)
+  }
+
+  // And no such moment is more than 10 V outside it.
+  claim every at, quarter in @quarters {
+    if is_between(at, from_ms, to_ms) {
+      result.strength.lowest - 100 <= quarter.on(wire) <= result.strength.highest + 100
+    }
   }
 
   span = cycles_between(from_ms, to_ms, @cycles.size)
@@ -69,11 +75,14 @@ pub fn Study.between(self, from_ms: Size, to_ms: Size, wire: Wire) -> Stretch {
     }
   }
 
-  found = survey(@cycles[span.from..span.to], wire)
+  first = min(from_ms / quarter_ms, @quarters.size - 1)
+  end = to_ms.ceil_div(quarter_ms).clamp(first + 1, @quarters.size)
+  strengths = List.filled_by(end - first, i => @reading_at(first + i, wire).strength)
   Stretch {
-    survey: found,
+    strength: range_of(strengths) else panic("there's a quarter"),
+    survey: survey(@cycles[span.from..span.to], wire),
     cycle_count: span.size(),
-    is_too_weak: found.strength.lowest < too_weak_below or is_weak_near(@quarters, span, wire),
+    is_too_weak: is_weak_near(@quarters, span, wire),
   }
 }
 

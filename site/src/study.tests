@@ -135,3 +135,11 @@ test "a loss after the capture's last whole cycle has no frequency either" {
     expect study.reading_at(42, wire).strength == 0
   }
 }
+
+test "the cursors and the replay read a short dip at its own strength" {
+  dips = [Dip { from: 210.0, to: 235.0, wires: [:l2], volts: 115.0 }]
+  study = Scene { ms: 400.0, dips }.entry().study
+  expect study.reading_at(43, :l2).strength == 1150
+  expect study.between(210, 235, :l2).strength == Range { lowest: 1150, highest: 1150 }
+  expect study.between(100, 300, :l2).strength == Range { lowest: 1150, highest: 2300 }
+}

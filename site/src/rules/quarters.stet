@@ -7,7 +7,7 @@ import ./supply {
 }
 
 // Two half waves that are within 10 V of each other may differ only by ripple.
-const most_ripple = 100
+pub const most_ripple = 100
 
 // The quarters run on past the last whole cycle, since a break may be there.
 pub fn quarters_of(capture: Capture, cycles: [Cycle]) -> List<Quarter> {

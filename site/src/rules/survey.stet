@@ -1,11 +1,10 @@
-// Sums up one wire over the cycles between the cursors.
+// Sums up one wire's frequency over the cycles between the cursors.
 import ./runs { Span }
 import ./supply { Cycle, Wire, cycle_ms }
 
 pub data Range { lowest: Int, highest: Int }
 
 pub data Survey {
-  strength: Range,
   frequency: Range?,
   timed_count: Size,  // How many of the cycles have a frequency.
 }
@@ -23,22 +22,13 @@ pub fn cycles_between(from_ms: Size, to_ms: Size, count: Size) -> Span {
 }
 
 pub fn survey(cycles: [Cycle], wire: Wire) -> Survey {
-  require cycles.size > 0
-  claim every cycle in cycles {
-    result.strength.lowest <= cycle.on(wire).strength <= result.strength.highest
-  }
-
   // Each end of a quoted range was measured in a cycle that was strong enough.
   claim if result.frequency is some(range) {
     is_measured(cycles, wire, range.lowest) and is_measured(cycles, wire, range.highest)
   }
 
   frequencies = cycles.filter_map(cycle => cycle.on(wire).frequency)
-  Survey {
-    strength: range_of(cycles.map(cycle => cycle.on(wire).strength)) else panic("there's a cycle"),
-    frequency: range_of(frequencies),
-    timed_count: frequencies.size,
-  }
+  Survey { frequency: range_of(frequencies), timed_count: frequencies.size }
 }
 
 spec fn is_measured(cycles: [Cycle], wire: Wire, frequency: Int) -> Bool {
@@ -47,6 +37,6 @@ spec fn is_measured(cycles: [Cycle], wire: Wire, frequency: Int) -> Bool {
   }
 }
 
-fn range_of(values: [Int]) -> Range? {
+pub fn range_of(values: [Int]) -> Range? {
   Range { lowest: try values.min(), highest: try values.max() }
 }

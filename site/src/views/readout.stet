@@ -42,14 +42,14 @@ fn line_for(study: Study, focus: Focus, wire: Wire) -> Line {
     wire,
     at_a: wording.signed_volts(study.recording.capture.decivolts_at(wire, focus.at(:a))),
     at_b: wording.signed_volts(study.recording.capture.decivolts_at(wire, focus.at(:b))),
-    lowest: wording.volts(stretch.survey.strength.lowest),
-    highest: wording.volts(stretch.survey.strength.highest),
+    lowest: wording.volts(stretch.strength.lowest),
+    highest: wording.volts(stretch.strength.highest),
     frequency: frequency_text(stretch),
   }
 }
 
 fn frequency_text(stretch: Stretch) -> Text {
-  Stretch { survey, cycle_count, is_too_weak } = stretch
+  Stretch { survey, cycle_count, is_too_weak, .. } = stretch
   range = survey.frequency else {
     return if is_too_weak { "Too weak to measure" } else { "No clean wave to time" }
   }
