@@ -80,3 +80,21 @@ test "no line can make the reader panic" (line: Text, first: F64, last: F64) {
   _ = complaint(with_line(line))
   _ = complaint("{heading}{first},1,2,3,0,0\n{last},1,2,3,0,0")
 }
+
+fn recorded(file_name: Str, notes: Str) -> Text {
+  stamp = read(file_name, notes + heading + rows(plain_row)).recorded else return "none"
+  "{stamp.date} {stamp.clock_text()}"
+}
+
+test "a capture isn't dated by its recorder's calibration or firmware" {
+  expect recorded("cut.csv", "# Calibrated 2025-03-01\n# Recorded 2026-12-15 15:03\n")
+    == "2026-12-15 15:03"
+  expect recorded("cut 2026-12-15 1503.csv", "# Firmware 2019-04-01\n") == "2026-12-15 15:03"
+  expect recorded("cut.csv", "# Calibration date,2025-03-01\n") == "none"
+}
+
+test "a time is read as people write it" {
+  times = [" 9:30", " 03:03 PM", ", 15:03", " 12:05 am", " 09:30 amber"]
+  expect times.map(time => recorded("cut.csv", "# Recorded 2026-12-15{time}\n"))
+    == ["09:30", "15:03", "15:03", "00:05", "09:30"].map(time => "2026-12-15 {time}")
+}
