@@ -1,3 +1,5 @@
+import random
+
 const heading = "time,L1,L2,L3,start,switch\n"
 
 // A tenth of a second of rows, at a thousand a second.
@@ -97,4 +99,29 @@ test "a time is read as people write it" {
   times = [" 9:30", " 03:03 PM", ", 15:03", " 12:05 am", " 09:30 amber"]
   expect times.map(time => recorded("cut.csv", "# Recorded 2026-12-15{time}\n"))
     == ["09:30", "15:03", "15:03", "00:05", "09:30"].map(time => "2026-12-15 {time}")
+}
+
+test "the recording's own time is found among any others, however it's written" (seed: u32) {
+  var dice = random.new(seed)
+  (hour, minute) = (dice.below(24), dice.below(60).zero_pad(2))
+  (on_a_dial, half) = ((hour + 11) % 12 + 1, if hour < 12 { "AM" } else { "pm" })
+  times = [
+    "{hour.zero_pad(2)}:{minute}",
+    "{hour}:{minute}:59.5",
+    "{hour.zero_pad(2)}{minute}",
+    "{on_a_dial}:{minute}{half}",
+    "{on_a_dial.zero_pad(2)}.{minute}.07 {half}",
+  ]
+  when = "2026-12-15{[" ", "T", "_", ", ", " at "][dice.below(5)]}{times[dice.below(5)]}"
+  others = ["Calibrated", "Calibration date:", "Firmware,", "Exported on", "Recorder serviced"]
+  var notes = dice.sample(others, dice.below(4)).map(label => "# {label} 2025-03-01 08:00\n")
+
+  labels = ["Recorded", "Tower B, recorded on", "Built 2019-04-01; RECORDED:", "Date,", ""]
+  is_in_name = dice.chance(0.3)
+  if not is_in_name {
+    notes.insert(dice.below(notes.size + 1), "# {labels[dice.below(5)]} {when}\n")
+  }
+
+  name = if is_in_name { "cut {when}.csv" } else { "copied 2027-01-09.csv" }
+  expect recorded(name, notes.join("")) == "2026-12-15 {hour.zero_pad(2)}:{minute}"
 }
