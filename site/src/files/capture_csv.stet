@@ -1,7 +1,7 @@
 // Reads and writes a capture as CSV. README.md describes the format.
 import csv
 import ../rules/capture { Capture, Rate, Signal }
-import ./recording { Recording, find_stamp }
+import ./recording { Recording, Stamp, find_stamp, stamps_in }
 
 // Why a file can't be used, in a sentence for the technician.
 pub data Unreadable { reason: Text }
@@ -25,12 +25,31 @@ pub fn read(file_name: Str, text: Str) -> Recording fails Unreadable {
     fail Unreadable { reason: "Line {error.line + notes.size} isn't valid CSV." }
   }
 
-  recorded = notes.filter_map(note => find_stamp(note)).first()
   Recording {
     name: file_name.strip_suffix(".csv") else file_name,
-    recorded: if recorded is none { find_stamp(file_name) } else { recorded },
+    recorded: recorded_at(notes, file_name),
     capture,
   }
+}
+
+// A recorder may also note when it was built or calibrated. So a note's date only counts after the
+// word "recorded", or failing that, after one of these and nothing else.
+const date_labels = [
+  "", "date", "time", "datetime", "timestamp", "start", "starttime", "trigger", "triggertime",
+]
+
+fn recorded_at(notes: [Str], file_name: Str) -> Stamp? {
+  dates = notes.flat_map(
+    note => stamps_in(note).map(((at, stamp)) => (letters_and_digits(note.first_bytes(at)), stamp))
+  )
+  (_, stamp) = dates.first_where(((label, _)) => says_recorded(label))
+    else dates.first_where(((label, _)) => date_labels.has(label))
+    else return find_stamp(file_name)
+  stamp
+}
+
+fn says_recorded(label: Str) -> Bool {
+  ["recorded", "recordedon", "recordedat"].any(words => label.ends_with(words))
 }
 
 // The lines at the top that begin with "#" are notes.
@@ -70,7 +89,7 @@ fn read_capture(body: Str, lines_before: Int) -> Capture {
 }
 
 fn layout_of(headings: [Text]) -> Layout {
-  keys = headings.map(letters_and_digits)
+  keys = headings.map(heading => letters_and_digits(heading))
   var positions = List<Size>()
   for column in Column.all {
     spellings = column.spellings.split(' ').list()
@@ -85,7 +104,7 @@ fn layout_of(headings: [Text]) -> Layout {
   Layout { positions, width: headings.size, seconds_per_unit: if is_in_ms { 0.001 } else { 1.0 } }
 }
 
-fn letters_and_digits(heading: Text) -> Text {
+fn letters_and_digits(heading: Str) -> Text {
   heading.lower_ascii().bytes.filter(c => c is 'a'..='z' | '0'..='9').utf8_lossy()
 }
 
