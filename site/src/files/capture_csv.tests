@@ -125,3 +125,8 @@ test "the recording's own time is found among any others, however it's written" 
   name = if is_in_name { "cut {when}.csv" } else { "copied 2027-01-09.csv" }
   expect recorded(name, notes.join("")) == "2026-12-15 {hour.zero_pad(2)}:{minute}"
 }
+
+test "a file with two sets of voltages is refused, and not read from the first" {
+  text = "time,Va,Vb,Vc,L1,L2,L3,start,switch\n" + rows(i => "{F64(i) / 1000.0},7,8,9,1,2,3,0,0")
+  expect complaint(text) == `Both "Va" and "L1" could be its L1 column. Rename or remove one.`
+}
