@@ -130,3 +130,24 @@ test "a file with two sets of voltages is refused, and not read from the first" 
   text = "time,Va,Vb,Vc,L1,L2,L3,start,switch\n" + rows(i => "{F64(i) / 1000.0},7,8,9,1,2,3,0,0")
   expect complaint(text) == `Both "Va" and "L1" could be its L1 column. Rename or remove one.`
 }
+
+test "what's read never depends on the order of the columns" (seed: u32) {
+  var dice = random.new(seed)
+  spellings = Column.all.map(column => column.spellings.split(' ').list())
+  var columns = List.filled_by(6, i => (Text(spellings[i][0]), i))
+  extras = spellings.flat_map(it => it) + ["note", "Ia"]
+  for extra in dice.sample(extras, dice.below(3)) { columns.push((Text(extra), 6)) }
+
+  var outcomes = Set<Text>()
+  for _ in 0..4 {
+    dice.shuffle(edit columns)
+    text = "{columns.map(it => it.0).join(",")}\n" + rows(i => {
+      cells = ["{F64(i) / 1000.0}", "1", "2", "3", "0", "0", "{i % 2}"]
+      columns.map(it => cells[it.1]).join(",")
+    })
+
+    outcomes.add(write(read("cut.csv", text)) catch _ { "refused" })
+  }
+
+  expect outcomes.size == 1
+}
