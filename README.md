@@ -35,8 +35,10 @@ A capture is a CSV file of up to 60 MB:
 Times are in seconds, or in milliseconds under `time (ms)`. They're evenly spaced, with at least 500
 rows to a second. Voltages are instantaneous, from each wire to neutral. `start` turns to 1 when the
 generator is told to start, if only for one row, and `switch` is 1 for as long as the switch is told
-to be on the generator. Columns can be in any order, and a few other names work, such as `Va` and `ATS`. The
-date can also be in the file's name, or be entered later. A note's date counts only if it follows
+to be on the generator. Columns can be in any order, and a few other names work, such as `Va` and `ATS`. A file
+with two columns that could be the same one is refused.
+
+The date can also be in the file's name, or be entered later. A note's date counts only if it follows
 `Recorded`, stands alone, or has a plain label such as `Date` or `Trigger time`.
 
 ## What the brief left open

@@ -97,6 +97,13 @@ fn layout_of(headings: [Text]) -> Layout {
       reason: "It has no \"{column.heading}\" column. It needs time, L1, L2, L3, start and switch.",
     }
 
+    if keys.find_last_where(key => spellings.has(key)) is some(other) and other != position {
+      both = "\"{headings[position].first_bytes(20)}\" and \"{headings[other].first_bytes(20)}\""
+      fail Unreadable {
+        reason: "Both {both} could be its {column.heading} column. Rename or remove one.",
+      }
+    }
+
     positions.push(position)
   }
 
