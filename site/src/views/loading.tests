@@ -157,3 +157,26 @@ test "a file can be chosen as well as dropped, and chosen again once it's remove
     expect tab.is_visible("Load your first capture")
   }
 }
+
+test "Undo doesn't bring back a capture that has been loaded again" {
+  tab = open_tab("/")
+  drop(tab, [("a.csv", changeover(4))])
+  tab.click("Remove capture")
+  drop(tab, [("b.csv", changeover(4))])
+  tab.click("Undo")
+  wait(1s)
+  expect lengths(tab) == ["1.00 s"] and tab.is_visible(`You already have this capture, as "b".`)
+}
+
+// A sixth of a second at 1,920 rows a second, with its times rounded to so many places.
+fn exported(places: Size) -> Text {
+  rows = List.filled_by(320, i => "{(F64(i) / 1920.0).to_fixed(places)},{i},0,0,0,0\n")
+  "time,L1,L2,L3,start,switch\n{rows.join("")}"
+}
+
+test "a capture that's exported again with its times rounded is still the same capture" {
+  tab = open_tab("/")
+  drop(tab, [("a.csv", exported(7)), ("b.csv", exported(5))])
+  expect tab.texts(css(".refusals li"))
+    == [`b.csv wasn't loaded. You already have this capture, as "a".`]
+}
