@@ -1,4 +1,5 @@
 import math { tau }
+import random
 import test_tabs { BrowserTab, css, open_tab, role, wait }
 
 with test_tabs
@@ -179,4 +180,28 @@ test "a capture that's exported again with its times rounded is still the same c
   drop(tab, [("a.csv", exported(7)), ("b.csv", exported(5))])
   expect tab.texts(css(".refusals li"))
     == [`b.csv wasn't loaded. You already have this capture, as "a".`]
+}
+
+test "no loading, removing and undoing in two tabs leaves a capture listed twice" {
+  set_time_limit(2m)
+  tabs = [open_tab("/"), open_tab("/")]
+  for tab in tabs { tab.click("My captures") }
+  var dice = random.new(1), count = 0
+  for step in 0..40 {
+    tab = tabs[dice.below(2)]
+    can_undo = tab.is_visible("Undo")
+    if can_undo and dice.chance(0.5) {
+      tab.click("Undo")
+      count = 1
+    } else if count == 1 and not can_undo and dice.chance(0.5) {
+      tab.click("Remove capture")
+      count = 0
+    } else {
+      drop(tab, [("{step}.csv", exported(4 + dice.below(4)))])
+      count = 1
+    }
+
+    wait(1s)
+    expect tabs.all(it => lengths(it).size == count)
+  }
 }
