@@ -55,21 +55,21 @@ pub fn show(next: Shelf) {
   _ = Storage.set(:local, "shelf", next.name)
 }
 
+// The page has the same capture already. Counted twice, it would skew the trends.
+pub data Twin { name: Text }
+
+pub fn Twin.complaint(self) -> Text { "You already have this capture, as \"{@name}\"." }
+
 // Saves a recording, and opens its first event.
-pub fn put(id: Str, take recording: Recording) {
+pub fn put(id: Str, take recording: Recording) fails Twin {
+  for _, other in @saved.all {
+    if other.capture.is_same_as(recording.capture) { fail Twin { name: other.name } }
+  }
+
   @saved.set(id, recording)
   study_saved()
   show(:own)
   open("{id}/0")
-}
-
-// The name of a capture that has the same samples. Counted twice, it would skew the trends.
-pub fn twin_of(recording: Recording) -> Text? {
-  for _, other in @saved.all {
-    if other.capture == recording.capture { return other.name }
-  }
-
-  none
 }
 
 pub fn describe(id: Str, name: Str, recorded: Stamp?) {

@@ -39,6 +39,16 @@ pub fn Capture.samples(self, wire: Wire) -> [i16] {
   }
 }
 
+// The rate is worked out from rounded times, so two exports of one capture may differ in it.
+pub fn Capture.is_same_as(self, other: Capture) -> Bool {
+  @rate.is_near(other.rate, @rate / 100.0)
+    and @l1 == other.l1
+    and @l2 == other.l2
+    and @l3 == other.l3
+    and @start == other.start
+    and @switch == other.switch
+}
+
 pub fn Capture.size(self) -> Size { @l1.size }
 
 pub fn Capture.ms(self) -> F64 { @ms_at(@size()) }

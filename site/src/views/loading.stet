@@ -30,11 +30,7 @@ fn load_one(file: File) {
   bytes = await Files.read_bytes(file)
     else fail Unreadable { reason: "The browser couldn't read it." }
   recording = capture_csv.read(Files.name(file), bytes.utf8_lossy())
-  if library.twin_of(recording) is some(name) {
-    fail Unreadable { reason: "You already have this capture, as \"{name}\"." }
-  }
-
-  library.put(page.uuid(), recording)
+  library.put(page.uuid(), recording) catch twin { fail Unreadable { reason: twin.complaint() } }
 }
 
 pub view LoadButton() {
