@@ -1,5 +1,6 @@
 #!/usr/bin/env python3
-"""Tries on the built site what a page test can't: Ctrl with the wheel, and a file of 60 MB."""
+"""Tries on the built site what a page test can't: Ctrl with the wheel, a file of 60 MB, and a file
+that comes while the page is opening."""
 import contextlib
 import functools
 import http.server
@@ -146,6 +147,34 @@ def the_largest_file_loads_and_a_longer_one_is_refused(tab, folder):
     assert tab.texts(".refusals li") == []
 
 
+def a_saved_capture_is_known_while_the_page_is_opening(tab, folder):
+    text = "time,L1,L2,L3,start,switch\n" + "".join(f"{i / 1000},1,2,3,0,0\n" for i in range(100))
+    (folder / "small.csv").write_text(text)
+    tab.choose_file(folder / "small.csv")
+    eventually(lambda: len(tab.texts(".event-card")), lambda count: count == 2)
+
+    # The page objects to being left until its captures are on disk.
+    may_leave = "dispatchEvent(new Event('beforeunload', {cancelable: true}))"
+    eventually(lambda: tab.value(may_leave), bool)
+
+    choose_at_once = f"""
+        new MutationObserver((_, observer) => {{
+          const field = document.querySelector('header input[type=file]');
+          if (!field) return;
+          observer.disconnect();
+          const chosen = new DataTransfer();
+          chosen.items.add(new File([{json.dumps(text)}], 'again.csv'));
+          field.files = chosen.files;
+          field.dispatchEvent(new Event('change', {{bubbles: true}}));
+        }}).observe(document, {{childList: true, subtree: true}})
+    """
+    tab.call("Page.addScriptToEvaluateOnNewDocument", source=choose_at_once)
+    tab.visit(tab.value("location.href"))
+    eventually(lambda: tab.texts(".event-card, .refusals li"), lambda found: len(found) == 3)
+    refusal = """again.csv wasn't loaded. You already have this capture, as "small"."""
+    assert tab.texts(".refusals li") == [refusal], tab.texts(".event-card")
+
+
 @contextlib.contextmanager
 def open_tab(chromium, folder):
     flags = ["--headless", "--remote-debugging-pipe", "--window-size=1366,1000"]
@@ -188,6 +217,7 @@ def main():
             tab.visit(f"http://127.0.0.1:{server.server_port}/")
             ctrl_and_the_wheel_zoom_about_the_pointer(tab)
             the_largest_file_loads_and_a_longer_one_is_refused(tab, Path(name))
+            a_saved_capture_is_known_while_the_page_is_opening(tab, Path(name))
 
 
 main()
