@@ -62,6 +62,7 @@ pub fn Twin.complaint(self) -> Text { "You already have this capture, as \"{@nam
 
 // Saves a recording, and opens its first event.
 pub fn put(id: Str, take recording: Recording) fails Twin {
+  await until not @saved.is_loading
   for _, other in @saved.all {
     if other.capture.is_same_as(recording.capture) { fail Twin { name: other.name } }
   }

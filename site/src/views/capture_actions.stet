@@ -41,7 +41,7 @@ action remove(id: Text, recording: Recording) {
 
   library.remove(id)
   if await toasts.show_with_button("Removed {recording.name}.", "Undo") {
-    library.put(id, recording) catch twin { toasts.show(twin.complaint()) }
+    await library.put(id, recording) catch twin { toasts.show(twin.complaint()) }
   }
 }
 

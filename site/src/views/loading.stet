@@ -30,7 +30,9 @@ fn load_one(file: File) {
   bytes = await Files.read_bytes(file)
     else fail Unreadable { reason: "The browser couldn't read it." }
   recording = capture_csv.read(Files.name(file), bytes.utf8_lossy())
-  library.put(page.uuid(), recording) catch twin { fail Unreadable { reason: twin.complaint() } }
+  await library.put(page.uuid(), recording) catch twin {
+    fail Unreadable { reason: twin.complaint() }
+  }
 }
 
 pub view LoadButton() {
