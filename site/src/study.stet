@@ -58,10 +58,15 @@ pub fn Study.between(self, from_ms: Size, to_ms: Size, wire: Wire) -> Stretch {
       and is_seen_between(result.strength.highest, @quarters, from_ms, to_ms, wire)
   }
 
-  // And no such moment is more than 10 V outside it.
+  // And no such moment is more than 10 V outside it, or on a side of 23 V that it doesn't reach.
   claim every at, quarter in @quarters {
     if is_between(at, from_ms, to_ms) {
       result.strength.lowest - 100 <= quarter.on(wire) <= result.strength.highest + 100
+        and if quarter.on(wire) < 230 {
+          result.strength.lowest < 230
+        } else {
+          result.strength.highest >= 230
+        }
     }
   }
 

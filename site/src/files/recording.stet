@@ -23,8 +23,8 @@ pub fn stamps_in(text: [u8]) -> List<(Size, Stamp)> {
   for at in 0..text.size - 9 {
     date = Date.parse(text[at..at + 10]) else continue
     after = text[min(at + 11, text.size)..].trim()
-    time = leading_time(after.strip_prefix("at ") else after)
-      else TimeOfDay.from_ms_since_midnight(0)
+    time =
+      leading_time(after.strip_prefix("at ") else after) else TimeOfDay.from_ms_since_midnight(0)
     found.push((at, Stamp { date, time }))
   }
 
