@@ -35,11 +35,35 @@ A capture is a CSV file of up to 60 MB:
 Times are in seconds, or in milliseconds under `time (ms)`. They're evenly spaced, with at least 500
 rows to a second. Voltages are instantaneous, from each wire to neutral. `start` turns to 1 when the
 generator is told to start, if only for one row, and `switch` is 1 for as long as the switch is told
-to be on the generator. Columns can be in any order, and a few other names work, such as `Va` and `ATS`. A file
-with two columns that could be the same one is refused.
+to be on the generator. Columns can be in any order, and a few other names work, such as `Va` and
+`ATS`. A file with two columns that could be the same one is refused, and so is a capture that you
+already have.
 
-The date can also be in the file's name, or be entered later. A note's date counts only if it follows
-`Recorded`, stands alone, or has a plain label such as `Date` or `Trigger time`.
+The date can also be in the file's name, or be entered later. A note's date counts only if it
+follows `Recorded`, stands alone, or has a plain label such as `Date` or `Trigger time`.
+
+## Questions for the owner
+
+The brief doesn't settle these, and each can mislead a technician today.
+
+1. **How long can the switch's contacts take?** There's no limit now. So if the switch goes back to
+   the mains with no break, and the mains fails 0.9 s later for 4 s, the page shows "Switched back
+   to the mains" and 5 s of transfer. The same goes for a generator that trips soon after a transfer
+   that only dented the voltage. With a limit, such as half a second, a later loss would be blackout.
+2. **Should a swell or a wrong frequency be an event?** A second at 400 V, or at 45 Hz, is now listed
+   as "Nothing happened".
+3. **Should a back-fed wire count as lost?** A broken wire that motors hold at 120 V is a sag. So is
+   a full cut that leaves 25 V on the wires, and that one is left out of the trend. A higher limit
+   would catch those, and would call some deep sags losses.
+4. **Should a moment of voltage start equipment's time afresh?** Two breaks of 90 ms that are 10 ms
+   apart now count as 90 ms, so computers that bear 120 ms "rode through". They could be added up.
+5. **Does cranking end when the start signal goes off?** It doesn't now, since that signal may be a
+   pulse. So a start that's given up after 1 s shows as cranking until the mains returns. A pulse
+   that's over before the event begins shows no cranking at all.
+6. **How high must the mains come to be back?** After a loss, anything from 23 V ends the cranking
+   and shows as recovery. Asking for 207 V would make a weak return part of the cranking.
+7. **Are the limits for a steady supply right for this building?** A changeover is left out of the
+   trend if the mains was already at 203 V as the capture began, or the generator settles at 51.5 Hz.
 
 ## What the brief left open
 
@@ -106,9 +130,8 @@ These are proved in site/src/rules and site/src/study.stet, for any readings.
 1. **Losing one wire is always reported separately from losing all three.** Each loss that's listed
    names exactly the wires that are under 23 V in every one of its quarters. Three quarters in a row
    without the same wires are always listed. One or two quarters without one or two wires aren't,
-   by themselves or at the edge of a full cut. A blackout stage has no quarter with a live wire.
-   Three in a row without all three wires are never a sag, and without the same wires never a
-   recovery.
+   by themselves or at the edge of a full cut. A blackout stage has no quarter with a live wire. A
+   loss that lasts three quarters is never a recovery, and if it's of all three wires, never a sag.
    Each set of lost wires has one total.
 2. **Frequency is never quoted where the voltage is too weak.** No cycle has a frequency on a wire
    that's under 46 V over that cycle, or in any quarter of it or of its neighbors. The replay is
@@ -133,10 +156,11 @@ These are proved in site/src/rules and site/src/study.stet, for any readings.
    one unbroken dip in the quarters too.
 7. **A stage is listed as slower just when its later median is over 10% and over 40 ms more than its
    earlier one,** given its lengths in order.
+8. **The cursors' lowest and highest RMS are true of what's between them.** They're within 10 V of
+   the weakest and the strongest quarter there, and under 23 V just when that quarter is. The
+   replay's strength is as true of its own quarter.
 
-The overview strip's figure is proved to be the weakest wire's in each cycle. The cursors' lowest
-and highest RMS are within 10 V of the weakest and strongest quarters between them, and the replay's
-strength is within 10 V of its own quarter. Each is under 23 V just when such a quarter is.
+The overview strip's figure is proved to be the weakest wire's in each cycle.
 
 ### Only tested
 
@@ -148,10 +172,10 @@ The proofs begin at the quarters and cycles, and end before anything is drawn.
 - **That the stages are those that really happened.** The tests draw six kinds of whole changeover,
   and compare them with the script that made the waves. A stage that ends at a signal or a break has
   to be within 5 ms, and a recovery that ends by the frequency within 32 ms.
-- **Reading files,** which changeovers the trend compares and their order, and when in the replay a
-  piece of equipment drops out.
+- **Reading files,** knowing a repeated capture, which changeovers the trend compares and their
+  order, and when in the replay a piece of equipment drops out.
 - **All that the page draws and says,** and its controls. test/real_browser.py tries Ctrl with the
-  wheel, and files of 60 MB and a byte more, on the built site.
+  wheel, files of 60 MB and a byte more, and a file that comes as the page opens, on the built site.
 
 The tests use simulated waves. No capture from a real recorder has been tried.
 
