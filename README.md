@@ -42,62 +42,60 @@ already have.
 The date can also be in the file's name, or be entered later. A note's date counts only if it
 follows `Recorded`, stands alone, or has a plain label such as `Date` or `Trigger time`.
 
-## Questions for the owner
-
-The brief doesn't settle these, and each can mislead a technician today.
-
-1. **How long can the switch's contacts take?** There's no limit now. So if the switch goes back to
-   the mains with no break, and the mains fails 0.9 s later for 4 s, the page shows "Switched back
-   to the mains" and 5 s of transfer. The same goes for a generator that trips soon after a transfer
-   that only dented the voltage. With a limit, such as half a second, a later loss would be blackout.
-2. **Should a swell or a wrong frequency be an event?** A second at 400 V, or at 45 Hz, is now listed
-   as "Nothing happened".
-3. **Should a back-fed wire count as lost?** A broken wire that motors hold at 120 V is a sag. So is
-   a full cut that leaves 25 V on the wires, and that one is left out of the trend. A higher limit
-   would catch those, and would call some deep sags losses.
-4. **Should a moment of voltage start equipment's time afresh?** Two breaks of 90 ms that are 10 ms
-   apart now count as 90 ms, so computers that bear 120 ms "rode through". They could be added up.
-5. **Does cranking end when the start signal goes off?** It doesn't now, since that signal may be a
-   pulse. So a start that's given up after 1 s shows as cranking until the mains returns. A pulse
-   that's over before the event begins shows no cranking at all.
-6. **How high must the mains come to be back?** After a loss, anything from 23 V ends the cranking
-   and shows as recovery. Asking for 207 V would make a weak return part of the cranking.
-7. **Are the limits for a steady supply right for this building?** A changeover is left out of the
-   trend if the mains was already at 203 V as the capture began, or the generator settles at 51.5 Hz.
-
 ## What the brief left open
 
 - The supply is 230 V and 50 Hz. The strength and frequency that are drawn are measured every 20 ms.
   Stages, losses and dips are timed in **quarters** of a cycle, which are 5 ms. A recovery ends by
   the frequency, so that's only known to about a cycle and a half.
 - A wire is **low** under 207 V, **too weak** for a frequency under 46 V, and **lost** under 23 V. A
-  broken wire that motors feed back to more than that shows as a sag, and not as lost.
+  broken wire that motors feed back to more than that shows as a sag, and not as lost. So does a
+  full cut that leaves 25 V on the wires, and that one is left out of the trend.
 - A frequency is also left out next to a weak cycle, and where the phase jumps. Such a cycle isn't
   steady, so even a clean return of the mains has a cycle or two of recovery.
 - Nor is a frequency quoted on a wire that's too weak for even one quarter of that cycle, or of the
   cycle on either side. That only hides the figure, and doesn't lengthen the recovery.
 - An **event** begins when a wire is low or the switch moves. It ends where a whole steady second
-  begins, at 207 to 253 V and 48.75 to 51.25 Hz. One that runs off the capture is marked as such.
+  begins, at 207 to 253 V and 48.75 to 51.25 Hz. One that runs off the capture is marked as such,
+  and left out of the trend. So a changeover is left out if the mains was already at 203 V as the
+  capture began, or the generator settles at 51.5 Hz.
 - **Cranking** runs from the start signal to the switch signal, or until the mains returns.
   **Transfer** runs from there to the end of the switch's break. Any other time is **blackout** if
   all three wires are lost, and **sag** if one or two are. With none lost, it's **recovery** once the
   switch has moved or the supply is back, and otherwise sag. An event may skip a stage, or come back
   to one.
-- The supply is **back** when the event's last loss ends, even if it's still low. If there's no loss,
-  or the generator is called in a dip after the last one, it's back when the last dip ends.
+- Cranking outlasts the start signal, which may be a pulse. So a start that's given up after 1 s
+  shows as cranking until the mains returns, and a pulse that's over before the event shows as none.
+- The supply is **back** when the event's last loss ends, even if it's only at 23 V. If there's no
+  loss, or the generator is called in a dip after the last one, it's back when the last dip ends.
 - The latest signal counts, so a start that comes after the switch has gone back to the mains is
   cranking again. One that comes while the switch is on the generator is ignored.
-- The **switch's break** is the first loss of all three wires after its signal, however late in the
-  event that comes. Failing that it's the first dip, and failing that, one cycle.
+- The **switch's break** is the first loss of all three wires that's under way at its signal, or
+  begins at most 500 ms after it, however long that loss lasts. Failing that, it's the first dip
+  that's under way or begins in that time, and it ends, at the latest, where a loss of all three
+  begins. Failing that, it's one cycle. A later loss takes its stage by the other rules, so **a switch
+  that's slower than half a second reads as a power cut**.
+- An event that begins with the switch's move, and later has all three wires lost outside a transfer,
+  is titled "Switched, then a power cut". It's left out of the trend.
 - If the start signal is **already on** when an event begins, and the switch's first move is to the
   generator, all the time up to that move is cranking. The page says so, and leaves that changeover
   out of the trend. In any other event, a start signal that's already on is ignored.
 - A break that begins up to 10 ms before the switch signal is the switch's own, and not a power cut.
-- Equipment **probably dropped out** if its longest unbroken dip outlasted its tolerance by more
-  than a cycle. Within a cycle either way, it's too close to call. Frequency plays no part in that.
+- For equipment, a **dip** ends only when the supply has stayed at or over its limit for a whole
+  cycle. It runs from its first moment under the limit to its last, gaps included. The verdicts, the
+  chart of dips and the replay go by that, and losses and stages don't.
+- Equipment **probably dropped out** if its longest dip outlasted its tolerance by more than a cycle.
+  Within a cycle either way, it's too close to call. Overvoltage and frequency play no part in that.
+- A swell or a wrong frequency begins no event, but gets a **warning** if it lasts three cycles in a
+  row. There's one for each wire that's over 253 V, anywhere in the capture, and one for a frequency
+  that's quoted outside 48.75 to 51.25 Hz, outside every event. It gives the worst figure in those
+  stretches, when the first began, and how long they lasted in all.
+- Warnings show with each of the capture's events, and mark its cards in the list. With no event, the
+  title is "Overvoltage", or else "Frequency out of range".
 - A stage is **getting slower** if its median in the later half of the changeovers is over 10% and
   over 40 ms longer than in the earlier half. That takes four dated cuts of all three wires, each
   captured whole, in which the generator started and took over.
+- If the **saved equipment** can't be read, the page warns that the examples are standing in. If the
+  browser refuses storage, "My captures" says so before anything is loaded.
 
 ## The shortest loss and the shortest dip
 
