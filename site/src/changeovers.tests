@@ -189,3 +189,59 @@ test "a start that's marked in just one row is cranking" {
   expect entry.event?.stages.map(run => (run.label, run.span.ms()))
     == [(:blackout, 100), (:cranking, 300), (:transfer, 100)]
 }
+
+// Each stage of the scene's only event, and the time at which it ends.
+fn stage_ends(scene: Scene) -> List<(Stage, Int)> {
+  event = scene.entry().event else panic("an entry was checked for its event")
+  event.stages.map(run => (run.label, run.span.to_ms()))
+}
+
+// Both signals go off at 1 s, with no break, and all three wires are lost later.
+fn back_to_mains(lost_from: F64, lost_to: F64) -> Scene {
+  Scene {
+    ms: lost_to + 2000.0,
+    dips: [Dip { from: lost_from, to: lost_to }],
+    start_ms: 0.0,
+    pulse_ms: 1000.0,
+    back_ms: 1000.0,
+  }
+}
+
+test "a cut that comes 0.9 s after a return to the mains is a blackout, and no slow transfer" {
+  scene = back_to_mains(1900.0, 5900.0)
+  expect stage_ends(scene)
+    == [(:transfer, 1020), (:recovery, 1900), (:blackout, 5900), (:recovery, 5920)]
+  expect scene.entry().event?.span.from_ms() == 1000
+  expect scene.entry().headline() == "Switched, then a power cut"
+}
+
+test "the switch's contacts have half a second to part" {
+  for from in [1400, 1500] {
+    scene = back_to_mains(F64(from), F64(from + 200))
+    expect stage_ends(scene) == [(:transfer, from + 200), (:recovery, from + 220)]
+    expect scene.entry().headline() == "Switched back to the mains"
+  }
+
+  late = back_to_mains(1600.0, 1800.0)
+  expect stage_ends(late)
+    == [(:transfer, 1020), (:recovery, 1600), (:blackout, 1800), (:recovery, 1820)]
+  expect late.entry().headline() == "Switched, then a power cut"
+}
+
+test "a transfer that only dents the voltage is over when the generator trips" {
+  dips = [
+    Dip { from: 500.0, to: 4500.0, volts: 180.0 },
+    Dip { from: 4500.0, to: 6500.0, volts: 190.0 },
+    Dip { from: 6500.0, to: 8500.0 },
+  ]
+  scene = Scene { ms: 10_500.0, dips, start_ms: 1500.0, switch_ms: 4500.0 }
+  expect stage_ends(scene)
+    == [(:sag, 1500), (:cranking, 4500), (:transfer, 6500), (:blackout, 8500), (:recovery, 8520)]
+  expect scene.entry().headline() == "Sag, generator took over"
+}
+
+test "a loss that's under way at the switch signal is transfer, however long it lasts" {
+  dips = [Dip { from: 500.0, to: 6500.0 }]
+  expect stage_ends(Scene { ms: 8500.0, dips, start_ms: 1500.0, switch_ms: 4500.0 })
+    == [(:blackout, 1500), (:cranking, 4500), (:transfer, 6500), (:recovery, 6520)]
+}
