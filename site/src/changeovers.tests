@@ -176,6 +176,38 @@ test "so are those of a return to a mains that fails again at once" (seed: u32) 
   script.expect_found("Switched to the generator")
 }
 
+test "so are those of a switch with no break, and a cut over half a second later" (seed: u32) {
+  var dice = random.new(seed)
+  var script = Script(edit dice)
+  if dice.chance(0.5) {
+    script.scene.back_ms = script.from_ms
+  } else {
+    script.scene.switch_ms = script.from_ms
+  }
+
+  script.add(:transfer, 20.0, script.signal_slack(), volts: script.scene.volts)
+  script.add(:recovery, between(edit dice, 495.0, 980.0), break_slack, volts: script.scene.volts)
+  script.add(:blackout, draw_ms(edit dice), break_slack)
+  script.recover(edit dice)
+  script.expect_found("Switched, then a power cut")
+}
+
+test "so are those of a generator that trips after a transfer that only dents the voltage" (
+  seed: u32,
+) {
+  var dice = random.new(seed)
+  var script = Script(edit dice)
+  volts = between(edit dice, 50.0, 200.0)
+  script.add(:sag, draw_ms(edit dice), script.signal_slack(), volts: volts)
+  script.scene.start_ms = script.now()
+  script.add(:cranking, draw_ms(edit dice), script.signal_slack(), volts: volts)
+  script.scene.switch_ms = script.now()
+  script.add(:transfer, between(edit dice, 515.0, 1500.0), break_slack, volts: volts)
+  script.add(:blackout, draw_ms(edit dice), break_slack)
+  script.recover(edit dice)
+  script.expect_found("Sag, generator took over")
+}
+
 test "a healthy supply has no events, even while the generator is tried" (seed: u32) {
   var dice = random.new(seed)
   var scene = draw_scene(edit dice, between(edit dice, 100.0, 600.0), [])

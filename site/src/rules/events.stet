@@ -23,6 +23,7 @@ pub fn Event.new(quarters: [Quarter], span: Span) -> Event {
   claim is_faithful(result, quarters)
   claim is_staged(result, quarters)
   claim follows_signals(result, quarters)
+  claim blames_no_late_cut(result, quarters)
 
   losses = losses_in(quarters, span)
   Event {
@@ -67,6 +68,23 @@ spec fn follows_signals(event: Event, quarters: [Quarter]) -> Bool {
             and (run.label == :cranking or not is_needed_start(quarters, at))
         }
       }
+  }
+}
+
+// No transfer holds a loss of all three wires that began over half a second after its own signal,
+// which is the switch's latest move.
+spec fn blames_no_late_cut(event: Event, quarters: [Quarter]) -> Bool {
+  losses = losses_in(quarters, event.span)
+  every run in event.stages {
+    every at in run.span.from..run.span.to {
+      if run.label == :transfer and losses[at - event.span.from] == :all_three {
+        any move in event.span.from..=at {
+          is_move(quarters, move)
+            and (every since in move + 1..=at { not is_move(quarters, since) })
+            and every since in move + 100..at { quarters[since].loss() == :all_three }
+        }
+      }
+    }
   }
 }
 
@@ -122,6 +140,7 @@ pub fn find_events(quarters: [Quarter]) -> List<Event> {
     is_staged(event, quarters) and follows_signals(event, quarters)
   }
 
+  claim every event in result { blames_no_late_cut(event, quarters) }
   claim every i in 1..result.size { result[i - 1].span.to <= result[i].span.from }
 
   claim every event in result { is_bounded(event.span, quarters) }
