@@ -143,6 +143,8 @@ These are proved in site/src/rules and site/src/study.stet, for any readings.
    move of the switch, and every move is in one. Cranking begins only where the start signal comes
    on, or is on as the event begins, and it lasts until the switch moves or the supply is back. A
    start that comes on while the mains is low is always cranking, unless the switch moves with it.
+   **No transfer holds a listed loss of all three wires that began over half a second after its own
+   signal,** which is the switch's latest move.
 5. **An event begins at a low wire or a move of the switch, and ends at the first steady second.**
    That second begins at least a cycle after the switch last moved. If there's none, the event runs
    to the capture's end. Every low quarter and every move is in some event, and a supply that has
@@ -167,7 +169,7 @@ The proofs begin at the quarters and cycles, and end before anything is drawn.
 - **That the quarters and cycles show what the waves and signals did,** and so the table above, and
   whether a quarter's frequency is steady. The tests draw breaks and dips at any point of the wave
   and the capture, at 500 to 2,000 rows a second and 46 to 52 Hz, with and without noise.
-- **That the stages are those that really happened.** The tests draw six kinds of whole changeover,
+- **That the stages are those that really happened.** The tests draw eight kinds of whole changeover,
   and compare them with the script that made the waves. A stage that ends at a signal or a break has
   to be within 5 ms, and a recovery that ends by the frequency within 32 ms.
 - **Reading files,** knowing a repeated capture, which changeovers the trend compares and their

@@ -173,7 +173,7 @@ test "so are those of a return to a mains that fails again at once" (seed: u32) 
   script.crank(draw_ms(edit dice))
   script.transfer(edit dice)
   script.recover(edit dice)
-  script.expect_found("Switched to the generator")
+  script.expect_found("Switched, then a power cut")
 }
 
 test "so are those of a switch with no break, and a cut over half a second later" (seed: u32) {

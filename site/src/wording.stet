@@ -63,6 +63,7 @@ pub fn wires(loss: Loss) -> Text {
 }
 
 pub fn headline(event: Event, quarters: [Quarter]) -> Text {
+  if event.is_switch_then_cut() { return "Switched, then a power cut" }
   match (cause(event), event.ending(quarters)) {
     (some(cause), :to_generator) => "{cause}, generator took over"
     (some(cause), :to_mains) => "{cause}, mains took over"

@@ -12,8 +12,24 @@ test "a headline gives the cause and the outcome" {
     ("SX=X..|", "Switched back to the mains"),
     ("=S=X..|", "Switched to the generator"),
     ("=X..", "Switched, unfinished"),
+    ("SX=X.==..|", "Switched, then a power cut"),
+    ("X=X.==..S..X.|", "Switched, then a power cut"),
+    ("X=X..S..X.|", "Switched, then a power cut"),
+    ("=X.==..", "Switched, then a power cut"),
+    ("=X.==22|", "Switched to the generator"),
+    ("=X.==X..|", "Switched back to the mains"),
+    ("=.S.X.==..|", "Power cut, generator took over"),
   ] {
     quarters = sketch(letters)
+    expect headline(find_events(quarters)[0], quarters) == expected
+  }
+}
+
+test "a break that begins up to 10 ms before either of two moves is no power cut" {
+  for (early, expected) in [(2, "Switched back to the mains"), (3, "Switched, then a power cut")] {
+    var quarters = sketch("=X..==X..|")
+    for at in 4..6 { quarters[at].is_on_generator = false }
+    for at in 20..20 + early { quarters[at].is_on_generator = true }
     expect headline(find_events(quarters)[0], quarters) == expected
   }
 }

@@ -1,12 +1,17 @@
 // Finds the events in a capture's quarters, and divides each by its stages and by its lost wires.
 import ./losses { listed }
 import ./runs { Run, Span, is_tiling, runs_of }
-import ./stage_rules { is_move, is_needed_start, is_stage }
+import ./stage_rules {
+  is_move, is_needed_start, is_prompt_loss, is_stage, transfer_has_no_late_loss,
+}
 import ./stages { Stage, stages_of, switch_moves }
 import ./supply { Loss, Quarter, quarters_per_cycle }
 
 // An event is over once the supply has been steady for a second.
 pub const settling_quarters = 200
+
+// A break that begins up to half a cycle before the switch signal is still the switch's own.
+const lead_quarters = 2
 
 pub type Event {
   pub readonly span: Span,
@@ -26,6 +31,14 @@ pub fn Event.new(quarters: [Quarter], span: Span) -> Event {
   claim blames_no_late_cut(result, quarters)
 
   losses = losses_in(quarters, span)
+  prove every at in span.from..span.to {
+    if is_stage(:transfer, quarters, span, losses, at) and losses[at - span.from] == :all_three {
+      is_prompt_loss(quarters, span, losses, at)
+    }
+  } by {
+    transfer_has_no_late_loss(quarters, span, losses, at)
+  }
+
   Event {
     span,
     stages: runs_of(stages_of(quarters, span, losses), span),
@@ -71,18 +84,13 @@ spec fn follows_signals(event: Event, quarters: [Quarter]) -> Bool {
   }
 }
 
-// No transfer holds a loss of all three wires that began over half a second after its own signal,
-// which is the switch's latest move.
+// No transfer holds a loss of all three wires that began over half a second after its own signal.
 spec fn blames_no_late_cut(event: Event, quarters: [Quarter]) -> Bool {
   losses = losses_in(quarters, event.span)
   every run in event.stages {
     every at in run.span.from..run.span.to {
       if run.label == :transfer and losses[at - event.span.from] == :all_three {
-        any move in event.span.from..=at {
-          is_move(quarters, move)
-            and (every since in move + 1..=at { not is_move(quarters, since) })
-            and every since in move + 100..at { quarters[since].loss() == :all_three }
-        }
+        is_prompt_loss(quarters, event.span, losses, at)
       }
     }
   }
@@ -239,11 +247,24 @@ pub fn Event.ending(self, quarters: [Quarter]) -> Ending {
   if after.is_on_generator { :to_generator } else { :to_mains }
 }
 
-// The part of the event that came before the switch moved. A break that begins up to half a cycle
-// before the signal is still the switch's own, so that much is left out.
+// The part of the event that came before the switch moved, and before any break of its own.
 pub fn Event.before_switch(self) -> Span {
   transfer = @stages.first_where(run => run.label == :transfer) else return @span
-  Span { from: @span.from, to: max(transfer.span.from - quarters_per_cycle / 2, @span.from) }
+  Span { from: @span.from, to: max(transfer.span.from - lead_quarters, @span.from) }
+}
+
+// Whether the event begins with the switch's move, and has all three wires lost outside a transfer.
+pub fn Event.is_switch_then_cut(self) -> Bool {
+  @before_switch().size() == 0
+    and @losses.any(run => run.label == :all_three and not @is_in_a_transfer(run.span))
+}
+
+fn Event.is_in_a_transfer(self, loss: Span) -> Bool {
+  @stages.any(
+    run => run.label == :transfer
+      and run.span.from - lead_quarters <= loss.from
+      and loss.to <= run.span.to
+  )
 }
 
 pub data LossTotal { loss: Loss, ms: Int }

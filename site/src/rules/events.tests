@@ -126,3 +126,20 @@ test "a start in a long sag is cranking, though a brief loss came before it" {
   // This one comes when the mains is already back.
   expect outline("=.s=S~|") == ["blackout 1, recovery 3"]
 }
+
+test "the switch's break begins at most 500 ms after its own signal" {
+  wait = "=".repeat(25)
+  expect outline("=X{wait}..|") == ["transfer 27"] and outline("=X{wait}ss|") == ["transfer 27"]
+  expect outline("=X{wait}=ss|") == ["transfer 1, recovery 27"]
+  expect outline("=X=s{wait}..|") == ["transfer 2, recovery 25, blackout 2"]
+  expect outline("=X{wait}X{wait}..|") == ["transfer 1, recovery 24, transfer 27"]
+
+  var quarters = sketch("=X{wait}..|")
+  quarters[104] = quarters[103]
+  expect find_events(quarters)[0].stages.map(run => (run.label, run.span.ms()))
+    == [(:transfer, 20), (:recovery, 485), (:blackout, 35)]
+}
+
+test "a switch that's slower than that reads as a power cut" {
+  expect outline("=2S2X{"2".repeat(30)}..|") == ["sag 1, cranking 1, transfer 30, blackout 2"]
+}

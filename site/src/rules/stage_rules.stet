@@ -70,8 +70,9 @@ pub spec fn is_open_call(quarters: [Quarter], event: Span, call: Int, at: Int) -
   is_call(quarters, event, call) and every since in call..=at { not is_move(quarters, since) }
 }
 
-// The switch's break is the first loss of all three wires after its move. If the event has none,
-// it's the first dip, and otherwise it takes a cycle.
+// The switch's break is the first loss of all three wires that's under way at its move, or begins
+// at most 500 ms later. Failing that, it's the first such dip, up to any loss of all three. Failing
+// that, it takes a cycle.
 pub spec fn is_break_over(
   quarters: [Quarter],
   event: Span,
@@ -79,12 +80,14 @@ pub spec fn is_break_over(
   move: Int,
   at: Int,
 ) -> Bool {
-  if any later in move..event.to { losses[later - event.from] == :all_three } {
+  too_late = min(move + 101, event.to)
+  if any later in move..too_late { losses[later - event.from] == :all_three } {
     any last in move..at {
       losses[last - event.from] == :all_three and losses[last + 1 - event.from] != :all_three
     }
-  } else if any later in move..event.to { quarters[later].is_low() } {
-    any last in move..at { quarters[last].is_low() and not quarters[last + 1].is_low() }
+  } else if any later in move..too_late { quarters[later].is_low() } {
+    (any last in move..at { quarters[last].is_low() and not quarters[last + 1].is_low() })
+      or any cut in move..=at { losses[cut - event.from] == :all_three }
   } else {
     at >= move + 4
   }
@@ -104,4 +107,44 @@ pub spec fn is_back(quarters: [Quarter], event: Span, losses: [Loss], at: Int) -
     } else {
       every later in at..event.to { not quarters[later].is_low() }
     }
+}
+
+// Whether the loss of all three wires at `at` has been under way since half a second after the
+// switch's latest move, or that half second isn't over.
+pub spec fn is_prompt_loss(quarters: [Quarter], event: Span, losses: [Loss], at: Int) -> Bool {
+  any move in event.from..=at {
+    is_move(quarters, move)
+      and (every since in move + 1..=at { not is_move(quarters, since) })
+      and every since in move + 100..at { losses[since - event.from] == :all_three }
+  }
+}
+
+pub proof fn transfer_has_no_late_loss(quarters: [Quarter], event: Span, losses: [Loss], at: Int) {
+  require event.from <= at < event.to <= quarters.size and losses.size == event.size()
+  claim if is_stage(:transfer, quarters, event, losses, at)
+      and losses[at - event.from] == :all_three {
+    is_prompt_loss(quarters, event, losses, at)
+  }
+
+  prove every move in event.from..=at {
+    if losses[at - event.from] == :all_three
+        and not is_break_over(quarters, event, losses, move, at) {
+      every since in move + 100..at { losses[since - event.from] == :all_three }
+    }
+  } by {
+    open_break_goes_on(quarters, event, losses, move, at)
+  }
+}
+
+// While the switch's break isn't over, wires that were all lost since its move are still lost.
+proof fn open_break_goes_on(quarters: [Quarter], event: Span, losses: [Loss], move: Int, at: Int) {
+  require event.from <= move <= at < event.to <= quarters.size and losses.size == event.size()
+  claim every lost in move..=at {
+    if losses[lost - event.from] == :all_three
+        and not is_break_over(quarters, event, losses, move, at) {
+      every since in lost..=at { losses[since - event.from] == :all_three }
+    }
+  }
+
+  if at > move { open_break_goes_on(quarters, event, losses, move, at - 1) }
 }

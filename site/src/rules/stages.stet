@@ -9,9 +9,12 @@ pub table Stage | label: Str | meaning: Str {
   sag           | "Sag"      | "The supply is in trouble, but at least one wire still has voltage."
   blackout      | "Blackout" | "All three wires are lost, and no start or transfer is under way."
   cranking      | "Cranking" | "From the start signal until the switch is told to move."
-  transfer      | "Transfer" | "From the switch signal until voltage is back."
+  transfer      | "Transfer" | "From the switch signal to the end of its break, if that begins within 500 ms."
   recovery      | "Recovery" | "Voltage is back, but its strength or frequency isn't steady yet."
 }
+
+// The switch's contacts have half a second to part. A loss that begins later is a power cut.
+const contact_quarters = 100
 
 pub fn switch_moves(quarters: [Quarter], at: Size) -> Bool {
   require at < quarters.size
@@ -228,14 +231,18 @@ fn end_of_break(quarters: [Quarter], event: Span, losses: [Loss], move: Size) ->
     (at >= result) == is_break_over(quarters, event, losses, move, at)
   }
 
-  length = end_of_first_run(losses[move - event.from..], loss => loss == :all_three)
-    else end_of_first_run(quarters[move..event.to], quarter => quarter.is_low())
+  later_losses = losses[move - event.from..]
+  cut = move + (later_losses.find(:all_three) else later_losses.size)
+  length = end_of_prompt_run(later_losses, loss => loss == :all_three)
+    else end_of_prompt_run(quarters[move..cut], quarter => quarter.is_low())
     else quarters_per_cycle
   move + length
 }
 
-fn end_of_first_run<T>(items: [T], is_in_run: fn(T) -> Bool) -> Int? {
+// The end of the first run, if it begins in the time that the contacts have.
+fn end_of_prompt_run<T>(items: [T], is_in_run: fn(T) -> Bool) -> Int? {
   from = try items.find_where(is_in_run)
+  if from > contact_quarters { return none }
   length = items[from..].find_where(item => not is_in_run(item)) else return items.size
   from + length
 }

@@ -12,6 +12,8 @@ const noise_ms = 40
 // was started and took over. When one wire is lost there's no blackout, and the wait is all in the
 // sag. After an early start, part of the cranking is missing.
 pub fn is_comparable(event: Event, quarters: [Quarter]) -> Bool {
+  claim not (result and event.is_switch_then_cut())
+
   switched_at = event.before_switch().to
   event.is_whole(quarters)
     and event.ending(quarters) == :to_generator

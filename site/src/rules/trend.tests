@@ -37,6 +37,7 @@ test "only whole cuts of all three wires that end on the generator are compared"
     ("..S..X.~|", false),
     ("SX=..X.|", false),
     ("X=..X..S..X.|", false),
+    ("X=X.==..S..X.|", false),
   ] {
     quarters = sketch(letters)
     expect is_comparable(find_events(quarters)[0], quarters) == is_compared
