@@ -1,4 +1,5 @@
 import test_tabs { BrowserTab, css, open_tab }
+import ../scenes { Dip, Scene, rows }
 
 with test_tabs
 
@@ -103,4 +104,30 @@ test "no row's buttons are cut off, on a small laptop or a large one" {
     table = tab.bounding_box(css("#dropouts .beside > :first-child"))
     expect remove.x + remove.width <= table.x + table.width
   }
+}
+
+// 90 ms without all three wires from 0.5 s, and again from `again_ms`.
+fn open_two_breaks(again_ms: F64) -> BrowserTab {
+  dips = [Dip { from: 500.0, to: 590.0 }, Dip { from: again_ms, to: again_ms + 90.0 }]
+  Scene { ms: again_ms + 2090.0, dips }.open()
+}
+
+test "two breaks that are 10 ms apart are two losses, and one dip" {
+  tab = open_two_breaks(600.0)
+  expect rows(tab, "losses")
+    == ["All three | 0.50 s | 0.59 s | 90 ms", "All three | 0.60 s | 0.69 s | 90 ms"]
+  expect tab.texts(css("#dropouts .link")) == List.filled(7, Text("190 ms"))
+  expect verdicts(tab)[..3] == [dropped, dropped, "Too close to call"]
+  expect tab.attribute(css("#dips .wire-l1"), "d") == "M40,254V254H133.1V14"
+
+  // The tower follows cursor A, which goes to the start of the recovery.
+  tab.click(css("#stages button", text: "Recovery"))
+  expect tab.texts(css(".dropouts li"))
+    == ["Chiller contactors", "Computers, middle floors", "Computers, low floors"]
+}
+
+test "two breaks that are 100 ms apart are two dips" {
+  tab = open_two_breaks(690.0)
+  expect tab.texts(css("#dropouts .link")) == List.filled(7, Text("90 ms"))
+  expect verdicts(tab)[..3] == [held, held, held]
 }
