@@ -66,6 +66,24 @@ test "nothing rides through a dip as long as it bears, anywhere in a capture" (s
   }
 }
 
+test "nothing rides through a bouncing break that spans as long as it bears" (seed: u32) {
+  var dice = random.new(seed)
+  limit: Percent = 10 + dice.below(81)
+  from = between(edit dice, 80.0, 100.0)
+  wires: List<Wire> = if dice.chance(0.5) { [:l2] } else { Wire.all }
+  var dips = List<Dip>(), to = from
+  for i in 0..2 + dice.below(3) {
+    began = if i == 0 { from } else { to + between(edit dice, 0.0, 15.0) }
+    to = began + between(edit dice, 10.0, [20.0, 100.0][dice.below(2)])
+    dips.push(Dip { from: began, to, wires })
+  }
+
+  entry = draw_scene(edit dice, to + 100.0, dips).entry()
+  for feed in [Feed.l2, Feed.three_phase] {
+    expect verdict(entry, feed, limit, to - from) == :close
+  }
+}
+
 // A dip is timed to within 10 ms, or 16 ms if it's barely one wave long, so that much is allowed on
 // each side of the cycle's margin.
 test "the verdict follows from how long the dip really lasted" (seed: u32) {

@@ -44,6 +44,20 @@ spec fn stays_below(quarters: [Quarter], from: Int, to: Int, feed: Feed, limit: 
   every at in from..to { feed.strength(quarters[at]) < limit * 23 }
 }
 
+// The feed is below the limit at both ends, and is never back for a whole cycle between them.
+spec fn is_one_dip(quarters: [Quarter], from: Int, to: Int, feed: Feed, limit: Percent) -> Bool {
+  from < to
+    and is_below(quarters[from], feed, limit)
+    and is_below(quarters[to - 1], feed, limit)
+    and every at in from..to - 3 {
+      any near in at..at + 4 { is_below(quarters[near], feed, limit) }
+    }
+}
+
+spec fn is_below(quarter: Quarter, feed: Feed, limit: Percent) -> Bool {
+  feed.strength(quarter) < limit * 23
+}
+
 // The longest unbroken stretch of the event in which the feed is below the limit. It may be empty.
 pub fn longest_dip(quarters: [Quarter], event: Span, feed: Feed, limit: Percent) -> Span {
   require event.to <= quarters.size
@@ -85,10 +99,10 @@ pub fn Tolerance.judge(self, quarters: [Quarter], event: Span) -> Outcome {
   claim result.dip == longest_dip(quarters, event, @feed, @limit)
   claim (result.verdict == :dropped) == (result.dip.size() * 5 > @ride_through_ms + 20)
 
-  // Nothing is said to have ridden through a dip that lasted as long as it can bear.
+  // Nothing rides through dips that are under a cycle apart, and together span as long as it bears.
   claim every from in event.from..event.to {
     every to in from + 1..=event.to {
-      if result.verdict == :held and stays_below(quarters, from, to, @feed, @limit) {
+      if result.verdict == :held and is_one_dip(quarters, from, to, @feed, @limit) {
         (to - from) * 5 < @ride_through_ms
       }
     }
