@@ -1,7 +1,7 @@
 // Compares an event's dips with what a piece of equipment can ride through.
 import json { Json }
 import ./runs { Span }
-import ./supply { Decivolts, Quarter, Wire, cycle_ms, nominal_decivolts, quarter_ms }
+import ./supply { Decivolts, Quarter, Wire, cycle_ms, nominal_decivolts, quarters_per_cycle }
 
 // An event begins under 90%, so no dip that a limit in this range cares about is outside one.
 pub type Percent = Int where 10 <= it <= 90, "Enter a whole number from 10 to 90."
@@ -40,10 +40,6 @@ spec fn Feed.includes(self, wire: Wire) -> Bool {
 
 pub fn decivolts_at(limit: Percent) -> Int { limit * nominal_decivolts / 100 }
 
-spec fn stays_below(quarters: [Quarter], from: Int, to: Int, feed: Feed, limit: Percent) -> Bool {
-  every at in from..to { feed.strength(quarters[at]) < limit * 23 }
-}
-
 // The feed is below the limit at both ends, and is never back for a whole cycle between them.
 spec fn is_one_dip(quarters: [Quarter], from: Int, to: Int, feed: Feed, limit: Percent) -> Bool {
   from < to
@@ -58,31 +54,35 @@ spec fn is_below(quarter: Quarter, feed: Feed, limit: Percent) -> Bool {
   feed.strength(quarter) < limit * 23
 }
 
-// The longest unbroken stretch of the event in which the feed is below the limit. It may be empty.
+// The event's longest dip under the limit, gaps included. It's empty if there's none.
 pub fn longest_dip(quarters: [Quarter], event: Span, feed: Feed, limit: Percent) -> Span {
   require event.to <= quarters.size
   claim event.from <= result.from and result.to <= event.to
-  claim stays_below(quarters, result.from, result.to, feed, limit)
+  claim result.size() == 0 or is_one_dip(quarters, result.from, result.to, feed, limit)
   claim every from in event.from..event.to {
     every to in from..=event.to {
-      if stays_below(quarters, from, to, feed, limit) { to - from <= result.size() }
+      if is_one_dip(quarters, from, to, feed, limit) { to - from <= result.size() }
     }
   }
 
-  var longest = Span { from: event.from, to: event.from }
-  var began = event.from
+  var latest = Span { from: event.from, to: event.from }
+  var longest = latest
   for at in event.from..event.to {
-    invariant event.from <= began <= at and at - began <= longest.size()
-    invariant began == event.from or feed.strength(quarters[began - 1]) >= limit * 23
-
-    if feed.strength(quarters[at]) >= decivolts_at(limit) {
-      began = at + 1
-    } else if at + 1 - began > longest.size() {
-      longest = Span { from: began, to: at + 1 }
-    }
+    if feed.strength(quarters[at]) >= decivolts_at(limit) { continue }
+    latest = dip_through(latest, at)
+    if latest.size() > longest.size() { longest = latest }
   }
 
   longest
+}
+
+// The dip that the low quarter at `at` belongs to. No power supply refills in a moment, so that's
+// still the latest one, unless the supply has been back for a whole cycle.
+fn dip_through(latest: Span, at: Size) -> Span {
+  require latest.to <= at
+
+  is_same = latest.size() > 0 and at - latest.to < quarters_per_cycle
+  Span { from: if is_same { latest.from } else { at }, to: at + 1 }
 }
 
 pub table Verdict | label: Str {
@@ -110,7 +110,7 @@ pub fn Tolerance.judge(self, quarters: [Quarter], event: Span) -> Outcome {
 
   // Nor through one whose start or end wasn't captured. Otherwise, a cycle to spare is enough.
   spec is_cut_off = any at in event.from..event.to {
-    (at == 0 or at == quarters.size - 1) and stays_below(quarters, at, at + 1, @feed, @limit)
+    (at < 4 or at >= quarters.size - 4) and is_below(quarters[at], @feed, @limit)
   }
 
   claim (result.verdict == :held)
@@ -135,11 +135,15 @@ pub fn Tolerance.judge(self, quarters: [Quarter], event: Span) -> Outcome {
   Outcome { verdict, dip }
 }
 
-// Nobody can say how long a dip lasted if the recorder started or stopped during it.
+// Nobody can say how long a dip lasted if the recorder started or stopped during it. That may have
+// been in a gap, unless a whole cycle was captured on that side.
 fn Tolerance.dips_off_the_capture(self, quarters: [Quarter], event: Span) -> Bool {
-  if event.size() == 0 { return false }
-  (event.from == 0 and @is_starved(quarters[0]))
-    or (event.to == quarters.size and @is_starved(quarters[event.to - 1]))
+  for at in event.from..event.to {
+    is_near_an_end = at < quarters_per_cycle or at >= quarters.size - quarters_per_cycle
+    if is_near_an_end and @is_starved(quarters[at]) { return true }
+  }
+
+  false
 }
 
 fn Tolerance.is_starved(self, quarter: Quarter) -> Bool {
@@ -149,13 +153,11 @@ fn Tolerance.is_starved(self, quarter: Quarter) -> Bool {
 // When the equipment's ride-through ran out, in milliseconds from the start of the capture. That
 // may be in an earlier dip than the longest.
 pub fn Tolerance.drops_at_ms(self, quarters: [Quarter], event: Span) -> Int? {
-  var began = event.from
+  var dip = Span { from: event.from, to: event.from }
   for at in event.from..event.to {
-    if not @is_starved(quarters[at]) {
-      began = at + 1
-    } else if (at + 1 - began) * quarter_ms > @ride_through_ms + cycle_ms {
-      return began * quarter_ms + @ride_through_ms
-    }
+    if not @is_starved(quarters[at]) { continue }
+    dip = dip_through(dip, at)
+    if dip.ms() > @ride_through_ms + cycle_ms { return dip.from_ms() + @ride_through_ms }
   }
 
   none

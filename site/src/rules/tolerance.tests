@@ -20,7 +20,7 @@ test "one lost wire stops its own loads and the three-phase ones" {
     == [:held, :dropped, :held, :dropped]
 }
 
-test "separate dips aren't added together" {
+test "dips that are a whole cycle apart aren't added together" {
   expect outcome("=..=...=..=", :l3, 70, 100)
     == Outcome { verdict: :held, dip: Span { from: 16, to: 28 } }
 }
@@ -46,4 +46,48 @@ test "just what probably dropped has a time of dropping" (dead: List<Bool>, ms: 
   event = Span { from: 0, to: quarters.size }
   expect (tolerance.judge(quarters, event).verdict == :dropped)
     == (tolerance.drops_at_ms(quarters, event) is not none)
+}
+
+// Unlike a sketch, this has a letter for each quarter.
+fn flicker(letters: Str) -> List<Quarter> {
+  letters.bytes.map(letter => sketch("{Char(letter)}")[0])
+}
+
+fn flicker_outcome(letters: Str, ride_through_ms: RideThrough) -> Outcome {
+  Tolerance { feed: :l1, limit: 70, ride_through_ms }.judge(flicker(letters), Span {
+    from: 0,
+    to: letters.size,
+  })
+}
+
+test "a dip runs from its first low quarter to its last, over gaps of under a cycle" {
+  expect flicker_outcome("====..===s=..====...====", 45)
+    == Outcome { verdict: :close, dip: Span { from: 4, to: 13 } }
+}
+
+test "a dip that's under a cycle from an end of the capture may have gone on beyond it" {
+  expect ["===..====", "====..===", "====..===="].map(it => flicker_outcome(it, 5000).verdict)
+    == [:unknown, :unknown, :held]
+}
+
+test "the longest dip and the time of dropping agree with a plain model" (
+  dead: List<Bool>,
+  ms: ShortRide,
+) {
+  letters = dead.map(is_dead => if is_dead { "." } else { "==" }).join("")
+
+  // Cutting at each whole healthy cycle leaves the dips, with some health at their ends.
+  var dips = List<Span>(), at = 0
+  for piece in letters.split_text("====") {
+    if piece.find('.') is some(first) and piece.find_last('.') is some(last) {
+      dips.push(Span { from: at + first, to: at + last + 1 })
+    }
+
+    at += piece.size + 4
+  }
+
+  expect flicker_outcome(letters, ms).dip.ms() == (dips.map(dip => dip.ms()).max() else 0)
+  tolerance = Tolerance { feed: :l1, limit: 70, ride_through_ms: ms }
+  expect tolerance.drops_at_ms(flicker(letters), Span { from: 0, to: letters.size })
+    == dips.first_where(dip => dip.ms() > ms + 20).map(dip => dip.from_ms() + ms)
 }

@@ -19,7 +19,7 @@ fn x_of(ms: Int) -> F64 {
 
 fn y_of(percent: Int) -> F64 { bottom - F64(percent - 10) * (bottom - top) / 80.0 }
 
-// For each limit that equipment can have, how long the feed stayed below it.
+// For each limit that equipment can have, the feed's longest dip under it.
 fn profile(quarters: [Quarter], event: Span, feed: Feed) -> Text {
   var path = "M{left},{bottom}"
   var last_x = left

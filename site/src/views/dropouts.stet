@@ -37,6 +37,7 @@ pub view Dropouts(quarters: [Quarter], event: Span, findings: List<Finding>, on.
     </div>
     <p class="footnote">
       "A dip within 20 ms of a limit is too close to call. A break of under 10 ms, or a dip of under 20 ms, may be missed. "
+      "Dips that are under 20 ms apart count as one, gaps included. "
       if equipment.has_examples {
         "The tolerances that came with this page are only examples, so enter your own."
       }

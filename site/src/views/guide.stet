@@ -29,7 +29,7 @@ view Explanation() {
     "Each wire is measured every 20 ms, which is one cycle of a 230 V, 50 Hz supply. Strength is the RMS voltage. Frequency is timed from one rising zero crossing to the next, and never below 46 V."
   </p>
   <p>
-    "A cycle's RMS blurs a short break, so stages, lost wires and dips are timed in quarters of a cycle. Any loss of over 20 ms is listed. Equipment is judged by any break of 10 ms or more, and any dip of 20 ms or more."
+    "A cycle's RMS blurs a short break, so stages, lost wires and dips are timed in quarters of a cycle. Any loss of over 20 ms is listed. Equipment is judged by any break of 10 ms or more, and any dip of 20 ms or more. For equipment, a dip ends only when the supply has been back for a whole cycle."
   </p>
   <p>
     "An event begins when any wire falls below 207 V, or when the switch moves. It ends where the supply begins a whole steady second, at 207 to 253 V and 48.75 to 51.25 Hz."
