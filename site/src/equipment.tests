@@ -66,6 +66,38 @@ test "nothing rides through a dip as long as it bears, anywhere in a capture" (s
   }
 }
 
+test "a gap of under a cycle ends no dip, and one of a cycle does, wherever in a cycle it falls" {
+  for step in 0..40 {
+    from = 100.0 + F64(step) / 2.0
+    for (gap, expected) in [(16.0, Verdict.dropped), (19.0, :dropped), (20.0, :held)] {
+      again = from + 90.0 + gap
+      dips = [Dip { from, to: from + 90.0 }, Dip { from: again, to: again + 90.0 }]
+      expect verdict(Scene { ms: 400.0, dips }.entry(), :l2, 65, 120.0) == expected
+    }
+  }
+}
+
+test "5 ms of full voltage doesn't end a dip to 30 V, wherever in a wave it falls" {
+  for step in 0..40 {
+    back = 180.0 + F64(step) / 2.0
+    dips = [
+      Dip { from: 100.0, to: back, volts: 30.0 },
+      Dip { from: back + 5.0, to: 290.0, volts: 30.0 },
+    ]
+    entry = Scene { ms: 400.0, dips, noise_volts: 2.0 }.entry()
+    for feed in Feed.all { expect verdict(entry, feed, 40, 130.0) == :dropped }
+  }
+}
+
+test "a gap of 14 ms ends no dip at 512 rows a second" {
+  dips = [
+    Dip { from: 95.44, to: 106.94, wires: [:l2] },
+    Dip { from: 121.25, to: 153.33, wires: [:l2] },
+  ]
+  entry = Scene { ms: 253.0, dips, rate: 512.0, degrees: 49.6 }.entry()
+  expect verdict(entry, :l2, 16, 57.0) == :close
+}
+
 test "nothing rides through a bouncing break that spans as long as it bears" (seed: u32) {
   var dice = random.new(seed)
   limit: Percent = 10 + dice.below(81)
