@@ -103,17 +103,33 @@ test "nothing rides through a bouncing break that spans as long as it bears" (se
   limit: Percent = 10 + dice.below(81)
   from = between(edit dice, 80.0, 100.0)
   wires: List<Wire> = if dice.chance(0.5) { [:l2] } else { Wire.all }
-  var dips = List<Dip>(), to = from
+  var scene = draw_scene(edit dice, 0.0, []), to = from
+
+  // A recorder may miss a sample's worth of a break at each end of a gap.
+  longest_gap = 19.0 - 2000.0 / scene.rate
   for i in 0..2 + dice.below(3) {
-    began = if i == 0 { from } else { to + between(edit dice, 0.0, 15.0) }
+    gap = [longest_gap, between(edit dice, 0.0, longest_gap)][dice.below(2)]
+    began = if i == 0 { from } else { to + gap }
     to = began + between(edit dice, 10.0, [20.0, 100.0][dice.below(2)])
-    dips.push(Dip { from: began, to, wires })
+    scene.dips.push(Dip { from: began, to, wires })
   }
 
-  entry = draw_scene(edit dice, to + 100.0, dips).entry()
+  scene.ms = to + 100.0
+  entry = scene.entry()
   for feed in [Feed.l2, Feed.three_phase] {
     expect verdict(entry, feed, limit, to - from) == :close
   }
+}
+
+test "dips that are 30 ms apart or more are never added together" (seed: u32) {
+  var dice = random.new(seed)
+  limit: Percent = 10 + dice.below(76)
+  first = draw_dip(edit dice, between(edit dice, 80.0, 100.0), limit)
+  gap = 30.0 + between(edit dice, 0.0, [0.0, 100.0][dice.below(2)])
+  second = draw_dip(edit dice, first.to + gap, limit)
+  entry = draw_scene(edit dice, second.to + 100.0, [first, second]).entry()
+  dip = findings(entry, [example("Relay", :l2, limit, 0)])[0].outcome.dip
+  expect F64(dip.to_ms()) < second.from or F64(dip.from_ms()) > first.to
 }
 
 // A dip is timed to within 10 ms, or 16 ms if it's barely one wave long, so that much is allowed on
