@@ -85,6 +85,8 @@ follows `Recorded`, stands alone, or has a plain label such as `Date` or `Trigge
   chart of dips and the replay go by that, and losses and stages don't.
 - Equipment **probably dropped out** if its longest dip outlasted its tolerance by more than a cycle.
   Within a cycle either way, it's too close to call. Overvoltage and frequency play no part in that.
+  A dip that's under a cycle from an end of the capture may go on beyond it, so it's never ridden
+  through.
 - A swell or a wrong frequency begins no event, but gets a **warning** if it lasts three cycles in a
   row. There's one for each wire that's over 253 V, anywhere in the capture, and one for a frequency
   that's quoted outside 48.75 to 51.25 Hz, outside every event. It gives the worst figure in those
@@ -111,6 +113,9 @@ These hold wherever it falls in the wave or the capture. A break means 0 V.
   instant are never listed apart, however short the break.
 - A break is timed to about 5 ms and a dip to about 10 ms, or 15 ms if it's barely one wave long.
   The verdict goes by the length that's shown. About one clean cut in 100 begins with 5 ms of sag.
+- A gap between two breaks ends no dip if it's 19 ms or less, or 15 ms at 500 rows a second. Between
+  dips that leave some voltage, allow 15 ms. A gap of 20 to 30 ms may be taken for a shorter one,
+  which errs toward "dropped out".
 - No frequency is quoted in a break of 10 ms or more, or a dip under 46 V of 20 ms or more. A
   shorter one that's missed may bend the frequency beside it, by up to about 4%.
 - In a clean capture, a dip need only be half a volt under the limit. With noise, or at 500 rows a
@@ -149,9 +154,11 @@ These are proved in site/src/rules and site/src/study.stet, for any readings.
    That second begins at least a cycle after the switch last moved. If there's none, the event runs
    to the capture's end. Every low quarter and every move is in some event, and a supply that has
    neither has no events. A cycle that reads under 207 V has a low quarter in it or right beside it.
-6. **Nothing is said to have ridden through a dip that the quarters show, and that's as long as it
-   bears,** or that runs off the capture. Equipment is judged by the longest dip in the event under
-   its limit, on its own wire or the weakest of the three, and the verdict follows from that length.
+6. **Nothing is said to have ridden through dips that the quarters show under a cycle apart, and that
+   together span as long as it bears,** or through one that's under a cycle from an end of the
+   capture. Equipment is judged by the longest dip in the event under its limit, gaps included, on
+   its own wire or the weakest of the three, and the verdict follows from that length. A gap of just
+   four quarters is checked against the waves, and that check is only tested.
    Three cycles in a row that are within 10 V of each other, and under a limit of 11% or more, are
    one unbroken dip in the quarters too.
 7. **A stage is listed as slower just when its later median is over 10% and over 40 ms more than its

@@ -2,12 +2,15 @@
 import ./capture { Capture }
 import ./meter { Wave, rms, waves_in }
 import ./supply {
-  Cycle, Decivolts, Quarter, Wire, fastest_steady, lost_below, quarter_ms, quarters_per_cycle,
-  slowest_steady,
+  Cycle, Decivolts, Quarter, Wire, cycle_ms, fastest_steady, lost_below, quarter_ms,
+  quarters_per_cycle, slowest_steady,
 }
 
 // Two half waves that are within 10 V of each other may differ only by ripple.
 pub const most_ripple = 100
+
+// A steady wave is within 20 V of the opposite of what it was half a cycle before.
+const most_mismatch = 200.0
 
 // The quarters run on past the last whole cycle, since a break may be there.
 pub fn quarters_of(capture: Capture, cycles: [Cycle]) -> List<Quarter> {
@@ -35,7 +38,7 @@ pub fn quarters_of(capture: Capture, cycles: [Cycle]) -> List<Quarter> {
     })
   })
 
-  with_weak_cycles(sharp, cycles)
+  with_short_gaps(capture, with_weak_cycles(sharp, cycles))
 }
 
 // A cycle that reads under 207 V on some wire has a quarter that does, in it or right beside it.
@@ -202,4 +205,42 @@ fn under_level(strength: Decivolts, cycles: [Cycle], cycle: Size, wire: Wire) ->
   }
 
   least
+}
+
+// A gap between two dips can fill four quarters and be well short of a cycle. For equipment that
+// decides whether the first dip has ended, so the waves are asked.
+fn with_short_gaps(capture: Capture, quarters: [Quarter]) -> List<Quarter> {
+  claim result.size == quarters.size
+  claim every at, quarter in result {
+    every wire: Wire { quarter.on(wire) == quarters[at].on(wire) }
+  }
+
+  List.filled_by(quarters.size, at => Quarter {
+    ..quarters[at],
+    begins_short_gap: 0 < at < quarters.size - quarters_per_cycle
+      and quarters[at - 1].is_low()
+      and quarters[at + quarters_per_cycle].is_low()
+      and not has_whole_wave(capture, F64(at * quarter_ms)),
+  })
+}
+
+// Whether a wave whose second half mirrors its first begins within half a quarter of `from_ms`.
+fn has_whole_wave(capture: Capture, from_ms: F64) -> Bool {
+  (half_ms, slack_ms) = (F64(cycle_ms) / 2.0, F64(quarter_ms) / 2.0)
+  first = capture.position_at(from_ms - slack_ms).to_int_clamped(0, capture.size())
+  end = capture.position_at(from_ms + slack_ms + half_ms).to_int_clamped(first, capture.size())
+  needed = capture.position_at(half_ms).round().to_int_clamped()
+  var mirrored = 0
+  for sample in first..end {
+    later_ms = capture.ms_at(sample) + half_ms
+    is_mirrored = Wire.all.all(
+      wire => (F64(capture.samples(wire)[sample]) + capture.decivolts_at(wire, later_ms)).abs()
+        <= most_mismatch
+    )
+
+    mirrored = if is_mirrored { mirrored + 1 } else { 0 }
+    if mirrored == needed { return true }
+  }
+
+  false
 }

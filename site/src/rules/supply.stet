@@ -87,6 +87,9 @@ pub data Quarter {
   is_frequency_steady: Bool = false,
   is_start_on: Bool = false,
   is_on_generator: Bool = false,
+  // This quarter and the next three are between two low ones, and the waves show that the supply
+  // didn't hold for all of those 20 ms.
+  begins_short_gap: Bool = false,
 }
 
 pub fn Quarter.on(self, wire: Wire) -> Decivolts {

@@ -45,9 +45,15 @@ spec fn is_one_dip(quarters: [Quarter], from: Int, to: Int, feed: Feed, limit: P
   from < to
     and is_below(quarters[from], feed, limit)
     and is_below(quarters[to - 1], feed, limit)
-    and every at in from..to - 3 {
-      any near in at..at + 4 { is_below(quarters[near], feed, limit) }
-    }
+    and every at in from + 1..to - 4 { not is_back_for_a_cycle(quarters, at, feed, limit) }
+}
+
+// Four quarters are a cycle, unless they're a whole gap and the waves show that it was shorter.
+spec fn is_back_for_a_cycle(quarters: [Quarter], at: Int, feed: Feed, limit: Percent) -> Bool {
+  is_short = quarters[at].begins_short_gap
+    and is_below(quarters[at - 1], feed, limit)
+    and is_below(quarters[at + 4], feed, limit)
+  not is_short and every near in at..at + 4 { not is_below(quarters[near], feed, limit) }
 }
 
 spec fn is_below(quarter: Quarter, feed: Feed, limit: Percent) -> Bool {
@@ -68,8 +74,26 @@ pub fn longest_dip(quarters: [Quarter], event: Span, feed: Feed, limit: Percent)
   var latest = Span { from: event.from, to: event.from }
   var longest = latest
   for at in event.from..event.to {
+    invariant event.from <= latest.from and latest.to <= at and latest.size() <= longest.size()
+    invariant latest.size() > 0 or latest.to == event.from
+    invariant latest.size() == 0 or is_one_dip(quarters, latest.from, latest.to, feed, limit)
+    invariant longest.size() == 0 or is_one_dip(quarters, longest.from, longest.to, feed, limit)
+    invariant every since in latest.to..at { not is_below(quarters[since], feed, limit) }
+
+    // A whole cycle parts the latest dip from any earlier one.
+    invariant (every before in event.from..latest.from {
+      not is_below(quarters[before], feed, limit)
+    })
+      or latest.from - 4 > event.from
+        and is_back_for_a_cycle(quarters, latest.from - 4, feed, limit)
+    invariant every from in event.from..at {
+      every to in from..=at {
+        if is_one_dip(quarters, from, to, feed, limit) { to - from <= longest.size() }
+      }
+    }
+
     if feed.strength(quarters[at]) >= decivolts_at(limit) { continue }
-    latest = dip_through(latest, at)
+    latest = dip_through(quarters, latest, at)
     if latest.size() > longest.size() { longest = latest }
   }
 
@@ -78,11 +102,13 @@ pub fn longest_dip(quarters: [Quarter], event: Span, feed: Feed, limit: Percent)
 
 // The dip that the low quarter at `at` belongs to. No power supply refills in a moment, so that's
 // still the latest one, unless the supply has been back for a whole cycle.
-fn dip_through(latest: Span, at: Size) -> Span {
-  require latest.to <= at
+fn dip_through(quarters: [Quarter], latest: Span, at: Size) -> Span {
+  require latest.to <= at < quarters.size
 
-  is_same = latest.size() > 0 and at - latest.to < quarters_per_cycle
-  Span { from: if is_same { latest.from } else { at }, to: at + 1 }
+  gap = at - latest.to
+  is_short =
+    gap < quarters_per_cycle or gap == quarters_per_cycle and quarters[latest.to].begins_short_gap
+  Span { from: if latest.size() > 0 and is_short { latest.from } else { at }, to: at + 1 }
 }
 
 pub table Verdict | label: Str {
@@ -156,7 +182,7 @@ pub fn Tolerance.drops_at_ms(self, quarters: [Quarter], event: Span) -> Int? {
   var dip = Span { from: event.from, to: event.from }
   for at in event.from..event.to {
     if not @is_starved(quarters[at]) { continue }
-    dip = dip_through(dip, at)
+    dip = dip_through(quarters, dip, at)
     if dip.ms() > @ride_through_ms + cycle_ms { return dip.from_ms() + @ride_through_ms }
   }
 

@@ -91,3 +91,9 @@ test "the longest dip and the time of dropping agree with a plain model" (
   expect tolerance.drops_at_ms(flicker(letters), Span { from: 0, to: letters.size })
     == dips.first_where(dip => dip.ms() > ms + 20).map(dip => dip.from_ms() + ms)
 }
+
+test "four quarters end no dip if the waves show that they're short of a cycle" {
+  var quarters = flicker("====..====..=====..====")
+  for at in [6, 12] { quarters[at].begins_short_gap = true }
+  expect longest_dip(quarters, Span { from: 4, to: 19 }, :l1, 70) == Span { from: 4, to: 12 }
+}
