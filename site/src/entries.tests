@@ -1,5 +1,7 @@
 // From waves to what a capture with no event is called.
-import ./scenes { Dip, Scene }
+import random
+import ./rules/supply { Wire }
+import ./scenes { Dip, Scene, between, draw_scene }
 
 fn headlines(scene: Scene) -> List<Text> {
   entries_of([Frozen.of(Study("scene", scene.recording()))]).map(entry => entry.headline())
@@ -17,4 +19,24 @@ test "a second at 45 Hz is a frequency out of range, unless there's an overvolta
   expect headlines(scene) == ["Frequency out of range"]
   dips = [Dip { from: 2000.0, to: 2100.0, wires: [:l3], volts: 260.0 }]
   expect headlines(Scene { ..scene, dips }) == ["Overvoltage"]
+}
+
+// Five cycles hold three whole ones, wherever they begin.
+test "nothing happened only if the supply kept to its limits" (seed: u32) {
+  var dice = random.new(seed)
+  from = between(edit dice, 0.0, 200.0)
+  to = from + between(edit dice, 100.0, [120.0, 600.0][dice.below(2)])
+  var scene = draw_scene(edit dice, to + between(edit dice, 20.0, 200.0), [])
+  steady_hertz = between(edit dice, 49.2, 50.8)
+  scene.hertz = [(0.0, steady_hertz)]
+  scene.volts = between(edit dice, 228.0, 238.0)
+  expect headlines(scene) == ["Nothing happened"]
+
+  wires = dice.sample(Wire.all, 1 + dice.below(3))
+  dips = [Dip { from, to, wires, volts: between(edit dice, 258.0, 420.0) }]
+  expect headlines(Scene { ..scene, dips }) == ["Overvoltage"]
+
+  wrong_hertz = [between(edit dice, 45.0, 48.3), between(edit dice, 51.7, 55.0)][dice.below(2)]
+  scene.hertz += [(from, wrong_hertz), (to + 20.0, steady_hertz)]
+  expect headlines(scene) == ["Frequency out of range"]
 }
