@@ -90,7 +90,8 @@ follows `Recorded`, stands alone, or has a plain label such as `Date` or `Trigge
 - A swell or a wrong frequency begins no event, but gets a **warning** if it lasts three cycles in a
   row. There's one for each wire that's over 253 V, anywhere in the capture, and one for a frequency
   that's quoted outside 48.75 to 51.25 Hz, outside every event. It gives the worst figure in those
-  stretches, when the first began, and how long they lasted in all.
+  stretches, when the first began, and how long they lasted in all, to about 60 ms. A cycle's
+  frequency counts if it's wrong on any wire, and no part of the cycle is in an event.
 - Warnings show with each of the capture's events, and mark its cards in the list. With no event, the
   title is "Overvoltage", or else "Frequency out of range".
 - A stage is **getting slower** if its median in the later half of the changeovers is over 10% and
@@ -128,7 +129,7 @@ These hold wherever it falls in the wave or the capture. A break means 0 V.
 
 ### Proved
 
-These are proved in site/src/rules and site/src/study.stet, for any readings.
+These are proved in site/src/rules, study.stet and entries.stet, for any readings.
 
 1. **Losing one wire is always reported separately from losing all three.** Each loss that's listed
    names exactly the wires that are under 23 V in every one of its quarters. Three quarters in a row
@@ -166,6 +167,9 @@ These are proved in site/src/rules and site/src/study.stet, for any readings.
 8. **The cursors' lowest and highest RMS are true of what's between them.** They're within 10 V of
    the weakest and the strongest quarter there, and under 23 V just when that quarter is. The
    replay's strength is as true of its own quarter.
+9. **A capture that has a warning is never called "Nothing happened".** A wire, or the frequency, has
+   one warning just when three cycles in a row are past the limits above, and its figure and times
+   are those of all such stretches.
 
 The overview strip's figure is proved to be the weakest wire's in each cycle.
 
@@ -197,7 +201,7 @@ The page pauses while it reads a file. One with 1.6 million rows took about five
 
 | In site/src | |
 |-|-|
-| rules/ | Measuring, losses, events, stages, tolerances and trends, with their claims |
+| rules/ | Measuring, losses, events, stages, tolerances, warnings and trends, with their claims |
 | files/ | The CSV format |
 | samples/ | The simulated tower |
 | scope/ | The viewport, the cursors and the paths that are drawn |

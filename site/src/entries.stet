@@ -3,11 +3,15 @@ import ./rules/events { Event }
 import ./study { Study }
 import ./wording
 
-// A capture in which nothing happened has one entry, with no event, so that it can still be seen.
+// A capture with no event has one entry all the same, so that it can still be seen.
 pub data Entry { key id: Text, study: Frozen<Study>, event: Event? }
 
 pub fn Entry.headline(self) -> Text {
-  wording.headline(@event else return "Nothing happened", @study.quarters)
+  claim (result == "Nothing happened") == (@event is none and @study.warnings.is_empty())
+
+  if @event is some(event) { return wording.headline(event, @study.quarters) }
+  if @study.warnings.any(warning => warning.trouble is :overvoltage(_)) { return "Overvoltage" }
+  if @study.warnings.is_empty() { "Nothing happened" } else { "Frequency out of range" }
 }
 
 // Newest first, after any captures that have yet to be given a date.

@@ -6,6 +6,7 @@ import ./rules/quarters { keeps_level_cycles, keeps_low_cycles, most_ripple, qua
 import ./rules/quoting { is_strong_round, is_weak_near, quotable, quotes_nothing_weak }
 import ./rules/supply { Cycle, Quarter, Reading, Wire, lost_below, quarter_ms, quarters_per_cycle }
 import ./rules/survey { Range, Survey, cycles_between, range_of, survey }
+import ./rules/warnings { Warning, find_warnings }
 
 pub type Study {
   pub readonly id: Text,
@@ -13,8 +14,10 @@ pub type Study {
   pub readonly cycles: List<Cycle>,
   pub readonly quarters: List<Quarter>,
   pub readonly events: List<Event>,
+  pub readonly warnings: List<Warning>,
 }
   claim @events == find_events(@quarters)
+  claim @warnings == find_warnings(@cycles, @events)
   claim @cycles.size * 4 <= @quarters.size < @cycles.size * 4 + 4
   claim keeps_low_cycles(@quarters, @cycles)
   claim keeps_level_cycles(@quarters, @cycles)
@@ -25,7 +28,8 @@ pub fn Study.new(id: Str, take recording: Recording) -> Study {
   timed = meter.measure(recording.capture)
   quarters = quarters_of(recording.capture, timed)
   cycles = quotable(timed, quarters)
-  Study { id, recording, events: find_events(quarters), cycles, quarters }
+  events = find_events(quarters)
+  Study { id, recording, warnings: find_warnings(cycles, events), events, cycles, quarters }
 }
 
 // What the replay shows of a wire during one quarter.

@@ -1,5 +1,6 @@
 // Says which of the measured losses are listed. A live wave looks dead near its zero crossings, so
 // wires that go together can seem to go a quarter or two apart, and that mustn't be reported.
+import ./runs { lasts }
 import ./supply { Loss, quarters_per_cycle }
 
 // Returns one loss for each quarter, which is the measured one unless that's left out.
@@ -55,15 +56,4 @@ spec fn is_all_or_none(measured: [Loss], at: Int) -> Bool {
     :all_three => measured.get(at - 1) == :all_three or measured.get(at + 1) == :all_three
     else => false
   }
-}
-
-// Whether the label at `at` is one of `least` equal labels in a row.
-fn lasts<T: Equal>(labels: [T], at: Size, least: Size) -> Bool {
-  require at < labels.size
-
-  for from in max(at + 1 - least, 0)..=min(at, labels.size - least) {
-    if labels[from..from + least].all(label => label == labels[at]) { return true }
-  }
-
-  false
 }

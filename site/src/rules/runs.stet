@@ -54,3 +54,14 @@ pub fn runs_of<T: Equal + Copy + Owned>(labels: [T], whole: Span) -> List<Run<T>
 
   runs
 }
+
+// Whether the label at `at` is one of `least` equal labels in a row.
+pub fn lasts<T: Equal>(labels: [T], at: Size, least: Size) -> Bool {
+  require at < labels.size
+
+  for from in max(at + 1 - least, 0)..=min(at, labels.size - least) {
+    if labels[from..from + least].all(label => label == labels[at]) { return true }
+  }
+
+  false
+}

@@ -5,6 +5,7 @@ pub const cycle_ms = 20
 pub const quarter_ms = 5
 pub const quarters_per_cycle = 4
 pub const nominal_decivolts = 2300
+pub const nominal_centihertz = 5000
 
 // A wire is lost below 10% of nominal, and low below 90%.
 pub const lost_below = 230

@@ -20,3 +20,5 @@ test "the stages that are measured from the waves are those of the scripts" {
     "sag 580, blackout 1260, cranking 6900, transfer 320, recovery 1780",
   ]
 }
+
+test "no sample has a warning" { expect studies().all(study => study.warnings.is_empty()) }
