@@ -40,3 +40,32 @@ test "nothing happened only if the supply kept to its limits" (seed: u32) {
   scene.hertz += [(from, wrong_hertz), (to + 20.0, steady_hertz)]
   expect headlines(scene) == ["Frequency out of range"]
 }
+
+test "a swell's warning has its wire and its height, and its times to within 60 ms" (seed: u32) {
+  var dice = random.new(seed)
+  (from, ms) = (between(edit dice, 100.0, 120.0), between(edit dice, 100.0, 600.0))
+  (wire, volts) = (Wire.all[dice.below(3)], between(edit dice, 265.0, 420.0))
+  var scene =
+    draw_scene(edit dice, from + ms + 100.0, [Dip { from, to: from + ms, wires: [wire], volts }])
+  scene.hertz = [(0.0, between(edit dice, 49.2, 50.8))]
+  scene.volts = between(edit dice, 220.0, 240.0)
+  warnings = Study("scene", scene.recording()).warnings
+  expect warnings.map(warning => warning.trouble) == [:overvoltage(wire)]
+  expect F64(warnings[0].worst).is_near(volts * 10.0, volts / 5.0)
+  expect F64(warnings[0].from_ms).is_near(from, 60.0) and F64(warnings[0].ms).is_near(ms, 60.0)
+}
+
+test "so has a wrong frequency's its figure and its times" (seed: u32) {
+  var dice = random.new(seed)
+  (from, ms) = (between(edit dice, 100.0, 120.0), between(edit dice, 120.0, 600.0))
+  hertz = [between(edit dice, 45.0, 48.3), between(edit dice, 51.7, 55.0)][dice.below(2)]
+  var scene = draw_scene(edit dice, from + ms + 100.0, [])
+  scene.hertz = [(from, hertz), (from + ms, 50.0)]
+  scene.volts = between(edit dice, 228.0, 238.0)
+  warnings = Study("scene", scene.recording()).warnings
+  expect warnings.map(warning => warning.trouble) == [:frequency]
+
+  // Noise can put one wave's frequency out by 0.11 Hz, and so can ten samples to a wave.
+  expect F64(warnings[0].worst).is_near(hertz * 100.0, 22.0)
+  expect F64(warnings[0].from_ms).is_near(from, 60.0) and F64(warnings[0].ms).is_near(ms, 60.0)
+}

@@ -4,6 +4,7 @@ import ./files/recording { Stamp }
 import ./rules/events { Event }
 import ./rules/supply { Loss, Quarter, cycle_ms }
 import ./rules/tolerance { Tolerance }
+import ./rules/warnings { Warning }
 
 pub fn duration(ms: Int) -> Text {
   if ms.abs() < 1000 { "{ms} ms" } else { seconds(ms) }
@@ -60,6 +61,15 @@ pub fn wires(loss: Loss) -> Text {
     :two(first, second) => "{first.label} and {second.label}"
     :all_three => "All three"
   }
+}
+
+pub fn warning(found: Warning) -> Text {
+  worst = match found.trouble {
+    :overvoltage(wire) => "Overvoltage: {wire.label} reached {volts(found.worst)}"
+    :frequency => "Frequency out of range: it reached {hertz(found.worst)}"
+  }
+
+  "{worst}, from {seconds(found.from_ms)}, for {duration(found.ms)} in all."
 }
 
 pub fn headline(event: Event, quarters: [Quarter]) -> Text {

@@ -17,7 +17,13 @@ type Form = adding | editing(Item)
 data Line { number: Int, name: Text, dip_ms: Int, verdict: Verdict }
 Line is fields.Fields
 
-pub view Dropouts(quarters: [Quarter], event: Span, findings: List<Finding>, on.inspect: Span) {
+pub view Dropouts(
+  quarters: [Quarter],
+  event: Span,
+  findings: List<Finding>,
+  has_warning: Bool,
+  on.inspect: Span,
+) {
   var form: Form? = none
 
   <section id="dropouts" class="panel">
@@ -27,6 +33,11 @@ pub view Dropouts(quarters: [Quarter], event: Span, findings: List<Finding>, on.
         <Icon name={icons.plus}/>"Add equipment"
       </button>
     </header>
+    if has_warning {
+      <p class="alert warning">
+        "These verdicts go by dips alone. They take no account of what this capture's warnings show, which may have harmed equipment too."
+      </p>
+    }
     <div class="beside">
       <Findings
         findings={findings}

@@ -20,6 +20,7 @@
 .when { display: flex; justify-content: space-between; font-size: 0.8rem; color: var(--muted-foreground) }
 .length { color: var(--foreground) }
 .losses { display: flex; flex-wrap: wrap; justify-content: space-between; column-gap: 0.5rem; font-size: 0.75rem; color: var(--muted-foreground) }
+.event-card .badge { justify-self: start }
 .partial { color: var(--warning); font-weight: 600 }
 
 .stage-bar {

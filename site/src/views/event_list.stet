@@ -1,3 +1,4 @@
+import icons { Icon }
 import ../entries { Entry }
 import ../equipment
 import ../library
@@ -36,6 +37,12 @@ view EventCard(entry: Entry, longest: Int) {
           </span>
         }
         <Toll entry={entry}/>
+      </span>
+    }
+    if not entry.study.warnings.is_empty() {
+      <span class="badge danger">
+        <Icon name={icons.triangle_alert}/>
+        {entry.study.warnings.size.with_noun("warning", "warnings")}
       </span>
     }
   </button>

@@ -40,6 +40,7 @@ pub view EventPage(entry: Entry) {
       quarters={entry.study.quarters}
       event={event.span}
       findings={@findings}
+      has_warning={not entry.study.warnings.is_empty()}
       on.inspect={inspect(value)}
     />
   }
@@ -48,6 +49,9 @@ pub view EventPage(entry: Entry) {
 view Cautions(entry: Entry) {
   live quarters = entry.study.quarters
 
+  for i, warning in entry.study.warnings key i {
+    <p class="alert danger">{wording.warning(warning)}</p>
+  }
   if not @quarters.any(quarter => quarter.is_steady()) {
     <p class="alert warning">
       "This capture is never near 230 V and 50 Hz. Check that it holds instantaneous volts, from each wire to neutral."

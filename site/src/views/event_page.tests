@@ -1,4 +1,4 @@
-import test_tabs { css }
+import test_tabs { BrowserTab, css }
 import ../scenes { Dip, Scene, rows }
 
 with test_tabs
@@ -101,5 +101,72 @@ test "the list, the table, the chart and the replay agree about a short break" {
     expect tab.texts(css(".dropouts li")).size == dropped
     tab.click("Remove capture")
     tab.close()
+  }
+}
+
+fn warnings(tab: BrowserTab) -> List<Text> { tab.texts(css("main .alert.danger")) }
+
+fn marks(tab: BrowserTab) -> List<Text> { tab.texts(css(".event-card .badge")) }
+
+const dips_alone = "These verdicts go by dips alone."
+
+test "a second at 400 V gets a warning, and no event" {
+  dips = [Dip { from: 500.0, to: 1500.0, wires: [:l1], volts: 400.0 }]
+  tab = Scene { ms: 3500.0, dips }.open()
+  expect tab.texts(css("main h2"))[0] == "Overvoltage" and tab.count(css("#stages")) == 0
+  expect warnings(tab) == ["Overvoltage: L1 reached 400 V, from 0.50 s, for 1.00 s in all."]
+  expect tab.texts(css(".event-card strong")) == ["Overvoltage"] and marks(tab) == ["1 warning"]
+}
+
+test "a second at 250 V gets none, and nor does a sample" {
+  dips = [Dip { from: 500.0, to: 1500.0, wires: [:l1], volts: 250.0 }]
+  tab = Scene { ms: 3500.0, dips }.open()
+  expect tab.texts(css("main h2"))[0] == "Nothing happened"
+  expect warnings(tab).is_empty() and marks(tab).is_empty()
+  tab.click("Sample tower")
+  expect marks(tab).is_empty() and not tab.has_text(css("#dropouts"), dips_alone)
+}
+
+test "a second at 45 Hz gets a warning, and no event" {
+  tab = Scene { ms: 3500.0, hertz: [(500.0, 45.0), (1500.0, 50.0)] }.open()
+  expect tab.texts(css("main h2"))[0] == "Frequency out of range" and tab.count(css("#stages")) == 0
+
+  // On some wire, the wave that times the cycle on each side reaches into the slow second.
+  expect warnings(tab)
+    == ["Frequency out of range: it reached 45.00 Hz, from 0.48 s, for 1.04 s in all."]
+}
+
+test "a swell beside a sag gets a warning, and the verdicts go by the sag" {
+  dips = [
+    Dip { from: 500.0, to: 1500.0, wires: [:l1], volts: 300.0 },
+    Dip { from: 500.0, to: 1500.0, wires: [:l2], volts: 150.0 },
+  ]
+  tab = Scene { ms: 3500.0, dips }.open()
+  expect tab.texts(css("main h2"))[0] == "Sag, no changeover"
+  expect rows(tab, "stages") == ["Sag | 0.50 s | 1.50 s | 1.00 s"]
+  expect warnings(tab) == ["Overvoltage: L1 reached 300 V, from 0.50 s, for 1.00 s in all."]
+
+  // Only the lift drives, which are the fifth item, can't bear a second at 150 V.
+  expect tab.texts(css("#dropouts .badge"))
+    == List.filled_by(7, i => Text(if i == 4 { "Probably dropped out" } else { "Rode through" }))
+  expect tab.has_text(css("#dropouts"), dips_alone)
+}
+
+test "warnings show with each of a capture's events, and mark each of its cards" {
+  dips = [
+    Dip { from: 200.0, to: 300.0, volts: 150.0 },
+    Dip { from: 1500.0, to: 1600.0 },
+    Dip { from: 2800.0, to: 2900.0, wires: [:l2, :l3], volts: 270.0 },
+    Dip { from: 3000.0, to: 3200.0, wires: [:l3], volts: 290.0 },
+  ]
+  tab = Scene { ms: 3500.0, dips }.open()
+  expect marks(tab) == ["2 warnings", "2 warnings"]
+  for headline in ["Power cut, no changeover", "Sag, no changeover"] {
+    tab.click(css(".event-card strong", text: headline))
+    expect warnings(tab) == [
+      "Overvoltage: L2 reached 270 V, from 2.80 s, for 100 ms in all.",
+      "Overvoltage: L3 reached 290 V, from 2.80 s, for 300 ms in all.",
+    ]
+    expect tab.has_text(css("#dropouts"), dips_alone)
   }
 }

@@ -34,6 +34,9 @@ view Explanation() {
   <p>
     "An event begins when any wire falls below 207 V, or when the switch moves. It ends where the supply begins a whole steady second, at 207 to 253 V and 48.75 to 51.25 Hz."
   </p>
+  <p>
+    "A wire that's over 253 V for three cycles in a row gets a warning. So does a frequency that's outside its range for as long, unless that's during an event."
+  </p>
   <h3>"The stages"</h3>
   <dl>
     for stage in Stage.all {
