@@ -1,6 +1,6 @@
 #!/usr/bin/env python3
-"""Tries on the built site what a page test can't: Ctrl with the wheel, a file of 60 MB, and a file
-that comes while the page is opening."""
+"""Tries on the built site what a page test can't: Ctrl with the wheel, a file of 60 MB, a file
+that comes while the page is opening, and a browser that refuses storage."""
 import contextlib
 import functools
 import http.server
@@ -175,6 +175,27 @@ def a_saved_capture_is_known_while_the_page_is_opening(tab, folder):
     assert tab.texts(".refusals li") == [refusal], tab.texts(".event-card")
 
 
+def my_captures_says_that_storage_is_refused(tab):
+    eventually(lambda: len(tab.texts(".shelves button")), lambda count: count == 2)
+    tab.value("document.querySelector('.shelves button:last-child').click()")
+    expect_texts(tab, ".welcome h2", ["Load your first capture"])
+    alerts = tab.texts("main .alert")
+    assert len(alerts) == 1 and alerts[0].startswith("This browser is refusing storage"), alerts
+
+
+def refuse_only_the_database(tab):
+    refuse = "IDBFactory.prototype.open = () => { throw new DOMException('', 'SecurityError') }"
+    tab.call("Page.addScriptToEvaluateOnNewDocument", source=refuse)
+
+
+def block_site_data(folder):
+    """Makes a profile with the setting that someone would choose to keep sites from saving data."""
+    settings = folder / "profile" / "Default"
+    settings.mkdir(parents=True)
+    blocked = {"profile": {"default_content_setting_values": {"cookies": 2}}}
+    (settings / "Preferences").write_text(json.dumps(blocked))
+
+
 @contextlib.contextmanager
 def open_tab(chromium, folder):
     flags = ["--headless", "--remote-debugging-pipe", "--window-size=1366,1000"]
@@ -212,9 +233,20 @@ def main():
     handler = functools.partial(QuietHandler, directory=os.environ["SITE"])
     server = http.server.ThreadingHTTPServer(("127.0.0.1", 0), handler)
     threading.Thread(target=server.serve_forever, daemon=True).start()
+    url = f"http://127.0.0.1:{server.server_port}/"
     with tempfile.TemporaryDirectory(ignore_cleanup_errors=True) as name:
+        block_site_data(Path(name, "blocked"))
+        with open_tab(chromium, Path(name, "blocked")) as tab:
+            tab.visit(url)
+            my_captures_says_that_storage_is_refused(tab)
+
+        with open_tab(chromium, Path(name, "no-database")) as tab:
+            refuse_only_the_database(tab)
+            tab.visit(url)
+            my_captures_says_that_storage_is_refused(tab)
+
         with open_tab(chromium, Path(name)) as tab:
-            tab.visit(f"http://127.0.0.1:{server.server_port}/")
+            tab.visit(url)
             ctrl_and_the_wheel_zoom_about_the_pointer(tab)
             the_largest_file_loads_and_a_longer_one_is_refused(tab, Path(name))
             a_saved_capture_is_known_while_the_page_is_opening(tab, Path(name))

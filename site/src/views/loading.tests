@@ -1,6 +1,6 @@
 import math { tau }
 import random
-import test_tabs { BrowserTab, css, open_tab, role, wait }
+import test_tabs { BrowserTab, css, open_blank_tab, open_tab, role, wait }
 
 with test_tabs
 
@@ -203,5 +203,44 @@ test "no loading, removing and undoing in two tabs leaves a capture listed twice
 
     wait(1s)
     expect tabs.all(it => lengths(it).size == count)
+  }
+}
+
+const damaged = "Your saved equipment couldn't be read, so the examples are standing in."
+const refused = "This browser is refusing storage"
+const pump = `[{"id":"a","name":"Pump","tolerance":{"feed":"l2","limit":80,"ride_through_ms":60}}]`
+
+fn open_with_equipment(saved: Str?) -> BrowserTab {
+  tab = open_blank_tab()
+  tab.store(:local, "equipment", saved)
+  tab.visit("/")
+  tab
+}
+
+test "a list of equipment that's cut off halfway is warned of, on either shelf" {
+  tab = open_with_equipment(pump.first_bytes(pump.size / 2))
+  expect tab.has_text(css("main"), damaged) and tab.count(css(".named")) == 7
+  tab.click("My captures")
+  expect tab.has_text(css("main"), damaged)
+}
+
+test "a sound list isn't, and nor is the lack of one" {
+  for (saved, count) in [(some(pump), 1), (some("[]"), 0), (none, 7)] {
+    tab = open_with_equipment(saved)
+    expect not tab.has_text(css("main"), damaged) and tab.count(css(".named")) == count
+    tab.close()
+  }
+}
+
+test "if the browser will store nothing, My captures says so before anything is loaded" {
+  tab = open_tab("/")
+  for is_full in [true, false] {
+    tab.set_storage_full(is_full)
+    tab.click("My captures")
+    wait(1s)
+    expect tab.is_visible("Load your first capture")
+    expect tab.has_text(css("main"), refused) == is_full
+    tab.click("Sample tower")
+    expect not tab.has_text(css("main"), refused)
   }
 }
