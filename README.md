@@ -97,8 +97,9 @@ follows `Recorded`, stands alone, or has a plain label such as `Date` or `Trigge
 - A stage is **getting slower** if its median in the later half of the changeovers is over 10% and
   over 40 ms longer than in the earlier half. That takes four dated cuts of all three wires, each
   captured whole, in which the generator started and took over.
-- If the **saved equipment** can't be read, the page warns that the examples are standing in. If the
-  browser refuses storage, "My captures" says so before anything is loaded.
+- If the **saved equipment** can't be read, the page warns that the examples are standing in, or the
+  last sound list if it was open at the time. The warning goes at the next change to the equipment.
+- If the browser **refuses storage**, "My captures" says so before anything is loaded.
 
 ## The shortest loss and the shortest dip
 
@@ -186,7 +187,8 @@ The proofs begin at the quarters and cycles, and end before anything is drawn.
 - **Reading files,** knowing a repeated capture, which changeovers the trend compares and their
   order, and when in the replay a piece of equipment drops out.
 - **All that the page draws and says,** and its controls. test/real_browser.py tries Ctrl with the
-  wheel, files of 60 MB and a byte more, and a file that comes as the page opens, on the built site.
+  wheel, files of 60 MB and a byte more, a file that comes as the page opens, and a browser that
+  refuses storage, on the built site.
 
 The tests use simulated waves. No capture from a real recorder has been tried.
 

@@ -27,6 +27,10 @@ live register = storage.slot("equipment", examples)
 pub live items: List<Item> = @register.value
 pub live has_examples = @items.any(item => examples.has(item))
 
+// A list that's damaged while the page is open gives way to the last sound one, if there was one.
+pub live is_unreadable = @register.is_unreadable
+pub live is_just_examples = @items == examples
+
 pub fn add(name: Str, tolerance: Tolerance) {
   put(Item { id: page.uuid(), name, tolerance }, @items.size)
 }

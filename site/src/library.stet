@@ -15,12 +15,16 @@ pub table Shelf | label: Str {
 pub var shelf = Shelf.from_name(Storage.get(:local, "shelf") else "") else Shelf.samples
 var own = List<Frozen<Study>>()
 var chosen_id: Text? = none
+var was_shelf_refused = false
 
 live samples = tower.studies()
 live saved = storage.records<Recording>("captures", on.outside_change: study_saved())
 
 pub live is_loading = @shelf == :own and @saved.is_loading
 pub live unreadable_count = @saved.unreadable.size
+
+// Captures are in one kind of storage, and the shelf and the equipment in another.
+pub live is_storage_refused = @saved.is_unavailable or @was_shelf_refused
 pub live entries = if @shelf == :own { entries_of(@own) } else { entries_of(@samples) }
 pub live changeovers = history_of(@entries)
 
@@ -52,7 +56,7 @@ pub fn open(id: Str) { @chosen_id = id }
 
 pub fn show(next: Shelf) {
   @shelf = next
-  _ = Storage.set(:local, "shelf", next.name)
+  @was_shelf_refused = not Storage.set(:local, "shelf", next.name)
 }
 
 // The page has the same capture already. Counted twice, it would skew the trends.

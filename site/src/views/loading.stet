@@ -1,7 +1,8 @@
-// Loading capture files, and saying why any were refused.
+// Loading capture files, and saying what couldn't be loaded, read back or kept.
 import icons { Icon }
 import page
 import uploads
+import ../equipment
 import ../files/capture_csv { Unreadable }
 import ../library
 
@@ -54,6 +55,18 @@ pub view Refusals() {
   if library.unreadable_count > 0 {
     <p class="alert warning">
       "{library.unreadable_count.with_noun("saved capture", "saved captures")} couldn't be read."
+    </p>
+  }
+  if library.shelf == :own and library.is_storage_refused {
+    <p class="alert warning">
+      "This browser is refusing storage. What you load or enter may be lost when the page closes, and what you saved before may be missing."
+    </p>
+  }
+  if equipment.is_unreadable {
+    <p class="alert warning">
+      "Your saved equipment couldn't be read, so "
+      if equipment.is_just_examples { "the examples are" } else { "the last sound list is" }
+      " standing in."
     </p>
   }
 }

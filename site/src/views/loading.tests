@@ -224,7 +224,27 @@ test "a list of equipment that's cut off halfway is warned of, on either shelf" 
   expect tab.has_text(css("main"), damaged)
 }
 
-test "a sound list isn't, and nor is the lack of one" {
+test "so is any other damage, until the equipment is saved again" {
+  set_time_limit(2m)
+  tab = open_tab("/")
+  for text in ["", "null", "\{}", "[1]", pump.replace("80", "95"), pump.replace("l2", "l4")] {
+    tab.store(:local, "equipment", text)
+    tab.reload()
+    expect tab.has_text(css("main"), damaged)
+    tab.click("Remove Door locks")
+    expect not tab.has_text(css("main"), damaged)
+  }
+}
+
+test "damage that comes while the page is open leaves the last sound list, and says so" {
+  tab = open_with_equipment(pump)
+  tab.store(:local, "equipment", "[")
+  expect tab.texts(css("main .alert"))
+    == ["Your saved equipment couldn't be read, so the last sound list is standing in."]
+  expect tab.count(css(".named")) == 1
+}
+
+test "a sound list gets no such warning, and nor does the lack of one" {
   for (saved, count) in [(some(pump), 1), (some("[]"), 0), (none, 7)] {
     tab = open_with_equipment(saved)
     expect not tab.has_text(css("main"), damaged) and tab.count(css(".named")) == count
