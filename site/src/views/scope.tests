@@ -1,4 +1,5 @@
-import test_tabs { BrowserTab, css, open_tab, wait }
+import test_tabs { BoundingBox, BrowserTab, css, open_tab, wait }
+import ../scenes { Scene }
 
 with test_tabs
 
@@ -172,4 +173,21 @@ test "no label is partly covered or cut off, wherever the cursors and the view a
     drag_across(tab, 100.0, 111.0)
     expect_whole_labels(tab)
   }
+}
+
+fn is_inside(box: BoundingBox, plot: BoundingBox) -> Bool {
+  plot.x - 0.1 <= box.x and box.x + box.width <= plot.x + plot.width + 0.1
+}
+
+// With no event, the cursors begin at the capture's two ends.
+test "the cursors' tags are whole at a capture's ends, and can be dragged from there" {
+  tab = Scene { ms: 2000.0 }.open()
+  expect cursors(tab) == ["0", "2000"]
+  plot = tab.bounding_box(css("#plot"))
+  expect tab.bounding_boxes(css(".flag, .cursor text")).map(box => is_inside(box, plot))
+    == [true, true, true, true]
+
+  drag_across(tab, 12.0, plot.width / 4.0, y: 443.0)
+  drag_across(tab, plot.width - 12.0, plot.width / 2.0, y: 443.0)
+  expect cursors(tab) == ["500", "1000"]
 }
