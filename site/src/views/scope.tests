@@ -142,10 +142,19 @@ test "a label on the time axis makes way for a cursor's tag, and comes back" {
   expect tab.count(css(".axis text", text: "4 s")) == 1
 }
 
+fn is_inside(box: BoundingBox, plot: BoundingBox) -> Bool {
+  plot.x - 0.1 <= box.x and box.x + box.width <= plot.x + plot.width + 0.1
+}
+
 fn expect_whole_labels(tab: BrowserTab) {
   plot = tab.bounding_box(css("#plot"))
   flags = tab.bounding_boxes(css(".flag"))
   labels = tab.bounding_boxes(css(".axis text"))
+  for flag in flags {
+    is_out_of_sight = flag.x + flag.width <= plot.x + 0.1 or plot.x + plot.width - 0.1 <= flag.x
+    expect is_inside(flag, plot) or is_out_of_sight
+  }
+
   expect labels.size >= tab.count(css(".axis line")) - 4
   for label in labels {
     expect plot.x <= label.x and label.x + label.width <= plot.x + plot.width
@@ -175,10 +184,6 @@ test "no label is partly covered or cut off, wherever the cursors and the view a
   }
 }
 
-fn is_inside(box: BoundingBox, plot: BoundingBox) -> Bool {
-  plot.x - 0.1 <= box.x and box.x + box.width <= plot.x + plot.width + 0.1
-}
-
 // With no event, the cursors begin at the capture's two ends.
 test "the cursors' tags are whole at a capture's ends, and can be dragged from there" {
   tab = Scene { ms: 2000.0 }.open()
@@ -190,4 +195,22 @@ test "the cursors' tags are whole at a capture's ends, and can be dragged from t
   drag_across(tab, 12.0, plot.width / 4.0, y: 443.0)
   drag_across(tab, plot.width - 12.0, plot.width / 2.0, y: 443.0)
   expect cursors(tab) == ["500", "1000"]
+}
+
+test "a tag is whole or out of sight, and covers no label, as its cursor passes either edge" {
+  set_time_limit(2m)
+  tab = open_whole_capture()
+  tab.click("Single waves")
+  width = tab.bounding_box(css("#plot")).width
+
+  // Cursor A begins in the middle, at 0.8 s, where the axis has a label. Each drag pans the view.
+  for (from, to, step) in [(width - 40.0, width / 2.0 - 10.0, -7.0), (5.0, width - 5.0, 7.0)] {
+    drag_across(tab, from, to)
+    for _ in 0..10 {
+      drag_across(tab, 200.0, 200.0 + step)
+      expect_whole_labels(tab)
+    }
+
+    expect not is_inside(tab.bounding_boxes(css(".flag"))[0], tab.bounding_box(css("#plot")))
+  }
 }
