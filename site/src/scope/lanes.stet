@@ -10,6 +10,12 @@ pub const ribbon = Lane { top: 0.0, height: 26.0 }
 pub const start = Lane { top: 394.0, height: 12.0 }
 pub const switch = Lane { top: 414.0, height: 12.0 }
 
+// The middle of the flag of a cursor that's at `x`. If an edge would cut it, it's moved inward.
+pub fn flag_x(x: F64, width: F64) -> F64 {
+  half = flag_width / 2.0
+  if -half < x < width + half { max(min(x, width - half), half) } else { x }
+}
+
 pub data Lanes { waves: Lane, strength: Lane, frequency: Lane }
 
 // The ranges only widen, and only for values that wouldn't fit, so most captures share a scale.

@@ -61,12 +61,14 @@ pub view Traces(study: Study, screen: Screen, ranges: Lanes, is_overlaid: Bool) 
 
 // A label is left out if an edge would cut it, or a cursor's flag would cover any of it.
 pub view TimeAxis(screen: Screen, cursors_ms: [F64]) {
+  live flags = cursors_ms.map(ms => lanes.flag_x(screen.x(ms), screen.width))
+
   <g class="axis">
     for tick in screen.viewport.ticks(screen.width / 80.0) {
       x = screen.x(F64(tick.ms))
       <line x1={x} x2={x} y1={lanes.ribbon.height} y2={lanes.axis_top + 4.0}/>
       half = text_width(tick.label) / 2.0
-      is_covered = cursors_ms.any(ms => (screen.x(ms) - x).abs() < half + lanes.flag_width / 2.0)
+      is_covered = @flags.any(flag => (flag - x).abs() < half + lanes.flag_width / 2.0)
       if half <= x <= screen.width - half and not is_covered {
         <text x={x} y={lanes.axis_top + 12.0}>{tick.label}</text>
       }

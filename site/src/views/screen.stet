@@ -36,7 +36,10 @@ pub view ScopeScreen(
     @pointers.press(event)
     nearest = @focus.nearest(ms_under(event))
     reach = if event.touch { 20.0 } else { 7.0 }
-    is_on_cursor = (@screen.x(@focus.at(nearest)) - event.x).abs() <= reach
+    x = @screen.x(@focus.at(nearest))
+    is_on_flag = event.y >= lanes.axis_top
+      and (lanes.flag_x(x, @width) - event.x).abs() <= lanes.flag_width / 2.0
+    is_on_cursor = is_on_flag or (x - event.x).abs() <= reach
     @held = if is_on_cursor and @pointers.count() == 1 { nearest } else { none }
   }
 
@@ -117,6 +120,7 @@ pub view ScopeScreen(
 view CursorLine(cursor: Cursor, edit focus: Focus, screen: Screen) {
   live ms = @focus.at(cursor)
   live x = screen.x(@ms).clamp(-50.0, screen.width + 50.0)
+  live flag_shift = lanes.flag_x(@x, screen.width) - @x
 
   fn nudge(event: KeyEvent) {
     direction = match event.key {
@@ -146,12 +150,12 @@ view CursorLine(cursor: Cursor, edit focus: Focus, screen: Screen) {
     <line y1={lanes.ribbon.height} y2={lanes.axis_top + 4.0}/>
     <rect
       class="flag"
-      x={-lanes.flag_width / 2.0}
+      x={@flag_shift - lanes.flag_width / 2.0}
       y={lanes.axis_top + 2.0}
       width={lanes.flag_width}
       height="18"
       rx="4"
     />
-    <text y={lanes.axis_top + 11.5}>{cursor.label}</text>
+    <text x={@flag_shift} y={lanes.axis_top + 11.5}>{cursor.label}</text>
   </g>
 }
