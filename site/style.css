@@ -117,6 +117,7 @@ body { font-variant-numeric: tabular-nums }
 /* A table takes the color of the panel that it's in. */
 main tr:not(:hover), main thead tr { --row-background: var(--surface) }
 
+main p.alert { margin-block: 0 }
 .footnote { margin: 0; font-size: 0.8rem; color: var(--muted-foreground) }
 
 .marked::before {
