@@ -115,9 +115,9 @@ These hold wherever it falls in the wave or the capture. A break means 0 V.
   instant are never listed apart, however short the break.
 - A break is timed to about 5 ms and a dip to about 10 ms, or 15 ms if it's barely one wave long.
   The verdict goes by the length that's shown. About one clean cut in 100 begins with 5 ms of sag.
-- A gap between two breaks ends no dip if it's 19 ms or less, or 15 ms at 500 rows a second. Between
-  dips that leave some voltage, allow 15 ms. A gap of 20 to 30 ms may be taken for a shorter one,
-  which errs toward "dropped out".
+- A gap between two breaks ends no dip if it's up to 18 ms at 2,000 rows a second, or 15 ms at 500.
+  Between dips that leave some voltage and last a whole wave, that's 13 ms. Nearer 20 ms, a gap may
+  be taken for a whole cycle. One of 20 to 30 ms may be taken for less, which errs toward dropping.
 - No frequency is quoted in a break of 10 ms or more, or a dip under 46 V of 20 ms or more. A
   shorter one that's missed may bend the frequency beside it, by up to about 4%.
 - In a clean capture, a dip need only be half a volt under the limit. With noise, or at 500 rows a

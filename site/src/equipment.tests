@@ -130,6 +130,19 @@ test "nothing rides through a bouncing break that spans as long as it bears" (se
   }
 }
 
+// Each is a whole wave long, even at 46 Hz. A dip's ends are less sharp than a break's, so a longer
+// gap may, very rarely, fill five quarters.
+test "dips that leave some voltage are one dip too, if they're up to 13 ms apart" (seed: u32) {
+  var dice = random.new(seed)
+  limit: Percent = 10 + dice.below(76)
+  var first = draw_dip(edit dice, between(edit dice, 80.0, 100.0), limit)
+  first.to += 2.0
+  var second = draw_dip(edit dice, first.to + between(edit dice, 0.0, 13.0), limit)
+  second.to += 2.0
+  entry = draw_scene(edit dice, second.to + 100.0, [first, second]).entry()
+  expect verdict(entry, :l2, limit, second.to - first.from) != :held
+}
+
 test "dips that are 30 ms apart or more are never added together" (seed: u32) {
   var dice = random.new(seed)
   limit: Percent = 10 + dice.below(76)
