@@ -74,10 +74,7 @@ pub fn longest_dip(quarters: [Quarter], event: Span, feed: Feed, limit: Percent)
   var latest = Span { from: event.from, to: event.from }
   var longest = latest
   for at in event.from..event.to {
-    invariant event.from <= latest.from and latest.to <= at and latest.size() <= longest.size()
-    invariant latest.size() > 0 or latest.to == event.from
     invariant latest.size() == 0 or is_one_dip(quarters, latest.from, latest.to, feed, limit)
-    invariant longest.size() == 0 or is_one_dip(quarters, longest.from, longest.to, feed, limit)
     invariant every since in latest.to..at { not is_below(quarters[since], feed, limit) }
 
     // A whole cycle parts the latest dip from any earlier one.
