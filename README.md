@@ -90,8 +90,8 @@ follows `Recorded`, stands alone, or has a plain label such as `Date` or `Trigge
 - A swell or a wrong frequency begins no event, but gets a **warning** if it lasts three cycles in a
   row. There's one for each wire that's over 253 V, anywhere in the capture, and one for a frequency
   that's quoted outside 48.75 to 51.25 Hz, outside every event. It gives the worst figure in those
-  stretches, when the first began, and how long they lasted in all, to about 60 ms. A cycle's
-  frequency counts if it's wrong on any wire, and no part of the cycle is in an event.
+  stretches, when the first began, and how long they lasted in all. Each is timed to about 60 ms. A
+  cycle's frequency counts if it's wrong on any wire, and no part of the cycle is in an event.
 - Warnings show with each of the capture's events, and mark its cards in the list. With no event, the
   title is "Overvoltage", or else "Frequency out of range".
 - A stage is **getting slower** if its median in the later half of the changeovers is over 10% and
@@ -186,6 +186,7 @@ The proofs begin at the quarters and cycles, and end before anything is drawn.
   to be within 5 ms, and a recovery that ends by the frequency within 32 ms.
 - **Reading files,** knowing a repeated capture, which changeovers the trend compares and their
   order, and when in the replay a piece of equipment drops out.
+- **That a median is halfway between the two middle lengths,** and not just somewhere between them.
 - **All that the page draws and says,** and its controls. test/real_browser.py tries Ctrl with the
   wheel, files of 60 MB and a byte more, a file that comes as the page opens, and a browser that
   refuses storage, on the built site.
