@@ -3,7 +3,7 @@
 A web page for the technicians of a building that runs on mains and a standby generator. It shows
 the three supply wires through a power cut, down to single waves. It times each stage from the
 mains failing to a steady generator, says what equipment probably dropped out, and says which stage
-is getting slower. It has no server, so captures and tolerances stay in the browser.
+is getting slower. It has no server, so captures, tolerances and limits stay in the browser.
 
 It's written in Stet, whose pages are experimental. It has only been tried in Chromium.
 
@@ -24,6 +24,8 @@ It opens on ten simulated captures from a Lagos tower. They're never mixed with 
 - **Enter equipment** by its wire, the lowest voltage that it runs on, and how long it lasts below
   that. The tolerances that come with the page are only examples.
 - **Load captures**, or drop them on the page. **Download CSV** on a sample gives a file to copy.
+- **Set the site's limits** from "My captures", or from the notice on an event there that runs off
+  its capture.
 
 A capture is a CSV file of up to 60 MB:
 
@@ -42,22 +44,49 @@ already have.
 The date can also be in the file's name, or be entered later. A note's date counts only if it
 follows `Recorded`, stands alone, or has a plain label such as `Date` or `Trigger time`.
 
+## Site limits
+
+| Limit | Standard | Allowed |
+|-|-|-|
+| Low under | 207 V | 160 to 220 |
+| High over | 253 V | 240 to 280 |
+| Lost under | 23 V | 23 to 150 |
+| Slowest steady | 48.75 Hz | 45 to 49.5 |
+| Fastest steady | 51.25 Hz | 50.5 to 55 |
+| Contact time | 500 ms | 100 to 3,000 |
+
+- Volts are whole, hertz go in hundredths, and milliseconds in tens. Anything else is refused beside
+  its field, and nothing is saved.
+- Each limit replaces its standard figure in events, stages, losses, warnings, titles, the trend, the
+  plot's bands and the page's words. The 46 V that a frequency needs is no setting, and equipment's
+  percentages are of 230 V. No limit changes a strength or a frequency that's measured, or a dip.
+- All of your captures go by one set of limits, and the sample tower always by the standard set. An
+  event's page names each limit in use that isn't standard, and so does a capture's with no event.
+- Saving judges all of your captures afresh, in every tab. The open capture stays open, at the event
+  that's nearest to where the open one began. **Back to standard** saves the standard six at once.
+- If the saved limits are damaged or out of range, "My captures" warns that the standard ones are
+  standing in, even if the page was open at the time. Saving limits ends the warning.
+
 ## What the brief left open
 
 - The supply is 230 V and 50 Hz. The strength and frequency that are drawn are measured every 20 ms.
   Stages, losses and dips are timed in **quarters** of a cycle, which are 5 ms. A recovery ends by
   the frequency, so that's only known to about a cycle and a half.
-- A wire is **low** under 207 V, **too weak** for a frequency under 46 V, and **lost** under 23 V. A
-  broken wire that motors feed back to more than that shows as a sag, and not as lost. So does a
-  full cut that leaves 25 V on the wires, and that one is left out of the trend.
+- A wire is **low** or **lost** under those limits, and **too weak** for a frequency under 46 V. A
+  broken wire that motors feed back to the lost limit or more shows as a sag, and not as lost. So
+  does a full cut that leaves that much on the wires, and that one is left out of the trend.
 - A frequency is also left out next to a weak cycle, and where the phase jumps. Such a cycle isn't
   steady, so even a clean return of the mains has a cycle or two of recovery.
 - Nor is a frequency quoted on a wire that's too weak for even one quarter of that cycle, or of the
   cycle on either side. That only hides the figure, and doesn't lengthen the recovery.
 - An **event** begins when a wire is low or the switch moves. It ends where a whole steady second
-  begins, at 207 to 253 V and 48.75 to 51.25 Hz. One that runs off the capture is marked as such,
-  and left out of the trend. So a changeover is left out if the mains was already at 203 V as the
-  capture began, or the generator settles at 51.5 Hz.
+  begins, with no wire low or high, and the frequency from the slowest to the fastest steady. One
+  that runs off the capture is marked as such, and left out of the trend. So by the standard limits,
+  a changeover is left out if the mains was already at 203 V as the capture began, or the generator
+  settles at 51.5 Hz.
+- **A slow switch is one event.** An event doesn't end at a steady second if a wire is low after it,
+  within the contact time of the event's latest move. That holds even if the switch has already had
+  its break, or moves again before the wire is low.
 - **Cranking** runs from the start signal to the switch signal, or until the mains returns.
   **Transfer** runs from there to the end of the switch's break. Any other time is **blackout** if
   all three wires are lost, and **sag** if one or two are. With none lost, it's **recovery** once the
@@ -65,15 +94,15 @@ follows `Recorded`, stands alone, or has a plain label such as `Date` or `Trigge
   to one.
 - Cranking outlasts the start signal, which may be a pulse. So a start that's given up after 1 s
   shows as cranking until the mains returns, and a pulse that's over before the event shows as none.
-- The supply is **back** when the event's last loss ends, even if it's only at 23 V. If there's no
+- The supply is **back** when the event's last loss ends, even if it's still low. If there's no
   loss, or the generator is called in a dip after the last one, it's back when the last dip ends.
 - The latest signal counts, so a start that comes after the switch has gone back to the mains is
   cranking again. One that comes while the switch is on the generator is ignored.
 - The **switch's break** is the first loss of all three wires that's under way at its signal, or
-  begins at most 500 ms after it, however long that loss lasts. Failing that, it's the first dip
-  that's under way or begins in that time, and it ends, at the latest, where a loss of all three
-  begins. Failing that, it's one cycle. A later loss takes its stage by the other rules, so **a switch
-  that's slower than half a second reads as a power cut**.
+  begins at most the contact time after it, however long that loss lasts. Failing that, it's the
+  first dip that's under way or begins in that time, and it ends, at the latest, where a loss of all
+  three begins. Failing that, it's one cycle. A later loss takes its stage by the other rules, so **a
+  switch that's slower than the contact time reads as a power cut**.
 - An event that begins with the switch's move, and later has all three wires lost outside a transfer,
   is titled "Switched, then a power cut". It's left out of the trend.
 - If the start signal is **already on** when an event begins, and the switch's first move is to the
@@ -87,13 +116,21 @@ follows `Recorded`, stands alone, or has a plain label such as `Date` or `Trigge
   Within a cycle either way, it's too close to call. Overvoltage and frequency play no part in that.
   A dip that's under a cycle from an end of the capture may go on beyond it, so it's never ridden
   through.
+- Equipment may be fussier than the site, so its dips may lie outside events. **A dip that's partly
+  in an event counts whole,** in that event's verdicts, chart and replay. If it runs through two
+  events, it counts in both. One that ends just where an event begins isn't in it.
+- **Dips that touch no event** are judged by the same rules. Each piece of equipment that doesn't ride
+  through them gets one warning for the capture, with its name, its verdict, and the start and length
+  of the longest dip that touches no event. These warnings follow changes to the equipment.
 - A swell or a wrong frequency begins no event, but gets a **warning** if it lasts three cycles in a
-  row. There's one for each wire that's over 253 V, anywhere in the capture, and one for a frequency
-  that's quoted outside 48.75 to 51.25 Hz, outside every event. It gives the worst figure in those
-  stretches, when the first began, and how long they lasted in all. Each is timed to about 60 ms. A
-  cycle's frequency counts if it's wrong on any wire, and no part of the cycle is in an event.
+  row. There's one for each wire that's high, anywhere in the capture, and one for a frequency that's
+  quoted outside the steady range, outside every event. It gives the worst figure in those stretches,
+  when the first began, and how long they lasted in all. Each is timed to about 60 ms. A cycle's
+  frequency counts if it's wrong on any wire, and no part of the cycle is in an event. Of the wrong
+  frequencies, the worst is the furthest from 50 Hz.
 - Warnings show with each of the capture's events, and mark its cards in the list. With no event, the
-  title is "Overvoltage", or else "Frequency out of range".
+  title is "Overvoltage", or else "Frequency out of range", or else "Dip outside any event". Only the
+  first two kinds bring the note that verdicts go by dips alone.
 - A stage is **getting slower** if its median in the later half of the changeovers is over 10% and
   over 40 ms longer than in the earlier half. That takes four dated cuts of all three wires, each
   captured whole, in which the generator started and took over.
