@@ -1,5 +1,6 @@
 // Draws whole changeovers, and compares the stages that are found with the script of the waves.
 import random
+import ./rules/limits { standard }
 import ./rules/stages { Stage }
 import ./rules/supply { Wire }
 import ./scenes { Dip, Scene, between, draw_scene }
@@ -212,7 +213,7 @@ test "a healthy supply has no events, even while the generator is tried" (seed: 
   var dice = random.new(seed)
   var scene = draw_scene(edit dice, between(edit dice, 100.0, 600.0), [])
   scene.start_ms = between(edit dice, 0.0, scene.ms)
-  expect Study("scene", scene.recording()).events.is_empty()
+  expect Study("scene", scene.recording(), standard).events.is_empty()
 }
 
 test "a start that's marked in just one row is cranking" {

@@ -1,10 +1,12 @@
 // From waves to what a capture with no event is called.
 import random
+import ./rules/limits { standard }
 import ./rules/supply { Wire }
 import ./scenes { Dip, Scene, between, draw_scene }
 
 fn headlines(scene: Scene) -> List<Text> {
-  entries_of([Frozen.of(Study("scene", scene.recording()))]).map(entry => entry.headline())
+  entries_of([Frozen.of(Study("scene", scene.recording(), standard))])
+    .map(entry => entry.headline())
 }
 
 test "a second at 400 V is an overvoltage, and one at 250 V is nothing" {
@@ -49,7 +51,7 @@ test "a swell's warning has its wire and its height, and its times to within 60 
     draw_scene(edit dice, from + ms + 100.0, [Dip { from, to: from + ms, wires: [wire], volts }])
   scene.hertz = [(0.0, between(edit dice, 49.2, 50.8))]
   scene.volts = between(edit dice, 220.0, 240.0)
-  warnings = Study("scene", scene.recording()).warnings
+  warnings = Study("scene", scene.recording(), standard).warnings
   expect warnings.map(warning => warning.trouble) == [:overvoltage(wire)]
   expect F64(warnings[0].worst).is_near(volts * 10.0, volts / 5.0)
   expect F64(warnings[0].from_ms).is_near(from, 60.0) and F64(warnings[0].ms).is_near(ms, 60.0)
@@ -62,7 +64,7 @@ test "so has a wrong frequency's its figure and its times" (seed: u32) {
   var scene = draw_scene(edit dice, from + ms + 100.0, [])
   scene.hertz = [(from, hertz), (from + ms, 50.0)]
   scene.volts = between(edit dice, 228.0, 238.0)
-  warnings = Study("scene", scene.recording()).warnings
+  warnings = Study("scene", scene.recording(), standard).warnings
   expect warnings.map(warning => warning.trouble) == [:frequency]
 
   // Noise can put one wave's frequency out by 0.11 Hz, and so can ten samples to a wave.

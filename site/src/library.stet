@@ -3,6 +3,7 @@ import storage
 import ./entries { Entry, entries_of }
 import ./files/recording { Recording, Stamp }
 import ./history { history_of }
+import ./rules/limits { standard }
 import ./samples/tower
 import ./study { Study }
 
@@ -48,7 +49,7 @@ fn study_saved() {
         and study.recording.name == recording.name
         and study.recording.recorded == recording.recorded
     )
-    known else Frozen.of(Study(id, recording))
+    known else Frozen.of(Study(id, recording, standard))
   })
 }
 

@@ -6,6 +6,7 @@ import ./entries { Entry, entries_of }
 import ./files/capture_csv
 import ./files/recording { Recording, find_stamp }
 import ./rules/capture { Capture, Rate, Signal }
+import ./rules/limits { Limits, standard }
 import ./rules/supply { Wire }
 import ./study { Study }
 
@@ -77,8 +78,8 @@ pub fn Scene.recording(self) -> Recording {
 }
 
 // The entry for the scene's only event.
-pub fn Scene.entry(self) -> Entry {
-  entries = entries_of([Frozen.of(Study("scene", @recording()))])
+pub fn Scene.entry(self, limits: Limits = standard) -> Entry {
+  entries = entries_of([Frozen.of(Study("scene", @recording(), limits))])
   expect entries.size == 1 and entries[0].event is not none
   entries[0]
 }

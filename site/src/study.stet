@@ -1,10 +1,11 @@
 // A recording with everything that's been measured in it.
 import ./files/recording { Recording }
 import ./rules/events { Event, find_events }
+import ./rules/limits { Limits }
 import ./rules/meter
 import ./rules/quarters { keeps_level_cycles, keeps_low_cycles, most_ripple, quarters_of }
 import ./rules/quoting { is_strong_round, is_weak_near, quotable, quotes_nothing_weak }
-import ./rules/supply { Cycle, Quarter, Reading, Wire, lost_below, quarter_ms, quarters_per_cycle }
+import ./rules/supply { Cycle, Quarter, Reading, Wire, quarter_ms, quarters_per_cycle }
 import ./rules/survey { Range, Survey, cycles_between, range_of, survey }
 import ./rules/warnings { Warning, find_warnings }
 
@@ -13,36 +14,38 @@ pub type Study {
   pub readonly recording: Recording,
   pub readonly cycles: List<Cycle>,
   pub readonly quarters: List<Quarter>,
+  pub readonly limits: Limits,
   pub readonly events: List<Event>,
   pub readonly warnings: List<Warning>,
 }
-  claim @events == find_events(@quarters)
-  claim @warnings == find_warnings(@cycles, @events)
+  claim @events == find_events(@quarters, @limits)
+  claim @warnings == find_warnings(@cycles, @events, @limits)
   claim @cycles.size * 4 <= @quarters.size < @cycles.size * 4 + 4
   claim keeps_low_cycles(@quarters, @cycles)
   claim keeps_level_cycles(@quarters, @cycles)
   // Every frequency on the page comes from these cycles.
   claim quotes_nothing_weak(@cycles, @quarters)
 
-pub fn Study.new(id: Str, take recording: Recording) -> Study {
+pub fn Study.new(id: Str, take recording: Recording, limits: Limits) -> Study {
   timed = meter.measure(recording.capture)
   quarters = quarters_of(recording.capture, timed)
   cycles = quotable(timed, quarters)
-  events = find_events(quarters)
-  Study { id, recording, warnings: find_warnings(cycles, events), events, cycles, quarters }
+  events = find_events(quarters, limits)
+  warnings = find_warnings(cycles, events, limits)
+  Study { id, recording, cycles, quarters, limits, events, warnings }
 }
 
 // What the replay shows of a wire during one quarter.
 pub fn Study.reading_at(self, at: Size, wire: Wire) -> Reading {
   require at < @quarters.size and @cycles.size > 0
   claim if @quarters[at].on(wire) < 460 { result.frequency is none }
-  claim is_true_of(result.strength, @quarters[at].on(wire))
+  claim is_true_of(result.strength, @quarters[at].on(wire), @limits)
 
   // A cycle that's partly in a break or a dip has a strength that's true of neither part.
   reading = @cycles[min(at / quarters_per_cycle, @cycles.size - 1)].on(wire)
   strength = @quarters[at].on(wire)
   agrees = (reading.strength - strength).abs() <= most_ripple
-    and (reading.strength < lost_below) == (strength < lost_below)
+    and (reading.strength < @limits.lost_below()) == (strength < @limits.lost_below())
   if agrees { reading } else { Reading(strength, reading.frequency) }
 }
 
@@ -58,18 +61,18 @@ pub fn Study.between(self, from_ms: Size, to_ms: Size, wire: Wire) -> Stretch {
 
   // Each end of the range of strength is true of some moment between the cursors.
   claim if from_ms < @quarters.size * 5 {
-    is_seen_between(result.strength.lowest, @quarters, from_ms, to_ms, wire)
-      and is_seen_between(result.strength.highest, @quarters, from_ms, to_ms, wire)
+    is_seen_between(result.strength.lowest, @quarters, from_ms, to_ms, wire, @limits)
+      and is_seen_between(result.strength.highest, @quarters, from_ms, to_ms, wire, @limits)
   }
 
-  // And no such moment is more than 10 V outside it, or on a side of 23 V that it doesn't reach.
+  // And no such moment is over 10 V outside it, or on a side of the lost limit that it misses.
   claim every at, quarter in @quarters {
     if is_between(at, from_ms, to_ms) {
       result.strength.lowest - 100 <= quarter.on(wire) <= result.strength.highest + 100
-        and if quarter.on(wire) < 230 {
-          result.strength.lowest < 230
+        and if quarter.on(wire) < @limits.lost_volts * 10 {
+          result.strength.lowest < @limits.lost_volts * 10
         } else {
-          result.strength.highest >= 230
+          result.strength.highest >= @limits.lost_volts * 10
         }
     }
   }
@@ -96,8 +99,9 @@ pub fn Study.between(self, from_ms: Size, to_ms: Size, wire: Wire) -> Stretch {
 }
 
 // A strength that's shown is within 10 V of the quarter's, and agrees on whether the wire is lost.
-spec fn is_true_of(shown: Int, strength: Int) -> Bool {
-  (shown - strength).abs() <= 100 and (shown < 230) == (strength < 230)
+spec fn is_true_of(shown: Int, strength: Int, limits: Limits) -> Bool {
+  (shown - strength).abs() <= 100
+    and (shown < limits.lost_volts * 10) == (strength < limits.lost_volts * 10)
 }
 
 spec fn is_seen_between(
@@ -106,9 +110,10 @@ spec fn is_seen_between(
   from_ms: Int,
   to_ms: Int,
   wire: Wire,
+  limits: Limits,
 ) -> Bool {
   any at, quarter in quarters {
-    is_between(at, from_ms, to_ms) and is_true_of(shown, quarter.on(wire))
+    is_between(at, from_ms, to_ms) and is_true_of(shown, quarter.on(wire), limits)
   }
 }
 

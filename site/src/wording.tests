@@ -1,3 +1,4 @@
+import ./rules/limits { standard }
 import ./rules/events { find_events }
 import ./rules/sketches { sketch }
 
@@ -21,7 +22,7 @@ test "a headline gives the cause and the outcome" {
     ("=.S.X.==..|", "Power cut, generator took over"),
   ] {
     quarters = sketch(letters)
-    expect headline(find_events(quarters)[0], quarters) == expected
+    expect headline(find_events(quarters, standard)[0], quarters) == expected
   }
 }
 
@@ -30,7 +31,7 @@ test "a break that begins up to 10 ms before either of two moves is no power cut
     var quarters = sketch("=X..==X..|")
     for at in 4..6 { quarters[at].is_on_generator = false }
     for at in 20..20 + early { quarters[at].is_on_generator = true }
-    expect headline(find_events(quarters)[0], quarters) == expected
+    expect headline(find_events(quarters, standard)[0], quarters) == expected
   }
 }
 

@@ -1,4 +1,5 @@
 // Finds the events in a capture's quarters, and divides each by its stages and by its lost wires.
+import ./limits { Limits }
 import ./losses { listed }
 import ./runs { Run, Span, is_tiling, runs_of }
 import ./stage_rules {
@@ -22,41 +23,44 @@ pub type Event {
   claim is_tiling(@stages, @span)
   claim is_tiling(@losses, @span)
 
-pub fn Event.new(quarters: [Quarter], span: Span) -> Event {
+pub fn Event.new(quarters: [Quarter], span: Span, limits: Limits) -> Event {
   require span.to <= quarters.size
   claim result.span == span
-  claim is_faithful(result, quarters)
-  claim is_staged(result, quarters)
-  claim follows_signals(result, quarters)
-  claim blames_no_late_cut(result, quarters)
+  claim is_faithful(result, quarters, limits)
+  claim is_staged(result, quarters, limits)
+  claim follows_signals(result, quarters, limits)
+  claim blames_no_late_cut(result, quarters, limits)
 
-  losses = losses_in(quarters, span)
+  losses = losses_in(quarters, span, limits)
   prove every at in span.from..span.to {
-    if is_stage(:transfer, quarters, span, losses, at) and losses[at - span.from] == :all_three {
-      is_prompt_loss(quarters, span, losses, at)
+    if is_stage(:transfer, quarters, span, losses, at, limits)
+        and losses[at - span.from] == :all_three {
+      is_prompt_loss(quarters, span, losses, at, limits)
     }
   } by {
-    transfer_has_no_late_loss(quarters, span, losses, at)
+    transfer_has_no_late_loss(quarters, span, losses, at, limits)
   }
 
   Event {
     span,
-    stages: runs_of(stages_of(quarters, span, losses), span),
+    stages: runs_of(stages_of(quarters, span, losses, limits), span),
     losses: runs_of(losses, span),
   }
 }
 
-fn losses_in(quarters: [Quarter], span: Span) -> List<Loss> {
+fn losses_in(quarters: [Quarter], span: Span, limits: Limits) -> List<Loss> {
   require span.to <= quarters.size
 
-  listed(quarters[span.from..span.to].map(quarter => quarter.loss()))
+  listed(quarters[span.from..span.to].map(quarter => quarter.loss(limits)))
 }
 
 // Each quarter is in the stage that stage_rules.stet gives it, going by the losses that are listed.
-spec fn is_staged(event: Event, quarters: [Quarter]) -> Bool {
-  losses = losses_in(quarters, event.span)
+spec fn is_staged(event: Event, quarters: [Quarter], limits: Limits) -> Bool {
+  losses = losses_in(quarters, event.span, limits)
   (every run in event.stages {
-    every at in run.span.from..run.span.to { is_stage(run.label, quarters, event.span, losses, at) }
+    every at in run.span.from..run.span.to {
+      is_stage(run.label, quarters, event.span, losses, at, limits)
+    }
   })
     and every run in event.losses {
       every at in run.span.from..run.span.to { run.label == losses[at - event.span.from] }
@@ -66,7 +70,7 @@ spec fn is_staged(event: Event, quarters: [Quarter]) -> Bool {
 // What a technician would see was wrong, whatever the stages' rules said: a transfer that doesn't
 // begin at the switch signal, a cranking that doesn't begin at the start signal, a move of the
 // switch in any stage but a transfer, or a call for the generator that no stage shows.
-spec fn follows_signals(event: Event, quarters: [Quarter]) -> Bool {
+spec fn follows_signals(event: Event, quarters: [Quarter], limits: Limits) -> Bool {
   every run in event.stages {
     first = run.span.from
     (if run.label == :cranking {
@@ -78,19 +82,19 @@ spec fn follows_signals(event: Event, quarters: [Quarter]) -> Bool {
       } else {
         every at in first..run.span.to {
           not is_move(quarters, at)
-            and (run.label == :cranking or not is_needed_start(quarters, at))
+            and (run.label == :cranking or not is_needed_start(quarters, at, limits))
         }
       }
   }
 }
 
-// No transfer holds a loss of all three wires that began over half a second after its own signal.
-spec fn blames_no_late_cut(event: Event, quarters: [Quarter]) -> Bool {
-  losses = losses_in(quarters, event.span)
+// No transfer holds a loss of all three wires that began over the contact time after its signal.
+spec fn blames_no_late_cut(event: Event, quarters: [Quarter], limits: Limits) -> Bool {
+  losses = losses_in(quarters, event.span, limits)
   every run in event.stages {
     every at in run.span.from..run.span.to {
       if run.label == :transfer and losses[at - event.span.from] == :all_three {
-        is_prompt_loss(quarters, event.span, losses, at)
+        is_prompt_loss(quarters, event.span, losses, at, limits)
       }
     }
   }
@@ -99,21 +103,22 @@ spec fn blames_no_late_cut(event: Event, quarters: [Quarter]) -> Bool {
 // Each quarter of a reported loss has lost just those wires, so a lost wire is never folded into
 // the loss of all three, and a loss that lasts is always reported. Each quarter of a blackout has
 // lost all three, a lasting loss of all three is never a sag, and no lasting loss is a recovery.
-spec fn is_faithful(event: Event, quarters: [Quarter]) -> Bool {
+spec fn is_faithful(event: Event, quarters: [Quarter], limits: Limits) -> Bool {
   event.span.to <= quarters.size
     and (every run in event.losses {
       every at in run.span.from..run.span.to {
-        quarters[at].loss() == run.label
-          or run.label == :nothing and not is_lasting(quarters, event.span, at)
+        quarters[at].loss(limits) == run.label
+          or run.label == :nothing and not is_lasting(quarters, event.span, at, limits)
       }
     })
     and (every run in event.stages {
       every at in run.span.from..run.span.to {
-        are_all_lost = quarters[at].loss() == :all_three
+        are_all_lost = quarters[at].loss(limits) == :all_three
         match run.label {
           :blackout => are_all_lost
-          :sag => not (are_all_lost and is_lasting(quarters, event.span, at))
-          :recovery => quarters[at].loss() == :nothing or not is_lasting(quarters, event.span, at)
+          :sag => not (are_all_lost and is_lasting(quarters, event.span, at, limits))
+          :recovery => quarters[at].loss(limits) == :nothing
+            or not is_lasting(quarters, event.span, at, limits)
           :cranking | :transfer => true
         }
       }
@@ -121,10 +126,10 @@ spec fn is_faithful(event: Event, quarters: [Quarter]) -> Bool {
 }
 
 // Whether the same wires are lost for 15 ms of the event, including the quarter at `at`.
-spec fn is_lasting(quarters: [Quarter], event: Span, at: Int) -> Bool {
+spec fn is_lasting(quarters: [Quarter], event: Span, at: Int, limits: Limits) -> Bool {
   any last in max(at, event.from + 2)..min(at + 3, event.to) {
-    quarters[last - 2].loss() == quarters[last].loss()
-      and quarters[last - 1].loss() == quarters[last].loss()
+    quarters[last - 2].loss(limits) == quarters[last].loss(limits)
+      and quarters[last - 1].loss(limits) == quarters[last].loss(limits)
   }
 }
 
@@ -142,20 +147,20 @@ pub proof fn stage_totals_add_up(event: Event) {
     == event.span.size()
 }
 
-pub fn find_events(quarters: [Quarter]) -> List<Event> {
-  claim every event in result { is_faithful(event, quarters) }
+pub fn find_events(quarters: [Quarter], limits: Limits) -> List<Event> {
+  claim every event in result { is_faithful(event, quarters, limits) }
   claim every event in result {
-    is_staged(event, quarters) and follows_signals(event, quarters)
+    is_staged(event, quarters, limits) and follows_signals(event, quarters, limits)
   }
 
-  claim every event in result { blames_no_late_cut(event, quarters) }
+  claim every event in result { blames_no_late_cut(event, quarters, limits) }
   claim every i in 1..result.size { result[i - 1].span.to <= result[i].span.from }
 
-  claim every event in result { is_bounded(event.span, quarters) }
+  claim every event in result { is_bounded(event.span, quarters, limits) }
 
-  // No dip goes unreported: every quarter in which a wire is under 207 V is in some event.
+  // No dip goes unreported: every quarter in which a wire is low is in some event.
   claim every at, quarter in quarters {
-    if quarter.weakest() < 2070 {
+    if quarter.weakest() < limits.low_volts * 10 {
       any event in result { event.span.from <= at < event.span.to }
     }
   }
@@ -169,7 +174,8 @@ pub fn find_events(quarters: [Quarter]) -> List<Event> {
 
   // A healthy supply has no events, whatever the start signal does.
   claim if every quarter in quarters {
-    quarter.weakest() >= 2070 and quarter.is_on_generator == quarters[0].is_on_generator
+    quarter.weakest() >= limits.low_volts * 10
+      and quarter.is_on_generator == quarters[0].is_on_generator
   } {
     result.is_empty()
   }
@@ -177,9 +183,9 @@ pub fn find_events(quarters: [Quarter]) -> List<Event> {
   var events = List<Event>()
   var at = 0
   while at < quarters.size {
-    if quarters[at].is_low() or switch_moves(quarters, at) {
-      to = settles_at(quarters, at)
-      events.push(Event(quarters, Span { from: at, to }))
+    if quarters[at].is_low(limits) or switch_moves(quarters, at) {
+      to = settles_at(quarters, at, limits)
+      events.push(Event(quarters, Span { from: at, to }, limits))
       at = to
     } else {
       at += 1
@@ -191,40 +197,41 @@ pub fn find_events(quarters: [Quarter]) -> List<Event> {
 
 // An event begins with a low wire or a move of the switch. It ends where the first steady second
 // begins, or else with the capture.
-spec fn is_bounded(event: Span, quarters: [Quarter]) -> Bool {
+spec fn is_bounded(event: Span, quarters: [Quarter], limits: Limits) -> Bool {
   event.from < event.to <= quarters.size
-    and (quarters[event.from].weakest() < 2070 or switch_moves(quarters, event.from))
-    and ends_when_settled(quarters, event.from, event.to)
+    and (quarters[event.from].weakest() < limits.low_volts * 10
+      or switch_moves(quarters, event.from))
+    and ends_when_settled(quarters, event.from, event.to, limits)
 }
 
-spec fn ends_when_settled(quarters: [Quarter], from: Int, to: Int) -> Bool {
-  (to == quarters.size or is_settled(quarters, from, to))
-    and every at in from + 1..to { not is_settled(quarters, from, at) }
+spec fn ends_when_settled(quarters: [Quarter], from: Int, to: Int, limits: Limits) -> Bool {
+  (to == quarters.size or is_settled(quarters, from, to, limits))
+    and every at in from + 1..to { not is_settled(quarters, from, at, limits) }
 }
 
 // Whether the second that begins at `at` is steady. The switch is still during it, and has been for
 // the cycle before it, as far as that's in the event that began at `from`.
-spec fn is_settled(quarters: [Quarter], from: Int, at: Int) -> Bool {
+spec fn is_settled(quarters: [Quarter], from: Int, at: Int, limits: Limits) -> Bool {
   at + 200 <= quarters.size
-    and (every later in at..at + 200 { quarters[later].is_steady() })
+    and (every later in at..at + 200 { quarters[later].is_steady(limits) })
     and every near in max(at - 3, from)..at + 200 { not switch_moves(quarters, near) }
 }
 
 // Where the first steady second after `from` begins, or the capture's end if there isn't one.
-fn settles_at(quarters: [Quarter], from: Size) -> Size {
+fn settles_at(quarters: [Quarter], from: Size, limits: Limits) -> Size {
   require from < quarters.size
   claim from < result <= quarters.size
-  claim ends_when_settled(quarters, from, result)
+  claim ends_when_settled(quarters, from, result, limits)
 
   var steady_from = from + 1
   for at in from..quarters.size {
     invariant at - steady_from < settling_quarters
-    invariant every since in steady_from..at { quarters[since].is_steady() }
+    invariant every since in steady_from..at { quarters[since].is_steady(limits) }
     invariant every near in max(steady_from - 3, from)..at { not switch_moves(quarters, near) }
 
     if switch_moves(quarters, at) {
       steady_from = at + quarters_per_cycle
-    } else if not quarters[at].is_steady() {
+    } else if not quarters[at].is_steady(limits) {
       steady_from = max(steady_from, at + 1)
     } else if at + 1 - steady_from == settling_quarters {
       return steady_from

@@ -1,15 +1,16 @@
+import ./limits { ContactMs, standard }
 import ./sketches { sketch }
 
 // Each event's stages and their lengths in cycles.
-fn outline(letters: Str) -> List<Text> {
-  find_events(sketch(letters)).map(
+fn outline(letters: Str, limits: Limits = standard) -> List<Text> {
+  find_events(sketch(letters), limits).map(
     event => event.stages.map(run => "{run.label.name} {F64(run.span.size()) / 4.0}").join(", ")
   )
 }
 
 fn endings(letters: Str) -> List<Ending> {
   quarters = sketch(letters)
-  find_events(quarters).map(event => event.ending(quarters))
+  find_events(quarters, standard).map(event => event.ending(quarters))
 }
 
 test "a changeover has all five stages" {
@@ -46,12 +47,12 @@ test "a flicker of the mains doesn't end the wait for the generator" {
 test "one lost wire is no blackout, and is reported apart from the switch's break" {
   letters = "=222S2222X2..~|"
   expect outline(letters) == ["sag 3, cranking 4, transfer 3, recovery 1"]
-  expect find_events(sketch(letters))[0].losses.map(run => (run.label, run.span.ms()))
+  expect find_events(sketch(letters), standard)[0].losses.map(run => (run.label, run.span.ms()))
     == [(:one(:l2), 160), (:all_three, 40), (:nothing, 20)]
 }
 
 test "wires that go one after another are each reported, even for one cycle" {
-  expect find_events(sketch("=2d...2|"))[0].losses.map(run => run.label)
+  expect find_events(sketch("=2d...2|"), standard)[0].losses.map(run => run.label)
     == [:one(:l2), :two(:l1, :l3), :all_three, :one(:l2)]
 }
 
@@ -65,7 +66,7 @@ test "a generator that trips under its load makes a second blackout" {
   letters = "=.S.X.~~...~|"
   expect outline(letters)
     == ["blackout 1, cranking 1, transfer 1, recovery 2, blackout 3, recovery 1"]
-  expect find_events(sketch(letters))[0].quarters_in(:blackout) == 16
+  expect find_events(sketch(letters), standard)[0].quarters_in(:blackout) == 16
 }
 
 test "dips are one event unless a whole steady second parts them" {
@@ -77,11 +78,14 @@ test "an event that runs off either end of the capture isn't whole" {
   expect outline("=..S....") == ["blackout 2, cranking 4"] and endings("=..S....") == [:unsettled]
   expect endings("=.S.X.===") == [:unsettled]
   quarters = sketch("..|s|..")
-  expect find_events(quarters).map(event => event.is_whole(quarters)) == [false, true, false]
+  expect find_events(quarters, standard).map(event => event.is_whole(quarters))
+    == [false, true, false]
 }
 
 test "each set of lost wires has a total of its own" {
-  expect find_events(sketch("=22...=2d|"))[0].loss_totals().map(total => (total.loss, total.ms))
+  expect find_events(sketch("=22...=2d|"), standard)[0]
+      .loss_totals()
+      .map(total => (total.loss, total.ms))
     == [(:one(:l2), 60), (:all_three, 60), (:two(:l1, :l3), 20)]
 }
 
@@ -95,7 +99,7 @@ test "a swell or a slow frequency begins no event, but keeps one from ending" {
   var quarters = sketch("=~=s===|")
   quarters[2].l1 = 2531
   quarters[21].l3 = 2531
-  expect find_events(quarters).map(event => event.span) == [Span { from: 12, to: 22 }]
+  expect find_events(quarters, standard).map(event => event.span) == [Span { from: 12, to: 22 }]
 }
 
 test "a start is cranking even if the switch has already moved in that event" {
@@ -136,10 +140,26 @@ test "the switch's break begins at most 500 ms after its own signal" {
 
   var quarters = sketch("=X{wait}..|")
   quarters[104] = quarters[103]
-  expect find_events(quarters)[0].stages.map(run => (run.label, run.span.ms()))
+  expect find_events(quarters, standard)[0].stages.map(run => (run.label, run.span.ms()))
     == [(:transfer, 20), (:recovery, 485), (:blackout, 35)]
 }
 
 test "a switch that's slower than that reads as a power cut" {
   expect outline("=2S2X{"2".repeat(30)}..|") == ["sag 1, cranking 1, transfer 30, blackout 2"]
+}
+
+test "a site's contact time takes the place of that half second" {
+  for (cycles, contact_ms, expected) in [
+    (5, 100, "transfer 7"),
+    (6, 110, "transfer 1, recovery 5, blackout 2"),
+    (40, 800, "transfer 42"),
+  ] {
+    limits = Limits { ..standard, contact_ms: ContactMs(contact_ms) }
+    expect outline("=X{"=".repeat(cycles)}..|", limits: limits) == [expected]
+  }
+}
+
+test "a sag to 138 V is a blackout where a wire is lost under 139 V" {
+  expect outline("=sss|", limits: Limits { ..standard, lost_volts: 138 }) == ["sag 3"]
+  expect outline("=sss|", limits: Limits { ..standard, lost_volts: 139 }) == ["blackout 3"]
 }

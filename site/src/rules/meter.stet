@@ -1,7 +1,7 @@
 // Measures each wire's strength and frequency, once for every 20 ms of a capture.
 import ./capture { Capture }
 import ./supply {
-  Centihertz, Cycle, Decivolts, Reading, Wire, cycle_ms, lost_below, too_weak_below,
+  Centihertz, Cycle, Decivolts, Reading, Wire, cycle_ms, dead_below, too_weak_below,
 }
 
 // A wave has to swing this far to each side of zero to count, so that noise makes no crossings.
@@ -28,7 +28,7 @@ fn readings(capture: Capture, wire: Wire) -> List<Reading> {
   // A laboring generator's waves last more than 20 ms, and a window that cut one short would make
   // its strength ripple. So wherever there's a wave to follow, the window is as long as that.
   strengths = List.filled_by(middles.size, i => match waves[i] {
-    some(wave) if stays_above(lost_below, wave, rough, step) =>
+    some(wave) if stays_above(dead_below, wave, rough, step) =>
       rms(samples, middles[i], wave.to - wave.from)
     else => rough[i]
   })

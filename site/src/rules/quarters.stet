@@ -2,8 +2,7 @@
 import ./capture { Capture }
 import ./meter { Wave, rms, waves_in }
 import ./supply {
-  Cycle, Decivolts, Quarter, Wire, cycle_ms, fastest_steady, lost_below, quarter_ms,
-  quarters_per_cycle, slowest_steady,
+  Cycle, Decivolts, Pace, Quarter, Wire, cycle_ms, dead_below, quarter_ms, quarters_per_cycle,
 }
 
 // Two half waves that are within 10 V of each other may differ only by ripple.
@@ -11,6 +10,9 @@ pub const most_ripple = 100
 
 // A steady wave is within 20 V of the opposite of what it was half a cycle before.
 const most_mismatch = 200.0
+
+// No equipment needs more than 90% of nominal, whatever the site calls low.
+const fussiest_limit = 2070
 
 // The quarters run on past the last whole cycle, since a break may be there.
 pub fn quarters_of(capture: Capture, cycles: [Cycle]) -> List<Quarter> {
@@ -27,12 +29,11 @@ pub fn quarters_of(capture: Capture, cycles: [Cycle]) -> List<Quarter> {
   samples = middles.map(middle => middle.to_int_clamped(0, capture.size() - 1))
   sharp = List.filled_by(count, i => {
     sample = samples[i]
-    frequency = cycles.get(i / quarters_per_cycle)?.frequency()
     with_breaks(capture, sample, Quarter {
       l1: l1[i],
       l2: l2[i],
       l3: l3[i],
-      is_frequency_steady: frequency is some(timed) and slowest_steady <= timed <= fastest_steady,
+      pace: Pace(cycles.get(i / quarters_per_cycle)?.frequency()),
       is_start_on: capture.start.is_on_or_pulsed(samples.get(i - 1) else -1, sample),
       is_on_generator: capture.switch.is_on(sample),
     })
@@ -41,18 +42,17 @@ pub fn quarters_of(capture: Capture, cycles: [Cycle]) -> List<Quarter> {
   with_short_gaps(capture, with_weak_cycles(sharp, cycles))
 }
 
-// A cycle that reads under 207 V on some wire has a quarter that does, in it or right beside it.
+// Each wire has a quarter that's as weak as its cycle, or 23 V, in that cycle or right beside it.
+// So by any limits, a cycle that's low has a low quarter there.
 pub spec fn keeps_low_cycles(quarters: [Quarter], cycles: [Cycle]) -> Bool {
   every at, cycle in cycles {
-    every wire: Wire {
-      cycle.on(wire).strength >= 2070 or is_low_near(quarters, at, wire)
-    }
+    every wire: Wire { is_as_weak_near(quarters, at, wire, cycle.on(wire).strength) }
   }
 }
 
-spec fn is_low_near(quarters: [Quarter], cycle: Int, wire: Wire) -> Bool {
+spec fn is_as_weak_near(quarters: [Quarter], cycle: Int, wire: Wire, strength: Int) -> Bool {
   any at in max(cycle * 4 - 1, 0)..min(cycle * 4 + 5, quarters.size) {
-    quarters[at].on(wire) < 2070
+    quarters[at].on(wire) <= max(strength, 230)
   }
 }
 
@@ -148,7 +148,7 @@ fn without_ripple(strength: Decivolts, windows: [Decivolts], at: Size) -> Decivo
 }
 
 // A break of a few milliseconds can weaken a cycle and miss the middle of every quarter. Then the
-// cycle's strength stands for its quarters, as a dip and never as a loss.
+// cycle's strength stands for its quarters, as a dip that's never under 23 V.
 fn with_weak_cycles(quarters: [Quarter], cycles: [Cycle]) -> List<Quarter> {
   require quarters.size >= cycles.size * quarters_per_cycle
   claim result.size == quarters.size
@@ -164,9 +164,8 @@ fn with_weak_cycles(quarters: [Quarter], cycles: [Cycle]) -> List<Quarter> {
 
   prove every at, cycle in cycles {
     every wire: Wire {
-      cycle.on(wire).strength >= 2070
-        or lowered[at * 4].on(wire) < 2070
-        or is_low_near(quarters, at, wire)
+      lowered[at * 4].on(wire) <= max(cycle.on(wire).strength, 230)
+        or is_as_weak_near(quarters, at, wire, cycle.on(wire).strength)
     }
   }
 
@@ -176,15 +175,16 @@ fn with_weak_cycles(quarters: [Quarter], cycles: [Cycle]) -> List<Quarter> {
 fn capped(quarters: [Quarter], cycles: [Cycle], at: Size, wire: Wire) -> Decivolts {
   require at < quarters.size
   claim result <= quarters[at].on(wire)
-  claim if cycles.get(at / 4) is some(cycle) and cycle.on(wire).strength < 2070 {
-    result < 2070 or is_low_near(quarters, at / 4, wire)
+  claim if cycles.get(at / 4) is some(cycle) {
+    result <= max(cycle.on(wire).strength, 230)
+      or is_as_weak_near(quarters, at / 4, wire, cycle.on(wire).strength)
   }
 
   claim is_under_level(result, cycles, at / 4, wire)
 
   own = under_level(quarters[at].on(wire), cycles, at / quarters_per_cycle, wire)
   cycle = cycles.get(at / quarters_per_cycle) else return own
-  ceiling = max(cycle.on(wire).strength, lost_below)
+  ceiling = max(cycle.on(wire).strength, dead_below)
   first = at / quarters_per_cycle * quarters_per_cycle
   nearby = quarters[max(first - 1, 0)..min(first + quarters_per_cycle + 1, quarters.size)]
   if nearby.any(quarter => quarter.on(wire) <= ceiling) { own } else { min(own, ceiling) }
@@ -201,7 +201,7 @@ fn under_level(strength: Decivolts, cycles: [Cycle], cycle: Size, wire: Wire) ->
     b = cycles[first + 1].on(wire).strength
     c = cycles[first + 2].on(wire).strength
     level = max(a, max(b, c))
-    if level - min(a, min(b, c)) <= most_ripple { least = min(least, max(level, lost_below)) }
+    if level - min(a, min(b, c)) <= most_ripple { least = min(least, max(level, dead_below)) }
   }
 
   least
@@ -218,8 +218,8 @@ fn with_short_gaps(capture: Capture, quarters: [Quarter]) -> List<Quarter> {
   List.filled_by(quarters.size, at => Quarter {
     ..quarters[at],
     begins_short_gap: 0 < at < quarters.size - quarters_per_cycle
-      and quarters[at - 1].is_low()
-      and quarters[at + quarters_per_cycle].is_low()
+      and quarters[at - 1].weakest() < fussiest_limit
+      and quarters[at + quarters_per_cycle].weakest() < fussiest_limit
       and not has_whole_wave(capture, F64(at * quarter_ms)),
   })
 }

@@ -1,5 +1,6 @@
 import ../scenes { Dip, Scene }
 import ./capture { Signal }
+import ./limits { standard }
 
 fn measured(capture: Capture) -> List<Quarter> { quarters_of(capture, meter.measure(capture)) }
 
@@ -53,7 +54,7 @@ test "a signal is read in the middle of each quarter, to the capture's very end"
 test "a steady frequency is within 2.5% of 50 Hz" {
   for (hertz, is_steady) in [(48.74, false), (48.75, true), (51.25, true), (51.26, false)] {
     quarters = measured(Scene { ms: 200.0, hertz: [(0.0, hertz)] }.recording().capture)
-    expect quarters[20].is_frequency_steady == is_steady
+    expect quarters[20].pace.is_steady(standard) == is_steady
   }
 }
 

@@ -1,5 +1,5 @@
 // Lets a test draw a supply as text, with a letter for each cycle.
-import ./supply { Centihertz, Cycle, Decivolts, Quarter, Reading }
+import ./supply { Centihertz, Cycle, Decivolts, Pace, Quarter, Reading }
 
 // "=" is healthy, "s" sags to 60%, "." is dead, "~" runs at 47 Hz, "2" has lost L2, and "d" has
 // lost L1 and L3. "S" turns the start signal on or off, and "X" moves the switch. They take no
@@ -27,7 +27,7 @@ fn quarter_for(letter: u8) -> Quarter {
     l1: l1.strength,
     l2: l2.strength,
     l3: l3.strength,
-    is_frequency_steady: letter != '~' and letter != '.',
+    pace: Pace(cycle_for(letter).frequency()),
   }
 }
 

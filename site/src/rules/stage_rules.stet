@@ -1,5 +1,6 @@
 // What README.md says that each stage is, for one quarter at a time. None of this runs. It's what
 // stages.stet is proved against, so it mustn't call that file's functions.
+import ./limits { Limits }
 import ./runs { Span }
 import ./stages { Stage }
 import ./supply { Loss, Quarter }
@@ -12,11 +13,12 @@ pub spec fn is_stage(
   event: Span,
   losses: [Loss],
   at: Int,
+  limits: Limits,
 ) -> Bool {
-  is_waiting = not is_back(quarters, event, losses, at)
+  is_waiting = not is_back(quarters, event, losses, at, limits)
   is_transfer = any move in event.from..=at {
     is_latest_move(quarters, event, move, at)
-      and not is_break_over(quarters, event, losses, move, at)
+      and not is_break_over(quarters, event, losses, move, at, limits)
   }
 
   is_cranking = is_waiting
@@ -47,12 +49,12 @@ pub spec fn is_call(quarters: [Quarter], event: Span, at: Int) -> Bool {
 }
 
 // The start signal comes on while the building is on a mains that's low.
-pub spec fn is_needed_start(quarters: [Quarter], at: Int) -> Bool {
+pub spec fn is_needed_start(quarters: [Quarter], at: Int, limits: Limits) -> Bool {
   at > 0
     and quarters[at].is_start_on
     and not quarters[at - 1].is_start_on
     and not quarters[at].is_on_generator
-    and quarters[at].weakest() < 2070
+    and quarters[at].weakest() < limits.low_volts * 10
 }
 
 pub spec fn has_no_signal(quarters: [Quarter], event: Span, from: Int, to: Int) -> Bool {
@@ -71,23 +73,25 @@ pub spec fn is_open_call(quarters: [Quarter], event: Span, call: Int, at: Int) -
 }
 
 // The switch's break is the first loss of all three wires that's under way at its move, or begins
-// at most 500 ms later. Failing that, it's the first such dip, up to any loss of all three. Failing
-// that, it takes a cycle.
+// at most the contact time later. Failing that, it's the first such dip, up to any loss of all
+// three. Failing that, it takes a cycle.
 pub spec fn is_break_over(
   quarters: [Quarter],
   event: Span,
   losses: [Loss],
   move: Int,
   at: Int,
+  limits: Limits,
 ) -> Bool {
-  too_late = min(move + 101, event.to)
+  too_late = min(move + limits.contact_ms / 5 + 1, event.to)
   if any later in move..too_late { losses[later - event.from] == :all_three } {
     any last in move..at {
       losses[last - event.from] == :all_three and losses[last + 1 - event.from] != :all_three
     }
-  } else if any later in move..too_late { quarters[later].is_low() } {
-    (any last in move..at { quarters[last].is_low() and not quarters[last + 1].is_low() })
-      or any cut in move..=at { losses[cut - event.from] == :all_three }
+  } else if any later in move..too_late { quarters[later].is_low(limits) } {
+    (any last in move..at {
+      quarters[last].is_low(limits) and not quarters[last + 1].is_low(limits)
+    }) or any cut in move..=at { losses[cut - event.from] == :all_three }
   } else {
     at >= move + 4
   }
@@ -95,56 +99,86 @@ pub spec fn is_break_over(
 
 // The supply is back once the switch has made its last move, and the event's last loss is over. If
 // it has no loss, or the generator was needed after the last one, that's its last dip.
-pub spec fn is_back(quarters: [Quarter], event: Span, losses: [Loss], at: Int) -> Bool {
+pub spec fn is_back(
+  quarters: [Quarter],
+  event: Span,
+  losses: [Loss],
+  at: Int,
+  limits: Limits,
+) -> Bool {
   ends_with_a_loss = any i, loss in losses {
-    loss != :nothing
-      and every later in event.from + i + 1..event.to { not is_needed_start(quarters, later) }
+    loss != :nothing and every later in event.from + i + 1..event.to {
+      not is_needed_start(quarters, later, limits)
+    }
   }
 
   (every later in at + 1..event.to { not is_move(quarters, later) })
     and if ends_with_a_loss {
       every later in at..event.to { losses[later - event.from] == :nothing }
     } else {
-      every later in at..event.to { not quarters[later].is_low() }
+      every later in at..event.to { not quarters[later].is_low(limits) }
     }
 }
 
-// Whether the loss of all three wires at `at` has been under way since half a second after the
-// switch's latest move, or that half second isn't over.
-pub spec fn is_prompt_loss(quarters: [Quarter], event: Span, losses: [Loss], at: Int) -> Bool {
+// Whether the loss of all three wires at `at` has been under way since the contact time after the
+// switch's latest move, or that time isn't over.
+pub spec fn is_prompt_loss(
+  quarters: [Quarter],
+  event: Span,
+  losses: [Loss],
+  at: Int,
+  limits: Limits,
+) -> Bool {
   any move in event.from..=at {
     is_move(quarters, move)
       and (every since in move + 1..=at { not is_move(quarters, since) })
-      and every since in move + 100..at { losses[since - event.from] == :all_three }
+      and every since in move + limits.contact_ms / 5..at {
+        losses[since - event.from] == :all_three
+      }
   }
 }
 
-pub proof fn transfer_has_no_late_loss(quarters: [Quarter], event: Span, losses: [Loss], at: Int) {
+pub proof fn transfer_has_no_late_loss(
+  quarters: [Quarter],
+  event: Span,
+  losses: [Loss],
+  at: Int,
+  limits: Limits,
+) {
   require event.from <= at < event.to <= quarters.size and losses.size == event.size()
-  claim if is_stage(:transfer, quarters, event, losses, at)
+  claim if is_stage(:transfer, quarters, event, losses, at, limits)
       and losses[at - event.from] == :all_three {
-    is_prompt_loss(quarters, event, losses, at)
+    is_prompt_loss(quarters, event, losses, at, limits)
   }
 
   prove every move in event.from..=at {
     if losses[at - event.from] == :all_three
-        and not is_break_over(quarters, event, losses, move, at) {
-      every since in move + 100..at { losses[since - event.from] == :all_three }
+        and not is_break_over(quarters, event, losses, move, at, limits) {
+      every since in move + limits.contact_ms / 5..at { losses[since - event.from] == :all_three }
     }
   } by {
-    open_break_goes_on(quarters, event, losses, move, at)
+    open_break_goes_on(quarters, event, losses, move, at, limits)
   }
 }
 
 // While the switch's break isn't over, wires that were all lost since its move are still lost.
-proof fn open_break_goes_on(quarters: [Quarter], event: Span, losses: [Loss], move: Int, at: Int) {
+proof fn open_break_goes_on(
+  quarters: [Quarter],
+  event: Span,
+  losses: [Loss],
+  move: Int,
+  at: Int,
+  limits: Limits,
+) {
   require event.from <= move <= at < event.to <= quarters.size and losses.size == event.size()
   claim every lost in move..=at {
     if losses[lost - event.from] == :all_three
-        and not is_break_over(quarters, event, losses, move, at) {
+        and not is_break_over(quarters, event, losses, move, at, limits) {
       every since in lost..=at { losses[since - event.from] == :all_three }
     }
   }
 
-  if at > move { open_break_goes_on(quarters, event, losses, move, at - 1) }
+  if at > move {
+    open_break_goes_on(quarters, event, losses, move, at - 1, limits)
+  }
 }

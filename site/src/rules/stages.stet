@@ -1,9 +1,10 @@
 // Says which stage each quarter of an event belongs to.
+import ./limits { Limits }
 import ./runs { Span }
 import ./stage_rules {
   has_no_signal, is_back, is_break_over, is_call, is_move, is_needed_start, is_open_call, is_stage,
 }
-import ./supply { Loss, Quarter, quarters_per_cycle }
+import ./supply { Loss, Quarter, quarter_ms, quarters_per_cycle }
 
 pub table Stage | label: Str | meaning: Str {
   sag           | "Sag"      | "The supply is in trouble, but at least one wire still has voltage."
@@ -13,8 +14,8 @@ pub table Stage | label: Str | meaning: Str {
   recovery      | "Recovery" | "Voltage is back, but its strength or frequency isn't steady yet."
 }
 
-// The switch's contacts have half a second to part. A loss that begins later is a power cut.
-const contact_quarters = 100
+// The switch's contacts have this long to part. A loss that begins later is a power cut.
+fn contact_quarters(limits: Limits) -> Int { limits.contact_ms / quarter_ms }
 
 pub fn switch_moves(quarters: [Quarter], at: Size) -> Bool {
   require at < quarters.size
@@ -79,16 +80,18 @@ pub fn is_started_early(quarters: [Quarter], event: Span) -> Bool {
 type Action = nothing | called_start | moved_switch(break_ends: Int)
 
 // Takes the loss that's listed for each quarter of the event, and returns a stage for each.
-pub fn stages_of(quarters: [Quarter], event: Span, losses: [Loss]) -> List<Stage> {
+pub fn stages_of(quarters: [Quarter], event: Span, losses: [Loss], limits: Limits) -> List<Stage> {
   require event.to <= quarters.size and losses.size == event.size()
   claim result.size == event.size()
-  claim every i, stage in result { is_stage(stage, quarters, event, losses, event.from + i) }
+  claim every i, stage in result {
+    is_stage(stage, quarters, event, losses, event.from + i, limits)
+  }
 
   // Losing one wire or two is never called a blackout, losing all three is never called a sag, and
   // no wire is lost in a recovery.
   claim every i, stage in result { fits(stage, losses[i]) }
 
-  claim begin_at_signals(result, quarters, event)
+  claim begin_at_signals(result, quarters, event, limits)
 
   // If the start signal is on as the event begins, the wait for the generator is all cranking.
   claim every moved in event.from..event.to {
@@ -100,7 +103,7 @@ pub fn stages_of(quarters: [Quarter], event: Span, losses: [Loss]) -> List<Stage
     }
   }
 
-  mains_back = mains_back_at(quarters, event, losses)
+  mains_back = mains_back_at(quarters, event, losses, limits)
   var action = Action.nothing
   var stages = List<Stage>()
   spec var acted_at = event.from - 1
@@ -108,11 +111,13 @@ pub fn stages_of(quarters: [Quarter], event: Span, losses: [Loss]) -> List<Stage
     invariant stages.size == at - event.from
 
     // The rules search back for the latest signal, and the loop remembers it.
-    invariant is_latest(action, acted_at, quarters, event, losses, at)
-    invariant every i, stage in stages { is_stage(stage, quarters, event, losses, event.from + i) }
+    invariant is_latest(action, acted_at, quarters, event, losses, at, limits)
+    invariant every i, stage in stages {
+      is_stage(stage, quarters, event, losses, event.from + i, limits)
+    }
 
     // A transfer or a cranking that's still open has run unbroken since its signal.
-    invariant begin_at_signals(stages, quarters, event)
+    invariant begin_at_signals(stages, quarters, event, limits)
     invariant match action {
       :moved_switch(break_ends) if at < break_ends => stages.last() == :transfer
       :called_start if at < mains_back => stages.last() == :cranking
@@ -120,7 +125,7 @@ pub fn stages_of(quarters: [Quarter], event: Span, losses: [Loss]) -> List<Stage
     }
 
     if switch_moves(quarters, at) {
-      action = :moved_switch(end_of_break(quarters, event, losses, at))
+      action = :moved_switch(end_of_break(quarters, event, losses, at, limits))
       spec acted_at = at
     } else if start_is_called(quarters, event, at) {
       action = :called_start
@@ -136,8 +141,8 @@ pub fn stages_of(quarters: [Quarter], event: Span, losses: [Loss]) -> List<Stage
       else => :recovery
     }
 
-    prove is_latest(action, acted_at, quarters, event, losses, at + 1)
-    prove is_stage(stage, quarters, event, losses, at)
+    prove is_latest(action, acted_at, quarters, event, losses, at + 1, limits)
+    prove is_stage(stage, quarters, event, losses, at, limits)
     stages.push(stage)
   }
 
@@ -152,6 +157,7 @@ spec fn is_latest(
   event: Span,
   losses: [Loss],
   end: Int,
+  limits: Limits,
 ) -> Bool {
   acted_at < end and has_no_signal(quarters, event, acted_at + 1, end) and match action {
     :nothing => acted_at == event.from - 1
@@ -159,7 +165,7 @@ spec fn is_latest(
     :moved_switch(break_ends) => acted_at >= event.from
       and is_move(quarters, acted_at)
       and every at in acted_at..event.to {
-        (at >= break_ends) == is_break_over(quarters, event, losses, acted_at, at)
+        (at >= break_ends) == is_break_over(quarters, event, losses, acted_at, at, limits)
       }
   }
 }
@@ -167,12 +173,19 @@ spec fn is_latest(
 // Every move of the switch is in a transfer, and a transfer begins nowhere else. Cranking begins
 // only where the start signal comes on, or is on as the event begins, and a start that's needed is
 // never passed over.
-spec fn begin_at_signals(stages: [Stage], quarters: [Quarter], event: Span) -> Bool {
+spec fn begin_at_signals(
+  stages: [Stage],
+  quarters: [Quarter],
+  event: Span,
+  limits: Limits,
+) -> Bool {
   every i, stage in stages {
     at = event.from + i
     begins = i == 0 or stages[i - 1] != stage
     (if is_move(quarters, at) { stage == :transfer })
-      and (if is_needed_start(quarters, at) and not is_move(quarters, at) { stage == :cranking })
+      and (if is_needed_start(quarters, at, limits) and not is_move(quarters, at) {
+        stage == :cranking
+      })
       and (if begins and stage == :transfer { is_move(quarters, at) })
       and if begins and stage == :cranking {
         quarters[at].is_start_on and (i == 0 or not quarters[at - 1].is_start_on)
@@ -190,34 +203,36 @@ spec fn fits(stage: Stage, loss: Loss) -> Bool {
 }
 
 // Where the supply has returned. It hasn't while the switch has yet to move.
-fn mains_back_at(quarters: [Quarter], event: Span, losses: [Loss]) -> Int {
+fn mains_back_at(quarters: [Quarter], event: Span, losses: [Loss], limits: Limits) -> Int {
   require event.to <= quarters.size and losses.size == event.size()
-  claim every at in event.from..event.to { (at >= result) == is_back(quarters, event, losses, at) }
+  claim every at in event.from..event.to {
+    (at >= result) == is_back(quarters, event, losses, at, limits)
+  }
 
-  max(last_move(quarters, event) else event.from, end_of_trouble(quarters, event, losses))
+  max(last_move(quarters, event) else event.from, end_of_trouble(quarters, event, losses, limits))
 }
 
 // Where the last loss ends. If there's none, or the generator is called in a dip after it, the
 // trouble is the dips, and it's where the last of those ends.
-fn end_of_trouble(quarters: [Quarter], event: Span, losses: [Loss]) -> Int {
+fn end_of_trouble(quarters: [Quarter], event: Span, losses: [Loss], limits: Limits) -> Int {
   require event.to <= quarters.size and losses.size == event.size()
 
   if losses.find_last_where(loss => loss != :nothing) is some(last_lost) {
     end = event.from + last_lost + 1
-    if not is_called_in_a_dip(quarters, event, end) { return end }
+    if not is_called_in_a_dip(quarters, event, end, limits) { return end }
   }
 
-  last_low = quarters[event.from..event.to].find_last_where(quarter => quarter.is_low())
+  last_low = quarters[event.from..event.to].find_last_where(quarter => quarter.is_low(limits))
     else return event.from
   event.from + last_low + 1
 }
 
-fn is_called_in_a_dip(quarters: [Quarter], event: Span, from: Size) -> Bool {
+fn is_called_in_a_dip(quarters: [Quarter], event: Span, from: Size, limits: Limits) -> Bool {
   require event.from < from and event.to <= quarters.size
-  claim result == any at in from..event.to { is_needed_start(quarters, at) }
+  claim result == any at in from..event.to { is_needed_start(quarters, at, limits) }
 
   for at in from..event.to {
-    if start_is_called(quarters, event, at) and quarters[at].is_low() { return true }
+    if start_is_called(quarters, event, at) and quarters[at].is_low(limits) { return true }
   }
 
   false
@@ -225,24 +240,30 @@ fn is_called_in_a_dip(quarters: [Quarter], event: Span, from: Size) -> Bool {
 
 // Where the break after a move of the switch is over. A fast switch may only dent the voltage, and
 // one that makes before it breaks takes one cycle.
-fn end_of_break(quarters: [Quarter], event: Span, losses: [Loss], move: Size) -> Int {
+fn end_of_break(
+  quarters: [Quarter],
+  event: Span,
+  losses: [Loss],
+  move: Size,
+  limits: Limits,
+) -> Int {
   require event.from <= move < event.to <= quarters.size and losses.size == event.size()
   claim every at in move..event.to {
-    (at >= result) == is_break_over(quarters, event, losses, move, at)
+    (at >= result) == is_break_over(quarters, event, losses, move, at, limits)
   }
 
   later_losses = losses[move - event.from..]
   cut = move + (later_losses.find(:all_three) else later_losses.size)
-  length = end_of_prompt_run(later_losses, loss => loss == :all_three)
-    else end_of_prompt_run(quarters[move..cut], quarter => quarter.is_low())
+  length = end_of_prompt_run(later_losses, limits, loss => loss == :all_three)
+    else end_of_prompt_run(quarters[move..cut], limits, quarter => quarter.is_low(limits))
     else quarters_per_cycle
   move + length
 }
 
 // The end of the first run, if it begins in the time that the contacts have.
-fn end_of_prompt_run<T>(items: [T], is_in_run: fn(T) -> Bool) -> Int? {
+fn end_of_prompt_run<T>(items: [T], limits: Limits, is_in_run: fn(T) -> Bool) -> Int? {
   from = try items.find_where(is_in_run)
-  if from > contact_quarters { return none }
+  if from > contact_quarters(limits) { return none }
   length = items[from..].find_where(item => not is_in_run(item)) else return items.size
   from + length
 }

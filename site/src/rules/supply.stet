@@ -1,5 +1,6 @@
-// What is known about the supply at one time, and the limits that it's judged by. Voltages are in
-// tenths of a volt and frequencies in hundredths of a hertz, so that comparisons are exact.
+// What is known about the supply at one time. Voltages are in tenths of a volt and frequencies in
+// hundredths of a hertz, so that comparisons are exact.
+import ./limits { Limits }
 
 pub const cycle_ms = 20
 pub const quarter_ms = 5
@@ -7,16 +8,11 @@ pub const quarters_per_cycle = 4
 pub const nominal_decivolts = 2300
 pub const nominal_centihertz = 5000
 
-// A wire is lost below 10% of nominal, and low below 90%.
-pub const lost_below = 230
-pub const low_below = 2070
-pub const high_above = 2530
+// Under 10% of nominal, a wire is lost by any site's limits.
+pub const dead_below = 230
 
 // Below 20% of nominal, noise and coasting motors move the zero crossings too much to time them.
 pub const too_weak_below = 460
-
-pub const slowest_steady = 4875
-pub const fastest_steady = 5125
 
 pub type Decivolts = Int where 0 <= it <= 40_000
 pub type Centihertz = Int where 2500 <= it <= 7500
@@ -79,17 +75,27 @@ fn clearer(first: Reading, second: Reading) -> Reading {
   if first.frequency is none or second.strength > first.strength { second } else { first }
 }
 
+// A frequency as it was timed, which may be too near a break to quote. So all that can be asked of
+// it is whether it's steady.
+pub type Pace { timed: Centihertz? }
+
+pub fn Pace.new(timed: Centihertz?) -> Pace { Pace { timed } }
+
+pub fn Pace.is_steady(self, limits: Limits) -> Bool {
+  @timed is some(frequency) and limits.is_steady_at(frequency)
+}
+
 // The supply in the middle of a quarter of a cycle. A cycle's RMS blurs a break, and by a different
 // amount on each wire, so everything that's timed is timed in these.
 pub data Quarter {
   l1: Decivolts,
   l2: Decivolts,
   l3: Decivolts,
-  is_frequency_steady: Bool = false,
+  pace: Pace = Pace(none),
   is_start_on: Bool = false,
   is_on_generator: Bool = false,
-  // This quarter and the next three are between two low ones, and the waves show that the supply
-  // didn't hold for all of those 20 ms.
+  // This quarter and the next three are between two that are under 207 V, and the waves show that
+  // the supply didn't hold for all of those 20 ms.
   begins_short_gap: Bool = false,
 }
 
@@ -114,16 +120,19 @@ pub fn Quarter.weakest(self) -> Decivolts {
   min(@l1, min(@l2, @l3))
 }
 
-pub fn Quarter.is_low(self) -> Bool {
-  claim result == any wire: Wire { @on(wire) < 2070 }
+pub fn Quarter.is_low(self, limits: Limits) -> Bool {
+  claim result == any wire: Wire { @on(wire) < limits.low_volts * 10 }
 
-  @weakest() < low_below
+  @weakest() < limits.low_below()
 }
 
-pub fn Quarter.is_steady(self) -> Bool {
-  claim result == (@is_frequency_steady and every wire: Wire { 2070 <= @on(wire) <= 2530 })
+pub fn Quarter.is_steady(self, limits: Limits) -> Bool {
+  claim result
+    == (@pace.timed is some(timed)
+      and limits.slowest_hertz.units <= timed <= limits.fastest_hertz.units
+      and every wire: Wire { limits.low_volts * 10 <= @on(wire) <= limits.high_volts * 10 })
 
-  @is_frequency_steady and not @is_low() and max(@l1, max(@l2, @l3)) <= high_above
+  @pace.is_steady(limits) and not @is_low(limits) and max(@l1, max(@l2, @l3)) <= limits.high_above()
 }
 
 // Which wires are lost.
@@ -138,13 +147,17 @@ pub fn Loss.includes(self, wire: Wire) -> Bool {
   }
 }
 
-pub fn Quarter.loss(self) -> Loss {
-  // It names exactly the wires that are under 23 V.
-  claim every wire: Wire { result.includes(wire) == (@on(wire) < 230) }
-  claim (result == :all_three) == (@l1 < 230 and @l2 < 230 and @l3 < 230)
+pub fn Quarter.loss(self, limits: Limits) -> Loss {
+  // It names exactly the wires that are under the lost limit.
+  claim every wire: Wire {
+    result.includes(wire) == (@on(wire) < limits.lost_volts * 10)
+  }
+
+  claim (result == :all_three) == every wire: Wire { @on(wire) < limits.lost_volts * 10 }
   claim if result is :two(first, second) { Int(first) < Int(second) }
 
-  loss_of(@l1 < lost_below, @l2 < lost_below, @l3 < lost_below)
+  least = limits.lost_below()
+  loss_of(@l1 < least, @l2 < least, @l3 < least)
 }
 
 table loss_of(is_l1_lost: Bool, is_l2_lost: Bool, is_l3_lost: Bool) -> Loss {

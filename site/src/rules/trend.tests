@@ -1,3 +1,4 @@
+import ./limits { standard }
 import ./events { find_events }
 import ./sketches { sketch }
 
@@ -40,6 +41,6 @@ test "only whole cuts of all three wires that end on the generator are compared"
     ("X=X.==..S..X.|", false),
   ] {
     quarters = sketch(letters)
-    expect is_comparable(find_events(quarters)[0], quarters) == is_compared
+    expect is_comparable(find_events(quarters, standard)[0], quarters) == is_compared
   }
 }

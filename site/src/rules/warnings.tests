@@ -1,3 +1,4 @@
+import ./limits { standard }
 import ./events { find_events }
 import ./sketches { sketch, sketch_cycles }
 import ./supply { Centihertz, Decivolts, Reading }
@@ -8,11 +9,15 @@ fn with_l2(readings: [(Decivolts, Centihertz?)]) -> List<Cycle> {
 }
 
 fn of_strengths(strengths: [Decivolts]) -> List<Warning> {
-  find_warnings(with_l2(strengths.map(strength => (strength, some(Centihertz(5000))))), [])
+  find_warnings(
+    with_l2(strengths.map(strength => (strength, some(Centihertz(5000))))),
+    [],
+    standard,
+  )
 }
 
 fn of_frequencies(frequencies: [Centihertz?]) -> List<Warning> {
-  find_warnings(with_l2(frequencies.map(frequency => (Decivolts(2300), frequency))), [])
+  find_warnings(with_l2(frequencies.map(frequency => (Decivolts(2300), frequency))), [], standard)
 }
 
 test "it takes three cycles in a row that are past a limit" {
@@ -44,7 +49,7 @@ test "a wrong frequency counts only outside events, and an overvoltage anywhere"
   }
 
   var quarters = sketch(letters)
-  expect find_warnings(cycles, find_events(quarters)) == [
+  expect find_warnings(cycles, find_events(quarters, standard), standard) == [
     Warning { trouble: :overvoltage(:l1), worst: 2600, from_ms: 120, ms: 60 },
     Warning { trouble: :overvoltage(:l3), worst: 2700, from_ms: 120, ms: 60 },
     Warning { trouble: :frequency, worst: 4700, from_ms: 20, ms: 80 },
@@ -52,5 +57,20 @@ test "a wrong frequency counts only outside events, and an overvoltage anywhere"
 
   // A cycle that's partly in an event isn't outside it.
   quarters[15].l1 = 0
-  expect find_warnings(cycles, find_events(quarters)).all(it => it.trouble != :frequency)
+  expect find_warnings(cycles, find_events(quarters, standard), standard)
+    .all(it => it.trouble != :frequency)
+}
+
+test "a site's limits decide what's too high" {
+  site = Limits { ..standard, high_volts: 265 }
+  expect find_warnings(with_l2(List.filled(3, (2650, 5000))), [], site).is_empty()
+  expect find_warnings(with_l2(List.filled(3, (2651, 5000))), [], site).size == 1
+}
+
+test "a wrong frequency isn't hidden by a steady one that's further from 50 Hz" {
+  site = Limits { ..standard, slowest_hertz: 45, fastest_hertz: 50.5 }
+  var cycles = with_l2(List.filled(3, (2300, 5100)))
+  for edit cycle in cycles { cycle.l1 = Reading(2300, 4600) }
+  expect find_warnings(cycles, [], site)
+    == [Warning { trouble: :frequency, worst: 5100, from_ms: 0, ms: 60 }]
 }

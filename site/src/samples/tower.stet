@@ -1,5 +1,6 @@
 // Ten weeks in an imaginary tower, whose generator has a starter battery that's wearing out.
 import ../files/recording { Recording, find_stamp }
+import ../rules/limits { standard }
 import ../study { Study }
 import ./simulator { Passage, Supply, simulate_capture }
 
@@ -28,7 +29,7 @@ fn study(number: Int, recorded: Str, script: [Passage]) -> Frozen<Study> {
     capture,
   }
 
-  Frozen.of(Study("sample-{number}", recording))
+  Frozen.of(Study("sample-{number}", recording, standard))
 }
 
 fn cut(wait: Int, cranking: Int, transfer: Int, strain: F64) -> List<Passage> {

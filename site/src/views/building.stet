@@ -1,7 +1,8 @@
 // The tower during one quarter of a cycle. Each wire lights a third of its floors.
+import ../rules/limits { Limits }
 import ../rules/supply { Quarter, Wire, nominal_decivolts }
 
-pub view Building(quarter: Quarter) {
+pub view Building(quarter: Quarter, limits: Limits) {
   <svg viewBox="0 0 200 202" role="img" aria-label="The tower, lit by its three wires">
     <path
       class="skyline"
@@ -12,7 +13,7 @@ pub view Building(quarter: Quarter) {
       <Floors wire={wire} decivolts={quarter.on(wire)}/>
     }
     <path class="ground" d="M0,150H200"/>
-    <Sources quarter={quarter}/>
+    <Sources quarter={quarter} limits={limits}/>
   </svg>
 }
 
@@ -34,8 +35,8 @@ fn panes(top: Int) -> Text {
 }
 
 // The mains, the generator and the switch between them.
-view Sources(quarter: Quarter) {
-  live is_powered = quarter.loss() != :all_three
+view Sources(quarter: Quarter, limits: Limits) {
+  live is_powered = quarter.loss(limits) != :all_three
 
   <g class="source" class.feeding={@is_powered and not quarter.is_on_generator}>
     <path d="M22,184l6,-28l6,28M19,163h18M21,170h14M24,177h8M37,170H62v8H84"/>

@@ -35,7 +35,12 @@ pub view EventPage(entry: Entry) {
   }
   <Scope entry={entry} focus={edit @focus}/>
   if entry.event is some(event) {
-    <Timeline quarters={entry.study.quarters} event={event} on.inspect={inspect(value)}/>
+    <Timeline
+      quarters={entry.study.quarters}
+      event={event}
+      limits={entry.study.limits}
+      on.inspect={inspect(value)}
+    />
     <Dropouts
       quarters={entry.study.quarters}
       event={event.span}
@@ -52,7 +57,7 @@ view Cautions(entry: Entry) {
   for i, warning in entry.study.warnings key i {
     <p class="alert danger">{wording.warning(warning)}</p>
   }
-  if not @quarters.any(quarter => quarter.is_steady()) {
+  if not @quarters.any(quarter => quarter.is_steady(entry.study.limits)) {
     <p class="alert warning">
       "This capture is never near 230 V and 50 Hz. Check that it holds instantaneous volts, from each wire to neutral."
     </p>

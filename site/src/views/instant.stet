@@ -16,7 +16,7 @@ pub view Instant(entry: Entry, ms: F64) {
   live so_far = @dropouts.filter(dropout => F64(dropout.at_ms) <= ms)
 
   <div class="instant">
-    <div class="drawing"><Building quarter={@quarter}/></div>
+    <div class="drawing"><Building quarter={@quarter} limits={entry.study.limits}/></div>
     <div class="readings">
       <p class="now">
         if stage_at(entry, @index) is some(stage) {

@@ -1,6 +1,7 @@
 // What the scope draws: the stages, the waves, their strength and frequency, and the two signals.
 import ../rules/capture { Capture }
 import ../rules/events { Event }
+import ../rules/limits { Limits }
 import ../rules/supply { Cycle, Wire }
 import ../scope/lanes { Lanes }
 import ../scope/traces { Lane, Screen, signal_path, step_path, wave_path, weak_spans }
@@ -54,8 +55,8 @@ pub view Traces(study: Study, screen: Screen, ranges: Lanes, is_overlaid: Bool) 
       <path class="wire-{wire.name}" d={wave_path(study.recording.capture, wire, screen, lane)}/>
     }
   </g>
-  <Strength cycles={study.cycles} screen={screen} lane={ranges.strength}/>
-  <Frequency cycles={study.cycles} screen={screen} lane={ranges.frequency}/>
+  <Strength cycles={study.cycles} limits={study.limits} screen={screen} lane={ranges.strength}/>
+  <Frequency cycles={study.cycles} limits={study.limits} screen={screen} lane={ranges.frequency}/>
   <Signals capture={study.recording.capture} screen={screen}/>
 }
 
@@ -97,9 +98,9 @@ fn text_width(label: Str) -> F64 { F64(label.size) * 6.8 + 6.0 }
 
 fn fits(label: Str, width: F64) -> Bool { text_width(label) <= width }
 
-view Strength(cycles: [Cycle], screen: Screen, lane: Lane) {
+view Strength(cycles: [Cycle], limits: Limits, screen: Screen, lane: Lane) {
   <g class="strength">
-    <Band lane={lane} low={supply.low_below} high={supply.high_above} width={screen.width}/>
+    <Band lane={lane} low={limits.low_below()} high={limits.high_above()} width={screen.width}/>
     for wire in Wire.all {
       <path
         class="steps wire-{wire.name}"
@@ -109,7 +110,7 @@ view Strength(cycles: [Cycle], screen: Screen, lane: Lane) {
   </g>
 }
 
-view Frequency(cycles: [Cycle], screen: Screen, lane: Lane) {
+view Frequency(cycles: [Cycle], limits: Limits, screen: Screen, lane: Lane) {
   warning = "Too weak to measure"
   live weak = weak_spans(cycles)
 
@@ -119,8 +120,8 @@ view Frequency(cycles: [Cycle], screen: Screen, lane: Lane) {
     </pattern>
     <Band
       lane={lane}
-      low={supply.slowest_steady}
-      high={supply.fastest_steady}
+      low={limits.slowest_steady()}
+      high={limits.fastest_steady()}
       width={screen.width}
     />
     for span in @weak key span.from {

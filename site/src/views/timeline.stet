@@ -2,6 +2,7 @@
 import fields
 import extra/data_table
 import ../rules/events { Event }
+import ../rules/limits { Limits }
 import ../rules/runs { Span }
 import ../rules/stages { Stage }
 import ../rules/supply { Quarter }
@@ -10,13 +11,13 @@ import ../wording
 data Line { name: Text, stage: Stage?, span: Span }
 Line is fields.Fields
 
-pub view Timeline(quarters: [Quarter], event: Event, on.inspect: Span) {
+pub view Timeline(quarters: [Quarter], event: Event, limits: Limits, on.inspect: Span) {
   live stage_lines =
     event.stages.map(run => Line { name: run.label.label, stage: run.label, span: run.span })
   live loss_lines = event.losses
     .filter(run => run.label != :nothing)
     .map(run => Line { name: wording.wires(run.label), stage: none, span: run.span })
-  live has_fallen = quarters[event.span.from..event.span.to].any(it => it.loss() != :nothing)
+  live has_fallen = quarters[event.span.from..event.span.to].any(it => it.loss(limits) != :nothing)
 
   <div class="pair">
     <section id="stages" class="panel">
