@@ -1,6 +1,6 @@
 // Draws whole changeovers, and compares the stages that are found with the script of the waves.
 import random
-import ./rules/limits { standard }
+import ./rules/limits { ContactMs, Limits, standard }
 import ./rules/stages { Stage }
 import ./rules/supply { Wire }
 import ./scenes { Dip, Scene, between, draw_scene }
@@ -82,9 +82,9 @@ fn Script.recover(edit self, edit dice: random.Rng) {
   }
 }
 
-fn Script.expect_found(edit self, headline: Str) {
+fn Script.expect_found(edit self, headline: Str, limits: Limits = standard) {
   @scene.ms = @now() + 1100.0
-  entry = @scene.entry()
+  entry = @scene.entry(limits: limits)
   event = entry.event else panic("an entry was checked for its event")
   expect entry.headline() == headline
   expect F64(event.span.from_ms()).is_near(@from_ms, dip_slack)
@@ -207,6 +207,20 @@ test "so are those of a generator that trips after a transfer that only dents th
   script.add(:blackout, draw_ms(edit dice), break_slack)
   script.recover(edit dice)
   script.expect_found("Sag, generator took over")
+}
+
+test "so are those of a slow switch, whose contacts part at any time that the site allows" (
+  seed: u32,
+) {
+  var dice = random.new(seed)
+  var script = Script(edit dice)
+  contact_ms: ContactMs = 100 + 10 * dice.below(291)
+  wait_ms = (F64(contact_ms) - 10.0) * [1.0, dice.float()][dice.below(2)]
+  script.scene.back_ms = script.from_ms
+  script.add(:transfer, wait_ms + draw_ms(edit dice), break_slack)
+  script.scene.dips[0].from += wait_ms
+  script.recover(edit dice)
+  script.expect_found("Switched back to the mains", limits: Limits { ..standard, contact_ms })
 }
 
 test "a healthy supply has no events, even while the generator is tried" (seed: u32) {

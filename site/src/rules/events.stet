@@ -5,7 +5,7 @@ import ./runs { Run, Span, is_tiling, runs_of }
 import ./stage_rules {
   is_move, is_needed_start, is_prompt_loss, is_stage, transfer_has_no_late_loss,
 }
-import ./stages { Stage, stages_of, switch_moves }
+import ./stages { Stage, contact_quarters, stages_of, switch_moves }
 import ./supply { Loss, Quarter, quarters_per_cycle }
 
 // An event is over once the supply has been steady for a second.
@@ -158,6 +158,13 @@ pub fn find_events(quarters: [Quarter], limits: Limits) -> List<Event> {
 
   claim every event in result { is_bounded(event.span, quarters, limits) }
 
+  // A slow switch is one event: no low wire in a move's contact time is left to a later one.
+  claim every event in result {
+    every move in event.span.from..event.span.to {
+      if switch_moves(quarters, move) { has_no_low(quarters, event.span.to, move, limits) }
+    }
+  }
+
   // No dip goes unreported: every quarter in which a wire is low is in some event.
   claim every at, quarter in quarters {
     if quarter.weakest() < limits.low_volts * 10 {
@@ -210,14 +217,25 @@ spec fn ends_when_settled(quarters: [Quarter], from: Int, to: Int, limits: Limit
 }
 
 // Whether the second that begins at `at` is steady. The switch is still during it, and has been for
-// the cycle before it, as far as that's in the event that began at `from`.
+// the cycle before it, as far as that's in the event that began at `from`. And no wire is low
+// after it within the contact time of the event's latest move, or so of any earlier one.
 spec fn is_settled(quarters: [Quarter], from: Int, at: Int, limits: Limits) -> Bool {
   at + 200 <= quarters.size
     and (every later in at..at + 200 { quarters[later].is_steady(limits) })
     and every near in max(at - 3, from)..at + 200 { not switch_moves(quarters, near) }
+    and every move in from..at {
+      if switch_moves(quarters, move) { has_no_low(quarters, at + 200, move, limits) }
+    }
 }
 
-// Where the first steady second after `from` begins, or the capture's end if there isn't one.
+// Whether no wire is low from `from` until the contact time after `move` is over.
+spec fn has_no_low(quarters: [Quarter], from: Int, move: Int, limits: Limits) -> Bool {
+  every later in from..min(move + limits.contact_ms / 5 + 1, quarters.size) {
+    not quarters[later].is_low(limits)
+  }
+}
+
+// Where the first such second after `from` begins, or the capture's end if there isn't one.
 fn settles_at(quarters: [Quarter], from: Size, limits: Limits) -> Size {
   require from < quarters.size
   claim from < result <= quarters.size
@@ -230,7 +248,7 @@ fn settles_at(quarters: [Quarter], from: Size, limits: Limits) -> Size {
     invariant every near in max(steady_from - 3, from)..at { not switch_moves(quarters, near) }
 
     if switch_moves(quarters, at) {
-      steady_from = at + quarters_per_cycle
+      steady_from = max(at + quarters_per_cycle, end_of_contact_lows(quarters, at, limits))
     } else if not quarters[at].is_steady(limits) {
       steady_from = max(steady_from, at + 1)
     } else if at + 1 - steady_from == settling_quarters {
@@ -239,6 +257,16 @@ fn settles_at(quarters: [Quarter], from: Size, limits: Limits) -> Size {
   }
 
   quarters.size
+}
+
+// A slow switch may break after a steady second, so its event lasts at least until the last low
+// quarter in the contact time is over.
+fn end_of_contact_lows(quarters: [Quarter], move: Size, limits: Limits) -> Size {
+  require move < quarters.size
+
+  in_time = quarters[move..min(move + contact_quarters(limits) + 1, quarters.size)]
+  last_low = in_time.find_last_where(quarter => quarter.is_low(limits)) else return move
+  move + last_low + 1
 }
 
 // Whether the capture shows the event from the healthy supply before it to the steady one after.

@@ -163,3 +163,30 @@ test "a sag to 138 V is a blackout where a wire is lost under 139 V" {
   expect outline("=sss|", limits: Limits { ..standard, lost_volts: 138 }) == ["sag 3"]
   expect outline("=sss|", limits: Limits { ..standard, lost_volts: 139 }) == ["blackout 3"]
 }
+
+fn with_contact(letters: Str, contact_ms: ContactMs) -> List<Text> {
+  outline(letters, limits: Limits { ..standard, contact_ms })
+}
+
+test "a steady second ends no event if a wire is low later in the contact time" {
+  wait = "=".repeat(60)
+  expect with_contact("=X{wait}..|", 1200) == ["transfer 62"]
+  expect with_contact("=X{wait}..|", 1190) == ["transfer 1", "blackout 2"]
+  expect with_contact("=X{wait}s|", 1200) == ["transfer 61"]
+
+  // The switch has had its break, or moves again first.
+  expect with_contact("=X.{wait}s|", 3000) == ["transfer 1, recovery 61"]
+  expect with_contact("=X{wait}X=..|", 3000) == ["transfer 63"]
+}
+
+test "a long contact time holds no event open for anything else" {
+  expect with_contact("=X|=", 3000) == ["transfer 1"]
+  expect with_contact("=X|=~~~|", 3000) == ["transfer 1"]
+  expect with_contact("=s|..|", 3000) == ["sag 1", "blackout 2"]
+  expect with_contact("=X|=X|=", 3000) == ["transfer 1", "transfer 1"]
+}
+
+test "the contact time runs from the event's latest move" {
+  letters = "=X{"=".repeat(20)}X{"=".repeat(60)}..|"
+  expect with_contact(letters, 1200) == ["transfer 1, recovery 19, transfer 62"]
+}

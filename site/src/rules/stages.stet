@@ -15,7 +15,7 @@ pub table Stage | label: Str | meaning: Str {
 }
 
 // The switch's contacts have this long to part. A loss that begins later is a power cut.
-fn contact_quarters(limits: Limits) -> Int { limits.contact_ms / quarter_ms }
+pub fn contact_quarters(limits: Limits) -> Int { limits.contact_ms / quarter_ms }
 
 pub fn switch_moves(quarters: [Quarter], at: Size) -> Bool {
   require at < quarters.size
