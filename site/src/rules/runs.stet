@@ -14,6 +14,8 @@ pub fn Span.from_ms(self) -> Int { @from * quarter_ms }
 
 pub fn Span.to_ms(self) -> Int { @to * quarter_ms }
 
+pub fn Span.overlaps(self, other: Span) -> Bool { @from < other.to and other.from < @to }
+
 pub data Run<T> { label: T, span: Span }
 
 // Whether the runs follow each other from one end of `whole` to the other, and add up to it.

@@ -1,11 +1,14 @@
-// Compares an event's dips with what a piece of equipment can ride through.
+// Compares a capture's dips with what a piece of equipment can ride through.
 import json { Json }
 import ./runs { Span }
 import ./supply { Decivolts, Quarter, Wire, cycle_ms, nominal_decivolts, quarters_per_cycle }
 
-// An event begins under 90%, so no dip that a limit in this range cares about is outside one.
+// A limit may be over what the site calls low, so a dip under it may reach outside an event.
 pub type Percent = Int where 10 <= it <= 90, "Enter a whole number from 10 to 90."
 pub type RideThrough = Int where 0 <= it <= 3_600_000, "Enter a whole number from 0 to 3,600,000."
+
+// The most quarters that a gap in a dip can fill.
+const longest_gap = quarters_per_cycle
 
 pub table Feed | label: Str {
   l1           | "L1"
@@ -60,53 +63,106 @@ spec fn is_below(quarter: Quarter, feed: Feed, limit: Percent) -> Bool {
   feed.strength(quarter) < limit * 23
 }
 
-// The event's longest dip under the limit, gaps included. It's empty if there's none.
+// The dips under the limit that are at least partly in the event, in order. Each is whole.
+fn dips_of(quarters: [Quarter], event: Span, feed: Feed, limit: Percent) -> List<Span> {
+  require event.to <= quarters.size
+  claim every dip in result {
+    is_one_dip(quarters, dip.from, dip.to, feed, limit) and dip.overlaps(event)
+  }
+
+  claim every from in 0..event.to {
+    every to in event.from + 1..=quarters.size {
+      if is_one_dip(quarters, from, to, feed, limit) { is_in_one_of(result, from, to) }
+    }
+  }
+
+  dips_within(quarters, reach_of(quarters, event, feed, limit), feed, limit)
+    .filter(dip => dip.overlaps(event))
+}
+
+spec fn is_in_one_of(dips: [Span], from: Int, to: Int) -> Bool {
+  any dip in dips { dip.from <= from and to <= dip.to }
+}
+
+// The event, widened until no dip under the limit can cross either end.
+pub fn reach_of(quarters: [Quarter], event: Span, feed: Feed, limit: Percent) -> Span {
+  require event.to <= quarters.size
+  claim result.from <= event.from and event.to <= result.to <= quarters.size
+  claim every at in max(result.from - 5, 0)..result.from { not is_below(quarters[at], feed, limit) }
+  claim every at in result.to..min(result.to + 5, quarters.size) {
+    not is_below(quarters[at], feed, limit)
+  }
+
+  var from = event.from, to = event.to
+  for at in reverse 0..event.from {
+    if from - at > longest_gap + 1 { break }
+    if feed.strength(quarters[at]) < decivolts_at(limit) { from = at }
+  }
+
+  for at in event.to..quarters.size {
+    if at - to > longest_gap { break }
+    if feed.strength(quarters[at]) < decivolts_at(limit) { to = at + 1 }
+  }
+
+  Span { from, to }
+}
+
+// The dips under the limit, gaps included, as far as they're in the span.
+fn dips_within(quarters: [Quarter], span: Span, feed: Feed, limit: Percent) -> List<Span> {
+  require span.to <= quarters.size
+  claim every dip in result {
+    span.from <= dip.from
+      and dip.to <= span.to
+      and is_one_dip(quarters, dip.from, dip.to, feed, limit)
+  }
+
+  claim every from in span.from..span.to {
+    every to in from..=span.to {
+      if is_one_dip(quarters, from, to, feed, limit) { is_in_one_of(result, from, to) }
+    }
+  }
+
+  var dips = List<Span>()
+  var latest = Span { from: span.from, to: span.from }
+  for at in span.from..span.to {
+    if feed.strength(quarters[at]) >= decivolts_at(limit) { continue }
+    if latest.size() > 0 and goes_on(quarters, latest, at) {
+      latest.to = at + 1
+    } else {
+      if latest.size() > 0 { dips.push(latest) }
+      latest = Span { from: at, to: at + 1 }
+    }
+  }
+
+  if latest.size() > 0 { dips.push(latest) }
+  dips
+}
+
+// Whether the low quarter at `at` is still in the dip. No power supply refills in a moment, so it
+// is unless the supply has been back for a whole cycle.
+fn goes_on(quarters: [Quarter], dip: Span, at: Size) -> Bool {
+  require dip.to <= at < quarters.size
+
+  gap = at - dip.to
+  gap < longest_gap or gap == longest_gap and quarters[dip.to].begins_short_gap
+}
+
+// The longest dip that's at least partly in the event. It's empty if there's none.
 pub fn longest_dip(quarters: [Quarter], event: Span, feed: Feed, limit: Percent) -> Span {
   require event.to <= quarters.size
-  claim event.from <= result.from and result.to <= event.to
-  claim result.size() == 0 or is_one_dip(quarters, result.from, result.to, feed, limit)
-  claim every from in event.from..event.to {
-    every to in from..=event.to {
+  claim result.size() == 0
+    or is_one_dip(quarters, result.from, result.to, feed, limit) and result.overlaps(event)
+  claim every from in 0..event.to {
+    every to in event.from + 1..=quarters.size {
       if is_one_dip(quarters, from, to, feed, limit) { to - from <= result.size() }
     }
   }
 
-  var latest = Span { from: event.from, to: event.from }
-  var longest = latest
-  for at in event.from..event.to {
-    invariant latest.size() == 0 or is_one_dip(quarters, latest.from, latest.to, feed, limit)
-    invariant every since in latest.to..at { not is_below(quarters[since], feed, limit) }
-
-    // A whole cycle parts the latest dip from any earlier one.
-    invariant (every before in event.from..latest.from {
-      not is_below(quarters[before], feed, limit)
-    })
-      or latest.from - 4 > event.from
-        and is_back_for_a_cycle(quarters, latest.from - 4, feed, limit)
-    invariant every from in event.from..at {
-      every to in from..=at {
-        if is_one_dip(quarters, from, to, feed, limit) { to - from <= longest.size() }
-      }
-    }
-
-    if feed.strength(quarters[at]) >= decivolts_at(limit) { continue }
-    latest = dip_through(quarters, latest, at)
-    if latest.size() > longest.size() { longest = latest }
-  }
-
-  longest
+  longest_of(dips_of(quarters, event, feed, limit))
 }
 
-// The dip that the low quarter at `at` belongs to. No power supply refills in a moment, so that's
-// still the latest one, unless the supply has been back for a whole cycle.
-fn dip_through(quarters: [Quarter], latest: Span, at: Size) -> Span {
-  require latest.to <= at < quarters.size
-
-  gap = at - latest.to
-  is_short =
-    gap < quarters_per_cycle or gap == quarters_per_cycle and quarters[latest.to].begins_short_gap
-  Span { from: if latest.size() > 0 and is_short { latest.from } else { at }, to: at + 1 }
-}
+// Of two that are as long, it's the first.
+fn longest_of(dips: [Span]) -> Span { dips.min_by(dip => -dip.size()) else Span { from: 0, to: 0 } }
 
 pub table Verdict | label: Str {
   dropped         | "Probably dropped out"
@@ -123,8 +179,8 @@ pub fn Tolerance.judge(self, quarters: [Quarter], event: Span) -> Outcome {
   claim (result.verdict == :dropped) == (result.dip.size() * 5 > @ride_through_ms + 20)
 
   // Nothing rides through dips that are under a cycle apart, and together span as long as it bears.
-  claim every from in event.from..event.to {
-    every to in from + 1..=event.to {
+  claim every from in 0..event.to {
+    every to in event.from + 1..=quarters.size {
       if result.verdict == :held and is_one_dip(quarters, from, to, @feed, @limit) {
         (to - from) * 5 < @ride_through_ms
       }
@@ -132,8 +188,10 @@ pub fn Tolerance.judge(self, quarters: [Quarter], event: Span) -> Outcome {
   }
 
   // Nor through one whose start or end wasn't captured. Otherwise, a cycle to spare is enough.
-  spec is_cut_off = any at in event.from..event.to {
-    (at < 4 or at >= quarters.size - 4) and is_below(quarters[at], @feed, @limit)
+  spec is_cut_off = any from in 0..event.to {
+    any to in event.from + 1..=quarters.size {
+      (from < 4 or to > quarters.size - 4) and is_one_dip(quarters, from, to, @feed, @limit)
+    }
   }
 
   claim (result.verdict == :held)
@@ -141,13 +199,17 @@ pub fn Tolerance.judge(self, quarters: [Quarter], event: Span) -> Outcome {
       and (result.dip.size() == 0 or result.dip.size() * 5 + 20 < @ride_through_ms))
   claim (result.verdict == :unknown) == (is_cut_off and result.verdict != :dropped)
 
-  dip = longest_dip(quarters, event, @feed, @limit)
+  @outcome_of(dips_of(quarters, event, @feed, @limit), quarters.size)
+}
+
+fn Tolerance.outcome_of(self, dips: [Span], quarter_count: Size) -> Outcome {
+  dip = longest_of(dips)
 
   // A dip that ends within a cycle of the limit could have gone either way.
   margin = dip.ms() - @ride_through_ms
   verdict: Verdict = if margin > cycle_ms {
     :dropped
-  } else if @dips_off_the_capture(quarters, event) {
+  } else if dips.any(it => runs_off_the_capture(it, quarter_count)) {
     :unknown
   } else if dip.size() > 0 and margin >= -cycle_ms {
     :close
@@ -160,28 +222,14 @@ pub fn Tolerance.judge(self, quarters: [Quarter], event: Span) -> Outcome {
 
 // Nobody can say how long a dip lasted if the recorder started or stopped during it. That may have
 // been in a gap, unless a whole cycle was captured on that side.
-fn Tolerance.dips_off_the_capture(self, quarters: [Quarter], event: Span) -> Bool {
-  for at in event.from..event.to {
-    is_near_an_end = at < quarters_per_cycle or at >= quarters.size - quarters_per_cycle
-    if is_near_an_end and @is_starved(quarters[at]) { return true }
-  }
-
-  false
-}
-
-fn Tolerance.is_starved(self, quarter: Quarter) -> Bool {
-  @feed.strength(quarter) < decivolts_at(@limit)
+fn runs_off_the_capture(dip: Span, quarter_count: Size) -> Bool {
+  dip.from < quarters_per_cycle or dip.to > quarter_count - quarters_per_cycle
 }
 
 // When the equipment's ride-through ran out, in milliseconds from the start of the capture. That
-// may be in an earlier dip than the longest.
+// may be in an earlier dip than the longest, or before the event.
 pub fn Tolerance.drops_at_ms(self, quarters: [Quarter], event: Span) -> Int? {
-  var dip = Span { from: event.from, to: event.from }
-  for at in event.from..event.to {
-    if not @is_starved(quarters[at]) { continue }
-    dip = dip_through(quarters, dip, at)
-    if dip.ms() > @ride_through_ms + cycle_ms { return dip.from_ms() + @ride_through_ms }
-  }
-
-  none
+  dips = dips_of(quarters, event, @feed, @limit)
+  fatal = try dips.first_where(dip => dip.ms() > @ride_through_ms + cycle_ms)
+  fatal.from_ms() + @ride_through_ms
 }

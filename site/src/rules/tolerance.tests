@@ -73,6 +73,8 @@ test "a dip that's under a cycle from an end of the capture may have gone on bey
 test "the longest dip and the time of dropping agree with a plain model" (
   dead: List<Bool>,
   ms: ShortRide,
+  a: u8,
+  b: u8,
 ) {
   letters = dead.map(is_dead => if is_dead { "." } else { "==" }).join("")
 
@@ -86,14 +88,44 @@ test "the longest dip and the time of dropping agree with a plain model" (
     at += piece.size + 4
   }
 
-  expect flicker_outcome(letters, ms).dip.ms() == (dips.map(dip => dip.ms()).max() else 0)
   tolerance = Tolerance { feed: :l1, limit: 70, ride_through_ms: ms }
-  expect tolerance.drops_at_ms(flicker(letters), Span { from: 0, to: letters.size })
-    == dips.first_where(dip => dip.ms() > ms + 20).map(dip => dip.from_ms() + ms)
+  (start, end) = (Int(a) % (letters.size + 1), Int(b) % (letters.size + 1))
+  for (from, to) in [(0, letters.size), (min(start, end), max(start, end))] {
+    touching = dips.filter(dip => dip.to > from and dip.from < to)
+    expect tolerance.judge(flicker(letters), Span { from, to }).dip.ms()
+      == (touching.map(dip => dip.ms()).max() else 0)
+    expect tolerance.drops_at_ms(flicker(letters), Span { from, to })
+      == touching.first_where(dip => dip.ms() > ms + 20).map(dip => dip.from_ms() + ms)
+  }
 }
 
 test "four quarters end no dip if the waves show that they're short of a cycle" {
   var quarters = flicker("====..====..=====..====")
   for at in [6, 12] { quarters[at].begins_short_gap = true }
   expect longest_dip(quarters, Span { from: 4, to: 19 }, :l1, 70) == Span { from: 4, to: 12 }
+}
+
+test "a dip that's partly in an event counts whole, and one that's only beside it doesn't" {
+  quarters = flicker("====..==....=====..====")
+  for (from, to, expected) in [(4, 5, 40), (6, 7, 40), (11, 18, 40), (12, 18, 10), (12, 17, 0)] {
+    expect longest_dip(quarters, Span { from, to }, :l1, 70).ms() == expected
+  }
+}
+
+test "it may drop equipment before the event, or run off the capture far from it" {
+  event = Span { from: 40, to: 44 }
+  tolerance = Tolerance { feed: :l1, limit: 70, ride_through_ms: 100 }
+  expect tolerance.drops_at_ms(sketch("=sssssssss.=="), event) == 120
+  patient = Tolerance { ..tolerance, ride_through_ms: 5000 }
+  verdicts = ["ssssssssss.==", "s=ssssssss.==", "==========.ss", "==========.=s"].map(
+    letters => patient.judge(sketch(letters), event).verdict
+  )
+
+  expect verdicts == [:unknown, :held, :unknown, :held]
+}
+
+test "a short gap of four quarters joins dips across either end of an event" {
+  var quarters = flicker("====..====..====..====")
+  for at in [6, 12] { quarters[at].begins_short_gap = true }
+  expect longest_dip(quarters, Span { from: 10, to: 12 }, :l1, 70) == Span { from: 4, to: 18 }
 }

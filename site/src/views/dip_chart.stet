@@ -2,7 +2,7 @@
 import ../equipment { Finding }
 import ../rules/runs { Span }
 import ../rules/supply { Quarter }
-import ../rules/tolerance { Feed, Tolerance, decivolts_at, longest_dip }
+import ../rules/tolerance { Feed, Tolerance, decivolts_at, longest_dip, reach_of }
 
 const left = 40.0
 const right = 404.0
@@ -23,7 +23,8 @@ fn y_of(percent: Int) -> F64 { bottom - F64(percent - 10) * (bottom - top) / 80.
 fn profile(quarters: [Quarter], event: Span, feed: Feed) -> Text {
   var path = "M{left},{bottom}"
   var last_x = left
-  strengths = Set.of(quarters[event.from..event.to].map(quarter => feed.strength(quarter)))
+  reach = reach_of(quarters, event, feed, 90)
+  strengths = Set.of(quarters[reach.from..reach.to].map(quarter => feed.strength(quarter)))
   for limit in 10..=90 {
     // A long event is slow to search, and the line only moves where some strength is passed.
     if limit > 10 and not strengths.any(it => decivolts_at(limit - 1) <= it < decivolts_at(limit)) {

@@ -7,6 +7,11 @@ test "the line steps out to the time that was spent below each level" {
   expect profile(quarters, Span { from: 4, to: 204 }, :l1) == "M40,254V254H112.8V101H185.6V14"
 }
 
+test "a dip that's only partly in the event is drawn whole, at each of its levels" {
+  quarters = sketch("={"s".repeat(45)}.....=")
+  expect profile(quarters, Span { from: 184, to: 204 }, :l1) == "M40,254V254H112.8V101H185.6V14"
+}
+
 test "each wire has its own line, and each dot is at its item's limits" with test_tabs {
   tab = open_tab("/")
   tab.click(css(".event-card strong", text: "L2 alone lost, generator took over"))
