@@ -1,28 +1,74 @@
 // The list of events, across captures.
-import ./rules/events { Event }
+import ./equipment { Item }
+import ./rules/events { Event, find_events }
+import ./rules/limits { standard }
+import ./rules/tolerance { Outcome }
 import ./study { Study }
 import ./wording
 
+// A piece of equipment doesn't ride through the dips that touch none of a capture's events.
+pub data DipWarning { name: Text, outcome: Outcome }
+
 // A capture with no event has one entry all the same, so that it can still be seen.
-pub data Entry { key id: Text, study: Frozen<Study>, event: Event? }
+pub data Entry { key id: Text, study: Frozen<Study>, event: Event?, dip_warnings: List<DipWarning> }
+
+pub fn Entry.warning_count(self) -> Int { @study.warnings.size + @dip_warnings.size }
 
 pub fn Entry.headline(self) -> Text {
-  claim (result == "Nothing happened") == (@event is none and @study.warnings.is_empty())
+  spec has_only_dips = @event is none and @study.warnings.is_empty()
+  claim (result == "Nothing happened") == (has_only_dips and @dip_warnings.is_empty())
+  claim (result == "Dip outside any event") == (has_only_dips and not @dip_warnings.is_empty())
 
   if @event is some(event) { return wording.headline(event, @study.quarters) }
   if @study.warnings.any(warning => warning.trouble is :overvoltage(_)) { return "Overvoltage" }
-  if @study.warnings.is_empty() { "Nothing happened" } else { "Frequency out of range" }
+  if not @study.warnings.is_empty() { return "Frequency out of range" }
+  if @dip_warnings.is_empty() { "Nothing happened" } else { "Dip outside any event" }
+}
+
+fn dip_warnings_of(study: Study, items: [Item]) -> List<DipWarning> {
+  claim hides_no_dropout(study, items, result)
+
+  items
+    .map(item => DipWarning {
+      name: item.name,
+      outcome: item.tolerance.judge_outside(study.quarters, study.events),
+    })
+    .filter(warning => warning.outcome.verdict != :held)
+}
+
+// What probably dropped out by the standard limits still does, in an event or in a warning.
+spec fn hides_no_dropout(study: Study, items: [Item], warnings: [DipWarning]) -> Bool {
+  every item in items {
+    if drops_in_one_of(find_events(study.quarters, standard), study, item) {
+      drops_in_one_of(study.events, study, item) or any warning in warnings {
+        warning.name == item.name and warning.outcome.verdict == :dropped
+      }
+    }
+  }
+}
+
+spec fn drops_in_one_of(events: [Event], study: Study, item: Item) -> Bool {
+  any event in events {
+    item.tolerance.judge(study.quarters, event.span).verdict == :dropped
+  }
 }
 
 // Newest first, after any captures that have yet to be given a date.
-pub fn entries_of(studies: [Frozen<Study>]) -> List<Entry> {
+pub fn entries_of(studies: [Frozen<Study>], items: [Item]) -> List<Entry> {
+  claim every entry in result {
+    hides_no_dropout(entry.study.value, items, entry.dip_warnings)
+  }
+
   var entries = List<Entry>()
   for study in studies.sorted_by(study => order_of(study.value)) {
+    dip_warnings = dip_warnings_of(study.value, items)
     if study.events.is_empty() {
-      entries.push(Entry { id: "{study.id}/0", study, event: none })
+      entries.push(Entry { id: "{study.id}/0", study, event: none, dip_warnings })
     }
 
-    for i, event in study.events { entries.push(Entry { id: "{study.id}/{i}", study, event }) }
+    for i, event in study.events {
+      entries.push(Entry { id: "{study.id}/{i}", study, event, dip_warnings })
+    }
   }
 
   entries.reversed()

@@ -1,6 +1,7 @@
 // The captures that the page has, and the event that's open.
 import storage
 import ./entries { Entry, entries_of }
+import ./equipment
 import ./files/recording { Recording, Stamp }
 import ./history { history_of }
 import ./rules/limits { standard }
@@ -26,7 +27,7 @@ pub live unreadable_count = @saved.unreadable.size
 
 // Captures are in one kind of storage, and the shelf and the equipment in another.
 pub live is_storage_refused = @saved.is_unavailable or @was_shelf_refused
-pub live entries = if @shelf == :own { entries_of(@own) } else { entries_of(@samples) }
+pub live entries = entries_of(if @shelf == :own { @own } else { @samples }, equipment.items)
 pub live changeovers = history_of(@entries)
 
 pub live current: Entry? = match @entries.first_where(entry => entry.id == @chosen_id) {

@@ -6,7 +6,7 @@ import ./entries { Entry, entries_of }
 import ./files/capture_csv
 import ./files/recording { Recording, find_stamp }
 import ./rules/capture { Capture, Rate, Signal }
-import ./rules/limits { Limits, standard }
+import ./rules/limits { Hertz, Limits, standard }
 import ./rules/supply { Wire }
 import ./study { Study }
 
@@ -47,6 +47,22 @@ pub fn draw_scene(edit dice: random.Rng, ms: F64, dips: [Dip]) -> Scene {
   }
 }
 
+// Each limit is at an end of its range as often as it's anywhere in it.
+pub fn draw_limits(edit dice: random.Rng) -> Limits {
+  Limits {
+    low_volts: draw_in(edit dice, 160, 220),
+    high_volts: draw_in(edit dice, 240, 280),
+    lost_volts: draw_in(edit dice, 23, 150),
+    slowest_hertz: Hertz.units(draw_in(edit dice, 4500, 4950)),
+    fastest_hertz: Hertz.units(draw_in(edit dice, 5050, 5500)),
+    contact_ms: 10 * draw_in(edit dice, 10, 300),
+  }
+}
+
+fn draw_in(edit dice: random.Rng, least: Int, most: Int) -> Int {
+  if dice.chance(0.5) { [least, most][dice.below(2)] } else { least + dice.below(most - least + 1) }
+}
+
 pub fn between(edit dice: random.Rng, low: F64, high: F64) -> F64 {
   low + dice.float() * (high - low)
 }
@@ -79,7 +95,7 @@ pub fn Scene.recording(self) -> Recording {
 
 // The entry for the scene's only event.
 pub fn Scene.entry(self, limits: Limits = standard) -> Entry {
-  entries = entries_of([Frozen.of(Study("scene", @recording(), limits))])
+  entries = entries_of([Frozen.of(Study("scene", @recording(), limits))], [])
   expect entries.size == 1 and entries[0].event is not none
   entries[0]
 }

@@ -3,7 +3,7 @@ import time
 import ./files/recording { Stamp }
 import ./rules/events { Event }
 import ./rules/supply { Loss, Quarter, cycle_ms }
-import ./rules/tolerance { Tolerance }
+import ./rules/tolerance { Outcome, Tolerance }
 import ./rules/warnings { Warning }
 
 pub fn duration(ms: Int) -> Text {
@@ -70,6 +70,11 @@ pub fn warning(found: Warning) -> Text {
   }
 
   "{worst}, from {seconds(found.from_ms)}, for {duration(found.ms)} in all."
+}
+
+pub fn dip_warning(name: Str, outcome: Outcome) -> Text {
+  Outcome { verdict, dip } = outcome
+  "{name}: {verdict.label.lower_ascii()}. The longest dip outside any event began at {seconds(dip.from_ms())}, and lasted {duration(dip.ms())}."
 }
 
 pub fn headline(event: Event, quarters: [Quarter]) -> Text {

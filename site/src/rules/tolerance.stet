@@ -1,5 +1,6 @@
 // Compares a capture's dips with what a piece of equipment can ride through.
 import json { Json }
+import ./events { Event }
 import ./runs { Span }
 import ./supply { Decivolts, Quarter, Wire, cycle_ms, nominal_decivolts, quarters_per_cycle }
 
@@ -176,7 +177,6 @@ pub data Outcome { verdict: Verdict, dip: Span }
 pub fn Tolerance.judge(self, quarters: [Quarter], event: Span) -> Outcome {
   require event.to <= quarters.size
   claim result.dip == longest_dip(quarters, event, @feed, @limit)
-  claim (result.verdict == :dropped) == (result.dip.size() * 5 > @ride_through_ms + 20)
 
   // Nothing rides through dips that are under a cycle apart, and together span as long as it bears.
   claim every from in 0..event.to {
@@ -187,19 +187,64 @@ pub fn Tolerance.judge(self, quarters: [Quarter], event: Span) -> Outcome {
     }
   }
 
-  // Nor through one whose start or end wasn't captured. Otherwise, a cycle to spare is enough.
   spec is_cut_off = any from in 0..event.to {
     any to in event.from + 1..=quarters.size {
       (from < 4 or to > quarters.size - 4) and is_one_dip(quarters, from, to, @feed, @limit)
     }
   }
 
-  claim (result.verdict == :held)
-    == (not is_cut_off
-      and (result.dip.size() == 0 or result.dip.size() * 5 + 20 < @ride_through_ms))
-  claim (result.verdict == :unknown) == (is_cut_off and result.verdict != :dropped)
+  claim follows_from_its_dip(result, self, is_cut_off)
 
   @outcome_of(dips_of(quarters, event, @feed, @limit), quarters.size)
+}
+
+// Judges the dips that touch no event, by the same rules.
+pub fn Tolerance.judge_outside(self, quarters: [Quarter], events: [Event]) -> Outcome {
+  claim result.dip.size() == 0 or is_stray(quarters, result.dip.from, result.dip.to, self, events)
+  claim every from in 0..quarters.size {
+    every to in from..=quarters.size {
+      if is_stray(quarters, from, to, self, events) { to - from <= result.dip.size() }
+    }
+  }
+
+  spec is_cut_off = any from in 0..quarters.size {
+    any to in from..=quarters.size {
+      (from < 4 or to > quarters.size - 4) and is_stray(quarters, from, to, self, events)
+    }
+  }
+
+  claim follows_from_its_dip(result, self, is_cut_off)
+
+  dips = dips_within(quarters, Span { from: 0, to: quarters.size }, @feed, @limit)
+  strays = dips.filter(dip => not events.any(event => dip.overlaps(event.span)))
+  @outcome_of(strays, quarters.size)
+}
+
+// It's a dip, and no dip that holds it is even partly in an event.
+spec fn is_stray(
+  quarters: [Quarter],
+  from: Int,
+  to: Int,
+  tolerance: Tolerance,
+  events: [Event],
+) -> Bool {
+  is_one_dip(quarters, from, to, tolerance.feed, tolerance.limit) and every first in 0..=from {
+    every end in to..=quarters.size {
+      if is_one_dip(quarters, first, end, tolerance.feed, tolerance.limit) {
+        every event in events { end <= event.span.from or event.span.to <= first }
+      }
+    }
+  }
+}
+
+// Nothing rides through a dip whose start or end wasn't captured. Otherwise, a cycle to spare is
+// enough.
+spec fn follows_from_its_dip(outcome: Outcome, tolerance: Tolerance, is_cut_off: Bool) -> Bool {
+  ms = outcome.dip.size() * 5
+  (outcome.verdict == :dropped) == (ms > tolerance.ride_through_ms + 20)
+    and (outcome.verdict == :held)
+      == (not is_cut_off and (ms == 0 or ms + 20 < tolerance.ride_through_ms))
+    and (outcome.verdict == :unknown) == (is_cut_off and outcome.verdict != :dropped)
 }
 
 fn Tolerance.outcome_of(self, dips: [Span], quarter_count: Size) -> Outcome {

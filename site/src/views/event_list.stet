@@ -39,10 +39,10 @@ view EventCard(entry: Entry, longest: Int) {
         <Toll entry={entry}/>
       </span>
     }
-    if not entry.study.warnings.is_empty() {
+    if entry.warning_count() > 0 {
       <span class="badge danger">
         <Icon name={icons.triangle_alert}/>
-        {entry.study.warnings.size.with_noun("warning", "warnings")}
+        {entry.warning_count().with_noun("warning", "warnings")}
       </span>
     }
   </button>

@@ -57,6 +57,9 @@ view Cautions(entry: Entry) {
   for i, warning in entry.study.warnings key i {
     <p class="alert danger">{wording.warning(warning)}</p>
   }
+  for i, warning in entry.dip_warnings key i {
+    <p class="alert danger">{wording.dip_warning(warning.name, warning.outcome)}</p>
+  }
   if not @quarters.any(quarter => quarter.is_steady(entry.study.limits)) {
     <p class="alert warning">
       "This capture is never near 230 V and 50 Hz. Check that it holds instantaneous volts, from each wire to neutral."
