@@ -63,15 +63,32 @@ pub fn entries_of(studies: [Frozen<Study>], items: [Item]) -> List<Entry> {
   for study in studies.sorted_by(study => order_of(study.value)) {
     dip_warnings = dip_warnings_of(study.value, items)
     if study.events.is_empty() {
-      entries.push(Entry { id: "{study.id}/0", study, event: none, dip_warnings })
+      entries.push(Entry { id: study.id, study, event: none, dip_warnings })
     }
 
-    for i, event in study.events {
-      entries.push(Entry { id: "{study.id}/{i}", study, event, dip_warnings })
+    for event in study.events {
+      id = "{study.id}/{event.span.from}-{event.span.to}"
+      entries.push(Entry { id, study, event, dip_warnings })
     }
   }
 
   entries.reversed()
+}
+
+// A quarter of a capture. New limits may add, join or remove events, so that's how one is kept open.
+pub data Place { study_id: Text, at: Size }
+
+pub fn Entry.place(self) -> Place { Place { study_id: @study.id, at: @event?.span.from else 0 } }
+
+// The entry of that capture that's nearest to the place.
+pub fn entry_at(entries: [Entry], place: Place) -> Entry? {
+  claim (result is none) == every entry in entries { entry.study.id != place.study_id }
+  claim if result is some(entry) { entry.study.id == place.study_id }
+
+  entries.filter(entry => entry.study.id == place.study_id).min_by(entry => match entry.event {
+    some(event) => max(event.span.from - place.at, place.at + 1 - event.span.to)
+    none => 0
+  })
 }
 
 fn order_of(study: Study) -> (Bool, Int, Text, Text) {

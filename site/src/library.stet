@@ -1,12 +1,12 @@
-// The captures that the page has, and the event that's open.
+// The captures that the page has, the limits that they go by, and the event that's open.
 import storage
-import ./entries { Entry, entries_of }
+import ./entries { Entry, Place, entries_of, entry_at }
 import ./equipment
 import ./files/recording { Recording, Stamp }
 import ./history { history_of }
-import ./rules/limits { standard }
+import ./rules/limits { Limits, standard }
 import ./samples/tower
-import ./study { Study }
+import ./study { Study, all_judged_by }
 
 // The samples are never mixed with someone's own captures, whose trends they would spoil.
 pub table Shelf | label: Str {
@@ -15,23 +15,29 @@ pub table Shelf | label: Str {
 }
 
 pub var shelf = Shelf.from_name(Storage.get(:local, "shelf") else "") else Shelf.samples
-var own = List<Frozen<Study>>()
-var chosen_id: Text? = none
+var measured = List<Frozen<Study>>()
+var chosen: Place? = none
 var was_shelf_refused = false
 
 live samples = tower.studies()
 live saved = storage.records<Recording>("captures", on.outside_change: study_saved())
+live saved_limits = storage.slot("limits", standard)
+
+// A slot that's damaged while the page is open would keep its last sound value.
+pub live are_limits_unreadable = @saved_limits.is_unreadable
+pub live site_limits = if @are_limits_unreadable { standard } else { @saved_limits.value }
+live own = all_judged_by(@measured, @site_limits)
 
 pub live is_loading = @shelf == :own and @saved.is_loading
 pub live unreadable_count = @saved.unreadable.size
 
-// Captures are in one kind of storage, and the shelf and the equipment in another.
+// Captures are in one kind of storage, and the shelf, equipment and limits in another.
 pub live is_storage_refused = @saved.is_unavailable or @was_shelf_refused
 pub live entries = entries_of(if @shelf == :own { @own } else { @samples }, equipment.items)
 pub live changeovers = history_of(@entries)
 
-pub live current: Entry? = match @entries.first_where(entry => entry.id == @chosen_id) {
-  some(chosen) => chosen
+pub live current: Entry? = match @chosen {
+  some(place) => entry_at(@entries, place) else @entries.first()
   none => @entries.first()
 }
 
@@ -44,17 +50,24 @@ task study_once_read {
 // Measuring takes a while, so a study is kept for as long as its recording is unchanged. The
 // samples that are saved under an id never change.
 fn study_saved() {
-  @own = @saved.all.map((id, recording) => {
+  @measured = @saved.all.map((id, recording) => {
     known = @own.first_where(
       study => study.id == id
         and study.recording.name == recording.name
         and study.recording.recorded == recording.recorded
     )
-    known else Frozen.of(Study(id, recording, standard))
+    known else Frozen.of(Study(id, recording, @site_limits))
   })
 }
 
-pub fn open(id: Str) { @chosen_id = id }
+pub fn open(id: Str) {
+  @chosen = @entries.first_where(entry => entry.id == id)?.place()
+}
+
+pub fn set_limits(limits: Limits) {
+  @chosen = @current?.place()
+  @saved_limits.set(limits)
+}
 
 pub fn show(next: Shelf) {
   @shelf = next
@@ -76,7 +89,7 @@ pub fn put(id: Str, take recording: Recording) fails Twin {
   @saved.set(id, recording)
   study_saved()
   show(:own)
-  open("{id}/0")
+  @chosen = Place { study_id: id, at: 0 }
 }
 
 pub fn describe(id: Str, name: Str, recorded: Stamp?) {
@@ -86,7 +99,7 @@ pub fn describe(id: Str, name: Str, recorded: Stamp?) {
   })
 
   // A new date may put another event first, and this one should stay open.
-  @chosen_id = @current?.id
+  @chosen = @current?.place()
   study_saved()
 }
 

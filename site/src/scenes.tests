@@ -104,10 +104,22 @@ pub fn Scene.entry(self, limits: Limits = standard) -> Entry {
 pub fn Scene.open(self) -> BrowserTab {
   tab = open_tab("/")
   tab.resize(1366, 900)
-  tab.add_file("scene.csv", "text/csv", capture_csv.write(@recording()))
-  tab.drop_files(css("main"), ["scene.csv"])
-  wait(1s)
+  @drop_on(tab, "scene.csv")
   tab
+}
+
+pub fn Scene.drop_on(self, tab: BrowserTab, name: Str) {
+  tab.add_file(name, "text/csv", capture_csv.write(@recording()))
+  tab.drop_files(css("main"), [name])
+  wait(1s)
+}
+
+// All three wires are lost from 0.5 s to 5.7 s. The start comes at 1.5 s, and the switch at 5.5 s.
+pub const changeover = Scene {
+  ms: 8700.0,
+  dips: [Dip { from: 500.0, to: 5700.0 }],
+  start_ms: 1500.0,
+  switch_ms: 5500.0,
 }
 
 // The rows of the table of "stages" or of "losses".

@@ -35,6 +35,24 @@ pub fn Study.new(id: Str, take recording: Recording, limits: Limits) -> Study {
   Study { id, recording, cycles, quarters, limits, events, warnings }
 }
 
+// Measuring takes a while and goes by no limits, so only the judging is done again.
+pub fn all_judged_by(studies: [Frozen<Study>], limits: Limits) -> List<Frozen<Study>> {
+  claim result.size == studies.size
+  claim every i, study in result {
+    study.limits == limits
+      and study.id == studies[i].id
+      and study.cycles == studies[i].cycles
+      and study.quarters == studies[i].quarters
+  }
+
+  studies.map(study => if study.limits == limits { study } else { Frozen.of(study.judged_by(limits)) })
+}
+
+fn Study.judged_by(self, limits: Limits) -> Study {
+  events = find_events(@quarters, limits)
+  Study { ..self, limits, warnings: find_warnings(@cycles, events, limits), events }
+}
+
 // What the replay shows of a wire during one quarter.
 pub fn Study.reading_at(self, at: Size, wire: Wire) -> Reading {
   require at < @quarters.size and @cycles.size > 0

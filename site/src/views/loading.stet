@@ -62,6 +62,11 @@ pub view Refusals() {
       "This browser is refusing storage. What you load or enter may be lost when the page closes, and what you saved before may be missing."
     </p>
   }
+  if library.shelf == :own and library.are_limits_unreadable {
+    <p class="alert warning">
+      "Your saved site limits couldn't be read, so the standard ones are standing in."
+    </p>
+  }
   if equipment.is_unreadable {
     <p class="alert warning">
       "Your saved equipment couldn't be read, so "
