@@ -5,6 +5,7 @@ import ./library { Shelf }
 import ./views/event_list { EventList }
 import ./views/event_page { EventPage }
 import ./views/guide { GuideButton }
+import ./views/limits_form { LimitsButton, LimitsDialog }
 import ./views/loading { LoadButton, NoCaptures, Refusals }
 import ./views/trends { TrendNotice, Trends }
 
@@ -14,6 +15,7 @@ view Page() {
     <div class="workbench">
       <aside>
         <Shelves/>
+        if library.shelf == :own { <LimitsButton/> }
         <TrendNotice history={library.changeovers}/>
         <EventList/>
       </aside>
@@ -29,6 +31,7 @@ view Page() {
         }
       </main>
     </div>
+    <LimitsDialog/>
     <toasts.ToastList/>
   </uploads.DropZone>
 }

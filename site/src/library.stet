@@ -1,4 +1,5 @@
 // The captures that the page has, the limits that they go by, and the event that's open.
+import json
 import storage
 import ./entries { Entry, Place, entries_of, entry_at }
 import ./equipment
@@ -67,6 +68,11 @@ pub fn open(id: Str) {
 pub fn set_limits(limits: Limits) {
   @chosen = @current?.place()
   @saved_limits.set(limits)
+
+  // A slot doesn't save the value that it has already, even over damaged text.
+  if @are_limits_unreadable and Storage.set(:local, "limits", json.encode(limits)) {
+    @saved_limits.read_again()
+  }
 }
 
 pub fn show(next: Shelf) {

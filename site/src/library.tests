@@ -1,5 +1,4 @@
 // What the saved limits do to the captures. A write to storage stands for another tab's save.
-import json
 import test_tabs { BrowserTab, css, wait }
 import ./rules/limits { LowVolts }
 import ./scenes { Dip, Scene, changeover }

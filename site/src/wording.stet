@@ -2,6 +2,7 @@
 import time
 import ./files/recording { Stamp }
 import ./rules/events { Event }
+import ./rules/limits { Limits }
 import ./rules/supply { Loss, Quarter, cycle_ms }
 import ./rules/tolerance { Outcome, Tolerance }
 import ./rules/warnings { Warning }
@@ -53,6 +54,28 @@ pub fn tolerance(limits: Tolerance) -> Text {
 
   "{limits.feed.label} · bears {time} under {limits.limit}%"
 }
+
+pub table Limit | label: Str | unit: Str {
+  low           | "Low under"      | "V"
+  high          | "High over"      | "V"
+  lost          | "Lost under"     | "V"
+  slowest       | "Slowest steady" | "Hz"
+  fastest       | "Fastest steady" | "Hz"
+  contact       | "Contact time"   | "ms"
+}
+
+pub fn Limit.number_in(self, limits: Limits) -> Text {
+  match self {
+    :low => "{limits.low_volts}"
+    :high => "{limits.high_volts}"
+    :lost => "{limits.lost_volts}"
+    :slowest => "{F64(limits.slowest_steady()) / 100.0}"
+    :fastest => "{F64(limits.fastest_steady()) / 100.0}"
+    :contact => limits.contact_ms.with_commas()
+  }
+}
+
+pub fn Limit.figure_in(self, limits: Limits) -> Text { "{@number_in(limits)} {@unit}" }
 
 pub fn wires(loss: Loss) -> Text {
   match loss {

@@ -1,6 +1,7 @@
 // Everything about the event that's open.
 import ../entries { Entry }
 import ../equipment { Finding }
+import ../library
 import ../rules/events { Event }
 import ../rules/runs { Span }
 import ../rules/stages { Stage, is_started_early }
@@ -9,6 +10,7 @@ import ../scope/focus { Focus }
 import ../wording
 import ./capture_actions { CaptureActions }
 import ./dropouts { Dropouts }
+import ./limits_form
 import ./scope { Scope }
 import ./timeline { Timeline }
 
@@ -69,7 +71,7 @@ view Cautions(entry: Entry) {
   event = entry.event else return
 
   if event.span.from == 0 {
-    <p class="alert warning">"The capture begins during this event, so its start is missing."</p>
+    <RunsOff>"The capture begins during this event, so its start is missing."</RunsOff>
   }
   if is_started_early(@quarters, event.span) {
     <p class="alert warning">
@@ -77,10 +79,24 @@ view Cautions(entry: Entry) {
     </p>
   }
   if event.span.to == @quarters.size {
-    <p class="alert warning">
+    <RunsOff>
       "The capture ends before a whole second of steady supply, so this event may have gone on."
-    </p>
+    </RunsOff>
   }
+}
+
+// An event also runs off its capture if the site's usual supply is outside the limits.
+view RunsOff(children: view()) {
+  <p class="alert warning">
+    <span>
+      children()
+      if library.shelf == :own {
+        " If that's this site's usual supply, "
+        <button class="link" on.click={limits_form.open()}>"change the site limits"</button>
+        "."
+      }
+    </span>
+  </p>
 }
 
 view Figures(entry: Entry, event: Event, findings: [Finding]) {
