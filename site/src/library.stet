@@ -27,6 +27,7 @@ live saved_limits = storage.slot("limits", standard)
 // A slot that's damaged while the page is open would keep its last sound value.
 pub live are_limits_unreadable = @saved_limits.is_unreadable
 pub live site_limits = if @are_limits_unreadable { standard } else { @saved_limits.value }
+pub live shelf_limits = if @shelf == :own { @site_limits } else { standard }
 live own = all_judged_by(@measured, @site_limits)
 
 pub live is_loading = @shelf == :own and @saved.is_loading

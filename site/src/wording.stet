@@ -2,7 +2,7 @@
 import time
 import ./files/recording { Stamp }
 import ./rules/events { Event }
-import ./rules/limits { Limits }
+import ./rules/limits { Limits, standard }
 import ./rules/supply { Loss, Quarter, cycle_ms }
 import ./rules/tolerance { Outcome, Tolerance }
 import ./rules/warnings { Warning }
@@ -55,7 +55,7 @@ pub fn tolerance(limits: Tolerance) -> Text {
   "{limits.feed.label} · bears {time} under {limits.limit}%"
 }
 
-pub table Limit | label: Str | unit: Str {
+pub table Limit | label: Str       | unit: Str {
   low           | "Low under"      | "V"
   high          | "High over"      | "V"
   lost          | "Lost under"     | "V"
@@ -76,6 +76,13 @@ pub fn Limit.number_in(self, limits: Limits) -> Text {
 }
 
 pub fn Limit.figure_in(self, limits: Limits) -> Text { "{@number_in(limits)} {@unit}" }
+
+// Each limit that isn't standard, as "low under 196 V".
+pub fn changed_limits(limits: Limits) -> List<Text> {
+  Limit.all
+    .filter(limit => limit.number_in(limits) != limit.number_in(standard))
+    .map(limit => "{limit.label.lower_ascii()} {limit.figure_in(limits)}")
+}
 
 pub fn wires(loss: Loss) -> Text {
   match loss {

@@ -49,3 +49,21 @@ test "a length is never rounded" {
   expect [995, 1000, 1005, 1260].map(duration) == ["995 ms", "1.00 s", "1.005 s", "1.26 s"]
   expect [5, 20, 30, 40].map(cycles) == ["0.25 cycles", "1 cycle", "1.5 cycles", "2 cycles"]
 }
+
+test "just the limits that aren't standard are named, each exactly" {
+  expect changed_limits(standard).is_empty()
+  expect changed_limits(Limits { ..standard, fastest_hertz: 52 }) == ["fastest steady 52 Hz"]
+  site = Limits {
+    low_volts: 196,
+    high_volts: 265,
+    lost_volts: 120,
+    slowest_hertz: 47.1,
+    fastest_hertz: 51.26,
+    contact_ms: 1500,
+  }
+
+  expect changed_limits(site) == [
+    "low under 196 V", "high over 265 V", "lost under 120 V", "slowest steady 47.1 Hz",
+    "fastest steady 51.26 Hz", "contact time 1,500 ms",
+  ]
+}

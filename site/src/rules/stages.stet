@@ -6,12 +6,12 @@ import ./stage_rules {
 }
 import ./supply { Loss, Quarter, quarter_ms, quarters_per_cycle }
 
-pub table Stage | label: Str | meaning: Str {
-  sag           | "Sag"      | "The supply is in trouble, but at least one wire still has voltage."
-  blackout      | "Blackout" | "All three wires are lost, and no start or transfer is under way."
-  cranking      | "Cranking" | "From the start signal until the switch is told to move."
-  transfer      | "Transfer" | "From the switch signal to the end of its break, if that begins within 500 ms."
-  recovery      | "Recovery" | "Voltage is back, but its strength or frequency isn't steady yet."
+pub table Stage | label: Str {
+  sag           | "Sag"
+  blackout      | "Blackout"
+  cranking      | "Cranking"
+  transfer      | "Transfer"
+  recovery      | "Recovery"
 }
 
 // The switch's contacts have this long to part. A loss that begins later is a power cut.

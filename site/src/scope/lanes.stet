@@ -18,15 +18,17 @@ pub fn flag_x(x: F64, width: F64) -> F64 {
 
 pub data Lanes { waves: Lane, strength: Lane, frequency: Lane }
 
-// The ranges only widen, and only for values that wouldn't fit, so most captures share a scale.
+// The ranges only widen, and only for values or limits that wouldn't fit, so most captures share a
+// scale.
 pub fn Lanes.new(study: Study) -> Lanes {
   var peak = 3500
   for wire in Wire.all {
     for sample in study.recording.capture.samples(wire) { peak = max(peak, Int(sample).abs()) }
   }
 
-  strongest = study.cycles.map(cycle => cycle.strongest()).max() else 0
-  frequencies = study.cycles.filter_map(cycle => cycle.frequency())
+  limits = study.limits
+  strongest = max(study.cycles.map(cycle => cycle.strongest()).max() else 0, limits.high_above())
+  frequencies = study.cycles.filter_map(cycle => cycle.frequency()) + [limits.slowest_steady(), limits.fastest_steady()]
   slowest = min(frequencies.min() else 5000, 4600) / 100 * 100
   fastest = max(frequencies.max() else 5000, 5200).ceil_div(100) * 100
   Lanes {

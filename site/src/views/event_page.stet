@@ -17,6 +17,7 @@ import ./timeline { Timeline }
 pub view EventPage(entry: Entry) {
   var focus = Focus(entry.study.recording.capture.ms(), entry.event?.span)
   live recording = entry.study.recording
+  live changed_limits = wording.changed_limits(entry.study.limits)
   live findings = equipment.findings(entry, equipment.items)
 
   fn inspect(span: Span) {
@@ -28,6 +29,9 @@ pub view EventPage(entry: Entry) {
     <hgroup>
       <h2>{entry.headline()}</h2>
       <p>"{wording.stamp(@recording.recorded)} · {@recording.name}"</p>
+      if not @changed_limits.is_empty() {
+        <p id="changed-limits">"By this site's limits: {@changed_limits.join(", ")}"</p>
+      }
     </hgroup>
     <CaptureActions study={entry.study.value}/>
   </header>
@@ -112,7 +116,7 @@ view Figures(entry: Entry, event: Event, findings: [Finding]) {
     <Figure label="Longest stage" note={@longest.label}>
       {wording.duration(event.quarters_in(@longest) * quarter_ms)}
     </Figure>
-    <Figure label="All three wires lost" note="Each under 23 V">
+    <Figure label="All three wires lost" note="Each under {entry.study.limits.lost_volts} V">
       {duration_or_never(event.ms_without(:all_three))}
     </Figure>
     <Figure

@@ -21,6 +21,14 @@ fn title(tab: BrowserTab) -> Text { tab.texts(css("main h2"))[0] }
 
 fn alerts(tab: BrowserTab) -> List<Text> { tab.texts(css("main .alert")) }
 
+fn named(tab: BrowserTab) -> List<Text> { tab.texts(css("#changed-limits")) }
+
+fn save(tab: BrowserTab, limit: Limit, entry: Str) {
+  tab.click("Site limits")
+  tab.type(css("#{limit.name}"), entry)
+  tab.click("Save")
+}
+
 fn has_changeovers(tab: BrowserTab, count: Int) -> Bool {
   tab.is_visible("It takes 4 changeovers to tell, and you have {count}.")
 }
@@ -85,6 +93,7 @@ test "a generator that settles at 51.6 Hz takes over, once 52 Hz is steady" {
   tab = Scene { ..changeover, hertz: [(5700.0, 51.6)] }.open()
   for _ in 0..2 {
     expect title(tab) == "Power cut, unfinished" and has_changeovers(tab, 0)
+    expect named(tab).is_empty()
     expect rows(tab, "stages")[3] == "Recovery | 5.70 s | 8.70 s | 3.00 s"
     tab.click("change the site limits")
     tab.type(css("#fastest"), "52")
@@ -97,6 +106,7 @@ test "a generator that settles at 51.6 Hz takes over, once 52 Hz is steady" {
 
       expect title(tab) == "Power cut, generator took over" and has_changeovers(tab, 1)
       expect rows(tab, "stages") == changeover_stages and alerts(tab).is_empty()
+      expect named(tab) == ["By this site's limits: fastest steady 52 Hz"]
       expect tab.texts(css(".apart strong")) == ["5.220 s"]
     }
 
@@ -116,6 +126,80 @@ test "a mains at 204 V hasn't sagged already, once low is under 196 V" {
   tab.click("Save")
   expect rows(tab, "stages") == changeover_stages and has_changeovers(tab, 1)
   expect alerts(tab).is_empty()
+}
+
+fn samples(tab: BrowserTab) -> List<Text> {
+  tab.click("Sample tower")
+  texts = tab.texts(css(".event-card, main"))
+  tab.click("My captures")
+  texts
+}
+
+test "a wire that's fed back to 110 V is lost under 120 V, and the samples stay as they were" {
+  set_time_limit(2m)
+  dips = [
+    Dip { from: 500.0, to: 5500.0, wires: [:l2], volts: 110.0 },
+    Dip { from: 5500.0, to: 5700.0 },
+  ]
+  tab = Scene { ..changeover, dips }.open()
+  expect title(tab) == "Sag, generator took over"
+  (stages, verdicts) = (rows(tab, "stages"), tab.texts(css("#dropouts td")))
+  usual_samples = samples(tab)
+
+  save(tab, :lost, "120")
+  expect title(tab) == "L2 alone lost, generator took over"
+  expect rows(tab, "losses")
+    == ["L2 alone | 0.50 s | 5.50 s | 5.00 s", "All three | 5.50 s | 5.70 s | 200 ms"]
+  expect tab.has_text(css("#losses"), "A wire is lost under 120 V.")
+  expect tab.is_visible("Each under 120 V") and not tab.has_text(css("main"), " 23 V")
+  expect rows(tab, "stages") == stages and tab.texts(css("#dropouts td")) == verdicts
+
+  // The cranking runs from 1.5 s to 5.5 s.
+  tab.click(css("#stages button", text: "Cranking"))
+  expect tab.texts(css(".wires li > :last-child"))[1] == "50.00 Hz"
+  expect tab.texts(css("#readout tbody td:last-child"))[1].starts_with("50.00 Hz")
+
+  expect samples(tab) == usual_samples and usual_samples.size == 11
+  expect usual_samples[10].contains("A wire is lost under 23 V.")
+}
+
+test "260 V is nothing where high is over 265 V, and the page says why" {
+  set_time_limit(2m)
+  dips = [Dip { from: 500.0, to: 1500.0, wires: [:l1], volts: 260.0 }]
+  tab = Scene { ms: 4500.0, dips }.open()
+  expect title(tab) == "Overvoltage"
+  save(tab, :high, "265")
+  expect title(tab) == "Nothing happened" and alerts(tab).is_empty()
+  expect named(tab) == ["By this site's limits: high over 265 V"]
+}
+
+test "the bands and the guide go by the limits of the shelf that's showing" {
+  set_time_limit(2m)
+  tab = Scene { ms: 2000.0, dips: [Dip { from: 500.0, to: 600.0, volts: 150.0 }] }.open()
+  tab.click("Site limits")
+  fill(tab, ["175", "280", "120", "45", "55", "1500"])
+  tab.click("Save")
+  expect tab.is_visible("No wire fell below 120 V.")
+
+  // The lanes begin at 206 and 316, are 96 and 66 high, and widen to hold the bands.
+  expect ["y", "height"].map(it => tab.attribute(css(".strength .band"), it)) == ["206", "36"]
+  expect ["y", "height"].map(it => tab.attribute(css(".frequency .band"), it)) == ["316", "66"]
+
+  for (shelf, phrases) in [
+    (
+      "My captures",
+      ["below 175 V", "175 to 280 V and 45 to 55 Hz", "over 280 V", "within 1,500 ms."],
+    ),
+    (
+      "Sample tower",
+      ["below 207 V", "207 to 253 V and 48.75 to 51.25 Hz", "over 253 V", "within 500 ms."],
+    ),
+  ] {
+    tab.click(shelf)
+    tab.click("How it works")
+    expect phrases.all(phrase => tab.has_text(css("dialog"), phrase))
+    tab.click("Close")
+  }
 }
 
 test "saving limits ends the warning that they couldn't be read, even the same ones as before" {

@@ -34,13 +34,13 @@ pub view Timeline(quarters: [Quarter], event: Event, limits: Limits, on.inspect:
           if @has_fallen {
             "No wire was lost for long enough to list."
           } else {
-            "No wire fell below 23 V."
+            "No wire fell below {limits.lost_volts} V."
           }
         }
         on.inspect={on.inspect(value)}
       />
       <p class="footnote">
-        "A wire is lost under 23 V. A loss that's shorter than a cycle may not be listed. Wires that fade at different rates may be listed one by one."
+        "A wire is lost under {limits.lost_volts} V. A loss that's shorter than a cycle may not be listed. Wires that fade at different rates may be listed one by one."
       </p>
     </section>
   </div>
