@@ -7,7 +7,7 @@ import ./study { Study }
 import ./wording
 
 // A piece of equipment doesn't ride through the dips that touch none of a capture's events.
-pub data DipWarning { name: Text, outcome: Outcome }
+pub data DipWarning { item: Item, outcome: Outcome }
 
 // A capture with no event has one entry all the same, so that it can still be seen.
 pub data Entry { key id: Text, study: Frozen<Study>, event: Event?, dip_warnings: List<DipWarning> }
@@ -30,7 +30,7 @@ fn dip_warnings_of(study: Study, items: [Item]) -> List<DipWarning> {
 
   items
     .map(item => DipWarning {
-      name: item.name,
+      item,
       outcome: item.tolerance.judge_outside(study.quarters, study.events),
     })
     .filter(warning => warning.outcome.verdict != :held)
@@ -40,9 +40,8 @@ fn dip_warnings_of(study: Study, items: [Item]) -> List<DipWarning> {
 spec fn hides_no_dropout(study: Study, items: [Item], warnings: [DipWarning]) -> Bool {
   every item in items {
     if drops_in_one_of(find_events(study.quarters, standard), study, item) {
-      drops_in_one_of(study.events, study, item) or any warning in warnings {
-        warning.name == item.name and warning.outcome.verdict == :dropped
-      }
+      drops_in_one_of(study.events, study, item)
+        or any warning in warnings { warning.item == item and warning.outcome.verdict == :dropped }
     }
   }
 }
@@ -75,7 +74,8 @@ pub fn entries_of(studies: [Frozen<Study>], items: [Item]) -> List<Entry> {
   entries.reversed()
 }
 
-// A quarter of a capture. New limits may add, join or remove events, so that's how one is kept open.
+// A quarter of a capture. New limits may add, join or remove events, so that's how one is kept
+// open.
 pub data Place { study_id: Text, at: Size }
 
 pub fn Entry.place(self) -> Place { Place { study_id: @study.id, at: @event?.span.from else 0 } }

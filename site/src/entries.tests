@@ -141,7 +141,7 @@ test "a gap of under a cycle ends no dip outside an event either" {
 // The names of what probably dropped out, wherever the capture's pages say so.
 fn dropouts(entries: [Entry], items: [Item]) -> List<Text> {
   items.map(item => item.name).filter(name => entries.any(entry => {
-    entry.dip_warnings.any(it => it.name == name and it.outcome.verdict == :dropped)
+    entry.dip_warnings.any(it => it.item.name == name and it.outcome.verdict == :dropped)
       or equipment.findings(entry, items)
         .any(it => it.item.name == name and it.outcome.verdict == :dropped)
   }))

@@ -1,7 +1,7 @@
-// What the saved limits do to the captures. A write to storage stands for another tab's save.
+// What the saved limits do to the captures.
 import test_tabs { BrowserTab, css, wait }
 import ./rules/limits { LowVolts }
-import ./scenes { Dip, Scene, changeover }
+import ./scenes { Dip, Scene, changeover, store_limits }
 
 with test_tabs
 
@@ -11,8 +11,6 @@ const unfinished = "Power cut, unfinished"
 const took_over = "Power cut, generator took over"
 const damaged = "Your saved site limits couldn't be read, so the standard ones are standing in."
 
-fn store(tab: BrowserTab, limits: Limits) { tab.store(:local, "limits", json.encode(limits)) }
-
 fn title(tab: BrowserTab) -> Text { tab.texts(css("main h2"))[0] }
 
 fn cards(tab: BrowserTab) -> List<Text> { tab.texts(css(".event-card strong")) }
@@ -21,11 +19,11 @@ test "captures that are loaded before and after new limits all go by them" {
   set_time_limit(2m)
   tab = fast_generator.open()
   expect cards(tab) == [unfinished]
-  store(tab, up_to_52)
+  store_limits(tab, up_to_52)
   expect cards(tab) == [took_over]
   Scene { ..fast_generator, degrees: 90.0 }.drop_on(tab, "later.csv")
   expect cards(tab) == [took_over, took_over]
-  store(tab, standard)
+  store_limits(tab, standard)
   expect cards(tab) == [unfinished, unfinished]
 }
 
@@ -46,13 +44,13 @@ test "the open capture stays open at the nearest event, whichever events come an
 
   tab.click(css(".event-card strong", text: "Power cut, no changeover"))
   for (low_volts, count) in [(196, 4), (170, 2), (207, 5)] {
-    store(tab, Limits { ..standard, low_volts: LowVolts(low_volts) })
+    store_limits(tab, Limits { ..standard, low_volts: LowVolts(low_volts) })
     expect cards(tab).size == count and title(tab) == "Power cut, no changeover"
   }
 
   tab.click(css("li:nth-child(2) > .event-card"))
   expect title(tab) == "Sag, no changeover" and tab.texts(css(".apart strong")) == ["100.0 ms"]
-  store(tab, Limits { ..standard, low_volts: 170 })
+  store_limits(tab, Limits { ..standard, low_volts: 170 })
   expect title(tab) == "Power cut, no changeover" and tab.is_visible("5 Jan 2027, 00:00 · scene")
 }
 
@@ -66,7 +64,7 @@ test "saved limits that are damaged or out of range give way to the standard one
   expect not tab.is_visible(damaged)
   sound = json.encode(up_to_52)
   for text in [sound.first_bytes(sound.size / 2), sound.replace(":23,", ":300,"), "\{}"] {
-    store(tab, up_to_52)
+    store_limits(tab, up_to_52)
     expect title(tab) == took_over and not tab.is_visible(damaged)
     tab.store(:local, "limits", text)
     expect title(tab) == unfinished and tab.is_visible(damaged)

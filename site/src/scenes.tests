@@ -1,4 +1,5 @@
 // Lets a test describe what a supply did, and makes the waves that a recorder would have captured.
+import json
 import math { tau }
 import random
 import test_tabs { BrowserTab, css, open_tab, wait }
@@ -106,6 +107,11 @@ pub fn Scene.open(self) -> BrowserTab {
   tab.resize(1366, 900)
   @drop_on(tab, "scene.csv")
   tab
+}
+
+// The page takes them as another tab's save.
+pub fn store_limits(tab: BrowserTab, limits: Limits) {
+  tab.store(:local, "limits", json.encode(limits))
 }
 
 pub fn Scene.drop_on(self, tab: BrowserTab, name: Str) {

@@ -45,7 +45,11 @@ pub fn all_judged_by(studies: [Frozen<Study>], limits: Limits) -> List<Frozen<St
       and study.quarters == studies[i].quarters
   }
 
-  studies.map(study => if study.limits == limits { study } else { Frozen.of(study.judged_by(limits)) })
+  studies.map(study => if study.limits == limits {
+    study
+  } else {
+    Frozen.of(study.judged_by(limits))
+  })
 }
 
 fn Study.judged_by(self, limits: Limits) -> Study {

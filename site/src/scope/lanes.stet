@@ -28,7 +28,8 @@ pub fn Lanes.new(study: Study) -> Lanes {
 
   limits = study.limits
   strongest = max(study.cycles.map(cycle => cycle.strongest()).max() else 0, limits.high_above())
-  frequencies = study.cycles.filter_map(cycle => cycle.frequency()) + [limits.slowest_steady(), limits.fastest_steady()]
+  frequencies = study.cycles.filter_map(cycle => cycle.frequency())
+    + [limits.slowest_steady(), limits.fastest_steady()]
   slowest = min(frequencies.min() else 5000, 4600) / 100 * 100
   fastest = max(frequencies.max() else 5000, 5200).ceil_div(100) * 100
   Lanes {

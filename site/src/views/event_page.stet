@@ -1,6 +1,6 @@
 // Everything about the event that's open.
-import ../entries { Entry }
-import ../equipment { Finding }
+import ../entries { DipWarning, Entry }
+import ../equipment { Finding, Item }
 import ../library
 import ../rules/events { Event }
 import ../rules/runs { Span }
@@ -10,6 +10,7 @@ import ../scope/focus { Focus }
 import ../wording
 import ./capture_actions { CaptureActions }
 import ./dropouts { Dropouts }
+import ./equipment_form { EquipmentForm }
 import ./limits_form
 import ./scope { Scope }
 import ./timeline { Timeline }
@@ -63,9 +64,7 @@ view Cautions(entry: Entry) {
   for i, warning in entry.study.warnings key i {
     <p class="alert danger">{wording.warning(warning)}</p>
   }
-  for i, warning in entry.dip_warnings key i {
-    <p class="alert danger">{wording.dip_warning(warning.name, warning.outcome)}</p>
-  }
+  <DipWarnings warnings={entry.dip_warnings}/>
   if not @quarters.any(quarter => quarter.is_steady(entry.study.limits)) {
     <p class="alert warning">
       "This capture is never near 230 V and 50 Hz. Check that it holds instantaneous volts, from each wire to neutral."
@@ -86,6 +85,29 @@ view Cautions(entry: Entry) {
     <RunsOff>
       "The capture ends before a whole second of steady supply, so this event may have gone on."
     </RunsOff>
+  }
+}
+
+// A capture with no event has no list of equipment, so each warning has its own way to the form.
+view DipWarnings(warnings: [DipWarning]) {
+  var editing: Item? = none
+
+  for i, warning in warnings key i {
+    <p class="alert danger">
+      <span>
+        "{wording.dip_warning(warning.item.name, warning.outcome)} "
+        <button
+          class="link"
+          aria-label="Edit the tolerance of {warning.item.name}"
+          on.click={@editing = warning.item}
+        >
+          "Edit the tolerance"
+        </button>
+      </span>
+    </p>
+  }
+  if @editing is some(item) {
+    <EquipmentForm key={item.id} item={item} on.close={@editing = none}/>
   }
 }
 

@@ -1,5 +1,6 @@
 import test_tabs { BrowserTab, css }
-import ../scenes { Dip, Scene, rows }
+import ../rules/limits { Limits, standard }
+import ../scenes { Dip, Scene, rows, store_limits }
 
 with test_tabs
 
@@ -169,4 +170,77 @@ test "warnings show with each of a capture's events, and mark each of its cards"
     ]
     expect tab.has_text(css("#dropouts"), dips_alone)
   }
+}
+
+test "a switch that waits 1.2 s is one event only if the contact time allows that" {
+  set_time_limit(2m)
+  dips = [Dip { from: 2200.0, to: 2400.0 }]
+  tab = Scene { ms: 5400.0, dips, start_ms: 0.0, pulse_ms: 1000.0, back_ms: 1000.0 }.open()
+  store_limits(tab, Limits { ..standard, contact_ms: 1500 })
+  expect tab.texts(css(".event-card strong")) == ["Switched back to the mains"]
+  expect rows(tab, "stages")
+    == ["Transfer | 1.00 s | 2.40 s | 1.40 s", "Recovery | 2.40 s | 2.42 s | 20 ms"]
+
+  store_limits(tab, Limits { ..standard, contact_ms: 1100 })
+  expect tab.texts(css(".event-card strong"))
+    == ["Power cut, no changeover", "Switched back to the mains"]
+  expect rows(tab, "stages") == ["Transfer | 1.00 s | 1.02 s | 20 ms"]
+}
+
+fn open_with_low_170(ms: F64, dips: [Dip]) -> BrowserTab {
+  tab = Scene { ms, dips }.open()
+  store_limits(tab, Limits { ..standard, low_volts: 170 })
+  tab
+}
+
+const lifts_dropped = "Lift drives: probably dropped out. The longest dip outside any event began at 0.50 s, and lasted 1.00 s. Edit the tolerance"
+
+test "a second at 180 V is no event under 170 V, but the lift drives get a warning" {
+  set_time_limit(2m)
+  tab = open_with_low_170(4500.0, [Dip { from: 500.0, to: 1500.0, volts: 180.0 }])
+  expect tab.texts(css("main h2"))[0] == "Dip outside any event" and tab.count(css("#stages")) == 0
+  expect warnings(tab) == [lifts_dropped] and marks(tab) == ["1 warning"]
+
+  tab.click("Edit the tolerance of Lift drives")
+  tab.type(css("#ride-through"), "2000")
+  tab.click("Save")
+  expect tab.texts(css("main h2"))[0] == "Nothing happened"
+  expect warnings(tab).is_empty() and marks(tab).is_empty()
+}
+
+test "such a warning shows with each event, without the note that verdicts go by dips alone" {
+  set_time_limit(2m)
+  dips = [
+    Dip { from: 500.0, to: 1500.0, volts: 180.0 },
+    Dip { from: 2000.0, to: 2100.0 },
+    Dip { from: 3300.0, to: 3400.0, volts: 150.0 },
+  ]
+  tab = open_with_low_170(4600.0, dips)
+  expect marks(tab) == ["1 warning", "1 warning"]
+  for headline in ["Power cut, no changeover", "Sag, no changeover"] {
+    tab.click(css(".event-card strong", text: headline))
+    expect warnings(tab) == [lifts_dropped] and not tab.has_text(css("main"), dips_alone)
+  }
+}
+
+test "a dip that begins before its event counts whole in the verdicts, the chart and the replay" {
+  set_time_limit(2m)
+  dips = [Dip { from: 500.0, to: 1000.0, volts: 180.0 }, Dip { from: 1000.0, to: 1060.0 }]
+  tab = open_with_low_170(4060.0, dips)
+  expect rows(tab, "stages")
+    == ["Blackout | 1.00 s | 1.06 s | 60 ms", "Recovery | 1.06 s | 1.08 s | 20 ms"]
+  expect warnings(tab).is_empty() and marks(tab).is_empty()
+  expect tab.texts(css("#dropouts .link"))
+    == ["60 ms", "60 ms", "60 ms", "60 ms", "560 ms", "60 ms", "560 ms"]
+  expect tab.texts(css("#dropouts .badge")) == List.filled_by(
+    7,
+    i => Text(if i is 3 | 4 { "Probably dropped out" } else { "Rode through" }),
+  )
+
+  // 60 ms is at x = 96.6 and 560 ms at 167.3, and 79% is at y = 47. The quarter that's 10 ms before
+  // the break reads 177 V on L1, which makes 70 ms under 77%.
+  expect tab.attribute(css("#dips .wire-l1"), "d") == "M40,254V254H96.6V53H101.5V47H167.3V14"
+
+  // The tower follows cursor A, which is where the event begins.
+  expect tab.texts(css(".dropouts li")) == ["Lift drives"]
 }
