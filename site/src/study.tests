@@ -1,12 +1,13 @@
 // From waves to the losses that are listed, and the frequencies that are shown.
 import random
 import ./history { history_of }
+import ./rules/limits { standard }
 import ./rules/supply { Loss, Wire }
-import ./scenes { Dip, Scene, between, draw_scene }
+import ./scenes { Dip, Scene, between, draw_limits, draw_scene }
 
 // These are the only losses, in this order, and each is as long as given to within a cycle.
-fn expect_losses(scene: Scene, expected: [(Loss, F64)]) {
-  event = scene.entry().event else panic("an entry was checked for its event")
+fn expect_losses(scene: Scene, expected: [(Loss, F64)], limits: Limits = standard) {
+  event = scene.entry(limits: limits).event else panic("an entry was checked for its event")
   listed = event.losses.filter(run => run.label != :nothing)
   expect listed.map(run => run.label) == expected.map(loss => loss.0)
   for i, run in listed { expect F64(run.span.ms()).is_near(expected[i].1, 20.0) }
@@ -69,6 +70,7 @@ test "breaks of over a cycle are listed as they happened, even one right after a
 
   scene.ms = at + [0.0, between(edit dice, 0.0, 20.0), 100.0][dice.below(3)]
   expect_losses(scene, expected)
+  expect_losses(scene, expected, limits: draw_limits(edit dice))
 }
 
 test "wires that go and come back together are never listed apart, however briefly" (seed: u32) {
@@ -91,6 +93,28 @@ test "wires that go and come back together are never listed apart, however brief
 
   event = draw_scene(edit dice, at + 60.0, dips).entry().event
   expect event?.losses.all(run => run.label == :nothing or run.label == loss) == true
+}
+
+// A shorter break can take one wire's RMS under a raised lost limit, and leave the others over it.
+test "by any limits, nor are wires that share one break of 10 ms or more" (seed: u32) {
+  var dice = random.new(seed)
+  loss = every_loss[[0, dice.below(7)][dice.below(2)]]
+  dip = break_of(loss, between(edit dice, 60.0, 80.0), between(edit dice, 10.0, 30.0))
+  var scene = draw_scene(edit dice, dip.to + 60.0, [dip])
+  scene.volts = between(edit dice, 165.0, 250.0)
+  event = scene.entry(limits: draw_limits(edit dice)).event
+  expect event?.losses.all(run => run.label == :nothing or run.label == loss) == true
+}
+
+test "by any limits, a wire that's fed back to under the lost one is listed alone" (seed: u32) {
+  var dice = random.new(seed)
+  limits = draw_limits(edit dice)
+  wire = Wire.all[dice.below(3)]
+  (from, ms) = (between(edit dice, 80.0, 100.0), between(edit dice, 60.0, 200.0))
+  volts = (F64(limits.lost_volts) - 4.0) * [1.0, dice.float()][dice.below(2)]
+  dips = [Dip { from, to: from + ms, wires: [wire], volts }, break_of(:all_three, from + ms, 100.0)]
+  scene = draw_scene(edit dice, from + ms + 200.0, dips)
+  expect_losses(scene, [(:one(wire), ms), (:all_three, 100.0)], limits: limits)
 }
 
 test "a switch's own break doesn't make a power cut of one lost wire, wherever it falls" {
@@ -133,6 +157,15 @@ test "a loss after the capture's last whole cycle has no frequency either" {
     stretch = study.between(205, 215, wire)
     expect stretch.survey.frequency is none and stretch.is_too_weak
     expect study.reading_at(42, wire).strength == 0
+  }
+}
+
+test "a wire that's lost by a site's limits has a frequency from 46 V up, and none under that" {
+  limits = Limits { ..standard, lost_volts: 150 }
+  for (volts, frequency) in [(110.0, some(5000)), (47.0, some(5000)), (45.0, none)] {
+    dips = [Dip { from: 100.0, to: 500.0, wires: [:l2], volts }]
+    study = Scene { ms: 600.0, dips }.entry(limits: limits).study
+    expect study.reading_at(60, :l2).frequency == frequency
   }
 }
 
