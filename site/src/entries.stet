@@ -2,7 +2,7 @@
 import ./equipment { Item }
 import ./rules/events { Event, find_events }
 import ./rules/limits { standard }
-import ./rules/tolerance { Outcome }
+import ./rules/tolerance { Outcome, no_dropout_is_hidden }
 import ./study { Study }
 import ./wording
 
@@ -27,6 +27,25 @@ pub fn Entry.headline(self) -> Text {
 
 fn dip_warnings_of(study: Study, items: [Item]) -> List<DipWarning> {
   claim hides_no_dropout(study, items, result)
+
+  // Just the equipment that doesn't ride through has a warning, and only one.
+  claim result.map(warning => warning.item) == items.filter(
+    item => item.tolerance.judge_outside(study.quarters, study.events).verdict != :held
+  )
+  claim every warning in result {
+    warning.outcome == warning.item.tolerance.judge_outside(study.quarters, study.events)
+  }
+
+  prove every item in items {
+    every usual in find_events(study.quarters, standard) {
+      if item.tolerance.judge(study.quarters, usual.span).verdict == :dropped {
+        item.tolerance.judge_outside(study.quarters, study.events).verdict == :dropped
+          or drops_in_one_of(study.events, study, item)
+      }
+    }
+  } by {
+    no_dropout_is_hidden(item.tolerance, study.quarters, usual.span, study.events)
+  }
 
   items
     .map(item => DipWarning {
@@ -55,7 +74,7 @@ spec fn drops_in_one_of(events: [Event], study: Study, item: Item) -> Bool {
 // Newest first, after any captures that have yet to be given a date.
 pub fn entries_of(studies: [Frozen<Study>], items: [Item]) -> List<Entry> {
   claim every entry in result {
-    hides_no_dropout(entry.study.value, items, entry.dip_warnings)
+    entry.dip_warnings == dip_warnings_of(entry.study.value, items)
   }
 
   var entries = List<Entry>()

@@ -246,6 +246,11 @@ fn settles_at(quarters: [Quarter], from: Size, limits: Limits) -> Size {
     invariant at - steady_from < settling_quarters
     invariant every since in steady_from..at { quarters[since].is_steady(limits) }
     invariant every near in max(steady_from - 3, from)..at { not switch_moves(quarters, near) }
+    invariant every move in from..at {
+      if switch_moves(quarters, move) { has_no_low(quarters, steady_from, move, limits) }
+    }
+
+    invariant every early in from + 1..steady_from { not is_settled(quarters, from, early, limits) }
 
     if switch_moves(quarters, at) {
       steady_from = max(at + quarters_per_cycle, end_of_contact_lows(quarters, at, limits))
@@ -263,6 +268,10 @@ fn settles_at(quarters: [Quarter], from: Size, limits: Limits) -> Size {
 // quarter in the contact time is over.
 fn end_of_contact_lows(quarters: [Quarter], move: Size, limits: Limits) -> Size {
   require move < quarters.size
+  claim has_no_low(quarters, result, move, limits)
+  claim result == move
+    or move < result <= min(move + limits.contact_ms / 5 + 1, quarters.size)
+      and quarters[result - 1].is_low(limits)
 
   in_time = quarters[move..min(move + contact_quarters(limits) + 1, quarters.size)]
   last_low = in_time.find_last_where(quarter => quarter.is_low(limits)) else return move

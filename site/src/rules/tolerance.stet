@@ -123,9 +123,38 @@ fn dips_within(quarters: [Quarter], span: Span, feed: Feed, limit: Percent) -> L
     }
   }
 
+  claim every dip in result {
+    every other in result { dip == other or not dip.overlaps(other) }
+  }
+
   var dips = List<Span>()
   var latest = Span { from: span.from, to: span.from }
   for at in span.from..span.to {
+    invariant span.from <= latest.from and latest.to <= at
+    invariant if latest.size() == 0 {
+      dips.is_empty() and latest.from == span.from
+    } else {
+      is_one_dip(quarters, latest.from, latest.to, feed, limit)
+    }
+
+    invariant every since in latest.to..at { not is_below(quarters[since], feed, limit) }
+    invariant every dip in dips {
+      span.from <= dip.from
+        and dip.to <= latest.from
+        and is_one_dip(quarters, dip.from, dip.to, feed, limit)
+    }
+
+    // A whole cycle parts the latest dip from any earlier one.
+    invariant (every before in span.from..latest.from {
+      not is_below(quarters[before], feed, limit)
+    })
+      or latest.from - 4 > span.from and is_back_for_a_cycle(quarters, latest.from - 4, feed, limit)
+    invariant every from in span.from..latest.from {
+      every to in from..=latest.from {
+        if is_one_dip(quarters, from, to, feed, limit) { is_in_one_of(dips, from, to) }
+      }
+    }
+
     if feed.strength(quarters[at]) >= decivolts_at(limit) { continue }
     if latest.size() > 0 and goes_on(quarters, latest, at) {
       latest.to = at + 1
@@ -218,6 +247,27 @@ pub fn Tolerance.judge_outside(self, quarters: [Quarter], events: [Event]) -> Ou
   dips = dips_within(quarters, Span { from: 0, to: quarters.size }, @feed, @limit)
   strays = dips.filter(dip => not events.any(event => dip.overlaps(event.span)))
   @outcome_of(strays, quarters.size)
+}
+
+// What drops out in any part of a capture does so in an event or outside them, wherever those are.
+pub proof fn no_dropout_is_hidden(
+  tolerance: Tolerance,
+  quarters: [Quarter],
+  part: Span,
+  events: [Event],
+) {
+  require part.to <= quarters.size and every event in events { event.span.to <= quarters.size }
+  claim if tolerance.judge(quarters, part).verdict == :dropped {
+    tolerance.judge_outside(quarters, events).verdict == :dropped
+      or any event in events { tolerance.judge(quarters, event.span).verdict == :dropped }
+  }
+
+  dip = tolerance.judge(quarters, part).dip
+  prove dip.size() == 0
+    or is_stray(quarters, dip.from, dip.to, tolerance, events)
+    or any event in events {
+      tolerance.judge(quarters, event.span).dip.size() >= dip.size()
+    }
 }
 
 // It's a dip, and no dip that holds it is even partly in an event.
