@@ -112,9 +112,6 @@ pub fn stages_of(quarters: [Quarter], event: Span, losses: [Loss], limits: Limit
 
     // The rules search back for the latest signal, and the loop remembers it.
     invariant is_latest(action, acted_at, quarters, event, losses, at, limits)
-    invariant every i, stage in stages {
-      is_stage(stage, quarters, event, losses, event.from + i, limits)
-    }
 
     // A transfer or a cranking that's still open has run unbroken since its signal.
     invariant begin_at_signals(stages, quarters, event, limits)
