@@ -147,6 +147,23 @@ def the_largest_file_loads_and_a_longer_one_is_refused(tab, folder):
     assert tab.texts(".refusals li") == []
 
 
+def the_largest_capture_is_judged_afresh(tab):
+    """Its wires are only ever healthy or dead, so the changeover keeps its stages."""
+    tab.value("document.querySelector('aside > button').click()")
+    expect_texts(tab, "dialog h2", ["Site limits"])
+    tab.value("""
+        for (const [id, value] of [['low', '160'], ['contact', '3000']]) {
+          const field = document.getElementById(id);
+          field.value = value;
+          field.dispatchEvent(new Event('input', {bubbles: true}));
+        }
+        document.querySelector('dialog .primary').click()
+    """)
+    named = "By this site's limits: low under 160 V, contact time 3,000 ms"
+    expect_texts(tab, "#changed-limits", [named])
+    expect_texts(tab, "#stages td strong", ["1.00 s", "4.00 s", "250 ms", "10 ms"])
+
+
 def a_saved_capture_is_known_while_the_page_is_opening(tab, folder):
     text = "time,L1,L2,L3,start,switch\n" + "".join(f"{i / 1000},1,2,3,0,0\n" for i in range(100))
     (folder / "small.csv").write_text(text)
@@ -249,6 +266,7 @@ def main():
             tab.visit(url)
             ctrl_and_the_wheel_zoom_about_the_pointer(tab)
             the_largest_file_loads_and_a_longer_one_is_refused(tab, Path(name))
+            the_largest_capture_is_judged_afresh(tab)
             a_saved_capture_is_known_while_the_page_is_opening(tab, Path(name))
 
 
