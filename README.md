@@ -121,7 +121,8 @@ follows `Recorded`, stands alone, or has a plain label such as `Date` or `Trigge
   events, it counts in both. One that ends just where an event begins isn't in it.
 - **Dips that touch no event** are judged by the same rules. Each piece of equipment that doesn't ride
   through them gets one warning for the capture, with its name, its verdict, and the start and length
-  of the longest dip that touches no event. These warnings follow changes to the equipment.
+  of the longest dip that touches no event. These warnings follow changes to the equipment, and
+  each has a link to its own, since a capture with no event has no list of equipment.
 - A swell or a wrong frequency begins no event, but gets a **warning** if it lasts three cycles in a
   row. There's one for each wire that's high, anywhere in the capture, and one for a frequency that's
   quoted outside the steady range, outside every event. It gives the worst figure in those stretches,
@@ -161,20 +162,41 @@ These hold wherever it falls in the wave or the capture. A break means 0 V.
   second, allow 4 V.
 - A dip whose half waves differ by over 10 V, as in a transformer's inrush, is timed to about a cycle
   at each end. It has to hold within 10 V for three whole cycles, or it may show as several dips.
-- Wires that fade over seconds may pass 23 V at different times, and are then listed one by one.
+- Wires that fade over seconds may pass the lost limit at different times, and are then listed one
+  by one.
+
+### Which timings are only known for the standard limits
+
+Dips and frequencies are measured in the same way by any limits, so what's said of them above always
+holds. These are tested by any limits too: that a break of over 20 ms is listed, and a wire that's
+fed back to 4 V under the lost limit for 60 ms, each timed to a cycle; and that a slow switch's
+transfer ends within 5 ms of its break, for any contact time.
+
+The rest are **only known for the standard limits**, apart from a few single cases:
+
+- Where an event and its stages begin and end, to 5 or 10 ms, and that one clean cut in 100 begins
+  with a sag.
+- That a recovery which ends by the frequency is timed to a cycle and a half.
+- That a swell or a wrong frequency is timed to about 60 ms.
+- That wires which go together are never listed apart, *however short the break*. By any limits,
+  that's tested for a single break of 10 ms or more. **With the lost limit raised to about 90 V or
+  more, a shorter break of all three wires, or one that bounces, may be listed as a cycle or so
+  without one or two.** At 150 V, that's about one in 150 of the breaks under 6 ms in a healthy
+  supply.
 
 ## The rules, and how they're kept
 
 ### Proved
 
-These are proved in site/src/rules, study.stet and entries.stet, for any readings.
+These are proved in site/src/rules, study.stet and entries.stet, for any readings and any
+allowed limits.
 
 1. **Losing one wire is always reported separately from losing all three.** Each loss that's listed
-   names exactly the wires that are under 23 V in every one of its quarters. Three quarters in a row
-   without the same wires are always listed. One or two quarters without one or two wires aren't,
-   by themselves or at the edge of a full cut. A blackout stage has no quarter with a live wire. A
-   loss that lasts three quarters is never a recovery, and if it's of all three wires, never a sag.
-   Each set of lost wires has one total.
+   names exactly the wires that are under the lost limit in every one of its quarters. Three
+   quarters in a row without the same wires are always listed. One or two quarters without one or
+   two wires aren't, by themselves or at the edge of a full cut. A blackout stage has no quarter
+   with a live wire. A loss that lasts three quarters is never a recovery, and if it's of all three
+   wires, never a sag. Each set of lost wires has one total.
 2. **Frequency is never quoted where the voltage is too weak.** No cycle has a frequency on a wire
    that's under 46 V over that cycle, or in any quarter of it or of its neighbors. The replay is
    given none in such a quarter, and the cursors none if all that's between them is that weak. Each
@@ -187,27 +209,34 @@ These are proved in site/src/rules, study.stet and entries.stet, for any reading
    move of the switch, and every move is in one. Cranking begins only where the start signal comes
    on, or is on as the event begins, and it lasts until the switch moves or the supply is back. A
    start that comes on while the mains is low is always cranking, unless the switch moves with it.
-   **No transfer holds a listed loss of all three wires that began over half a second after its own
-   signal,** which is the switch's latest move.
+   **No transfer holds a listed loss of all three wires that began over the contact time after its
+   own signal,** which is the switch's latest move.
 5. **An event begins at a low wire or a move of the switch, and ends at the first steady second.**
-   That second begins at least a cycle after the switch last moved. If there's none, the event runs
-   to the capture's end. Every low quarter and every move is in some event, and a supply that has
-   neither has no events. A cycle that reads under 207 V has a low quarter in it or right beside it.
+   That second begins at least a cycle after the switch last moved, and no wire is low after it
+   within the contact time of that move. If there's none, the event runs to the capture's end. Every
+   low quarter and every move is in some event, and a supply that has neither has no events. A cycle
+   that reads low has a low quarter in it or right beside it.
 6. **Nothing is said to have ridden through dips that the quarters show under a cycle apart, and that
    together span as long as it bears,** or through one that's under a cycle from an end of the
-   capture. Equipment is judged by the longest dip in the event under its limit, gaps included, on
-   its own wire or the weakest of the three, and the verdict follows from that length. A gap of just
+   capture. Equipment is judged by the longest whole dip under its limit that's at least partly in
+   the event, gaps included, on its own wire or the weakest of the three, and the verdict follows
+   from that length. The dips that touch no event are judged in the same way. A gap of just
    four quarters is checked against the waves, and that check is only tested.
    Three cycles in a row that are within 10 V of each other, and under a limit of 11% or more, are
    one unbroken dip in the quarters too.
 7. **A stage is listed as slower just when its later median is over 10% and over 40 ms more than its
    earlier one,** given its lengths in order.
 8. **The cursors' lowest and highest RMS are true of what's between them.** They're within 10 V of
-   the weakest and the strongest quarter there, and under 23 V just when that quarter is. The
+   the weakest and the strongest quarter there, and lost just when that quarter is. The
    replay's strength is as true of its own quarter.
 9. **A capture that has a warning is never called "Nothing happened".** A wire, or the frequency, has
    one warning just when three cycles in a row are past the limits above, and its figure and times
-   are those of all such stretches.
+   are those of all such stretches. A piece of equipment has one just when it doesn't ride through
+   the dips that touch no event.
+10. **No choice of limits hides a drop-out.** What probably dropped out in an event by the standard
+    limits still does, in one of the capture's events or in a warning.
+11. **Judging captures afresh puts them all under the one set of limits,** and changes no cycle or
+    quarter. That the page does so whenever the limits change is only tested.
 
 The overview strip's figure is proved to be the weakest wire's in each cycle.
 
@@ -223,25 +252,29 @@ The proofs begin at the quarters and cycles, and end before anything is drawn.
   to be within 5 ms, and a recovery that ends by the frequency within 32 ms.
 - **Reading files,** knowing a repeated capture, which changeovers the trend compares and their
   order, and when in the replay a piece of equipment drops out.
+- **That the standard limits give the answers that the page gave before it had any others.** The
+  earlier tests all run by them, with the same answers.
+- **The form for the limits,** keeping them, that every event is then listed, and which stays open.
 - **That a median is halfway between the two middle lengths,** and not just somewhere between them.
 - **All that the page draws and says,** and its controls. test/real_browser.py tries Ctrl with the
-  wheel, files of 60 MB and a byte more, a file that comes as the page opens, and a browser that
-  refuses storage, on the built site.
+  wheel, files of 60 MB and a byte more, new limits for the first of those, a file that comes as the
+  page opens, and a browser that refuses storage, on the built site.
 
 The tests use simulated waves. No capture from a real recorder has been tried.
 
 ### Checked as it runs
 
-A capture's rate, and each tolerance, are checked as they're read or entered. An index or a sum that
-isn't proved safe is checked too, so the proofs above don't rule out a panic.
+A capture's rate, each tolerance and each limit are checked as they're read or entered. An index or
+a sum that isn't proved safe is checked too, so the proofs above don't rule out a panic.
 
 The page pauses while it reads a file. One with 1.6 million rows took about five seconds.
+Saving limits took 0.1 s for such a file, and 2 s if one dip ran through 249 events.
 
 ## The code
 
 | In site/src | |
 |-|-|
-| rules/ | Measuring, losses, events, stages, tolerances, warnings and trends, with their claims |
+| rules/ | Measuring, limits, losses, events, stages, tolerances, warnings and trends, with their claims |
 | files/ | The CSV format |
 | samples/ | The simulated tower |
 | scope/ | The viewport, the cursors and the paths that are drawn |
