@@ -26,6 +26,7 @@ It opens on ten simulated captures from a Lagos tower. They're never mixed with 
 - **Load captures**, or drop them on the page. **Download CSV** on a sample gives a file to copy.
 - **Set the site's limits** from "My captures", or from the notice on an event there that runs off
   its capture.
+- **Copy for the log,** under an event's stages, copies it as plain lines for a logbook or a message.
 
 A capture is a CSV file of up to 60 MB:
 
@@ -66,6 +67,29 @@ follows `Recorded`, stands alone, or has a plain label such as `Date` or `Trigge
   that's nearest to where the open one began. **Back to standard** saves the standard six at once.
 - If the saved limits are damaged or out of range, "My captures" warns that the standard ones are
   standing in, even if the page was open at the time. Saving limits ends the warning.
+
+## The log
+
+    5 Jan 2027, 14:20: Switched back to the mains
+    Transfer 0.2 s, recovery 0.6 s. In all 0.8 s.
+    Probably dropped out: Computers, low floors; Chiller contactors
+    Too close to call: Computers, top floors
+
+- It has the date and the title, then every row of the table of stages and the event's length, by
+  the limits and equipment in use. An event that runs off either end of its capture has "In all at
+  least". A capture with no event has no log.
+- Times are rounded to tenths of a second, with a half going up, **unless the stages would then not
+  add up to the length.** The brief says that they always do, so that comes first. The length is
+  still rounded as usual, and as few stages as possible go to the tenth on their other side: those
+  nearest to a half, and of two that are as near, the earlier is the one that's rounded up. So the
+  newest sample's 1.26 s of blackout is logged as 1.2 s, or its stages would come to 10.9 s of 10.8 s.
+- A line follows for each of "Probably dropped out", "Too close to call" and "Capture too short" that
+  any equipment has. Names are in the order of their numbers, however the table is sorted.
+- Last come the capture's warnings, in the page's words and with its figures: swells, the frequency,
+  and dips outside any event. Those are the ones that a card counts. The page's other notices, such
+  as that the start signal was already on, aren't logged.
+- The page says "Copied" only while what was copied is still the event's log. If the browser refuses,
+  the page says so and shows the lines, which follow any change. Copying saves nothing.
 
 ## What the brief left open
 
