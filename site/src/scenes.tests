@@ -28,11 +28,13 @@ pub data Scene {
   pulse_ms: F64? = none,  // The start signal goes off again after this long.
   switch_ms: F64? = none,
   back_ms: F64 = 0.0,  // The switch is also on the generator until then.
+  stop_ms: F64 = 0.0,  // The start signal is also on until then.
   rate: Rate = 2000.0,
   degrees: F64 = 0.0,  // How far L1 is through its wave at time 0.
   volts: F64 = 230.0,
   noise_volts: F64 = 0.0,
   offset_volts: F64 = 0.0,
+  recorded: Text = "2027-01-05",
 }
 
 // Draws all that shouldn't matter to what's found: the recorder, the phase and the supply's health.
@@ -74,7 +76,7 @@ pub fn Scene.recording(self) -> Recording {
   var turns = @degrees / 360.0, noise = random.new(1)
   for i in 0..(@ms * @rate / 1000.0).round().to_int_clamped(0, 1_000_000) {
     ms = F64(i) * 1000.0 / @rate
-    start.note(i, @start_ms is some(from) and from <= ms < from + (@pulse_ms else @ms))
+    start.note(i, ms < @stop_ms or @start_ms is some(from) and from <= ms < from + (@pulse_ms else @ms))
     switch.note(i, ms < @back_ms or @switch_ms is some(from) and ms >= from)
     for n, wire in Wire.all {
       dip = @dips.first_where(dip => dip.from <= ms < dip.to and dip.wires.has(wire))
@@ -89,7 +91,7 @@ pub fn Scene.recording(self) -> Recording {
 
   Recording {
     name: "scene",
-    recorded: find_stamp("2027-01-05"),
+    recorded: find_stamp(@recorded),
     capture: Capture { rate: @rate, l1: wires[0], l2: wires[1], l3: wires[2], start, switch },
   }
 }
