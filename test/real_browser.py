@@ -1,6 +1,6 @@
 #!/usr/bin/env python3
 """Tries on the built site what a page test can't: Ctrl with the wheel, a file of 60 MB, a file
-that comes while the page is opening, and a browser that refuses storage."""
+that comes while the page is opening, and a browser that refuses storage or the clipboard."""
 import contextlib
 import functools
 import http.server
@@ -18,6 +18,7 @@ from pathlib import Path
 
 MOST_BYTES = 60_000_000
 CTRL = 2  # Its bit among the DevTools protocol's modifiers.
+COPY = "#stages > .row > button"
 
 
 class Tab:
@@ -71,6 +72,20 @@ class Tab:
     def turn_wheel_with_ctrl(self, x, y, down):
         turn = {"deltaX": 0, "deltaY": down, "modifiers": CTRL}
         self.call("Input.dispatchMouseEvent", type="mouseWheel", x=x, y=y, **turn)
+
+    def click(self, selector):
+        self.value(f"document.querySelector({selector!r}).scrollIntoView({{block: 'center'}})")
+        box = self.box(selector)
+        at = {"x": box["x"] + box["width"] / 2, "y": box["y"] + box["height"] / 2}
+        for step in ["mousePressed", "mouseReleased"]:
+            self.call("Input.dispatchMouseEvent", type=step, button="left", clickCount=1, **at)
+
+    def set_permission(self, name, setting):
+        self.call("Browser.setPermission", permission={"name": name}, setting=setting)
+
+    def copied(self):
+        self.set_permission("clipboard-read", "granted")
+        return self.value("navigator.clipboard.readText()")
 
     def choose_file(self, path):
         press = "document.querySelector('header button.primary').click()"
@@ -162,6 +177,57 @@ def the_largest_capture_is_judged_afresh(tab):
     named = "By this site's limits: low under 160 V, contact time 3,000 ms"
     expect_texts(tab, "#changed-limits", [named])
     expect_texts(tab, "#stages td strong", ["1.00 s", "4.00 s", "250 ms", "10 ms"])
+
+
+def the_largest_capture_is_copied(tab):
+    tab.click(COPY)
+    expect_texts(tab, "#log-status", ["Copied"])
+    times = "Blackout 1.0 s, cranking 4.0 s, transfer 0.3 s, recovery 0.0 s. In all 5.3 s."
+    assert tab.copied().splitlines()[1] == times, tab.copied()
+
+
+def cut_capture():
+    """A cut from 0.5 s to 6.19 s, and then 190 V for 0.6 s."""
+    rows = ["# Recorded 2027-01-05 14:20", "time,L1,L2,L3,start,switch"]
+    for i in range(19_580):
+        seconds = i / 2000
+        peak = math.sqrt(2) * (0 if 0.5 <= seconds < 6.19 else 190 if 6.19 <= seconds < 6.79 else 230)
+        volts = ",".join(f"{peak * math.sin(math.tau * (i / 40 - wire / 3)):.1f}" for wire in range(3))
+        rows.append(f"{seconds:.4f},{volts},{seconds >= 1.51:d},{seconds >= 5.79:d}")
+    return "\n".join(rows)
+
+
+def a_log_that_is_refused_can_be_selected_by_hand(tab, folder):
+    log = (
+        "5 Jan 2027, 14:20: Power cut, generator took over\n"
+        "Blackout 1.0 s, cranking 4.3 s, transfer 0.4 s, recovery 0.6 s. In all 6.3 s.\n"
+        "Probably dropped out: Computers, low floors; Computers, middle floors; "
+        "Computers, top floors; Chiller contactors; Lift drives"
+    )
+    (folder / "cut.csv").write_text(cut_capture())
+    expect_texts(tab, "#log-status", [""])
+    tab.choose_file(folder / "cut.csv")
+    expect_texts(tab, ".event-heading p", ["5 Jan 2027, 14:20 · cut"])
+    tab.click(COPY)
+    expect_texts(tab, "#log-status", ["Copied"])
+    assert tab.copied() == log, tab.copied()
+
+    tab.set_permission("clipboard-write", "denied")
+    tab.click(COPY)
+    refusal = "The browser wouldn't copy it. Select these lines, and copy them by hand."
+    expect_texts(tab, "#log-status", [refusal])
+    assert "Copied" not in tab.texts("body")[0]
+    tab.click("#log")
+    assert tab.value("getSelection().toString()").strip() == log
+
+    # The lines follow the equipment, and go once they've been copied.
+    tab.click("[aria-label='Remove Lift drives']")
+    shorter = log.removesuffix("; Lift drives")
+    expect_texts(tab, "#log", [shorter])
+    tab.set_permission("clipboard-write", "granted")
+    tab.click(COPY)
+    expect_texts(tab, "#log-status", ["Copied"])
+    assert tab.copied() == shorter and tab.texts("#log") == []
 
 
 def a_saved_capture_is_known_while_the_page_is_opening(tab, folder):
@@ -262,11 +328,16 @@ def main():
             tab.visit(url)
             my_captures_says_that_storage_is_refused(tab)
 
+        with open_tab(chromium, Path(name, "clipboard")) as tab:
+            tab.visit(url)
+            a_log_that_is_refused_can_be_selected_by_hand(tab, Path(name))
+
         with open_tab(chromium, Path(name)) as tab:
             tab.visit(url)
             ctrl_and_the_wheel_zoom_about_the_pointer(tab)
             the_largest_file_loads_and_a_longer_one_is_refused(tab, Path(name))
             the_largest_capture_is_judged_afresh(tab)
+            the_largest_capture_is_copied(tab)
             a_saved_capture_is_known_while_the_page_is_opening(tab, Path(name))
 
 

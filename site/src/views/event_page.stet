@@ -12,6 +12,7 @@ import ./capture_actions { CaptureActions }
 import ./dropouts { Dropouts }
 import ./equipment_form { EquipmentForm }
 import ./limits_form
+import ./log_button { LogButton }
 import ./scope { Scope }
 import ./timeline { Timeline }
 
@@ -47,7 +48,9 @@ pub view EventPage(entry: Entry) {
       event={event}
       limits={entry.study.limits}
       on.inspect={inspect(value)}
-    />
+    >
+      <LogButton entry={entry} event={event} findings={@findings}/>
+    </Timeline>
     <Dropouts
       quarters={entry.study.quarters}
       event={event.span}

@@ -11,7 +11,8 @@ import ../wording
 data Line { name: Text, stage: Stage?, span: Span }
 Line is fields.Fields
 
-pub view Timeline(quarters: [Quarter], event: Event, limits: Limits, on.inspect: Span) {
+// The children go under the table of stages.
+pub view Timeline(quarters: [Quarter], event: Event, limits: Limits, children: view(), on.inspect: Span) {
   live stage_lines =
     event.stages.map(run => Line { name: run.label.label, stage: run.label, span: run.span })
   live loss_lines = event.losses
@@ -24,6 +25,7 @@ pub view Timeline(quarters: [Quarter], event: Event, limits: Limits, on.inspect:
       <h2>"Stages"</h2>
       <Lines lines={@stage_lines} heading="Stage" empty="" on.inspect={on.inspect(value)}/>
       <p class="footnote">"Together they last {wording.duration(event.span.ms())}."</p>
+      children()
     </section>
     <section id="losses" class="panel">
       <h2>"Lost wires"</h2>
