@@ -76,7 +76,10 @@ pub fn Scene.recording(self) -> Recording {
   var turns = @degrees / 360.0, noise = random.new(1)
   for i in 0..(@ms * @rate / 1000.0).round().to_int_clamped(0, 1_000_000) {
     ms = F64(i) * 1000.0 / @rate
-    start.note(i, ms < @stop_ms or @start_ms is some(from) and from <= ms < from + (@pulse_ms else @ms))
+    start.note(
+      i,
+      ms < @stop_ms or @start_ms is some(from) and from <= ms < from + (@pulse_ms else @ms),
+    )
     switch.note(i, ms < @back_ms or @switch_ms is some(from) and ms >= from)
     for n, wire in Wire.all {
       dip = @dips.first_where(dip => dip.from <= ms < dip.to and dip.wires.has(wire))

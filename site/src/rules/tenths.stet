@@ -23,9 +23,27 @@ pub fn tenths_that_add_up(lengths_ms: [Size]) -> List<Int> {
   }
 
   var tenths: List<Int> = lengths_ms.map(ms => ms / tenth_ms)
-  var lacking = nearest_tenths(lengths_ms.sum()) - tenths.sum()
+  whole = nearest_tenths(lengths_ms.sum())
+  var lacking = whole - tenths.sum()
+  proof sums_keep_order(tenths, lengths_ms, 100)
   for lost_ms in reverse 1..tenth_ms {
+    invariant lacking >= 0 and tenths.sum() + lacking == whole
+    invariant is_fair(tenths, lengths_ms)
+    invariant every i, ms in lengths_ms {
+      if ms % 100 < lost_ms { tenths[i] == ms / 100 } else { lacking == 0 or tenths[i] > ms / 100 }
+    }
+
     for i, ms in lengths_ms {
+      invariant lacking >= 0 and tenths.sum() + lacking == whole
+      invariant is_fair(tenths, lengths_ms)
+      invariant every j, other in lengths_ms {
+        if other % 100 < lost_ms or other % 100 == lost_ms and j >= i {
+          tenths[j] == other / 100
+        } else {
+          lacking == 0 or tenths[j] > other / 100
+        }
+      }
+
       if lacking > 0 and ms % tenth_ms == lost_ms {
         tenths[i] += 1
         lacking -= 1
@@ -33,5 +51,36 @@ pub fn tenths_that_add_up(lengths_ms: [Size]) -> List<Int> {
     }
   }
 
+  proof sums_keep_order(tenths, lengths_ms, 100)
+  proof sums_keep_order(tenths, lengths_ms.map(ms => (ms + 50) / 100), 1)
   tenths
+}
+
+// Each length is rounded down or up, and none goes up while one with more left over goes down.
+spec fn is_fair(tenths: [Int], lengths_ms: [Size]) -> Bool {
+  tenths.size == lengths_ms.size and every i, ms in lengths_ms {
+    tenths[i] == ms / 100
+      or tenths[i] == ms / 100 + 1 and every j, other in lengths_ms {
+        if other % 100 > ms % 100 { tenths[j] > other / 100 }
+      }
+  }
+}
+
+// If one list's items are all on one side of another's, so is its sum, unless they're all equal.
+proof fn sums_keep_order(first: [Int], second: [Int], scale: Int) {
+  require first.size == second.size and (scale == 1 or scale == 100)
+
+  spec are_equal = every i, item in first { item * scale == second[i] }
+  claim if are_equal { first.sum() * scale == second.sum() }
+  claim if every i, item in first { item * scale <= second[i] } {
+    are_equal or first.sum() * scale < second.sum()
+  }
+
+  claim if every i, item in first { item * scale >= second[i] } {
+    are_equal or first.sum() * scale > second.sum()
+  }
+
+  if first.size > 0 {
+    sums_keep_order(first[..first.size - 1], second[..second.size - 1], scale)
+  }
 }

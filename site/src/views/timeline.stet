@@ -12,7 +12,13 @@ data Line { name: Text, stage: Stage?, span: Span }
 Line is fields.Fields
 
 // The children go under the table of stages.
-pub view Timeline(quarters: [Quarter], event: Event, limits: Limits, children: view(), on.inspect: Span) {
+pub view Timeline(
+  quarters: [Quarter],
+  event: Event,
+  limits: Limits,
+  children: view(),
+  on.inspect: Span,
+) {
   live stage_lines =
     event.stages.map(run => Line { name: run.label.label, stage: run.label, span: run.span })
   live loss_lines = event.losses
