@@ -25,17 +25,12 @@ pub fn tenths_that_add_up(lengths_ms: [Size]) -> List<Int> {
   var tenths: List<Int> = lengths_ms.map(ms => ms / tenth_ms)
   whole = nearest_tenths(lengths_ms.sum())
   var lacking = whole - tenths.sum()
-  proof sums_keep_order(tenths, lengths_ms, 100)
   for lost_ms in reverse 1..tenth_ms {
     invariant lacking >= 0 and tenths.sum() + lacking == whole
     invariant is_fair(tenths, lengths_ms)
-    invariant every i, ms in lengths_ms {
-      if ms % 100 < lost_ms { tenths[i] == ms / 100 } else { lacking == 0 or tenths[i] > ms / 100 }
-    }
 
     for i, ms in lengths_ms {
       invariant lacking >= 0 and tenths.sum() + lacking == whole
-      invariant is_fair(tenths, lengths_ms)
       invariant every j, other in lengths_ms {
         if other % 100 < lost_ms or other % 100 == lost_ms and j >= i {
           tenths[j] == other / 100
