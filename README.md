@@ -212,8 +212,8 @@ The rest are **only known for the standard limits**, apart from a few single cas
 
 ### Proved
 
-These are proved in site/src/rules, study.stet and entries.stet, for any readings and any
-allowed limits.
+These are proved in site/src/rules, study.stet, entries.stet and logbook.stet, for any readings and
+any allowed limits.
 
 1. **Losing one wire is always reported separately from losing all three.** Each loss that's listed
    names exactly the wires that are under the lost limit in every one of its quarters. Three
@@ -261,8 +261,13 @@ allowed limits.
     limits still does, in one of the capture's events or in a warning.
 11. **Judging captures afresh puts them all under the one set of limits,** and changes no cycle or
     quarter. That the page does so whenever the limits change is only tested.
+12. **The log's rounded stages add up to its rounded length.** The length is the event's, to the
+    nearest tenth of a second with a half going up. Each stage has a figure, which is out by less
+    than a tenth. If rounding each stage like the length adds up, the rounding gives just that.
+    Putting the figures into words is only tested.
 
-The overview strip's figure is proved to be the weakest wire's in each cycle.
+The overview strip's figure is proved to be the weakest wire's in each cycle. The compiler checks that
+"Copy for the log" never uses the browser's storage.
 
 ### Only tested
 
@@ -280,9 +285,11 @@ The proofs begin at the quarters and cycles, and end before anything is drawn.
   earlier tests all run by them, with the same answers.
 - **The form for the limits,** keeping them, that every event is then listed, and which stays open.
 - **That a median is halfway between the two middle lengths,** and not just somewhere between them.
+- **The log's lines,** that their stages, verdicts and warnings are the page's, and which stages are
+  rounded the other way when some have to be.
 - **All that the page draws and says,** and its controls. test/real_browser.py tries Ctrl with the
-  wheel, files of 60 MB and a byte more, new limits for the first of those, a file that comes as the
-  page opens, and a browser that refuses storage, on the built site.
+  wheel, files of 60 MB and a byte more, new limits for the first of those and its log, a file that
+  comes as the page opens, and a browser that refuses storage or the clipboard, on the built site.
 
 The tests use simulated waves. No capture from a real recorder has been tried.
 
@@ -292,19 +299,21 @@ A capture's rate, each tolerance and each limit are checked as they're read or e
 a sum that isn't proved safe is checked too, so the proofs above don't rule out a panic.
 
 The page pauses while it reads a file. One with 1.6 million rows took about five seconds.
-Saving limits took 0.1 s for such a file, and 2 s if one dip ran through 249 events.
+Saving limits took 0.1 s for such a file, and 2 s if one dip ran through 249 events. Copying the log
+of an event with 63,000 stages took 0.15 s.
 
 ## The code
 
 | In site/src | |
 |-|-|
-| rules/ | Measuring, limits, losses, events, stages, tolerances, warnings and trends, with their claims |
+| rules/ | Measuring, limits, losses, events, stages, tolerances, warnings, trends and rounding, with their claims |
 | files/ | The CSV format |
 | samples/ | The simulated tower |
 | scope/ | The viewport, the cursors and the paths that are drawn |
 | views/ | The page's parts, with their styles and page tests |
 | library.stet, equipment.stet | What's kept in the browser |
 | study.stet | A capture with its measurements, which the views read |
+| logbook.stet | An event's lines for the log |
 | scenes.tests | Makes a recorder's waves for the tests |
 | changeovers.tests | Draws whole changeovers from a script |
 
@@ -317,3 +326,7 @@ The tables, dialogs, toasts, uploads, icons, gestures and look are Stet's own pa
   cursor that has the focus.
 - **widgets/tabs** shows one panel. The choice between the samples and your own captures changes
   both the list and the main column, so it's the look's segmented control.
+- **widgets/toasts** isn't used for "Copied". A toast goes by a timer, so it would still be there
+  after a change of event or equipment, or beside a later refusal.
+- **extra/code_view** colors and numbers source code. A log that the browser won't copy is a few
+  plain sentences, so it's a `<pre>` that one click selects.
