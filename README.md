@@ -212,66 +212,68 @@ The rest are **only known for the standard limits**, apart from a few single cas
 
 ### Proved
 
-These are proved in site/src/rules, study.stet, entries.stet and logbook.stet, for any readings and
-any allowed limits.
+These hold for any measurements and any allowed limits. **The proofs begin at the measured quarters
+and cycles, and end before anything is drawn or put into words.** So reading a file, measuring its
+waves and showing the answers are only tested. The claims are in site/src/rules, study.stet,
+entries.stet and logbook.stet.
 
-1. **Losing one wire is always reported separately from losing all three.** Each loss that's listed
-   names exactly the wires that are under the lost limit in every one of its quarters. Three
-   quarters in a row without the same wires are always listed. One or two quarters without one or
-   two wires aren't, by themselves or at the edge of a full cut. A blackout stage has no quarter
-   with a live wire. A loss that lasts three quarters is never a recovery, and if it's of all three
-   wires, never a sag. Each set of lost wires has one total.
-2. **Frequency is never quoted where the voltage is too weak.** No cycle has a frequency on a wire
-   that's under 46 V over that cycle, or in any quarter of it or of its neighbors. The replay is
-   given none in such a quarter, and the cursors none if all that's between them is that weak. Each
-   end of a range between the cursors comes from a cycle that has one. That a healthy wave's
-   frequency is shown at all is only tested.
+1. **Losing one wire is always reported separately from losing all three,** in an event's list of
+   losses and their totals. Its title and its log needn't name the one wire.
+   - A listed loss names exactly the wires that are under the lost limit all through it.
+   - A loss of the same wires for three quarters in a row is always listed. It's never a recovery,
+     and if it's of all three wires, never a sag. A blackout never has a live wire.
+   - A shorter loss of one or two wires isn't listed, by itself or at the edge of a full cut.
+2. **Frequency is never quoted where the voltage is too weak.** A wire has none in a cycle if it's
+   under 46 V in any quarter of that cycle, or of the one on either side. The replay has none in so weak
+   a quarter, and the cursors have none if the wire is that weak all the way between them. That a
+   frequency is right, or is found at all, is only tested.
 3. **An event's stages follow each other without gaps or overlaps, and add up to its length.** So do
    the five stages' totals. Events don't overlap each other.
-4. **Each quarter of an event is in the stage that's described above,** going by the signals and the
-   losses that are listed. rules/stage_rules.stet says it exactly. So a transfer begins only at a
-   move of the switch, and every move is in one. Cranking begins only where the start signal comes
-   on, or is on as the event begins, and it lasts until the switch moves or the supply is back. A
-   start that comes on while the mains is low is always cranking, unless the switch moves with it.
-   **No transfer holds a listed loss of all three wires that began over the contact time after its
-   own signal,** which is the switch's latest move.
-5. **An event begins at a low wire or a move of the switch, and ends at the first steady second.**
-   That second begins at least a cycle after the switch last moved, and no wire is low after it
-   within the contact time of that move. If there's none, the event runs to the capture's end. Every
-   low quarter and every move is in some event, and a supply that has neither has no events. A cycle
-   that reads low has a low quarter in it or right beside it.
-6. **Nothing is said to have ridden through dips that the quarters show under a cycle apart, and that
-   together span as long as it bears,** or through one that's under a cycle from an end of the
-   capture. Equipment is judged by the longest whole dip under its limit that's at least partly in
-   the event, gaps included, on its own wire or the weakest of the three, and the verdict follows
-   from that length. The dips that touch no event are judged in the same way. A gap of just
-   four quarters is checked against the waves, and that check is only tested.
-   Three cycles in a row that are within 10 V of each other, and under a limit of 11% or more, are
-   one unbroken dip in the quarters too.
+4. **Each moment of an event is in the stage that's described above,** going by the signals and the
+   listed losses. rules/stage_rules.stet says it exactly.
+   - A transfer begins only at a move of the switch, and every move is in one. So if the switch's
+     break begins just before its signal, that part is still a blackout or a sag.
+   - No transfer holds a listed loss of all three wires that began over the contact time after the
+     switch's latest move.
+   - Cranking begins only where the start signal comes on, or is on as the event begins. It lasts
+     until the switch moves or the supply is back.
+   - A start that comes on while the mains is low is always cranking, unless the switch moves with it.
+5. **An event begins at a low wire or a move of the switch, and ends at the first steady second,** or
+   else with the capture.
+   - That second begins at least a cycle after the switch last moved, and no wire is low after it
+     within the contact time of that move.
+   - Every low quarter and every move is in some event, and a supply with neither has no events. A
+     cycle that reads low has a low quarter in it or right beside it.
+6. **Equipment is judged by its longest dip that's at least partly in the event,** on its own wire or
+   the weakest of the three. The dips that touch no event are judged in the same way.
+   - Dips that are under a cycle apart count as one, gaps included. Telling whether a gap of about
+     20 ms was a whole cycle is only tested.
+   - Nothing is said to have ridden through a dip that's as long as it bears, or one that's under a
+     cycle from an end of the capture.
+   - A dip isn't split up where it holds within 10 V for three cycles, under a limit of 11% or more.
 7. **A stage is listed as slower just when its later median is over 10% and over 40 ms more than its
-   earlier one,** given its lengths in order.
-8. **The cursors' lowest and highest RMS are true of what's between them.** They're within 10 V of
-   the weakest and the strongest quarter there, and lost just when that quarter is. The
-   replay's strength is as true of its own quarter.
-9. **A capture that has a warning is never called "Nothing happened".** A wire, or the frequency, has
-   one warning just when three cycles in a row are past the limits above, and its figure and times
-   are those of all such stretches. A piece of equipment has one just when it doesn't ride through
-   the dips that touch no event.
+   earlier one.** Which changeovers are compared, and which of them count as earlier, is only tested.
+8. **The cursors' lowest and highest RMS are within 10 V of the weakest and the strongest quarter
+   between them.** Each is under the lost limit just when that quarter is. The same goes for the
+   replay's strength and its own quarter.
+9. **A capture that has a warning is never called "Nothing happened".**
+   - A wire has a warning just when it's high for three cycles in a row.
+   - The frequency has one just when it's quoted outside the steady range for three cycles in a row,
+     outside every event.
+   - Each of those gives the worst figure, when the first such stretch began, and their total time.
+   - A piece of equipment has one just when it doesn't ride through the dips that touch no event.
 10. **No choice of limits hides a drop-out.** What probably dropped out in an event by the standard
     limits still does, in one of the capture's events or in a warning.
-11. **Judging captures afresh puts them all under the one set of limits,** and changes no cycle or
-    quarter. That the page does so whenever the limits change is only tested.
+11. **Judging captures afresh puts them all under the one set of limits,** and changes no
+    measurement. That the page does so whenever the limits change is only tested.
 12. **The log's rounded stages add up to its rounded length.** The length is the event's, to the
-    nearest tenth of a second with a half going up. Each stage has a figure, which is out by less
-    than a tenth. If rounding each stage like the length adds up, the rounding gives just that.
-    Putting the figures into words is only tested.
+    nearest tenth of a second with a half going up. Each stage is out by less than a tenth, and is
+    rounded in the usual way whenever that adds up.
 
-The overview strip's figure is proved to be the weakest wire's in each cycle. The compiler checks that
-"Copy for the log" never uses the browser's storage.
+The weakest wire of each cycle, which the overview strip draws, is proved too. The compiler checks
+that "Copy for the log" never uses the browser's storage.
 
 ### Only tested
-
-The proofs begin at the quarters and cycles, and end before anything is drawn.
 
 - **That the quarters and cycles show what the waves and signals did,** and so the table above, and
   whether a quarter's frequency is steady. The tests draw breaks and dips at any point of the wave
@@ -279,8 +281,8 @@ The proofs begin at the quarters and cycles, and end before anything is drawn.
 - **That the stages are those that really happened.** The tests draw eight kinds of whole changeover,
   and compare them with the script that made the waves. A stage that ends at a signal or a break has
   to be within 5 ms, and a recovery that ends by the frequency within 32 ms.
-- **Reading files,** knowing a repeated capture, which changeovers the trend compares and their
-  order, and when in the replay a piece of equipment drops out.
+- **Reading files and their dates,** knowing a repeated capture, an event's title, and when in the
+  replay a piece of equipment drops out.
 - **That the standard limits give the answers that the page gave before it had any others.** The
   earlier tests all run by them, with the same answers.
 - **The form for the limits,** keeping them, that every event is then listed, and which stays open.
@@ -291,7 +293,8 @@ The proofs begin at the quarters and cycles, and end before anything is drawn.
   wheel, files of 60 MB and a byte more, new limits for the first of those and its log, a file that
   comes as the page opens, and a browser that refuses storage or the clipboard, on the built site.
 
-The tests use simulated waves. No capture from a real recorder has been tried.
+The tests use simulated waves. No capture from a real recorder has been tried. REVIEWS.md has the
+bugs that a review found in these parts.
 
 ### Checked as it runs
 
