@@ -1,4 +1,5 @@
 import random
+import ../wording
 
 const heading = "time,L1,L2,L3,start,switch\n"
 
@@ -124,6 +125,33 @@ test "the recording's own time is found among any others, however it's written" 
 
   name = if is_in_name { "cut {when}.csv" } else { "copied 2027-01-09.csv" }
   expect recorded(name, notes.join("")) == "2026-12-15 {hour.zero_pad(2)}:{minute}"
+}
+
+// The date and time as the page and the log give them.
+fn shown(file_name: Str, notes: [Str]) -> Text {
+  top = notes.map(note => "# {note}\n").join("")
+  wording.stamp(read(file_name, top + heading + rows(plain_row)).recorded)
+}
+
+test "a time is found after a dash, under its own label or in the name, and may be p.m." {
+  expected = "5 Jan 2027, 14:20"
+  expect shown("a.csv", ["Recorded 2027-01-05 2:20 p.m."]) == expected
+  expect shown("a.csv", ["Recorded 2027-01-05 - 14:20"]) == expected
+  expect shown("a.csv", ["Date: 2027-01-05", "Time: 14:20"]) == expected
+  expect shown("a.csv", ["Date: 2027-01-05 Time: 14:20"]) == expected
+  expect shown("2027-01-05 14-20.csv", ["Date: 2027-01-05"]) == expected
+  expect shown("2027-01-05 1420.csv", []) == expected
+}
+
+test "a note that begins with Recorded beats one that only contains it" {
+  expect shown("a.csv", ["Calibration recorded 2026-03-01", "Recorded 2027-01-05 14:20"])
+    == "5 Jan 2027, 14:20"
+}
+
+test "a generator's rating is no time, and nor is the lack of one" {
+  expect shown("2027-01-05 1250kVA.csv", []) == "5 Jan 2027"
+  expect shown("2027-01-05.csv", []) == "5 Jan 2027"
+  expect shown("2027-01-05 0000.csv", []) == "5 Jan 2027, 00:00"
 }
 
 test "a file with two sets of voltages is refused, and not read from the first" {

@@ -105,6 +105,57 @@ test "trends go by date and not by the order of loading, and wait for a date" {
   expect tab.is_visible("Cranking takes 500 ms longer than it did.")
 }
 
+test "cuts in the afternoon come after those in the morning" {
+  tab = open_tab("/")
+  cuts = [("2:20 p.m.", 70), ("6:10 a.m.", 40), ("5:05 p.m.", 71), ("9:45 a.m.", 41)]
+  drop(tab, cuts.map(
+    ((time, cranking)) => ("{cranking}.csv", "# Recorded 2027-01-05 {time}\n{changeover(cranking)}")
+  ))
+  expect tab.is_visible("Cranking is getting slower") and tab.is_visible("From 4.05 s to 7.05 s")
+}
+
+fn dates(tab: BrowserTab) -> List<Text> { tab.texts(css(".event-card .when > :first-child")) }
+
+test "a date with no time stays so in the log, after a reload and through a download" {
+  set_time_limit(2m)
+  tab = open_tab("/")
+  drop(tab, [("2027-01-05.csv", changeover(4))])
+  tab.reload()
+  wait(1s)
+  expect dates(tab) == ["5 Jan 2027"] and tab.is_visible("5 Jan 2027 · 2027-01-05")
+  expect tab.is_visible("It takes 4 changeovers to tell, and you have 1.")
+  tab.click("Copy for the log")
+  expect tab.copied()?.starts_with("5 Jan 2027: Power cut, generator took over\n") == true
+
+  tab.click("Download CSV")
+  wait(1s)
+  file = tab.downloads()[0]
+  expect file.text().starts_with("# Recorded 2027-01-05\n")
+  tab.click("Remove capture")
+  drop(tab, [(file.name, file.text())])
+  expect dates(tab) == ["5 Jan 2027"]
+}
+
+test "a time can be cleared, and a date alone is the oldest of its day" {
+  set_time_limit(2m)
+  tab = open_tab("/")
+  drop(tab, [
+    ("2027-01-04 2359.csv", changeover(2)),
+    ("2027-01-05 0000.csv", changeover(3)),
+    ("2027-01-05 0930.csv", changeover(4)),
+  ])
+  tab.click("Name and date")
+  tab.type("Time", "")
+  tab.click("Save")
+  expect dates(tab) == ["5 Jan 2027, 00:00", "5 Jan 2027", "4 Jan 2027, 23:59"]
+
+  // The form doesn't fill the time in again.
+  tab.click("Name and date")
+  expect tab.value("Time") == ""
+  tab.click("Save")
+  expect tab.is_visible("5 Jan 2027 · 2027-01-05 0930")
+}
+
 test "a capture with several events, none, or a cut-off one says so" {
   tab = open_tab("/")
   drop(tab, [("two.csv", recorder_file("=s{"=".repeat(11)}..cc"))])
