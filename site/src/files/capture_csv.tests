@@ -154,6 +154,72 @@ test "a generator's rating is no time, and nor is the lack of one" {
   expect shown("2027-01-05 0000.csv", []) == "5 Jan 2027, 00:00"
 }
 
+// A time as the page gives it, and one way that someone might write it.
+fn draw_time(edit dice: random.Rng) -> (Text, Text) {
+  (hour, minute) = ([0, 12, dice.below(24)][dice.below(3)], dice.below(60).zero_pad(2))
+  (clock, dial) = (hour.zero_pad(2), (hour + 11) % 12 + 1)
+  halves = if hour < 12 { ["a.m.", "A.M", "am"] } else { ["p.m.", "P. M.", "PM"] }
+  half = "{["", " ", "\u{202f}"][dice.below(3)]}{halves[dice.below(3)]}"
+  ways = [
+    "{clock}:{minute}",
+    "{hour}:{minute}:59.5Z",
+    "{clock}-{minute}-07",
+    "{clock}{minute}{["", "07", "hrs", "Z", " cut", "_1250kVA"][dice.below(6)]}",
+    "{dial}:{minute}{half}",
+    "{dial}.{minute}.07{half}",
+  ]
+  ("{clock}:{minute}", ways[dice.below(ways.size)])
+}
+
+// Digits that look like a time, but are none.
+fn draw_figure(edit dice: random.Rng) -> Text {
+  (high, low) = (10 + dice.below(14), dice.below(60).zero_pad(2))
+  number = "{high}{["", "."][dice.below(2)]}{low}{["", "0", "00", ".5"][dice.below(4)]}"
+  unit = ["kVA", "kW", "V", "A", "amps", "Hz", "rpm", "ms"][dice.below(8)]
+  ["{number}{unit}", "{number} {unit}", "{high}{low}0", "2027-01-06"][dice.below(4)]
+}
+
+// The capture's day, followed by the time if it's given one.
+fn draw_day(edit dice: random.Rng, time: (Text, Text)?) -> Text {
+  joint = [" ", "T", "_", ", ", " at ", "-", " - ", " – "][dice.below(8)]
+  if time is some((_, written)) { return "2027-01-05{joint}{written}" }
+  if dice.chance(0.5) { "2027-01-05" } else { "2027-01-05{joint}{draw_figure(edit dice)}" }
+}
+
+fn draw_time_or_none(edit dice: random.Rng) -> (Text, Text)? {
+  if dice.chance(0.4) { draw_time(edit dice) } else { none }
+}
+
+test "a capture has the time that its file gives it, and never another" (seed: u32) {
+  var dice = random.new(seed)
+  beside_date = draw_time_or_none(edit dice)
+  labeled = draw_time_or_none(edit dice)
+  in_name = draw_time_or_none(edit dice)
+  others = [
+    "Calibration recorded 2026-03-01 08:00",
+    "Calibration date: 2026-03-01, Time: 08:00",
+    "Serviced 2026-03-01\n# Time: 08:00",
+    "Export time: 16:45",
+    "Downtime: 00:05",
+    "Time: 1250 ms",
+    "Time zone: +01:00",
+    "Time: 2026-03-01 08:00",
+  ]
+  var notes = dice.sample(others, dice.below(4)).map(note => Text(note))
+  var dated = "Recorded {draw_day(edit dice, beside_date)}"
+  if labeled is some((_, written)) {
+    label = "{["Time: ", "TIME,", "Trigger time = "][dice.below(3)]}{written}"
+    if dice.chance(0.5) { dated += "; {label}" } else { notes.push(label) }
+  }
+
+  notes.insert(dice.below(notes.size + 1), dated)
+  is_same_day = dice.chance(0.7)
+  name = if is_same_day { "{draw_day(edit dice, in_name)}.csv" } else { "2027-01-09 1645.csv" }
+  given = beside_date?.0 else labeled?.0 else (if is_same_day { in_name?.0 } else { none })
+  expect shown(name, notes.map(note => note[..]))
+    == (given.map(time => "5 Jan 2027, {time}") else "5 Jan 2027")
+}
+
 test "a file with two sets of voltages is refused, and not read from the first" {
   text = "time,Va,Vb,Vc,L1,L2,L3,start,switch\n" + rows(i => "{F64(i) / 1000.0},7,8,9,1,2,3,0,0")
   expect complaint(text) == `Both "Va" and "L1" could be its L1 column. Rename or remove one.`
