@@ -42,8 +42,20 @@ to be on the generator. Columns can be in any order, and a few other names work,
 `ATS`. A file with two columns that could be the same one is refused, and so is a capture that you
 already have.
 
-The date can also be in the file's name, or be entered later. A note's date counts only if it
-follows `Recorded`, stands alone, or has a plain label such as `Date` or `Trigger time`.
+### Dates and times
+
+- The date can also be in the file's name, or be entered later. A note's date counts only if it
+  follows `Recorded`, stands alone, or has a plain label such as `Date` or `Trigger time`. A note that
+  begins with `Recorded` comes first, then one that only has that word before its date, then the rest.
+- A time may follow the date, even after a dash, as `14:20`, `14-20`, `1420` or `2:20 p.m.` Digits with
+  a unit are no time, as in `1250kVA` or `1250 kVA`. The only letters that a time may run into are am,
+  pm, h, hr, hrs, Z, UTC, GMT and WAT.
+- A date without a time takes one from a plain label such as `Time` or `Trigger time`, or else from a
+  file name with the same date. A label on the line of another day's date that has no time, or on
+  the next line, goes with that day and isn't used.
+- Failing that, or if you clear the time, the page, the log and the download have the date alone. It
+  counts as the oldest of its day, before 00:00. A download keeps the capture's name, so if you clear
+  a time that's in the name, rename it too, or loading the download will find that time again.
 
 ## Site limits
 

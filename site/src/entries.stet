@@ -110,7 +110,7 @@ pub fn entry_at(entries: [Entry], place: Place) -> Entry? {
   })
 }
 
-fn order_of(study: Study) -> (Bool, Int, Text, Text) {
+fn order_of(study: Study) -> (Bool, (Int, Int), Text, Text) {
   recorded = study.recording.recorded
-  (recorded is none, recorded?.sort_key() else 0, study.recording.name, study.id)
+  (recorded is none, recorded?.sort_key() else (0, 0), study.recording.name, study.id)
 }

@@ -51,7 +51,7 @@ test "the open capture stays open at the nearest event, whichever events come an
   tab.click(css("li:nth-child(2) > .event-card"))
   expect title(tab) == "Sag, no changeover" and tab.texts(css(".apart strong")) == ["100.0 ms"]
   store_limits(tab, Limits { ..standard, low_volts: 170 })
-  expect title(tab) == "Power cut, no changeover" and tab.is_visible("5 Jan 2027, 00:00 · scene")
+  expect title(tab) == "Power cut, no changeover" and tab.is_visible("5 Jan 2027 · scene")
 }
 
 fn flat_rows() -> Text {

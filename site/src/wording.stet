@@ -41,7 +41,8 @@ pub fn day(date: time.Date) -> Text {
 
 pub fn stamp(recorded: Stamp?) -> Text {
   known = recorded else return "No date"
-  "{day(known.date)}, {known.clock_text()}"
+  clock = known.clock_text() else return day(known.date)
+  "{day(known.date)}, {clock}"
 }
 
 // A limit that someone entered is never rounded.

@@ -1,3 +1,4 @@
+import json
 import random
 import ../wording
 
@@ -30,11 +31,10 @@ test "columns are found by name, in any order, with times in milliseconds" {
 }
 
 test "without a note, the date comes from the file's name" {
-  text = heading + rows(plain_row)
   stamps = ["a_2026-11-03_1407.csv", "2026-11-03T09-05-59.csv", "2026-11-03", "2026-13-03.csv"].map(
-    name => read(name, text).recorded.map(it => "{it.date} {it.clock_text()}") else "none"
+    name => recorded(name, "")
   )
-  expect stamps == ["2026-11-03 14:07", "2026-11-03 09:05", "2026-11-03 00:00", "none"]
+  expect stamps == ["2026-11-03 14:07", "2026-11-03 09:05", "2026-11-03", "none"]
 }
 
 test "a file that can't be trusted is refused, with the place and the reason" {
@@ -86,7 +86,7 @@ test "no line can make the reader panic" (line: Text, first: F64, last: F64) {
 
 fn recorded(file_name: Str, notes: Str) -> Text {
   stamp = read(file_name, notes + heading + rows(plain_row)).recorded else return "none"
-  "{stamp.date} {stamp.clock_text()}"
+  stamp.clock_text().map(clock => "{stamp.date} {clock}") else "{stamp.date}"
 }
 
 test "a capture isn't dated by its recorder's calibration or firmware" {
@@ -154,6 +154,48 @@ test "a generator's rating is no time, and nor is the lack of one" {
   expect shown("2027-01-05 0000.csv", []) == "5 Jan 2027, 00:00"
 }
 
+test "a time that's written oddly is read rightly or not at all" {
+  for (written, expected) in [
+    (" 2 p.m.", ", 14:00"),
+    (" 12:05 A.M.", ", 00:05"),
+    (",2:20,PM", ", 14:20"),
+    ("—14:20", ", 14:20"),
+    (" 14:20 A side", ", 14:20"),
+    (" 1420 V2", ", 14:20"),
+    (" 2_20_PM", ""),
+    (" 2:20p", ""),
+    (" 11-15kV", ""),
+    (" 25:00", ""),
+    ("+01:00", ""),
+    (" - 2027-01-06", ""),
+    ("_2027-01-06; Time: 12:40PM", ""),
+  ] {
+    expect shown("a.csv", ["Recorded 2027-01-05{written}"]) == "5 Jan 2027{expected}"
+  }
+}
+
+test "a Time label goes with the date that it follows, or else with the capture's" {
+  expected = "5 Jan 2027, 14:20"
+  expect shown("2027-01-05.csv", ["Time: 14:20"]) == expected
+  expect shown("a.csv", ["Time: 08:00", "Tower B", "Date: 2027-01-05", "Time: 14:20"]) == expected
+  expect shown("a.csv", ["Date: 2027-01-05\r", "Trigger time: 2027-01-05 14:20\r"]) == expected
+  expect shown("a.csv", ["Date: 2027-01-05", "Serviced 2026-03-01", "Time: 08:00"]) == "5 Jan 2027"
+  expect shown("a.csv", ["Time: 14:20"]) == "No date"
+}
+
+test "no note or name can make the reader panic" (name: Text, before: Text, after: Text) {
+  note = "{before} time{after} 2027-01-05{after}".replace("\n", " ")
+  _ = shown("2027-01-05{name}", [note])
+}
+
+test "a capture that was saved at midnight keeps its time" {
+  wire = "[0,0,0,0,0,0,0,0,0,0]"
+  saved = `{"name":"a","recorded":{"date":"2027-01-05","time":"00:00:00"},"capture":`
+    + `{"rate":500,"l1":W,"l2":W,"l3":W,"start":{"flips":[]},"switch":{"flips":[]}}}`
+  expect wording.stamp(json.decode<Recording>(saved.replace("W", wire)).recorded)
+    == "5 Jan 2027, 00:00"
+}
+
 // A time as the page gives it, and one way that someone might write it.
 fn draw_time(edit dice: random.Rng) -> (Text, Text) {
   (hour, minute) = ([0, 12, dice.below(24)][dice.below(3)], dice.below(60).zero_pad(2))
@@ -176,7 +218,7 @@ fn draw_figure(edit dice: random.Rng) -> Text {
   (high, low) = (10 + dice.below(14), dice.below(60).zero_pad(2))
   number = "{high}{["", "."][dice.below(2)]}{low}{["", "0", "00", ".5"][dice.below(4)]}"
   unit = ["kVA", "kW", "V", "A", "amps", "Hz", "rpm", "ms"][dice.below(8)]
-  ["{number}{unit}", "{number} {unit}", "{high}{low}0", "2027-01-06"][dice.below(4)]
+  ["{number}{unit}", "{number} {unit}", "{high}{low}0"][dice.below(3)]
 }
 
 // The capture's day, followed by the time if it's given one.

@@ -51,8 +51,7 @@ view Details(study: Study, on.close) {
   var clock: TimeOfDay? = study.recording.recorded?.time
 
   fn save() {
-    midnight = TimeOfDay.from_ms_since_midnight(0)
-    recorded = @date.map(day => Stamp { date: day, time: @clock else midnight })
+    recorded = @date.map(day => Stamp { date: day, time: @clock })
     library.describe(study.id, @name.trim(), recorded)
     on.close()
   }

@@ -21,7 +21,7 @@ test "a generator that's called for a falling frequency is cranking when the mai
     "Recovery | 6.00 s | 6.60 s | 600 ms",
   ]
   expect tab.has_text(css("main"), early_start)
-  expect tab.is_visible("5 Jan 2027, 00:00 · scene")
+  expect tab.is_visible("5 Jan 2027 · scene")
   expect tab.is_visible("It takes 4 changeovers to tell, and you have 0.")
 }
 
