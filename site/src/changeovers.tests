@@ -1,9 +1,10 @@
 // Draws whole changeovers, and compares the stages that are found with the script of the waves.
 import random
+import ./history { history_of }
 import ./rules/limits { ContactMs, Limits, standard }
 import ./rules/stages { Stage }
 import ./rules/supply { Wire }
-import ./scenes { Dip, Scene, between, draw_scene }
+import ./scenes { Dip, Scene, between, changeover, draw_scene, second_failure }
 import ./study { Study }
 
 // A stage as it really happened. Its end may be found `slack_ms` out.
@@ -291,4 +292,30 @@ test "a loss that's under way at the switch signal is transfer, however long it 
   dips = [Dip { from: 500.0, to: 6500.0 }]
   expect stage_ends(Scene { ms: 8500.0, dips, start_ms: 1500.0, switch_ms: 4500.0 })
     == [(:blackout, 1500), (:cranking, 4500), (:transfer, 6500), (:recovery, 6520)]
+}
+
+fn is_in_the_trend(scene: Scene) -> Bool { history_of([scene.entry()]).changeovers.size == 1 }
+
+test "cranking ends where the mains returns, if the generator is then called afresh" {
+  expect stage_ends(second_failure) == [
+    (:blackout, 1500), (:cranking, 2500), (:recovery, 3300), (:blackout, 4300), (:cranking, 8300),
+    (:transfer, 8500), (:recovery, 8520),
+  ]
+  expect not is_in_the_trend(second_failure)
+}
+
+test "it goes on through a return if the start signal stays on" {
+  dips = [Dip { from: 2500.0, to: 3300.0, volts: 230.0 }] + changeover.dips
+  scene = Scene { ..changeover, dips }
+  expect stage_ends(scene)
+    == [(:blackout, 1500), (:cranking, 5500), (:transfer, 5700), (:recovery, 5720)]
+  expect is_in_the_trend(scene)
+}
+
+test "230 V between two breaks is a recovery, and 180 V is a sag" {
+  for (volts, stage) in [(230.0, Stage.recovery), (180.0, :sag)] {
+    dips = [Dip { from: 800.0, to: 1600.0, volts }, Dip { from: 500.0, to: 1900.0 }]
+    expect stage_ends(Scene { ms: 3900.0, dips })
+      == [(:blackout, 800), (stage, 1600), (:blackout, 1900), (:recovery, 1920)]
+  }
 }

@@ -26,6 +26,7 @@ pub data Scene {
   hertz: List<(F64, F64)> = [],  // From each of these times on, a frequency other than 50 Hz.
   start_ms: F64? = none,
   pulse_ms: F64? = none,  // The start signal goes off again after this long.
+  restart_ms: F64? = none,  // The start signal comes on again then, and stays on.
   switch_ms: F64? = none,
   back_ms: F64 = 0.0,  // The switch is also on the generator until then.
   stop_ms: F64 = 0.0,  // The start signal is also on until then.
@@ -78,7 +79,9 @@ pub fn Scene.recording(self) -> Recording {
     ms = F64(i) * 1000.0 / @rate
     start.note(
       i,
-      ms < @stop_ms or @start_ms is some(from) and from <= ms < from + (@pulse_ms else @ms),
+      ms < @stop_ms
+        or @start_ms is some(from) and from <= ms < from + (@pulse_ms else @ms)
+        or @restart_ms is some(again) and ms >= again,
     )
     switch.note(i, ms < @back_ms or @switch_ms is some(from) and ms >= from)
     for n, wire in Wire.all {
@@ -131,6 +134,16 @@ pub const changeover = Scene {
   dips: [Dip { from: 500.0, to: 5700.0 }],
   start_ms: 1500.0,
   switch_ms: 5500.0,
+}
+
+// The mains is back from 2.5 s to 3.3 s, and the generator is called afresh at 4.3 s.
+pub const second_failure = Scene {
+  ms: 10_500.0,
+  dips: [Dip { from: 500.0, to: 2500.0 }, Dip { from: 3300.0, to: 8500.0 }],
+  start_ms: 1500.0,
+  pulse_ms: 1100.0,
+  restart_ms: 4300.0,
+  switch_ms: 8300.0,
 }
 
 // The rows of the table of "stages" or of "losses".

@@ -1,6 +1,6 @@
 import test_tabs { BrowserTab, css }
 import ../rules/limits { Limits, standard }
-import ../scenes { Dip, Scene, rows, store_limits }
+import ../scenes { Dip, Scene, rows, second_failure, store_limits }
 
 with test_tabs
 
@@ -48,6 +48,23 @@ test "a generator that was called by one cut is cranking when the next begins" {
     "Recovery | 6.50 s | 7.10 s | 600 ms",
   ]
   expect tab.has_text(css("main"), early_start)
+}
+
+const came_back = "The supply came back between two losses before the switch moved, so this changeover is left out of the trend."
+
+test "a changeover whose mains came back and failed again says why it's out of the trend" {
+  tab = second_failure.open()
+  expect tab.texts(css("#stages td strong"))
+    == ["1.00 s", "1.00 s", "800 ms", "1.00 s", "4.00 s", "200 ms", "20 ms"]
+  expect tab.texts(css("main .alert")) == [came_back]
+  expect tab.is_visible("It takes 4 changeovers to tell, and you have 0.")
+}
+
+test "a return with no changeover needs no such notice" {
+  dips = [Dip { from: 500.0, to: 800.0 }, Dip { from: 1600.0, to: 1900.0 }]
+  tab = Scene { ms: 3900.0, dips }.open()
+  expect rows(tab, "stages")[1] == "Recovery | 0.80 s | 1.60 s | 800 ms"
+  expect tab.count(css("main .alert")) == 0
 }
 
 test "a sag during a test run of the generator has no cranking" {
