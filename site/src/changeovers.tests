@@ -178,6 +178,27 @@ test "so are those of a return to a mains that fails again at once" (seed: u32) 
   script.expect_found("Switched, then a power cut")
 }
 
+test "so are those of a mains that comes back, and fails again before a fresh start" (seed: u32) {
+  var dice = random.new(seed)
+  var script = Script(edit dice)
+  script.fail_mains(edit dice)
+  called_ms = script.now()
+  script.scene.start_ms = called_ms
+  script.add(:cranking, draw_ms(edit dice), break_slack)
+  for _ in 0..=dice.below(2) {
+    script.add(:recovery, draw_ms(edit dice), break_slack, volts: script.scene.volts)
+    script.add(:blackout, draw_ms(edit dice), break_slack)
+  }
+
+  script.scene.pulse_ms = between(edit dice, 5.0, script.now() - called_ms - 10.0)
+  script.scene.restart_ms = script.now()
+  script.add(:cranking, draw_ms(edit dice), script.signal_slack())
+  script.transfer(edit dice)
+  script.recover(edit dice)
+  script.expect_found("Power cut, generator took over")
+  expect not is_in_the_trend(script.scene)
+}
+
 test "so are those of a switch with no break, and a cut over half a second later" (seed: u32) {
   var dice = random.new(seed)
   var script = Script(edit dice)

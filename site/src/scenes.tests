@@ -25,7 +25,7 @@ pub data Scene {
   dips: List<Dip> = [],          // The first that applies is the one that counts.
   hertz: List<(F64, F64)> = [],  // From each of these times on, a frequency other than 50 Hz.
   start_ms: F64? = none,
-  pulse_ms: F64? = none,  // The start signal goes off again after this long.
+  pulse_ms: F64? = none,    // The start signal goes off again after this long.
   restart_ms: F64? = none,  // The start signal comes on again then, and stays on.
   switch_ms: F64? = none,
   back_ms: F64 = 0.0,  // The switch is also on the generator until then.

@@ -3,7 +3,8 @@ import ./limits { Limits }
 import ./losses { listed }
 import ./runs { Run, Span, is_tiling, runs_of }
 import ./stage_rules {
-  is_move, is_needed_start, is_prompt_loss, is_stage, transfer_has_no_late_loss,
+  begins_a_return, is_call, is_move, is_needed_start, is_prompt_loss, is_stage,
+  transfer_has_no_late_loss,
 }
 import ./stages { Stage, contact_quarters, stages_of, switch_moves }
 import ./supply { Loss, Quarter, quarters_per_cycle }
@@ -30,6 +31,7 @@ pub fn Event.new(quarters: [Quarter], span: Span, limits: Limits) -> Event {
   claim is_staged(result, quarters, limits)
   claim follows_signals(result, quarters, limits)
   claim blames_no_late_cut(result, quarters, limits)
+  claim credits_returns(result, quarters, limits)
 
   losses = losses_in(quarters, span, limits)
   prove every at in span.from..span.to {
@@ -100,6 +102,22 @@ spec fn blames_no_late_cut(event: Event, quarters: [Quarter], limits: Limits) ->
   }
 }
 
+// A supply that has come back is never called a sag, and no cranking runs on from before it came
+// back into a later call for the generator.
+spec fn credits_returns(event: Event, quarters: [Quarter], limits: Limits) -> Bool {
+  losses = losses_in(quarters, event.span, limits)
+  every run in event.stages {
+    every back in run.span.from..run.span.to {
+      if begins_a_return(quarters, event.span, losses, back, limits) {
+        run.label != :sag
+          and if run.label == :cranking {
+            every later in back + 1..run.span.to { not is_call(quarters, event.span, later) }
+          }
+      }
+    }
+  }
+}
+
 // Each quarter of a reported loss has lost just those wires, so a lost wire is never folded into
 // the loss of all three, and a loss that lasts is always reported. Each quarter of a blackout has
 // lost all three, a lasting loss of all three is never a sag, and no lasting loss is a recovery.
@@ -154,6 +172,7 @@ pub fn find_events(quarters: [Quarter], limits: Limits) -> List<Event> {
   }
 
   claim every event in result { blames_no_late_cut(event, quarters, limits) }
+  claim every event in result { credits_returns(event, quarters, limits) }
   claim every i in 1..result.size { result[i - 1].span.to <= result[i].span.from }
 
   claim every event in result { is_bounded(event.span, quarters, limits) }

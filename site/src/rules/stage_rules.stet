@@ -21,10 +21,15 @@ pub spec fn is_stage(
       and not is_break_over(quarters, event, losses, move, at, limits)
   }
 
-  is_cranking = is_waiting
-    and any call in event.from..=at { is_open_call(quarters, event, call, at) }
+  is_cranking = is_waiting and any call in event.from..=at {
+    is_open_call(quarters, event, call, at)
+      and not is_called_off(quarters, event, losses, call, at, limits)
+  }
+
   is_sag = losses[at - event.from] != :nothing
-    or is_waiting and has_no_signal(quarters, event, event.from, at + 1)
+    or is_waiting
+      and (every before in event.from..=at { not is_move(quarters, before) })
+      and not is_in_a_return(quarters, event, losses, at, limits)
   if is_transfer { return stage == :transfer }
   if is_cranking { return stage == :cranking }
   if losses[at - event.from] == :all_three { return stage == :blackout }
@@ -70,6 +75,53 @@ pub spec fn is_latest_move(quarters: [Quarter], event: Span, move: Int, at: Int)
 // A call that the switch hasn't answered by `at`.
 pub spec fn is_open_call(quarters: [Quarter], event: Span, call: Int, at: Int) -> Bool {
   is_call(quarters, event, call) and every since in call..=at { not is_move(quarters, since) }
+}
+
+// A return is a cycle or more with no wire low, between two losses. Four quarters are a cycle,
+// unless they're a whole gap and the waves show that it was shorter.
+pub spec fn begins_a_return(
+  quarters: [Quarter],
+  event: Span,
+  losses: [Loss],
+  at: Int,
+  limits: Limits,
+) -> Bool {
+  (any before in event.from..at { losses[before - event.from] != :nothing })
+    and (any after in at + 4..event.to { losses[after - event.from] != :nothing })
+    and quarters[at - 1].is_low(limits)
+    and (every near in at..at + 4 { not quarters[near].is_low(limits) })
+    and not (quarters[at].begins_short_gap and quarters[at + 4].is_low(limits))
+}
+
+pub spec fn is_in_a_return(
+  quarters: [Quarter],
+  event: Span,
+  losses: [Loss],
+  at: Int,
+  limits: Limits,
+) -> Bool {
+  any back in event.from..=at {
+    begins_a_return(quarters, event, losses, back, limits)
+      and every since in back..=at { not quarters[since].is_low(limits) }
+  }
+}
+
+// By `at`, a return has begun since the call, and the start comes on afresh after it begins and
+// before the switch moves.
+pub spec fn is_called_off(
+  quarters: [Quarter],
+  event: Span,
+  losses: [Loss],
+  call: Int,
+  at: Int,
+  limits: Limits,
+) -> Bool {
+  any back in call..=at {
+    begins_a_return(quarters, event, losses, back, limits) and any again in back + 1..event.to {
+      is_call(quarters, event, again)
+        and every since in back..=again { not is_move(quarters, since) }
+    }
+  }
 }
 
 // The switch's break is the first loss of all three wires that's under way at its move, or begins

@@ -14,6 +14,13 @@ const noise_ms = 40
 pub fn is_comparable(event: Event, quarters: [Quarter]) -> Bool {
   claim not (result and event.is_switch_then_cut())
 
+  // In what's compared, nothing recovers until the switch has moved.
+  claim every i, run in event.stages {
+    if result and run.label == :recovery {
+      any earlier in 0..i { event.stages[earlier].label == :transfer }
+    }
+  }
+
   switched_at = event.before_switch().to
   event.is_whole(quarters)
     and event.ending(quarters) == :to_generator

@@ -108,9 +108,15 @@ test "trends go by date and not by the order of loading, and wait for a date" {
 test "cuts in the afternoon come after those in the morning" {
   tab = open_tab("/")
   cuts = [("2:20 p.m.", 70), ("6:10 a.m.", 40), ("5:05 p.m.", 71), ("9:45 a.m.", 41)]
-  drop(tab, cuts.map(
-    ((time, cranking)) => ("{cranking}.csv", "# Recorded 2027-01-05 {time}\n{changeover(cranking)}")
-  ))
+  drop(
+    tab,
+    cuts.map(
+      ((time, cranking)) => (
+        "{cranking}.csv",
+        "# Recorded 2027-01-05 {time}\n{changeover(cranking)}",
+      )
+    ),
+  )
   expect tab.is_visible("Cranking is getting slower") and tab.is_visible("From 4.05 s to 7.05 s")
 }
 
