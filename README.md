@@ -123,13 +123,18 @@ already have.
 - **A slow switch is one event.** An event doesn't end at a steady second if a wire is low after it,
   within the contact time of the event's latest move. That holds even if the switch has already had
   its break, or moves again before the wire is low.
-- **Cranking** runs from the start signal to the switch signal, or until the mains returns.
+- **Cranking** runs from the start signal to the switch signal, or until the supply is back.
   **Transfer** runs from there to the end of the switch's break. Any other time is **blackout** if
   all three wires are lost, and **sag** if one or two are. With none lost, it's **recovery** once the
-  switch has moved or the supply is back, and otherwise sag. An event may skip a stage, or come back
-  to one.
+  switch has moved or the supply is back, and in a return, and otherwise sag. An event may skip a
+  stage, or come back to one.
+- A **return** is a cycle or more with no wire low, between two listed losses of any wires. If the start
+  signal comes on afresh after a return begins, and before the switch moves, the cranking that was
+  under way ends where the first such return begins. Otherwise cranking goes on through a return.
+- A changeover with **a recovery before its first transfer** is left out of the trend, and its page
+  says why.
 - Cranking outlasts the start signal, which may be a pulse. So a start that's given up after 1 s
-  shows as cranking until the mains returns, and a pulse that's over before the event shows as none.
+  shows as cranking until the supply is back, and a pulse that's over before the event shows as none.
 - The supply is **back** when the event's last loss ends, even if it's still low. If there's no
   loss, or the generator is called in a dip after the last one, it's back when the last dip ends.
 - The latest signal counts, so a start that comes after the switch has gone back to the mains is
@@ -142,8 +147,9 @@ already have.
 - An event that begins with the switch's move, and later has all three wires lost outside a transfer,
   is titled "Switched, then a power cut". It's left out of the trend.
 - If the start signal is **already on** when an event begins, and the switch's first move is to the
-  generator, all the time up to that move is cranking. The page says so, and leaves that changeover
-  out of the trend. In any other event, a start signal that's already on is ignored.
+  generator, all the time up to that move is cranking, unless a return and a fresh start end it. The
+  page says so, and leaves that changeover out of the trend. In any other event, a start signal
+  that's already on is ignored.
 - A break that begins up to 10 ms before the switch signal is the switch's own, and not a power cut.
 - For equipment, a **dip** ends only when the supply has stayed at or over its limit for a whole
   cycle. It runs from its first moment under the limit to its last, gaps included. The verdicts, the
@@ -189,6 +195,7 @@ These hold wherever it falls in the wave or the capture. A break means 0 V.
   instant are never listed apart, however short the break.
 - A break is timed to about 5 ms and a dip to about 10 ms, or 15 ms if it's barely one wave long.
   The verdict goes by the length that's shown. About one clean cut in 100 begins with 5 ms of sag.
+  A return is timed as a dip is, and may have such a sag at either end.
 - A gap between two breaks ends no dip if it's up to 18 ms at 2,000 rows a second, or 15 ms at 500.
   Between dips that leave some voltage and last a whole wave, that's 13 ms. Nearer 20 ms, a gap may
   be taken for a whole cycle. One of 20 to 30 ms may be taken for less, which errs toward dropping.
@@ -248,7 +255,8 @@ entries.stet and logbook.stet.
    - No transfer holds a listed loss of all three wires that began over the contact time after the
      switch's latest move.
    - Cranking begins only where the start signal comes on, or is on as the event begins. It lasts
-     until the switch moves or the supply is back.
+     until the switch moves, the supply is back, or a return begins that a fresh start follows.
+   - No return begins in a sag, and no cranking runs on from a return's beginning into a fresh start.
    - A start that comes on while the mains is low is always cranking, unless the switch moves with it.
 5. **An event begins at a low wire or a move of the switch, and ends at the first steady second,** or
    else with the capture.
@@ -264,7 +272,8 @@ entries.stet and logbook.stet.
      cycle from an end of the capture.
    - A dip isn't split up where it holds within 10 V for three cycles, under a limit of 11% or more.
 7. **A stage is listed as slower just when its later median is over 10% and over 40 ms more than its
-   earlier one.** Which changeovers are compared, and which of them count as earlier, is only tested.
+   earlier one.** No changeover with a recovery before its first transfer is compared. Which others
+   are, and which of them count as earlier, is only tested.
 8. **The cursors' lowest and highest RMS are within 10 V of the weakest and the strongest quarter
    between them.** Each is under the lost limit just when that quarter is. The same goes for the
    replay's strength and its own quarter.
@@ -290,7 +299,7 @@ that "Copy for the log" never uses the browser's storage.
 - **That the quarters and cycles show what the waves and signals did,** and so the table above, and
   whether a quarter's frequency is steady. The tests draw breaks and dips at any point of the wave
   and the capture, at 500 to 2,000 rows a second and 46 to 52 Hz, with and without noise.
-- **That the stages are those that really happened.** The tests draw eight kinds of whole changeover,
+- **That the stages are those that really happened.** The tests draw ten kinds of whole changeover,
   and compare them with the script that made the waves. A stage that ends at a signal or a break has
   to be within 5 ms, and a recovery that ends by the frequency within 32 ms.
 - **Reading files and their dates,** knowing a repeated capture, an event's title, and when in the

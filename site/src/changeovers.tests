@@ -94,7 +94,13 @@ fn Script.expect_found(edit self, headline: Str, limits: Limits = standard) {
   first = event.stages[0]
   has_edge =
     @steps[0].stage is :blackout | :transfer and first.label == :sag and first.span.size() == 1
-  stages = event.stages[if has_edge { 1 } else { 0 }..]
+  var stages = event.stages[if has_edge { 1 } else { 0 }..].list()
+
+  // So may the breaks on each side of a return.
+  if @scene.restart_ms is not none {
+    stages.retain(run => run.label != :sag or run.span.size() > 1)
+  }
+
   expect stages.map(run => run.label) == @steps.map(step => step.stage)
   for i, run in stages {
     expect F64(run.span.to_ms()).is_near(@steps[i].to_ms, @steps[i].slack_ms)
@@ -184,9 +190,11 @@ test "so are those of a mains that comes back, and fails again before a fresh st
   script.fail_mains(edit dice)
   called_ms = script.now()
   script.scene.start_ms = called_ms
-  script.add(:cranking, draw_ms(edit dice), break_slack)
+
+  // A return goes by the low limit, so its ends are timed as a dip's are.
+  script.add(:cranking, draw_ms(edit dice), dip_slack)
   for _ in 0..=dice.below(2) {
-    script.add(:recovery, draw_ms(edit dice), break_slack, volts: script.scene.volts)
+    script.add(:recovery, draw_ms(edit dice), dip_slack, volts: script.scene.volts)
     script.add(:blackout, draw_ms(edit dice), break_slack)
   }
 

@@ -3,7 +3,7 @@ import ./limits { Limits }
 import ./losses { listed }
 import ./runs { Run, Span, is_tiling, runs_of }
 import ./stage_rules {
-  begins_a_return, is_call, is_move, is_needed_start, is_prompt_loss, is_stage,
+  credits_returns, staged_run_credits_returns, is_move, is_needed_start, is_prompt_loss, is_stage,
   transfer_has_no_late_loss,
 }
 import ./stages { Stage, contact_quarters, stages_of, switch_moves }
@@ -31,7 +31,6 @@ pub fn Event.new(quarters: [Quarter], span: Span, limits: Limits) -> Event {
   claim is_staged(result, quarters, limits)
   claim follows_signals(result, quarters, limits)
   claim blames_no_late_cut(result, quarters, limits)
-  claim credits_returns(result, quarters, limits)
 
   losses = losses_in(quarters, span, limits)
   prove every at in span.from..span.to {
@@ -102,22 +101,6 @@ spec fn blames_no_late_cut(event: Event, quarters: [Quarter], limits: Limits) ->
   }
 }
 
-// A supply that has come back is never called a sag, and no cranking runs on from before it came
-// back into a later call for the generator.
-spec fn credits_returns(event: Event, quarters: [Quarter], limits: Limits) -> Bool {
-  losses = losses_in(quarters, event.span, limits)
-  every run in event.stages {
-    every back in run.span.from..run.span.to {
-      if begins_a_return(quarters, event.span, losses, back, limits) {
-        run.label != :sag
-          and if run.label == :cranking {
-            every later in back + 1..run.span.to { not is_call(quarters, event.span, later) }
-          }
-      }
-    }
-  }
-}
-
 // Each quarter of a reported loss has lost just those wires, so a lost wire is never folded into
 // the loss of all three, and a loss that lasts is always reported. Each quarter of a blackout has
 // lost all three, a lasting loss of all three is never a sag, and no lasting loss is a recovery.
@@ -172,7 +155,6 @@ pub fn find_events(quarters: [Quarter], limits: Limits) -> List<Event> {
   }
 
   claim every event in result { blames_no_late_cut(event, quarters, limits) }
-  claim every event in result { credits_returns(event, quarters, limits) }
   claim every i in 1..result.size { result[i - 1].span.to <= result[i].span.from }
 
   claim every event in result { is_bounded(event.span, quarters, limits) }
@@ -219,6 +201,21 @@ pub fn find_events(quarters: [Quarter], limits: Limits) -> List<Event> {
   }
 
   events
+}
+
+// A supply that has come back is never called a sag, and no cranking runs on from before it came
+// back into a later call for the generator.
+pub proof fn returns_are_credited(quarters: [Quarter], limits: Limits, event: Event) {
+  require find_events(quarters, limits).has(event)
+
+  spec losses = losses_in(quarters, event.span, limits)
+  claim every run in event.stages { credits_returns(run, quarters, event.span, losses, limits) }
+
+  prove every run in event.stages {
+    credits_returns(run, quarters, event.span, losses, limits)
+  } by {
+    staged_run_credits_returns(run, quarters, event.span, losses, limits)
+  }
 }
 
 // An event begins with a low wire or a move of the switch. It ends where the first steady second
@@ -314,6 +311,12 @@ pub fn Event.ending(self, quarters: [Quarter]) -> Ending {
 pub fn Event.before_switch(self) -> Span {
   transfer = @stages.first_where(run => run.label == :transfer) else return @span
   Span { from: @span.from, to: max(transfer.span.from - lead_quarters, @span.from) }
+}
+
+// Whether the supply came back between two losses, and the switch moved later.
+pub fn Event.recovers_before_transfer(self) -> Bool {
+  transfer = @stages.find_where(run => run.label == :transfer) else return false
+  @stages[..transfer].any(run => run.label == :recovery)
 }
 
 // Whether the event begins with the switch's move, and has all three wires lost outside a transfer.

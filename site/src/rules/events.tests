@@ -41,7 +41,34 @@ test "a start that came first is cranking only if the switch's first move is to 
 }
 
 test "a flicker of the mains doesn't end the wait for the generator" {
-  expect outline("=..==.S..=.X.|") == ["blackout 2, sag 2, blackout 1, cranking 4, transfer 1"]
+  expect outline("=..==.S..=.X.|") == ["blackout 2, recovery 2, blackout 1, cranking 4, transfer 1"]
+}
+
+test "a return is a cycle with no wire low, between two losses of any wires" {
+  expect outline("=2s=s.|") == ["sag 2, recovery 1, sag 1, blackout 1"]
+  expect outline("=s=.|") == ["sag 2, blackout 1"]
+  expect outline("=.=sSs|") == ["blackout 1, sag 2, cranking 1"]
+
+  var quarters = sketch("=.=.|")
+  quarters[8].begins_short_gap = true
+  expect find_events(quarters, standard)[0].quarters_in(:sag) == 4
+}
+
+test "a fresh start ends the earlier cranking at the first return before it" {
+  expect outline("=.S.=S.s=.S.X.|") == [
+    "blackout 1, cranking 1, recovery 1, blackout 1, sag 1, recovery 1, blackout 1, cranking 1, transfer 1",
+  ]
+  expect outline("=.S.S=S=.S=.S.X.|") == [
+    "blackout 1, cranking 1, recovery 1, cranking 2, recovery 1, blackout 1, cranking 1, transfer 1",
+  ]
+  expect outline("S=.S=.S.X.|") == ["cranking 1, recovery 1, blackout 1, cranking 1, transfer 1"]
+  expect outline("=.S.S=.S.|") == ["blackout 1, cranking 1, recovery 1, blackout 1, cranking 1"]
+}
+
+test "it doesn't if it comes before the return, or after the switch has moved" {
+  expect outline("=.S.S.S.=.X.|") == ["blackout 1, cranking 5, transfer 1"]
+  expect outline("=.S.S=.X.S.|") == ["blackout 1, cranking 3, transfer 2"]
+  expect outline("=.S.S=.X.X.S.|") == ["blackout 1, cranking 3, transfer 2, cranking 1"]
 }
 
 test "one lost wire is no blackout, and is reported apart from the switch's break" {

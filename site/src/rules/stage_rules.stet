@@ -1,7 +1,7 @@
 // What README.md says that each stage is, for one quarter at a time. None of this runs. It's what
 // stages.stet is proved against, so it mustn't call that file's functions.
 import ./limits { Limits }
-import ./runs { Span }
+import ./runs { Run, Span }
 import ./stages { Stage }
 import ./supply { Loss, Quarter }
 
@@ -232,5 +232,44 @@ proof fn open_break_goes_on(
 
   if at > move {
     open_break_goes_on(quarters, event, losses, move, at - 1, limits)
+  }
+}
+
+// No return begins in a sag, or in a cranking that goes on to a later call.
+pub spec fn credits_returns(
+  run: Run<Stage>,
+  quarters: [Quarter],
+  event: Span,
+  losses: [Loss],
+  limits: Limits,
+) -> Bool {
+  every back in run.span.from..run.span.to {
+    if begins_a_return(quarters, event, losses, back, limits) {
+      run.label != :sag
+        and if run.label == :cranking {
+          every later in back + 1..run.span.to { not is_call(quarters, event, later) }
+        }
+    }
+  }
+}
+
+pub proof fn staged_run_credits_returns(
+  run: Run<Stage>,
+  quarters: [Quarter],
+  event: Span,
+  losses: [Loss],
+  limits: Limits,
+) {
+  require event.from <= run.span.from and run.span.to <= event.to <= quarters.size
+  require losses.size == event.size()
+  require every i, loss in losses { loss == :nothing or quarters[event.from + i].is_low(limits) }
+  require every at in run.span.from..run.span.to {
+    is_stage(run.label, quarters, event, losses, at, limits)
+  }
+
+  claim credits_returns(run, quarters, event, losses, limits)
+
+  prove every at in run.span.from..run.span.to {
+    if run.label == :cranking { not is_move(quarters, at) }
   }
 }

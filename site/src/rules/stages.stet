@@ -2,7 +2,8 @@
 import ./limits { Limits }
 import ./runs { Span }
 import ./stage_rules {
-  has_no_signal, is_back, is_break_over, is_call, is_move, is_needed_start, is_open_call, is_stage,
+  begins_a_return, has_no_signal, is_back, is_break_over, is_call, is_called_off, is_in_a_return,
+  is_move, is_needed_start, is_open_call, is_stage,
 }
 import ./supply { Loss, Quarter, quarter_ms, quarters_per_cycle }
 
@@ -77,7 +78,7 @@ pub fn is_started_early(quarters: [Quarter], event: Span) -> Bool {
 }
 
 // What the controller did last.
-type Action = nothing | called_start | moved_switch(break_ends: Int)
+type Action = nothing | called_start(called_off: Int) | moved_switch(break_ends: Int)
 
 // Takes the loss that's listed for each quarter of the event, and returns a stage for each.
 pub fn stages_of(quarters: [Quarter], event: Span, losses: [Loss], limits: Limits) -> List<Stage> {
@@ -93,18 +94,25 @@ pub fn stages_of(quarters: [Quarter], event: Span, losses: [Loss], limits: Limit
 
   claim begin_at_signals(result, quarters, event, limits)
 
-  // If the start signal is on as the event begins, the wait for the generator is all cranking.
+  // If the start signal is on as the event begins, the wait for the generator is all cranking,
+  // until a return and a fresh start call that off.
   claim every moved in event.from..event.to {
     if quarters[event.from].is_start_on
         and (every at in event.from..moved { not switch_moves(quarters, at) })
         and switch_moves(quarters, moved)
         and quarters[moved].is_on_generator {
-      every i in 0..moved - event.from { result[i] == :cranking }
+      every at in event.from..moved {
+        result[at - event.from] == :cranking
+          or is_called_off(quarters, event, losses, event.from, at, limits)
+      }
     }
   }
 
   mains_back = mains_back_at(quarters, event, losses, limits)
+  moved = first_move(quarters, event) else event.to
+  comebacks = return_starts(quarters, event, losses, limits)
   var action = Action.nothing
+  var has_returned = false
   var stages = List<Stage>()
   spec var acted_at = event.from - 1
   for at in event.from..event.to {
@@ -113,11 +121,13 @@ pub fn stages_of(quarters: [Quarter], event: Span, losses: [Loss], limits: Limit
     // The rules search back for the latest signal, and the loop remembers it.
     invariant is_latest(action, acted_at, quarters, event, losses, at, limits)
 
+    invariant has_returned == is_in_a_return(quarters, event, losses, at - 1, limits)
+
     // A transfer or a cranking that's still open has run unbroken since its signal.
     invariant begin_at_signals(stages, quarters, event, limits)
     invariant match action {
       :moved_switch(break_ends) if at < break_ends => stages.last() == :transfer
-      :called_start if at < mains_back => stages.last() == :cranking
+      :called_start(called_off) if at < min(called_off, mains_back) => stages.last() == :cranking
       else => true
     }
 
@@ -125,16 +135,17 @@ pub fn stages_of(quarters: [Quarter], event: Span, losses: [Loss], limits: Limit
       action = :moved_switch(end_of_break(quarters, event, losses, at, limits))
       spec acted_at = at
     } else if start_is_called(quarters, event, at) {
-      action = :called_start
+      action = :called_start(called_off_at(quarters, event, losses, comebacks, at, limits))
       spec acted_at = at
     }
 
+    has_returned = comebacks[at - event.from] or has_returned and not quarters[at].is_low(limits)
     stage: Stage = match action {
       :moved_switch(break_ends) if at < break_ends => :transfer
-      :called_start if at < mains_back => :cranking
+      :called_start(called_off) if at < min(called_off, mains_back) => :cranking
       _ if losses[at - event.from] == :all_three => :blackout
       _ if losses[at - event.from] != :nothing => :sag
-      :nothing if at < mains_back => :sag
+      _ if at < min(moved, mains_back) and not has_returned => :sag
       else => :recovery
     }
 
@@ -158,7 +169,9 @@ spec fn is_latest(
 ) -> Bool {
   acted_at < end and has_no_signal(quarters, event, acted_at + 1, end) and match action {
     :nothing => acted_at == event.from - 1
-    :called_start => acted_at >= event.from and is_open_call(quarters, event, acted_at, acted_at)
+    :called_start(called_off) => acted_at >= event.from
+      and is_open_call(quarters, event, acted_at, acted_at)
+      and is_called_off_from(called_off, quarters, event, losses, acted_at, limits)
     :moved_switch(break_ends) => acted_at >= event.from
       and is_move(quarters, acted_at)
       and every at in acted_at..event.to {
@@ -196,6 +209,79 @@ spec fn fits(stage: Stage, loss: Loss) -> Bool {
     :sag => loss != :all_three
     :recovery => loss == :nothing
     :cranking | :transfer => true
+  }
+}
+
+// Whether a return begins at each quarter of the event.
+fn return_starts(quarters: [Quarter], event: Span, losses: [Loss], limits: Limits) -> List<Bool> {
+  require event.to <= quarters.size and losses.size == event.size()
+  claim marks_returns(result, quarters, event, losses, limits)
+
+  first_lost = losses.find_where(loss => loss != :nothing) else losses.size
+  last_lost = losses.find_last_where(loss => loss != :nothing) else 0
+  List.filled_by(losses.size, i => {
+    (from, to) = (event.from + i, event.from + i + quarters_per_cycle)
+    first_lost < i <= last_lost - quarters_per_cycle
+      and quarters[from - 1].is_low(limits)
+      and not quarters[from..to].any(quarter => quarter.is_low(limits))
+      and not (quarters[from].begins_short_gap and quarters[to].is_low(limits))
+  })
+}
+
+spec fn marks_returns(
+  comebacks: [Bool],
+  quarters: [Quarter],
+  event: Span,
+  losses: [Loss],
+  limits: Limits,
+) -> Bool {
+  comebacks.size == event.size() and every at in event.from..event.to {
+    comebacks[at - event.from] == begins_a_return(quarters, event, losses, at, limits)
+  }
+}
+
+// Where a return ends the cranking that `call` began, which it does if the next signal is a fresh
+// start. Otherwise it's the event's end.
+fn called_off_at(
+  quarters: [Quarter],
+  event: Span,
+  losses: [Loss],
+  comebacks: [Bool],
+  call: Size,
+  limits: Limits,
+) -> Int {
+  require event.from <= call < event.to <= quarters.size and losses.size == event.size()
+  proved require marks_returns(comebacks, quarters, event, losses, limits)
+  proved require not is_move(quarters, call)
+  claim is_called_off_from(result, quarters, event, losses, call, limits)
+
+  var next = call + 1
+  while next < event.to
+      and not switch_moves(quarters, next)
+      and not start_is_called(quarters, event, next) {
+    invariant call < next <= event.to and has_no_signal(quarters, event, call + 1, next)
+
+    next += 1
+  }
+
+  if next == event.to or switch_moves(quarters, next) { return event.to }
+  back = comebacks[call - event.from..next - event.from].find(true) else return event.to
+  call + back
+}
+
+// Until the next signal, the call is called off from `from` on, and not before.
+spec fn is_called_off_from(
+  from: Int,
+  quarters: [Quarter],
+  event: Span,
+  losses: [Loss],
+  call: Int,
+  limits: Limits,
+) -> Bool {
+  every at in call..event.to {
+    if has_no_signal(quarters, event, call + 1, at + 1) {
+      (at >= from) == is_called_off(quarters, event, losses, call, at, limits)
+    }
   }
 }
 

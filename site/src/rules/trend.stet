@@ -10,7 +10,8 @@ const noise_ms = 40
 
 // Only like is compared with like: a cut of all three wires, captured whole, in which the generator
 // was started and took over. When one wire is lost there's no blackout, and the wait is all in the
-// sag. After an early start, part of the cranking is missing.
+// sag. After an early start, part of the cranking is missing. After a return of the mains, the
+// stages are those of two cuts.
 pub fn is_comparable(event: Event, quarters: [Quarter]) -> Bool {
   claim not (result and event.is_switch_then_cut())
 
@@ -26,6 +27,7 @@ pub fn is_comparable(event: Event, quarters: [Quarter]) -> Bool {
     and event.ending(quarters) == :to_generator
     and event.stages.first_where(run => run.label is :cranking | :transfer)?.label == :cranking
     and not is_started_early(quarters, event.span)
+    and not event.recovers_before_transfer()
     and event.losses.any(run => run.label == :all_three and run.span.from < switched_at)
 }
 

@@ -31,6 +31,9 @@ test "only whole cuts of all three wires that end on the generator are compared"
     ("=sS...X.~|", true),
     ("=22S22X.~|", false),
     ("=..S..|", false),
+    ("=.=.S..X.|", false),
+    ("=.S.=.X.|", true),
+    ("=.S.S=.S.X.|", false),
     ("=S....X.|", true),
     ("S=....X.|", false),
     ("S=.S.S..X.|", false),

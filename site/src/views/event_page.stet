@@ -84,6 +84,11 @@ view Cautions(entry: Entry) {
       "The generator was told to start before the {if event.span.from == 0 { "capture" } else { "event" }}, so part of its cranking is missing. This changeover is left out of the trend."
     </p>
   }
+  if event.recovers_before_transfer() {
+    <p class="alert warning">
+      "The supply came back between two losses before the switch moved, so this changeover is left out of the trend."
+    </p>
+  }
   if event.span.to == @quarters.size {
     <RunsOff>
       "The capture ends before a whole second of steady supply, so this event may have gone on."

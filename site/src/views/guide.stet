@@ -55,8 +55,8 @@ fn meaning(stage: Stage, limits: Limits) -> Text {
   match stage {
     :sag => "The supply is in trouble, but at least one wire still has voltage."
     :blackout => "All three wires are lost, and no start or transfer is under way."
-    :cranking => "From the start signal until the switch is told to move."
+    :cranking => "From the start signal until the switch is told to move. If the mains returns and the generator is then called afresh, the earlier cranking ends at that return."
     :transfer => "From the switch signal to the end of its break, if that begins within {Limit.contact.figure_in(limits)}."
-    :recovery => "Voltage is back, but its strength or frequency isn't steady yet."
+    :recovery => "Voltage is back, but its strength or frequency isn't steady yet, or it's lost again before it has settled."
   }
 }

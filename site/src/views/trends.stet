@@ -35,7 +35,7 @@ pub view Trends(history: History) {
       if not history.drifts.is_empty() { <Drifts history={history}/> }
     </div>
     <p class="footnote">
-      "Only whole cuts of all three wires in which the generator started and took over are compared, unless it was told to start before the event. "
+      "Only whole cuts of all three wires in which the generator started and took over are compared, unless it was told to start before the event, or there's a recovery before the first transfer. "
       if not history.drifts.is_empty() {
         "Earlier is the median of the first {@count / 2}, and later of the last {@count / 2}. A change counts if it's over 10% and over 40 ms. "
       }
