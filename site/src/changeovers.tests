@@ -348,3 +348,24 @@ test "230 V between two breaks is a recovery, and 180 V is a sag" {
       == [(:blackout, 800), (stage, 1600), (:blackout, 1900), (:recovery, 1920)]
   }
 }
+
+fn expect_the_plain_cut(scene: Scene) {
+  expect scene.entry().headline() == "Power cut, generator took over" and is_in_the_trend(scene)
+  expect scene.entry().event?.span.from_ms() == 500
+  expect stage_ends(scene)
+    == [(:blackout, 1500), (:cranking, 5500), (:transfer, 5700), (:recovery, 5720)]
+}
+
+test "a recorder's offset doesn't make a sag of 212 V" {
+  for offset_volts in [6.0, -6.0] {
+    expect_the_plain_cut(Scene { ..changeover, ms: 7700.0, volts: 212.0, offset_volts })
+  }
+}
+
+test "nor does a second harmonic make one of 209 V, at any phase" {
+  set_time_limit(2m)
+  supply = Scene { ..changeover, ms: 7700.0, volts: 209.0, harmonic: 0.02 }
+  for degrees in 0..360 by 30 {
+    expect_the_plain_cut(Scene { ..supply, harmonic_degrees: F64(degrees) })
+  }
+}

@@ -196,3 +196,17 @@ test "a steady dip is one dip, whatever the shape of its waves" (seed: u32) {
   found = findings(scene.entry(), [example("Relay", :l2, limit, 0)])
   expect F64(found[0].outcome.dip.ms()).is_near(ms, 2000.0 / 46.0)
 }
+
+test "a recorder's offset doesn't drop the lift drives, which run on 184 V, or save them" {
+  for (volts, offset_volts, lifts) in [
+    (188.0, 6.0, Verdict.held),
+    (186.0, 3.0, :held),
+    (182.0, 6.0, :dropped),
+  ] {
+    dips = [Dip { from: 1000.0, to: 2000.0, volts }]
+    entry = Scene { ms: 4000.0, dips, offset_volts }.entry()
+    expect entry.event?.stages.map(run => (run.label, run.span.ms())) == [(:sag, 1000)]
+    expect findings(entry, examples).map(it => it.outcome.verdict)
+      == [:held, :held, :held, :held, lifts, :held, :held]
+  }
+}

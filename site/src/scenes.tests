@@ -35,6 +35,8 @@ pub data Scene {
   volts: F64 = 230.0,
   noise_volts: F64 = 0.0,
   offset_volts: F64 = 0.0,
+  harmonic: F64 = 0.0,  // The share of each wave that's added at twice its frequency.
+  harmonic_degrees: F64 = 0.0,
   recorded: Text = "2027-01-05",
 }
 
@@ -86,7 +88,9 @@ pub fn Scene.recording(self) -> Recording {
     switch.note(i, ms < @back_ms or @switch_ms is some(from) and ms >= from)
     for n, wire in Wire.all {
       dip = @dips.first_where(dip => dip.from <= ms < dip.to and dip.wires.has(wire))
-      wave = (dip?.volts else @volts) * 2.0.sqrt() * (tau * (turns - F64(n) / 3.0)).sin()
+      angle = tau * (turns - F64(n) / 3.0)
+      shape = angle.sin() + @harmonic * (2.0 * angle + tau * @harmonic_degrees / 360.0).sin()
+      wave = (dip?.volts else @volts) * 2.0.sqrt() * shape
       bias = (dip?.lean else 0.0) * wave.abs() + @offset_volts
       volts = wave + bias + between(edit noise, -@noise_volts, @noise_volts)
       wires[n].push(i16((volts * 10.0).round().to_int_clamped(-30_000, 30_000)))
