@@ -1,4 +1,5 @@
-import ../scenes { Dip, Scene }
+import random
+import ../scenes { Dip, Scene, between }
 import ./capture { Signal }
 import ./limits { standard }
 
@@ -35,6 +36,31 @@ test "a recorder's offset doesn't lift any quarter above its cycle" {
   var capture = Scene { ms: 200.0, volts: 180.0 }.recording().capture
   for edit sample in capture.l1 { sample += 40 }
   expect measured(capture).all(quarter => 1760 <= quarter.l1 <= 1801)
+}
+
+// A recorder's offset of up to 6 V, or else a second harmonic of 2%.
+fn draw_leaning(edit dice: random.Rng, scene: Scene) -> Scene {
+  phased = Scene { ..scene, degrees: between(edit dice, 0.0, 360.0) }
+  if dice.chance(0.5) {
+    Scene { ..phased, offset_volts: [-6.0, 6.0, between(edit dice, -6.0, 6.0)][dice.below(3)] }
+  } else {
+    Scene { ..phased, harmonic: 0.02, harmonic_degrees: between(edit dice, 0.0, 360.0) }
+  }
+}
+
+// Every limit is compared with these strengths, so this covers the site's and the equipment's.
+test "a steady wave reads within 2 V of its RMS, though it leans to one side" (seed: u32) {
+  var dice = random.new(seed)
+  from = between(edit dice, 100.0, 120.0)
+  to = from + between(edit dice, 60.0, [80.0, 300.0][dice.below(2)])
+  dip = Dip { from, to, volts: [0.0, between(edit dice, 21.0, 282.0)][dice.below(2)] }
+  supply = Scene { ms: to + 100.0, dips: [dip], volts: between(edit dice, 158.0, 282.0) }
+  for i, quarter in measured(draw_leaning(edit dice, supply).recording().capture) {
+    ms = F64(i) * 5.0 + 2.5
+    if ms.is_near(from, 5.0) or ms.is_near(to, 5.0) { continue }
+    real = if from <= ms < to { dip.volts } else { supply.volts }
+    for wire in Wire.all { expect (F64(quarter.on(wire)) / 10.0 - real).abs() < 2.0 }
+  }
 }
 
 test "a break that falls between two quarters' middles still weakens its cycle" {
