@@ -205,6 +205,13 @@ These hold wherever it falls in the wave or the capture. A break means 0 V.
   second, allow 4 V.
 - A dip whose half waves differ by over 10 V, as in a transformer's inrush, is timed to about a cycle
   at each end. It has to hold within 10 V for three whole cycles, or it may show as several dips.
+- **A recorder's offset** of up to 6 V either way, or else a second harmonic of 2%, puts no steady wave
+  on the wrong side of a limit that's 2 V or more from its RMS. That's in a clean capture at 2,000
+  rows a second. **With noise, or at a lower rate, allow 8 V.** A wave is steady if it holds for three
+  cycles. In a shorter dip, and at any dip's edges, allow as much as the offset. Half waves that
+  differ by over 15 V count as lopsided, and the weaker ones can make a dip.
+- Away from 50 Hz, with or without an offset, a cycle or two beside a break or at an end of the
+  capture may read low by about 1.2% for each hertz.
 - Wires that fade over seconds may pass the lost limit at different times, and are then listed one
   by one.
 
@@ -298,7 +305,8 @@ that "Copy for the log" never uses the browser's storage.
 
 - **That the quarters and cycles show what the waves and signals did,** and so the table above, and
   whether a quarter's frequency is steady. The tests draw breaks and dips at any point of the wave
-  and the capture, at 500 to 2,000 rows a second and 46 to 52 Hz, with and without noise.
+  and the capture, at 500 to 2,000 rows a second and 46 to 52 Hz, with and without noise. Offsets
+  and second harmonics are drawn at 50 Hz.
 - **That the stages are those that really happened.** The tests draw ten kinds of whole changeover,
   and compare them with the script that made the waves. A stage that ends at a signal or a break has
   to be within 5 ms, and a recovery that ends by the frequency within 32 ms.

@@ -143,6 +143,14 @@ test "dips that leave some voltage are one dip too, if they're up to 13 ms apart
   expect verdict(entry, :l2, limit, second.to - first.from) != :held
 }
 
+test "two short dips aren't taken for one wave that leans" {
+  dips = [Dip { from: 93.6, to: 115.6, volts: 122.5 }, Dip { from: 119.8, to: 141.8, volts: 122.5 }]
+  for degrees in 0..180 by 5 {
+    entry = Scene { ms: 240.0, dips, rate: 1920.0, degrees: F64(degrees) }.entry()
+    expect verdict(entry, :l2, 55, 48.0) != :held
+  }
+}
+
 test "dips that are 30 ms apart or more are never added together" (seed: u32) {
   var dice = random.new(seed)
   limit: Percent = 10 + dice.below(76)

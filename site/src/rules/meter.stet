@@ -20,16 +20,19 @@ fn samples_per_cycle(capture: Capture) -> F64 { capture.position_at(F64(cycle_ms
 fn readings(capture: Capture, wire: Wire) -> List<Reading> {
   samples = capture.samples(wire)
   step = samples_per_cycle(capture)
+  squares = Squares(samples)
   crossings = rising_crossings(samples)
   middles = List.filled_by(capture.cycle_count(), i => (F64(i) + 0.5) * step)
   waves = middles.map(middle => wave_around(crossings, middle, capture.rate))
-  rough = middles.map(middle => rms(samples, middle, step))
+  rough = middles.map(middle => squares.rms(middle, step))
 
   // A laboring generator's waves last more than 20 ms, and a window that cut one short would make
   // its strength ripple. So wherever there's a wave to follow, the window is as long as that.
   strengths = List.filled_by(middles.size, i => match waves[i] {
-    some(wave) if stays_above(dead_below, wave, rough, step) =>
-      rms(samples, middles[i], wave.to - wave.from)
+    some(wave) if stays_above(dead_below, wave, rough, step) => squares.rms(
+      middles[i],
+      usual_length(waves[max(i - 2, 0)..min(i + 3, waves.size)].filter_map(it => it)),
+    )
     else => rough[i]
   })
 
@@ -44,6 +47,12 @@ fn readings(capture: Capture, wire: Wire) -> List<Reading> {
 pub fn waves_in(samples: [i16], rate: F64) -> List<Wave> {
   crossings = rising_crossings(samples)
   crossings.filter_map(crossing => wave_around(crossings, crossing, rate))
+}
+
+// A dip's edge can move a crossing, the more so with an offset. So a window takes its length from
+// the median of a few waves in a row.
+pub fn usual_length(waves: [Wave]) -> F64 {
+  waves.map(wave => wave.to - wave.from).sorted()[waves.size / 2]
 }
 
 // Where each wave rises through zero.
@@ -92,15 +101,25 @@ fn stays_above(least: Int, wave: Wave, strengths: [Decivolts], step: F64) -> Boo
   strengths[first..end].all(strength => strength >= least)
 }
 
-// A sample that's only partly inside the window counts in part.
-pub fn rms(samples: [i16], middle: F64, length: F64) -> Decivolts {
-  from = max(middle - length / 2.0, 0.0)
-  to = min(middle + length / 2.0, F64(samples.size))
-  var sum = 0.0
-  for i in from.floor().to_int_clamped(0, samples.size)..to.ceil().to_int_clamped(0, samples.size) {
-    share = min(to, F64(i + 1)) - max(from, F64(i))
-    sum += share * F64(samples[i]) * F64(samples[i])
-  }
+// The sum of a wire's squared samples up to each one, which gives any window's RMS at once.
+pub type Squares { sums: List<F64> }
 
-  (sum / (to - from)).sqrt().round().to_int_clamped(0, 40_000)
+pub fn Squares.new(samples: [i16]) -> Squares {
+  var sums = List.filled(samples.size + 1, 0.0)
+  for i, sample in samples { sums[i + 1] = sums[i] + F64(sample) * F64(sample) }
+
+  Squares { sums }
+}
+
+pub fn Squares.end(self) -> F64 { F64(@sums.size - 1) }
+
+pub fn Squares.rms(self, middle: F64, length: F64) -> Decivolts {
+  (from, to) = (max(middle - length / 2.0, 0.0), min(middle + length / 2.0, @end()))
+  ((@up_to(to) - @up_to(from)) / (to - from)).sqrt().round().to_int_clamped(0, 40_000)
+}
+
+// A sample that's only partly before the position counts in part.
+fn Squares.up_to(self, position: F64) -> F64 {
+  whole = position.to_int_clamped(0, @sums.size - 2)
+  @sums[whole] + (position - F64(whole)) * (@sums[whole + 1] - @sums[whole])
 }

@@ -1,12 +1,19 @@
 // Follows each wire's strength through every 5 ms of a capture, keeping its sudden changes sharp.
 import ./capture { Capture }
-import ./meter { Wave, rms, waves_in }
+import ./meter { Squares, Wave, usual_length, waves_in }
 import ./supply {
   Cycle, Decivolts, Pace, Quarter, Wire, cycle_ms, dead_below, quarter_ms, quarters_per_cycle,
 }
 
 // Two half waves that are within 10 V of each other may differ only by ripple.
 pub const most_ripple = 100
+
+// An offset of 6 V keeps them 11 V apart, wave after wave. At over 15 V, it's the supply that's
+// lopsided, and its weak halves count.
+const most_lean = 150
+
+// A steady wave's halves all differ by the same amount, to within 1.5 V.
+const most_spread = 15
 
 // A steady wave is within 20 V of the opposite of what it was half a cycle before.
 const most_mismatch = 200.0
@@ -100,24 +107,57 @@ fn is_flat(sample: i16) -> Bool { -100 <= sample <= 100 }
 
 fn strengths_of(capture: Capture, wire: Wire, middles: [F64]) -> List<Decivolts> {
   samples = capture.samples(wire)
+  squares = Squares(samples)
   waves = waves_in(samples, capture.rate)
+  lengths =
+    List.filled_by(waves.size, i => usual_length(waves[max(i - 2, 0)..min(i + 3, waves.size)]))
 
   // Half a wave is the shortest window whose RMS doesn't depend on where in the wave it begins. So
   // at the capture's ends it's moved inward, and not cut short.
-  windows = middles.map(middle => {
-    reach = nearest(waves, middle).map(wave => (wave.to - wave.from) / 4.0)
-      else capture.position_at(F64(quarter_ms))
-    rms(samples, max(min(middle, F64(samples.size) - reach), reach), 2.0 * reach)
+  halves = middles.map(middle => {
+    reach =
+      nearest(waves, middle).map(i => lengths[i] / 4.0) else capture.position_at(F64(quarter_ms))
+    half_wave(squares, max(min(middle, squares.end() - reach), reach), 2.0 * reach)
   })
 
-  List.filled_by(windows.size, i => without_ripple(sharpened(windows, i), windows, i))
+  windows = halves.map(half => half.strength)
+  List.filled_by(halves.size, i => if halves[i].is_steady {
+    windows[i]
+  } else {
+    without_ripple(sharpened(windows, i), windows, i)
+  })
 }
 
-fn nearest(waves: [Wave], position: F64) -> Wave? {
+fn nearest(waves: [Wave], position: F64) -> Size? {
   next = waves.partition_point(wave => wave.to <= position)
-  waves[max(next - 1, 0)..min(next + 1, waves.size)].min_by(
+  first = max(next - 1, 0)
+  first + try waves[first..min(next + 1, waves.size)].find_min_by(
     wave => (wave.from + wave.to - 2.0 * position).abs()
   )
+}
+
+data HalfWave { strength: Decivolts, is_steady: Bool }
+
+// A recorder's offset or a second harmonic makes a wave lean, so that every other half is stronger.
+// Where five halves in a row agree on that lean, it's taken out. A dip's edge or a short break
+// doesn't repeat like that, so it stays as sharp as it was.
+fn half_wave(squares: Squares, middle: F64, length: F64) -> HalfWave {
+  before = (middle / length - 0.5).to_int_clamped(0, 4)
+  after = ((squares.end() - middle) / length - 0.5).to_int_clamped(0, 4)
+  halves =
+    List.filled_by(before + 1 + after, i => squares.rms(middle + F64(i - before) * length, length))
+
+  for first in 0..halves.size - 4 {
+    [a, b, c, d, e] = halves[first..first + 5] else panic("there are five")
+    low = min(min(a - b, c - b), min(c - d, e - d))
+    high = max(max(a - b, c - b), max(c - d, e - d))
+    lean = 0.clamp(low, high)
+    if high - low > most_spread or lean.abs() > most_lean { continue }
+    excess = (if (before - first) % 2 == 0 { lean } else { -lean }) / 2
+    return HalfWave { strength: halves[before] - excess, is_steady: true }
+  }
+
+  HalfWave { strength: halves[before], is_steady: false }
 }
 
 // Near a sudden change, a quarter's own window takes in some of the other side. The window before
@@ -138,7 +178,7 @@ fn side(own: Decivolts, next: Decivolts, beyond: Decivolts) -> Side {
   Side { slope: min(inner, outer), strength: if inner <= outer { min(own, next) } else { next } }
 }
 
-// A recorder's offset makes every other half wave stronger, which mustn't end a dip. So where the
+// A dip may be too short for its lean to show, and its stronger halves mustn't end it. So where the
 // two halves of a wave are nearly equal, a quarter is no stronger than their mean.
 fn without_ripple(strength: Decivolts, windows: [Decivolts], at: Size) -> Decivolts {
   if windows.size < 5 { return strength }

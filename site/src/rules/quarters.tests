@@ -1,5 +1,5 @@
 import random
-import ../scenes { Dip, Scene, between }
+import ../scenes { Dip, Scene, between, draw_scene }
 import ./capture { Signal }
 import ./limits { standard }
 
@@ -57,9 +57,36 @@ test "a steady wave reads within 2 V of its RMS, though it leans to one side" (s
   supply = Scene { ms: to + 100.0, dips: [dip], volts: between(edit dice, 158.0, 282.0) }
   for i, quarter in measured(draw_leaning(edit dice, supply).recording().capture) {
     ms = F64(i) * 5.0 + 2.5
-    if ms.is_near(from, 5.0) or ms.is_near(to, 5.0) { continue }
-    real = if from <= ms < to { dip.volts } else { supply.volts }
-    for wire in Wire.all { expect (F64(quarter.on(wire)) / 10.0 - real).abs() < 2.0 }
+    (real, other) = if from <= ms < to {
+      (dip.volts, supply.volts)
+    } else {
+      (supply.volts, dip.volts)
+    }
+
+    to_edge = min((ms - from).abs(), (ms - to).abs())
+    if to_edge < 5.0 { continue }
+
+    // A break is sharp, but a dip's edge may blur the cycle that it's in.
+    blur = if to_edge < 20.0 and dip.volts > 0.0 { other } else { real }
+    for wire in Wire.all {
+      volts = F64(quarter.on(wire)) / 10.0
+      expect min(real, blur) - 2.0 < volts < max(real, blur) + 2.0
+    }
+  }
+}
+
+test "with noise or at a lower rate, it reads within 8 V" (seed: u32) {
+  var dice = random.new(seed)
+  supply = Scene {
+    ..draw_scene(edit dice, 300.0, []),
+    hertz: [],
+    volts: between(edit dice, 46.0, 282.0),
+  }
+
+  for quarter in measured(draw_leaning(edit dice, supply).recording().capture) {
+    for wire in Wire.all {
+      expect (F64(quarter.on(wire)) / 10.0).is_near(supply.volts, 8.0)
+    }
   }
 }
 

@@ -254,9 +254,8 @@ test "a dip that begins before its event counts whole in the verdicts, the chart
     i => Text(if i is 3 | 4 { "Probably dropped out" } else { "Rode through" }),
   )
 
-  // 60 ms is at x = 96.6 and 560 ms at 167.3, and 79% is at y = 47. The quarter that's 10 ms before
-  // the break reads 177 V on L1, which makes 70 ms under 77%.
-  expect tab.attribute(css("#dips .wire-l1"), "d") == "M40,254V254H96.6V53H101.5V47H167.3V14"
+  // 60 ms is at x = 96.6 and 560 ms at 167.3, and 79% is at y = 47.
+  expect tab.attribute(css("#dips .wire-l1"), "d") == "M40,254V254H96.6V47H167.3V14"
 
   // The tower follows cursor A, which is where the event begins.
   expect tab.texts(css(".dropouts li")) == ["Lift drives"]
