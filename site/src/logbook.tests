@@ -55,6 +55,11 @@ test "the samples' stages add up to their lengths" {
   ]
 }
 
+test "only the sample that lost one wire has a line of losses" {
+  expect entries_of(tower.studies(), []).flat_map(entry => lines_of(entry)[2..].list())
+    == ["L2 alone lost for 6.50 s; All three lost for 320 ms"]
+}
+
 test "an event that runs off either end of its capture lasts at least its length" {
   for (from, to) in [(0.0, 700.0), (2300.0, 3000.0)] {
     scene = Scene { ms: 3000.0, dips: [Dip { from, to, volts: 190.0 }] }

@@ -48,6 +48,25 @@ test "a cut is copied in tenths of a second, and its table stays as fine as it w
   expect rows(tab, "stages")[1] == "Cranking | 1.51 s | 5.79 s | 4.28 s"
 }
 
+test "a wire that was lost alone before a full cut is logged as the card has it" {
+  tab = Scene {
+    ms: 12_700.0,
+    dips: [Dip { from: 500.0, to: 5500.0, wires: [:l2] }, Dip { from: 5500.0, to: 10_700.0 }],
+    start_ms: 6500.0,
+    switch_ms: 10_500.0,
+    recorded: "2027-01-05 09:30",
+  }.open()
+
+  lines = copy_lines(tab)
+  expect lines == [
+    "5 Jan 2027, 09:30: Power cut, generator took over",
+    "Sag 5.0 s, blackout 1.0 s, cranking 4.0 s, transfer 0.2 s, recovery 0.0 s. In all 10.2 s.",
+    "L2 alone lost for 5.00 s; All three lost for 5.20 s",
+    cut_lines[2],
+  ]
+  expect lines[2] == tab.texts(css(".event-card .loss")).join("; ")
+}
+
 test "sorting the table of equipment doesn't reorder the log" {
   tab = open(cut)
   tab.click(css("#dropouts th button", text: "Equipment"))
