@@ -1,6 +1,8 @@
+import random
 import ./entries { entries_of }
 import ./equipment { Item }
 import ./rules/limits { Limits, standard }
+import ./rules/supply { Wire }
 import ./rules/tolerance { RideThrough, Tolerance }
 import ./samples/tower
 import ./scenes { Dip, Scene }
@@ -58,6 +60,29 @@ test "the samples' stages add up to their lengths" {
 test "only the sample that lost one wire has a line of losses" {
   expect entries_of(tower.studies(), []).flat_map(entry => lines_of(entry)[2..].list())
     == ["L2 alone lost for 6.50 s; All three lost for 320 ms"]
+}
+
+test "any loss of one or two wires is logged apart from that of all three" (seed: u32) {
+  var dice = random.new(seed)
+  var dips = List<Dip>(), totals = Map<Text, Int>(), at = 100
+  for _ in 0..dice.below(5) {
+    wires = dice.sample(Wire.all, 1 + dice.below(3)).sorted_by(wire => Int(wire))
+    name = match wires[..] {
+      [wire] => "{wire.label} alone"
+      [first, second] => "{first.label} and {second.label}"
+      else => "All three"
+    }
+
+    ms = 40 + 20 * dice.below(8)
+    dips.push(Dip { from: F64(at), to: F64(at + ms), wires })
+    totals.get_or_insert(name, 0) += ms
+    at += ms + 60 * dice.below(2)
+  }
+
+  dips.push(Dip { from: 20.0, to: 80.0, volts: 150.0 })
+  line = totals.map((name, ms) => "{name} lost for {ms} ms").join("; ")
+  expected: List<Text> = if totals.any((name, _) => name != "All three") { [line] } else { [] }
+  expect lines_of(Scene { ms: F64(at + 100), dips }.entry())[2..] == expected
 }
 
 test "an event that runs off either end of its capture lasts at least its length" {
