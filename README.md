@@ -95,6 +95,8 @@ already have.
   still rounded as usual, and as few stages as possible go to the tenth on their other side: those
   nearest to a half, and of two that are as near, the earlier is the one that's rounded up. So the
   newest sample's 1.26 s of blackout is logged as 1.2 s, or its stages would come to 10.9 s of 10.8 s.
+- If the event lists a loss of one or two wires, the next line has all of its losses, as its card
+  does: "L2 alone lost for 6.50 s; All three lost for 320 ms".
 - A line follows for each of "Probably dropped out", "Too close to call" and "Capture too short" that
   any equipment has. Names are in the order of their numbers, however the table is sorted.
 - Last come the capture's warnings, in the page's words and with its figures: swells, the frequency,
@@ -244,7 +246,8 @@ waves and showing the answers are only tested. The claims are in site/src/rules,
 entries.stet and logbook.stet.
 
 1. **Losing one wire is always reported separately from losing all three,** in an event's list of
-   losses and their totals. Its title and its log needn't name the one wire.
+   losses and their totals. Its title needn't name the one wire.
+   - The log is given all of those totals if one or two wires were lost, and otherwise none.
    - A listed loss names exactly the wires that are under the lost limit all through it.
    - A loss of the same wires for three quarters in a row is always listed. It's never a recovery,
      and if it's of all three wires, never a sag. A blackout never has a live wire.
@@ -316,7 +319,7 @@ that "Copy for the log" never uses the browser's storage.
   earlier tests all run by them, with the same answers.
 - **The form for the limits,** keeping them, that every event is then listed, and which stays open.
 - **That a median is halfway between the two middle lengths,** and not just somewhere between them.
-- **The log's lines,** that their stages, verdicts and warnings are the page's, and which stages are
+- **The log's lines,** that their stages, losses, verdicts and warnings are the page's, and which stages are
   rounded the other way when some have to be.
 - **All that the page draws and says,** and its controls. test/real_browser.py tries Ctrl with the
   wheel, files of 60 MB and a byte more, new limits for the first of those and its log, a file that

@@ -1,7 +1,7 @@
 // An event as plain lines, for the generator's logbook or a message.
 import ./entries { Entry }
 import ./equipment { Finding }
-import ./rules/events { Event }
+import ./rules/events { Event, LossTotal }
 import ./rules/tenths { nearest_tenths, tenths_that_add_up }
 import ./rules/tolerance { Verdict }
 import ./wording
@@ -11,6 +11,9 @@ pub fn text(entry: Entry, event: Event, findings: [Finding]) -> Text {
     "{wording.stamp(entry.study.recording.recorded)}: {entry.headline()}",
     stages_line(event, event.is_whole(entry.study.quarters)),
   ]
+  losses = losses_to_log(event)
+  if not losses.is_empty() { lines.push(losses.map(wording.loss_total).join("; ")) }
+
   for verdict in [Verdict.dropped, :close, :unknown] {
     names = findings.filter(it => it.outcome.verdict == verdict).map(it => it.item.name)
     if not names.is_empty() { lines.push("{verdict.label}: {names.join("; ")}") }
@@ -19,6 +22,17 @@ pub fn text(entry: Entry, event: Event, findings: [Finding]) -> Text {
   lines += entry.study.warnings.map(wording.warning)
   lines += entry.dip_warnings.map(it => wording.dip_warning(it.item.name, it.outcome))
   lines.join("\n")
+}
+
+fn losses_to_log(event: Event) -> List<LossTotal> {
+  // Losing one wire is reported separately from losing all three in the log too.
+  claim if any run in event.losses { run.label is :one(_) | :two(_, _) } {
+    result == event.loss_totals()
+  } else {
+    result.is_empty()
+  }
+
+  if event.losses.all(run => run.label is :nothing | :all_three) { [] } else { event.loss_totals() }
 }
 
 fn stages_line(event: Event, is_whole: Bool) -> Text {

@@ -1,7 +1,7 @@
 // How the page puts its figures and findings into words.
 import time
 import ./files/recording { Stamp }
-import ./rules/events { Event }
+import ./rules/events { Event, LossTotal }
 import ./rules/limits { Limits, standard }
 import ./rules/supply { Loss, Quarter, cycle_ms }
 import ./rules/tolerance { Outcome, Tolerance }
@@ -93,6 +93,8 @@ pub fn wires(loss: Loss) -> Text {
     :all_three => "All three"
   }
 }
+
+pub fn loss_total(total: LossTotal) -> Text { "{wires(total.loss)} lost for {duration(total.ms)}" }
 
 pub fn warning(found: Warning) -> Text {
   worst = match found.trouble {

@@ -33,7 +33,7 @@ view EventCard(entry: Entry, longest: Int) {
       <span class="losses">
         for i, total in event.loss_totals() key i {
           <span class="loss" class.partial={suggests_a_fault(total)}>
-            "{wording.wires(total.loss)} lost for {wording.duration(total.ms)}"
+            {wording.loss_total(total)}
           </span>
         }
         <Toll entry={entry}/>
