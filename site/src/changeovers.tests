@@ -369,3 +369,28 @@ test "nor does a second harmonic make one of 209 V, at any phase" {
     expect_the_plain_cut(Scene { ..supply, harmonic_degrees: F64(degrees) })
   }
 }
+
+test "one row's spike doesn't cut a transfer short" {
+  dips = [Dip { from: 500.0, to: 5900.0, volts: 15.0 }]
+  expect stage_ends(Scene { ..changeover, ms: 7900.0, dips, spike_ms: 5550.0 })
+    == [(:blackout, 1500), (:cranking, 5500), (:transfer, 5900), (:recovery, 5920)]
+}
+
+// As above, but the switch also has a break from 1 s to 1.06 s.
+fn broken_twice(lost_from: F64, lost_to: F64) -> Scene {
+  scene = back_to_mains(lost_from, lost_to)
+  Scene { ..scene, dips: scene.dips + [Dip { from: 1000.0, to: 1060.0 }] }
+}
+
+test "a switch that bounces is no power cut" {
+  scene = broken_twice(1070.0, 1085.0)
+  expect scene.entry().headline() == "Switched back to the mains"
+  expect stage_ends(scene) == [(:transfer, 1085), (:recovery, 1120)]
+}
+
+test "a loss that comes 100 ms after the switch's break is one" {
+  scene = broken_twice(1160.0, 1460.0)
+  expect scene.entry().headline() == "Switched, then a power cut"
+  expect stage_ends(scene)
+    == [(:transfer, 1060), (:recovery, 1160), (:blackout, 1460), (:recovery, 1480)]
+}

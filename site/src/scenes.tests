@@ -37,6 +37,7 @@ pub data Scene {
   offset_volts: F64 = 0.0,
   harmonic: F64 = 0.0,  // The share of each wave that's added at twice its frequency.
   harmonic_degrees: F64 = 0.0,
+  spike_ms: F64? = none,  // The first row from then on has 200 V added to L1.
   recorded: Text = "2027-01-05",
 }
 
@@ -92,7 +93,9 @@ pub fn Scene.recording(self) -> Recording {
       shape = angle.sin() + @harmonic * (2.0 * angle + tau * @harmonic_degrees / 360.0).sin()
       wave = (dip?.volts else @volts) * 2.0.sqrt() * shape
       bias = (dip?.lean else 0.0) * wave.abs() + @offset_volts
-      volts = wave + bias + between(edit noise, -@noise_volts, @noise_volts)
+      has_spike = wire == :l1 and @spike_ms is some(at) and at <= ms < at + 1000.0 / @rate
+      spike = if has_spike { 200.0 } else { 0.0 }
+      volts = wave + bias + spike + between(edit noise, -@noise_volts, @noise_volts)
       wires[n].push(i16((volts * 10.0).round().to_int_clamped(-30_000, 30_000)))
     }
 
