@@ -253,6 +253,45 @@ test "so are those of a slow switch, whose contacts part at any time that the si
   script.expect_found("Switched back to the mains", limits: Limits { ..standard, contact_ms })
 }
 
+test "so are those of a switch that bounces, even past the contact time" (seed: u32) {
+  var dice = random.new(seed)
+  var script = Script(edit dice)
+  script.scene.back_ms = script.from_ms
+
+  // A recorder may miss a sample's worth of a break at each end of a gap.
+  longest_gap = 19.0 - 2000.0 / script.scene.rate
+  var gaps = List<Dip>(), to = script.from_ms + draw_ms(edit dice)
+  for _ in 0..=dice.below(3) {
+    gap = [longest_gap, between(edit dice, 0.0, longest_gap)][dice.below(2)]
+    gaps.push(Dip { from: to, to: to + gap, volts: script.scene.volts })
+    to += gap + between(edit dice, 25.0, [30.0, 400.0][dice.below(2)])
+  }
+
+  script.add(:transfer, to - script.from_ms, break_slack)
+  script.scene.dips = gaps + script.scene.dips
+  script.recover(edit dice)
+  script.expect_found("Switched back to the mains")
+}
+
+test "so are those of a cut that leaves some voltage, and has a spike in its transfer" (seed: u32) {
+  var dice = random.new(seed)
+  var script = Script(edit dice)
+  script.add(:blackout, draw_ms(edit dice), script.signal_slack())
+  script.crank(draw_ms(edit dice))
+  signal_ms = script.now()
+  script.scene.switch_ms = signal_ms
+  script.add(:transfer, 60.0 + draw_ms(edit dice), break_slack)
+  script.scene.spike_ms = between(edit dice, signal_ms, script.now() - 35.0)
+  script.scene.dips.insert(0, Dip {
+    from: signal_ms - 20.0,
+    to: script.now() - 20.0,
+    volts: between(edit dice, 0.0, 19.0),
+  })
+
+  script.recover(edit dice)
+  script.expect_found("Power cut, generator took over")
+}
+
 test "a healthy supply has no events, even while the generator is tried" (seed: u32) {
   var dice = random.new(seed)
   var scene = draw_scene(edit dice, between(edit dice, 100.0, 600.0), [])

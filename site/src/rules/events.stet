@@ -89,7 +89,8 @@ spec fn follows_signals(event: Event, quarters: [Quarter], limits: Limits) -> Bo
   }
 }
 
-// No transfer holds a loss of all three wires that began over the contact time after its signal.
+// No transfer holds a loss of all three wires that began over the contact time after its signal,
+// unless it follows the switch's break within a cycle.
 spec fn blames_no_late_cut(event: Event, quarters: [Quarter], limits: Limits) -> Bool {
   losses = losses_in(quarters, event.span, limits)
   every run in event.stages {

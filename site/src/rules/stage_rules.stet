@@ -125,7 +125,7 @@ pub spec fn is_called_off(
 }
 
 // The switch's break is the first loss of all three wires that's under way at its move, or begins
-// at most the contact time later. Failing that, it's the first such dip, up to any loss of all
+// at most the contact time later. It carries on through any gap of under a cycle. Failing that, it's the first such dip, up to any loss of all
 // three. Failing that, it takes a cycle.
 pub spec fn is_break_over(
   quarters: [Quarter],
@@ -138,7 +138,7 @@ pub spec fn is_break_over(
   too_late = min(move + limits.contact_ms / 5 + 1, event.to)
   if any later in move..too_late { losses[later - event.from] == :all_three } {
     any last in move..at {
-      losses[last - event.from] == :all_three and losses[last + 1 - event.from] != :all_three
+      losses[last - event.from] == :all_three and not is_soon_lost(quarters, event, losses, last + 1)
     }
   } else if any later in move..too_late { quarters[later].is_low(limits) } {
     (any last in move..at {
@@ -146,6 +146,14 @@ pub spec fn is_break_over(
     }) or any cut in move..=at { losses[cut - event.from] == :all_three }
   } else {
     at >= move + 4
+  }
+}
+
+// Whether all three wires are lost at `from`, or under a cycle later. Four quarters are a cycle,
+// unless the waves show that the gap was shorter.
+pub spec fn is_soon_lost(quarters: [Quarter], event: Span, losses: [Loss], from: Int) -> Bool {
+  any next in from..min(from + 5, event.to) {
+    losses[next - event.from] == :all_three and (next < from + 4 or quarters[from].begins_short_gap)
   }
 }
 
@@ -173,7 +181,7 @@ pub spec fn is_back(
 }
 
 // Whether the loss of all three wires at `at` has been under way since the contact time after the
-// switch's latest move, or that time isn't over.
+// switch's latest move, with no gap of over a cycle, or that time isn't over.
 pub spec fn is_prompt_loss(
   quarters: [Quarter],
   event: Span,
@@ -185,9 +193,14 @@ pub spec fn is_prompt_loss(
     is_move(quarters, move)
       and (every since in move + 1..=at { not is_move(quarters, since) })
       and every since in move + limits.contact_ms / 5..at {
-        losses[since - event.from] == :all_three
+        was_just_lost(event, losses, move, since)
       }
   }
+}
+
+// Whether all three wires are lost at `at`, or in the cycle before it and since the move.
+spec fn was_just_lost(event: Span, losses: [Loss], move: Int, at: Int) -> Bool {
+  any lost in max(at - 4, move)..=at { losses[lost - event.from] == :all_three }
 }
 
 pub proof fn transfer_has_no_late_loss(
@@ -206,14 +219,15 @@ pub proof fn transfer_has_no_late_loss(
   prove every move in event.from..=at {
     if losses[at - event.from] == :all_three
         and not is_break_over(quarters, event, losses, move, at, limits) {
-      every since in move + limits.contact_ms / 5..at { losses[since - event.from] == :all_three }
+      every since in move + limits.contact_ms / 5..at { was_just_lost(event, losses, move, since) }
     }
   } by {
     open_break_goes_on(quarters, event, losses, move, at, limits)
   }
 }
 
-// While the switch's break isn't over, wires that were all lost since its move are still lost.
+// While the switch's break isn't over, wires that were all lost since its move are never back for
+// over a cycle.
 proof fn open_break_goes_on(
   quarters: [Quarter],
   event: Span,
@@ -226,13 +240,30 @@ proof fn open_break_goes_on(
   claim every lost in move..=at {
     if losses[lost - event.from] == :all_three
         and not is_break_over(quarters, event, losses, move, at, limits) {
-      every since in lost..=at { losses[since - event.from] == :all_three }
+      every since in lost..=at { was_just_lost(event, losses, move, since) }
     }
   }
 
   if at > move {
     open_break_goes_on(quarters, event, losses, move, at - 1, limits)
   }
+}
+
+// A spike or a bounce cuts no transfer short. If all three wires are lost in one, and again within
+// three quarters, it's a transfer until then, unless another signal comes first.
+pub proof fn transfer_outlasts_a_gap(
+  quarters: [Quarter],
+  event: Span,
+  losses: [Loss],
+  lost: Int,
+  again: Int,
+  limits: Limits,
+) {
+  require event.from <= lost < again < event.to <= quarters.size and losses.size == event.size()
+  require losses[lost - event.from] == :all_three and losses[again - event.from] == :all_three
+  require again - lost <= 4 and has_no_signal(quarters, event, lost + 1, again + 1)
+  require is_stage(:transfer, quarters, event, losses, lost, limits)
+  claim every at in lost..=again { is_stage(:transfer, quarters, event, losses, at, limits) }
 }
 
 // No return begins in a sag, or in a cranking that goes on to a later call.
