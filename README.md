@@ -142,10 +142,12 @@ already have.
 - The latest signal counts, so a start that comes after the switch has gone back to the mains is
   cranking again. One that comes while the switch is on the generator is ignored.
 - The **switch's break** is the first loss of all three wires that's under way at its signal, or
-  begins at most the contact time after it, however long that loss lasts. Failing that, it's the
-  first dip that's under way or begins in that time, and it ends, at the latest, where a loss of all
-  three begins. Failing that, it's one cycle. A later loss takes its stage by the other rules, so **a
-  switch that's slower than the contact time reads as a power cut**.
+  begins at most the contact time after it, however long that loss lasts. It carries on through a gap
+  of under a cycle to the next such loss, even past the contact time, though the list of lost wires
+  may show the gap. With no such loss, it's the first dip that's under way or begins in that time,
+  and it ends, at the latest, where a loss of all three begins. Failing that, it's one cycle. A later
+  loss takes its stage by the other rules, so **a switch that's slower than the contact time reads
+  as a power cut**.
 - An event that begins with the switch's move, and later has all three wires lost outside a transfer,
   is titled "Switched, then a power cut". It's left out of the trend.
 - If the start signal is **already on** when an event begins, and the switch's first move is to the
@@ -155,7 +157,7 @@ already have.
 - A break that begins up to 10 ms before the switch signal is the switch's own, and not a power cut.
 - For equipment, a **dip** ends only when the supply has stayed at or over its limit for a whole
   cycle. It runs from its first moment under the limit to its last, gaps included. The verdicts, the
-  chart of dips and the replay go by that, and losses and stages don't.
+  chart of dips and the replay go by that, and losses don't.
 - Equipment **probably dropped out** if its longest dip outlasted its tolerance by more than a cycle.
   Within a cycle either way, it's too close to call. Overvoltage and frequency play no part in that.
   A dip that's under a cycle from an end of the capture may go on beyond it, so it's never ridden
@@ -198,9 +200,10 @@ These hold wherever it falls in the wave or the capture. A break means 0 V.
 - A break is timed to about 5 ms and a dip to about 10 ms, or 15 ms if it's barely one wave long.
   The verdict goes by the length that's shown. About one clean cut in 100 begins with 5 ms of sag.
   A return is timed as a dip is, and may have such a sag at either end.
-- A gap between two breaks ends no dip if it's up to 18 ms at 2,000 rows a second, or 15 ms at 500.
-  Between dips that leave some voltage and last a whole wave, that's 13 ms. Nearer 20 ms, a gap may
-  be taken for a whole cycle. One of 20 to 30 ms may be taken for less, which errs toward dropping.
+- A gap between two breaks ends no dip or transfer if it's up to 18 ms at 2,000 rows a second, or
+  15 ms at 500. Between dips that leave some voltage and last a whole wave, that's 13 ms. Nearer
+  20 ms, a gap may be taken for a whole cycle. One of 20 to 30 ms may be taken for less, which errs
+  toward dropping.
 - No frequency is quoted in a break of 10 ms or more, or a dip under 46 V of 20 ms or more. A
   shorter one that's missed may bend the frequency beside it, by up to about 4%.
 - In a clean capture, a dip need only be half a volt under the limit. With noise, or at 500 rows a
@@ -263,7 +266,9 @@ entries.stet and logbook.stet.
    - A transfer begins only at a move of the switch, and every move is in one. So if the switch's
      break begins just before its signal, that part is still a blackout or a sag.
    - No transfer holds a listed loss of all three wires that began over the contact time after the
-     switch's latest move.
+     switch's latest move, unless it came within a cycle of the one before.
+   - A gap of up to 15 ms between two such losses ends no transfer, unless another signal comes.
+     Telling whether one of about 20 ms was a whole cycle, here or for a return, is only tested.
    - Cranking begins only where the start signal comes on, or is on as the event begins. It lasts
      until the switch moves, the supply is back, or a return begins that a fresh start follows.
    - No return begins in a sag, and no cranking runs on from a return's beginning into a fresh start.
@@ -310,9 +315,10 @@ that "Copy for the log" never uses the browser's storage.
   whether a quarter's frequency is steady. The tests draw breaks and dips at any point of the wave
   and the capture, at 500 to 2,000 rows a second and 46 to 52 Hz, with and without noise. Offsets
   and second harmonics are drawn at 50 Hz.
-- **That the stages are those that really happened.** The tests draw ten kinds of whole changeover,
+- **That the stages are those that really happened.** The tests draw twelve kinds of whole changeover,
   and compare them with the script that made the waves. A stage that ends at a signal or a break has
-  to be within 5 ms, and a recovery that ends by the frequency within 32 ms.
+  to be within 5 ms, a return's ends within 10 ms, and a recovery that ends by the frequency within
+  32 ms.
 - **Reading files and their dates,** knowing a repeated capture, an event's title, and when in the
   replay a piece of equipment drops out.
 - **That the standard limits give the answers that the page gave before it had any others.** The

@@ -415,7 +415,16 @@ test "one row's spike doesn't cut a transfer short" {
     == [(:blackout, 1500), (:cranking, 5500), (:transfer, 5900), (:recovery, 5920)]
 }
 
-// As above, but the switch also has a break from 1 s to 1.06 s.
+test "nor does one on noisy wires that are too faint for every wave to be timed" {
+  dips = [Dip { from: 100.0, to: 400.0, volts: 14.0 }]
+  faint = Scene { ms: 420.0, dips, switch_ms: 150.0, rate: 1000.0, noise_volts: 2.0 }
+  for degrees in 0..360 by 10 {
+    scene = Scene { ..faint, degrees: F64(degrees), spike_ms: 222.0 }
+    expect stage_ends(scene)[..2] == [(:blackout, 150), (:transfer, 400)]
+  }
+}
+
+// The switch goes back to the mains with a break from 1 s to 1.06 s, and there's a later loss.
 fn broken_twice(lost_from: F64, lost_to: F64) -> Scene {
   scene = back_to_mains(lost_from, lost_to)
   Scene { ..scene, dips: scene.dips + [Dip { from: 1000.0, to: 1060.0 }] }
@@ -424,7 +433,7 @@ fn broken_twice(lost_from: F64, lost_to: F64) -> Scene {
 test "a switch that bounces is no power cut" {
   scene = broken_twice(1070.0, 1085.0)
   expect scene.entry().headline() == "Switched back to the mains"
-  expect stage_ends(scene) == [(:transfer, 1085), (:recovery, 1120)]
+  expect stage_ends(scene) == [(:transfer, 1085)]
 }
 
 test "a loss that comes 100 ms after the switch's break is one" {

@@ -110,8 +110,12 @@ test "verdicts go in their own order, and names in the list's, without what rode
     bearing("Locks", 900),
     bearing("Lift", 20),
   ]
-  expect logs(Scene { ms: 2000.0, dips }, items)[0][2..]
-    == ["L1 alone lost for 300 ms; L2 alone lost for 1.20 s", "Probably dropped out: Pump; Lift", "Too close to call: Fan", "Capture too short: UPS"]
+  expect logs(Scene { ms: 2000.0, dips }, items)[0][2..] == [
+    "L1 alone lost for 300 ms; L2 alone lost for 1.20 s",
+    "Probably dropped out: Pump; Lift",
+    "Too close to call: Fan",
+    "Capture too short: UPS",
+  ]
 }
 
 test "each of a capture's events has all of its warnings, after the verdicts" {

@@ -171,6 +171,22 @@ test "the switch's break begins at most 500 ms after its own signal" {
     == [(:transfer, 20), (:recovery, 485), (:blackout, 35)]
 }
 
+// The transfer of a break that has the given gap in it, 600 ms after the switch's signal.
+fn transfer_ms(gap: Size, is_short: Bool = false) -> Int {
+  var quarters = sketch("=X{".".repeat(40)}|")
+  for at in 124..124 + gap {
+    quarters[at] = Quarter { ..quarters[0], is_on_generator: true }
+  }
+
+  quarters[124].begins_short_gap = is_short
+  find_events(quarters, standard)[0].quarters_in(:transfer) * 5
+}
+
+test "the switch's break carries on through a gap of under a cycle, even past the contact time" {
+  expect [1, 3, 4, 5].map(gap => transfer_ms(gap)) == [800, 800, 600, 600]
+  expect [4, 5].map(gap => transfer_ms(gap, is_short: true)) == [800, 600]
+}
+
 test "a switch that's slower than that reads as a power cut" {
   expect outline("=2S2X{"2".repeat(30)}..|") == ["sag 1, cranking 1, transfer 30, blackout 2"]
 }

@@ -15,6 +15,10 @@ const most_lean = 150
 // A steady wave's halves all differ by the same amount, to within 1.5 V.
 const most_spread = 15
 
+// Under 20 V, some waves make no crossing, so two may pass for one. A window that followed them
+// would spread a spike over a whole cycle.
+const faintest_wave = 200
+
 // A steady wave is within 20 V of the opposite of what it was half a cycle before.
 const most_mismatch = 200.0
 
@@ -109,6 +113,7 @@ fn strengths_of(capture: Capture, wire: Wire, middles: [F64]) -> List<Decivolts>
   samples = capture.samples(wire)
   squares = Squares(samples)
   waves = waves_in(samples, capture.rate)
+    .filter(wave => squares.rms((wave.from + wave.to) / 2.0, wave.to - wave.from) >= faintest_wave)
   lengths =
     List.filled_by(waves.size, i => usual_length(waves[max(i - 2, 0)..min(i + 3, waves.size)]))
 

@@ -125,8 +125,8 @@ pub spec fn is_called_off(
 }
 
 // The switch's break is the first loss of all three wires that's under way at its move, or begins
-// at most the contact time later. It carries on through any gap of under a cycle. Failing that, it's the first such dip, up to any loss of all
-// three. Failing that, it takes a cycle.
+// at most the contact time later. It carries on through any gap of under a cycle. Failing that,
+// it's the first such dip, up to any loss of all three. Failing that, it takes a cycle.
 pub spec fn is_break_over(
   quarters: [Quarter],
   event: Span,
@@ -138,7 +138,8 @@ pub spec fn is_break_over(
   too_late = min(move + limits.contact_ms / 5 + 1, event.to)
   if any later in move..too_late { losses[later - event.from] == :all_three } {
     any last in move..at {
-      losses[last - event.from] == :all_three and not is_soon_lost(quarters, event, losses, last + 1)
+      losses[last - event.from] == :all_three
+        and not is_soon_lost(quarters, event, losses, last + 1)
     }
   } else if any later in move..too_late { quarters[later].is_low(limits) } {
     (any last in move..at {

@@ -3,7 +3,7 @@ import ./limits { Limits }
 import ./runs { Span }
 import ./stage_rules {
   begins_a_return, has_no_signal, is_back, is_break_over, is_call, is_called_off, is_in_a_return,
-  is_move, is_needed_start, is_open_call, is_stage,
+  is_move, is_needed_start, is_open_call, is_soon_lost, is_stage,
 }
 import ./supply { Loss, Quarter, quarter_ms, quarters_per_cycle }
 
@@ -337,16 +337,43 @@ fn end_of_break(
 
   later_losses = losses[move - event.from..]
   cut = move + (later_losses.find(:all_three) else later_losses.size)
-  length = end_of_prompt_run(later_losses, limits, loss => loss == :all_three)
-    else end_of_prompt_run(quarters[move..cut], limits, quarter => quarter.is_low(limits))
-    else quarters_per_cycle
-  move + length
+  if cut < event.to and cut - move <= contact_quarters(limits) {
+    return end_of_cut(quarters, event, losses, cut)
+  }
+
+  move + (end_of_prompt_dip(quarters[move..cut], limits) else quarters_per_cycle)
 }
 
-// The end of the first run, if it begins in the time that the contacts have.
-fn end_of_prompt_run<T>(items: [T], limits: Limits, is_in_run: fn(T) -> Bool) -> Int? {
-  from = try items.find_where(is_in_run)
+// Where the loss of all three wires at `from` ends. A spike or a bouncing contact may leave a gap,
+// so it goes on unless that lasts a cycle.
+fn end_of_cut(quarters: [Quarter], event: Span, losses: [Loss], from: Size) -> Size {
+  require event.from <= from < event.to <= quarters.size and losses.size == event.size()
+  require losses[from - event.from] == :all_three
+  claim from < result <= event.to and losses[result - 1 - event.from] == :all_three
+  claim not is_soon_lost(quarters, event, losses, result)
+  claim every last in from..result - 1 {
+    if losses[last - event.from] == :all_three { is_soon_lost(quarters, event, losses, last + 1) }
+  }
+
+  var end = from + 1
+  for at in from + 1..event.to {
+    gap = at - end
+    if gap > quarters_per_cycle
+        or gap == quarters_per_cycle and not quarters[end].begins_short_gap {
+      break
+    }
+
+    if losses[at - event.from] == :all_three { end = at + 1 }
+  }
+
+  end
+}
+
+// The end of the first dip, if it begins in the time that the contacts have.
+fn end_of_prompt_dip(quarters: [Quarter], limits: Limits) -> Int? {
+  from = try quarters.find_where(quarter => quarter.is_low(limits))
   if from > contact_quarters(limits) { return none }
-  length = items[from..].find_where(item => not is_in_run(item)) else return items.size
+  length =
+    quarters[from..].find_where(quarter => not quarter.is_low(limits)) else return quarters.size
   from + length
 }
