@@ -239,6 +239,27 @@ The rest are **only known for the standard limits**, apart from a few single cas
   without one or two.** At 150 V, that's about one in 150 of the breaks under 6 ms in a healthy
   supply.
 
+## Known limits
+
+REVIEWS.md has an input for each of these.
+
+- A deep notch just after each zero crossing, as a thyristor drive can make, gives a wrong frequency.
+  The event may then never end, and is left out of the trend.
+- A file's refusal is lost if more files are chosen while its batch is loading.
+- The download of a capture near 60 MB may be over that, and then won't load.
+- A switch signal that pulses at 50 Hz for 20 minutes takes over a minute to load, and to reopen.
+- The cursors say "Too weak to measure" of a short recovery at 230 V, since it's next to a break.
+- Every event has its capture's time, however far into the capture it comes.
+- A switch's break that fades to the lost limit only after the contact time reads as a power cut.
+- A wrong frequency during an event gets no warning, and nor does a swell of under three cycles,
+  however high.
+- An export that only overlaps a saved capture isn't refused, so its cut counts twice in the trend.
+- A start relay that bounces on for even one row may count as a start.
+- The angles between the wires aren't checked, so a wire that's fed in step from another, or a
+  generator that turns the wrong way, goes unnoticed.
+- There's no limit on what's saved. Each capture of 49 MB adds about half a second to opening the
+  page, and 140 of them took over 5 GB of memory.
+
 ## The rules, and how they're kept
 
 ### Proved

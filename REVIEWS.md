@@ -1,5 +1,8 @@
 # Reviews
 
+Bugs 1, 4 and 5 have since been fixed, and questions 1 and 7 settled, as README.md now says. The rest
+stand.
+
 ## 9 January 2027, at e764ae7
 
 I tried the built site in Chromium, with simulated waves. There are three bugs.
