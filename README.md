@@ -47,9 +47,9 @@ already have.
 - The date can also be in the file's name, or be entered later. A note's date counts only if it
   follows `Recorded`, stands alone, or has a plain label such as `Date` or `Trigger time`. A note that
   begins with `Recorded` comes first, then one that only has that word before its date, then the rest.
-- A time may follow the date, even after a dash, as `14:20`, `14-20`, `1420` or `2:20 p.m.` Digits with
-  a unit are no time, as in `1250kVA` or `1250 kVA`. The only letters that a time may run into are am,
-  pm, h, hr, hrs, Z, UTC, GMT and WAT.
+- A time may follow the date, even after a dash, as `14:20`, `14-20`, `1420` or `2:20 p.m.` Digits
+  with a unit are no time, as in `1250kVA` or `1250 kVA`. The only letters that a time may run into
+  are am, pm, h, hr, hrs, Z, UTC, GMT and WAT.
 - A date without a time takes one from a plain label such as `Time` or `Trigger time`, or else from a
   file name with the same date. A label on the line of another day's date that has no time, or on
   the next line, goes with that day and isn't used.
@@ -130,9 +130,10 @@ already have.
   all three wires are lost, and **sag** if one or two are. With none lost, it's **recovery** once the
   switch has moved or the supply is back, and in a return, and otherwise sag. An event may skip a
   stage, or come back to one.
-- A **return** is a cycle or more with no wire low, between two listed losses of any wires. If the start
-  signal comes on afresh after a return begins, and before the switch moves, the cranking that was
-  under way ends where the first such return begins. Otherwise cranking goes on through a return.
+- A **return** is a cycle or more with no wire low, between two listed losses of any wires. If the
+  start signal comes on afresh after a return begins, and before the switch moves, the cranking that
+  was under way ends where the first such return begins. Otherwise cranking goes on through a
+  return.
 - A changeover with **a recovery before its first transfer** is left out of the trend, and its page
   says why.
 - Cranking outlasts the start signal, which may be a pulse. So a start that's given up after 1 s
@@ -210,11 +211,11 @@ These hold wherever it falls in the wave or the capture. A break means 0 V.
   second, allow 4 V.
 - A dip whose half waves differ by over 10 V, as in a transformer's inrush, is timed to about a cycle
   at each end. It has to hold within 10 V for three whole cycles, or it may show as several dips.
-- **A recorder's offset** of up to 6 V either way, or else a second harmonic of 2%, puts no steady wave
-  on the wrong side of a limit that's 2 V or more from its RMS. That's in a clean capture at 2,000
-  rows a second. **With noise, or at a lower rate, allow 8 V.** A wave is steady if it holds for three
-  cycles. In a shorter dip, and at any dip's edges, allow as much as the offset. Half waves that
-  differ by over 15 V count as lopsided, and the weaker ones can make a dip.
+- **A recorder's offset** of up to 6 V either way, or else a second harmonic of 2%, puts no steady
+  wave on the wrong side of a limit that's 2 V or more from its RMS. That's in a clean capture at
+  2,000 rows a second. **With noise, or at a lower rate, allow 8 V.** A wave is steady if it holds
+  for three cycles. In a shorter dip, and at any dip's edges, allow as much as the offset. Half
+  waves that differ by over 15 V count as lopsided, and the weaker ones can make a dip.
 - Away from 50 Hz, with or without an offset, a cycle or two beside a break or at an end of the
   capture may read low by about 1.2% for each hertz.
 - Wires that fade over seconds may pass the lost limit at different times, and are then listed one
@@ -346,8 +347,8 @@ that "Copy for the log" never uses the browser's storage.
   earlier tests all run by them, with the same answers.
 - **The form for the limits,** keeping them, that every event is then listed, and which stays open.
 - **That a median is halfway between the two middle lengths,** and not just somewhere between them.
-- **The log's lines,** that their stages, losses, verdicts and warnings are the page's, and which stages are
-  rounded the other way when some have to be.
+- **The log's lines,** that their stages, losses, verdicts and warnings are the page's, and which
+  stages are rounded the other way when some have to be.
 - **All that the page draws and says,** and its controls. test/real_browser.py tries Ctrl with the
   wheel, files of 60 MB and a byte more, new limits for the first of those and its log, a file that
   comes as the page opens, and a browser that refuses storage or the clipboard, on the built site.
