@@ -242,8 +242,6 @@ The rest are **only known for the standard limits**, apart from a few single cas
 
 ## Known limits
 
-REVIEWS.md has an input for each of these.
-
 - A deep notch just after each zero crossing, as a thyristor drive can make, gives a wrong frequency.
   The event may then never end, and is left out of the trend.
 - A file's refusal is lost if more files are chosen while its batch is loading.
@@ -260,6 +258,13 @@ REVIEWS.md has an input for each of these.
   generator that turns the wrong way, goes unnoticed.
 - There's no limit on what's saved. Each capture of 49 MB adds about half a second to opening the
   page, and 140 of them took over 5 GB of memory.
+- "Calibration recorded 2026-03-01" beats "Date: 2027-01-05".
+- On a supply that's a few volts over the low limit, a jump in phase of about 10° can show as an
+  event.
+- Under 1,000 rows a second, 7% of harmonics can make a sag or a wrong frequency of a supply that's
+  just inside its limits.
+- A rate of 499.99 is refused as "500 samples a second, and it needs from 500".
+- A double click on a piece of equipment's Remove takes the next one too. Each has its Undo.
 
 ## The rules, and how they're kept
 
@@ -353,8 +358,7 @@ that "Copy for the log" never uses the browser's storage.
   wheel, files of 60 MB and a byte more, new limits for the first of those and its log, a file that
   comes as the page opens, and a browser that refuses storage or the clipboard, on the built site.
 
-The tests use simulated waves. No capture from a real recorder has been tried. REVIEWS.md has the
-bugs that a review found in these parts.
+The tests use simulated waves. No capture from a real recorder has been tried.
 
 ### Checked as it runs
 
