@@ -4,7 +4,7 @@ import ./history { history_of }
 import ./rules/limits { ContactMs, Limits, standard }
 import ./rules/stages { Stage }
 import ./rules/supply { Wire }
-import ./scenes { Dip, Scene, between, changeover, draw_scene, second_failure }
+import ./scenes { Dip, On, Scene, between, changeover, draw_scene, second_failure }
 import ./study { Study }
 
 // A stage as it really happened. Its end may be found `slack_ms` out.
@@ -56,12 +56,12 @@ fn Script.fail_mains(edit self, edit dice: random.Rng) {
 }
 
 fn Script.crank(edit self, ms: F64, wires: [Wire] = Wire.all) {
-  @scene.start_ms = @now()
+  @scene.start.push(On { from: @now() })
   @add(:cranking, ms, @signal_slack(), wires: wires)
 }
 
 fn Script.transfer(edit self, edit dice: random.Rng) {
-  @scene.switch_ms = @now()
+  @scene.switch.push(On { from: @now() })
   @add(:transfer, draw_ms(edit dice), break_slack)
 }
 
@@ -83,7 +83,12 @@ fn Script.recover(edit self, edit dice: random.Rng) {
   }
 }
 
-fn Script.expect_found(edit self, headline: Str, limits: Limits = standard) {
+fn Script.expect_found(
+  edit self,
+  headline: Str,
+  limits: Limits = standard,
+  forgives_brief_sags: Bool = false,
+) {
   @scene.ms = @now() + 1100.0
   entry = @scene.entry(limits: limits)
   event = entry.event else panic("an entry was checked for its event")
@@ -95,9 +100,7 @@ fn Script.expect_found(edit self, headline: Str, limits: Limits = standard) {
   has_edge =
     @steps[0].stage is :blackout | :transfer and first.label == :sag and first.span.size() == 1
   var stages = event.stages[if has_edge { 1 } else { 0 }..].list()
-
-  // So may the breaks on each side of a return.
-  if @scene.restart_ms is not none {
+  if forgives_brief_sags {
     stages.retain(run => run.label != :sag or run.span.size() > 1)
   }
 
@@ -126,7 +129,7 @@ test "so are a lost wire's, though the switch's contacts part a while after its 
   script.add(:sag, draw_ms(edit dice), script.signal_slack(), wires: [wire])
   script.crank(draw_ms(edit dice), wires: [wire])
   script.transfer(edit dice)
-  signal_ms = script.scene.switch_ms else panic("the switch has moved")
+  signal_ms = script.scene.switch[0].from
   parted_ms = signal_ms + between(edit dice, 0.0, script.now() - signal_ms - 25.0)
   script.scene.dips.insert(0, Dip {
     from: signal_ms,
@@ -143,7 +146,7 @@ test "so are those of a cut that ends while the generator is cranking" (seed: u3
   var dice = random.new(seed)
   var script = Script(edit dice)
   script.fail_mains(edit dice)
-  script.scene.start_ms = script.now()
+  script.scene.start.push(On { from: script.now() })
   script.add(:cranking, draw_ms(edit dice), break_slack)
   script.recover(edit dice)
   script.expect_found("Power cut, no changeover")
@@ -153,9 +156,11 @@ test "so are those of a cut whose start signal is a pulse, of any length" (seed:
   var dice = random.new(seed)
   var script = Script(edit dice)
   script.fail_mains(edit dice)
+  called_ms = script.now()
   script.crank(draw_ms(edit dice))
   one_row = 1000.0 / script.scene.rate
-  script.scene.pulse_ms = one_row + between(edit dice, 0.0, [0.0, 5.0, 500.0][dice.below(3)])
+  pulse_ms = one_row + between(edit dice, 0.0, [0.0, 5.0, 500.0][dice.below(3)])
+  script.scene.start[0].to = called_ms + pulse_ms
   script.transfer(edit dice)
   script.recover(edit dice)
   script.expect_found("Power cut, generator took over")
@@ -165,7 +170,7 @@ test "so are those of a cut whose generator was called early" (seed: u32) {
   var dice = random.new(seed)
   var script = Script(edit dice)
   script.crank(draw_ms(edit dice))
-  script.scene.start_ms = between(edit dice, 0.0, script.from_ms - 10.0)
+  script.scene.start[0].from = between(edit dice, 0.0, script.from_ms - 10.0)
   script.transfer(edit dice)
   script.recover(edit dice)
   script.expect_found("Power cut, generator took over")
@@ -174,7 +179,7 @@ test "so are those of a cut whose generator was called early" (seed: u32) {
 test "so are those of a return to a mains that fails again at once" (seed: u32) {
   var dice = random.new(seed)
   var script = Script(edit dice)
-  script.scene.back_ms = script.from_ms
+  script.scene.switch.push(On { to: script.from_ms })
   script.add(:transfer, draw_ms(edit dice), break_slack)
   script.add(:recovery, draw_ms(edit dice), break_slack, volts: script.scene.volts)
   script.add(:blackout, draw_ms(edit dice), script.signal_slack())
@@ -189,7 +194,6 @@ test "so are those of a mains that comes back, and fails again before a fresh st
   var script = Script(edit dice)
   script.fail_mains(edit dice)
   called_ms = script.now()
-  script.scene.start_ms = called_ms
 
   // A return goes by the low limit, so its ends are timed as a dip's are.
   script.add(:cranking, draw_ms(edit dice), dip_slack)
@@ -198,12 +202,14 @@ test "so are those of a mains that comes back, and fails again before a fresh st
     script.add(:blackout, draw_ms(edit dice), break_slack)
   }
 
-  script.scene.pulse_ms = between(edit dice, 5.0, script.now() - called_ms - 10.0)
-  script.scene.restart_ms = script.now()
-  script.add(:cranking, draw_ms(edit dice), script.signal_slack())
+  pulse_ms = between(edit dice, 5.0, script.now() - called_ms - 10.0)
+  script.scene.start.push(On { from: called_ms, to: called_ms + pulse_ms })
+  script.crank(draw_ms(edit dice))
   script.transfer(edit dice)
   script.recover(edit dice)
-  script.expect_found("Power cut, generator took over")
+
+  // The breaks on each side of a return may weaken a quarter, as the first break may.
+  script.expect_found("Power cut, generator took over", forgives_brief_sags: true)
   expect not is_in_the_trend(script.scene)
 }
 
@@ -211,9 +217,9 @@ test "so are those of a switch with no break, and a cut over half a second later
   var dice = random.new(seed)
   var script = Script(edit dice)
   if dice.chance(0.5) {
-    script.scene.back_ms = script.from_ms
+    script.scene.switch.push(On { to: script.from_ms })
   } else {
-    script.scene.switch_ms = script.from_ms
+    script.scene.switch.push(On { from: script.from_ms })
   }
 
   script.add(:transfer, 20.0, script.signal_slack(), volts: script.scene.volts)
@@ -230,9 +236,9 @@ test "so are those of a generator that trips after a transfer that only dents th
   var script = Script(edit dice)
   volts = between(edit dice, 50.0, 200.0)
   script.add(:sag, draw_ms(edit dice), script.signal_slack(), volts: volts)
-  script.scene.start_ms = script.now()
+  script.scene.start.push(On { from: script.now() })
   script.add(:cranking, draw_ms(edit dice), script.signal_slack(), volts: volts)
-  script.scene.switch_ms = script.now()
+  script.scene.switch.push(On { from: script.now() })
   script.add(:transfer, between(edit dice, 515.0, 1500.0), break_slack, volts: volts)
   script.add(:blackout, draw_ms(edit dice), break_slack)
   script.recover(edit dice)
@@ -246,7 +252,7 @@ test "so are those of a slow switch, whose contacts part at any time that the si
   var script = Script(edit dice)
   contact_ms: ContactMs = 100 + 10 * dice.below(291)
   wait_ms = (F64(contact_ms) - 10.0) * [1.0, dice.float()][dice.below(2)]
-  script.scene.back_ms = script.from_ms
+  script.scene.switch.push(On { to: script.from_ms })
   script.add(:transfer, wait_ms + draw_ms(edit dice), break_slack)
   script.scene.dips[0].from += wait_ms
   script.recover(edit dice)
@@ -256,7 +262,7 @@ test "so are those of a slow switch, whose contacts part at any time that the si
 test "so are those of a switch that bounces, even past the contact time" (seed: u32) {
   var dice = random.new(seed)
   var script = Script(edit dice)
-  script.scene.back_ms = script.from_ms
+  script.scene.switch.push(On { to: script.from_ms })
 
   // A recorder may miss a sample's worth of a break at each end of a gap.
   longest_gap = 19.0 - 2000.0 / script.scene.rate
@@ -279,7 +285,7 @@ test "so are those of a cut that leaves some voltage, and has a spike in its tra
   script.add(:blackout, draw_ms(edit dice), script.signal_slack())
   script.crank(draw_ms(edit dice))
   signal_ms = script.now()
-  script.scene.switch_ms = signal_ms
+  script.scene.switch.push(On { from: signal_ms })
   script.add(:transfer, 60.0 + draw_ms(edit dice), break_slack)
   script.scene.spike_ms = between(edit dice, signal_ms, script.now() - 35.0)
   script.scene.dips.insert(0, Dip {
@@ -295,13 +301,19 @@ test "so are those of a cut that leaves some voltage, and has a spike in its tra
 test "a healthy supply has no events, even while the generator is tried" (seed: u32) {
   var dice = random.new(seed)
   var scene = draw_scene(edit dice, between(edit dice, 100.0, 600.0), [])
-  scene.start_ms = between(edit dice, 0.0, scene.ms)
+  scene.start = [On { from: between(edit dice, 0.0, scene.ms) }]
   expect Study("scene", scene.recording(), standard).events.is_empty()
 }
 
 test "a start that's marked in just one row is cranking" {
   dips = [Dip { from: 100.0, to: 600.0 }]
-  entry = Scene { ms: 600.0, dips, start_ms: 200.0, pulse_ms: 0.5, switch_ms: 500.0 }.entry()
+  entry = Scene {
+    ms: 600.0,
+    dips,
+    start: [On { from: 200.0, to: 200.5 }],
+    switch: [On { from: 500.0 }],
+  }.entry()
+
   expect entry.event?.stages.map(run => (run.label, run.span.ms()))
     == [(:blackout, 100), (:cranking, 300), (:transfer, 100)]
 }
@@ -317,9 +329,8 @@ fn back_to_mains(lost_from: F64, lost_to: F64) -> Scene {
   Scene {
     ms: lost_to + 2000.0,
     dips: [Dip { from: lost_from, to: lost_to }],
-    start_ms: 0.0,
-    pulse_ms: 1000.0,
-    back_ms: 1000.0,
+    start: [On { to: 1000.0 }],
+    switch: [On { to: 1000.0 }],
   }
 }
 
@@ -350,7 +361,7 @@ test "a transfer that only dents the voltage is over when the generator trips" {
     Dip { from: 4500.0, to: 6500.0, volts: 190.0 },
     Dip { from: 6500.0, to: 8500.0 },
   ]
-  scene = Scene { ms: 10_500.0, dips, start_ms: 1500.0, switch_ms: 4500.0 }
+  scene = Scene { ms: 10_500.0, dips, start: [On { from: 1500.0 }], switch: [On { from: 4500.0 }] }
   expect stage_ends(scene)
     == [(:sag, 1500), (:cranking, 4500), (:transfer, 6500), (:blackout, 8500), (:recovery, 8520)]
   expect scene.entry().headline() == "Sag, generator took over"
@@ -358,8 +369,12 @@ test "a transfer that only dents the voltage is over when the generator trips" {
 
 test "a loss that's under way at the switch signal is transfer, however long it lasts" {
   dips = [Dip { from: 500.0, to: 6500.0 }]
-  expect stage_ends(Scene { ms: 8500.0, dips, start_ms: 1500.0, switch_ms: 4500.0 })
-    == [(:blackout, 1500), (:cranking, 4500), (:transfer, 6500), (:recovery, 6520)]
+  expect stage_ends(Scene {
+    ms: 8500.0,
+    dips,
+    start: [On { from: 1500.0 }],
+    switch: [On { from: 4500.0 }],
+  }) == [(:blackout, 1500), (:cranking, 4500), (:transfer, 6500), (:recovery, 6520)]
 }
 
 fn is_in_the_trend(scene: Scene) -> Bool { history_of([scene.entry()]).changeovers.size == 1 }
@@ -417,7 +432,7 @@ test "one row's spike doesn't cut a transfer short" {
 
 test "nor does one on noisy wires that are too faint for every wave to be timed" {
   dips = [Dip { from: 100.0, to: 400.0, volts: 14.0 }]
-  faint = Scene { ms: 420.0, dips, switch_ms: 150.0, rate: 1000.0, noise_volts: 2.0 }
+  faint = Scene { ms: 420.0, dips, switch: [On { from: 150.0 }], rate: 1000.0, noise_volts: 2.0 }
   for degrees in 0..360 by 10 {
     scene = Scene { ..faint, degrees: F64(degrees), spike_ms: 222.0 }
     expect stage_ends(scene)[..2] == [(:blackout, 150), (:transfer, 400)]

@@ -5,7 +5,7 @@ import ./rules/limits { Limits, standard }
 import ./rules/supply { Wire }
 import ./rules/tolerance { RideThrough, Tolerance }
 import ./samples/tower
-import ./scenes { Dip, Scene }
+import ./scenes { Dip, On, Scene }
 import ./study { Study }
 
 fn lines_of(entry: Entry, items: [Item] = []) -> List<Text> {
@@ -27,10 +27,8 @@ test "every row of the stages is logged, in order, though a stage comes back" {
   scene = Scene {
     ms: 8500.0,
     dips: [Dip { from: 1000.0, to: 1200.0 }, Dip { from: 1800.0, to: 5500.0 }],
-    stop_ms: 1000.0,
-    back_ms: 1000.0,
-    start_ms: 2300.0,
-    switch_ms: 5300.0,
+    start: [On { to: 1000.0 }, On { from: 2300.0 }],
+    switch: [On { to: 1000.0 }, On { from: 5300.0 }],
     recorded: "2027-01-05 14:20",
   }
 

@@ -20,16 +20,15 @@ pub data Dip {
   lean: F64 = 0.0,  // The share by which each wave's upper half is stronger, and its lower weaker.
 }
 
+// A time for which a signal is on. It runs to any end of the capture that isn't given.
+pub data On { from: F64 = 0.0, to: F64 = F64.infinity() }
+
 pub data Scene {
   ms: F64,
   dips: List<Dip> = [],          // The first that applies is the one that counts.
   hertz: List<(F64, F64)> = [],  // From each of these times on, a frequency other than 50 Hz.
-  start_ms: F64? = none,
-  pulse_ms: F64? = none,    // The start signal goes off again after this long.
-  restart_ms: F64? = none,  // The start signal comes on again then, and stays on.
-  switch_ms: F64? = none,
-  back_ms: F64 = 0.0,  // The switch is also on the generator until then.
-  stop_ms: F64 = 0.0,  // The start signal is also on until then.
+  start: List<On> = [],
+  switch: List<On> = [],  // While it's on, the building is on the generator.
   rate: Rate = 2000.0,
   degrees: F64 = 0.0,  // How far L1 is through its wave at time 0.
   volts: F64 = 230.0,
@@ -80,13 +79,8 @@ pub fn Scene.recording(self) -> Recording {
   var turns = @degrees / 360.0, noise = random.new(1)
   for i in 0..(@ms * @rate / 1000.0).round().to_int_clamped(0, 1_000_000) {
     ms = F64(i) * 1000.0 / @rate
-    start.note(
-      i,
-      ms < @stop_ms
-        or @start_ms is some(from) and from <= ms < from + (@pulse_ms else @ms)
-        or @restart_ms is some(again) and ms >= again,
-    )
-    switch.note(i, ms < @back_ms or @switch_ms is some(from) and ms >= from)
+    start.note(i, @start.any(it => it.from <= ms < it.to))
+    switch.note(i, @switch.any(it => it.from <= ms < it.to))
     for n, wire in Wire.all {
       dip = @dips.first_where(dip => dip.from <= ms < dip.to and dip.wires.has(wire))
       angle = tau * (turns - F64(n) / 3.0)
@@ -139,18 +133,16 @@ pub fn Scene.drop_on(self, tab: BrowserTab, name: Str) {
 pub const changeover = Scene {
   ms: 8700.0,
   dips: [Dip { from: 500.0, to: 5700.0 }],
-  start_ms: 1500.0,
-  switch_ms: 5500.0,
+  start: [On { from: 1500.0 }],
+  switch: [On { from: 5500.0 }],
 }
 
 // The mains is back from 2.5 s to 3.3 s, and the generator is called afresh at 4.3 s.
 pub const second_failure = Scene {
   ms: 10_500.0,
   dips: [Dip { from: 500.0, to: 2500.0 }, Dip { from: 3300.0, to: 8500.0 }],
-  start_ms: 1500.0,
-  pulse_ms: 1100.0,
-  restart_ms: 4300.0,
-  switch_ms: 8300.0,
+  start: [On { from: 1500.0, to: 2600.0 }, On { from: 4300.0 }],
+  switch: [On { from: 8300.0 }],
 }
 
 // The rows of the table of "stages" or of "losses".

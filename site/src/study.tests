@@ -3,7 +3,7 @@ import random
 import ./history { history_of }
 import ./rules/limits { standard }
 import ./rules/supply { Loss, Wire }
-import ./scenes { Dip, Scene, between, draw_limits, draw_scene }
+import ./scenes { Dip, On, Scene, between, draw_limits, draw_scene }
 
 // These are the only losses, in this order, and each is as long as given to within a cycle.
 fn expect_losses(scene: Scene, expected: [(Loss, F64)], limits: Limits = standard) {
@@ -124,7 +124,13 @@ test "a switch's own break doesn't make a power cut of one lost wire, wherever i
     // The signal may be recorded a little after the contacts part.
     for lag in [0.0, 10.0] {
       dips = [Dip { from: 200.0, to: from, wires: [:l2] }, Dip { from, to: from + 60.0 }]
-      entry = Scene { ms: 1800.0, dips, start_ms: 300.0, switch_ms: from + lag }.entry()
+      entry = Scene {
+        ms: 1800.0,
+        dips,
+        start: [On { from: 300.0 }],
+        switch: [On { from: from + lag }],
+      }.entry()
+
       expect entry.headline() == "L2 alone lost, generator took over"
       expect history_of([entry]).changeovers.is_empty()
     }

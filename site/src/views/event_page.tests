@@ -1,6 +1,6 @@
 import test_tabs { BrowserTab, css }
 import ../rules/limits { Limits, standard }
-import ../scenes { Dip, Scene, rows, second_failure, store_limits }
+import ../scenes { Dip, On, Scene, rows, second_failure, store_limits }
 
 with test_tabs
 
@@ -11,8 +11,8 @@ test "a generator that's called for a falling frequency is cranking when the mai
     ms: 8000.0,
     dips: [Dip { from: 1800.0, to: 6000.0 }],
     hertz: [(500.0, 46.0), (6000.0, 47.0), (6600.0, 50.0)],
-    start_ms: 1500.0,
-    switch_ms: 5800.0,
+    start: [On { from: 1500.0 }],
+    switch: [On { from: 5800.0 }],
   }.open()
 
   expect rows(tab, "stages") == [
@@ -30,8 +30,8 @@ test "a generator that was called by one cut is cranking when the next begins" {
     ms: 8500.0,
     dips: [Dip { from: 500.0, to: 2000.0 }, Dip { from: 3300.0, to: 6500.0 }],
     hertz: [(6500.0, 47.0), (7100.0, 50.0)],
-    start_ms: 1500.0,
-    switch_ms: 6300.0,
+    start: [On { from: 1500.0 }],
+    switch: [On { from: 6300.0 }],
   }.open()
 
   expect rows(tab, "stages") == [
@@ -69,7 +69,7 @@ test "a return with no changeover needs no such notice" {
 
 test "a sag during a test run of the generator has no cranking" {
   dips = [Dip { from: 600.0, to: 700.0, volts: 150.0 }]
-  tab = Scene { ms: 2100.0, dips, start_ms: 200.0 }.open()
+  tab = Scene { ms: 2100.0, dips, start: [On { from: 200.0 }] }.open()
   expect rows(tab, "stages") == ["Sag | 0.60 s | 0.70 s | 100 ms"]
   expect not tab.has_text(css("main"), early_start)
 }
@@ -192,7 +192,7 @@ test "warnings show with each of a capture's events, and mark each of its cards"
 test "a switch that waits 1.2 s is one event only if the contact time allows that" {
   set_time_limit(2m)
   dips = [Dip { from: 2200.0, to: 2400.0 }]
-  tab = Scene { ms: 5400.0, dips, start_ms: 0.0, pulse_ms: 1000.0, back_ms: 1000.0 }.open()
+  tab = Scene { ms: 5400.0, dips, start: [On { to: 1000.0 }], switch: [On { to: 1000.0 }] }.open()
   store_limits(tab, Limits { ..standard, contact_ms: 1500 })
   expect tab.texts(css(".event-card strong")) == ["Switched back to the mains"]
   expect rows(tab, "stages")

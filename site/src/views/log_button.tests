@@ -1,6 +1,6 @@
 // A page test can't have the browser refuse to copy, so that's in test/real_browser.py.
 import test_tabs { BrowserTab, css, open_tab, wait }
-import ../scenes { Dip, Scene, changeover, rows }
+import ../scenes { Dip, On, Scene, changeover, rows }
 
 with test_tabs
 
@@ -24,8 +24,8 @@ fn set_bearing(tab: BrowserTab, name: Str, ms: Str) {
 const cut = Scene {
   ms: 9790.0,
   dips: [Dip { from: 500.0, to: 6190.0 }, Dip { from: 6190.0, to: 6790.0, volts: 190.0 }],
-  start_ms: 1510.0,
-  switch_ms: 5790.0,
+  start: [On { from: 1510.0 }],
+  switch: [On { from: 5790.0 }],
 }
 
 const cut_lines: List<Text> = [
@@ -37,8 +37,8 @@ const cut_lines: List<Text> = [
 const switch_back = Scene {
   ms: 4200.0,
   dips: [Dip { from: 1000.0, to: 1200.0 }],
-  stop_ms: 1000.0,
-  back_ms: 1000.0,
+  start: [On { to: 1000.0 }],
+  switch: [On { to: 1000.0 }],
 }
 
 test "a cut is copied in tenths of a second, and its table stays as fine as it was" {
@@ -52,8 +52,8 @@ test "a wire that was lost alone before a full cut is logged as the card has it"
   tab = Scene {
     ms: 12_700.0,
     dips: [Dip { from: 500.0, to: 5500.0, wires: [:l2] }, Dip { from: 5500.0, to: 10_700.0 }],
-    start_ms: 6500.0,
-    switch_ms: 10_500.0,
+    start: [On { from: 6500.0 }],
+    switch: [On { from: 10_500.0 }],
     recorded: "2027-01-05 09:30",
   }.open()
 
@@ -109,8 +109,8 @@ test "a stage that comes back is copied each time" {
     ..switch_back,
     ms: 8500.0,
     dips: switch_back.dips + [Dip { from: 1800.0, to: 5500.0 }],
-    start_ms: 2300.0,
-    switch_ms: 5300.0,
+    start: [On { to: 1000.0 }, On { from: 2300.0 }],
+    switch: [On { to: 1000.0 }, On { from: 5300.0 }],
   })
 
   expect copy_lines(tab)[1]
