@@ -5,7 +5,6 @@ import ./rules/limits { ContactMs, Limits, standard }
 import ./rules/stages { Stage }
 import ./rules/supply { Wire }
 import ./scenes { Dip, On, Scene, between, changeover, draw_scene, second_failure }
-import ./study { Study }
 
 // A stage as it really happened. Its end may be found `slack_ms` out.
 data Step { stage: Stage, to_ms: F64, slack_ms: F64 }
@@ -302,7 +301,7 @@ test "a healthy supply has no events, even while the generator is tried" (seed: 
   var dice = random.new(seed)
   var scene = draw_scene(edit dice, between(edit dice, 100.0, 600.0), [])
   scene.start = [On { from: between(edit dice, 0.0, scene.ms) }]
-  expect Study("scene", scene.recording(), standard).events.is_empty()
+  expect scene.study().events.is_empty()
 }
 
 test "a start that's marked in just one row is cranking" {

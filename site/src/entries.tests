@@ -5,10 +5,7 @@ import ./rules/supply { Wire }
 import ./rules/tolerance { Feed, RideThrough, Tolerance }
 import ./scenes { Dip, Scene, between, draw_limits, draw_scene }
 
-fn headlines(scene: Scene) -> List<Text> {
-  entries_of([Frozen.of(Study("scene", scene.recording(), standard))], [])
-    .map(entry => entry.headline())
-}
+fn headlines(scene: Scene) -> List<Text> { scene.entries().map(entry => entry.headline()) }
 
 test "a second at 400 V is an overvoltage, and one at 250 V is nothing" {
   for (volts, expected) in [(400.0, "Overvoltage"), (250.0, "Nothing happened")] {
@@ -52,7 +49,7 @@ test "a swell's warning has its wire and its height, and its times to within 60 
     draw_scene(edit dice, from + ms + 100.0, [Dip { from, to: from + ms, wires: [wire], volts }])
   scene.hertz = [(0.0, between(edit dice, 49.2, 50.8))]
   scene.volts = between(edit dice, 220.0, 240.0)
-  warnings = Study("scene", scene.recording(), standard).warnings
+  warnings = scene.study().warnings
   expect warnings.map(warning => warning.trouble) == [:overvoltage(wire)]
   expect F64(warnings[0].worst).is_near(volts * 10.0, volts / 5.0)
   expect F64(warnings[0].from_ms).is_near(from, 60.0) and F64(warnings[0].ms).is_near(ms, 60.0)
@@ -65,7 +62,7 @@ test "so has a wrong frequency's its figure and its times" (seed: u32) {
   var scene = draw_scene(edit dice, from + ms + 100.0, [])
   scene.hertz = [(from, hertz), (from + ms, 50.0)]
   scene.volts = between(edit dice, 228.0, 238.0)
-  warnings = Study("scene", scene.recording(), standard).warnings
+  warnings = scene.study().warnings
   expect warnings.map(warning => warning.trouble) == [:frequency]
 
   // Noise can put one wave's frequency out by 0.11 Hz, and so can ten samples to a wave.
@@ -80,10 +77,6 @@ fn lift(ride_through_ms: RideThrough) -> Item {
   Item { id: "lift", name: "Lift", tolerance: Tolerance { feed: :l1, limit: 80, ride_through_ms } }
 }
 
-fn entries_for(scene: Scene, limits: Limits, items: [Item]) -> List<Entry> {
-  entries_of([Frozen.of(Study("scene", scene.recording(), limits))], items)
-}
-
 fn shallow(from: F64, to: F64) -> Dip { Dip { from, to, volts: 180.0 } }
 
 fn dip_warnings(entry: Entry) -> List<Text> {
@@ -94,15 +87,15 @@ fn dip_warnings(entry: Entry) -> List<Text> {
 
 test "each item that doesn't ride through the dips outside events has one warning" {
   scene = Scene { ms: 1500.0, dips: [shallow(100.0, 300.0), shallow(500.0, 900.0)] }
-  entry = entries_for(scene, lenient, [lift(100), lift(400), lift(500)])[0]
+  entry = scene.entries(lenient, [lift(100), lift(400), lift(500)])[0]
   expect dip_warnings(entry) == ["dropped at 500 for 400", "close at 500 for 400"]
   expect entry.headline() == "Dip outside any event"
-  expect entries_for(scene, lenient, [lift(500)])[0].headline() == "Nothing happened"
+  expect scene.entries(lenient, [lift(500)])[0].headline() == "Nothing happened"
 }
 
 test "such a dip isn't ridden through if it runs off the capture" {
   scene = Scene { ms: 500.0, dips: [shallow(300.0, 500.0)] }
-  expect dip_warnings(entries_for(scene, lenient, [lift(5000)])[0]) == ["unknown at 300 for 200"]
+  expect dip_warnings(scene.entries(lenient, [lift(5000)])[0]) == ["unknown at 300 for 200"]
 }
 
 test "any other warning gives the title" {
@@ -111,7 +104,7 @@ test "any other warning gives the title" {
     (Scene { ms: 600.0, dips }, "Overvoltage"),
     (Scene { ms: 600.0, dips: dips[..1], hertz: [(400.0, 45.0)] }, "Frequency out of range"),
   ] {
-    entry = entries_for(scene, lenient, [lift(100)])[0]
+    entry = scene.entries(lenient, [lift(100)])[0]
     expect entry.headline() == expected and entry.dip_warnings.size == 1
   }
 }
@@ -123,7 +116,7 @@ test "a dip through two events counts whole in both, and a shorter one outside s
     shallow(100.0, 300.0),
     shallow(400.0, 2400.0),
   ]
-  entries = entries_for(Scene { ms: 3000.0, dips }, lenient, [lift(100)])
+  entries = Scene { ms: 3000.0, dips }.entries(lenient, [lift(100)])
   expect entries.map(entry => equipment.findings(entry, [lift(100)])[0].outcome.dip.ms())
     == [2000, 2000]
   expect entries.all(entry => dip_warnings(entry) == ["dropped at 100 for 200"])
@@ -134,7 +127,7 @@ test "a gap of under a cycle ends no dip outside an event either" {
     back = 200.0 + F64(step)
     scene = Scene { ms: 400.0, dips: [shallow(100.0, back), shallow(back + 18.0, 320.0)] }
     usual = equipment.findings(scene.entry(), [lift(150)])[0].outcome
-    expect entries_for(scene, lenient, [lift(150)])[0].dip_warnings.map(it => it.outcome) == [usual]
+    expect scene.entries(lenient, [lift(150)])[0].dip_warnings.map(it => it.outcome) == [usual]
   }
 }
 
@@ -168,8 +161,7 @@ test "the same equipment drops out by any limits" (seed: u32) {
     },
   })
 
-  usual = entries_for(scene, standard, items)
+  usual = scene.entries(standard, items)
   expect usual.all(entry => entry.dip_warnings.is_empty())
-  expect dropouts(entries_for(scene, draw_limits(edit dice), items), items)
-    == dropouts(usual, items)
+  expect dropouts(scene.entries(draw_limits(edit dice), items), items) == dropouts(usual, items)
 }

@@ -6,7 +6,6 @@ import ./rules/supply { Wire }
 import ./rules/tolerance { RideThrough, Tolerance }
 import ./samples/tower
 import ./scenes { Dip, On, Scene }
-import ./study { Study }
 
 fn lines_of(entry: Entry, items: [Item] = []) -> List<Text> {
   event = entry.event else panic("there's an event")
@@ -15,8 +14,7 @@ fn lines_of(entry: Entry, items: [Item] = []) -> List<Text> {
 
 // The lines of each of the scene's events, newest first.
 fn logs(scene: Scene, items: [Item] = [], limits: Limits = standard) -> List<List<Text>> {
-  entries_of([Frozen.of(Study("scene", scene.recording(), limits))], items)
-    .map(entry => lines_of(entry, items))
+  scene.entries(limits, items).map(entry => lines_of(entry, items))
 }
 
 fn bearing(name: Str, ride_through_ms: RideThrough) -> Item {

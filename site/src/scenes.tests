@@ -4,6 +4,7 @@ import math { tau }
 import random
 import test_tabs { BrowserTab, css, open_tab, wait }
 import ./entries { Entry, entries_of }
+import ./equipment { Item }
 import ./files/capture_csv
 import ./files/recording { Recording, find_stamp }
 import ./rules/capture { Capture, Rate, Signal }
@@ -103,9 +104,16 @@ pub fn Scene.recording(self) -> Recording {
   }
 }
 
+pub fn Scene.study(self, limits: Limits = standard) -> Study { Study("scene", @recording(), limits) }
+
+// Newest first.
+pub fn Scene.entries(self, limits: Limits = standard, items: [Item] = []) -> List<Entry> {
+  entries_of([Frozen.of(@study(limits: limits))], items)
+}
+
 // The entry for the scene's only event.
 pub fn Scene.entry(self, limits: Limits = standard) -> Entry {
-  entries = entries_of([Frozen.of(Study("scene", @recording(), limits))], [])
+  entries = @entries(limits: limits)
   expect entries.size == 1 and entries[0].event is not none
   entries[0]
 }

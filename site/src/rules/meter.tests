@@ -1,27 +1,16 @@
-import math { tau }
 import random
-import ./capture { Rate }
+import ../scenes { Dip, Scene }
 
-// A balanced supply, whose RMS volts at each moment are given by `volts_at`.
-fn waves(seconds: F64, hertz: F64, volts_at: fn(F64) -> F64, rate: Rate = 2000.0) -> Capture {
-  var wires = List<List<i16>>()
-  for wire in 0..3 {
-    wires.push(List.filled_by((seconds * rate).round().to_int_clamped(0, 1_000_000), i => {
-      time = F64(i) / rate
-      wave = (tau * (hertz * time - F64(wire) / 3.0) + 0.4).sin()
-      i16((volts_at(time) * 2.0.sqrt() * wave * 10.0).round().to_int_clamped(-32_000, 32_000))
-    }))
-  }
-
-  Capture { rate, l1: wires[0], l2: wires[1], l3: wires[2] }
-}
+// It begins partway through a wave, so that no zero crossing falls on a sample.
+fn capture_of(scene: Scene) -> Capture { Scene { ..scene, degrees: 22.9 }.recording().capture }
 
 type Volts = Int where 50 <= it <= 300
 type Tenths = Int where 400 <= it <= 600
 
 test "a steady wave is measured to 0.5% and 0.03 Hz" (volts: Volts, tenths: Tenths) {
   for rate in [1000.0, 1920.0, 6400.0] {
-    cycles = measure(waves(0.28, F64(tenths) / 10.0, _ => F64(volts), rate: rate))
+    hertz = [(0.0, F64(tenths) / 10.0)]
+    cycles = measure(capture_of(Scene { ms: 280.0, hertz, volts: F64(volts), rate }))
     expect cycles.size == 14
 
     // The cycles at each end have no whole wave round them, and their neighbors depend on them.
@@ -35,27 +24,28 @@ test "a steady wave is measured to 0.5% and 0.03 Hz" (volts: Volts, tenths: Tent
 }
 
 test "each cycle has its own strength" {
-  cycles = measure(waves(0.12, 50.0, time => if 0.04 <= time < 0.08 { 115.0 } else { 230.0 }))
+  dips = [Dip { from: 40.0, to: 80.0, volts: 115.0 }]
+  cycles = measure(capture_of(Scene { ms: 120.0, dips }))
   expect cycles.map(cycle => (cycle.l1.strength + 5) / 10) == [230, 230, 115, 115, 230, 230]
 }
 
 test "a clean wave that's too weak has a strength but no frequency" {
-  for cycle in measure(waves(0.2, 50.0, _ => 45.0)) {
+  for cycle in measure(capture_of(Scene { ms: 200.0, volts: 45.0 })) {
     expect cycle.l2.strength == 450 and cycle.frequency() is none
   }
 }
 
 test "a cut makes up no frequency, wherever in a wave it ends" {
   for offset in 0..40 {
-    back = 0.2 + F64(offset) / 2000.0
-    cycles = measure(waves(0.4, 50.0, time => if 0.103 <= time < back { 0.0 } else { 230.0 }))
+    dips = [Dip { from: 103.0, to: 200.0 + F64(offset) / 2.0 }]
+    cycles = measure(capture_of(Scene { ms: 400.0, dips }))
     expect cycles.all(cycle => (cycle.frequency() else 5000) == 5000)
     expect cycles[2].frequency() == 5000 and cycles[14].frequency() == 5000
   }
 }
 
 test "noise round zero doesn't add waves" {
-  var capture = waves(0.4, 50.0, _ => 230.0, rate: 20_000.0)
+  var capture = capture_of(Scene { ms: 400.0, rate: 20_000.0 })
   var noise = random.new(1)
   for edit sample in capture.l1 { sample += i16(noise.between(-100, 100)) }
   for cycle in measure(capture)[2..18] { expect 4930 <= (cycle.l1.frequency else 0) <= 5070 }
@@ -67,7 +57,7 @@ test "any samples at all can be measured" (samples: List<i16>) {
 }
 
 test "a jump in phase, as when a fast switch changes source, isn't taken for a frequency" {
-  steady = waves(0.5, 50.0, _ => 230.0)
+  steady = capture_of(Scene { ms: 500.0 })
   for skipped in 3..38 {
     jumped =
       steady.l1[..407].map(sample => sample) + steady.l1[407 + skipped..].map(sample => sample)

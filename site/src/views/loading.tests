@@ -1,36 +1,36 @@
-import math { tau }
 import random
 import test_tabs { BrowserTab, css, open_blank_tab, open_tab, role, wait }
+import ../rules/supply { Wire }
+import ../scenes { Dip, On, Scene }
 
 with test_tabs
 
-// A recorder's file, at 1,000 rows a second, with a letter for each tenth of a second. "=" is 230
-// V, "s" is 115 V, "w" is 40 V, "." is dead, "c" is cranking, "t" is the switch's break, "~" is a
-// generator at 47 Hz and "g" a steady one.
-fn recorder_file(letters: Str) -> Text {
-  var text = "time (ms),Va,Vb,Vc,gen start,ATS\n", angle = 0.0
-  for ms in 0..letters.size * 100 {
-    letter = letters[ms / 100]
-    volts = match letter {
-      's' => 115.0
-      'w' => 40.0
-      '.' | 'c' | 't' => 0.0
-      else => 230.0
-    }
-
-    wires =
-      [0.0, 1.0, 2.0].map(n => (volts * 2.0.sqrt() * (angle - n * tau / 3.0).sin()).to_fixed(1))
-    text.add(
-      "{ms},{wires.join(",")},{letter is 'c' | 't' | '~' | 'g'},{letter is 't' | '~' | 'g'}\n"
-    )
-    angle += tau * (if letter == '~' { 47.0 } else { 50.0 }) / 1000.0
+// The scene as another recorder would write it, with its own headings, a row to each millisecond,
+// and signals that are true or false.
+fn recorder_file(scene: Scene) -> Text {
+  capture = Scene { ..scene, rate: 1000.0 }.recording().capture
+  var text = "time (ms),Va,Vb,Vc,gen start,ATS\n"
+  for ms in 0..capture.size() {
+    volts = Wire.all.map(wire => (F64(capture.samples(wire)[ms]) / 10.0).to_fixed(1))
+    text.add("{ms},{volts.join(",")},{capture.start.is_on(ms)},{capture.switch.is_on(ms)}\n")
   }
 
   text
 }
 
-fn changeover(cranking: Size) -> Text {
-  recorder_file("==s..{"c".repeat(cranking)}t~~{"g".repeat(12)}")
+// 100 ms of sag, 200 ms of blackout, the cranking, 100 ms of transfer and 200 ms at 47 Hz.
+fn cut_file(cranking_ms: F64) -> Text {
+  switch_ms = 500.0 + cranking_ms
+  recorder_file(Scene {
+    ms: switch_ms + 1500.0,
+    dips: [
+      Dip { from: 200.0, to: 300.0, volts: 115.0 },
+      Dip { from: 300.0, to: switch_ms + 100.0 },
+    ],
+    hertz: [(switch_ms + 100.0, 47.0), (switch_ms + 300.0, 50.0)],
+    start: [On { from: 500.0 }],
+    switch: [On { from: switch_ms }],
+  })
 }
 
 fn drop(tab: BrowserTab, files: [(Text, Text)]) {
@@ -43,7 +43,7 @@ fn lengths(tab: BrowserTab) -> List<Text> { tab.texts(css(".event-card .length")
 
 test "a dropped capture is measured, and is still there after a reload" {
   tab = open_tab("/")
-  drop(tab, [("cut 2027-01-05 0930.csv", changeover(4))])
+  drop(tab, [("cut 2027-01-05 0930.csv", cut_file(400.0))])
   tab.reload()
   wait(1s)
   expect lengths(tab) == ["1.00 s"]
@@ -56,7 +56,8 @@ test "a dropped capture is measured, and is still there after a reload" {
 
 test "the readout gives each wire's instant, strength and frequency" {
   tab = open_tab("/")
-  drop(tab, [("dip.csv", recorder_file("==ss{"=".repeat(12)}"))])
+  dips = [Dip { from: 200.0, to: 400.0, volts: 115.0 }]
+  drop(tab, [("dip.csv", recorder_file(Scene { ms: 1600.0, dips }))])
 
   // At 0.2 s and 0.4 s, L1 is at zero and the others are at 87% of their peaks.
   expect tab.texts(css("#readout tbody td")).chunks(6).map(cells => cells.join(" | ")) == [
@@ -68,7 +69,8 @@ test "the readout gives each wire's instant, strength and frequency" {
 
 test "a clean wave of 40 V is given no frequency" {
   tab = open_tab("/")
-  drop(tab, [("weak.csv", recorder_file("==wwww{"=".repeat(12)}"))])
+  dips = [Dip { from: 200.0, to: 600.0, volts: 40.0 }]
+  drop(tab, [("weak.csv", recorder_file(Scene { ms: 1800.0, dips }))])
   tab.click(css("#stages button", text: "Sag"))
   expect tab.texts(css("#readout tbody td:last-child"))
     == List.filled(3, Text("Too weak to measure"))
@@ -77,7 +79,7 @@ test "a clean wave of 40 V is given no frequency" {
 
 test "a bad file and a repeated one are refused, and the rest are loaded" {
   tab = open_tab("/")
-  drop(tab, [("a.csv", changeover(4)), ("notes.csv", "hello"), ("b.csv", changeover(4))])
+  drop(tab, [("a.csv", cut_file(400.0)), ("notes.csv", "hello"), ("b.csv", cut_file(400.0))])
   expect lengths(tab) == ["1.00 s"]
   expect tab.texts(css(".refusals li")) == [
     `notes.csv wasn't loaded. It has no "time" column. It needs time, L1, L2, L3, start and switch.`,
@@ -90,10 +92,10 @@ test "a bad file and a repeated one are refused, and the rest are loaded" {
 test "trends go by date and not by the order of loading, and wait for a date" {
   tab = open_tab("/")
   drop(tab, [
-    ("2027-01-04.csv", changeover(9)),
-    ("2027-01-01.csv", changeover(2)),
-    ("2027-01-03.csv", changeover(7)),
-    ("undated.csv", changeover(4)),
+    ("2027-01-04.csv", cut_file(900.0)),
+    ("2027-01-01.csv", cut_file(200.0)),
+    ("2027-01-03.csv", cut_file(700.0)),
+    ("undated.csv", cut_file(400.0)),
   ])
   expect tab.has_text(css("#trends"), "Left out for want of a date: 1.")
   tab.click("Name and date")
@@ -107,16 +109,10 @@ test "trends go by date and not by the order of loading, and wait for a date" {
 
 test "cuts in the afternoon come after those in the morning" {
   tab = open_tab("/")
-  cuts = [("2:20 p.m.", 70), ("6:10 a.m.", 40), ("5:05 p.m.", 71), ("9:45 a.m.", 41)]
-  drop(
-    tab,
-    cuts.map(
-      ((time, cranking)) => (
-        "{cranking}.csv",
-        "# Recorded 2027-01-05 {time}\n{changeover(cranking)}",
-      )
-    ),
-  )
+  cuts = [
+    ("2:20 p.m.", 7000.0), ("6:10 a.m.", 4000.0), ("5:05 p.m.", 7100.0), ("9:45 a.m.", 4100.0),
+  ]
+  drop(tab, cuts.map(((time, ms)) => ("{ms}.csv", "# Recorded 2027-01-05 {time}\n{cut_file(ms)}")))
   expect tab.is_visible("Cranking is getting slower") and tab.is_visible("From 4.05 s to 7.05 s")
 }
 
@@ -125,7 +121,7 @@ fn dates(tab: BrowserTab) -> List<Text> { tab.texts(css(".event-card .when > :fi
 test "a date with no time stays so in the log, after a reload and through a download" {
   set_time_limit(2m)
   tab = open_tab("/")
-  drop(tab, [("2027-01-05.csv", changeover(4))])
+  drop(tab, [("2027-01-05.csv", cut_file(400.0))])
   tab.reload()
   wait(1s)
   expect dates(tab) == ["5 Jan 2027"] and tab.is_visible("5 Jan 2027 · 2027-01-05")
@@ -146,9 +142,9 @@ test "a time can be cleared, and a date alone is the oldest of its day" {
   set_time_limit(2m)
   tab = open_tab("/")
   drop(tab, [
-    ("2027-01-04 2359.csv", changeover(2)),
-    ("2027-01-05 0000.csv", changeover(3)),
-    ("2027-01-05 0930.csv", changeover(4)),
+    ("2027-01-04 2359.csv", cut_file(200.0)),
+    ("2027-01-05 0000.csv", cut_file(300.0)),
+    ("2027-01-05 0930.csv", cut_file(400.0)),
   ])
   tab.click("Name and date")
   tab.type("Time", "")
@@ -164,23 +160,24 @@ test "a time can be cleared, and a date alone is the oldest of its day" {
 
 test "a capture with several events, none, or a cut-off one says so" {
   tab = open_tab("/")
-  drop(tab, [("two.csv", recorder_file("=s{"=".repeat(11)}..cc"))])
+  dips = [Dip { from: 100.0, to: 200.0, volts: 115.0 }, Dip { from: 1300.0, to: 1700.0 }]
+  drop(tab, [("two.csv", recorder_file(Scene { ms: 1700.0, dips, start: [On { from: 1500.0 }] }))])
   expect lengths(tab) == ["400 ms", "100 ms"]
   tab.click(css(".event-card strong", text: "Power cut, unfinished"))
   expect tab.texts(css(".figures .value"))[0] == "≥ 400 ms"
   expect tab.has_text(css("main .alert"), "may have gone on")
   expect tab.texts(css("#dropouts .badge"))[6] == "Capture too short"
 
-  drop(tab, [("quiet.csv", recorder_file("==="))])
+  drop(tab, [("quiet.csv", recorder_file(Scene { ms: 300.0 }))])
   expect tab.texts(css("main h2"))[0] == "Nothing happened" and tab.count(css("#plot")) == 1
-  drop(tab, [("half.csv", recorder_file("sss"))])
+  drop(tab, [("half.csv", recorder_file(Scene { ms: 300.0, volts: 115.0 }))])
   expect tab.has_text(css("main"), "never near 230 V")
     and tab.has_text(css("main"), "start is missing")
 }
 
 test "a capture can be removed and brought back, and another tab follows" {
   tab = open_tab("/")
-  drop(tab, [("a.csv", changeover(4))])
+  drop(tab, [("a.csv", cut_file(400.0))])
   other = open_tab("/")
   tab.click("Remove capture")
   wait(1s)
@@ -204,7 +201,7 @@ const chooser = css("header input[type=file]")
 
 test "a file can be chosen as well as dropped, and chosen again once it's removed" {
   tab = open_tab("/")
-  tab.add_file("a.csv", "text/csv", changeover(4))
+  tab.add_file("a.csv", "text/csv", cut_file(400.0))
   expect tab.attribute(chooser, "accept") == ".csv,.txt"
   for _ in 0..2 {
     tab.type(chooser, "a.csv")
@@ -218,9 +215,9 @@ test "a file can be chosen as well as dropped, and chosen again once it's remove
 
 test "Undo doesn't bring back a capture that has been loaded again" {
   tab = open_tab("/")
-  drop(tab, [("a.csv", changeover(4))])
+  drop(tab, [("a.csv", cut_file(400.0))])
   tab.click("Remove capture")
-  drop(tab, [("b.csv", changeover(4))])
+  drop(tab, [("b.csv", cut_file(400.0))])
   tab.click("Undo")
   wait(1s)
   expect lengths(tab) == ["1.00 s"] and tab.is_visible(`You already have this capture, as "b".`)
