@@ -1,11 +1,12 @@
 import test_tabs { css, open_tab }
+import ./tabs { title }
 
 with test_tabs
 
 test "the samples are listed newest first, and the newest is open" {
   tab = open_tab("/")
   expect tab.texts(css(".event-card .length"))[..4] == ["10.84 s", "120 ms", "9.76 s", "880 ms"]
-  expect tab.texts(css("main h2"))[0] == "Power cut, generator took over"
+  expect title(tab) == "Power cut, generator took over"
   expect tab.texts(css(".figures .value"))[..4] == ["10.84 s", "6.90 s", "8.48 s", "Never"]
 }
 

@@ -1,7 +1,8 @@
 // What the saved limits do to the captures.
 import test_tabs { BrowserTab, css, wait }
 import ./rules/limits { LowVolts }
-import ./scenes { Dip, Scene, changeover, store_limits }
+import ./scenes { Dip, Scene, changeover }
+import ./tabs { drop, store_limits, title }
 
 with test_tabs
 
@@ -11,8 +12,6 @@ const unfinished = "Power cut, unfinished"
 const took_over = "Power cut, generator took over"
 const damaged = "Your saved site limits couldn't be read, so the standard ones are standing in."
 
-fn title(tab: BrowserTab) -> Text { tab.texts(css("main h2"))[0] }
-
 fn cards(tab: BrowserTab) -> List<Text> { tab.texts(css(".event-card strong")) }
 
 test "captures that are loaded before and after new limits all go by them" {
@@ -21,7 +20,7 @@ test "captures that are loaded before and after new limits all go by them" {
   expect cards(tab) == [unfinished]
   store_limits(tab, up_to_52)
   expect cards(tab) == [took_over]
-  Scene { ..fast_generator, degrees: 90.0 }.drop_on(tab, "later.csv")
+  drop(tab, [("later.csv", Scene { ..fast_generator, degrees: 90.0 }.file())])
   expect cards(tab) == [took_over, took_over]
   store_limits(tab, standard)
   expect cards(tab) == [unfinished, unfinished]
@@ -38,9 +37,7 @@ test "the open capture stays open at the nearest event, whichever events come an
   tab = Scene { ms: 5500.0, dips }.open()
 
   // With no date, this one is listed first.
-  tab.add_file("other.csv", "text/csv", "time,L1,L2,L3,start,switch\n{flat_rows()}")
-  tab.drop_files(css("main"), ["other.csv"])
-  wait(1s)
+  drop(tab, [("other.csv", "time,L1,L2,L3,start,switch\n{flat_rows()}")])
 
   tab.click(css(".event-card strong", text: "Power cut, no changeover"))
   for (low_volts, count) in [(196, 4), (170, 2), (207, 5)] {

@@ -1,8 +1,7 @@
 // Lets a test describe what a supply did, and makes the waves that a recorder would have captured.
-import json
 import math { tau }
 import random
-import test_tabs { BrowserTab, css, open_tab, wait }
+import test_tabs { BrowserTab, open_tab }
 import ./entries { Entry, entries_of }
 import ./equipment { Item }
 import ./files/capture_csv
@@ -11,6 +10,7 @@ import ./rules/capture { Capture, Rate, Signal }
 import ./rules/limits { Hertz, Limits, standard }
 import ./rules/supply { Wire }
 import ./study { Study }
+import ./tabs { drop }
 
 // Times are in milliseconds. At 0 V, it's a break.
 pub data Dip {
@@ -104,7 +104,9 @@ pub fn Scene.recording(self) -> Recording {
   }
 }
 
-pub fn Scene.study(self, limits: Limits = standard) -> Study { Study("scene", @recording(), limits) }
+pub fn Scene.study(self, limits: Limits = standard) -> Study {
+  Study("scene", @recording(), limits)
+}
 
 // Newest first.
 pub fn Scene.entries(self, limits: Limits = standard, items: [Item] = []) -> List<Entry> {
@@ -118,23 +120,14 @@ pub fn Scene.entry(self, limits: Limits = standard) -> Entry {
   entries[0]
 }
 
+pub fn Scene.file(self) -> Text { capture_csv.write(@recording()) }
+
 // Opens the page, and drops the scene's file on it.
 pub fn Scene.open(self) -> BrowserTab {
   tab = open_tab("/")
   tab.resize(1366, 900)
-  @drop_on(tab, "scene.csv")
+  drop(tab, [("scene.csv", @file())])
   tab
-}
-
-// The page takes them as another tab's save.
-pub fn store_limits(tab: BrowserTab, limits: Limits) {
-  tab.store(:local, "limits", json.encode(limits))
-}
-
-pub fn Scene.drop_on(self, tab: BrowserTab, name: Str) {
-  tab.add_file(name, "text/csv", capture_csv.write(@recording()))
-  tab.drop_files(css("main"), [name])
-  wait(1s)
 }
 
 // All three wires are lost from 0.5 s to 5.7 s. The start comes at 1.5 s, and the switch at 5.5 s.
@@ -151,9 +144,4 @@ pub const second_failure = Scene {
   dips: [Dip { from: 500.0, to: 2500.0 }, Dip { from: 3300.0, to: 8500.0 }],
   start: [On { from: 1500.0, to: 2600.0 }, On { from: 4300.0 }],
   switch: [On { from: 8300.0 }],
-}
-
-// The rows of the table of "stages" or of "losses".
-pub fn rows(tab: BrowserTab, id: Str) -> List<Text> {
-  tab.texts(css("#{id} tbody td")).chunks(4).map(cells => cells.join(" | "))
 }

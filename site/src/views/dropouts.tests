@@ -1,12 +1,11 @@
 import test_tabs { BrowserTab, css, open_tab }
-import ../scenes { Dip, Scene, rows }
+import ../scenes { Dip, Scene }
+import ../tabs { rows, verdicts }
 
 with test_tabs
 
 const dropped = "Probably dropped out"
 const held = "Rode through"
-
-fn verdicts(tab: BrowserTab) -> List<Text> { tab.texts(css("#dropouts .badge")) }
 
 fn open_event(headline: Str) -> BrowserTab {
   tab = open_tab("/")

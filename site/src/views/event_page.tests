@@ -1,6 +1,7 @@
 import test_tabs { BrowserTab, css }
 import ../rules/limits { Limits, standard }
-import ../scenes { Dip, On, Scene, rows, second_failure, store_limits }
+import ../scenes { Dip, On, Scene, second_failure }
+import ../tabs { alerts, has_changeovers, rows, store_limits, title, verdicts }
 
 with test_tabs
 
@@ -22,7 +23,7 @@ test "a generator that's called for a falling frequency is cranking when the mai
   ]
   expect tab.has_text(css("main"), early_start)
   expect tab.is_visible("5 Jan 2027 · scene")
-  expect tab.is_visible("It takes 4 changeovers to tell, and you have 0.")
+  expect has_changeovers(tab, 0)
 }
 
 test "a generator that was called by one cut is cranking when the next begins" {
@@ -56,8 +57,8 @@ test "a changeover whose mains came back and failed again says why it's out of t
   tab = second_failure.open()
   expect tab.texts(css("#stages td strong"))
     == ["1.00 s", "1.00 s", "800 ms", "1.00 s", "4.00 s", "200 ms", "20 ms"]
-  expect tab.texts(css("main .alert")) == [came_back]
-  expect tab.is_visible("It takes 4 changeovers to tell, and you have 0.")
+  expect alerts(tab) == [came_back]
+  expect has_changeovers(tab, 0)
 }
 
 test "a return with no changeover needs no such notice" {
@@ -131,7 +132,7 @@ const dips_alone = "These verdicts go by dips alone."
 test "a second at 400 V gets a warning, and no event" {
   dips = [Dip { from: 500.0, to: 1500.0, wires: [:l1], volts: 400.0 }]
   tab = Scene { ms: 3500.0, dips }.open()
-  expect tab.texts(css("main h2"))[0] == "Overvoltage" and tab.count(css("#stages")) == 0
+  expect title(tab) == "Overvoltage" and tab.count(css("#stages")) == 0
   expect warnings(tab) == ["Overvoltage: L1 reached 400 V, from 0.50 s, for 1.00 s in all."]
   expect tab.texts(css(".event-card strong")) == ["Overvoltage"] and marks(tab) == ["1 warning"]
 }
@@ -139,7 +140,7 @@ test "a second at 400 V gets a warning, and no event" {
 test "a second at 250 V gets none, and nor does a sample" {
   dips = [Dip { from: 500.0, to: 1500.0, wires: [:l1], volts: 250.0 }]
   tab = Scene { ms: 3500.0, dips }.open()
-  expect tab.texts(css("main h2"))[0] == "Nothing happened"
+  expect title(tab) == "Nothing happened"
   expect warnings(tab).is_empty() and marks(tab).is_empty()
   tab.click("Sample tower")
   expect marks(tab).is_empty() and not tab.has_text(css("#dropouts"), dips_alone)
@@ -147,7 +148,7 @@ test "a second at 250 V gets none, and nor does a sample" {
 
 test "a second at 45 Hz gets a warning, and no event" {
   tab = Scene { ms: 3500.0, hertz: [(500.0, 45.0), (1500.0, 50.0)] }.open()
-  expect tab.texts(css("main h2"))[0] == "Frequency out of range" and tab.count(css("#stages")) == 0
+  expect title(tab) == "Frequency out of range" and tab.count(css("#stages")) == 0
 
   // On some wire, the wave that times the cycle on each side reaches into the slow second.
   expect warnings(tab)
@@ -160,12 +161,12 @@ test "a swell beside a sag gets a warning, and the verdicts go by the sag" {
     Dip { from: 500.0, to: 1500.0, wires: [:l2], volts: 150.0 },
   ]
   tab = Scene { ms: 3500.0, dips }.open()
-  expect tab.texts(css("main h2"))[0] == "Sag, no changeover"
+  expect title(tab) == "Sag, no changeover"
   expect rows(tab, "stages") == ["Sag | 0.50 s | 1.50 s | 1.00 s"]
   expect warnings(tab) == ["Overvoltage: L1 reached 300 V, from 0.50 s, for 1.00 s in all."]
 
   // Only the lift drives, which are the fifth item, can't bear a second at 150 V.
-  expect tab.texts(css("#dropouts .badge"))
+  expect verdicts(tab)
     == List.filled_by(7, i => Text(if i == 4 { "Probably dropped out" } else { "Rode through" }))
   expect tab.has_text(css("#dropouts"), dips_alone)
 }
@@ -215,13 +216,13 @@ const lifts_dropped = "Lift drives: probably dropped out. The longest dip outsid
 test "a second at 180 V is no event under 170 V, but the lift drives get a warning" {
   set_time_limit(2m)
   tab = open_with_low_170(4500.0, [Dip { from: 500.0, to: 1500.0, volts: 180.0 }])
-  expect tab.texts(css("main h2"))[0] == "Dip outside any event" and tab.count(css("#stages")) == 0
+  expect title(tab) == "Dip outside any event" and tab.count(css("#stages")) == 0
   expect warnings(tab) == [lifts_dropped] and marks(tab) == ["1 warning"]
 
   tab.click("Edit the tolerance of Lift drives")
   tab.type(css("#ride-through"), "2000")
   tab.click("Save")
-  expect tab.texts(css("main h2"))[0] == "Nothing happened"
+  expect title(tab) == "Nothing happened"
   expect warnings(tab).is_empty() and marks(tab).is_empty()
 }
 
@@ -249,7 +250,7 @@ test "a dip that begins before its event counts whole in the verdicts, the chart
   expect warnings(tab).is_empty() and marks(tab).is_empty()
   expect tab.texts(css("#dropouts .link"))
     == ["60 ms", "60 ms", "60 ms", "60 ms", "560 ms", "60 ms", "560 ms"]
-  expect tab.texts(css("#dropouts .badge")) == List.filled_by(
+  expect verdicts(tab) == List.filled_by(
     7,
     i => Text(if i is 3 | 4 { "Probably dropped out" } else { "Rode through" }),
   )

@@ -1,5 +1,6 @@
 import test_tabs { BrowserTab, css, open_tab, wait }
-import ../scenes { Dip, Scene, changeover, rows }
+import ../scenes { Dip, Scene, changeover }
+import ../tabs { alerts, has_changeovers, rows, title }
 
 with test_tabs
 
@@ -17,20 +18,12 @@ fn fill(tab: BrowserTab, entries: [Str]) {
 
 fn entries(tab: BrowserTab) -> List<Text> { Limit.all.map(it => tab.value(css("#{it.name}"))) }
 
-fn title(tab: BrowserTab) -> Text { tab.texts(css("main h2"))[0] }
-
-fn alerts(tab: BrowserTab) -> List<Text> { tab.texts(css("main .alert")) }
-
 fn named(tab: BrowserTab) -> List<Text> { tab.texts(css("#changed-limits")) }
 
 fn save(tab: BrowserTab, limit: Limit, entry: Str) {
   tab.click("Site limits")
   tab.type(css("#{limit.name}"), entry)
   tab.click("Save")
-}
-
-fn has_changeovers(tab: BrowserTab, count: Int) -> Bool {
-  tab.is_visible("It takes 4 changeovers to tell, and you have {count}.")
 }
 
 const standard_entries: List<Text> = ["207", "253", "23", "48.75", "51.25", "500"]
@@ -143,7 +136,7 @@ test "a wire that's fed back to 110 V is lost under 120 V, and the samples stay 
   ]
   tab = Scene { ..changeover, dips }.open()
   expect title(tab) == "Sag, generator took over"
-  (stages, verdicts) = (rows(tab, "stages"), tab.texts(css("#dropouts td")))
+  (stages, dropouts) = (rows(tab, "stages"), tab.texts(css("#dropouts td")))
   usual_samples = samples(tab)
 
   save(tab, :lost, "120")
@@ -152,7 +145,7 @@ test "a wire that's fed back to 110 V is lost under 120 V, and the samples stay 
     == ["L2 alone | 0.50 s | 5.50 s | 5.00 s", "All three | 5.50 s | 5.70 s | 200 ms"]
   expect tab.has_text(css("#losses"), "A wire is lost under 120 V.")
   expect tab.is_visible("Each under 120 V") and not tab.has_text(css("main"), " 23 V")
-  expect rows(tab, "stages") == stages and tab.texts(css("#dropouts td")) == verdicts
+  expect rows(tab, "stages") == stages and tab.texts(css("#dropouts td")) == dropouts
 
   // The cranking runs from 1.5 s to 5.5 s.
   tab.click(css("#stages button", text: "Cranking"))

@@ -2,6 +2,7 @@ import random
 import test_tabs { BrowserTab, css, open_blank_tab, open_tab, role, wait }
 import ../rules/supply { Wire }
 import ../scenes { Dip, On, Scene }
+import ../tabs { alerts, drop, has_changeovers, rows, title, verdicts }
 
 with test_tabs
 
@@ -33,12 +34,6 @@ fn cut_file(cranking_ms: F64) -> Text {
   })
 }
 
-fn drop(tab: BrowserTab, files: [(Text, Text)]) {
-  for (name, text) in files { tab.add_file(name, "text/csv", text) }
-  tab.drop_files(css("main"), files.map(file => file.0[..]))
-  wait(1s)
-}
-
 fn lengths(tab: BrowserTab) -> List<Text> { tab.texts(css(".event-card .length")) }
 
 test "a dropped capture is measured, and is still there after a reload" {
@@ -49,7 +44,7 @@ test "a dropped capture is measured, and is still there after a reload" {
   expect lengths(tab) == ["1.00 s"]
   expect tab.is_visible("5 Jan 2027, 09:30 · cut 2027-01-05 0930")
   expect tab.texts(css("#stages td strong")) == ["100 ms", "200 ms", "400 ms", "100 ms", "200 ms"]
-  expect tab.is_visible("It takes 4 changeovers to tell, and you have 1.")
+  expect has_changeovers(tab, 1)
   tab.click("Sample tower")
   expect lengths(tab).size == 10
 }
@@ -60,7 +55,7 @@ test "the readout gives each wire's instant, strength and frequency" {
   drop(tab, [("dip.csv", recorder_file(Scene { ms: 1600.0, dips }))])
 
   // At 0.2 s and 0.4 s, L1 is at zero and the others are at 87% of their peaks.
-  expect tab.texts(css("#readout tbody td")).chunks(6).map(cells => cells.join(" | ")) == [
+  expect rows(tab, "readout", width: 6) == [
     "L1 | 0 V | 0 V | 115 V | 115 V | 50.00 Hz",
     "L2 | −141 V | −282 V | 115 V | 115 V | 50.00 Hz",
     "L3 | +141 V | +282 V | 115 V | 115 V | 50.00 Hz",
@@ -125,7 +120,7 @@ test "a date with no time stays so in the log, after a reload and through a down
   tab.reload()
   wait(1s)
   expect dates(tab) == ["5 Jan 2027"] and tab.is_visible("5 Jan 2027 · 2027-01-05")
-  expect tab.is_visible("It takes 4 changeovers to tell, and you have 1.")
+  expect has_changeovers(tab, 1)
   tab.click("Copy for the log")
   expect tab.copied()?.starts_with("5 Jan 2027: Power cut, generator took over\n") == true
 
@@ -166,10 +161,10 @@ test "a capture with several events, none, or a cut-off one says so" {
   tab.click(css(".event-card strong", text: "Power cut, unfinished"))
   expect tab.texts(css(".figures .value"))[0] == "≥ 400 ms"
   expect tab.has_text(css("main .alert"), "may have gone on")
-  expect tab.texts(css("#dropouts .badge"))[6] == "Capture too short"
+  expect verdicts(tab)[6] == "Capture too short"
 
   drop(tab, [("quiet.csv", recorder_file(Scene { ms: 300.0 }))])
-  expect tab.texts(css("main h2"))[0] == "Nothing happened" and tab.count(css("#plot")) == 1
+  expect title(tab) == "Nothing happened" and tab.count(css("#plot")) == 1
   drop(tab, [("half.csv", recorder_file(Scene { ms: 300.0, volts: 115.0 }))])
   expect tab.has_text(css("main"), "never near 230 V")
     and tab.has_text(css("main"), "start is missing")
@@ -225,8 +220,8 @@ test "Undo doesn't bring back a capture that has been loaded again" {
 
 // A sixth of a second at 1,920 rows a second, with its times rounded to so many places.
 fn exported(places: Size) -> Text {
-  rows = List.filled_by(320, i => "{(F64(i) / 1920.0).to_fixed(places)},{i},0,0,0,0\n")
-  "time,L1,L2,L3,start,switch\n{rows.join("")}"
+  lines = List.filled_by(320, i => "{(F64(i) / 1920.0).to_fixed(places)},{i},0,0,0,0\n")
+  "time,L1,L2,L3,start,switch\n{lines.join("")}"
 }
 
 test "a capture that's exported again with its times rounded is still the same capture" {
@@ -293,7 +288,7 @@ test "so is any other damage, until the equipment is saved again" {
 test "damage that comes while the page is open leaves the last sound list, and says so" {
   tab = open_with_equipment(pump)
   tab.store(:local, "equipment", "[")
-  expect tab.texts(css("main .alert"))
+  expect alerts(tab)
     == ["Your saved equipment couldn't be read, so the last sound list is standing in."]
   expect tab.count(css(".named")) == 1
 }

@@ -1,6 +1,7 @@
 // A page test can't have the browser refuse to copy, so that's in test/real_browser.py.
 import test_tabs { BrowserTab, css, open_tab, wait }
-import ../scenes { Dip, On, Scene, changeover, rows }
+import ../scenes { Dip, On, Scene, changeover }
+import ../tabs { rows, title }
 
 with test_tabs
 
@@ -156,7 +157,7 @@ test "copying changes nothing that's saved" {
 
 test "a capture with no event has no log" {
   tab = open(Scene { ms: 3000.0 })
-  expect tab.texts(css("main h2"))[0] == "Nothing happened" and not tab.is_visible(button)
+  expect title(tab) == "Nothing happened" and not tab.is_visible(button)
 }
 
 test "each sample is copied with its own date and title" {
@@ -167,6 +168,6 @@ test "each sample is copied with its own date and title" {
     tab.click(css(".events li:nth-child({number}) button"))
     expect not tab.is_visible("Copied")
     date = tab.texts(css("[aria-current=true] .when > :first-child"))[0]
-    expect copy_lines(tab)[0] == "{date}: {tab.texts(css("main h2"))[0]}"
+    expect copy_lines(tab)[0] == "{date}: {title(tab)}"
   }
 }

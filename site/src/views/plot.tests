@@ -1,9 +1,12 @@
 import test_tabs { BoundingBox, BrowserTab, css, open_tab }
+import ../tabs { WholePlot }
 
 with test_tabs
 
-// This capture is 11.02 s long. L2 is lost at 0.8 s, the start is called at 2.8 s, and the switch
-// moves at 7.3 s, for a break of 0.32 s.
+// In this sample, L2 is lost at 0.8 s, the start is called at 2.8 s, and the switch moves at 7.3 s,
+// for a break of 0.32 s.
+const fuse = WholePlot { seconds: 11.02 }
+
 fn open_blown_fuse() -> BrowserTab {
   tab = open_tab("/")
   tab.resize(1366, 900)
@@ -12,22 +15,18 @@ fn open_blown_fuse() -> BrowserTab {
   tab
 }
 
-fn x_of(tab: BrowserTab, seconds: F64) -> F64 {
-  (tab.bounding_box(css("#plot")).width * seconds / 11.02).round_to(1)
-}
-
 fn path_of(tab: BrowserTab, selector: Str) -> Text { tab.attribute(css(selector), "d") else "" }
 
 test "each signal rises at its own time" {
   tab = open_blown_fuse()
-  expect path_of(tab, ".signal.stage-cranking").starts_with("M0,406H{x_of(tab, 2.8)}V394")
-  expect path_of(tab, ".signal.stage-transfer").starts_with("M0,426H{x_of(tab, 7.3)}V414")
+  expect path_of(tab, ".signal.stage-cranking").starts_with("M0,406H{fuse.x_of(tab, 2.8)}V394")
+  expect path_of(tab, ".signal.stage-transfer").starts_with("M0,426H{fuse.x_of(tab, 7.3)}V414")
 }
 
 test "the frequency is blanked for the switch's break, and not for the lost wire" {
   tab = open_blown_fuse()
-  expect tab.attribute(css(".weak"), "x") == "{x_of(tab, 7.3)}"
-  expect tab.bounding_box(css(".weak")).width.is_near(x_of(tab, 0.32), 0.2)
+  expect tab.attribute(css(".weak"), "x") == "{fuse.x_of(tab, 7.3)}"
+  expect tab.bounding_box(css(".weak")).width.is_near(fuse.x_of(tab, 0.32), 0.2)
   expect path_of(tab, ".frequency .steps").bytes.count(letter => letter == 'M') == 2
 }
 
@@ -56,8 +55,11 @@ test "a pinch zooms about the fingers, and moves no cursor" {
   tab.finger_up(finger: 2)
   tab.finger_up(finger: 1)
   transfer = tab.bounding_box(css(".stage-transfer .ribbon"))
-  expect transfer.width.is_near(2.0 * x_of(tab, 0.32), 0.5)
-  expect (transfer.x - tab.bounding_box(css("#plot")).x).is_near(2.0 * x_of(tab, 7.3) - 300.0, 0.5)
+  expect transfer.width.is_near(2.0 * fuse.x_of(tab, 0.32), 0.5)
+  expect (transfer.x - tab.bounding_box(css("#plot")).x).is_near(
+    2.0 * fuse.x_of(tab, 7.3) - 300.0,
+    0.5,
+  )
   expect tab.texts(css(".apart strong")) == ["7.780 s"]
 }
 

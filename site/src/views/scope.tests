@@ -1,18 +1,17 @@
 import test_tabs { BoundingBox, BrowserTab, css, open_tab, wait }
 import ../scenes { Scene }
+import ../tabs { WholePlot }
 
 with test_tabs
 
-// The newest sample is 13.26 s long. Its event runs from 0.8 s, and it cranks from 2.64 to 9.54 s.
+// The newest sample's event runs from 0.8 s, and it cranks from 2.64 to 9.54 s.
+const newest = WholePlot { seconds: 13.26 }
+
 fn open_whole_capture() -> BrowserTab {
   tab = open_tab("/")
   tab.resize(1366, 900)
   tab.click("Whole capture")
   tab
-}
-
-fn x_of(tab: BrowserTab, seconds: F64) -> F64 {
-  tab.bounding_box(css("#plot")).width * seconds / 13.26
 }
 
 fn drag_across(tab: BrowserTab, from: F64, to: F64, y: F64 = 200.0) {
@@ -31,7 +30,7 @@ fn apart(tab: BrowserTab) -> Text { tab.texts(css(".apart strong"))[0] }
 test "the cursors begin round the event, and a click on a stage measures it" {
   tab = open_whole_capture()
   expect apart(tab) == "10.840 s"
-  drag_across(tab, x_of(tab, 5.0), x_of(tab, 5.0), y: 12.0)
+  drag_across(tab, newest.x_of(tab, 5.0), newest.x_of(tab, 5.0), y: 12.0)
   expect cursors(tab) == ["2640", "9540"] and apart(tab) == "6.900 s"
 }
 
@@ -39,15 +38,15 @@ test "each stage is drawn where the axis says that it is" {
   tab = open_whole_capture()
   left = tab.bounding_box(css("#plot")).x
   cranking = tab.bounding_box(css(".stage-cranking .ribbon"))
-  expect cranking.x.is_near(left + x_of(tab, 2.64), 0.6)
-  expect cranking.width.is_near(x_of(tab, 6.9), 0.6)
+  expect cranking.x.is_near(left + newest.x_of(tab, 2.64), 0.6)
+  expect cranking.width.is_near(newest.x_of(tab, 6.9), 0.6)
   tick = tab.bounding_box(css(".axis text", text: "4 s"))
-  expect (tick.x + tick.width / 2.0).is_near(left + x_of(tab, 4.0), 1.0)
+  expect (tick.x + tick.width / 2.0).is_near(left + newest.x_of(tab, 4.0), 1.0)
 }
 
 test "a cursor can be dragged past the other, and nudged by the keys" {
   tab = open_whole_capture()
-  drag_across(tab, x_of(tab, 0.8), x_of(tab, 12.5))
+  drag_across(tab, newest.x_of(tab, 0.8), newest.x_of(tab, 12.5))
   expect cursors(tab) == ["12500", "11640"] and apart(tab) == "860.0 ms"
   tab.press_in("Cursor B", "right")
   tab.press_in("Cursor A", "shift+left")
@@ -72,7 +71,7 @@ test "zooming stops at one wave, and at the whole capture" {
   expect tab.is_disabled("Zoom out")
   for _ in 0..10 { tab.press_in(css("#plot"), "+") }
   expect tab.is_disabled("Zoom in") and tab.is_visible("6.630 s")
-  tab.point_at(css("#overview"), x_of(tab, 0.0) + 0.5, 10.0)
+  tab.point_at(css("#overview"), newest.x_of(tab, 0.0) + 0.5, 10.0)
   tab.pointer_down()
   tab.pointer_up()
   expect tab.is_visible("0.010 s")
@@ -80,10 +79,10 @@ test "zooming stops at one wave, and at the whole capture" {
 
 test "a drag that the browser takes over lets go of its cursor" {
   tab = open_whole_capture()
-  tab.finger_down(css("#plot"), x_of(tab, 0.8), 200.0)
-  tab.finger_move(css("#plot"), x_of(tab, 3.0), 200.0)
+  tab.finger_down(css("#plot"), newest.x_of(tab, 0.8), 200.0)
+  tab.finger_move(css("#plot"), newest.x_of(tab, 3.0), 200.0)
   tab.cancel_touch()
-  tab.point_at(css("#plot"), x_of(tab, 6.0), 200.0)
+  tab.point_at(css("#plot"), newest.x_of(tab, 6.0), 200.0)
   expect cursors(tab) == ["3000", "11640"]
 }
 
@@ -99,7 +98,7 @@ fn lights(tab: BrowserTab) -> List<Text> {
 
 test "the tower shows the moment under the pointer, and then cursor A again" {
   tab = open_whole_capture()
-  tab.point_at(css("#plot"), x_of(tab, 5.0), 200.0)
+  tab.point_at(css("#plot"), newest.x_of(tab, 5.0), 200.0)
   expect tab.texts(css(".now strong")) == ["Cranking"] and lights(tab) == ["0", "0", "0"]
   expect tab.texts(css(".wires li > :last-child")) == ["too weak", "too weak", "too weak"]
   expect tab.count(css(".generator.called:not(.feeding)")) == 1
@@ -136,9 +135,9 @@ test "a replay runs in real time, and stops at the end or when it's told to" {
 
 test "a label on the time axis makes way for a cursor's tag, and comes back" {
   tab = open_whole_capture()
-  drag_across(tab, x_of(tab, 0.8), x_of(tab, 4.0))
+  drag_across(tab, newest.x_of(tab, 0.8), newest.x_of(tab, 4.0))
   expect tab.count(css(".axis text", text: "4 s")) == 0 and tab.is_visible("6 s")
-  drag_across(tab, x_of(tab, 4.0), x_of(tab, 5.0))
+  drag_across(tab, newest.x_of(tab, 4.0), newest.x_of(tab, 5.0))
   expect tab.count(css(".axis text", text: "4 s")) == 1
 }
 
@@ -175,7 +174,7 @@ test "no label is partly covered or cut off, wherever the cursors and the view a
 
   // The longest labels are those at the capture's end, at the closest zoom.
   for _ in 0..3 { tab.press_in(css("#plot"), "+") }
-  tab.point_at(css("#overview"), x_of(tab, 13.0), 10.0)
+  tab.point_at(css("#overview"), newest.x_of(tab, 13.0), 10.0)
   tab.pointer_down()
   tab.pointer_up()
   for _ in 0..15 {

@@ -1,23 +1,20 @@
-import test_tabs { BrowserTab, css, open_tab }
+import test_tabs { css, open_tab }
 import ../scenes { Dip, Scene }
+import ../tabs { rows }
 
 with test_tabs
-
-fn rows(tab: BrowserTab, id: Str, width: Size) -> List<Text> {
-  tab.texts(css("#{id} tbody td")).chunks(width).map(cells => cells.join(" | "))
-}
 
 test "the stages and the lost wires are listed with their times" {
   tab = open_tab("/")
   tab.click(css(".event-card strong", text: "L2 alone lost, generator took over"))
-  expect rows(tab, "stages", 4) == [
+  expect rows(tab, "stages") == [
     "Sag | 0.80 s | 2.80 s | 2.00 s",
     "Cranking | 2.80 s | 7.30 s | 4.50 s",
     "Transfer | 7.30 s | 7.62 s | 320 ms",
     "Recovery | 7.62 s | 8.58 s | 960 ms",
   ]
   expect tab.is_visible("Together they last 7.78 s.")
-  expect rows(tab, "losses", 4)
+  expect rows(tab, "losses")
     == ["L2 alone | 0.80 s | 7.30 s | 6.50 s", "All three | 7.30 s | 7.62 s | 320 ms"]
 }
 
