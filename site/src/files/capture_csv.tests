@@ -5,13 +5,13 @@ import ../wording
 const heading = "time,L1,L2,L3,start,switch\n"
 
 // A tenth of a second of rows, at a thousand a second.
-fn rows(row: fn(Int) -> Text) -> Text { List.filled_by(100, i => "{row(i)}\n").join("") }
+fn body(row: fn(Int) -> Text) -> Text { List.filled_by(100, i => "{row(i)}\n").join("") }
 
 fn plain_row(i: Int) -> Text { "{F64(i) / 1000.0},1,2,3,0,0" }
 
 // The file's 12th line is replaced.
 fn with_line(line: Str) -> Text {
-  heading + rows(i => if i == 10 { line } else { plain_row(i) })
+  heading + body(i => if i == 10 { line } else { plain_row(i) })
 }
 
 fn complaint(text: Str) -> Text {
@@ -19,9 +19,15 @@ fn complaint(text: Str) -> Text {
   "It was read."
 }
 
+// The date and time as the page and the log give them.
+fn shown(file_name: Str, notes: [Text]) -> Text {
+  top = notes.map(note => "# {note}\n").join("")
+  wording.stamp(read(file_name, top + heading + body(plain_row)).recorded)
+}
+
 test "columns are found by name, in any order, with times in milliseconds" {
   text = "\u{feff}# Tower B\r\n# 2026-11-03 14:07\r\nATS;Gen start;Vc;note;V2;L1 (V);Time (ms)\r\n"
-    + rows(i => "{i >= 70};{if 20 <= i < 30 { "1,0" } else { "0" }};-3,26;x;2;1,5;{i + 500}\r")
+    + body(i => "{i >= 70};{if 20 <= i < 30 { "1,0" } else { "0" }};-3,26;x;2;1,5;{i + 500}\r")
   recording = read("cut 2020-01-01.csv", text)
   capture = recording.capture
   expect recording.name == "cut 2020-01-01" and capture.rate == 1000.0 and capture.size() == 100
@@ -32,9 +38,9 @@ test "columns are found by name, in any order, with times in milliseconds" {
 
 test "without a note, the date comes from the file's name" {
   stamps = ["a_2026-11-03_1407.csv", "2026-11-03T09-05-59.csv", "2026-11-03", "2026-13-03.csv"].map(
-    name => recorded(name, "")
+    name => shown(name, [])
   )
-  expect stamps == ["2026-11-03 14:07", "2026-11-03 09:05", "2026-11-03", "none"]
+  expect stamps == ["3 Nov 2026, 14:07", "3 Nov 2026, 09:05", "3 Nov 2026", "No date"]
 }
 
 test "a file that can't be trusted is refused, with the place and the reason" {
@@ -54,9 +60,9 @@ test "a file that can't be trusted is refused, with the place and the reason" {
 
 test "a missing row, a changing rate and a slow rate are refused" {
   expect complaint(with_line("")) == "The samples aren't evenly spaced, near line 13."
-  expect complaint(heading + rows(i => "{F64(i * 10 + max(i - 50, 0) * 4) / 10_000.0},1,2,3,0,0"))
+  expect complaint(heading + body(i => "{F64(i * 10 + max(i - 50, 0) * 4) / 10_000.0},1,2,3,0,0"))
     .starts_with("The samples aren't evenly spaced")
-  expect complaint(heading + rows(i => "{F64(i) / 50.0},1,2,3,0,0"))
+  expect complaint(heading + body(i => "{F64(i) / 50.0},1,2,3,0,0"))
     == "It has 50 samples a second, and it needs from 500 to a million."
 }
 
@@ -84,22 +90,17 @@ test "no line can make the reader panic" (line: Text, first: F64, last: F64) {
   _ = complaint("{heading}{first},1,2,3,0,0\n{last},1,2,3,0,0")
 }
 
-fn recorded(file_name: Str, notes: Str) -> Text {
-  stamp = read(file_name, notes + heading + rows(plain_row)).recorded else return "none"
-  stamp.clock_text().map(clock => "{stamp.date} {clock}") else "{stamp.date}"
-}
-
 test "a capture isn't dated by its recorder's calibration or firmware" {
-  expect recorded("cut.csv", "# Calibrated 2025-03-01\n# Recorded 2026-12-15 15:03\n")
-    == "2026-12-15 15:03"
-  expect recorded("cut 2026-12-15 1503.csv", "# Firmware 2019-04-01\n") == "2026-12-15 15:03"
-  expect recorded("cut.csv", "# Calibration date,2025-03-01\n") == "none"
+  expect shown("cut.csv", ["Calibrated 2025-03-01", "Recorded 2026-12-15 15:03"])
+    == "15 Dec 2026, 15:03"
+  expect shown("cut 2026-12-15 1503.csv", ["Firmware 2019-04-01"]) == "15 Dec 2026, 15:03"
+  expect shown("cut.csv", ["Calibration date,2025-03-01"]) == "No date"
 }
 
 test "a time is read as people write it" {
   times = [" 9:30", " 03:03 PM", ", 15:03", " 12:05 am", " 09:30 amber"]
-  expect times.map(time => recorded("cut.csv", "# Recorded 2026-12-15{time}\n"))
-    == ["09:30", "15:03", "15:03", "00:05", "09:30"].map(time => "2026-12-15 {time}")
+  expect times.map(time => shown("cut.csv", ["Recorded 2026-12-15{time}"]))
+    == ["09:30", "15:03", "15:03", "00:05", "09:30"].map(time => "15 Dec 2026, {time}")
 }
 
 test "the recording's own time is found among any others, however it's written" (seed: u32) {
@@ -115,22 +116,16 @@ test "the recording's own time is found among any others, however it's written" 
   ]
   when = "2026-12-15{[" ", "T", "_", ", ", " at "][dice.below(5)]}{times[dice.below(5)]}"
   others = ["Calibrated", "Calibration date:", "Firmware,", "Exported on", "Recorder serviced"]
-  var notes = dice.sample(others, dice.below(4)).map(label => "# {label} 2025-03-01 08:00\n")
+  var notes = dice.sample(others, dice.below(4)).map(label => "{label} 2025-03-01 08:00")
 
   labels = ["Recorded", "Tower B, recorded on", "Built 2019-04-01; RECORDED:", "Date,", ""]
   is_in_name = dice.chance(0.3)
   if not is_in_name {
-    notes.insert(dice.below(notes.size + 1), "# {labels[dice.below(5)]} {when}\n")
+    notes.insert(dice.below(notes.size + 1), "{labels[dice.below(5)]} {when}")
   }
 
   name = if is_in_name { "cut {when}.csv" } else { "copied 2027-01-09.csv" }
-  expect recorded(name, notes.join("")) == "2026-12-15 {hour.zero_pad(2)}:{minute}"
-}
-
-// The date and time as the page and the log give them.
-fn shown(file_name: Str, notes: [Str]) -> Text {
-  top = notes.map(note => "# {note}\n").join("")
-  wording.stamp(read(file_name, top + heading + rows(plain_row)).recorded)
+  expect shown(name, notes) == "15 Dec 2026, {hour.zero_pad(2)}:{minute}"
 }
 
 test "a time is found after a dash, under its own label or in the name, and may be p.m." {
@@ -258,12 +253,11 @@ test "a capture has the time that its file gives it, and never another" (seed: u
   is_same_day = dice.chance(0.7)
   name = if is_same_day { "{draw_day(edit dice, in_name)}.csv" } else { "2027-01-09 1645.csv" }
   given = beside_date?.0 else labeled?.0 else (if is_same_day { in_name?.0 } else { none })
-  expect shown(name, notes.map(note => note[..]))
-    == (given.map(time => "5 Jan 2027, {time}") else "5 Jan 2027")
+  expect shown(name, notes) == (given.map(time => "5 Jan 2027, {time}") else "5 Jan 2027")
 }
 
 test "a file with two sets of voltages is refused, and not read from the first" {
-  text = "time,Va,Vb,Vc,L1,L2,L3,start,switch\n" + rows(i => "{F64(i) / 1000.0},7,8,9,1,2,3,0,0")
+  text = "time,Va,Vb,Vc,L1,L2,L3,start,switch\n" + body(i => "{F64(i) / 1000.0},7,8,9,1,2,3,0,0")
   expect complaint(text) == `Both "Va" and "L1" could be its L1 column. Rename or remove one.`
 }
 
@@ -277,7 +271,7 @@ test "what's read never depends on the order of the columns" (seed: u32) {
   var outcomes = Set<Text>()
   for _ in 0..4 {
     dice.shuffle(edit columns)
-    text = "{columns.map(it => it.0).join(",")}\n" + rows(i => {
+    text = "{columns.map(it => it.0).join(",")}\n" + body(i => {
       cells = ["{F64(i) / 1000.0}", "1", "2", "3", "0", "0", "{i % 2}"]
       columns.map(it => cells[it.1]).join(",")
     })
