@@ -123,10 +123,10 @@ pub fn Scene.entry(self, limits: Limits = standard) -> Entry {
 pub fn Scene.file(self) -> Text { capture_csv.write(@recording()) }
 
 // Opens the page, and drops the scene's file on it.
-pub fn Scene.open(self) -> BrowserTab {
+pub fn Scene.open(self, name: Str = "scene.csv") -> BrowserTab {
   tab = open_tab("/")
   tab.resize(1366, 900)
-  drop(tab, [("scene.csv", @file())])
+  drop(tab, [(Text(name), @file())])
   tab
 }
 

@@ -143,6 +143,15 @@ test "a note that begins with Recorded beats one that only contains it" {
     == "5 Jan 2027, 14:20"
 }
 
+test "as a known limit, one that only contains it beats a plain label" {
+  expect shown("a.csv", ["Calibration recorded 2026-03-01", "Date: 2027-01-05"]) == "1 Mar 2026"
+}
+
+test "a time may run into WAT, but not into CET" {
+  expect shown("a.csv", ["Recorded 2027-01-05 14:20WAT"]) == "5 Jan 2027, 14:20"
+  expect shown("a.csv", ["Recorded 2027-01-05 14:20CET"]) == "5 Jan 2027"
+}
+
 test "a generator's rating is no time, and nor is the lack of one" {
   expect shown("2027-01-05 1250kVA.csv", []) == "5 Jan 2027"
   expect shown("2027-01-05.csv", []) == "5 Jan 2027"

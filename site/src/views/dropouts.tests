@@ -130,3 +130,33 @@ test "two breaks that are 100 ms apart are two dips" {
   expect tab.texts(css("#dropouts .link")) == List.filled(7, Text("90 ms"))
   expect verdicts(tab)[..3] == [held, held, held]
 }
+
+// All three wires are lost from 0.5 s to 0.9 s, apart from a gap that begins at 0.7 s.
+fn open_with_gap(gap_ms: F64) -> BrowserTab {
+  dips = [Dip { from: 500.0, to: 700.0 }, Dip { from: 700.0 + gap_ms, to: 900.0 }]
+  Scene { ms: 3000.0, dips, recorded: "" }.open(name: "2027-01-05.csv")
+}
+
+test "a gap of 10 ms is a sag, and the lift drives drop out in the one dip round it" {
+  tab = open_with_gap(10.0)
+  expect rows(tab, "stages") == [
+    "Blackout | 0.50 s | 0.70 s | 200 ms",
+    "Sag | 0.70 s | 0.71 s | 10 ms",
+    "Blackout | 0.71 s | 0.90 s | 190 ms",
+    "Recovery | 0.90 s | 0.92 s | 20 ms",
+  ]
+  expect tab.texts(css("#dropouts .link")) == List.filled(7, Text("400 ms"))
+  expect verdicts(tab) == [dropped, dropped, dropped, dropped, dropped, held, held]
+}
+
+test "a gap of 40 ms is a recovery, and they ride through the dip on each side" {
+  tab = open_with_gap(40.0)
+  expect rows(tab, "stages") == [
+    "Blackout | 0.50 s | 0.70 s | 200 ms",
+    "Recovery | 0.70 s | 0.74 s | 40 ms",
+    "Blackout | 0.74 s | 0.90 s | 160 ms",
+    "Recovery | 0.90 s | 0.92 s | 20 ms",
+  ]
+  expect tab.texts(css("#dropouts .link")) == List.filled(7, Text("200 ms"))
+  expect verdicts(tab) == [dropped, dropped, "Too close to call", dropped, held, held, held]
+}

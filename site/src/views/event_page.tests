@@ -1,7 +1,7 @@
-import test_tabs { BrowserTab, css }
+import test_tabs { BrowserTab, css, open_tab }
 import ../rules/limits { Limits, standard }
 import ../scenes { Dip, On, Scene, second_failure }
-import ../tabs { alerts, has_changeovers, rows, store_limits, title, verdicts }
+import ../tabs { alerts, drop, has_changeovers, rows, store_limits, title, verdicts }
 
 with test_tabs
 
@@ -49,6 +49,28 @@ test "a generator that was called by one cut is cranking when the next begins" {
     "Recovery | 6.50 s | 7.10 s | 600 ms",
   ]
   expect tab.has_text(css("main"), early_start)
+}
+
+test "a capture that begins during the cranking says what's missing, and is left out of the trend" {
+  tab = Scene {
+    ms: 4200.0,
+    dips: [Dip { from: 0.0, to: 2200.0 }],
+    start: [On { from: 0.0 }],
+    switch: [On { from: 2000.0 }],
+    recorded: "",
+  }.open(name: "2027-01-05.csv")
+
+  expect alerts(tab) == [
+    "The capture begins during this event, so its start is missing. If that's this site's usual supply, change the site limits.",
+    "The generator was told to start before the capture, so part of its cranking is missing. This changeover is left out of the trend.",
+  ]
+  figures = tab.texts(css(".figures .value"))
+  expect figures[0] == "≥ 2.22 s" and figures[4] == "5 of 7"
+  expect tab.texts(css(".figures .note"))[4] == "2 more uncertain"
+
+  // The door locks and the UPS are the last two items.
+  expect verdicts(tab)[5..] == ["Capture too short", "Capture too short"]
+  expect tab.is_visible("5 Jan 2027 · 2027-01-05") and has_changeovers(tab, 0)
 }
 
 const came_back = "The supply came back between two losses before the switch moved, so this changeover is left out of the trend."
@@ -260,4 +282,17 @@ test "a dip that begins before its event counts whole in the verdicts, the chart
 
   // The tower follows cursor A, which is where the event begins.
   expect tab.texts(css(".dropouts li")) == ["Lift drives"]
+}
+
+test "an export of RMS values is warned of, and has no frequency" {
+  tab = open_tab("/")
+  lines = List.filled_by(2000, i => "{F64(i) / 2000.0},230,230,230,0,0\n")
+  drop(tab, [("2027-01-05.csv", "time,L1,L2,L3,start,switch\n{lines.join("")}")])
+  expect alerts(tab) == [
+    "This capture is never near 230 V and 50 Hz. Check that it holds instantaneous volts, from each wire to neutral.",
+  ]
+  expect tab.texts(css("#readout tbody td:last-child"))
+    == List.filled(3, Text("No clean wave to time"))
+  expect tab.texts(css(".wires b")) == ["230 V", "230 V", "230 V"]
+  expect tab.texts(css(".wires li > :last-child")) == ["not timed", "not timed", "not timed"]
 }

@@ -84,6 +84,14 @@ test "a bad file and a repeated one are refused, and the rest are loaded" {
   expect tab.count(css(".refusals")) == 0
 }
 
+test "a capture needs five cycles, to the row" {
+  tab = Scene { ms: 99.5, recorded: "" }.open(name: "2027-01-05.csv")
+  expect tab.texts(css(".refusals li"))
+    == ["2027-01-05.csv wasn't loaded. It's shorter than five cycles."]
+  drop(tab, [("2027-01-05.csv", Scene { ms: 100.0, recorded: "" }.file())])
+  expect title(tab) == "Nothing happened" and tab.count(css(".refusals")) == 0
+}
+
 test "trends go by date and not by the order of loading, and wait for a date" {
   tab = open_tab("/")
   drop(tab, [

@@ -68,6 +68,19 @@ test "a wire that was lost alone before a full cut is logged as the card has it"
   expect lines[2] == tab.texts(css(".event-card .loss")).join("; ")
 }
 
+test "two wires that are lost together are logged together, and only the third has a frequency" {
+  dips = [Dip { from: 500.0, to: 1500.0, wires: [:l2, :l3] }]
+  tab = Scene { ms: 3500.0, dips, recorded: "" }.open(name: "2027-01-05.csv")
+  expect tab.texts(css("#readout tbody td:last-child"))
+    == ["50.00 Hz", "Too weak to measure", "Too weak to measure"]
+  expect copy_lines(tab) == [
+    "5 Jan 2027: L2 and L3 lost, no changeover",
+    "Sag 1.0 s. In all 1.0 s.",
+    "L2 and L3 lost for 1.00 s",
+    "Probably dropped out: Computers, middle floors; Computers, top floors; Chiller contactors; Lift drives",
+  ]
+}
+
 test "sorting the table of equipment doesn't reorder the log" {
   tab = open(cut)
   tab.click(css("#dropouts th button", text: "Equipment"))
