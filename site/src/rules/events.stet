@@ -204,8 +204,8 @@ pub fn find_events(quarters: [Quarter], limits: Limits) -> List<Event> {
   events
 }
 
-// A supply that has come back is never called a sag, and no cranking runs on from before it came
-// back into a later call for the generator.
+// A return never begins in a sag, and no cranking runs on from before it into a later call for the
+// generator.
 pub proof fn returns_are_credited(quarters: [Quarter], limits: Limits, event: Event) {
   require find_events(quarters, limits).has(event)
 
@@ -314,7 +314,7 @@ pub fn Event.before_switch(self) -> Span {
   Span { from: @span.from, to: max(transfer.span.from - lead_quarters, @span.from) }
 }
 
-// Whether the supply came back between two losses, and the switch moved later.
+// Whether the supply recovered, as it does in a return, and the switch moved later.
 pub fn Event.recovers_before_transfer(self) -> Bool {
   transfer = @stages.find_where(run => run.label == :transfer) else return false
   @stages[..transfer].any(run => run.label == :recovery)

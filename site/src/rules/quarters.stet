@@ -1,8 +1,9 @@
 // Follows each wire's strength through every 5 ms of a capture, keeping its sudden changes sharp.
 import ./capture { Capture }
+import ./gaps { with_short_gaps }
 import ./meter { Squares, Wave, usual_length, waves_in }
 import ./supply {
-  Cycle, Decivolts, Pace, Quarter, Wire, cycle_ms, dead_below, quarter_ms, quarters_per_cycle,
+  Cycle, Decivolts, Pace, Quarter, Wire, dead_below, quarter_ms, quarters_per_cycle,
 }
 
 // Two half waves that are within 10 V of each other may differ only by ripple.
@@ -18,12 +19,6 @@ const most_spread = 15
 // Under 20 V, some waves make no crossing, so two may pass for one. A window that followed them
 // would spread a spike over a whole cycle.
 const faintest_wave = 200
-
-// A steady wave is within 20 V of the opposite of what it was half a cycle before.
-const most_mismatch = 200.0
-
-// No equipment needs more than 90% of nominal, whatever the site calls low.
-const fussiest_limit = 2070
 
 // The quarters run on past the last whole cycle, since a break may be there.
 pub fn quarters_of(capture: Capture, cycles: [Cycle]) -> List<Quarter> {
@@ -250,42 +245,4 @@ fn under_level(strength: Decivolts, cycles: [Cycle], cycle: Size, wire: Wire) ->
   }
 
   least
-}
-
-// A gap between two dips can fill four quarters and be well short of a cycle. For equipment that
-// decides whether the first dip has ended, so the waves are asked.
-fn with_short_gaps(capture: Capture, quarters: [Quarter]) -> List<Quarter> {
-  claim result.size == quarters.size
-  claim every at, quarter in result {
-    every wire: Wire { quarter.on(wire) == quarters[at].on(wire) }
-  }
-
-  List.filled_by(quarters.size, at => Quarter {
-    ..quarters[at],
-    begins_short_gap: 0 < at < quarters.size - quarters_per_cycle
-      and quarters[at - 1].weakest() < fussiest_limit
-      and quarters[at + quarters_per_cycle].weakest() < fussiest_limit
-      and not has_whole_wave(capture, F64(at * quarter_ms)),
-  })
-}
-
-// Whether a wave whose second half mirrors its first begins within half a quarter of `from_ms`.
-fn has_whole_wave(capture: Capture, from_ms: F64) -> Bool {
-  (half_ms, slack_ms) = (F64(cycle_ms) / 2.0, F64(quarter_ms) / 2.0)
-  first = capture.position_at(from_ms - slack_ms).to_int_clamped(0, capture.size())
-  end = capture.position_at(from_ms + slack_ms + half_ms).to_int_clamped(first, capture.size())
-  needed = capture.position_at(half_ms).round().to_int_clamped()
-  var mirrored = 0
-  for sample in first..end {
-    later_ms = capture.ms_at(sample) + half_ms
-    is_mirrored = Wire.all.all(
-      wire => (F64(capture.samples(wire)[sample]) + capture.decivolts_at(wire, later_ms)).abs()
-        <= most_mismatch
-    )
-
-    mirrored = if is_mirrored { mirrored + 1 } else { 0 }
-    if mirrored == needed { return true }
-  }
-
-  false
 }

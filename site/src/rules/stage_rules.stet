@@ -100,9 +100,9 @@ pub spec fn is_in_a_return(
   at: Int,
   limits: Limits,
 ) -> Bool {
-  any back in event.from..=at {
-    begins_a_return(quarters, event, losses, back, limits)
-      and every since in back..=at { not quarters[since].is_low(limits) }
+  any return_at in event.from..=at {
+    begins_a_return(quarters, event, losses, return_at, limits)
+      and every since in return_at..=at { not quarters[since].is_low(limits) }
   }
 }
 
@@ -116,11 +116,12 @@ pub spec fn is_called_off(
   at: Int,
   limits: Limits,
 ) -> Bool {
-  any back in call..=at {
-    begins_a_return(quarters, event, losses, back, limits) and any again in back + 1..event.to {
-      is_call(quarters, event, again)
-        and every since in back..=again { not is_move(quarters, since) }
-    }
+  any return_at in call..=at {
+    begins_a_return(quarters, event, losses, return_at, limits)
+      and any again in return_at + 1..event.to {
+        is_call(quarters, event, again)
+          and every since in return_at..=again { not is_move(quarters, since) }
+      }
   }
 }
 
@@ -275,11 +276,11 @@ pub spec fn credits_returns(
   losses: [Loss],
   limits: Limits,
 ) -> Bool {
-  every back in run.span.from..run.span.to {
-    if begins_a_return(quarters, event, losses, back, limits) {
+  every return_at in run.span.from..run.span.to {
+    if begins_a_return(quarters, event, losses, return_at, limits) {
       run.label != :sag
         and if run.label == :cranking {
-          every later in back + 1..run.span.to { not is_call(quarters, event, later) }
+          every later in return_at + 1..run.span.to { not is_call(quarters, event, later) }
         }
     }
   }

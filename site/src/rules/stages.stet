@@ -1,4 +1,8 @@
 // Says which stage each quarter of an event belongs to.
+//
+// A return is a cycle or more with no wire low, between two losses, so the supply fails again after
+// it. The supply is only back once the event's last trouble and the switch's last move are over.
+import ./gaps { is_short_gap }
 import ./limits { Limits }
 import ./runs { Span }
 import ./stage_rules {
@@ -108,11 +112,11 @@ pub fn stages_of(quarters: [Quarter], event: Span, losses: [Loss], limits: Limit
     }
   }
 
-  mains_back = mains_back_at(quarters, event, losses, limits)
+  supply_back = supply_back_at(quarters, event, losses, limits)
   moved = first_move(quarters, event) else event.to
-  comebacks = return_starts(quarters, event, losses, limits)
+  begins_return = find_returns(quarters, event, losses, limits)
   var action = Action.nothing
-  var has_returned = false
+  var is_in_return = false
   var stages = List<Stage>()
   spec var acted_at = event.from - 1
   for at in event.from..event.to {
@@ -121,13 +125,13 @@ pub fn stages_of(quarters: [Quarter], event: Span, losses: [Loss], limits: Limit
     // The rules search back for the latest signal, and the loop remembers it.
     invariant is_latest(action, acted_at, quarters, event, losses, at, limits)
 
-    invariant has_returned == is_in_a_return(quarters, event, losses, at - 1, limits)
+    invariant is_in_return == is_in_a_return(quarters, event, losses, at - 1, limits)
 
     // A transfer or a cranking that's still open has run unbroken since its signal.
     invariant begin_at_signals(stages, quarters, event, limits)
     invariant match action {
       :moved_switch(break_ends) if at < break_ends => stages.last() == :transfer
-      :called_start(called_off) if at < min(called_off, mains_back) => stages.last() == :cranking
+      :called_start(called_off) if at < min(called_off, supply_back) => stages.last() == :cranking
       else => true
     }
 
@@ -135,17 +139,18 @@ pub fn stages_of(quarters: [Quarter], event: Span, losses: [Loss], limits: Limit
       action = :moved_switch(end_of_break(quarters, event, losses, at, limits))
       spec acted_at = at
     } else if start_is_called(quarters, event, at) {
-      action = :called_start(called_off_at(quarters, event, losses, comebacks, at, limits))
+      action = :called_start(called_off_at(quarters, event, losses, begins_return, at, limits))
       spec acted_at = at
     }
 
-    has_returned = comebacks[at - event.from] or has_returned and not quarters[at].is_low(limits)
+    is_in_return =
+      begins_return[at - event.from] or is_in_return and not quarters[at].is_low(limits)
     stage: Stage = match action {
       :moved_switch(break_ends) if at < break_ends => :transfer
-      :called_start(called_off) if at < min(called_off, mains_back) => :cranking
+      :called_start(called_off) if at < min(called_off, supply_back) => :cranking
       _ if losses[at - event.from] == :all_three => :blackout
       _ if losses[at - event.from] != :nothing => :sag
-      _ if at < min(moved, mains_back) and not has_returned => :sag
+      _ if at < min(moved, supply_back) and not is_in_return => :sag
       else => :recovery
     }
 
@@ -213,30 +218,40 @@ spec fn fits(stage: Stage, loss: Loss) -> Bool {
 }
 
 // Whether a return begins at each quarter of the event.
-fn return_starts(quarters: [Quarter], event: Span, losses: [Loss], limits: Limits) -> List<Bool> {
+fn find_returns(quarters: [Quarter], event: Span, losses: [Loss], limits: Limits) -> List<Bool> {
   require event.to <= quarters.size and losses.size == event.size()
   claim marks_returns(result, quarters, event, losses, limits)
 
   first_lost = losses.find_where(loss => loss != :nothing) else losses.size
   last_lost = losses.find_last_where(loss => loss != :nothing) else 0
   List.filled_by(losses.size, i => {
-    (from, to) = (event.from + i, event.from + i + quarters_per_cycle)
+    at = event.from + i
     first_lost < i <= last_lost - quarters_per_cycle
-      and quarters[from - 1].is_low(limits)
-      and not quarters[from..to].any(quarter => quarter.is_low(limits))
-      and not (quarters[from].begins_short_gap and quarters[to].is_low(limits))
+      and quarters[at - 1].is_low(limits)
+      and not is_short_gap(quarters, at, next_low(quarters, event, at, limits))
   })
 }
 
+// The first low quarter from `from` on, or else the event's end.
+fn next_low(quarters: [Quarter], event: Span, from: Size, limits: Limits) -> Size {
+  require from <= event.to <= quarters.size
+
+  for at in from..event.to {
+    if quarters[at].is_low(limits) { return at }
+  }
+
+  event.to
+}
+
 spec fn marks_returns(
-  comebacks: [Bool],
+  begins_return: [Bool],
   quarters: [Quarter],
   event: Span,
   losses: [Loss],
   limits: Limits,
 ) -> Bool {
-  comebacks.size == event.size() and every at in event.from..event.to {
-    comebacks[at - event.from] == begins_a_return(quarters, event, losses, at, limits)
+  begins_return.size == event.size() and every at in event.from..event.to {
+    begins_return[at - event.from] == begins_a_return(quarters, event, losses, at, limits)
   }
 }
 
@@ -246,12 +261,12 @@ fn called_off_at(
   quarters: [Quarter],
   event: Span,
   losses: [Loss],
-  comebacks: [Bool],
+  begins_return: [Bool],
   call: Size,
   limits: Limits,
 ) -> Int {
   require event.from <= call < event.to <= quarters.size and losses.size == event.size()
-  proved require marks_returns(comebacks, quarters, event, losses, limits)
+  proved require marks_returns(begins_return, quarters, event, losses, limits)
   proved require not is_move(quarters, call)
   claim is_called_off_from(result, quarters, event, losses, call, limits)
 
@@ -265,8 +280,8 @@ fn called_off_at(
   }
 
   if next == event.to or switch_moves(quarters, next) { return event.to }
-  back = comebacks[call - event.from..next - event.from].find(true) else return event.to
-  call + back
+  offset = begins_return[call - event.from..next - event.from].find(true) else return event.to
+  call + offset
 }
 
 // Until the next signal, the call is called off from `from` on, and not before.
@@ -285,8 +300,8 @@ spec fn is_called_off_from(
   }
 }
 
-// Where the supply has returned. It hasn't while the switch has yet to move.
-fn mains_back_at(quarters: [Quarter], event: Span, losses: [Loss], limits: Limits) -> Int {
+// Where the supply is back. It isn't while the switch has yet to move.
+fn supply_back_at(quarters: [Quarter], event: Span, losses: [Loss], limits: Limits) -> Int {
   require event.to <= quarters.size and losses.size == event.size()
   claim every at in event.from..event.to {
     (at >= result) == is_back(quarters, event, losses, at, limits)
@@ -345,7 +360,7 @@ fn end_of_break(
 }
 
 // Where the loss of all three wires at `from` ends. A spike or a bouncing contact may leave a gap,
-// so it goes on unless that lasts a cycle.
+// and the loss goes on through a short one.
 fn end_of_cut(quarters: [Quarter], event: Span, losses: [Loss], from: Size) -> Size {
   require event.from <= from < event.to <= quarters.size and losses.size == event.size()
   require losses[from - event.from] == :all_three
@@ -357,12 +372,7 @@ fn end_of_cut(quarters: [Quarter], event: Span, losses: [Loss], from: Size) -> S
 
   var end = from + 1
   for at in from + 1..event.to {
-    gap = at - end
-    if gap > quarters_per_cycle
-        or gap == quarters_per_cycle and not quarters[end].begins_short_gap {
-      break
-    }
-
+    if not is_short_gap(quarters, end, at) { break }
     if losses[at - event.from] == :all_three { end = at + 1 }
   }
 

@@ -95,7 +95,7 @@ pub data Quarter {
   is_start_on: Bool = false,
   is_on_generator: Bool = false,
   // This quarter and the next three are between two that are under 207 V, and the waves show that
-  // the supply didn't hold for all of those 20 ms.
+  // the supply didn't hold for all of those 20 ms. Ask `gaps.is_short_gap`, which goes by this.
   begins_short_gap: Bool = false,
 }
 

@@ -1,15 +1,13 @@
 // Compares a capture's dips with what a piece of equipment can ride through.
 import json { Json }
 import ./events { Event }
+import ./gaps { is_short_gap, longest_short_gap }
 import ./runs { Span }
 import ./supply { Decivolts, Quarter, Wire, cycle_ms, nominal_decivolts, quarters_per_cycle }
 
 // A limit may be over what the site calls low, so a dip under it may reach outside an event.
 pub type Percent = Int where 10 <= it <= 90, "Enter a whole number from 10 to 90."
 pub type RideThrough = Int where 0 <= it <= 3_600_000, "Enter a whole number from 0 to 3,600,000."
-
-// The most quarters that a gap in a dip can fill.
-const longest_gap = quarters_per_cycle
 
 pub table Feed | label: Str {
   l1           | "L1"
@@ -96,12 +94,12 @@ pub fn reach_of(quarters: [Quarter], event: Span, feed: Feed, limit: Percent) ->
 
   var from = event.from, to = event.to
   for at in reverse 0..event.from {
-    if from - at > longest_gap + 1 { break }
+    if from - at > longest_short_gap + 1 { break }
     if feed.strength(quarters[at]) < decivolts_at(limit) { from = at }
   }
 
   for at in event.to..quarters.size {
-    if at - to > longest_gap { break }
+    if at - to > longest_short_gap { break }
     if feed.strength(quarters[at]) < decivolts_at(limit) { to = at + 1 }
   }
 
@@ -156,7 +154,7 @@ fn dips_within(quarters: [Quarter], span: Span, feed: Feed, limit: Percent) -> L
     }
 
     if feed.strength(quarters[at]) >= decivolts_at(limit) { continue }
-    if latest.size() > 0 and goes_on(quarters, latest, at) {
+    if latest.size() > 0 and is_short_gap(quarters, latest.to, at) {
       latest.to = at + 1
     } else {
       if latest.size() > 0 { dips.push(latest) }
@@ -166,15 +164,6 @@ fn dips_within(quarters: [Quarter], span: Span, feed: Feed, limit: Percent) -> L
 
   if latest.size() > 0 { dips.push(latest) }
   dips
-}
-
-// Whether the low quarter at `at` is still in the dip. No power supply refills in a moment, so it
-// is unless the supply has been back for a whole cycle.
-fn goes_on(quarters: [Quarter], dip: Span, at: Size) -> Bool {
-  require dip.to <= at < quarters.size
-
-  gap = at - dip.to
-  gap < longest_gap or gap == longest_gap and quarters[dip.to].begins_short_gap
 }
 
 // The longest dip that's at least partly in the event. It's empty if there's none.
