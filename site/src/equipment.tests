@@ -184,7 +184,7 @@ test "the verdict follows from how long the dip really lasted" (seed: u32) {
 
 // Its half waves are 141 V and 115 V, as when a transformer draws its inrush, and the limit is 138
 // V.
-test "a long dip drops the computers, though its waves are lopsided" {
+test "a long dip drops the computers, though its waves lean" {
   dips = [Dip { from: 200.0, to: 2200.0, volts: 128.0, lean: 0.1 }]
   outcome = findings(Scene { ms: 2400.0, dips }.entry(), examples)[0].outcome
   expect outcome.verdict == :dropped and F64(outcome.dip.ms()).is_near(2000.0, 20.0)

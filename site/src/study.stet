@@ -3,11 +3,14 @@ import ./files/recording { Recording }
 import ./rules/events { Event, find_events }
 import ./rules/limits { Limits }
 import ./rules/meter
-import ./rules/quarters { keeps_level_cycles, keeps_low_cycles, most_ripple, quarters_of }
+import ./rules/quarters { keeps_level_cycles, keeps_low_cycles, quarters_of }
 import ./rules/quoting { is_strong_round, is_weak_near, quotable, quotes_nothing_weak }
 import ./rules/supply { Cycle, Quarter, Reading, Wire, quarter_ms, quarters_per_cycle }
 import ./rules/survey { Range, Survey, cycles_between, range_of, survey }
 import ./rules/warnings { Warning, find_warnings }
+
+// The replay shows a cycle's strength, which is steadier, if it's within 10 V of the quarter's.
+const most_disagreement = 100
 
 pub type Study {
   pub readonly id: Text,
@@ -66,7 +69,7 @@ pub fn Study.reading_at(self, at: Size, wire: Wire) -> Reading {
   // A cycle that's partly in a break or a dip has a strength that's true of neither part.
   reading = @cycles[min(at / quarters_per_cycle, @cycles.size - 1)].on(wire)
   strength = @quarters[at].on(wire)
-  agrees = (reading.strength - strength).abs() <= most_ripple
+  agrees = (reading.strength - strength).abs() <= most_disagreement
     and (reading.strength < @limits.lost_below()) == (strength < @limits.lost_below())
   if agrees { reading } else { Reading(strength, reading.frequency) }
 }

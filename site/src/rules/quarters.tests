@@ -2,6 +2,7 @@ import random
 import ../scenes { Dip, Scene, between, draw_scene }
 import ./capture { Signal }
 import ./limits { standard }
+import ./meter
 
 fn measured(capture: Capture) -> List<Quarter> { quarters_of(capture, meter.measure(capture)) }
 
