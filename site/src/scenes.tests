@@ -5,7 +5,8 @@ import test_tabs { BrowserTab, open_tab }
 import ./entries { Entry, entries_of }
 import ./equipment { Item }
 import ./files/capture_csv
-import ./files/recording { Recording, find_stamp }
+import ./files/dates { find_stamp }
+import ./files/recording { Recording }
 import ./rules/capture { Capture, Rate, Signal }
 import ./rules/limits { Hertz, Limits, standard }
 import ./rules/supply { Wire }

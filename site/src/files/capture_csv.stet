@@ -1,13 +1,14 @@
 // Reads and writes a capture as CSV. README.md describes the format.
 import csv
-import time { Date, TimeOfDay }
 import ../rules/capture { Capture, Rate, Signal }
-import ./recording { Recording, Stamp, find_stamp, leading_time, stamps_in }
+import ./dates { recorded_at }
+import ./labels { letters_and_digits }
+import ./recording { Recording }
 
 // Why a file can't be used, in a sentence for the technician.
 pub data Unreadable { reason: Text }
 
-// A heading is matched by its letters and digits alone, so "L1 (V)" is "l1v".
+// The spellings are as `letters_and_digits` gives them.
 table Column | heading: Str | spellings: Str {
   time       | "time"       | "time t times ts seconds timems tms ms"
   l1         | "L1"         | "l1 l1v v1 v1v u1 va vav vl1 l1n red"
@@ -31,59 +32,6 @@ pub fn read(file_name: Str, text: Str) -> Recording fails Unreadable {
     recorded: recorded_at(notes, file_name),
     capture,
   }
-}
-
-// A recorder may also note when it was built or calibrated. So a note's date only counts after the
-// word "recorded", or failing that, after one of these and nothing else.
-const date_labels = [
-  "", "date", "time", "datetime", "timestamp", "start", "starttime", "trigger", "triggertime",
-]
-
-const recorded_labels = ["recorded", "recordedon", "recordedat"]
-
-fn recorded_at(notes: [Str], file_name: Str) -> Stamp? {
-  Stamp { date, time } = try (noted_stamp(notes) else find_stamp(file_name))
-  in_name = stamps_in(file_name).first_where(((_, it)) => it.date == date and it.time is not none)
-  Stamp { date, time: time else labeled_time(notes, date) else in_name?.1.time }
-}
-
-fn noted_stamp(notes: [Str]) -> Stamp? {
-  dates = notes.flat_map(
-    note => stamps_in(note).map(((at, stamp)) => (letters_and_digits(note.first_bytes(at)), stamp))
-  )
-  (_, stamp) = dates.first_where(((label, _)) => recorded_labels.has(label))
-    else dates.first_where(((label, _)) => recorded_labels.any(words => label.ends_with(words)))
-    else dates.first_where(((label, _)) => date_labels.has(label))
-    else return none
-  stamp
-}
-
-const before_a_label = ascii_set("0123456789#,;|\t")
-
-// The time that a plain label such as "Time" gives for that date. If the label is on the line of a
-// date that has no time, or on the next, it goes with that date and no other.
-fn labeled_time(notes: [Str], date: Date) -> TimeOfDay? {
-  pieces = notes.map(note => note.lower_ascii()).join("\n").split_text("time")
-  var unclaimed: TimeOfDay? = none
-  for i in 1..pieces.size {
-    (before, after) = (pieces[i - 1].bytes, pieces[i].bytes)
-    from = (before.find_last_where(c => before_a_label.has(c)) else -1) + 1
-    if not date_labels.has("{letters_and_digits(before[from..].utf8_lossy())}time") { continue }
-
-    value = after.trim_start_chars(ascii_set(":=,; \t"))
-    if stamps_in(value).first() is some((0, stamp)) {
-      if stamp.date == date and stamp.time is not none { return stamp.time }
-      continue
-    }
-
-    time = leading_time(concat([" ", value])) else continue
-    match before.lines().last_items(2).flat_map(line => stamps_in(line)).last()?.1 {
-      some(stamp) if stamp.time is none => if stamp.date == date { return time }
-      else => unclaimed = unclaimed else time
-    }
-  }
-
-  unclaimed
 }
 
 // The lines at the top that begin with "#" are notes.
@@ -143,10 +91,6 @@ fn layout_of(headings: [Text]) -> Layout {
 
   is_in_ms = keys[positions[Int(Column.time)]].ends_with("ms")
   Layout { positions, width: headings.size, seconds_per_unit: if is_in_ms { 0.001 } else { 1.0 } }
-}
-
-fn letters_and_digits(heading: Str) -> Text {
-  heading.lower_ascii().bytes.filter(c => c is 'a'..='z' | '0'..='9').utf8_lossy()
 }
 
 type Row { cells: [Text], layout: read Layout, line: Int }

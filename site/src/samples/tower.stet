@@ -1,5 +1,6 @@
 // Ten weeks in an imaginary tower, whose generator has a starter battery that's wearing out.
-import ../files/recording { Recording, find_stamp }
+import ../files/dates { find_stamp }
+import ../files/recording { Recording }
 import ../rules/limits { standard }
 import ../study { Study }
 import ./simulator { Passage, Supply, simulate_capture }
