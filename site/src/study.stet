@@ -102,10 +102,10 @@ pub fn Study.between(self, from_ms: Size, to_ms: Size, wire: Wire) -> Stretch {
     }
   }
 
-  span = cycles_between(from_ms, to_ms, @cycles.size)
+  covered = cycles_between(from_ms, to_ms, @cycles.size)
 
   // Each of these cycles has a quarter between the cursors, in it or in the cycle after it.
-  prove every at in span.from..span.to {
+  prove every at in covered.from..covered.to {
     if is_weak_throughout(@quarters, from_ms, to_ms, wire) {
       @quarters[max(at * 4, from_ms / 5)].on(wire) < 460
         and not is_strong_round(@quarters, at, wire)
@@ -117,9 +117,9 @@ pub fn Study.between(self, from_ms: Size, to_ms: Size, wire: Wire) -> Stretch {
   strengths = List.filled_by(end - first, i => @reading_at(first + i, wire).strength)
   Stretch {
     strength: range_of(strengths) else panic("there's a quarter"),
-    survey: survey(@cycles[span.from..span.to], wire),
-    cycle_count: span.size(),
-    is_too_weak: is_weak_near(@quarters, span, wire),
+    survey: survey(@cycles[covered.from..covered.to], wire),
+    cycle_count: covered.size(),
+    is_too_weak: is_weak_near(@quarters, covered, wire),
   }
 }
 

@@ -1,6 +1,6 @@
 // Decides which of the timed frequencies may be quoted. A break of half a cycle leaves the cycle's
 // RMS far above 46 V, so this goes by the quarters.
-import ./runs { Span }
+import ./runs { CycleSpan }
 import ./supply { Cycle, Quarter, Reading, Wire, quarters_per_cycle, too_weak_below }
 
 // Whether no cycle has a frequency on a wire that's under 46 V in it, or in a cycle beside it.
@@ -30,10 +30,13 @@ pub fn quotable(timed: [Cycle], quarters: [Quarter]) -> List<Cycle> {
     }
   }
 
-  List.filled_by(timed.size, at => Cycle {
-    l1: quoted(timed[at].l1, is_weak_near(quarters, Span { from: at, to: at + 1 }, :l1)),
-    l2: quoted(timed[at].l2, is_weak_near(quarters, Span { from: at, to: at + 1 }, :l2)),
-    l3: quoted(timed[at].l3, is_weak_near(quarters, Span { from: at, to: at + 1 }, :l3)),
+  List.filled_by(timed.size, at => {
+    cycle = CycleSpan { from: at, to: at + 1 }
+    Cycle {
+      l1: quoted(timed[at].l1, is_weak_near(quarters, cycle, :l1)),
+      l2: quoted(timed[at].l2, is_weak_near(quarters, cycle, :l2)),
+      l3: quoted(timed[at].l3, is_weak_near(quarters, cycle, :l3)),
+    }
   })
 }
 
@@ -43,7 +46,7 @@ fn quoted(reading: Reading, is_weak: Bool) -> Reading {
 
 // Whether the wire is too weak in these cycles, or in the one on each side. A cycle is timed by the
 // wave round its middle, which reaches into its neighbors, and a break there bends the figure.
-pub fn is_weak_near(quarters: [Quarter], cycles: Span, wire: Wire) -> Bool {
+pub fn is_weak_near(quarters: [Quarter], cycles: CycleSpan, wire: Wire) -> Bool {
   claim every at in cycles.from..cycles.to { result or is_strong_round(quarters, at, wire) }
 
   from = ((cycles.from - 1) * quarters_per_cycle).clamp(0, quarters.size)

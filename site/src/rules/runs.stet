@@ -1,9 +1,8 @@
-// Stretches of time, and the one way that the page cuts a stretch into labeled parts. Both an
-// event's stages and its lost wires are cut here, so neither can have a gap or an overlap.
-import ./supply { quarter_ms }
+// Stretches of time, and how one is cut into labeled parts. Both an event's stages and its lost
+// wires are cut here, so neither can have a gap or an overlap.
+import ./supply { quarter_ms, quarters_per_cycle }
 
-// The quarters from `from` up to, but not including, `to`. Where the scope draws or sums up
-// readings, it counts whole cycles instead.
+// The quarters from `from` up to, but not including, `to`.
 pub data Span { from: Size, to: Size } where from <= to
 
 pub fn Span.size(self) -> Size { @to - @from }
@@ -15,6 +14,15 @@ pub fn Span.from_ms(self) -> Int { @from * quarter_ms }
 pub fn Span.to_ms(self) -> Int { @to * quarter_ms }
 
 pub fn Span.overlaps(self, other: Span) -> Bool { @from < other.to and other.from < @to }
+
+// The same in whole cycles, for readings. To time it or draw it, ask for its quarters.
+pub data CycleSpan { from: Size, to: Size } where from <= to
+
+pub fn CycleSpan.size(self) -> Size { @to - @from }
+
+pub fn CycleSpan.quarters(self) -> Span {
+  Span { from: @from * quarters_per_cycle, to: @to * quarters_per_cycle }
+}
 
 pub data Run<T> { label: T, span: Span }
 

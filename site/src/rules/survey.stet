@@ -1,5 +1,5 @@
 // Sums up one wire's frequency over the cycles between the cursors.
-import ./runs { Span }
+import ./runs { CycleSpan }
 import ./supply { Cycle, Wire, cycle_ms }
 
 pub data Range { lowest: Int, highest: Int }
@@ -10,15 +10,15 @@ pub data Survey {
 }
 
 // Of `count` cycles, those that are mostly between two times, or else the one that's halfway.
-pub fn cycles_between(from_ms: Size, to_ms: Size, count: Size) -> Span {
+pub fn cycles_between(from_ms: Size, to_ms: Size, count: Size) -> CycleSpan {
   require from_ms <= to_ms and count > 0
   claim result.from < result.to <= count
 
   from = min((from_ms + cycle_ms / 2) / cycle_ms, count)
   to = min((to_ms + cycle_ms / 2) / cycle_ms, count)
-  if from < to { return Span { from, to } }
+  if from < to { return CycleSpan { from, to } }
   middle = min((from_ms + to_ms) / 2 / cycle_ms, count - 1)
-  Span { from: middle, to: middle + 1 }
+  CycleSpan { from: middle, to: middle + 1 }
 }
 
 pub fn survey(cycles: [Cycle], wire: Wire) -> Survey {

@@ -20,6 +20,6 @@ test "the cursors take the cycles that are mostly between them, and always take 
     (0, 115, 0, 5),
     (105, 115, 4, 5),
   ] {
-    expect cycles_between(from_ms, to_ms, 5) == Span { from, to }
+    expect cycles_between(from_ms, to_ms, 5) == CycleSpan { from, to }
   }
 }

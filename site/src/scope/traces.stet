@@ -1,8 +1,8 @@
 // Turns samples and readings into SVG paths.
 import ../rules/capture { Capture, Signal }
-import ../rules/runs { Run, Span, runs_of }
-import ../rules/supply { Cycle, Wire, cycle_ms, quarters_per_cycle, too_weak_below }
-import ./viewport { Viewport, ms_of }
+import ../rules/runs { CycleSpan, Run, Span }
+import ../rules/supply { Cycle, Wire, cycle_ms, too_weak_below }
+import ./viewport { Viewport }
 
 // A viewport, drawn `width` pixels wide.
 pub data Screen { viewport: Viewport, width: F64 }
@@ -66,13 +66,12 @@ fn groups(capture: Capture, viewport: Viewport, per_group: F64) -> List<(Size, S
 
 // A level step for each cycle in view. The line is broken wherever a cycle has no value.
 pub fn step_path(cycles: [Cycle], screen: Screen, lane: Lane, value_of: fn(Cycle) -> Int?) -> Text {
-  shown = screen.viewport.cycles(cycles.size)
   var path = "", is_joined = false
-  for run in runs_of(cycles[shown.from..shown.to].map(value_of), shown) {
+  for run in runs_in(cycles, screen.viewport.cycles(cycles.size), value_of) {
     if run.label is some(value) {
       y = lane.y(value)
-      path.add(if is_joined { "V{y}" } else { "M{screen.x(ms_of(run.span.from))},{y}" })
-      path.add("H{screen.x(ms_of(run.span.to))}")
+      path.add(if is_joined { "V{y}" } else { "M{screen.x(F64(run.span.from_ms()))},{y}" })
+      path.add("H{screen.x(F64(run.span.to_ms()))}")
     }
 
     is_joined = run.label is not none
@@ -83,12 +82,25 @@ pub fn step_path(cycles: [Cycle], screen: Screen, lane: Lane, value_of: fn(Cycle
 
 // The quarters of the cycles in which no wire is strong enough to have a frequency.
 pub fn weak_spans(cycles: [Cycle]) -> List<Span> {
-  are_weak = cycles.map(cycle => cycle.strongest() < too_weak_below)
-  runs = runs_of(are_weak, Span { from: 0, to: cycles.size })
-  runs.filter(run => run.label).map(run => Span {
-    from: run.span.from * quarters_per_cycle,
-    to: run.span.to * quarters_per_cycle,
-  })
+  whole = CycleSpan { from: 0, to: cycles.size }
+  runs = runs_in(cycles, whole, cycle => cycle.strongest() < too_weak_below)
+  runs.filter(run => run.label).map(run => run.span)
+}
+
+// Joins the neighbors in `part` that have the same label.
+fn runs_in<T: Equal + Copy + Owned>(
+  cycles: [Cycle],
+  part: CycleSpan,
+  label_of: fn(Cycle) -> T,
+) -> List<Run<T>> {
+  var runs = List<Run<T>>(), from = part.from
+  for alike in cycles[part.from..part.to].chunks_by(label_of) {
+    to = from + alike.size
+    runs.push(Run { label: label_of(alike[0]), span: CycleSpan { from, to }.quarters() })
+    from = to
+  }
+
+  runs
 }
 
 pub fn signal_path(capture: Capture, signal: Signal, screen: Screen, lane: Lane) -> Text {

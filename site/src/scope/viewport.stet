@@ -1,5 +1,5 @@
 // The part of a capture that's on the screen. Times are milliseconds from the capture's start.
-import ../rules/runs { Span }
+import ../rules/runs { CycleSpan }
 import ../rules/supply { cycle_ms }
 
 // At the closest zoom, one wave fills the screen.
@@ -44,9 +44,9 @@ pub fn Viewport.frame(edit self, from: F64, to: F64) {
 }
 
 // The cycles that are at least partly in view, out of `count`.
-pub fn Viewport.cycles(self, count: Size) -> Span {
+pub fn Viewport.cycles(self, count: Size) -> CycleSpan {
   from = (@from / F64(cycle_ms)).floor().to_int_clamped(0, count)
-  Span { from, to: (@to() / F64(cycle_ms)).ceil().to_int_clamped(from, count) }
+  CycleSpan { from, to: (@to() / F64(cycle_ms)).ceil().to_int_clamped(from, count) }
 }
 
 pub data Tick { key ms: Int, label: Text }
@@ -76,5 +76,3 @@ fn round_step(least: F64) -> Int {
     power *= 10
   }
 }
-
-pub fn ms_of(cycle: Int) -> F64 { F64(cycle * cycle_ms) }
