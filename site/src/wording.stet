@@ -1,4 +1,5 @@
 // How the page puts its figures and findings into words.
+import fields
 import time
 import ./files/recording { Stamp }
 import ./rules/events { Event, LossTotal }
@@ -54,6 +55,13 @@ pub fn tolerance(limits: Tolerance) -> Text {
   }
 
   "{limits.feed.label} · bears {time} under {limits.limit}%"
+}
+
+// What a field says when it refuses an entry. It's the message of the type's own `where`, so a
+// range and its wording are changed in one place.
+pub const refusal<T: fields.Fields>: Text = match fields.shape<T>() {
+  :checked(_, some(rule)) => rule.message
+  else => panic("the type has no `where` with a message")
 }
 
 pub table Limit | label: Str       | unit: Str {

@@ -8,6 +8,9 @@ import ./recording { Recording }
 // Why a file can't be used, in a sentence for the technician.
 pub data Unreadable { reason: Text }
 
+const fewest_cycles = 5
+const too_short = Unreadable { reason: "It's shorter than five cycles." }
+
 // The spellings are as `letters_and_digits` gives them.
 table Column | heading: Str | spellings: Str {
   time       | "time"       | "time t times ts seconds timems tms ms"
@@ -66,7 +69,7 @@ fn read_capture(body: Str, lines_before: Int) -> Capture {
   }
 
   capture = Capture { rate: clock.rate(), l1, l2, l3, start, switch }
-  if capture.cycle_count() < 5 { fail Unreadable { reason: "It's shorter than five cycles." } }
+  if capture.cycle_count() < fewest_cycles { fail too_short }
   capture
 }
 
@@ -143,7 +146,7 @@ fn Timekeeper.note(edit self, seconds: F64, line: Int) {
 }
 
 fn Timekeeper.rate(self) -> Rate {
-  if @seconds.size < 2 { fail Unreadable { reason: "It's shorter than five cycles." } }
+  if @seconds.size < 2 { fail too_short }
   step = (@seconds[@seconds.size - 1] - @seconds[0]) / F64(@seconds.size - 1)
   if @first_uneven(step) is some(i) {
     fail Unreadable { reason: "The samples aren't evenly spaced, near line {@lines[i]}." }

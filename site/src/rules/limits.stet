@@ -4,6 +4,7 @@ import json { Json }
 
 pub type Hertz = Decimal(2)
 
+// The form shows each message beside its field.
 pub type LowVolts = Int where 160 <= it <= 220, "Enter whole volts from 160 to 220."
 pub type HighVolts = Int where 240 <= it <= 280, "Enter whole volts from 240 to 280."
 pub type LostVolts = Int where 23 <= it <= 150, "Enter whole volts from 23 to 150."

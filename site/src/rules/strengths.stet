@@ -83,8 +83,10 @@ fn half_wave(squares: Squares, middle: F64, length: F64) -> HalfWave {
   // The halves on each side that could agree with this one, as far as the capture has them.
   before = (middle / length - 0.5).to_int_clamped(0, agreeing_pairs)
   after = ((squares.end() - middle) / length - 0.5).to_int_clamped(0, agreeing_pairs)
-  row =
-    List.filled_by(before + 1 + after, i => squares.rms(middle + F64(i - before) * length, length))
+  row = List.filled_by(
+    before + 1 + after,
+    i => squares.rms(middle + F64(i - before) * length, length),
+  )
 
   match steady_lean(row, before) {
     some(lean) => HalfWave { strength: row[before] - lean / 2, is_steady: true }
@@ -92,8 +94,9 @@ fn half_wave(squares: Squares, middle: F64, length: F64) -> HalfWave {
   }
 }
 
-// In a row of half waves, how much stronger the one at `own` is than its neighbors, if enough of the
-// row agrees. A dip's edge or a short break doesn't repeat like that, so it stays as sharp as it was.
+// In a row of half waves, how much stronger the one at `own` is than its neighbors, if enough of
+// the row agrees. A dip's edge or a short break doesn't repeat like that, so it stays as sharp as
+// it was.
 fn steady_lean(row: [Decivolts], own: Size) -> Int? {
   for first in 0..row.size - agreeing_pairs {
     var least = Int.max_value(), most = Int.min_value()
@@ -137,8 +140,8 @@ fn side(own: Decivolts, next: Decivolts, beyond: Decivolts) -> Side {
   Side { slope: min(inner, outer), strength: if inner <= outer { min(own, next) } else { next } }
 }
 
-// A dip may be too short for its lean to be steady, and its stronger halves mustn't end it. So where
-// the two halves of a wave are nearly equal, a quarter is no stronger than their mean.
+// A dip may be too short for its lean to be steady, and its stronger halves mustn't end it. So
+// where the two halves of a wave are nearly equal, a quarter is no stronger than their mean.
 fn without_brief_lean(strength: Decivolts, windows: [Decivolts], at: Size) -> Decivolts {
   if windows.size < 5 { return strength }
   middle = at.clamp(2, windows.size - 3)

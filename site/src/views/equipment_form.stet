@@ -44,7 +44,7 @@ pub view EquipmentForm(item: Item?, on.close) {
           if @limit is some(percent) {
             "That's {wording.volts(decivolts_at(percent))}."
           } else {
-            "Enter a whole number from 10 to 90."
+            {wording.refusal<Percent>}
           }
         </small>
       </label>

@@ -5,7 +5,7 @@ import ../library
 import ../rules/limits {
   ContactMs, FastHertz, HighVolts, Limits, LostVolts, LowVolts, SlowHertz, standard,
 }
-import ../wording { Limit }
+import ../wording { Limit, refusal }
 
 var is_open = false
 
@@ -87,7 +87,7 @@ view Field(limit: Limit, is_refused: Bool, children: view()) {
   <label>
     "{limit.label}, in {limit.unit}"
     children()
-    if is_refused { <small class="danger">{allowed(limit)}</small> }
+    if is_refused { <small class="danger">{refusal_of(limit)}</small> }
     <small>"{purpose(limit)} The standard is {limit.figure_in(standard)}."</small>
   </label>
 }
@@ -101,11 +101,11 @@ table purpose(limit: Limit) -> Str {
   :contact => "A break that begins this soon after the switch signal is the switch's own, and no power cut."
 }
 
-table allowed(limit: Limit) -> Str {
-  :low     => "Enter whole volts from 160 to 220."
-  :high    => "Enter whole volts from 240 to 280."
-  :lost    => "Enter whole volts from 23 to 150."
-  :slowest => "Enter 45 to 49.5 Hz, in hundredths."
-  :fastest => "Enter 50.5 to 55 Hz, in hundredths."
-  :contact => "Enter 100 to 3,000 ms, in tens."
+table refusal_of(limit: Limit) -> Text {
+  :low     => refusal<LowVolts>
+  :high    => refusal<HighVolts>
+  :lost    => refusal<LostVolts>
+  :slowest => refusal<SlowHertz>
+  :fastest => refusal<FastHertz>
+  :contact => refusal<ContactMs>
 }
