@@ -24,7 +24,8 @@ pub fn strengths_of(
   cycles: [Cycle],
 ) -> List<Decivolts> {
   require middles.size == breaks.size and middles.size >= cycles.size * quarters_per_cycle
-  claim result.size == middles.size and keeps_to_cycles(result, cycles, wire)
+  claim result.size == middles.size
+  claim keeps_to_cycles(result, cycles, wire)
 
   halves = half_waves(capture, wire, middles)
   windows = halves.map(half => half.strength)
@@ -186,23 +187,33 @@ const no_ceiling = Int.max_value()
 // A cycle may put two ceilings on its quarters, and the lower one counts.
 fn under_ceilings(strengths: [Decivolts], cycles: [Cycle], wire: Wire) -> List<Decivolts> {
   require strengths.size >= cycles.size * quarters_per_cycle
-  claim result.size == strengths.size and keeps_to_cycles(result, cycles, wire)
+  claim result.size == strengths.size
+  claim keeps_to_cycles(result, cycles, wire)
+  claim every at, strength in strengths { min(strength, 230) <= result[at] <= strength }
 
   ceilings = List.filled_by(
     cycles.size,
     cycle => min(level_ceiling(cycles, cycle, wire), weak_ceiling(strengths, cycles, cycle, wire)),
   )
 
-  List.filled_by(
+  lowered: List<Decivolts> = List.filled_by(
     strengths.size,
     at => min(strengths[at], ceilings.get(at / quarters_per_cycle) else no_ceiling),
   )
+
+  // If a cycle has no weak quarter near it already, its first one now is.
+  prove every at, cycle in cycles {
+    lowered[at * 4] <= max(cycle.on(wire).strength, 230)
+      or weak_ceiling(strengths, cycles, at, wire) == no_ceiling
+  }
+
+  lowered
 }
 
 // While the cycles hold level, a quarter that's stronger than they are is only the stronger half of
 // a wave that leans, and not the end of a dip.
 fn level_ceiling(cycles: [Cycle], cycle: Size, wire: Wire) -> Int {
-  claim is_under_level(result, cycles, cycle, wire)
+  claim result >= 230 and is_under_level(result, cycles, cycle, wire)
 
   var ceiling = no_ceiling
   for first in max(cycle - 2, 0)..min(cycle + 1, cycles.size - 2) {
