@@ -1,12 +1,14 @@
 #!/usr/bin/env python3
 """Tries on the built site what a page test can't: Ctrl with the wheel, a file of 60 MB, a file
-that comes while the page is opening, and a browser that refuses storage or the clipboard."""
+that comes while the page is opening, a browser that refuses storage or the clipboard, and
+README.md's example."""
 import contextlib
 import functools
 import http.server
 import json
 import math
 import os
+import re
 import shutil
 import signal
 import subprocess
@@ -230,6 +232,20 @@ def a_log_that_is_refused_can_be_selected_by_hand(tab, folder):
     assert tab.copied() == shorter and tab.texts("#log") == []
 
 
+def the_example_in_the_readme_gives_its_answer(tab, folder):
+    readme = (Path(__file__).resolve().parent.parent / "README.md").read_text(encoding="utf-8")
+    blocks = dict(re.findall(r"```(\w+)\n(.*?)\n```", readme, re.DOTALL))
+    folder.mkdir()
+    subprocess.run(["sh", "-c", blocks["sh"]], cwd=folder, check=True)
+    expect_texts(tab, "#log-status", [""])
+    tab.choose_file(folder / "cut.csv")
+    expect_texts(tab, ".event-heading p", ["5 Jan 2027, 14:20 · cut"])
+    assert tab.texts("#dropouts .badge")[5:] == ["Rode through", "Rode through"]
+    tab.click(COPY)
+    expect_texts(tab, "#log-status", ["Copied"])
+    assert tab.copied() == blocks["text"], tab.copied()
+
+
 def a_saved_capture_is_known_while_the_page_is_opening(tab, folder):
     text = "time,L1,L2,L3,start,switch\n" + "".join(f"{i / 1000},1,2,3,0,0\n" for i in range(100))
     (folder / "small.csv").write_text(text)
@@ -331,6 +347,10 @@ def main():
         with open_tab(chromium, Path(name, "clipboard")) as tab:
             tab.visit(url)
             a_log_that_is_refused_can_be_selected_by_hand(tab, Path(name))
+
+        with open_tab(chromium, Path(name, "readme")) as tab:
+            tab.visit(url)
+            the_example_in_the_readme_gives_its_answer(tab, Path(name, "example"))
 
         with open_tab(chromium, Path(name)) as tab:
             tab.visit(url)
